@@ -1,0 +1,42 @@
+fn amount_in(cell: Str, has_decimal_comma: Bool) -> Amount? {
+  parse(cell, has_decimal_comma)?.amount
+}
+
+test amount_in {
+  "12", false                   => 12
+  "1,200.50", false             => 1200.5
+  "-$3", false                  => -3
+  "$-3", false                  => -3
+  "(45.00)", false              => -45
+  ".5", false                   => 0.5
+  "007", false                  => 7
+  "1.200,50 €", true            => 1200.5
+  "0,125", true                 => 0.125
+  "0,125", false                => none
+  "1,5", false                  => none
+  "1.5", true                   => none
+  "1.2.3", false                => none
+  "", false                     => none
+  "-", false                    => none
+  "n/a", false                  => none
+  "2026-03-09", false           => none
+  "99999999999999999999", false => none
+}
+
+test "a fifth decimal is rounded, and the rounding is reported" {
+  expect parse("0.30000000000000004") == Parsed { amount: 0.3, is_rounded: true }
+  expect parse("-0.99995") == Parsed { amount: -1, is_rounded: true }
+  expect parse("0.250000") == Parsed { amount: 0.25 }
+}
+
+test show_change {
+  1234.5, 2 => "+1,234.50"
+  -0.125, 2 => "−0.125"
+  0, 0      => "0"
+  100, 0    => "+100"
+}
+
+test "what is shown reads back exactly" (units: i32) {
+  amount = Amount.units(units)
+  expect parse(show(amount, each(0, 2))) == Parsed { amount }
+}
