@@ -1,0 +1,77 @@
+// One column of the pasted table, with its cells read as numbers or dates where they are.
+import time { Date }
+import ./amounts { Amount }
+import ./dates
+
+// Any two totals of a column can be added or subtracted without overflow if it stays within this.
+const max_magnitude: Amount = 100_000_000_000_000
+
+pub table Kind | label: Str {
+  text         | "text"
+  number       | "numbers"
+  date         | "dates"
+}
+
+// How to read the cells that are written differently from one country to the next.
+pub data Notation { is_day_first: Bool = false, has_decimal_comma: Bool = false }
+
+pub type Column {
+  pub readonly name: Text,
+  pub readonly cells: List<Text>,
+  pub readonly kind: Kind = :text,
+  // How many cells have something in them that isn't of the column's kind.
+  pub readonly unreadable: Int = 0,
+  pub readonly is_rounded: Bool = false,
+  numbers: List<Amount?> = [],
+  days: List<Date?> = [],
+}
+
+// A column holds dates or numbers if at least half of its filled cells do.
+pub fn Column.new(take name: Text, take cells: List<Text>, notation: Notation) -> Column {
+  filled = cells.count(cell => not cell.is_empty())
+  days = cells.map(cell => dates.parse(cell, notation.is_day_first))
+  day_count = days.count(day => day is not none)
+  if day_count > 0 and day_count * 2 >= filled {
+    return Column { name, cells, kind: :date, unreadable: filled - day_count, days }
+  }
+
+  parsed = cells.map(cell => amounts.parse(cell, notation.has_decimal_comma))
+  numbers = parsed.map(cell => cell?.amount)
+  number_count = numbers.count(number => number is not none)
+  if number_count == 0 or number_count * 2 < filled or not can_be_added(numbers) {
+    return Column { name, cells }
+  }
+
+  is_rounded = parsed.any(cell => cell?.is_rounded else false)
+  Column { name, cells, kind: :number, unreadable: filled - number_count, is_rounded, numbers }
+}
+
+fn can_be_added(numbers: [Amount?]) -> Bool {
+  var room = max_magnitude
+  for number in numbers {
+    magnitude = (number else continue).abs()
+    if magnitude > room { return false }
+    room -= magnitude
+  }
+
+  true
+}
+
+pub fn Column.amount(self, row: Size) -> Amount? {
+  if @kind == :number { @numbers[row] } else { none }
+}
+
+pub fn Column.date(self, row: Size) -> Date? {
+  if @kind == :date { @days[row] } else { none }
+}
+
+pub fn Column.has_fractions(self) -> Bool {
+  @numbers.any(number => number is some(amount) and amount.units % 10_000 != 0)
+}
+
+// Each value that the column has, with its number of rows, the commonest first.
+pub fn Column.tally(self) -> List<(Text, Int)> {
+  var counts = Map<Text, Int>()
+  for cell in @cells { counts.get_or_insert(cell, 0) += 1 }
+  counts.map((value, count) => (value, count)).sorted_by(((_, count)) => -count)
+}

@@ -1,0 +1,120 @@
+// The table that both reports were run on, read from pasted text.
+import csv
+import unicode
+import ./amounts
+import ./columns { Column, Kind, Notation }
+import ./dates
+
+pub type Sheet { pub readonly columns: List<Column> = [], pub readonly row_count: Size = 0 }
+
+pub type Problem = empty | no_rows | too_wide(line: Int) | malformed(line: Int)
+
+pub fn Problem.advice(self) -> Text {
+  match self {
+    :empty => "There's nothing here yet. Copy the table with its header row, and paste it."
+    :no_rows => "That's only a header row. Copy the rows under it too."
+    :too_wide(line) => "Line {line} has more cells than the header. Is the header the first line?"
+    :malformed(line) => "Line {line} has a quotation mark or a line break that's out of place."
+  }
+}
+
+pub fn Sheet.empty() -> Sheet { Sheet {} }
+
+// Reads cells that are separated by tabs, commas, semicolons or bars, under a header row.
+pub fn Sheet.read(text: Str, notation: Notation = Notation {}) -> Sheet {
+  (names, cells) = split(text)
+  Sheet {
+    columns: List.filled_by(names.size, at => Column(names[at], cells[at], notation)),
+    row_count: cells[0].size,
+  }
+}
+
+pub fn Sheet.find(self, name: Str) -> read Column? {
+  @columns.first_where(column => column.name == name)
+}
+
+pub fn Sheet.names_of(self, kind: Kind) -> List<Text> {
+  @columns.filter_map(column => if column.kind == kind { column.name } else { none })
+}
+
+// Returns the columns' names, and the cells of each column.
+fn split(text: Str) -> (List<Text>, List<List<Text>>) {
+  separator = csv.guess_separator(text)
+  repaired = csv.repair(text, separator, csv.Leniency { quotes: :allow_bare })
+  var reader = csv.reader(repaired, separator)
+  if not next_row(edit reader) { fail Problem.empty }
+
+  names = unique_names(reader.row)
+  var cells = List.filled(names.size, List<Text>())
+  while next_row(edit reader) {
+    row = reader.row
+    if row.size > names.size and not are_blank(row[names.size..]) {
+      fail Problem.too_wide(reader.line)
+    }
+
+    for at in 0..names.size { cells[at].push(unicode.trim(row.get(at) else "")) }
+  }
+
+  if cells[0].is_empty() { fail Problem.no_rows }
+  (names, cells)
+}
+
+// A spreadsheet's selection often takes in empty rows, which aren't part of the table.
+fn next_row(edit reader: csv.Reader) -> Bool {
+  loop {
+    has_row = reader.next() catch error { fail Problem.malformed(error.line) }
+    if not has_row { return false }
+    if not are_blank(reader.row) { return true }
+  }
+}
+
+fn are_blank(cells: [Text]) -> Bool { cells.all(cell => cell.is_blank()) }
+
+// Definitions refer to columns by name, so each needs one of its own.
+fn unique_names(header: [Text]) -> List<Text> {
+  var names = List<Text>()
+  for at, cell in header {
+    base: Text = if cell.is_blank() { "column {at + 1}" } else { unicode.trim(cell) }
+    var name = copy base, copies = 1
+    while names.has(name) {
+      copies += 1
+      name = "{base} ({copies})"
+    }
+
+    names.push(name)
+  }
+
+  names
+}
+
+// Picks the notation that can read more of the cells. A tie goes to month first and a point.
+pub fn Sheet.likeliest_notation(self) -> Notation {
+  Notation {
+    is_day_first: @count_cells(cell => dates.parse(cell, true) is not none)
+      > @count_cells(cell => dates.parse(cell, false) is not none),
+    has_decimal_comma: @count_cells(cell => amounts.parse(cell, true) is not none)
+      > @count_cells(cell => amounts.parse(cell, false) is not none),
+  }
+}
+
+fn Sheet.count_cells(self, is_counted: fn(Str) -> Bool) -> Int {
+  @columns.sum(column => column.cells.count(cell => is_counted(cell)))
+}
+
+// A cell whose meaning depends on whether the day comes first, if there is one.
+pub fn Sheet.ambiguous_date(self) -> Text? {
+  @first_cell(cell => dates.parse(cell, true) != dates.parse(cell, false))
+}
+
+// A cell whose meaning depends on the decimal mark, if there is one.
+pub fn Sheet.ambiguous_number(self) -> Text? {
+  @first_cell(cell => amounts.parse(cell, true) != amounts.parse(cell, false))
+}
+
+fn Sheet.first_cell(self, is_wanted: fn(Str) -> Bool) -> Text? {
+  for column in @columns {
+    if column.cells.first_where(cell => is_wanted(cell)) is some(cell) { return cell }
+  }
+
+  none
+}

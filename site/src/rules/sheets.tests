@@ -1,0 +1,59 @@
+import time { Date }
+
+fn names_in(text: Str) -> List<Text> { Sheet.read(text).columns.map(column => column.name) }
+
+test "a spreadsheet's copy is read, without its empty rows or stray spaces" {
+  sheet = Sheet.read("id\tpaid\tamount\r\n a \t2026-01-05\t1,200\r\n\t\t\r\nb\t\r\n")
+  expect sheet.row_count == 2
+  expect sheet.columns.map(column => column.kind) == [Kind.text, :date, :number]
+  expect sheet.columns[0].cells == ["a", "b"]
+  expect sheet.columns[1].date(0) == Date.of(2026, 1, 5) and sheet.columns[1].date(1) is none
+  expect sheet.columns[2].amount(0) == 1200 and sheet.columns[2].amount(1) is none
+}
+
+test "quoted cells keep their commas and line breaks" {
+  sheet = Sheet.read("\u{feff}name,note\n\"Ng, Bo\",\"two\nlines\"\nAl,5\" disk\n")
+  expect sheet.find("name")?.cells == ["Ng, Bo", "Al"]
+  expect sheet.find("note")?.cells == ["two\nlines", "5\" disk"]
+}
+
+test "every column gets a name of its own" {
+  expect names_in("id,,id,id\n1,2,3,4") == ["id", "column 2", "id (2)", "id (3)"]
+}
+
+test "text that isn't a table is refused, with the line to look at" {
+  expect Sheet.read(" \n") fails Problem.empty
+  expect Sheet.read("a,b\n") fails Problem.no_rows
+  expect Sheet.read("a,b\n1,2\n1,2,3") fails Problem.too_wide(3)
+  expect Sheet.read("a,b\n1,\"2\n") fails Problem.malformed(2)
+}
+
+test "cells that don't fit their column are counted" {
+  sheet = Sheet.read("a,b,c\n1,2026-01-01,1\n2.00001,soon,x\nn/a,,y")
+  expect sheet.columns.map(column => column.unreadable) == [1, 1, 0]
+  expect sheet.columns.map(column => column.is_rounded) == [true, false, false]
+  expect sheet.names_of(:text) == ["c"]
+}
+
+test "numbers that are too large to add up are kept as text" {
+  expect Sheet.read("id\n90000000000000\n90000000000001").names_of(:number).is_empty()
+}
+
+test "the notation is guessed from the cells that only one notation can read" {
+  european = Sheet.read("paid;amount\n03/04/2026;1.200\n25/04/2026;3,50")
+  expect european.likeliest_notation() == Notation { is_day_first: true, has_decimal_comma: true }
+  expect european.ambiguous_date() == "03/04/2026" and european.ambiguous_number() == "1.200"
+
+  plain = Sheet.read("paid,amount\n2026-04-03,12")
+  expect plain.likeliest_notation() == Notation {}
+  expect plain.ambiguous_date() is none and plain.ambiguous_number() is none
+}
+
+test "a column's values are tallied, the commonest first" {
+  expect Sheet.read("a\nx\ny\ny").columns[0].tally() == [("y", 2), ("x", 1)]
+}
+
+test "any text is either read into columns of one length or refused" (text: Text) {
+  sheet = Sheet.read(text) catch _ { return }
+  expect sheet.columns.all(column => column.cells.size == sheet.row_count)
+}
