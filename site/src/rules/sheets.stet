@@ -33,6 +33,11 @@ pub fn Sheet.find(self, name: Str) -> read Column? {
   @columns.first_where(column => column.name == name)
 }
 
+// For a definition that has been fitted to this sheet, and so names only columns that it has.
+pub fn Sheet.column(self, name: Str) -> read Column {
+  @find(name) else panic("the definition wasn't fitted to the sheet")
+}
+
 pub fn Sheet.names_of(self, kind: Kind) -> List<Text> {
   @columns.filter_map(column => if column.kind == kind { column.name } else { none })
 }

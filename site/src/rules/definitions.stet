@@ -1,0 +1,58 @@
+// One complete definition of a figure, and the total that it gives.
+import json { Json }
+import time { Date }
+import ./amounts { Amount }
+import ./conditions { Condition }
+import ./counting { Counting }
+import ./sheets { Sheet }
+
+// Both ends are included, and either may be left open.
+pub data Period { from: Date? = none, to: Date? = none }
+pub Period is Json
+
+pub fn Period.is_open(self) -> Bool { @from is none and @to is none }
+
+pub fn Period.is_backward(self) -> Bool { @from is some(from) and @to is some(to) and to < from }
+
+// A row that has no date is only in a period that's open at both ends.
+pub fn Period.includes(self, date: Date?) -> Bool {
+  day = date else return @is_open()
+  (@from else day) <= day <= (@to else day)
+}
+
+// Says of each row whether its date in that column is in the period.
+pub fn Period.keeps(self, sheet: Sheet, date_column: Str) -> List<Bool> {
+  if @is_open() { return List.filled(sheet.row_count, true) }
+  column = sheet.column(date_column)
+  List.filled_by(sheet.row_count, row => @includes(column.date(row)))
+}
+
+pub data Requirement { column: Text, condition: Condition }
+
+pub fn Requirement.keeps(self, sheet: Sheet) -> List<Bool> {
+  column = sheet.column(@column)
+  List.filled_by(sheet.row_count, row => @condition.accepts(column, row))
+}
+
+pub data Definition {
+  requirements: List<Requirement> = [],
+  date_column: Text = "",
+  period: Period = Period {},
+  counting: Counting = Counting {},
+}
+
+// Says of each row whether it meets every requirement and is in the period.
+pub fn Definition.keeps(self, sheet: Sheet) -> List<Bool> {
+  var kept = @period.keeps(sheet, @date_column)
+  for requirement in @requirements {
+    for row, is_met in requirement.keeps(sheet) {
+      if not is_met { kept[row] = false }
+    }
+  }
+
+  kept
+}
+
+pub fn Definition.total(self, sheet: Sheet) -> Amount {
+  counting.total(@counting.units(sheet), @keeps(sheet))
+}
