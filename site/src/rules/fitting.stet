@@ -1,0 +1,54 @@
+// Makes a setup safe to run on a table other than the one that it was made for.
+import ./conditions { Entry, suits }
+import ./counting { Counting, Method }
+import ./definitions { Period }
+import ./pairs { Side, both }
+import ./setups { Setup }
+import ./sheets { Sheet }
+
+// Both sides count every row.
+pub fn fresh(sheet: Sheet) -> Setup { Setup { date_column: both(first_date_column(sheet)) } }
+
+// Drops or resets each clause that needs a column, or a kind of column, that the sheet lacks.
+pub fn fitted(take setup: Setup, sheet: Sheet) -> Setup {
+  var fit = setup
+  fit.filters.retain(filter => sheet.find(filter.column) is not none)
+  for side in Side.all {
+    for edit filter in fit.filters {
+      if not suits(filter.entries.on(side).operator.operand, sheet.column(filter.column).kind) {
+        filter.entries.set(side, Entry {})
+      }
+    }
+
+    if not sheet.names_of(:date).has(fit.date_column.on(side)) {
+      fit.date_column.set(side, first_date_column(sheet))
+      fit.period.set(side, Period {})
+    }
+
+    if not can_count(fit.counting.on(side), sheet) { fit.counting.set(side, Counting {}) }
+  }
+
+  fit
+}
+
+fn first_date_column(sheet: Sheet) -> Text { sheet.names_of(:date).first() else "" }
+
+fn can_count(counting: Counting, sheet: Sheet) -> Bool {
+  counting.method == :rows or columns_for(counting.method, sheet).has(counting.column)
+}
+
+// The columns that a method can count by.
+pub fn columns_for(method: Method, sheet: Sheet) -> List<Text> {
+  match method {
+    :rows => []
+    :distinct | :distinct_any_case => sheet.columns.map(column => column.name)
+    :sum => sheet.names_of(:number)
+  }
+}
+
+// Changes the method, and keeps the column if the new method can use it.
+pub fn with_method(counting: Counting, method: Method, sheet: Sheet) -> Counting {
+  usable = columns_for(method, sheet)
+  if usable.has(counting.column) { return Counting { method, column: counting.column } }
+  Counting { method, column: usable.first() else return Counting {} }
+}

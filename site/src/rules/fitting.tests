@@ -1,0 +1,42 @@
+import time { Date }
+import ./pairs { Pair }
+
+const text = "id,paid,amount\na,2026-01-05,3"
+
+test "clauses that the table can't run are dropped, and the others are kept" {
+  january = Period { to: Date.of(2026, 1, 31) }
+  var setup = Setup {
+    date_column: Pair { left: "paid", right: "shipped" },
+    period: both(january),
+    counting: Pair {
+      left: Counting { method: :sum, column: "amount" },
+      right: Counting { method: :sum, column: "id" },
+    },
+  }
+
+  setup.add_filter("gone")
+  setup.add_filter("id")
+  setup.set_entry(2, :left, Entry { operator: :at_least, number: "1" })
+  setup.set_entry(2, :right, Entry { operator: :filled })
+
+  fit = fitted(setup, Sheet.read(text))
+  expect fit.filters.map(filter => filter.entries)
+    == [Pair { left: Entry {}, right: Entry { operator: :filled } }]
+  expect fit.period == Pair { left: january, right: Period {} }
+  expect fit.counting == Pair { left: setup.counting.left, right: Counting {} }
+}
+
+test "any setup can be totaled once it's fitted" (setup: Setup, side: Side) {
+  sheet = Sheet.read(text)
+  fit = fitted(setup, sheet)
+  expect 0 <= fit.definition(side).total(sheet) <= 3
+  expect fitted(fit, sheet) == fit
+}
+
+test "changing the method picks a column that it can use" {
+  sheet = Sheet.read(text)
+  by_paid = Counting { method: :distinct, column: "paid" }
+  expect with_method(by_paid, :distinct_any_case, sheet).column == "paid"
+  expect with_method(by_paid, :sum, sheet).column == "amount"
+  expect with_method(by_paid, :rows, sheet) == Counting {}
+}

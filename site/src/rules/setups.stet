@@ -1,0 +1,85 @@
+// The two definitions side by side, clause by clause.
+import json { Json }
+import ./conditions { Entry }
+import ./counting { Counting }
+import ./definitions { Definition, Period, Requirement }
+import ./pairs { Pair, Side, both }
+
+// A walk gives each difference a bit of an Int, which this leaves room for.
+pub const max_filters = 24
+
+pub type Clause = filter(id: Int) | date_column | period | counting
+
+pub data Filter { key id: Int, column: Text, entries: Pair<Entry> = both(Entry {}) }
+
+pub fn Filter.requirement(self, side: Side) -> Requirement {
+  Requirement { column: @column, condition: @entries.on(side).condition() }
+}
+
+pub type Filters = List<Filter> where it.size <= max_filters
+
+pub data Setup {
+  filters: Filters = [],
+  date_column: Pair<Text> = Pair { left: "", right: "" },
+  period: Pair<Period> = both(Period {}),
+  counting: Pair<Counting> = both(Counting {}),
+  // The order of the walk's steps. Clauses that aren't listed come after those that are.
+  order: List<Clause> = [],
+}
+
+pub Setup is Json
+
+pub fn Setup.clauses(self) -> List<Clause> {
+  @filters.map(filter => Clause.filter(filter.id)) + [Clause.date_column, :period, :counting]
+}
+
+pub fn Setup.filter(self, id: Int) -> read Filter? {
+  @filters.first_where(filter => filter.id == id)
+}
+
+pub fn Setup.differs(self, clause: Clause) -> Bool {
+  match clause {
+    :filter(id) =>
+      @filter(id) is some(filter) and filter.requirement(:left) != filter.requirement(:right)
+    :date_column => @date_column.left != @date_column.right
+    :period => @period.left != @period.right
+    :counting => @counting.left != @counting.right
+  }
+}
+
+// The clauses that differ, in the order that the walk takes them.
+pub fn Setup.differences(self) -> List<Clause> {
+  claim is_permutation(result, @clauses().filter(clause => @differs(clause)))
+
+  var found = @clauses().filter(clause => @differs(clause))
+  found.sort_by(clause => @order.find(clause) else @order.size)
+  found
+}
+
+// The definition that takes each clause from the side that `side_of` names.
+pub fn Setup.mixed(self, side_of: fn(Clause) -> Side) -> Definition {
+  Definition {
+    requirements: @filters.map(filter => filter.requirement(side_of(:filter(filter.id)))),
+    date_column: @date_column.on(side_of(:date_column)),
+    period: @period.on(side_of(:period)),
+    counting: @counting.on(side_of(:counting)),
+  }
+}
+
+pub fn Setup.definition(self, side: Side) -> Definition { @mixed(_ => side) }
+
+pub fn Setup.add_filter(edit self, column: Str) {
+  if @filters.size == max_filters { return }
+  id = (@filters.map(filter => filter.id).max() else 0) + 1
+  @filters.push(Filter { id, column })
+}
+
+pub fn Setup.remove_filter(edit self, id: Int) {
+  @filters.retain(filter => filter.id != id)
+  @order.retain(clause => clause != :filter(id))
+}
+
+pub fn Setup.set_entry(edit self, id: Int, side: Side, take entry: Entry) {
+  at = @filters.find_where(filter => filter.id == id) else return
+  @filters[at].entries.set(side, entry)
+}
