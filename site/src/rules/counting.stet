@@ -22,7 +22,18 @@ pub data Unit { rows: List<Size>, worth: Amount = 1 }
 
 pub fn Unit.is_kept(self, kept: [Bool]) -> Bool { @rows.any(row => kept[row]) }
 
+// What the proofs mean by a total.
+pub spec fn worth_kept(units: [Unit], kept: [Bool]) -> Amount {
+  units.sum(unit => if unit.rows.any(row => row < kept.size and kept[row]) {
+    unit.worth
+  } else {
+    0
+  })
+}
+
 pub fn total(units: [Unit], kept: [Bool]) -> Amount {
+  claim result == worth_kept(units, kept)
+
   units.sum(unit => if unit.is_kept(kept) { unit.worth } else { 0 })
 }
 
