@@ -1,0 +1,162 @@
+// Compares the walk with a slow model that knows nothing of units, carriers or ways.
+import time { Date }
+import ./conditions { Entry }
+import ./counting { Counting, Method }
+import ./definitions { Period }
+
+// Few values, so that generated rows share customers and generated filters overlap.
+type Few = Int where 0 <= it <= 2
+type Name = ann | upper_ann | bo | cy | blank
+data Row { names: [Name; 2], tags: [Few; 3], days: [Few?; 2], amounts: [Few; 2] }
+data Choices { refused: [Few?; 3], day: Bool, from: Few?, to: Few?, method: Method, second: Bool }
+data World { rows: [Row; 7], left: Choices, right: Choices, counts_alike: Bool }
+
+table spelled(name: Name) -> Str {
+  :ann       => "ann"
+  :upper_ann => "ANN"
+  :bo        => "bo"
+  :cy        => "cy"
+  :blank     => ""
+}
+
+fn date_of(day: Few?) -> Date? { Date.of(2026, 1, 1 + try day) }
+
+fn World.sheet(self) -> Sheet {
+  var text = "name0,name1,tag0,tag1,tag2,day0,day1,amount0,amount1\n"
+  for row in @rows {
+    names = row.names.map(name => Text(spelled(name)))
+    days = row.days.map(day => if date_of(day) is some(date) { "{date}" } else { "" })
+    amounts = row.amounts.map(amount => "{amount * 2 - 2}")
+    text.add((names + row.tags.map(tag => "{tag}") + days + amounts).join(",") + "\n")
+  }
+
+  Sheet.read(text)
+}
+
+fn World.choices(self, side: Side) -> Choices {
+  if side == :left { return @left }
+  if @counts_alike {
+    Choices { ..@right, method: @left.method, second: @left.second }
+  } else {
+    @right
+  }
+}
+
+fn World.setup(self) -> Setup {
+  var setup = Setup {}
+  for tag in 0..3 { setup.add_filter("tag{tag}") }
+  for side in Side.all {
+    choices = @choices(side)
+    for tag, refused in choices.refused {
+      if refused is some(value) {
+        setup.set_entry(tag + 1, side, Entry { operator: :none_of, values: ["{value}"] })
+      }
+    }
+
+    setup.date_column.set(side, "day{Int(choices.day)}")
+    setup.period.set(side, Period { from: date_of(choices.from), to: date_of(choices.to) })
+    column = match choices.method {
+      :rows => ""
+      :sum => "amount{Int(choices.second)}"
+      else => "name{Int(choices.second)}"
+    }
+
+    setup.counting.set(side, Counting { method: choices.method, column })
+  }
+
+  setup
+}
+
+fn is_kept(row: Row, choices: Choices) -> Bool {
+  if any tag in 0..3 { choices.refused[tag] == row.tags[tag] } { return false }
+  if choices.from is none and choices.to is none { return true }
+  row.days[Int(choices.day)] is some(day) and (choices.from else 0) <= day <= (choices.to else 2)
+}
+
+// What a definition counts, by name, and how much each of those things adds.
+fn counted(rows: [Row], choices: Choices) -> Map<Text, Int> {
+  var found = Map<Text, Int>()
+  for at, row in rows {
+    if not is_kept(row, choices) { continue }
+    name = spelled(row.names[Int(choices.second)])
+    match choices.method {
+      :rows => found["{at}"] = 1
+      :sum => found["{at}"] = row.amounts[Int(choices.second)] * 2 - 2
+      :distinct => found[name] = 1
+      :distinct_any_case => found[name.lower_ascii()] = 1
+    }
+  }
+
+  found.retain((name, worth) => name != "" and worth != 0)
+  found
+}
+
+fn World.compared(self, take order: List<Clause> = []) -> Comparison {
+  Comparison(Setup { ..@setup(), order }, @sheet())
+}
+
+test "the walk runs between the model's totals" (world: World) {
+  walk = world.compared().walk
+  expect walk.start.units == counted(world.rows, world.choices(:left)).values().sum() * 10_000
+  expect walk.end.units == counted(world.rows, world.choices(:right)).values().sum() * 10_000
+  expect walk.start + walk.steps.sum(step => step.parts.sum(part => part.amount)) == walk.end
+}
+
+test "if both sides count alike, the steps hold just what one side lacks" (any_world: World) {
+  world = World { ..any_world, counts_alike: true }
+  (left, right) =
+    (counted(world.rows, world.choices(:left)), counted(world.rows, world.choices(:right)))
+  parts = world.compared().walk.steps.flat_map(step => step.parts)
+  for movement in walks.Movement.all {
+    expect parts.filter(part => part.kind.movement == movement).sum(part => part.rows)
+      == match movement {
+        :lost => left.count((name, _) => not right.has(name))
+        :gained => right.count((name, _) => not left.has(name))
+        :recounted => 0
+      }
+  }
+}
+
+fn Comparison.clause_of(self, row: Size) -> Clause? { @differences[try @walk.shares[row].step] }
+
+test "a row that isn't marked keeps its step in any order" (world: World, ranks: [u8; 6]) {
+  usual = world.compared()
+  clauses = world.setup().clauses()
+  shuffled = world.compared(clauses.sorted_by(clause => ranks[clauses.find(clause) else 0]))
+  for row, share in usual.walk.shares {
+    expect shuffled.walk.shares[row].depends_on_order == share.depends_on_order
+    expect shuffled.walk.shares[row].change() == share.change()
+    if not share.depends_on_order { expect shuffled.clause_of(row) == usual.clause_of(row) }
+  }
+}
+
+fn compared_by(left: Counting, right: Counting) -> Comparison {
+  sheet = Sheet.read(
+    "id,plan,region,gross,net\nann,paid,us,10,8\nann,paid,us,5,5\nbo,trial,us,4,3\ncy,trial,eu,7,6"
+  )
+  var setup = Setup { counting: Pair { left, right } }
+  setup.add_filter("plan")
+  setup.add_filter("region")
+  setup.set_entry(1, :left, Entry { operator: :one_of, values: ["paid"] })
+  setup.set_entry(2, :left, Entry { operator: :one_of, values: ["us"] })
+  Comparison(setup, sheet)
+}
+
+test "a repeat is gained by counting rows, and a row that two filters refuse is gained once" {
+  found = compared_by(Counting { method: :distinct, column: "id" }, Counting {})
+  expect found.walk.shares == [
+    Share { left: 1, right: 1 },
+    Share { left: 0, right: 1, step: 2 },
+    Share { left: 0, right: 1, step: 0 },
+    Share { left: 0, right: 1, step: 1, depends_on_order: true },
+  ]
+  expect found.causes[3] == [0, 1]
+}
+
+test "a row that one report has is gained at that report's amount" {
+  found = compared_by(
+    Counting { method: :sum, column: "gross" },
+    Counting { method: :sum, column: "net" },
+  )
+  expect found.walk.steps.map(step => step.change()) == [3, 6, -2]
+}
