@@ -1,4 +1,5 @@
 // One column of the pasted table, with its cells read as numbers or dates where they are.
+import json { Json }
 import time { Date }
 import ./amounts { Amount }
 import ./dates
@@ -14,6 +15,7 @@ pub table Kind | label: Str {
 
 // How to read the cells that are written differently from one country to the next.
 pub data Notation { is_day_first: Bool = false, has_decimal_comma: Bool = false }
+pub Notation is Json
 
 pub type Column {
   pub readonly name: Text,

@@ -1,0 +1,61 @@
+// A made-up quarter of orders, and two arguments that people might have about it.
+import time { Date }
+import ./conditions { Entry, Operator }
+import ./counting { Counting }
+import ./definitions { Period }
+import ./pairs { Pair, both }
+import ./setups { Filter, Setup }
+import ./wording { Names }
+
+pub const orders: Str = embed "orders.csv"
+
+pub table Example | figure: Str {
+  customers       | "Active customers"
+  revenue         | "Fourth-quarter revenue"
+}
+
+pub fn Example.names(self) -> Names {
+  Names { figure: @figure, left: "Finance", right: "Marketing" }
+}
+
+const quarter = Period { from: Date.of(2026, 10, 1), to: Date.of(2026, 12, 31) }
+const last_90_days = Period { from: Date.of(2026, 10, 10), to: Date.of(2027, 1, 7) }
+
+pub fn Example.setup(self) -> Setup {
+  match self {
+    :customers => Setup {
+      filters: [
+        filter(1, "status", listing(:one_of, "paid"), listing(:one_of, "paid refunded trial")),
+        filter(2, "account", listing(:none_of, "staff test"), listing(:none_of, "test")),
+        filter(3, "channel", Entry {}, listing(:none_of, "reseller")),
+      ],
+      date_column: Pair { left: "paid_on", right: "ordered_on" },
+      period: Pair { left: quarter, right: last_90_days },
+      counting: Pair {
+        left: Counting { method: :distinct, column: "customer" },
+        right: Counting { method: :distinct_any_case, column: "email" },
+      },
+    }
+    :revenue => Setup {
+      filters: [
+        filter(1, "status", listing(:one_of, "paid"), listing(:one_of, "paid refunded")),
+        filter(2, "account", listing(:none_of, "test"), listing(:none_of, "test")),
+        filter(3, "channel", Entry {}, listing(:none_of, "reseller")),
+      ],
+      date_column: Pair { left: "paid_on", right: "ordered_on" },
+      period: both(quarter),
+      counting: Pair {
+        left: Counting { method: :sum, column: "net" },
+        right: Counting { method: :sum, column: "gross" },
+      },
+    }
+  }
+}
+
+fn filter(id: Int, column: Str, take left: Entry, take right: Entry) -> Filter {
+  Filter { id, column, entries: Pair { left, right } }
+}
+
+fn listing(operator: Operator, words: Str) -> Entry {
+  Entry { operator, values: words.words().list().map(word => Text(word)) }
+}

@@ -1,0 +1,56 @@
+// What the page keeps, all of it in this browser, and what follows from that.
+import json { Json }
+import storage
+import ./rules/amounts { Amount }
+import ./rules/columns { Notation }
+import ./rules/comparisons { Comparison }
+import ./rules/examples { Example }
+import ./rules/fitting
+import ./rules/pairs { Side }
+import ./rules/sheets { Sheet }
+
+pub type Source = example | pasted(text: Text, notation: Notation) | missing
+Source is Json
+
+// The table is kept apart, so that changing a clause doesn't save megabytes again.
+live saved_source = storage.slot("table", Source.example)
+live saved_setup = storage.slot("setup", Example.customers.setup())
+live saved_names = storage.slot("names", Example.customers.names())
+
+pub live source = @saved_source.value
+pub live names = @saved_names.value
+pub live sheet = sheet_from(@source)
+pub live setup = fitting.fitted(@saved_setup.value, @sheet)
+pub live comparison = Comparison(@setup, @sheet)
+
+// Money is shown with its cents, so that a column of figures lines up.
+pub live places: Size = if Side.all.any(side => sums_fractions(side)) { 2 } else { 0 }
+
+fn sheet_from(source: Source) -> Sheet {
+  match source {
+    :example => Sheet.read(examples.orders)
+    :pasted(text, notation) => Sheet.read(text, notation)
+    :missing => Sheet.empty()
+  } catch _ {
+    Sheet.empty()
+  }
+}
+
+fn sums_fractions(side: Side) -> Bool {
+  counting = @setup.counting.on(side)
+  counting.method == :sum and @sheet.column(counting.column).has_fractions()
+}
+
+pub fn show(amount: Amount) -> Text { amounts.show(amount, @places) }
+
+pub fn show_change(amount: Amount) -> Text { amounts.show_change(amount, @places) }
+
+pub fn total(side: Side) -> Amount {
+  if side == :left { @comparison.walk.start } else { @comparison.walk.end }
+}
+
+pub fn open_example(example: Example) {
+  @saved_source.set(:example)
+  @saved_setup.set(example.setup())
+  @saved_names.set(example.names())
+}
