@@ -2,12 +2,14 @@ import widgets/menus
 import ./rules/examples { Example }
 import ./state
 import ./views/totals { Totals }
+import ./views/walk { WalkPanel }
 
 view Page() {
   <div class="page">
     <TopBar/>
     <main>
       <Totals/>
+      <WalkPanel/>
     </main>
   </div>
 }

@@ -23,6 +23,8 @@ pub live sheet = sheet_from(@source)
 pub live setup = fitting.fitted(@saved_setup.value, @sheet)
 pub live comparison = Comparison(@setup, @sheet)
 
+pub live adds_amounts = Side.all.any(side => @setup.counting.on(side).method == :sum)
+
 // Money is shown with its cents, so that a column of figures lines up.
 pub live places: Size = if Side.all.any(side => sums_fractions(side)) { 2 } else { 0 }
 

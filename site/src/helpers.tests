@@ -1,0 +1,71 @@
+// A table that's small enough to work out by hand, for the page tests.
+import json
+import test_tabs { BrowserTab, open_tab }
+import time { Date }
+import ./rules/columns { Notation }
+import ./rules/conditions { Entry }
+import ./rules/counting { Counting }
+import ./rules/definitions { Period }
+import ./rules/pairs { Pair, both }
+import ./rules/setups { Setup }
+import ./rules/wording { Names }
+import ./state { Source }
+
+pub const orders = """
+  customer,plan,region,ordered,paid,gross,net
+  ann,paid,us,2026-01-05,2026-01-06,100,90
+  ann,paid,us,2026-01-20,2026-01-20,50,50
+  bo,trial,us,2026-01-10,2026-01-10,-5,-4
+  cy,paid,eu,2026-01-11,2026-01-12,70,60.5
+  di,trial,us,2026-01-15,,20,20
+  ed,trial,eu,2026-01-16,2026-01-16,9,9
+  flo,paid,us,2025-12-30,2026-01-02,30,25
+  gus,canceled,us,2026-01-17,2026-01-17,8,8
+  bo,trial,us,2026-01-25,2026-01-25,2,1
+  """
+
+pub const customers = Counting { method: :distinct, column: "customer" }
+
+// Finance keeps rows 1, 2, 4 and 7, which were paid in January on a paid plan. Sales keeps rows 1,
+// 2, 3, 5 and 9, which were ordered in January in the US, and not canceled.
+pub fn setup_counting(take left: Counting, take right: Counting) -> Setup {
+  var setup = Setup {
+    date_column: Pair { left: "paid", right: "ordered" },
+    period: both(Period { from: Date.of(2026, 1, 1), to: Date.of(2026, 1, 31) }),
+    counting: Pair { left, right },
+  }
+
+  setup.add_filter("plan")
+  setup.set_entry(1, :left, Entry { operator: :one_of, values: ["paid"] })
+  setup.set_entry(1, :right, Entry { operator: :none_of, values: ["canceled"] })
+  setup.add_filter("region")
+  setup.set_entry(2, :right, Entry { operator: :one_of, values: ["us"] })
+  setup
+}
+
+pub fn open_with(setup: Setup, text: Str = orders) -> BrowserTab {
+  tab = open_tab("/")
+  tab.store(:local, "table", json.encode(Source.pasted(text, Notation {})))
+  tab.store(:local, "setup", json.encode(setup))
+  tab.store(:local, "names", json.encode(Names {
+    figure: "Customers",
+    left: "Finance",
+    right: "Sales",
+  }))
+
+  tab.reload()
+  tab
+}
+
+// Finance counts 3 customers, and Sales counts 5 rows.
+pub fn open_counts() -> BrowserTab { open_with(setup_counting(customers, Counting {})) }
+
+// Finance's net is 225.50, and the gross of Sales is 167.
+pub fn open_sums() -> BrowserTab {
+  open_with(
+    setup_counting(
+      Counting { method: :sum, column: "net" },
+      Counting { method: :sum, column: "gross" },
+    )
+  )
+}

@@ -1,0 +1,59 @@
+.chart { --label-room: 12.5rem; font-variant-numeric: tabular-nums }
+.steps { margin: 0; padding: 0; list-style: none }
+
+.line {
+  display: grid;
+  grid-template-columns: minmax(0, 23rem) minmax(0, 1fr) var(--figure-width) var(--figure-width);
+  grid-template-areas: "about track change running";
+  align-items: center;
+  column-gap: 1rem;
+  padding: 0 0.75rem;
+}
+.heads { padding-bottom: 0.4rem; border-bottom: 1px solid var(--foreground); font-size: 0.8rem; color: var(--muted-foreground) }
+.step { border-top: 1px solid var(--border) }
+.steps + .total { border-top: 1px solid var(--foreground); border-bottom: 3px double var(--foreground) }
+
+.about { display: grid; justify-items: start; gap: 0.1rem; padding: 0.45rem 0; overflow-wrap: anywhere }
+.about small { display: flex; align-items: baseline; gap: 0.4rem; font-size: 0.8rem; line-height: 1.3; color: var(--muted-foreground) }
+
+.change { grid-area: change; text-align: right; font-weight: 700 }
+.running { grid-area: running; text-align: right }
+.heads .change { font-weight: inherit }
+.total .running { font: 700 1.25rem var(--font-heading); font-variant-numeric: lining-nums tabular-nums }
+
+.track { grid-area: track; align-self: stretch; display: flex; flex-direction: column; margin-right: var(--label-room) }
+.heads .track { margin-right: 0 }
+.thread { flex: 1 0 0.6rem; width: 0; border-left: 1px solid var(--muted-foreground); translate: -0.5px }
+.thread.hidden { visibility: hidden }
+
+.lane { position: relative; height: 1.25rem }
+.lane + .lane { margin-top: 5px }
+.lane .bar { display: block; height: 100%; min-width: 3px }
+.lane-label { position: absolute; left: calc(var(--end) + 0.55rem); font-size: 0.8rem; line-height: 1.25rem; white-space: nowrap }
+
+.total-bar { position: relative; box-sizing: border-box; height: 1.5rem; border: 2px solid var(--foreground); print-color-adjust: exact; forced-color-adjust: none }
+.total-bar.left { background: var(--foreground) }
+.total-bar.broken::after {
+  content: "";
+  position: absolute;
+  inset: -4px auto -4px 14px;
+  width: 8px;
+  border-inline: 2px solid var(--foreground);
+  background: var(--card);
+  transform: skewX(-20deg);
+}
+.total-bar.broken.negative::after { inset-inline: auto 14px }
+
+.caption { margin: 0; font-size: 0.8rem; color: var(--muted-foreground) }
+
+/* On a narrow screen, each step's bars go under its words, and each label goes over its bar. */
+@media (max-width: 62rem) {
+  .chart { --label-room: 0px }
+  .line { grid-template-columns: minmax(0, 1fr) auto auto; grid-template-areas: "about change running" "track track track"; align-items: baseline; padding-inline: 0.25rem }
+  .total { padding-top: 0.5rem }
+  .heads .track { display: none }
+  .thread { visibility: hidden }
+  .lane { height: auto }
+  .lane .bar { height: 1rem }
+  .lane-label { position: static; display: block; white-space: normal }
+}

@@ -1,0 +1,115 @@
+// The walk as a waterfall that runs down the page, with a line for each step.
+import ../rules/amounts { Amount }
+import ../rules/charts { Lane, Scale }
+import ../rules/marks
+import ../rules/pairs { Side }
+import ../rules/setups { Clause }
+import ../rules/walks { Step }
+import ../rules/wording
+import ../state
+import ./sides { SideName }
+import ./swatches { Swatch }
+
+live scale = Scale(state.comparison.walk)
+
+pub view Chart() {
+  <div class="chart">
+    <div class="line heads" aria-hidden="true">
+      <span>"Difference"</span>
+      <span class="track">"Rows gained and lost"</span>
+      <span class="change">"Change"</span>
+      <span class="running">"So far"</span>
+    </div>
+    <TotalLine side={:left}/>
+    <ol class="steps" aria-label="Steps">
+      for clause in state.comparison.differences key clause {
+        <li><StepLine clause={clause}/></li>
+      }
+    </ol>
+    <TotalLine side={:right}/>
+  </div>
+  if @scale.is_broken() {
+    <p class="caption">
+      "The two totals' bars are broken, so that the steps are large enough to see."
+    </p>
+  }
+}
+
+view TotalLine(side: Side) {
+  live total = state.total(side)
+  live bar = @scale.bar(0, @total)
+
+  <div class="line total">
+    <SideName side={side}/>
+    <div class="track" aria-hidden="true">
+      <Thread at={@total} is_hidden={side == :left}/>
+      <div
+        class="total-bar {side.name}"
+        class.broken={@scale.is_broken()}
+        class.negative={@total < 0}
+        style.margin-left="{@bar.left}%"
+        style.width="{@bar.width}%"
+      ></div>
+      <Thread at={@total} is_hidden={side == :right}/>
+    </div>
+    <span class="running">{state.show(@total)}</span>
+  </div>
+}
+
+view StepLine(clause: Clause) {
+  at = state.comparison.differences.find(clause) else return
+  step = state.comparison.walk.steps[at]
+
+  <div class="line step">
+    <div class="about">
+      <strong class="title">"{at + 1}. {wording.title(state.setup, clause)}"</strong>
+      for side in Side.all {
+        <small>
+          <SideName side={side} is_brief={true}/>
+          <span class="phrase">{wording.phrase(state.setup, clause, side)}</span>
+        </small>
+      }
+    </div>
+    <Lanes step={step}/>
+    <span class="change">{state.show_change(step.change())}</span>
+    <span class="running">{state.show(step.after)}</span>
+  </div>
+}
+
+view Lanes(step: Step) {
+  live lanes = charts.lanes(step)
+
+  <div class="track">
+    <Thread at={step.before}/>
+    for lane in @lanes key lane.part.kind { <LaneBar lane={lane}/> }
+    if @lanes.is_empty() {
+      <div class="lane" style.--end="{@scale.percent(step.before)}%">
+        <span class="lane-label muted">"no rows move"</span>
+      </div>
+    }
+    <Thread at={step.after}/>
+  </div>
+}
+
+view LaneBar(lane: Lane) {
+  bar = @scale.bar(lane.from, lane.to)
+
+  <div class="lane" style.--end="{bar.left + bar.width}%">
+    <span class="lane-label">
+      <b>{lane.part.rows.with_commas()}</b>
+      " {marks.label(lane.part.kind)}"
+      if state.adds_amounts { " ({state.show_change(lane.part.amount)})" }
+    </span>
+    <Swatch
+      kind={lane.part.kind}
+      class="bar"
+      style.margin-left="{bar.left}%"
+      style.width="{bar.width}%"
+    />
+  </div>
+}
+
+// The line that carries the running total from one bar to the next.
+view Thread(at: Amount, is_hidden: Bool = false) {
+  <div class="thread" class.hidden={is_hidden} style.margin-left="{@scale.percent(at)}%"></div>
+}

@@ -1,0 +1,45 @@
+import ../rules/marks
+import ../rules/pairs { Side }
+import ../rules/walks
+import ../state
+import ./chart { Chart }
+import ./swatches { Swatch }
+
+pub view WalkPanel() {
+  <section class="panel" style.--figure-width="{figure_width() * 9}px">
+    <header>
+      <h2>"From {state.names.of(:left)}'s total to {state.names.of(:right)}'s"</h2>
+      <Legend/>
+    </header>
+    <Chart/>
+    <p class="equation">{equation()}</p>
+  </section>
+}
+
+// Each line is a grid of its own, so they have to be told how wide the longest figure is.
+fn figure_width() -> Int {
+  steps = state.comparison.walk.steps
+  figures =
+    Side.all.map(side => state.total(side)) + steps.flat_map(step => [step.after, step.change()])
+  max(7, (figures.map(figure => state.show_change(figure).char_count()).max() else 0) + 2)
+}
+
+fn equation() -> Text {
+  walk = state.comparison.walk
+  terms = walk.steps.map(
+    step => "{if step.change() < 0 { "−" } else { "+" }} {state.show(step.change().abs())} "
+  )
+  "{state.show(walk.start)} {terms.join("")}= {state.show(walk.end)}"
+}
+
+view Legend() {
+  live parts = state.comparison.walk.steps.flat_map(step => step.parts)
+
+  <ul class="legend" aria-label="Patterns">
+    for kind in walks.kinds key kind {
+      if @parts.any(part => part.kind == kind and part.rows > 0) {
+        <li><Swatch kind={kind}/>{marks.label(kind)}</li>
+      }
+    }
+  </ul>
+}
