@@ -31,6 +31,11 @@ pub fn Report.new(definition: Definition, sheet: Sheet) -> Report {
 
 pub fn Report.unit_of(self, row: Size) -> Size? { @unit_at[row] }
 
+// The first row that's kept of the unit that this row belongs to.
+pub fn Report.first_kept_with(self, row: Size) -> Size? {
+  @units[try @unit_at[row]].rows.first_where(member => @kept[member])
+}
+
 // Whether the report counts the unit that this row belongs to, through this row or another.
 fn Report.counts(self, row: Size) -> Bool { @unit_at[row] is some(unit) and @is_counted[unit] }
 

@@ -68,3 +68,16 @@ pub fn Verdicts.add_ways(self, edit found: Set<Way>, row: Size, given: Way) {
     found.add(way.taking(@column_place, date.column_side).taking(@period_place, date.period_side))
   }
 }
+
+// The clauses by which one side leaves this row out.
+pub fn Verdicts.refusals(self, row: Size, side: Side) -> List<Clause> {
+  var found =
+    @filters.filter_map(filter => if filter.keeps.on(side)[row] { none } else { filter.clause })
+  for date in @dates {
+    if date.column_side == side and date.period_side == side and not date.keeps[row] {
+      found.push(:period)
+    }
+  }
+
+  found
+}
