@@ -1,6 +1,7 @@
 import widgets/menus
 import ./rules/examples { Example }
 import ./state
+import ./views/rows { RowsPanel }
 import ./views/totals { Totals }
 import ./views/walk { WalkPanel }
 
@@ -10,6 +11,7 @@ view Page() {
     <main>
       <Totals/>
       <WalkPanel/>
+      <RowsPanel/>
     </main>
   </div>
 }

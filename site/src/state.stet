@@ -6,6 +6,7 @@ import ./rules/columns { Notation }
 import ./rules/comparisons { Comparison }
 import ./rules/examples { Example }
 import ./rules/fitting
+import ./rules/ledger
 import ./rules/pairs { Side }
 import ./rules/sheets { Sheet }
 
@@ -22,6 +23,7 @@ pub live names = @saved_names.value
 pub live sheet = sheet_from(@source)
 pub live setup = fitting.fitted(@saved_setup.value, @sheet)
 pub live comparison = Comparison(@setup, @sheet)
+pub live outcomes = List.filled_by(@sheet.row_count, row => ledger.outcome(@comparison, row))
 
 pub live adds_amounts = Side.all.any(side => @setup.counting.on(side).method == :sum)
 

@@ -14,6 +14,7 @@
 .steps + .total { border-top: 1px solid var(--foreground); border-bottom: 3px double var(--foreground) }
 
 .about { display: grid; justify-items: start; gap: 0.1rem; padding: 0.45rem 0; overflow-wrap: anywhere }
+.title { font-weight: 700; color: var(--foreground); text-align: left; text-decoration: underline 1px var(--muted-foreground); text-underline-offset: 3px; white-space: normal }
 .about small { display: flex; align-items: baseline; gap: 0.4rem; font-size: 0.8rem; line-height: 1.3; color: var(--muted-foreground) }
 
 .change { grid-area: change; text-align: right; font-weight: 700 }

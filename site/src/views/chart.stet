@@ -7,6 +7,7 @@ import ../rules/setups { Clause }
 import ../rules/walks { Step }
 import ../rules/wording
 import ../state
+import ./rows
 import ./sides { SideName }
 import ./swatches { Swatch }
 
@@ -62,7 +63,9 @@ view StepLine(clause: Clause) {
 
   <div class="line step">
     <div class="about">
-      <strong class="title">"{at + 1}. {wording.title(state.setup, clause)}"</strong>
+      <button class="link title" on.click={rows.bring_up(:step(clause))}>
+        "{at + 1}. {wording.title(state.setup, clause)}"
+      </button>
       for side in Side.all {
         <small>
           <SideName side={side} is_brief={true}/>

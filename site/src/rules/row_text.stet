@@ -1,0 +1,41 @@
+// The ledger in words, for the table of rows and for its download.
+import ./comparisons { Comparison }
+import ./ledger { Outcome, Standing }
+import ./marks
+import ./setups { Clause, Setup }
+import ./wording
+
+pub fn standing(found: Standing, setup: Setup) -> Text {
+  match found {
+    :counted => "Counted"
+    :counted_through(row) => "Counted, through row {row + 1}"
+    :repeat_of(row) => "Repeat of row {row + 1}"
+    :nothing_to_count => "Nothing to count"
+    :left_out(clauses) =>
+      "Left out by {wording.list(clauses.map(clause => refuser(clause, setup)), "and")}"
+  }
+}
+
+fn refuser(clause: Clause, setup: Setup) -> Text {
+  if clause is :filter(id) and setup.filter(id) is some(filter) { filter.column } else { "date" }
+}
+
+pub fn outcome(found: Outcome, row: Size, comparison: Comparison) -> Text {
+  match found {
+    :moves(step, kind) => "Step {step + 1}: {marks.label(kind)}"
+    :follows(step, carrier) => "Step {step + 1}: goes with row {carrier + 1}"
+    :cancels_out => if comparison.walk.shares[row].left == 0 {
+      "Cancels out: in neither total"
+    } else {
+      "Cancels out: in both totals"
+    }
+    :stays => "No change"
+  }
+}
+
+// Names the steps that share a row. It's empty if there's only one.
+pub fn overlap(row: Size, comparison: Comparison) -> Text {
+  steps = comparison.causes[row]
+  if steps.size < 2 { return "" }
+  "Affected by steps {wording.list(steps.map(step => "{step + 1}"), "and")}"
+}
