@@ -8,6 +8,7 @@ import ./rules/examples { Example }
 import ./rules/fitting
 import ./rules/ledger
 import ./rules/pairs { Side }
+import ./rules/setups { Setup }
 import ./rules/sheets { Sheet }
 
 pub type Source = example | pasted(text: Text, notation: Notation) | missing
@@ -57,4 +58,10 @@ pub fn open_example(example: Example) {
   @saved_source.set(:example)
   @saved_setup.set(example.setup())
   @saved_names.set(example.names())
+}
+
+pub fn change_setup(make_change: fn(edit Setup)) {
+  var next = copy @setup
+  make_change(edit next)
+  @saved_setup.set(next)
 }

@@ -1,5 +1,9 @@
 .chart { --label-room: 12.5rem; font-variant-numeric: tabular-nums }
-.steps { margin: 0; padding: 0; list-style: none }
+
+/* The steps are lines of one ledger, and not cards, so that their bars share a scale with the totals'. */
+.steps { gap: 0; margin: 0; padding: 0 }
+.steps :global(.sortable-row) { position: relative; display: block; margin: 0; padding: 0; border-width: 0 0 1px; border-radius: 0; background: var(--card) }
+.steps :global(.sortable-handle) { position: absolute; top: 0.3rem; left: -0.25rem; margin: 0 }
 
 .line {
   display: grid;
@@ -7,11 +11,11 @@
   grid-template-areas: "about track change running";
   align-items: center;
   column-gap: 1rem;
-  padding: 0 0.75rem;
+  padding: 0 0.25rem 0 2rem;
 }
 .heads { padding-bottom: 0.4rem; border-bottom: 1px solid var(--foreground); font-size: 0.8rem; color: var(--muted-foreground) }
-.step { border-top: 1px solid var(--border) }
-.steps + .total { border-top: 1px solid var(--foreground); border-bottom: 3px double var(--foreground) }
+.total { border-bottom: 1px solid var(--border) }
+.total:last-child { margin-top: -1px; position: relative; border-top: 1px solid var(--foreground); border-bottom: 3px double var(--foreground) }
 
 .about { display: grid; justify-items: start; gap: 0.1rem; padding: 0.45rem 0; overflow-wrap: anywhere }
 .title { font-weight: 700; color: var(--foreground); text-align: left; text-decoration: underline 1px var(--muted-foreground); text-underline-offset: 3px; white-space: normal }
@@ -50,7 +54,7 @@
 /* On a narrow screen, each step's bars go under its words, and each label goes over its bar. */
 @media (max-width: 62rem) {
   .chart { --label-room: 0px }
-  .line { grid-template-columns: minmax(0, 1fr) auto auto; grid-template-areas: "about change running" "track track track"; align-items: baseline; padding-inline: 0.25rem }
+  .line { grid-template-columns: minmax(0, 1fr) auto auto; grid-template-areas: "about change running" "track track track"; align-items: baseline }
   .total { padding-top: 0.5rem }
   .heads .track { display: none }
   .thread { visibility: hidden }

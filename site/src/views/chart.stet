@@ -1,4 +1,5 @@
 // The walk as a waterfall that runs down the page, with a line for each step.
+import extra/sortable { Sortable }
 import ../rules/amounts { Amount }
 import ../rules/charts { Lane, Scale }
 import ../rules/marks
@@ -22,11 +23,17 @@ pub view Chart() {
       <span class="running">"So far"</span>
     </div>
     <TotalLine side={:left}/>
-    <ol class="steps" aria-label="Steps">
-      for clause in state.comparison.differences key clause {
-        <li><StepLine clause={clause}/></li>
-      }
-    </ol>
+    <Sortable
+      class="steps"
+      label="Steps"
+      items={state.comparison.differences}
+      id={clause => clause}
+      name={clause => wording.title(state.setup, clause)}
+      by_handle_only={true}
+      on.move={move_step(value)}
+    >
+      view row(clause) { <StepLine clause={clause}/> }
+    </Sortable>
     <TotalLine side={:right}/>
   </div>
   if @scale.is_broken() {
@@ -34,6 +41,12 @@ pub view Chart() {
       "The two totals' bars are broken, so that the steps are large enough to see."
     </p>
   }
+}
+
+fn move_step(move: sortable.Move<Clause>) {
+  var order = copy state.comparison.differences
+  move.apply(edit order, clause => clause)
+  state.change_setup(setup => setup.order = order)
 }
 
 view TotalLine(side: Side) {

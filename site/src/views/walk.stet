@@ -3,6 +3,7 @@ import ../rules/pairs { Side }
 import ../rules/walks
 import ../state
 import ./chart { Chart }
+import ./order { OrderNotes }
 import ./swatches { Swatch }
 
 pub view WalkPanel() {
@@ -13,6 +14,7 @@ pub view WalkPanel() {
     </header>
     <Chart/>
     <p class="equation">{equation()}</p>
+    if state.comparison.differences.size > 1 { <OrderNotes/> }
   </section>
 }
 

@@ -1,0 +1,38 @@
+// Says which rows the order of the steps matters to.
+import icons { Icon }
+import ../state
+import ./rows
+
+pub view OrderNotes() {
+  live dependent = state.comparison.walk.shares.count(share => share.depends_on_order)
+  live canceled = state.outcomes.count(outcome => outcome == :cancels_out)
+
+  <div class="order-notes">
+    <div class="note">
+      <Icon name={icons.shuffle}/>
+      if @dependent == 0 {
+        <p>"No step depends on the order. Each would move the same rows wherever it came."</p>
+      } else {
+        <p>
+          <button class="link" on.click={rows.bring_up(:order_dependent)}>
+            "{@dependent.with_noun("row depends", "rows depend")} on the order of the steps."
+          </button>
+          " A row that several differences affect is counted once, at the step that settles it. "
+          "Drag a step to another place and such a row may change steps, but the gap stays the same."
+        </p>
+      }
+    </div>
+    if @canceled > 0 {
+      <div class="note">
+        <Icon name={icons.circle_slash_2}/>
+        <p>
+          <button class="link" on.click={rows.bring_up(:canceled_out)}>
+            "{@canceled.with_noun("row cancels", "rows cancel")} out."
+          </button>
+          " Depending on the order, one difference would bring such a row in and another would take it "
+          "out. It's in both totals or in neither, so no step counts it."
+        </p>
+      </div>
+    }
+  </div>
+}
