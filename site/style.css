@@ -16,6 +16,7 @@ body { background: var(--paper) }
 .top-bar { display: flex; flex-wrap: wrap; align-items: center; gap: 0.4rem; padding: 0.6rem 0; border-bottom: 3px double var(--foreground) }
 .wordmark { margin-right: auto; font: italic 600 1.1rem var(--font-heading) }
 
-.panel { display: grid; grid-template-columns: minmax(0, 1fr); gap: 0.9rem; padding: clamp(0.75rem, 2vw, 1.5rem); border: 1px solid var(--border); border-radius: var(--radius); background: var(--card) }
+.panel { --background: var(--card); display: grid; grid-template-columns: minmax(0, 1fr); gap: 0.9rem; padding: clamp(0.75rem, 2vw, 1.5rem); border: 1px solid var(--border); border-radius: var(--radius); background: var(--card) }
 .panel > header { display: flex; flex-wrap: wrap; align-items: center; justify-content: space-between; gap: 0.5rem 2rem }
+.panel > p { margin: 0 }
 .panel h2 { margin: 0; font: 600 1.4rem/1.2 var(--font-heading); overflow-wrap: anywhere }

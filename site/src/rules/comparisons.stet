@@ -30,15 +30,15 @@ pub fn Comparison.new(setup: Setup, sheet: Sheet) -> Comparison {
   claim result.walk.steps.size == result.differences.size
 
   differences = setup.differences()
-  runs = run_both(setup, sheet)
-  left = runs.left.report.shares(runs.left.carriers)
-  right = runs.right.report.shares(runs.right.carriers)
   judge = Judge {
     verdicts: Verdicts(setup, sheet, differences),
     step_count: Place(differences.size),
     counting_place: verdicts.place_of(:counting, differences),
   }
 
+  runs = judge.run_both(setup, sheet)
+  left = runs.left.report.shares(runs.left.carriers)
+  right = runs.right.report.shares(runs.right.carriers)
   (shares, causes) = judge.trace(left, right, runs)
   Comparison {
     walk: Walk(shares, differences.size),
@@ -54,20 +54,23 @@ spec fn total_on(side: Side, setup: Setup, sheet: Sheet) -> Amount {
   counting.worth_kept(definition.counting.units(sheet), definition.keeps(sheet))
 }
 
-fn run_both(setup: Setup, sheet: Sheet) -> Pair<Run> {
+// The row that stands for this row's unit, if it has a unit.
+pub fn Run.carrier_of(self, row: Size) -> Size? { @carriers[try @report.unit_of(row)] }
+
+type Judge { verdicts: Verdicts, step_count: Place, counting_place: Place? }
+
+fn Judge.run_both(self, setup: Setup, sheet: Sheet) -> Pair<Run> {
   left = Report(setup.definition(:left), sheet)
   right = Report(setup.definition(:right), sheet)
-  (on_left, on_right) = reports.choose_carriers(left, right)
+  (on_left, on_right) = reports.choose_carriers(left, right, row => {
+    Side.all.sum(side => @verdicts.refusals(row, side).size)
+  })
+
   Pair {
     left: Run { report: left, carriers: on_left },
     right: Run { report: right, carriers: on_right },
   }
 }
-
-// The row that stands for this row's unit, if it has a unit.
-pub fn Run.carrier_of(self, row: Size) -> Size? { @carriers[try @report.unit_of(row)] }
-
-type Judge { verdicts: Verdicts, step_count: Place, counting_place: Place? }
 
 fn Judge.trace(
   self,

@@ -48,3 +48,17 @@ test "a customer whom each report finds on a different row is in no step" {
   expect standing(found, 0, :right) == :counted_through(1)
   expect standing(found, 2, :left) == :nothing_to_count
 }
+
+test "a lost customer is shown on the row that came closest to being kept" {
+  found = compared(
+    """
+      customer,plan,region,ordered,paid
+      al,paid,eu,2025-12-05,2026-01-05
+      al,paid,eu,2026-01-05,2026-01-05
+      """,
+    customers,
+  )
+  expect standing(found, 1, :right) == :left_out([:filter(2)])
+  expect outcomes_of(found)
+    == [Outcome.follows(1, 1), :moves(1, Kind { movement: :lost, depends_on_order: false })]
+}

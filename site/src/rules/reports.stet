@@ -55,7 +55,12 @@ pub fn Report.shares(self, carriers: [Size]) -> List<Amount> {
 
 // Picks a carrier for each unit of each report. Where it can, it has one row carry a unit of both,
 // so that a customer who's in both totals isn't shown as lost on one row and gained on another.
-pub fn choose_carriers(left: Report, right: Report) -> (List<Size>, List<Size>) {
+// Otherwise it picks the kept row that the fewest clauses object to, which best explains her move.
+pub fn choose_carriers(
+  left: Report,
+  right: Report,
+  objections: fn(Size) -> Int,
+) -> (List<Size>, List<Size>) {
   var on_left = List<Size?>.filled(left.units.size, none)
   var on_right = List<Size?>.filled(right.units.size, none)
 
@@ -72,14 +77,15 @@ pub fn choose_carriers(left: Report, right: Report) -> (List<Size>, List<Size>) 
     }
   }
 
-  left.carry_by_kept_rows(edit on_left)
-  right.carry_by_kept_rows(edit on_right)
+  left.carry_by_kept_rows(edit on_left, objections)
+  right.carry_by_kept_rows(edit on_right, objections)
   (left.carry_the_rest(on_left, on_right), right.carry_the_rest(on_right, on_left))
 }
 
-fn Report.carry_by_kept_rows(self, edit carriers: List<Size?>) {
+fn Report.carry_by_kept_rows(self, edit carriers: List<Size?>, objections: fn(Size) -> Int) {
   for at, unit in @units {
-    if carriers[at] is none { carriers[at] = unit.rows.first_where(row => @kept[row]) }
+    if carriers[at] is not none { continue }
+    carriers[at] = unit.rows.filter(row => @kept[row]).min_by(row => objections(row))
   }
 }
 

@@ -37,6 +37,15 @@ pub fn Setup.filter(self, id: Int) -> read Filter? {
   @filters.first_where(filter => filter.id == id)
 }
 
+// The columns that either side reads in a clause.
+pub fn Setup.columns_in(self, clause: Clause) -> List<Text> {
+  match clause {
+    :filter(id) => [(@filter(id) else return []).column]
+    :date_column | :period => [@date_column.left, @date_column.right]
+    :counting => [@counting.left.column, @counting.right.column]
+  }
+}
+
 pub fn Setup.differs(self, clause: Clause) -> Bool {
   match clause {
     :filter(id) =>

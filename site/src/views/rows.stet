@@ -3,6 +3,7 @@ import fields
 import extra/data_table
 import ../rules/amounts { Amount }
 import ../rules/ledger { Selection }
+import ../rules/pairs { Side }
 import ../rules/row_text
 import ../rules/wording
 import ../state
@@ -51,6 +52,14 @@ pub view RowsPanel() {
         </select>
       </label>
     </header>
+    if Side.all.any(
+      side => state.setup.counting.on(side).method is :distinct | :distinct_any_case
+    ) {
+      <p class="muted">
+        "Where different values are counted, one row stands for each value. The value's other rows "
+        "can keep it in a total too, so the steps that affect them affect that row."
+      </p>
+    }
     // Each selection starts on its first page, and without the last one's search.
     <RowsTable key={describe(@selection)}/>
   </section>
@@ -66,16 +75,29 @@ fn describe(choice: Selection) -> Text {
   }
 }
 
+// The cells that explain a step come before the verdicts, where they're seen without scrolling.
+fn arranged_columns() -> List<data_table.Column> {
+  pasted = cells.columns(state.sheet)
+  telling = if @selection is :step(clause) { state.setup.columns_in(clause) } else { [] }
+  (first, rest) = (pasted[..min(1, pasted.size)], pasted[min(1, pasted.size)..])
+  var columns: List<data_table.Column> = [data_table.column("number", "Row", also_shows: ["words"])]
+  columns.extend(first)
+  columns.append(rest.filter(column => telling.has(column.label)))
+  columns.push(data_table.column("change", "Change", searchable: false))
+  columns.push(data_table.column("outcome", "In the walk", also_shows: ["overlap"]))
+  for side in Side.all {
+    columns.push(data_table.column(side.name, state.names.of(side)))
+  }
+
+  columns + rest.filter(column => not telling.has(column.label))
+}
+
 view RowsTable() {
+  var query = data_table.Query { page_size: 10 }
   live lines = ledger.select(state.comparison, state.outcomes, @selection).map(row => line_for(row))
-  live columns = [
-    data_table.column("number", "Row", also_shows: ["words"]),
-    data_table.column("outcome", "In the walk", also_shows: ["overlap"]),
-    data_table.column("change", "Change", searchable: false),
-    data_table.column("left", state.names.of(:left)),
-    data_table.column("right", state.names.of(:right)),
-  ] + cells.columns(state.sheet)
-  live table = data_table.table(@lines, line => "{line.number}", @columns)
+  live columns = arranged_columns()
+  live table =
+    data_table.table(@lines, line => "{line.number}", @columns, @query, on.query: @query = value)
 
   <data_table.DataTable
     table={@table}
