@@ -20,3 +20,11 @@ body { background: var(--paper) }
 .panel > header { display: flex; flex-wrap: wrap; align-items: center; justify-content: space-between; gap: 0.5rem 2rem }
 .panel > p { margin: 0 }
 .panel h2 { margin: 0; font: 600 1.4rem/1.2 var(--font-heading); overflow-wrap: anywhere }
+.panel tr:not(:hover) { --row-background: var(--card) }
+
+.stage { display: grid; grid-template-columns: minmax(0, 1fr); gap: 1.25rem; margin: 0; padding: 0 }
+
+/* The tabs are numbered, and the open one is marked by its weight and a heavy line. */
+[role=tablist] { counter-reset: stage; margin: 0 }
+[role=tab]::before { counter-increment: stage; content: counter(stage) / ""; margin-right: 0.15rem; font: italic 600 1.1em var(--font-heading) }
+[role=tab][aria-selected=true] { font-weight: 700; box-shadow: inset 0 -3px var(--foreground) }

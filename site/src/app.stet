@@ -1,6 +1,9 @@
 import widgets/menus
+import widgets/tabs
 import ./rules/examples { Example }
+import ./stages { Stage }
 import ./state
+import ./views/editor { EditorPanel }
 import ./views/rows { RowsPanel }
 import ./views/totals { Totals }
 import ./views/walk { WalkPanel }
@@ -10,10 +13,30 @@ view Page() {
     <TopBar/>
     <main>
       <Totals/>
-      <WalkPanel/>
-      <RowsPanel/>
+      <Stages/>
     </main>
   </div>
+}
+
+view Stages() {
+  <tabs.Tabs
+    id="stages"
+    aria-label="Stages"
+    items={Stage.all}
+    selected={stages.current}
+    on.select={stages.go_to(value)}
+  >
+    view label(stage) { {stage.label} }
+  </tabs.Tabs>
+  <tabs.Panel id="stages" class="stage">
+    match stages.current {
+      :definitions => <EditorPanel/>
+      :walk => {
+        <WalkPanel/>
+        <RowsPanel/>
+      }
+    }
+  </tabs.Panel>
 }
 
 view TopBar() {

@@ -10,6 +10,7 @@ import ./rules/ledger
 import ./rules/pairs { Side }
 import ./rules/setups { Setup }
 import ./rules/sheets { Sheet }
+import ./rules/wording { Names }
 
 pub type Source = example | pasted(text: Text, notation: Notation) | missing
 Source is Json
@@ -65,3 +66,5 @@ pub fn change_setup(make_change: fn(edit Setup)) {
   make_change(edit next)
   @saved_setup.set(next)
 }
+
+pub fn rename(names: Names) { @saved_names.set(names) }

@@ -1,0 +1,10 @@
+// The page's tabs, in the order that the work is done.
+
+pub table Stage | label: Str {
+  definitions   | "Definitions"
+  walk          | "Walk"
+}
+
+pub var current = Stage.walk
+
+pub fn go_to(stage: Stage) { @current = stage }

@@ -1,0 +1,202 @@
+// The two definitions side by side, with a line for each clause.
+import icons { Icon }
+import widgets/menus
+import ../rules/counting { Counting, Method }
+import ../rules/definitions { Period }
+import ../rules/fitting
+import ../rules/pairs { Side }
+import ../rules/setups { Clause, Filter }
+import ../rules/wording { Names }
+import ../state
+import ./filter_fields { FilterFields, Hint }
+import ./sides { SideName }
+
+pub view EditorPanel() {
+  <section class="panel">
+    <header><h2>"How each report defines it"</h2></header>
+    <div class="clauses" tabindex="-1">
+      <NameFields/>
+      for filter in state.setup.filters { <FilterLine filter={filter}/> }
+      <AddFilter/>
+      <DateLines/>
+      <ClauseLine clause={:counting}>
+        view fields(side, label) { <CountingFields side={side} label={label}/> }
+      </ClauseLine>
+    </div>
+  </section>
+}
+
+view NameFields() {
+  <div class="clause names">
+    <label>
+      "The figure"
+      <input
+        placeholder="Active customers"
+        value={state.names.figure}
+        on.input={state.rename(Names { ..state.names, figure: value })}
+      />
+    </label>
+    <label>
+      "Report A"
+      <input
+        placeholder="Finance"
+        value={state.names.left}
+        on.input={state.rename(Names { ..state.names, left: value })}
+      />
+    </label>
+    <label>
+      "Report B"
+      <input
+        placeholder="Marketing"
+        value={state.names.right}
+        on.input={state.rename(Names { ..state.names, right: value })}
+      />
+    </label>
+  </div>
+}
+
+// `fields` draws one side's fields, and is given a label that says whose and which they are.
+view ClauseLine(clause: Clause, fields: view(Side, Text), children: view()) {
+  live title = wording.title(state.setup, clause)
+  live differs = state.setup.differs(clause)
+
+  <div class="clause" role="group" aria-label={@title}>
+    <div class="about">
+      <h3>{@title}</h3>
+      <span class="likeness" class.differs={@differs}>
+        if @differs { "≠ Differs" } else { "= Same" }
+      </span>
+      children()
+    </div>
+    for side in Side.all {
+      <div class="side">
+        <SideName side={side} is_brief={true}/>
+        <div class="fields">fields(side, "{state.names.of(side)}: {@title}")</div>
+      </div>
+    }
+  </div>
+}
+
+view FilterLine(filter: Filter) {
+  <ClauseLine clause={:filter(filter.id)}>
+    view fields(side, label) {
+      <FilterFields
+        column={filter.column}
+        entry={filter.entries.on(side)}
+        label={label}
+        on.change={state.change_setup(setup => setup.set_entry(filter.id, side, value))}
+      />
+    }
+    <button
+      class="ghost icon small"
+      aria-label="Remove {wording.title(state.setup, :filter(filter.id))}"
+      on.click={state.change_setup(setup => setup.remove_filter(filter.id))}
+    >
+      <Icon name={icons.trash_2}/>
+    </button>
+  </ClauseLine>
+}
+
+view AddFilter() {
+  live is_full = state.setup.filters.size == setups.max_filters
+
+  <div class="clause add">
+    <menus.Menu disabled={@is_full}>
+      view label() { <Icon name={icons.plus}/> "Add a filter" }
+      for column in state.sheet.columns key column.name {
+        <menus.MenuItem on.click={state.change_setup(setup => setup.add_filter(column.name))}>
+          {column.name}
+        </menus.MenuItem>
+      }
+    </menus.Menu>
+    <small class="muted">
+      if @is_full {
+        "There can be {setups.max_filters} filters at most."
+      } else {
+        "A report keeps a row only if it passes all of that report's filters."
+      }
+    </small>
+  </div>
+}
+
+view DateLines() {
+  live columns = state.sheet.names_of(:date)
+
+  if @columns.is_empty() {
+    <p class="clause muted">
+      <span class="across">
+        "This table has no column of dates, so neither report has a period."
+      </span>
+    </p>
+    return
+  }
+  <ClauseLine clause={:date_column}>
+    view fields(side, label) {
+      <select
+        aria-label={label}
+        value={state.setup.date_column.on(side)}
+        on.change={state.change_setup(setup => setup.date_column.set(side, value))}
+      >
+        for column in @columns { <option value={column}>{column}</option> }
+      </select>
+    }
+  </ClauseLine>
+  <ClauseLine clause={:period}>
+    view fields(side, label) { <PeriodFields side={side} label={label}/> }
+  </ClauseLine>
+}
+
+view PeriodFields(side: Side, label: Str) {
+  live period = state.setup.period.on(side)
+
+  fn change(next: Period) { state.change_setup(setup => setup.period.set(side, next)) }
+
+  <input
+    type="date"
+    aria-label="{label}, first day"
+    value={@period.from}
+    on.change={change(Period { ..@period, from: value })}
+  />
+  <span>"through"</span>
+  <input
+    type="date"
+    aria-label="{label}, last day"
+    value={@period.to}
+    on.change={change(Period { ..@period, to: value })}
+  />
+  if @period.is_backward() {
+    <Hint>"This period ends before it begins, so no row is in it."</Hint>
+  }
+}
+
+view CountingFields(side: Side, label: Str) {
+  live way = state.setup.counting.on(side)
+
+  fn change(next: Counting) { state.change_setup(setup => setup.counting.set(side, next)) }
+
+  <select
+    aria-label={label}
+    value={@way.method}
+    on.change={change(fitting.with_method(@way, value, state.sheet))}
+  >
+    for method in Method.all {
+      <option
+        value={method.name}
+        disabled={method == :sum and state.sheet.names_of(:number).is_empty()}
+      >
+        {method.label}
+      </option>
+    }
+  </select>
+  if @way.method != :rows {
+    <select
+      aria-label="{label}, column"
+      value={@way.column}
+      on.change={change(Counting { ..@way, column: value })}
+    >
+      for column in fitting.columns_for(@way.method, state.sheet) {
+        <option value={column}>{column}</option>
+      }
+    </select>
+  }
+}

@@ -1,0 +1,101 @@
+import test_tabs { BrowserTab, css, role }
+import ../helpers { open_counts, open_with }
+import ../rules/setups { Setup }
+
+with test_tabs
+
+fn totals(tab: BrowserTab) -> Text { tab.texts(css(".totals dd")).join(" ") }
+
+fn editing(take tab: BrowserTab) -> BrowserTab {
+  tab.click("Definitions")
+  tab
+}
+
+fn add_filter(tab: BrowserTab, column: Str) {
+  tab.click("Add a filter")
+  tab.click(role(:menuitem, column))
+}
+
+fn pick(tab: BrowserTab, field: Str, value: Str) {
+  tab.type(field, value)
+  tab.click(css("[role=option] .value", text: value))
+  tab.press("escape")
+}
+
+test "each side is set up clause by clause, and its total follows" {
+  tab = editing(open_with(Setup {}))
+  expect totals(tab) == "9 0 9"
+  add_filter(tab, "plan")
+  tab.type("Finance: Filter on plan", "is one of")
+  pick(tab, "Finance: Filter on plan, values", "paid")
+  expect totals(tab) == "4 +5 9"
+
+  tab.type("Sales: Way of counting", "Count different values")
+  expect totals(tab) == "4 +3 7"
+  tab.type("Sales: Date column", "paid")
+  tab.type("Sales: Period, first day", "2026-01-12")
+  tab.press("tab")
+  expect totals(tab) == "4 +1 5"
+  tab.type("Sales: Way of counting, column", "region")
+  tab.reload()
+  expect totals(tab) == "4 −2 2"
+}
+
+test "each clause says in words whether it differs" {
+  tab = editing(open_counts())
+  expect tab.texts(css(".likeness"))
+    == ["≠ Differs", "≠ Differs", "≠ Differs", "= Same", "≠ Differs"]
+  tab.click("Remove Filter on plan")
+  expect tab.texts(css(".clause h3"))[0] == "Filter on region" and totals(tab) == "6 0 6"
+}
+
+test "a half-filled filter says that it isn't applied, until it's finished" {
+  tab = editing(open_with(Setup {}))
+  add_filter(tab, "gross")
+  tab.type("Sales: Filter on gross", "is at least")
+  tab.type("Sales: Filter on gross, number", "5,0")
+  expect tab.has_text(css(".hint"), "Not applied yet") and totals(tab) == "9 0 9"
+  tab.type("Sales: Filter on gross, number", "50")
+  expect tab.count(css(".hint")) == 0 and totals(tab) == "9 −6 3"
+}
+
+test "a blank can be picked as a value" {
+  tab = editing(open_with(Setup {}))
+  add_filter(tab, "paid")
+  tab.type("Sales: Filter on paid", "is none of")
+  pick(tab, "Sales: Filter on paid, values", "(blank)")
+  expect totals(tab) == "9 −1 8"
+}
+
+test "a backward period is pointed out, and a cleared date opens that end" {
+  tab = editing(open_counts())
+  tab.type("Finance: Period, last day", "2025-01-31")
+  tab.press("tab")
+  expect tab.has_text(css(".hint"), "ends before it begins") and totals(tab) == "0 +5 5"
+  tab.type("Finance: Period, last day", "")
+  tab.press("tab")
+  expect totals(tab) == "3 +2 5"
+}
+
+test "the names are used everywhere, and a blank one gets a letter" {
+  tab = editing(open_counts())
+  tab.type("The figure", "Buyers")
+  tab.type("Report A", "")
+  tab.type("Report B", "Growth")
+  expect tab.texts(css("h1")) == ["Buyers"]
+  expect tab.texts(css(".totals .name")) == ["Report A", "Growth"]
+}
+
+test "a table with no dates has no period to set" {
+  tab = editing(open_with(Setup {}, "name\nann"))
+  expect tab.texts(css(".clause h3")) == ["Way of counting"]
+}
+
+test "if the step whose rows were shown is removed, the other steps' rows are shown" {
+  tab = open_counts()
+  tab.click("2. Filter on region")
+  tab.click("Definitions")
+  tab.click("Remove Filter on region")
+  tab.click("Walk")
+  expect tab.texts(css("#rows tbody tr > :first-child")) == ["2", "3", "5", "6", "7", "9"]
+}
