@@ -1,9 +1,11 @@
+import widgets/dialog
 import widgets/menus
 import widgets/tabs
 import ./rules/examples { Example }
 import ./stages { Stage }
 import ./state
 import ./views/editor { EditorPanel }
+import ./views/paste { PasteButton, PasteDialog }
 import ./views/rows { RowsPanel }
 import ./views/totals { Totals }
 import ./views/walk { WalkPanel }
@@ -15,6 +17,8 @@ view Page() {
       <Totals/>
       <Stages/>
     </main>
+    <PasteDialog/>
+    <dialog.ConfirmDialog/>
   </div>
 }
 
@@ -45,8 +49,21 @@ view TopBar() {
     <menus.Menu class="ghost">
       view label() { "Examples" }
       for example in Example.all {
-        <menus.MenuItem on.click={state.open_example(example)}>{example.figure}</menus.MenuItem>
+        <menus.MenuItem on.click={open_example(example)}>{example.figure}</menus.MenuItem>
       }
     </menus.Menu>
+    <PasteButton>"Paste a table"</PasteButton>
   </header>
+}
+
+action open_example(example: Example) {
+  skip if running
+
+  if state.source != :example {
+    detail = "Your own table and definitions will be removed from this browser."
+    if not await dialog.confirm("Open the example?", detail, accept: "Open the example") { return }
+  }
+
+  state.open_example(example)
+  stages.go_to(:walk)
 }

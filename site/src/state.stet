@@ -23,7 +23,8 @@ live saved_names = storage.slot("names", Example.customers.names())
 pub live source = @saved_source.value
 pub live names = @saved_names.value
 pub live sheet = sheet_from(@source)
-pub live setup = fitting.fitted(@saved_setup.value, @sheet)
+pub live kept_setup = @saved_setup.value
+pub live setup = fitting.fitted(@kept_setup, @sheet)
 pub live comparison = Comparison(@setup, @sheet)
 pub live outcomes = List.filled_by(@sheet.row_count, row => ledger.outcome(@comparison, row))
 
@@ -59,6 +60,14 @@ pub fn open_example(example: Example) {
   @saved_source.set(:example)
   @saved_setup.set(example.setup())
   @saved_names.set(example.names())
+}
+
+pub fn open_table(text: Str, notation: Notation, setup: Setup, keeps_names: Bool = false) {
+  // If the new table is too large to save, a reload mustn't pair the old one with the new setup.
+  @saved_source.set(:missing)
+  @saved_setup.set(setup)
+  if not keeps_names { @saved_names.set(Names {}) }
+  @saved_source.set(:pasted(text, notation))
 }
 
 pub fn change_setup(make_change: fn(edit Setup)) {

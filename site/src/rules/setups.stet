@@ -56,6 +56,11 @@ pub fn Setup.differs(self, clause: Clause) -> Bool {
   }
 }
 
+// Whether there's any work in it that would be missed.
+pub fn Setup.is_begun(self) -> Bool {
+  not @filters.is_empty() or @period != both(Period {}) or @counting != both(Counting {})
+}
+
 // The clauses that differ, in the order that the walk takes them.
 pub fn Setup.differences(self) -> List<Clause> {
   claim is_permutation(result, @clauses().filter(clause => @differs(clause)))

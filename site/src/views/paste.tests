@@ -1,0 +1,77 @@
+import test_tabs { BrowserTab, css, open_tab }
+import ../helpers { open_counts, orders }
+
+with test_tabs
+
+fn totals(tab: BrowserTab) -> Text { tab.texts(css(".totals dd")).join(" ") }
+
+fn paste(tab: BrowserTab, text: Str) {
+  tab.click("Paste a table")
+  tab.paste("Your table", text)
+}
+
+test "a pasted table replaces the example, and is still there after a reload" {
+  tab = open_tab("/")
+  paste(tab, "name\tcity\nann\tOslo\nbo\tRome\n")
+  expect tab.is_visible("Found 2 rows and 2 columns: name, city.")
+  tab.click("Use this table")
+  expect tab.is_visible("How each report defines it") and tab.value("The figure") == ""
+  tab.reload()
+  expect totals(tab) == "2 0 2"
+}
+
+test "text that isn't a table can't be used, and canceling changes nothing" {
+  tab = open_counts()
+  paste(tab, "a,b\n1,2,3")
+  expect tab.has_text(css(".found"), "Line 2 has more cells than the header")
+  expect tab.is_disabled("Use this table")
+  tab.click("Cancel")
+  expect totals(tab) == "3 +2 5"
+}
+
+test "a fresh export of the same table keeps the definitions" {
+  tab = open_counts()
+  paste(tab, "{orders}\nhal,paid,eu,2026-01-09,2026-01-09,1,1")
+  expect tab.is_checked("Keep the two definitions")
+  tab.click("Use this table")
+  expect totals(tab) == "4 +1 5" and tab.value("Report B") == "Sales"
+}
+
+test "a table that lacks a column can keep the other clauses" {
+  tab = open_counts()
+  paste(tab, orders.replace("region", "area"))
+  tab.click("Keep the clauses that fit this table's columns")
+  tab.click("Use this table")
+  expect totals(tab) == "3 +4 7"
+}
+
+test "a file can be dropped in, unless it isn't text" {
+  tab = open_tab("/")
+  tab.add_file("book.xlsx", "application/zip", [0x50, 0x4b, 0xff, 0xfe])
+  tab.add_file("orders.csv", "text/csv", orders.bytes)
+  tab.click("Paste a table")
+  tab.drop_files("Your table", ["book.xlsx"])
+  expect tab.has_text(css(".found"), "isn't UTF-8 text")
+  tab.drop_files("Your table", ["orders.csv"])
+  tab.click("Use this table")
+  expect totals(tab) == "9 0 9"
+}
+
+test "an example replaces a pasted table only after asking" {
+  tab = open_counts()
+  for (answer, expected) in [("Cancel", "3 +2 5"), ("Open the example", "74 +31 105")] {
+    tab.click("Examples")
+    tab.click("Active customers")
+    tab.click(answer)
+    expect totals(tab) == expected
+  }
+}
+
+test "a table can be used even if the browser has no room to keep it" {
+  tab = open_tab("/")
+  tab.set_storage_full(true)
+  paste(tab, orders)
+  tab.click("Use this table")
+  tab.type("Report B: Way of counting", "Count different values")
+  expect totals(tab) == "9 −2 7"
+}
