@@ -7,6 +7,7 @@ import ./state
 import ./views/editor { EditorPanel }
 import ./views/paste { PasteButton, PasteDialog }
 import ./views/rows { RowsPanel }
+import ./views/source { NoTable, SourcePanel }
 import ./views/totals { Totals }
 import ./views/walk { WalkPanel }
 
@@ -14,8 +15,12 @@ view Page() {
   <div class="page">
     <TopBar/>
     <main>
-      <Totals/>
-      <Stages/>
+      if state.sheet.row_count == 0 {
+        <NoTable/>
+      } else {
+        <Totals/>
+        <Stages/>
+      }
     </main>
     <PasteDialog/>
     <dialog.ConfirmDialog/>
@@ -34,6 +39,7 @@ view Stages() {
   </tabs.Tabs>
   <tabs.Panel id="stages" class="stage">
     match stages.current {
+      :source => <SourcePanel/>
       :definitions => <EditorPanel/>
       :walk => {
         <WalkPanel/>
@@ -59,7 +65,7 @@ view TopBar() {
 action open_example(example: Example) {
   skip if running
 
-  if state.source != :example {
+  if state.source is :pasted(_, _) or (state.source == :missing and state.kept_setup.is_begun()) {
     detail = "Your own table and definitions will be removed from this browser."
     if not await dialog.confirm("Open the example?", detail, accept: "Open the example") { return }
   }

@@ -1,6 +1,6 @@
 // A table that's small enough to work out by hand, for the page tests.
 import json
-import test_tabs { BrowserTab, open_tab }
+import test_tabs { BrowserTab, css, open_tab }
 import time { Date }
 import ./rules/columns { Notation }
 import ./rules/conditions { Entry }
@@ -69,3 +69,6 @@ pub fn open_sums() -> BrowserTab {
     )
   )
 }
+
+// The left total, the gap and the right total.
+pub fn totals(tab: BrowserTab) -> Text { tab.texts(css(".totals dd")).join(" ") }

@@ -1,6 +1,7 @@
 // The page's tabs, in the order that the work is done.
 
 pub table Stage | label: Str {
+  source        | "Table"
   definitions   | "Definitions"
   walk          | "Walk"
 }

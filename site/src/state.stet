@@ -70,6 +70,16 @@ pub fn open_table(text: Str, notation: Notation, setup: Setup, keeps_names: Bool
   @saved_source.set(:pasted(text, notation))
 }
 
+pub fn set_notation(notation: Notation) {
+  if @source is :pasted(text, _) { @saved_source.set(:pasted(text, notation)) }
+}
+
+pub fn forget() {
+  @saved_source.set(:missing)
+  @saved_setup.set(Setup {})
+  @saved_names.set(Names {})
+}
+
 pub fn change_setup(make_change: fn(edit Setup)) {
   var next = copy @setup
   make_change(edit next)

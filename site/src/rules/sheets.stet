@@ -106,14 +106,19 @@ fn Sheet.count_cells(self, is_counted: fn(Str) -> Bool) -> Int {
   @columns.sum(column => column.cells.count(cell => is_counted(cell)))
 }
 
-// A cell whose meaning depends on whether the day comes first, if there is one.
-pub fn Sheet.ambiguous_date(self) -> Text? {
-  @first_cell(cell => dates.parse(cell, true) != dates.parse(cell, false))
+// A cell that would be another date if the day and the month traded places, if there is one.
+pub fn Sheet.ambiguous_date(self, is_day_first: Bool) -> Text? {
+  @first_cell(cell => {
+    dates.parse(cell, not is_day_first) is some(other) and dates.parse(cell, is_day_first) != other
+  })
 }
 
-// A cell whose meaning depends on the decimal mark, if there is one.
-pub fn Sheet.ambiguous_number(self) -> Text? {
-  @first_cell(cell => amounts.parse(cell, true) != amounts.parse(cell, false))
+// A cell that would be another number with the other decimal mark, if there is one.
+pub fn Sheet.ambiguous_number(self, has_decimal_comma: Bool) -> Text? {
+  @first_cell(cell => {
+    amounts.parse(cell, not has_decimal_comma) is some(other)
+      and amounts.parse(cell, has_decimal_comma) != other
+  })
 }
 
 fn Sheet.first_cell(self, is_wanted: fn(Str) -> Bool) -> Text? {

@@ -42,11 +42,12 @@ test "numbers that are too large to add up are kept as text" {
 test "the notation is guessed from the cells that only one notation can read" {
   european = Sheet.read("paid;amount\n03/04/2026;1.200\n25/04/2026;3,50")
   expect european.likeliest_notation() == Notation { is_day_first: true, has_decimal_comma: true }
-  expect european.ambiguous_date() == "03/04/2026" and european.ambiguous_number() == "1.200"
+  expect european.ambiguous_date(true) == "03/04/2026"
+    and european.ambiguous_number(true) == "1.200"
 
-  plain = Sheet.read("paid,amount\n2026-04-03,12")
+  plain = Sheet.read("paid,amount\n2026-04-03,12.5")
   expect plain.likeliest_notation() == Notation {}
-  expect plain.ambiguous_date() is none and plain.ambiguous_number() is none
+  expect plain.ambiguous_date(false) is none and plain.ambiguous_number(false) is none
 }
 
 test "a column's values are tallied, the commonest first" {

@@ -8,7 +8,8 @@ import ../rules/pairs { Side }
 import ../rules/setups { Clause, Filter }
 import ../rules/wording { Names }
 import ../state
-import ./filter_fields { FilterFields, Hint }
+import ./filter_fields { FilterFields }
+import ./hints { Hint }
 import ./sides { SideName }
 
 pub view EditorPanel() {

@@ -1,10 +1,8 @@
 import test_tabs { BrowserTab, css, role }
-import ../helpers { open_counts, open_with }
+import ../helpers { open_counts, open_with, totals }
 import ../rules/setups { Setup }
 
 with test_tabs
-
-fn totals(tab: BrowserTab) -> Text { tab.texts(css(".totals dd")).join(" ") }
 
 fn editing(take tab: BrowserTab) -> BrowserTab {
   tab.click("Definitions")

@@ -1,9 +1,9 @@
 // The fields for what one side asks of one column.
-import icons
 import text_search
 import widgets/combobox { MultiSelect, Option }
 import ../rules/conditions { Entry, Operand, Operator, suits }
 import ../state
+import ./hints { Hint }
 
 // A column of ids has thousands of values, which are found by typing and not by scrolling.
 const max_options = 50
@@ -56,10 +56,6 @@ table what_is_missing(operand: Operand) -> Str {
   :number => "Enter a number such as 1250.5, with no commas."
   :date   => "Enter a date."
   else    => "Enter some text."
-}
-
-pub view Hint(children: view()) {
-  <small class="hint" role="status"><icons.Icon name={icons.triangle_alert}/>children()</small>
 }
 
 view ValuesField(column: Str, values: [Text], label: Str, on.change: List<Text>) {

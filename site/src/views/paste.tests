@@ -1,9 +1,7 @@
 import test_tabs { BrowserTab, css, open_tab }
-import ../helpers { open_counts, orders }
+import ../helpers { open_counts, orders, totals }
 
 with test_tabs
-
-fn totals(tab: BrowserTab) -> Text { tab.texts(css(".totals dd")).join(" ") }
 
 fn paste(tab: BrowserTab, text: Str) {
   tab.click("Paste a table")

@@ -1,0 +1,121 @@
+// The table itself, and how its cells were read.
+import fields
+import extra/data_table
+import widgets/dialog
+import ../rules/columns { Column, Notation }
+import ../state
+import ./cells
+import ./hints { Hint }
+import ./paste { PasteButton }
+
+pub view SourcePanel() {
+  <section class="panel">
+    <header>
+      <h2>"The rows that both reports use"</h2>
+      if state.source != :example {
+        <button class="ghost" on.click={forget()}>"Forget this table"</button>
+      }
+    </header>
+    <ul class="kinds" aria-label="Columns">
+      for column in state.sheet.columns key column.name {
+        <li><b>{column.name}</b> " " <span class="muted">{column.kind.label}</span></li>
+      }
+    </ul>
+    if state.source is :pasted(_, notation) { <NotationFields notation={notation}/> }
+    for column in state.sheet.columns key column.name { <Warnings column={column}/> }
+    <Preview/>
+  </section>
+}
+
+action forget() {
+  skip if running
+
+  detail = "The table and the definitions will be removed from this browser."
+  if await dialog.confirm("Forget this table?", detail, accept: "Forget it", is_destructive: true) {
+    state.forget()
+  }
+}
+
+// Each choice is offered only if some cell depends on it.
+view NotationFields(notation: Notation) {
+  live date = state.sheet.ambiguous_date(notation.is_day_first)
+  live number = state.sheet.ambiguous_number(notation.has_decimal_comma)
+
+  if @date is some(cell) {
+    <label>
+      <input
+        type="checkbox"
+        checked={notation.is_day_first}
+        on.change={state.set_notation(Notation { ..notation, is_day_first: checked })}
+      />
+      "The day comes before the month, in dates such as {cell}"
+    </label>
+  }
+  if @number is some(cell) {
+    <label>
+      <input
+        type="checkbox"
+        checked={notation.has_decimal_comma}
+        on.change={state.set_notation(Notation { ..notation, has_decimal_comma: checked })}
+      />
+      "The comma is the decimal mark, in numbers such as {cell}"
+    </label>
+  }
+}
+
+// What could make a total differ from the one in the original report.
+pub view Warnings(column: Column) {
+  if column.unreadable > 0 {
+    <Hint>
+      "{column.unreadable.with_noun("cell", "cells")} in {column.name} couldn't be read as {column.kind.label}. "
+      if column.kind == :date {
+        "Such a row is in no period."
+      } else {
+        "Such a row adds nothing to a sum, and fails any comparison."
+      }
+    </Hint>
+  }
+  if column.is_rounded {
+    <Hint>"The numbers in {column.name} were rounded to four decimal places."</Hint>
+  }
+}
+
+data Line { number: Int, words: Text }
+Line is fields.Fields
+
+view Preview() {
+  live lines = List.filled_by(state.sheet.row_count, row => Line {
+    number: row + 1,
+    words: cells.words(state.sheet, row),
+  })
+
+  live columns =
+    [data_table.column("number", "Row", also_shows: ["words"])] + cells.columns(state.sheet)
+  live table = data_table.table(@lines, line => "{line.number}", @columns)
+
+  <data_table.DataTable table={@table} label="The table" cards={false} class="pin-first">
+    view cell(line, field) {
+      if field == "number" {
+        "{line.number}"
+      } else {
+        "{cells.text_at(state.sheet, line.number - 1, field)}"
+      }
+    }
+  </data_table.DataTable>
+}
+
+pub view NoTable() {
+  <section class="panel no-table">
+    <h1>"Why do the two reports disagree?"</h1>
+    if state.kept_setup.is_begun() {
+      <p>
+        "This browser couldn't keep your table, but it has your definitions. Paste the table again to go on."
+      </p>
+    } else {
+      <p>
+        "Paste the rows that both were run on, say how each one filters, dates and counts them, and see which difference accounts for what."
+      </p>
+    }
+    <PasteButton>"Paste your table"</PasteButton>
+  </section>
+}

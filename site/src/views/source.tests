@@ -1,0 +1,70 @@
+import json
+import test_tabs { BrowserTab, css }
+import time { Date }
+import ../helpers { open_counts, open_with, orders, totals }
+import ../rules/counting { Counting }
+import ../rules/definitions { Period }
+import ../rules/pairs
+import ../rules/setups { Setup }
+import ../state { Source }
+
+with test_tabs
+
+test "the table is shown as it was pasted, with what each column holds" {
+  tab = open_counts()
+  tab.click("Table")
+  expect tab.texts(css(".kinds li"))[2..6]
+    == ["region text", "ordered dates", "paid dates", "gross numbers"]
+  expect tab.texts(css("tbody tr > :last-child"))
+    == ["90", "50", "-4", "60.5", "20", "9", "25", "8", "1"]
+  expect tab.count(css(".panel > label")) == 0
+}
+
+test "dates and numbers that could be read two ways are read as the person says" {
+  var setup = Setup {}
+  setup.date_column = pairs.both("paid")
+  setup.period.set(:left, Period { to: Date.of(2026, 1, 31) })
+  setup.counting.set(:right, Counting { method: :sum, column: "amount" })
+  tab = open_with(setup, "paid;amount\n01/02/2026;1.200\n01/03/2026;5\n02/01/2026;5")
+  tab.click("Table")
+  expect tab.count(css(".panel > label")) == 2
+  expect totals(tab) == "2.00 +9.20 11.20"
+  tab.click("The day comes before the month, in dates such as 01/02/2026")
+  tab.click("The comma is the decimal mark, in numbers such as 1.200")
+  tab.reload()
+  expect totals(tab) == "1 +1,209 1,210"
+}
+
+test "cells that couldn't be read are pointed out beside the walk, if a clause uses them" {
+  tab = open_with(
+    helpers.setup_counting(Counting {}, Counting {}),
+    orders.replace("2026-01-06", "soon").replace("60.5", "n/a"),
+  )
+  expect tab.texts(css(".hint"))
+    == ["1 cell in paid couldn't be read as dates. Such a row is in no period."]
+  tab.click("Table")
+  expect tab.count(css(".hint")) == 2
+}
+
+test "a table that's forgotten leaves nothing behind" {
+  tab = open_counts()
+  tab.click("Table")
+  tab.click("Forget this table")
+  tab.click("Forget it")
+  tab.reload()
+  expect tab.is_visible("Paste your table")
+  for key in ["table", "setup", "names"] {
+    saved = tab.stored(:local, key) else ""
+    expect not saved.contains("paid") and not saved.contains("Sales")
+  }
+}
+
+test "if the table was too large to keep, pasting it again brings back the definitions" {
+  tab = open_counts()
+  tab.store(:local, "table", json.encode(Source.missing))
+  expect tab.has_text(css(".no-table"), "it has your definitions")
+  tab.click("Paste your table")
+  tab.paste("Your table", orders)
+  tab.click("Use this table")
+  expect totals(tab) == "3 +2 5"
+}
