@@ -16,7 +16,13 @@ pub fn Filter.requirement(self, side: Side) -> Requirement {
   Requirement { column: @column, condition: @entries.on(side).condition() }
 }
 
-pub type Filters = List<Filter> where it.size <= max_filters
+pub type Filters = List<Filter> where it.size <= max_filters and have_own_ids(it)
+
+fn have_own_ids(filters: [Filter]) -> Bool {
+  every later in 0..filters.size {
+    every earlier in 0..later { filters[earlier].id != filters[later].id }
+  }
+}
 
 pub data Setup {
   filters: Filters = [],
