@@ -4,6 +4,7 @@ import widgets/tabs
 import ./rules/examples { Example }
 import ./stages { Stage }
 import ./state
+import ./views/agreement { AgreementPanels }
 import ./views/editor { EditorPanel }
 import ./views/paste { PasteButton, PasteDialog }
 import ./views/rows { RowsPanel }
@@ -45,6 +46,7 @@ view Stages() {
         <WalkPanel/>
         <RowsPanel/>
       }
+      :agreement => <AgreementPanels/>
     }
   </tabs.Panel>
 }

@@ -4,6 +4,7 @@ pub table Stage | label: Str {
   source        | "Table"
   definitions   | "Definitions"
   walk          | "Walk"
+  agreement     | "Agreement"
 }
 
 pub var current = Stage.walk
