@@ -1,6 +1,7 @@
 import widgets/dialog
 import widgets/menus
 import widgets/tabs
+import widgets/toasts
 import ./rules/examples { Example }
 import ./stages { Stage }
 import ./state
@@ -25,6 +26,7 @@ view Page() {
     </main>
     <PasteDialog/>
     <dialog.ConfirmDialog/>
+    <toasts.ToastList/>
   </div>
 }
 

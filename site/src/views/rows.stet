@@ -8,6 +8,7 @@ import ../rules/row_text
 import ../rules/wording
 import ../state
 import ./cells
+import ./sharing { DownloadButton }
 import ./swatches { Swatch }
 
 data Line {
@@ -106,6 +107,7 @@ view RowsTable() {
     cards={false}
     class="pin-first"
   >
+    view buttons() { <DownloadButton/> }
     view cell(line, field) {
       match field {
         "number" => "{line.number}"

@@ -6,6 +6,7 @@ import ../rules/pairs { Side }
 import ../rules/statements { Statement }
 import ../state
 import ./hints { Hint }
+import ./sharing { CopyButton }
 
 pub view StatementPanel() {
   live statement = Statement(state.setup, state.names)
@@ -31,6 +32,11 @@ pub view StatementPanel() {
       } else {
         <p>"{@open.with_noun("difference has", "differences have")} no side chosen yet."</p>
       }
+    </div>
+    <div>
+      <CopyButton text={@statement.text()} is_disabled={@agreed is none}>
+        "Copy the definition"
+      </CopyButton>
     </div>
   </section>
 }

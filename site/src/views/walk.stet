@@ -1,9 +1,11 @@
+import ../rules/exports
 import ../rules/marks
 import ../rules/pairs { Side }
 import ../rules/walks
 import ../state
 import ./chart { Chart }
 import ./order { OrderNotes }
+import ./sharing { CopyButton }
 import ./source { Warnings }
 import ./swatches { Swatch }
 
@@ -19,7 +21,12 @@ pub view WalkPanel() {
       if @used.has(column.name) { <Warnings column={column}/> }
     }
     <Chart/>
-    <p class="equation">{equation()}</p>
+    <div class="sum">
+      <p class="equation">{exports.equation(state.comparison.walk, state.places)}</p>
+      <CopyButton text={exports.memo(state.comparison, state.setup, state.names, state.places)}>
+        "Copy the walk as text"
+      </CopyButton>
+    </div>
     if state.comparison.differences.size > 1 { <OrderNotes/> }
   </section>
 }
@@ -30,14 +37,6 @@ fn figure_width() -> Int {
   figures =
     Side.all.map(side => state.total(side)) + steps.flat_map(step => [step.after, step.change()])
   max(7, (figures.map(figure => state.show_change(figure).char_count()).max() else 0) + 2)
-}
-
-fn equation() -> Text {
-  walk = state.comparison.walk
-  terms = walk.steps.map(
-    step => "{if step.change() < 0 { "−" } else { "+" }} {state.show(step.change().abs())} "
-  )
-  "{state.show(walk.start)} {terms.join("")}= {state.show(walk.end)}"
 }
 
 view Legend() {

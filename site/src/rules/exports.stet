@@ -1,0 +1,81 @@
+// What the analyst takes away: the walk as a memo, and every row as a file.
+import csv
+import ./amounts { Amount }
+import ./comparisons { Comparison }
+import ./ledger
+import ./marks
+import ./pairs { Side }
+import ./row_text
+import ./setups { Setup }
+import ./sheets { Sheet }
+import ./walks { Step, Walk }
+import ./wording { Names }
+
+pub fn equation(walk: Walk, places: Size) -> Text {
+  var text = amounts.show(walk.start, places)
+  for step in walk.steps {
+    sign = if step.change() < 0 { "−" } else { "+" }
+    text.add(" {sign} {amounts.show(step.change().abs(), places)}")
+  }
+
+  "{text} = {amounts.show(walk.end, places)}"
+}
+
+pub fn memo(comparison: Comparison, setup: Setup, names: Names, places: Size) -> Text {
+  walk = comparison.walk
+  (start, end) = (amounts.show(walk.start, places), amounts.show(walk.end, places))
+  var lines: List<Text> = [
+    "{names.title()}: {names.of(:left)} reports {start}, and {names.of(:right)} reports {end}.",
+  ]
+  for at, clause in comparison.differences {
+    step = walk.steps[at]
+    lines.push(
+      "\n{at + 1}. {wording.title(setup, clause)}: {amounts.show_change(step.change(), places)} ({parts_of(step)})"
+    )
+    for side in Side.all {
+      lines.push("   {names.of(side)}: {wording.phrase(setup, clause, side)}")
+    }
+  }
+
+  lines.push("\n{equation(walk, places)}")
+  if walk.shares.any(share => share.depends_on_order) {
+    lines.push(
+      "A row that depends on order is affected by several differences. It's counted once, but another order of the steps could count it at another step."
+    )
+  }
+
+  lines.join("\n")
+}
+
+fn parts_of(step: Step) -> Text {
+  parts = step.parts.filter(part => part.rows > 0)
+  if parts.is_empty() { return "no rows move" }
+  parts.map(part => "{part.rows.with_commas()} {marks.label(part.kind)}").join("; ")
+}
+
+// Each row has what it adds to each total, so that a spreadsheet can check the sums.
+pub fn rows_file(comparison: Comparison, setup: Setup, names: Names, sheet: Sheet) -> Text {
+  (left, right) = (names.of(:left), names.of(:right))
+  var out = csv.Writer.for_people(',')
+  out.write_row(
+    ["Row", "Adds to {left}", "Adds to {right}", "Change", "In the walk", "Overlap", left, right]
+      + sheet.columns.map(column => column.name)
+  )
+  for row, share in comparison.walk.shares {
+    out.write_cell("{row + 1}")
+    for amount in [share.left, share.right, share.change()] { out.write_cell(plain(amount)) }
+    out.write_cell(row_text.outcome(ledger.outcome(comparison, row), row, comparison))
+    out.write_cell(row_text.overlap(row, comparison))
+    for side in Side.all {
+      out.write_cell(row_text.standing(ledger.standing(comparison, row, side), setup))
+    }
+
+    for column in sheet.columns { out.write_cell(column.cells[row]) }
+    out.end_row()
+  }
+
+  // Excel needs the mark to read the file as UTF-8.
+  "\u{feff}{out.take_text()}"
+}
+
+fn plain(amount: Amount) -> Text { amounts.show(amount).replace(",", "").replace("−", "-") }
