@@ -1,6 +1,7 @@
 // What the page keeps, all of it in this browser, and what follows from that.
 import json { Json }
 import storage
+import extra/undo
 import ./rules/amounts { Amount }
 import ./rules/columns { Notation }
 import ./rules/comparisons { Comparison }
@@ -17,8 +18,15 @@ Source is Json
 
 // The table is kept apart, so that changing a clause doesn't save megabytes again.
 live saved_source = storage.slot("table", Source.example)
-live saved_setup = storage.slot("setup", Example.customers.setup())
+
+live saved_setup =
+  storage.slot("setup", Example.customers.setup(), on.outside_change: @history.clear())
+
 live saved_names = storage.slot("names", Example.customers.names())
+
+var history = undo.History<Setup>.new()
+pub live can_undo = @history.can_undo()
+pub live can_redo = @history.can_redo()
 
 pub live source = @saved_source.value
 pub live names = @saved_names.value
@@ -58,14 +66,14 @@ pub fn total(side: Side) -> Amount {
 
 pub fn open_example(example: Example) {
   @saved_source.set(:example)
-  @saved_setup.set(example.setup())
+  start_from(example.setup())
   @saved_names.set(example.names())
 }
 
 pub fn open_table(text: Str, notation: Notation, setup: Setup, keeps_names: Bool = false) {
   // If the new table is too large to save, a reload mustn't pair the old one with the new setup.
   @saved_source.set(:missing)
-  @saved_setup.set(setup)
+  start_from(setup)
   if not keeps_names { @saved_names.set(Names {}) }
   @saved_source.set(:pasted(text, notation))
 }
@@ -76,14 +84,32 @@ pub fn set_notation(notation: Notation) {
 
 pub fn forget() {
   @saved_source.set(:missing)
-  @saved_setup.set(Setup {})
+  start_from(Setup {})
   @saved_names.set(Names {})
+}
+
+// The old steps were made for another table, so they can't be undone.
+fn start_from(setup: Setup) {
+  @history.clear()
+  @saved_setup.set(setup)
 }
 
 pub fn change_setup(make_change: fn(edit Setup)) {
   var next = copy @setup
   make_change(edit next)
+  if next == @setup { return }
+  @history.record(@kept_setup)
   @saved_setup.set(next)
+}
+
+pub fn undo_change() {
+  var earlier = copy @kept_setup
+  if @history.undo(edit earlier) { @saved_setup.set(earlier) }
+}
+
+pub fn redo_change() {
+  var later = copy @kept_setup
+  if @history.redo(edit later) { @saved_setup.set(later) }
 }
 
 pub fn rename(names: Names) { @saved_names.set(names) }

@@ -103,3 +103,14 @@ pub fn Setup.set_entry(edit self, id: Int, side: Side, take entry: Entry) {
   at = @filters.find_where(filter => filter.id == id) else return
   @filters[at].entries.set(side, entry)
 }
+
+// Gives the other side this side's wording of a clause.
+pub fn Setup.copy_across(edit self, clause: Clause, from: Side) {
+  to = from.other()
+  match clause {
+    :filter(id) => @set_entry(id, to, (@filter(id) else return).entries.on(from))
+    :date_column => @date_column.set(to, @date_column.on(from))
+    :period => @period.set(to, @period.on(from))
+    :counting => @counting.set(to, @counting.on(from))
+  }
+}

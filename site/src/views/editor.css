@@ -16,8 +16,11 @@
 
 .about { display: grid; grid-template-columns: minmax(0, 1fr) auto; justify-items: start; gap: 0.2rem }
 .about h3 { margin: 0; font-size: 1rem; overflow-wrap: anywhere }
-.about button { grid-area: 1 / 2 / 3 }
-.likeness { grid-column: 1; font-size: 0.8rem; color: var(--muted-foreground) }
+.about > button { grid-area: 1 / 2 / 3 }
+.compare { grid-column: 1; display: flex; align-items: center; gap: 0.6rem }
+.compare, .compare button { font-size: 0.8rem }
+.compare button { text-decoration: underline }
+.likeness { color: var(--muted-foreground) }
 .likeness.differs { padding: 0 0.4rem; border: 1.5px solid; border-radius: 3px; font-weight: 700; color: var(--foreground) }
 
 .side { display: grid; grid-template-columns: auto minmax(0, 1fr); align-items: start; gap: 0.5rem }

@@ -14,7 +14,17 @@ import ./sides { SideName }
 
 pub view EditorPanel() {
   <section class="panel">
-    <header><h2>"How each report defines it"</h2></header>
+    <header>
+      <h2>"How each report defines it"</h2>
+      <div class="row">
+        <button class="ghost small" disabled={not state.can_undo} on.click={state.undo_change()}>
+          <Icon name={icons.undo_2}/>"Undo"
+        </button>
+        <button class="ghost small" disabled={not state.can_redo} on.click={state.redo_change()}>
+          <Icon name={icons.redo_2}/>"Redo"
+        </button>
+      </div>
+    </header>
     <div class="clauses" tabindex="-1">
       <NameFields/>
       for filter in state.setup.filters { <FilterLine filter={filter}/> }
@@ -64,9 +74,20 @@ view ClauseLine(clause: Clause, fields: view(Side, Text), children: view()) {
   <div class="clause" role="group" aria-label={@title}>
     <div class="about">
       <h3>{@title}</h3>
-      <span class="likeness" class.differs={@differs}>
-        if @differs { "≠ Differs" } else { "= Same" }
-      </span>
+      <div class="compare">
+        <span class="likeness" class.differs={@differs}>
+          if @differs { "≠ Differs" } else { "= Same" }
+        </span>
+        if @differs {
+          <button
+            class="link"
+            aria-label="Copy A to B: {@title}"
+            on.click={state.change_setup(setup => setup.copy_across(clause, :left))}
+          >
+            "Copy A to B"
+          </button>
+        }
+      </div>
       children()
     </div>
     for side in Side.all {

@@ -97,3 +97,37 @@ test "if the step whose rows were shown is removed, the other steps' rows are sh
   tab.click("Walk")
   expect tab.texts(css("#rows tbody tr > :first-child")) == ["2", "3", "5", "6", "7", "9"]
 }
+
+test "a removed filter comes back with Undo, and goes again with Redo" {
+  tab = editing(open_counts())
+  expect tab.is_disabled("Undo")
+  tab.click("Remove Filter on plan")
+  tab.click("Undo")
+  expect totals(tab) == "3 +2 5" and tab.is_disabled("Undo")
+  tab.click("Redo")
+  expect totals(tab) == "6 0 6"
+}
+
+test "Undo doesn't erase what another tab has done since" {
+  tab = editing(open_counts())
+  tab.click("Remove Filter on plan")
+  other = editing(test_tabs.open_tab("/"))
+  other.click("Remove Filter on region")
+  expect totals(tab) == "6 +2 8" and tab.is_disabled("Undo")
+}
+
+test "copying each clause across closes the gap" {
+  tab = editing(open_counts())
+  for title in ["Filter on plan", "Filter on region", "Date column", "Way of counting"] {
+    tab.click("Copy A to B: {title}")
+  }
+
+  expect totals(tab) == "3 0 3" and tab.count(css(".differs")) == 0
+}
+
+test "a date can be typed a digit at a time, over one that's there" {
+  tab = editing(open_counts())
+  tab.focus("Sales: Period, first day")
+  for key in ["backspace", "0", "1", "1", "2", "2", "0", "2", "6"] { tab.press(key) }
+  expect tab.value("Sales: Period, first day") == "2026-01-12" and totals(tab) == "3 0 3"
+}
