@@ -22,7 +22,15 @@ body { background: var(--paper) }
 .panel h2 { margin: 0; font: 600 1.4rem/1.2 var(--font-heading); overflow-wrap: anywhere }
 .panel tr:not(:hover) { --row-background: var(--card) }
 
-.stage { display: grid; grid-template-columns: minmax(0, 1fr); gap: 1.25rem; margin: 0; padding: 0 }
+.panel.blank { justify-items: center; padding-block: 5rem; text-align: center }
+.blank h1 { margin: 0 }
+.blank p { max-width: 34rem; font-size: 1.1rem }
+
+.intro { margin: -0.25rem 0; padding-left: 0.7rem; border-left: 3px solid var(--foreground) }
+
+[role=tabpanel] { margin: 0; padding: 0 }
+.stage { display: grid; grid-template-columns: minmax(0, 1fr); gap: 1.25rem; outline: none }
+.stage > .next { justify-self: end }
 
 /* The tabs are numbered, and the open one is marked by its weight and a heavy line. */
 [role=tablist] { counter-reset: stage; margin: 0 }

@@ -3,24 +3,26 @@ import widgets/menus
 import widgets/tabs
 import widgets/toasts
 import ./rules/examples { Example }
-import ./stages { Stage }
+import ./stages { NextButton, Stage }
 import ./state
 import ./views/agreement { AgreementPanels }
 import ./views/editor { EditorPanel }
+import ./views/hints { Hint }
 import ./views/paste { PasteButton, PasteDialog }
 import ./views/rows { RowsPanel }
 import ./views/source { NoTable, SourcePanel }
 import ./views/totals { Totals }
-import ./views/walk { WalkPanel }
+import ./views/walk { NothingToWalk, WalkPanel }
 
 view Page() {
-  <div class="page">
+  <div class="page" id="top">
     <TopBar/>
     <main>
       if state.sheet.row_count == 0 {
         <NoTable/>
       } else {
         <Totals/>
+        <Notices/>
         <Stages/>
       }
     </main>
@@ -40,17 +42,42 @@ view Stages() {
   >
     view label(stage) { {stage.label} }
   </tabs.Tabs>
-  <tabs.Panel id="stages" class="stage">
-    match stages.current {
-      :source => <SourcePanel/>
-      :definitions => <EditorPanel/>
-      :walk => {
-        <WalkPanel/>
-        <RowsPanel/>
+  <tabs.Panel id="stages">
+    <div class="stage" id="stage" tabindex="-1">
+      match stages.current {
+        :source => {
+          <SourcePanel/>
+          <NextButton stage={:definitions}>"Set up the definitions"</NextButton>
+        }
+        :definitions => {
+          <EditorPanel/>
+          <NextButton stage={:walk}>"Walk from one total to the other"</NextButton>
+        }
+        :walk => if state.comparison.differences.is_empty() {
+          <NothingToWalk/>
+        } else {
+          <WalkPanel/>
+          <RowsPanel/>
+          <NextButton stage={:agreement}>"Agree on a definition"</NextButton>
+        }
+        :agreement => <AgreementPanels/>
       }
-      :agreement => <AgreementPanels/>
-    }
+    </div>
   </tabs.Panel>
+}
+
+view Notices() {
+  if state.source == :example {
+    <p class="intro">
+      <b>"This is an example, with made-up orders. "</b>
+      "To find out why two reports of your own disagree, paste the table that they were run on."
+    </p>
+  }
+  if state.is_table_unsaved {
+    <Hint>
+      "This browser has no room to keep the table, so it will have to be pasted again after a reload."
+    </Hint>
+  }
 }
 
 view TopBar() {

@@ -17,3 +17,45 @@ test "the other example adds up money, and is still there after a reload" {
   tab.reload()
   expect tab.texts(css(".totals dd")) == ["9,581.45", "+1,475.55", "11,057.00"]
 }
+
+test "a mix of the example's clauses has its own total" {
+  tab = open_tab("/")
+  tab.click("Agree on a definition")
+  tab.click("All from Finance")
+  tab.click(css(".phrase", text: "dated by ordered_on"))
+  tab.click(css(".phrase", text: "status is “paid”, “refunded” or “trial”"))
+  expect tab.texts(css(".agreed-total")) == ["100"]
+}
+
+test "the buttons lead from a pasted table to its walk" {
+  tab = open_tab("/")
+  expect tab.count(css(".intro")) == 1
+  tab.click("Paste a table")
+  tab.paste("Your table", "name\nann\nann")
+  tab.click("Use this table")
+  expect tab.count(css(".intro")) == 0
+  tab.click("Walk from one total to the other")
+  expect tab.is_visible("The two definitions are the same")
+  tab.click("Set up the definitions")
+  tab.type("Report A: Way of counting", "Count different values")
+  tab.click("Walk from one total to the other")
+  expect tab.texts(css(".equation")) == ["1 + 1 = 2"]
+}
+
+test "every tab fits a phone" {
+  tab = open_tab("/")
+  tab.resize(360, 740)
+  tab.click("Examples")
+  tab.click("Fourth-quarter revenue")
+  for stage in Stage.all {
+    tab.click(stage.label)
+    expect not tab.overflows_horizontally(css("html"))
+  }
+}
+
+test "clicking and typing at random breaks nothing" {
+  set_time_limit(120s)
+  tab = open_tab("/")
+  tab.click("Definitions")
+  tab.run_random_steps(60)
+}

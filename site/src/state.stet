@@ -17,7 +17,7 @@ pub type Source = example | pasted(text: Text, notation: Notation) | missing
 Source is Json
 
 // The table is kept apart, so that changing a clause doesn't save megabytes again.
-live saved_source = storage.slot("table", Source.example)
+live saved_source = storage.slot("table", Source.example, shows_notice: false)
 
 live saved_setup =
   storage.slot("setup", Example.customers.setup(), on.outside_change: @history.clear())
@@ -29,6 +29,7 @@ pub live can_undo = @history.can_undo()
 pub live can_redo = @history.can_redo()
 
 pub live source = @saved_source.value
+pub live is_table_unsaved = @saved_source.has_failed
 pub live names = @saved_names.value
 pub live sheet = sheet_from(@source)
 pub live kept_setup = @saved_setup.value

@@ -36,11 +36,12 @@ pub view Chart() {
     </Sortable>
     <TotalLine side={:right}/>
   </div>
-  if @scale.is_broken() {
-    <p class="caption">
-      "The two totals' bars are broken, so that the steps are large enough to see."
-    </p>
-  }
+  <p class="caption">
+    "Click a step's title to see its rows."
+    if @scale.is_broken() {
+      " The two totals' bars are broken, so that the steps are large enough to see."
+    }
+  </p>
 }
 
 fn move_step(move: sortable.Move<Clause>) {

@@ -72,4 +72,5 @@ test "a table can be used even if the browser has no room to keep it" {
   tab.click("Use this table")
   tab.type("Report B: Way of counting", "Count different values")
   expect totals(tab) == "9 −2 7"
+  expect tab.has_text(css(".hint"), "no room to keep the table")
 }

@@ -1,6 +1,7 @@
 import csv
 import test_tabs { BrowserTab }
 import ../helpers { open_counts, open_sums, open_with }
+import ../rules/counting { Counting }
 import ../rules/setups { Setup }
 
 with test_tabs
@@ -65,5 +66,7 @@ test "the download has every row, with what it adds to each total" {
 }
 
 test "a pasted cell can't run as a formula when the download is opened" {
-  expect downloaded(open_with(Setup {}, "name\n=1+1"))[1].ends_with("|'=1+1")
+  var setup = Setup {}
+  setup.counting.set(:left, Counting { method: :distinct, column: "name" })
+  expect downloaded(open_with(setup, "name\n=1+1"))[1].ends_with("|'=1+1")
 }

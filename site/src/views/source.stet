@@ -105,7 +105,7 @@ view Preview() {
 }
 
 pub view NoTable() {
-  <section class="panel no-table">
+  <section class="panel blank no-table">
     <h1>"Why do the two reports disagree?"</h1>
     if state.kept_setup.is_begun() {
       <p>

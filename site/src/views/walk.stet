@@ -2,6 +2,7 @@ import ../rules/exports
 import ../rules/marks
 import ../rules/pairs { Side }
 import ../rules/walks
+import ../stages { NextButton }
 import ../state
 import ./chart { Chart }
 import ./order { OrderNotes }
@@ -28,6 +29,16 @@ pub view WalkPanel() {
       </CopyButton>
     </div>
     if state.comparison.differences.size > 1 { <OrderNotes/> }
+  </section>
+}
+
+pub view NothingToWalk() {
+  <section class="panel blank">
+    <h2>"The two definitions are the same"</h2>
+    <p>
+      "Change a filter, the dates or the way of counting on one side, and a step will appear here for each difference."
+    </p>
+    <NextButton stage={:definitions}>"Set up the definitions"</NextButton>
   </section>
 }
 
