@@ -36,3 +36,11 @@ body { background: var(--paper) }
 [role=tablist] { counter-reset: stage; margin: 0 }
 [role=tab]::before { counter-increment: stage; content: counter(stage) / ""; margin-right: 0.15rem; font: italic 600 1.1em var(--font-heading) }
 [role=tab][aria-selected=true] { font-weight: 700; box-shadow: inset 0 -3px var(--foreground) }
+
+@media (max-width: 30rem) {
+  .wordmark { flex: 1; font-size: 0.95rem; line-height: 1.1 }
+}
+
+@media print {
+  .top-bar button, .intro, [role=tablist], .next { display: none }
+}

@@ -17,9 +17,10 @@
 .total { border-bottom: 1px solid var(--border) }
 .total:last-child { margin-top: -1px; position: relative; border-top: 1px solid var(--foreground); border-bottom: 3px double var(--foreground) }
 
-.about { display: grid; justify-items: start; gap: 0.1rem; padding: 0.45rem 0; overflow-wrap: anywhere }
+.about { align-self: start; display: grid; justify-items: start; gap: 0.1rem; padding: 0.45rem 0; overflow-wrap: anywhere }
 .title { font-weight: 700; color: var(--foreground); text-align: left; text-decoration: underline 1px var(--muted-foreground); text-underline-offset: 3px; white-space: normal }
 .about small { display: flex; align-items: baseline; gap: 0.4rem; font-size: 0.8rem; line-height: 1.3; color: var(--muted-foreground) }
+.about small > :global(.side-name) { flex: none }
 
 .change { grid-area: change; text-align: right; font-weight: 700 }
 .running { grid-area: running; text-align: right }
@@ -34,7 +35,15 @@
 .lane { position: relative; height: 1.25rem }
 .lane + .lane { margin-top: 5px }
 .lane .bar { display: block; height: 100%; min-width: 3px }
-.lane-label { position: absolute; left: calc(var(--end) + 0.55rem); font-size: 0.8rem; line-height: 1.25rem; white-space: nowrap }
+.lane-label {
+  position: absolute;
+  top: 50%;
+  left: calc(var(--end) + 0.55rem);
+  right: calc(-1 * var(--label-room));
+  translate: 0 -50%;
+  font-size: 0.8rem;
+  line-height: 1;
+}
 
 .total-bar { position: relative; box-sizing: border-box; height: 1.5rem; border: 2px solid var(--foreground); print-color-adjust: exact; forced-color-adjust: none }
 .total-bar.left { background: var(--foreground) }
@@ -56,9 +65,11 @@
   .chart { --label-room: 0px }
   .line { grid-template-columns: minmax(0, 1fr) auto auto; grid-template-areas: "about change running" "track track track"; align-items: baseline }
   .total { padding-top: 0.5rem }
+  .about { align-self: baseline }
   .heads .track { display: none }
   .thread { visibility: hidden }
   .lane { height: auto }
   .lane .bar { height: 1rem }
-  .lane-label { position: static; display: block; white-space: normal }
+  /* Sliding it back by the same share of its own width keeps it over the bar's end, and in the chart. */
+  .lane-label { position: relative; inset: auto; left: var(--end); translate: calc(-1 * var(--end)); display: block; width: fit-content; line-height: 1.5 }
 }

@@ -41,6 +41,10 @@ pub view Chart() {
     if @scale.is_broken() {
       " The two totals' bars are broken, so that the steps are large enough to see."
     }
+    if state.comparison.differences.size > 1 {
+      " Each row is counted once, so a figure under “So far” may not be what a report would give with"
+      " just those clauses changed. The Agreement tab totals any mix of clauses."
+    }
   </p>
 }
 

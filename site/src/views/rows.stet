@@ -90,7 +90,13 @@ fn arranged_columns() -> List<data_table.Column> {
     columns.push(data_table.column(side.name, state.names.of(side)))
   }
 
-  columns + rest.filter(column => not telling.has(column.label))
+  for column in rest {
+    if not telling.has(column.label) {
+      columns.push(data_table.Column { ..column, cell_class: "wide-only" })
+    }
+  }
+
+  columns
 }
 
 view RowsTable() {
@@ -104,7 +110,6 @@ view RowsTable() {
     table={@table}
     label="Rows"
     empty="There are no such rows."
-    cards={false}
     class="pin-first"
   >
     view buttons() { <DownloadButton/> }

@@ -2,7 +2,7 @@ import ../rules/pairs { Side }
 import ../state
 import ./sides { SideName }
 
-// The two totals and the gap, which stay in sight whatever else is being done.
+// The two totals and the gap, which head every tab.
 pub view Totals() {
   live gap = state.total(:right) - state.total(:left)
   live differences = state.comparison.differences.size.with_noun("difference", "differences")
