@@ -73,6 +73,11 @@ view Notices() {
       "To find out why two reports of your own disagree, paste the table that they were run on."
     </p>
   }
+
+  // The editor says so beside the filter itself.
+  if state.setup.has_unfinished_filter() and stages.current != :definitions {
+    <Hint>"A filter under Definitions is unfinished, so these totals don't apply it."</Hint>
+  }
   if state.is_table_unsaved {
     <Hint>
       "This browser has no room to keep the table, so it will have to be pasted again after a reload."

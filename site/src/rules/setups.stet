@@ -67,6 +67,11 @@ pub fn Setup.is_begun(self) -> Bool {
   not @filters.is_empty() or @period != both(Period {}) or @counting != both(Counting {})
 }
 
+// Whether some filter is half filled, and so lets through rows that it may be meant to stop.
+pub fn Setup.has_unfinished_filter(self) -> Bool {
+  @filters.any(filter => Side.all.any(side => filter.entries.on(side).finished() is none))
+}
+
 // The clauses that differ, in the order that the walk takes them.
 pub fn Setup.differences(self) -> List<Clause> {
   claim is_permutation(result, @clauses().filter(clause => @differs(clause)))

@@ -11,6 +11,7 @@ import ../state
 import ./filter_fields { FilterFields }
 import ./hints { Hint }
 import ./sides { SideName }
+import ./source { NotationFields }
 
 pub view EditorPanel() {
   <section class="panel">
@@ -25,6 +26,8 @@ pub view EditorPanel() {
         </button>
       </div>
     </header>
+    // A wrong guess here would move every total, so it's shown where the work begins.
+    <NotationFields/>
     <div class="clauses" tabindex="-1">
       <NameFields/>
       for filter in state.setup.filters { <FilterLine filter={filter}/> }

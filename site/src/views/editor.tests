@@ -53,6 +53,9 @@ test "a half-filled filter says that it isn't applied, until it's finished" {
   tab.type("Sales: Filter on gross", "is at least")
   tab.type("Sales: Filter on gross, number", "5,0")
   expect tab.has_text(css(".hint"), "Not applied yet") and totals(tab) == "9 0 9"
+  tab.click("Walk")
+  expect tab.has_text(css(".hint"), "is unfinished")
+  tab.click("Definitions")
   tab.type("Sales: Filter on gross, number", "50")
   expect tab.count(css(".hint")) == 0 and totals(tab) == "9 −6 3"
 }

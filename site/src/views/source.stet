@@ -21,7 +21,7 @@ pub view SourcePanel() {
         <li><b>{column.name}</b> " " <span class="muted">{column.kind.label}</span></li>
       }
     </ul>
-    if state.source is :pasted(_, notation) { <NotationFields notation={notation}/> }
+    <NotationFields/>
     for column in state.sheet.columns key column.name { <Warnings column={column}/> }
     <Preview/>
   </section>
@@ -37,16 +37,17 @@ action forget() {
 }
 
 // Each choice is offered only if some cell depends on it.
-view NotationFields(notation: Notation) {
-  live date = state.sheet.ambiguous_date(notation.is_day_first)
-  live number = state.sheet.ambiguous_number(notation.has_decimal_comma)
+pub view NotationFields() {
+  live notation = if state.source is :pasted(_, chosen) { chosen } else { Notation {} }
+  live date = state.sheet.ambiguous_date(@notation.is_day_first)
+  live number = state.sheet.ambiguous_number(@notation.has_decimal_comma)
 
   if @date is some(cell) {
     <label>
       <input
         type="checkbox"
-        checked={notation.is_day_first}
-        on.change={state.set_notation(Notation { ..notation, is_day_first: checked })}
+        checked={@notation.is_day_first}
+        on.change={state.set_notation(Notation { ..@notation, is_day_first: checked })}
       />
       "The day comes before the month, in dates such as {cell}"
     </label>
@@ -55,8 +56,8 @@ view NotationFields(notation: Notation) {
     <label>
       <input
         type="checkbox"
-        checked={notation.has_decimal_comma}
-        on.change={state.set_notation(Notation { ..notation, has_decimal_comma: checked })}
+        checked={@notation.has_decimal_comma}
+        on.change={state.set_notation(Notation { ..@notation, has_decimal_comma: checked })}
       />
       "The comma is the decimal mark, in numbers such as {cell}"
     </label>
@@ -67,11 +68,11 @@ view NotationFields(notation: Notation) {
 pub view Warnings(column: Column) {
   if column.unreadable > 0 {
     <Hint>
-      "{column.unreadable.with_noun("cell", "cells")} in {column.name} couldn't be read as {column.kind.label}. "
+      "{column.unreadable.with_noun("cell", "cells")} in {column.name} couldn't be read. "
       if column.kind == :date {
-        "Such a row is in no period."
+        "A row without a date is in no period."
       } else {
-        "Such a row adds nothing to a sum, and fails any comparison."
+        "A row without a number adds nothing to a sum, and fails any comparison."
       }
     </Hint>
   }

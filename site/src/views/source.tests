@@ -30,6 +30,7 @@ test "dates and numbers that could be read two ways are read as the person says"
   expect tab.count(css(".panel > label")) == 2
   expect totals(tab) == "2.00 +9.20 11.20"
   tab.click("The day comes before the month, in dates such as 01/02/2026")
+  tab.click("Definitions")
   tab.click("The comma is the decimal mark, in numbers such as 1.200")
   tab.reload()
   expect totals(tab) == "1 +1,209 1,210"
@@ -41,7 +42,7 @@ test "cells that couldn't be read are pointed out beside the walk, if a clause u
     orders.replace("2026-01-06", "soon").replace("60.5", "n/a"),
   )
   expect tab.texts(css(".hint"))
-    == ["1 cell in paid couldn't be read as dates. Such a row is in no period."]
+    == ["1 cell in paid couldn't be read. A row without a date is in no period."]
   tab.click("Table")
   expect tab.count(css(".hint")) == 2
 }
