@@ -57,12 +57,12 @@ fn are_digits(text: Str) -> Bool { text.bytes.all(byte => byte.is_digit()) }
 // Writes all of an amount, with at least `places` decimals. Nothing is rounded away, so the figures
 // on the screen add up just as the amounts do.
 pub fn show(amount: Amount, places: Size = 0) -> Text {
-  units = amount.units.abs()
-  var fraction = (units % 10_000).zero_pad(4)
+  units = amount.units
+  var fraction = (units % 10_000).abs().zero_pad(4)
   while fraction.size > places and fraction.ends_with("0") { fraction.truncate(fraction.size - 1) }
   sign = if amount < 0 { "−" } else { "" }
   point = if fraction.is_empty() { "" } else { "." }
-  "{sign}{(units / 10_000).with_commas()}{point}{fraction}"
+  "{sign}{(units / 10_000).abs().with_commas()}{point}{fraction}"
 }
 
 pub fn show_change(amount: Amount, places: Size = 0) -> Text {

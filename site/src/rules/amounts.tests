@@ -40,3 +40,6 @@ test "what is shown reads back exactly" (units: i32) {
   amount = Amount.units(units)
   expect parse(show(amount, each(0, 2))) == Parsed { amount }
 }
+
+// It can be typed as a filter's limit, and it has no positive twin.
+expect show(Amount.units(Int.min_value())) == "−922,337,203,685,477.5808"

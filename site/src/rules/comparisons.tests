@@ -1,4 +1,5 @@
 // Compares the walk with a slow model that knows nothing of units, carriers or ways.
+import random
 import time { Date }
 import ./conditions { Entry }
 import ./counting { Counting, Method }
@@ -159,4 +160,29 @@ test "a row that one report has is gained at that report's amount" {
     Counting { method: :sum, column: "net" },
   )
   expect found.walk.steps.map(step => step.change()) == [3, 6, -2]
+}
+
+// A few customers with many rows each, under as many tangled filters as the page allows, is a
+// hard case for finding a row's causes.
+test "the most filters there can be are walked, and add up" {
+  var rng = random.new(7), setup = Setup {}
+  var text = "customer,day,other day"
+  for at in 0..setups.max_filters {
+    text.add(",tag{at}")
+    setup.add_filter("tag{at}")
+    setup.set_entry(at + 1, Side.all[at % 2], Entry { operator: :none_of, values: ["0"] })
+  }
+
+  for _ in 0..3000 {
+    text.add("\nc{rng.below(5)},2026-01-0{1 + rng.below(9)},2026-01-0{1 + rng.below(9)}")
+    for _ in 0..setups.max_filters { text.add(",{rng.below(2)}") }
+  }
+
+  setup.date_column = Pair { left: "day", right: "other day" }
+  setup.period.set(:left, Period { from: Date.of(2026, 1, 5) })
+  setup.counting.set(:left, Counting { method: :distinct, column: "customer" })
+  sheet = Sheet.read(text)
+  walk = Comparison(setup, sheet).walk
+  expect walk.steps.size == 27
+  expect walk.start + walk.steps.sum(step => step.change()) == setup.definition(:right).total(sheet)
 }
