@@ -37,6 +37,12 @@ body { background: var(--paper) }
 [role=tab]::before { counter-increment: stage; content: counter(stage) / ""; margin-right: 0.15rem; font: italic 600 1.1em var(--font-heading) }
 [role=tab][aria-selected=true] { font-weight: 700; box-shadow: inset 0 -3px var(--foreground) }
 
+/* The look marks these with a tint alone, so they get an outline too. */
+[role=option][aria-selected=true], [role=menuitem]:focus, .panel [aria-current=page] {
+  outline: 2px solid var(--foreground);
+  outline-offset: -2px;
+}
+
 @media (max-width: 30rem) {
   .wordmark { flex: 1; font-size: 0.95rem; line-height: 1.1 }
 }
