@@ -46,6 +46,10 @@ test "each bar is drawn from the total before it to the total after it" {
 
   expect drawn.map(((from, width)) => "{from}+{width}")
     == ["3.0+1.0", "3.0+1.0", "2.0+1.0", "2.0+1.0", "3.0+1.0", "4.0+1.0"]
+
+  threads = tab.bounding_boxes(css(".step .thread"))
+  expect threads.map(thread => (3.0 + (thread.x - three) / unit).to_fixed(1)).join(" ")
+    == "3.0 4.0 4.0 3.0 3.0 3.0 3.0 5.0"
 }
 
 test "every bar has the pattern that the legend gives its label" {

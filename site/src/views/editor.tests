@@ -134,3 +134,10 @@ test "a date can be typed a digit at a time, over one that's there" {
   for key in ["backspace", "0", "1", "1", "2", "2", "0", "2", "6"] { tab.press(key) }
   expect tab.value("Sales: Period, first day") == "2026-01-12" and totals(tab) == "3 0 3"
 }
+
+test "a column's values are offered with their numbers of rows, less those already picked" {
+  tab = editing(open_counts())
+  tab.click("Sales: Filter on plan, values")
+  expect tab.texts(css("[role=option] .value")) == ["paid", "trial"]
+  expect tab.texts(css("[role=option] small")) == ["4 rows", "4 rows"]
+}

@@ -53,3 +53,10 @@ test "the rows can be sorted by their change, and searched by their pasted cells
   test_tabs.wait(1s)
   expect column(tab, "Row") == ["8"]
 }
+
+test "a row has the same pattern in the list as in the chart" {
+  tab = open_counts()
+  expect tab.texts(css("#rows tr:has(.stripes) > :first-child")) == ["4", "7"]
+  expect tab.texts(css("#rows tr:has(.dots) > :first-child")) == ["2", "3"]
+  expect tab.texts(css("#rows tr:has(.checks) > :first-child")) == ["5", "9"]
+}
