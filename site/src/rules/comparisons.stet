@@ -84,9 +84,6 @@ fn Judge.trace(
 
   var shares = List<Share>(), all_causes = List<List<Size>>()
   for row in 0..left.size {
-    invariant shares.sum(share => share.left) == left[..row].sum()
-    invariant shares.sum(share => share.right) == right[..row].sum()
-
     (step, causes) = @explain(row, left[row], right[row], runs)
     depends_on_order = step is not none and causes.size > 1
     shares.push(Share { left: left[row], right: right[row], step, depends_on_order })

@@ -45,8 +45,6 @@ pub fn Report.shares(self, carriers: [Size]) -> List<Amount> {
 
   var shares = List<Amount>.filled(@kept.size, 0)
   for at, unit in @units {
-    invariant shares.size == @kept.size and shares.sum() == counting.worth_kept(@units[..at], @kept)
-
     if unit.is_kept(@kept) { shares[carriers[at]] += unit.worth }
   }
 

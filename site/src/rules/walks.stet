@@ -88,6 +88,7 @@ pub fn Walk.new(take shares: List<Share>, step_count: Size) -> Walk {
   start = shares.sum(share => share.left)
   var steps = List<Step>(), reached = start
   for at in 0..step_count {
+    // So far, the rows of earlier steps have their new amounts, and all others their old ones.
     invariant steps.size == at
     invariant reached == shares.sum(share => share.after(at))
     invariant steps.sum(rows_shown) == shares.count(share => share.is_settled(at))
