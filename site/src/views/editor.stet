@@ -45,7 +45,7 @@ view NameFields() {
     <label>
       "The figure"
       <input
-        placeholder="Active customers"
+        placeholder="e.g. Active customers"
         value={state.names.figure}
         on.input={state.rename(Names { ..state.names, figure: value })}
       />
@@ -53,7 +53,7 @@ view NameFields() {
     <label>
       "Report A"
       <input
-        placeholder="Finance"
+        placeholder="e.g. Finance"
         value={state.names.left}
         on.input={state.rename(Names { ..state.names, left: value })}
       />
@@ -61,7 +61,7 @@ view NameFields() {
     <label>
       "Report B"
       <input
-        placeholder="Marketing"
+        placeholder="e.g. Marketing"
         value={state.names.right}
         on.input={state.rename(Names { ..state.names, right: value })}
       />
