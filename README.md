@@ -38,8 +38,9 @@ label that no other kind has. That the page draws them is tested. The two sides 
 letter and a shape, and choices and warnings are written out. The rest was checked by eye.
 
 **The agreed definition is the one that was chosen.** It's proved that there's none until every
-difference has a side, that each of its clauses is then the chosen side's, and that changing a
-clause's wording clears its choice. Putting it into words, and its total, are only tested.
+difference has a side, and that each of its clauses is then the chosen side's. Finding which clauses
+differ, clearing a choice when the editor rewords its clause, putting the definition into words and
+totaling it are only tested.
 
 The proofs are about calls that return, and none covers reading the table or drawing the page. Page
 tests read back the figures, the lists and the positions of the bars, and compare them with answers
