@@ -1,9 +1,12 @@
 // Compares the walk with a slow model that knows nothing of units, carriers or ways.
+import csv
 import random
 import time { Date }
 import ./conditions { Entry }
 import ./counting { Counting, Method }
 import ./definitions { Period }
+import ./exports
+import ./wording { Names }
 
 // Few values, so that generated rows share customers and generated filters overlap.
 type Few = Int where 0 <= it <= 2
@@ -129,6 +132,37 @@ test "a row that isn't marked keeps its step in any order" (world: World, ranks:
     expect shuffled.walk.shares[row].change() == share.change()
     if not share.depends_on_order { expect shuffled.clause_of(row) == usual.clause_of(row) }
   }
+}
+
+// Every row's account in the download, with the cells of a row in place of its number.
+fn World.accounts(self) -> List<Text> {
+  file = exports.rows_file(@compared(), @setup(), Names {}, @sheet())
+  lines = csv.rows(file, ',')[1..]
+  accounts = lines.map(line => line[1..].map(cell => {
+    (words, some(number)) = cell.cut_text(" row ") else return cell
+    "{words} {@rows[(number.to_int() else panic("a row has a number")) - 1]}"
+  }))
+
+  accounts.map(account => account.join("|")).sorted()
+}
+
+fn World.memo(self) -> Text { exports.memo(@compared(), @setup(), Names {}, 0) }
+
+type Position = Int where 0 <= it < 7
+
+test "sorting the rows changes nothing but their numbers" (
+  any_world: World,
+  repeated: (Position, Position),
+  seed: u64,
+) {
+  var pasted = copy any_world
+  pasted.rows[repeated.0] = any_world.rows[repeated.1]
+  var sorted = copy pasted, rng = random.new(seed)
+  rng.shuffle(edit sorted.rows)
+
+  expect sorted.compared().walk.steps == pasted.compared().walk.steps
+  expect sorted.memo() == pasted.memo()
+  expect sorted.accounts() == pasted.accounts()
 }
 
 fn compared_by(left: Counting, right: Counting) -> Comparison {
