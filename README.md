@@ -33,6 +33,10 @@ rows as there are rows that change. Choosing the right step for a row is only te
 four generated differences, the tests try all 24 orders, and find that a row is marked just if its
 step can change. On generated tables, a row that isn't marked keeps its step in a shuffled order.
 
+**Sorting the table never changes the walk.** The steps, the bars and the memo stay the same. A row's
+account changes only in its row numbers, though identical rows may trade places. This is only tested,
+by shuffling generated tables, with any two ways of counting.
+
 **Nothing is shown by color alone.** It's proved that each kind of bar is given a pattern and a
 label that no other kind has. That the page draws them is tested. The two sides have a name, a
 letter and a shape, and choices and warnings are written out. The rest was checked by eye.
@@ -56,6 +60,9 @@ that were worked out by hand.
   The Agreement tab gives the total of any mix.
 - **Customers with several rows.** One row stands for her, and the others are listed with it. If
   both reports count the same column and both count her, she's in no step, whichever rows they kept.
+  The page prefers a row that can stand for her in both totals, and then the kept row that the fewest
+  clauses refuse. **A tie goes to the row whose cells come first as text,** read from the left-hand
+  column on. Text is compared a character at a time, so "10" is before "9", and "Z" before "a".
 - **Sums of different columns.** A row that's in both totals is "recounted", at the step for the way
   of counting. A row that's in only one is gained or lost at that report's amount, so the way of
   counting isn't one of the differences that affect it.

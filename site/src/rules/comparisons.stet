@@ -62,7 +62,7 @@ type Judge { verdicts: Verdicts, step_count: Place, counting_place: Place? }
 fn Judge.run_both(self, setup: Setup, sheet: Sheet) -> Pair<Run> {
   left = Report(setup.definition(:left), sheet)
   right = Report(setup.definition(:right), sheet)
-  (on_left, on_right) = reports.choose_carriers(left, right, row => {
+  (on_left, on_right) = reports.choose_carriers(left, right, sheet.rows_by_cells, row => {
     Side.all.sum(side => @verdicts.refusals(row, side).size)
   })
 

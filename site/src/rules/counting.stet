@@ -17,7 +17,7 @@ pub data Counting { method: Method = :rows, column: Text = "" }
 pub Counting is Json
 
 // One thing that's counted, such as a customer with all of her rows. It adds its worth to a total
-// once, if the definition keeps any of those rows.
+// once, if the definition keeps any of those rows. They're in the order of their cells.
 pub data Unit { rows: List<Size>, worth: Amount = 1 }
 
 pub fn Unit.is_kept(self, kept: [Bool]) -> Bool { @rows.any(row => kept[row]) }
@@ -45,7 +45,7 @@ pub fn Counting.units(self, sheet: Sheet) -> List<Unit> {
 
   column = sheet.column(@column)
   if @method == :sum { return amounts_of(column) }
-  groups_of(column, ignores_case: @method == :distinct_any_case)
+  groups_of(column, sheet.rows_by_cells, ignores_case: @method == :distinct_any_case)
 }
 
 fn amounts_of(column: Column) -> List<Unit> {
@@ -57,9 +57,10 @@ fn amounts_of(column: Column) -> List<Unit> {
   units
 }
 
-fn groups_of(column: Column, ignores_case: Bool = false) -> List<Unit> {
+fn groups_of(column: Column, rows: [Size], ignores_case: Bool = false) -> List<Unit> {
   var groups = Map<Text, Unit>()
-  for row, cell in column.cells {
+  for row in rows {
+    cell = column.cells[row]
     if cell.is_empty() { continue }
     value: Text = if ignores_case { unicode.lower(cell) } else { cell }
     groups.get_or_insert(value, Unit { rows: [] }).rows.push(row)

@@ -54,9 +54,11 @@ pub fn Report.shares(self, carriers: [Size]) -> List<Amount> {
 // Picks a carrier for each unit of each report. Where it can, it has one row carry a unit of both,
 // so that a customer who's in both totals isn't shown as lost on one row and gained on another.
 // Otherwise it picks the kept row that the fewest clauses object to, which best explains her move.
+// Ties go to the row whose cells come first, so where a row was pasted has no say.
 pub fn choose_carriers(
   left: Report,
   right: Report,
+  rows_by_cells: [Size],
   objections: fn(Size) -> Int,
 ) -> (List<Size>, List<Size>) {
   var on_left = List<Size?>.filled(left.units.size, none)
@@ -64,7 +66,7 @@ pub fn choose_carriers(
 
   // Rows that both reports keep are paired first, and then those that only one does.
   for keepers in [2, 1] {
-    for row in 0..left.kept.size {
+    for row in rows_by_cells {
       if Int(left.kept[row]) + Int(right.kept[row]) != keepers { continue }
       if not left.counts(row) or not right.counts(row) { continue }
       (some(left_unit), some(right_unit)) = (left.unit_of(row), right.unit_of(row)) else continue

@@ -5,7 +5,13 @@ import ./amounts
 import ./columns { Column, Kind, Notation }
 import ./dates
 
-pub type Sheet { pub readonly columns: List<Column> = [], pub readonly row_count: Size = 0 }
+pub type Sheet {
+  pub readonly columns: List<Column> = [],
+  pub readonly row_count: Size = 0,
+  // Every row, in the order of its cells as text, from the first column on. Whatever picks one row
+  // among equals goes by this order, which is the same however the table was sorted.
+  pub readonly rows_by_cells: List<Size> = [],
+}
 
 pub type Problem = empty | no_rows | too_wide(line: Int) | malformed(line: Int)
 
@@ -26,7 +32,18 @@ pub fn Sheet.read(text: Str, notation: Notation = Notation {}) -> Sheet {
   Sheet {
     columns: List.filled_by(names.size, at => Column(names[at], cells[at], notation)),
     row_count: cells[0].size,
+    rows_by_cells: order_rows(cells),
   }
+}
+
+fn order_rows(columns: [List<Text>]) -> List<Size> {
+  var rows = List.filled_by(columns[0].size, row => Size(row))
+  rows.sort_with((one, other) => {
+    columns.first_where(cells => cells[one] != cells[other]) is some(cells)
+      and cells[one] < cells[other]
+  })
+
+  rows
 }
 
 pub fn Sheet.find(self, name: Str) -> read Column? {

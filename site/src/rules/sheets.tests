@@ -54,6 +54,10 @@ test "a column's values are tallied, the commonest first" {
   expect Sheet.read("a\nx\ny\ny").columns[0].tally() == [("y", 2), ("x", 1)]
 }
 
+test "rows are ordered by the first cell in which they differ, as text" {
+  expect Sheet.read("a,b\nx,9\nxy,\nx,10\n,z\nX,9\nx,9").rows_by_cells == [3, 4, 2, 0, 5, 1]
+}
+
 test "any text is either read into columns of one length or refused" (text: Text) {
   sheet = Sheet.read(text) catch _ { return }
   expect sheet.columns.all(column => column.cells.size == sheet.row_count)
