@@ -17,6 +17,14 @@ test "quoted cells keep their commas and line breaks" {
   expect sheet.find("note")?.cells == ["two\nlines", "5\" disk"]
 }
 
+test "the separator doesn't depend on which rows come first" {
+  (header, many) = ("last, first, title\tplan\n", "Ng, Bo\tpaid\n".repeat(20))
+  expect names_in("{header}Al\tpaid\n{many}") == ["last, first, title", "plan"]
+  expect names_in("{header}{many}Al\tpaid\n") == ["last, first, title", "plan"]
+  expect names_in("id,tags\nbo,a;b\ncy,a;b\nann") == ["id", "tags"]
+  expect names_in("id,tags\nann\nbo,a;b\ncy,a;b") == ["id", "tags"]
+}
+
 test "every column gets a name of its own" {
   expect names_in("id,,id,id\n1,2,3,4") == ["id", "column 2", "id (2)", "id (3)"]
 }
