@@ -1,3 +1,4 @@
+import random
 import time { Date }
 
 fn names_in(text: Str) -> List<Text> { Sheet.read(text).columns.map(column => column.name) }
@@ -64,6 +65,39 @@ test "a column's values are tallied, the commonest first" {
 
 test "rows are ordered by the first cell in which they differ, as text" {
   expect Sheet.read("a,b\nx,9\nxy,\nx,10\n,z\nX,9\nx,9").rows_by_cells == [3, 4, 2, 0, 5, 1]
+}
+
+type Piece = word | tab | semicolon | comma | bar | quoted
+
+table spelled(piece: Piece) -> Str {
+  :word      => "a"
+  :tab       => "\tb"
+  :semicolon => ";1"
+  :comma     => ",2"
+  :bar       => "|c"
+  :quoted    => ",\"d;e\""
+}
+
+fn line_of(pieces: [Piece]) -> Text { "x{pieces.map(piece => Text(spelled(piece))).join("")}" }
+
+// The columns, and the rows in the order of their cells. It's none if the table is refused.
+fn contents(header: Str, rows: [Text]) -> List<Text>? {
+  sheet = Sheet.read("{header}\n{rows.join("\n")}") catch _ { return none }
+  sheet.columns.map(column => {
+    "{column.name} {column.kind.name} {sheet.rows_by_cells.map(row => column.cells[row]).join(" ")}"
+  })
+}
+
+test "a table is read alike however its rows are sorted" (
+  header: [Piece; 3],
+  lines: [[Piece; 2]; 4],
+  seed: u64,
+) {
+  copies = each(1, 21)
+  pasted = lines.flat_map(line => List.filled(copies, line_of(line)))
+  var sorted = copy pasted, rng = random.new(seed)
+  rng.shuffle(edit sorted)
+  expect contents(line_of(header), sorted) == contents(line_of(header), pasted)
 }
 
 test "any text is either read into columns of one length or refused" (text: Text) {
