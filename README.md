@@ -35,7 +35,7 @@ step can change. On generated tables, a row that isn't marked keeps its step in 
 
 **Sorting the table never changes the walk.** The steps, the bars and the memo stay the same. A row's
 account changes only in its row numbers, though identical rows may trade places. This is only tested,
-by shuffling generated tables, with any two ways of counting.
+by shuffling generated tables, with any two ways of counting and any mix of separators.
 
 **Nothing is shown by color alone.** It's proved that each kind of bar is given a pattern and a
 label that no other kind has. That the page draws them is tested. The two sides have a name, a
@@ -66,6 +66,8 @@ that were worked out by hand.
 - **Sums of different columns.** A row that's in both totals is "recounted", at the step for the way
   of counting. A row that's in only one is gained or lost at that report's amount, so the way of
   counting isn't one of the differences that affect it.
+- **Separators.** Cells are split at the tab, semicolon, comma or bar that's in the header. If it has
+  several, it's the one that the most rows fit.
 - **Cells.** They're trimmed. "Is one of" matches exactly, and "contains" ignores case. A blank isn't
   counted as a value. A period includes both its ends, and a row with no date is outside it. A time
   after a date is ignored. Numbers are rounded to four decimals, and the page says when they were.

@@ -5,6 +5,10 @@ import ./amounts
 import ./columns { Column, Kind, Notation }
 import ./dates
 
+// The earlier one wins a tie.
+const separators: List<csv.Separator> = ['\t', ';', ',', '|']
+const leniency = csv.Leniency { quotes: :allow_bare }
+
 pub type Sheet {
   pub readonly columns: List<Column> = [],
   pub readonly row_count: Size = 0,
@@ -61,8 +65,8 @@ pub fn Sheet.names_of(self, kind: Kind) -> List<Text> {
 
 // Returns the columns' names, and the cells of each column.
 fn split(text: Str) -> (List<Text>, List<List<Text>>) {
-  separator = csv.guess_separator(text)
-  repaired = csv.repair(text, separator, csv.Leniency { quotes: :allow_bare })
+  separator = separator_of(text)
+  repaired = csv.repair(text, separator, leniency)
   var reader = csv.reader(repaired, separator)
   if not next_row(edit reader) { fail Problem.empty }
 
@@ -79,6 +83,43 @@ fn split(text: Str) -> (List<Text>, List<List<Text>>) {
 
   if cells[0].is_empty() { fail Problem.no_rows }
   (names, cells)
+}
+
+// Where the header leaves any doubt, every row has a say. csv.guess_separator only looks at the
+// first few, so its answer can change as the table is sorted.
+fn separator_of(text: Str) -> csv.Separator {
+  // This is ample for a header, and saves reading a large table once for each separator.
+  top = text.first_bytes(65_536)
+  in_header = separators.filter(separator => (widths(top, separator).first() else 0) > 1)
+  if in_header is [only] { return only }
+  in_header.max_by(separator => fit(widths(text, separator)))
+    else separators.first_where(separator => is_under_title(text, separator))
+    else ','
+}
+
+// How many rows are split into no more cells than the header has, and then how many it has.
+fn fit(row_widths: [Size]) -> (Int, Int) {
+  (row_widths.count(width => 1 < width <= row_widths[0]), row_widths[0])
+}
+
+// A table under a title has to be refused, and not taken for one column. Bars are too common in
+// text to tell.
+fn is_under_title(text: Str, separator: csv.Separator) -> Bool {
+  if separator == '|' or not text.has(separator) { return false }
+  row_widths = widths(text, separator)
+  row_widths.count(width => width > 1) * 2 > row_widths.size
+}
+
+// The number of cells in each row, from the header on. If a row can't be read, only the header's is
+// given.
+fn widths(text: Str, separator: csv.Separator) -> List<Size> {
+  repaired = csv.repair(text, separator, leniency)
+  var reader = csv.reader(repaired, separator), found = List<Size>()
+  loop {
+    has_row = next_row(edit reader) catch _ { return found[..min(1, found.size)] }
+    if not has_row { return found }
+    found.push(reader.row.size)
+  }
 }
 
 // A spreadsheet's selection often takes in empty rows, which aren't part of the table.

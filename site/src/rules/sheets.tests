@@ -26,6 +26,20 @@ test "the separator doesn't depend on which rows come first" {
   expect names_in("id,tags\nann\nbo,a;b\ncy,a;b") == ["id", "tags"]
 }
 
+test "the separator is the one in the header that the most rows fit" {
+  expect names_in("id;net, in euros\na;1,5") == ["id", "net, in euros"]
+  expect names_in("id,a;b,c\n1,2;3,4") == ["id", "a;b", "c"]
+  expect names_in("id,a;b\n1,2\n3,4;5") == ["id", "a;b"]
+  expect names_in("id|plan\nNg, Bo|paid") == ["id", "plan"]
+  expect Sheet.read("id\tnet, in euros\tnote\na\t1\t\"b") fails Problem.malformed(2)
+}
+
+test "one column may have stray separators, but a table under a title is refused" {
+  expect names_in("tags\na;b\nc;d\ne") == ["tags"]
+  expect names_in("tags\na|b\nc|d\ne|f") == ["tags"]
+  expect Sheet.read("Orders\nid\tplan\nann\tpaid") fails Problem.too_wide(2)
+}
+
 test "every column gets a name of its own" {
   expect names_in("id,,id,id\n1,2,3,4") == ["id", "column 2", "id (2)", "id (3)"]
 }
