@@ -1,7 +1,8 @@
-import test_tabs { css }
+import test_tabs { BrowserTab, css }
 import ../helpers { open_counts, open_with }
+import ../rules/conditions { Entry }
 import ../rules/counting { Counting }
-import ../rules/pairs { Pair }
+import ../rules/pairs { Pair, Side }
 import ../rules/setups { Setup }
 
 with test_tabs
@@ -32,4 +33,70 @@ test "a walk whose order doesn't matter says so" {
   tab = open_with(setup)
   expect tab.texts(css(".note"))
     == ["No step depends on the order. Each would move the same rows wherever it came."]
+}
+
+const plans = "plan,net,gross\npaid,5,8\ntrial,60,100\ntrial,20,20"
+
+fn sum_of(column: Str) -> Counting { Counting { method: :sum, column } }
+
+fn paid_only(side: Side, take left: Counting, take right: Counting) -> Setup {
+  var setup = Setup { counting: Pair { left, right } }
+  setup.add_filter("plan")
+  setup.set_entry(1, side, Entry { operator: :one_of, values: ["paid"] })
+  setup
+}
+
+fn marked_rows(tab: BrowserTab) -> List<Text> {
+  tab.texts(css("#rows tr:has(.checks, .crosshatch, .grid) > :first-child"))
+}
+
+test "a gained row that the two sums value differently is marked, wherever it's shown" {
+  tab = open_with(paid_only(:left, sum_of("net"), sum_of("gross")), plans)
+  expect tab.texts(css(".equation")) == ["5 + 120 + 3 = 128"]
+  expect tab.texts(css(".lane-label"))
+    == ["1 gained (+20)", "1 gained, depends on order (+100)", "1 recounted (+3)"]
+  expect tab.texts(css(".verdict"))
+    == ["Step 2: recounted", "Step 1: gained, depends on order", "Step 1: gained"]
+  expect tab.texts(css(".overlap")) == ["Affected by steps 1 and 2"] and marked_rows(tab) == ["2"]
+
+  tab.click("Copy the walk as text")
+  expect tab.copied() is some(memo)
+    and memo.contains("1. Filter on plan: +120 (1 gained; 1 gained, depends on order)")
+  tab.click("Download every row")
+  expect tab.downloads()[0]
+    .text()
+    .contains(`2,0,100,100,"Step 1: gained, depends on order",Affected by steps 1 and 2,`)
+}
+
+test "such a row stays with its filter when the steps are swapped, and stays marked" {
+  setup = Setup { ..paid_only(:left, sum_of("net"), sum_of("gross")), order: [:counting] }
+  tab = open_with(setup, plans)
+  expect tab.texts(css(".equation")) == ["5 + 3 + 120 = 128"]
+  expect tab.texts(css(".verdict"))
+    == ["Step 1: recounted", "Step 2: gained, depends on order", "Step 2: gained"]
+}
+
+test "a lost row that the two sums value differently is marked" {
+  tab = open_with(paid_only(:right, sum_of("net"), sum_of("gross")), plans)
+  expect tab.texts(css(".equation")) == ["85 − 80 + 3 = 8"]
+  expect tab.texts(css(".verdict"))
+    == ["Step 2: recounted", "Step 1: lost, depends on order", "Step 1: lost"]
+  expect tab.texts(css(".row-change")) == ["+3", "−60", "−20"]
+}
+
+test "against a count, a row is marked unless its amount is 1" {
+  setup = paid_only(:left, Counting {}, sum_of("seats"))
+  tab = open_with(setup, "plan,seats\npaid,1\ntrial,1\ntrial,4")
+  expect tab.texts(css(".equation")) == ["1 + 5 + 0 = 6"]
+  expect marked_rows(tab) == ["3"]
+}
+
+test "the revenue example marks the discounted rows that only one report has" {
+  tab = test_tabs.open_tab("/")
+  tab.click("Examples")
+  tab.click("Fourth-quarter revenue")
+  expect tab.texts(css(".equation"))
+    == ["9,581.45 + 1,622.00 − 631.80 + 107.35 + 378.00 = 11,057.00"]
+  expect tab.texts(css(".note .link"))
+    == ["12 rows depend on the order of the steps.", "1 row cancels out."]
 }
