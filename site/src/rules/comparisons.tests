@@ -134,6 +134,54 @@ test "a row that isn't marked keeps its step in any order" (world: World, ranks:
   }
 }
 
+// What each row adds when each clause comes from the side that's at its place in `sides`. Which row
+// stands for a name is the one thing that the model takes from the code.
+fn World.added(self, sides: [Side], runs: Pair<Run>) -> List<Int> {
+  from = sides.map(side => @choices(side))
+  mix = Choices {
+    refused: [from[0].refused[0], from[1].refused[1], from[2].refused[2]],
+    day: from[3].day,
+    from: from[4].from,
+    to: from[4].to,
+    method: from[5].method,
+    second: from[5].second,
+  }
+
+  found = counted(@rows, mix)
+  List.filled_by(@rows.size, at => {
+    if mix.method is :rows | :sum { return found.get("{at}") else 0 }
+    if runs.on(sides[5]).carrier_of(at) != at { return 0 }
+    name = spelled(@rows[at].names[Int(mix.second)])
+    found.get(if mix.method == :distinct { name } else { name.lower_ascii() }) else 0
+  })
+}
+
+test "a row in one total is marked just if several clauses can change what it adds" (world: World) {
+  found = world.compared()
+  clauses = world.setup().clauses()
+  mixes = List.filled_by(64, bits => {
+    world.added(List.filled_by(6, place => Side.all[(bits >> place) & 1]), found.runs)
+  })
+
+  for row, share in found.walk.shares {
+    (left, right) = (mixes[0][row], mixes[63][row])
+    expect share.left.units == left * 10_000 and share.right.units == right * 10_000
+    is_in_one = (left == 0) != (right == 0)
+    if not is_in_one { expect not share.depends_on_order }
+    if left != right and not is_in_one { continue }
+
+    // A row that doesn't move can only cancel out, which goes by whether it counts at all.
+    added = mixes.map(mix => if is_in_one { mix[row] } else { Int(mix[row] != 0) })
+    var affecting = List<Clause>()
+    for place, clause in clauses {
+      if any bits in 0..64 { added[bits] != added[bits ^ (1 << place)] } { affecting.push(clause) }
+    }
+
+    expect found.causes[row].map(step => found.differences[step]) == affecting
+    expect share.depends_on_order == (is_in_one and affecting.size > 1)
+  }
+}
+
 // Every row's account in the download, with the cells of a row in place of its number.
 fn World.accounts(self) -> List<Text> {
   file = exports.rows_file(@compared(), @setup(), Names {}, @sheet())
