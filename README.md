@@ -29,9 +29,12 @@ which of them are the same customer, is only tested, against a separate model on
 and no other row does, is checked on every call. Given that, it's proved that the steps show as many
 rows as there are rows that change. Choosing the right step for a row is only tested.
 
-**A row that several differences affect is marked "depends on order".** This is only tested. With
-four generated differences, the tests try all 24 orders, and find that a row is marked just if its
-step can change. On generated tables, a row that isn't marked keeps its step in a shuffled order.
+**A row that's gained or lost, and that several differences affect, is marked "depends on order".**
+The mark means that how much of the row's amount each difference explains depends on the order of the
+steps. The row itself may change steps when they're moved, or may stay with its filter. This is only
+tested. On generated tables, a model tries every mix of the clauses, and finds that such a row is
+marked just if several of them can change what it adds. A row that isn't marked keeps its step in a
+shuffled order.
 
 **Sorting the table never changes the walk.** The steps, the bars and the memo stay the same. A row's
 account changes only in its row numbers, though identical rows may trade places. This is only tested,
@@ -63,9 +66,12 @@ that were worked out by hand.
   The page prefers a row that can stand for her in both totals, and then the kept row that the fewest
   clauses refuse. **A tie goes to the row whose cells come first as text,** read from the left-hand
   column on. Text is compared a character at a time, so "10" is before "9", and "Z" before "a".
-- **Sums of different columns.** A row that's in both totals is "recounted", at the step for the way
-  of counting. A row that's in only one is gained or lost at that report's amount, so the way of
-  counting isn't one of the differences that affect it.
+- **Rows that the two ways of counting value differently,** as with two sums, or a count and a sum.
+  A row that's in only one total is gained or lost at that report's amount, and the way of counting is
+  one of the differences that affect it. If it's the only one, as when both reports keep a row whose
+  amount is zero in one of them, no order could matter, and the row isn't marked. A row that's in both
+  totals is "recounted", at the step for the way of counting. It's never marked, even if some mix of
+  the other clauses would leave it out.
 - **Separators.** Cells are split at the tab, semicolon, comma or bar that's in the header. If it has
   several, it's the one that the most rows fit.
 - **Cells.** They're trimmed. "Is one of" matches exactly, and "contains" ignores case. A blank isn't

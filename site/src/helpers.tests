@@ -61,12 +61,13 @@ pub fn open_with(setup: Setup, text: Str = orders) -> BrowserTab {
 pub fn open_counts() -> BrowserTab { open_with(setup_counting(customers, Counting {})) }
 
 // Finance's net is 225.50, and the gross of Sales is 167.
-pub fn open_sums() -> BrowserTab {
+pub fn open_sums(text: Str = orders) -> BrowserTab {
   open_with(
     setup_counting(
       Counting { method: :sum, column: "net" },
       Counting { method: :sum, column: "gross" },
-    )
+    ),
+    text,
   )
 }
 

@@ -57,6 +57,12 @@ spec fn total_on(side: Side, setup: Setup, sheet: Sheet) -> Amount {
 // The row that stands for this row's unit, if it has a unit.
 pub fn Run.carrier_of(self, row: Size) -> Size? { @carriers[try @report.unit_of(row)] }
 
+// What the row adds by this way of counting, when the filters and the dates let it in.
+fn Run.worth_of(self, row: Size) -> Amount {
+  unit = @report.unit_of(row) else return 0
+  if @carriers[unit] == row { @report.units[unit].worth } else { 0 }
+}
+
 type Judge { verdicts: Verdicts, step_count: Place, counting_place: Place? }
 
 fn Judge.run_both(self, setup: Setup, sheet: Sheet) -> Pair<Run> {
@@ -101,13 +107,24 @@ fn Judge.explain(
   right: Amount,
   runs: Pair<Run>,
 ) -> (Size?, List<Size>) {
-  if left != right and left != 0 and right != 0 {
-    place = @counting_place else panic("only the way of counting changes what a row is worth")
-    return (place, [place])
-  }
+  if left != right and left != 0 and right != 0 { return (@counting_step(), [@counting_step()]) }
 
   found = @ways_to_count(row, runs)
-  (ways.settling_step(found, @step_count), ways.causes(found, @step_count))
+  var causes = ways.causes(found, @step_count)
+
+  // The ways only say whether a row counts. If it's in just one total, how much it counts for
+  // matters too.
+  is_revalued = left != right and runs.left.worth_of(row) != runs.right.worth_of(row)
+  if is_revalued and not causes.has(@counting_step()) {
+    causes.push(@counting_step())
+    causes.sort()
+  }
+
+  (ways.settling_step(found, @step_count), causes)
+}
+
+fn Judge.counting_step(self) -> Size {
+  @counting_place else panic("only the way of counting changes what a row is worth")
 }
 
 // A row counts if it carries a unit, and any row of that unit is kept.

@@ -25,9 +25,9 @@ test "each step shows its wordings, its rows, its change and the total so far" {
 test "sums show each part's amount, and a refund that's gained lowers the total" {
   tab = open_sums()
   expect tab.texts(css(".lane-label")) == [
-    "2 gained (−3.00)",
-    "1 lost (−60.50)",
-    "1 lost (−25.00)",
+    "2 gained, depends on order (−3.00)",
+    "1 lost, depends on order (−60.50)",
+    "1 lost, depends on order (−25.00)",
     "1 gained, depends on order (+20.00)",
     "1 recounted (+10.00)",
   ]
@@ -53,9 +53,12 @@ test "each bar is drawn from the total before it to the total after it" {
 }
 
 test "every bar has the pattern that the legend gives its label" {
-  tab = open_sums()
+  // These two are worth the same to both reports, so they're lost and gained with no mark.
+  more = "hal,paid,eu,2026-01-08,2026-01-08,7,7\nivy,trial,us,2026-01-08,2026-01-08,3,3"
+  tab = open_sums("{helpers.orders}\n{more}")
   for (pattern, label) in [
     ("stripes", "lost"),
+    ("crosshatch", "lost, depends on order"),
     ("rules", "recounted"),
     ("dots", "gained"),
     ("checks", "gained, depends on order"),

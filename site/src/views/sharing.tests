@@ -59,7 +59,10 @@ test "the download has every row, with what it adds to each total" {
   expect rows[0].starts_with(
     "Row|Adds to Finance|Adds to Sales|Change|In the walk|Overlap|Finance|Sales|customer|"
   )
-  expect rows[4].starts_with("4|60.5|0|-60.5|Step 2: lost||Counted|Left out by region|cy|paid|eu|")
+  expect rows[1].starts_with("1|90|100|10|Step 4: recounted||Counted|Counted|ann|paid|us|")
+  expect rows[4].starts_with(
+    "4|60.5|0|-60.5|Step 2: lost, depends on order|Affected by steps 2 and 4|Counted|Left out by region|cy|paid|eu|"
+  )
   expect rows[5].starts_with(
     "5|0|20|20|Step 3: gained, depends on order|Affected by steps 1 and 3|"
   )
