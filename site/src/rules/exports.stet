@@ -40,7 +40,7 @@ pub fn memo(comparison: Comparison, setup: Setup, names: Names, places: Size) ->
   lines.push("\n{equation(walk, places)}")
   if walk.shares.any(share => share.depends_on_order) {
     lines.push(
-      "A row that depends on order is affected by several differences. It's counted once, but another order of the steps could count it at another step."
+      "A row that depends on order is affected by several differences. It's counted once, at one step, but how much of its amount each difference explains depends on the order of the steps."
     )
   }
 

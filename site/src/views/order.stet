@@ -18,7 +18,8 @@ pub view OrderNotes() {
             "{@dependent.with_noun("row depends", "rows depend")} on the order of the steps."
           </button>
           " A row that several differences affect is counted once, at the step that settles it. "
-          "Drag a step to another place and such a row may change steps, but the gap stays the same."
+          "How much of its amount each difference explains depends on their order. Drag a step to "
+          "another place and such a row may change steps or stay where it is. The gap stays the same."
         </p>
       }
     </div>

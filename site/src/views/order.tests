@@ -74,6 +74,7 @@ test "such a row stays with its filter when the steps are swapped, and stays mar
   expect tab.texts(css(".equation")) == ["5 + 3 + 120 = 128"]
   expect tab.texts(css(".verdict"))
     == ["Step 1: recounted", "Step 2: gained, depends on order", "Step 2: gained"]
+  expect tab.has_text(css(".note"), "How much of its amount each difference explains depends on")
 }
 
 test "a lost row that the two sums value differently is marked" {

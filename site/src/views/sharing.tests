@@ -29,7 +29,7 @@ test "the walk is copied as a memo" {
        Sales: the number of rows
 
     3 + 1 − 1 + 0 + 2 = 5
-    A row that depends on order is affected by several differences. It's counted once, but another order of the steps could count it at another step.
+    A row that depends on order is affected by several differences. It's counted once, at one step, but how much of its amount each difference explains depends on the order of the steps.
     """
 }
 
