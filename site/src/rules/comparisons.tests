@@ -1,99 +1,13 @@
-// Compares the walk with a slow model that knows nothing of units, carriers or ways.
+// Compares the walk with the slow model in model.tests.
 import csv
 import random
 import time { Date }
 import ./conditions { Entry }
-import ./counting { Counting, Method }
+import ./counting { Counting }
 import ./definitions { Period }
 import ./exports
+import ./model { World }
 import ./wording { Names }
-
-// Few values, so that generated rows share customers and generated filters overlap.
-type Few = Int where 0 <= it <= 2
-type Name = ann | upper_ann | bo | cy | blank
-data Row { names: [Name; 2], tags: [Few; 3], days: [Few?; 2], amounts: [Few; 2] }
-data Choices { refused: [Few?; 3], day: Bool, from: Few?, to: Few?, method: Method, second: Bool }
-data World { rows: [Row; 7], left: Choices, right: Choices, counts_alike: Bool }
-
-table spelled(name: Name) -> Str {
-  :ann       => "ann"
-  :upper_ann => "ANN"
-  :bo        => "bo"
-  :cy        => "cy"
-  :blank     => ""
-}
-
-fn date_of(day: Few?) -> Date? { Date.of(2026, 1, 1 + try day) }
-
-fn World.sheet(self) -> Sheet {
-  var text = "name0,name1,tag0,tag1,tag2,day0,day1,amount0,amount1\n"
-  for row in @rows {
-    names = row.names.map(name => Text(spelled(name)))
-    days = row.days.map(day => if date_of(day) is some(date) { "{date}" } else { "" })
-    amounts = row.amounts.map(amount => "{amount * 2 - 2}")
-    text.add((names + row.tags.map(tag => "{tag}") + days + amounts).join(",") + "\n")
-  }
-
-  Sheet.read(text)
-}
-
-fn World.choices(self, side: Side) -> Choices {
-  if side == :left { return @left }
-  if @counts_alike {
-    Choices { ..@right, method: @left.method, second: @left.second }
-  } else {
-    @right
-  }
-}
-
-fn World.setup(self) -> Setup {
-  var setup = Setup {}
-  for tag in 0..3 { setup.add_filter("tag{tag}") }
-  for side in Side.all {
-    choices = @choices(side)
-    for tag, refused in choices.refused {
-      if refused is some(value) {
-        setup.set_entry(tag + 1, side, Entry { operator: :none_of, values: ["{value}"] })
-      }
-    }
-
-    setup.date_column.set(side, "day{Int(choices.day)}")
-    setup.period.set(side, Period { from: date_of(choices.from), to: date_of(choices.to) })
-    column = match choices.method {
-      :rows => ""
-      :sum => "amount{Int(choices.second)}"
-      else => "name{Int(choices.second)}"
-    }
-
-    setup.counting.set(side, Counting { method: choices.method, column })
-  }
-
-  setup
-}
-
-fn is_kept(row: Row, choices: Choices) -> Bool {
-  if any tag in 0..3 { choices.refused[tag] == row.tags[tag] } { return false }
-  if choices.from is none and choices.to is none { return true }
-  row.days[Int(choices.day)] is some(day) and (choices.from else 0) <= day <= (choices.to else 2)
-}
-
-// What a definition counts, by name, and how much each of those things adds.
-fn counted(rows: [Row], choices: Choices) -> Map<Text, Int> {
-  var found = Map<Text, Int>()
-  for at, row in rows {
-    if not is_kept(row, choices) { continue }
-    name = spelled(row.names[Int(choices.second)])
-    match choices.method {
-      :rows => found["{at}"] = 1
-      :sum => found["{at}"] = row.amounts[Int(choices.second)] * 2 - 2
-      :distinct => found[name] = 1
-      :distinct_any_case => found[name.lower_ascii()] = 1
-    }
-  }
-
-  found.retain((name, worth) => name != "" and worth != 0)
-  found
-}
 
 fn World.compared(self, take order: List<Clause> = []) -> Comparison {
   Comparison(Setup { ..@setup(), order }, @sheet())
@@ -101,15 +15,14 @@ fn World.compared(self, take order: List<Clause> = []) -> Comparison {
 
 test "the walk runs between the model's totals" (world: World) {
   walk = world.compared().walk
-  expect walk.start.units == counted(world.rows, world.choices(:left)).values().sum() * 10_000
-  expect walk.end.units == counted(world.rows, world.choices(:right)).values().sum() * 10_000
+  expect walk.start.units == world.total(world.choices(:left)) * 10_000
+  expect walk.end.units == world.total(world.choices(:right)) * 10_000
   expect walk.start + walk.steps.sum(step => step.parts.sum(part => part.amount)) == walk.end
 }
 
 test "if both sides count alike, the steps hold just what one side lacks" (any_world: World) {
   world = World { ..any_world, counts_alike: true }
-  (left, right) =
-    (counted(world.rows, world.choices(:left)), counted(world.rows, world.choices(:right)))
+  (left, right) = (world.counted(world.choices(:left)), world.counted(world.choices(:right)))
   parts = world.compared().walk.steps.flat_map(step => step.parts)
   for movement in walks.Movement.all {
     expect parts.filter(part => part.kind.movement == movement).sum(part => part.rows)
@@ -134,33 +47,12 @@ test "a row that isn't marked keeps its step in any order" (world: World, ranks:
   }
 }
 
-// What each row adds when each clause comes from the side that's at its place in `sides`. Which row
-// stands for a name is the one thing that the model takes from the code.
-fn World.added(self, sides: [Side], runs: Pair<Run>) -> List<Int> {
-  from = sides.map(side => @choices(side))
-  mix = Choices {
-    refused: [from[0].refused[0], from[1].refused[1], from[2].refused[2]],
-    day: from[3].day,
-    from: from[4].from,
-    to: from[4].to,
-    method: from[5].method,
-    second: from[5].second,
-  }
-
-  found = counted(@rows, mix)
-  List.filled_by(@rows.size, at => {
-    if mix.method is :rows | :sum { return found.get("{at}") else 0 }
-    if runs.on(sides[5]).carrier_of(at) != at { return 0 }
-    name = spelled(@rows[at].names[Int(mix.second)])
-    found.get(if mix.method == :distinct { name } else { name.lower_ascii() }) else 0
-  })
-}
-
 test "a row in one total is marked just if several clauses can change what it adds" (world: World) {
   found = world.compared()
   clauses = world.setup().clauses()
   mixes = List.filled_by(64, bits => {
-    world.added(List.filled_by(6, place => Side.all[(bits >> place) & 1]), found.runs)
+    sides = List.filled_by(6, place => Side.all[(bits >> place) & 1])
+    world.added(sides, found.runs.on(sides[5]).carriers)
   })
 
   for row, share in found.walk.shares {
