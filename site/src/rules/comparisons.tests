@@ -36,10 +36,49 @@ test "if both sides count alike, the steps hold just what one side lacks" (any_w
 
 fn Comparison.clause_of(self, row: Size) -> Clause? { @differences[try @walk.shares[row].step] }
 
+fn ranked(ranks: [u8; 6]) -> List<Clause> {
+  model.clauses.sorted_by(clause => ranks[model.clauses.find(clause) else 0])
+}
+
+test "each thing that's counted has the row that the model picks to stand for it" (world: World) {
+  (runs, expected) = (world.compared().runs, world.carriers())
+  for side in Side.all {
+    expect runs.on(side).carriers.sorted() == expected.on(side).values().sorted()
+  }
+}
+
+test "in any order, a row's step is the last that changes whether it counts" (
+  world: World,
+  ranks: [u8; 6],
+) {
+  order = ranked(ranks)
+  found = world.compared(order)
+  carriers = world.carriers()
+  stops = List.filled_by(7, taken => {
+    sides = model.clauses.map(clause => Side.all[Int(order[..taken].has(clause))])
+    world.added(sides, carriers)
+  })
+
+  for row in 0..world.rows.size {
+    (left, right) = (stops[0][row], stops[6][row])
+    var last: Clause? = none
+    for at, clause in order {
+      if (stops[at][row] == 0) != (stops[at + 1][row] == 0) { last = clause }
+    }
+
+    if left == right {
+      expect found.clause_of(row) is none
+    } else if left != 0 and right != 0 {
+      expect found.clause_of(row) == Clause.counting
+    } else {
+      expect found.clause_of(row) == last
+    }
+  }
+}
+
 test "a row that isn't marked keeps its step in any order" (world: World, ranks: [u8; 6]) {
   usual = world.compared()
-  clauses = world.setup().clauses()
-  shuffled = world.compared(clauses.sorted_by(clause => ranks[clauses.find(clause) else 0]))
+  shuffled = world.compared(ranked(ranks))
   for row, share in usual.walk.shares {
     expect shuffled.walk.shares[row].depends_on_order == share.depends_on_order
     expect shuffled.walk.shares[row].change() == share.change()
@@ -49,10 +88,9 @@ test "a row that isn't marked keeps its step in any order" (world: World, ranks:
 
 test "a row in one total is marked just if several clauses can change what it adds" (world: World) {
   found = world.compared()
-  clauses = world.setup().clauses()
+  carriers = world.carriers()
   mixes = List.filled_by(64, bits => {
-    sides = List.filled_by(6, place => Side.all[(bits >> place) & 1])
-    world.added(sides, found.runs.on(sides[5]).carriers)
+    world.added(List.filled_by(6, place => Side.all[(bits >> place) & 1]), carriers)
   })
 
   for row, share in found.walk.shares {
@@ -65,7 +103,7 @@ test "a row in one total is marked just if several clauses can change what it ad
     // A row that doesn't move can only cancel out, which goes by whether it counts at all.
     added = mixes.map(mix => if is_in_one { mix[row] } else { Int(mix[row] != 0) })
     var affecting = List<Clause>()
-    for place, clause in clauses {
+    for place, clause in model.clauses {
       if any bits in 0..64 { added[bits] != added[bits ^ (1 << place)] } { affecting.push(clause) }
     }
 

@@ -4,7 +4,7 @@ import time { Date }
 import ./conditions { Entry, Operator }
 import ./counting { Counting, Method }
 import ./definitions { Period }
-import ./pairs { Side }
+import ./pairs { Pair, Side }
 import ./setups { Clause, Setup }
 import ./sheets { Sheet }
 
@@ -230,12 +230,57 @@ pub fn World.counted(self, choices: Choices) -> Map<Text, Int> {
 
 pub fn World.total(self, choices: Choices) -> Int { @counted(choices).values().sum() }
 
-// What each row adds in a mix, given the rows that stand for what its way of counting counts.
-pub fn World.added(self, sides: [Side], carriers: [Size]) -> List<Int> {
-  mix = @mix(sides)
-  found = @counted(mix)
-  List.filled_by(@rows.size, at => {
-    if not carriers.has(at) { return 0 }
-    found.get(@thing_in(at, mix)?.name else "") else 0
-  })
+// The row that stands for each thing that a side could count, by the thing's name.
+pub type Carriers = Map<Text, Size>
+
+fn World.name_in(self, at: Size, side: Side) -> Text? { @thing_in(at, @choices(side))?.name }
+
+fn World.counts(self, at: Size, side: Side) -> Bool {
+  @name_in(at, side) is some(name) and @counted(@choices(side)).has(name)
+}
+
+pub fn World.carriers(self) -> Pair<Carriers> {
+  rows = List.filled_by(@rows.size, at => Size(at))
+  by_cells = rows.sorted_by(at => Field.all.map(field => @rows[at].cell(field)))
+  keepers = rows.map(at => Side.all.count(side => @keeps(at, @choices(side))))
+  refusals = rows.map(at => Side.all.sum(side => @refusals(@rows[at], @choices(side)).size))
+  var found = [Carriers(), Carriers()]
+
+  // First comes a row that can stand for something in both totals, best of all if both keep it.
+  for at in by_cells.sorted_by(at => -keepers[at]) {
+    if keepers[at] == 0 or not @counts(at, :left) or not @counts(at, :right) { continue }
+    names = Side.all.map(side => @name_in(at, side) else panic("it's counted"))
+    if found[0].has(names[0]) or found[1].has(names[1]) { continue }
+    found[0][names[0]] = at
+    found[1][names[1]] = at
+  }
+
+  // Next is the kept row that the fewest clauses refuse.
+  for side in Side.all {
+    kept = by_cells.filter(at => @keeps(at, @choices(side)))
+    @offer(edit found[Int(side)], side, kept.sorted_by(at => refusals[at]))
+  }
+
+  // What's not in this total goes by a row that stands for something in the other, or else by any.
+  in_total = found.map(carriers => carriers.values())
+  for side in Side.all {
+    taken = by_cells.filter(at => in_total[Int(side.other())].has(at))
+    @offer(edit found[Int(side)], side, taken + by_cells)
+  }
+
+  Pair { left: found[0], right: found[1] }
+}
+
+// Has the first of these rows stand for each thing that has none yet.
+fn World.offer(self, edit carriers: Carriers, side: Side, rows: [Size]) {
+  for at in rows {
+    if @name_in(at, side) is some(name) and not carriers.has(name) { carriers[name] = at }
+  }
+}
+
+// What each row adds in a mix.
+pub fn World.added(self, sides: [Side], carriers: Pair<Carriers>) -> List<Int> {
+  var added = List.filled(@rows.size, 0)
+  for name, worth in @counted(@mix(sides)) { added[carriers.on(sides[5])[name]] += worth }
+  added
 }
