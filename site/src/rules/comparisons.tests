@@ -6,6 +6,7 @@ import ./conditions { Entry }
 import ./counting { Counting }
 import ./definitions { Period }
 import ./exports
+import ./ledger
 import ./model { World }
 import ./wording { Names }
 
@@ -110,6 +111,49 @@ test "a row in one total is marked just if several clauses can change what it ad
     expect found.causes[row].map(step => found.differences[step]) == affecting
     expect share.depends_on_order == (is_in_one and affecting.size > 1)
   }
+}
+
+test "a row is said to be left out by just the clauses that refuse it" (world: World, side: Side) {
+  found = world.compared()
+  for at, row in world.rows {
+    refusals = world.refusals(row, world.choices(side))
+    match ledger.standing(found, at, side) {
+      :left_out(clauses) => expect clauses == refusals and not refusals.is_empty()
+      :counted_through(other) => {
+        expect not refusals.is_empty()
+        expect world.refusals(world.rows[other], world.choices(side)).is_empty()
+      }
+      else => expect refusals.is_empty()
+    }
+  }
+}
+
+test "the list of rows shows a row under one step at most" (world: World) {
+  found = world.compared()
+  outcomes = List.filled_by(world.rows.size, row => ledger.outcome(found, row))
+  listed = found.differences.map(clause => ledger.select(found, outcomes, :step(clause)))
+  expect listed.flat_map(rows => rows).sorted() == ledger.select(found, outcomes, :moved)
+  for at, rows in listed {
+    expect rows.sum(row => found.walk.shares[row].change()) == found.walk.steps[at].change()
+  }
+
+  expect ledger.select(found, outcomes, :order_dependent).size
+    == found.walk.shares.count(share => share.depends_on_order)
+}
+
+fn whole(cell: Str) -> Int { cell.to_int() else panic("the model's amounts are whole") }
+
+test "the downloaded rows add up to the equation that's printed" (world: World) {
+  found = world.compared()
+  lines = csv.rows(exports.rows_file(found, world.setup(), Names {}, world.sheet()), ',')[1..]
+  var equation = "{lines.sum(line => whole(line[1]))}"
+  for step in 1..=found.differences.size {
+    change = lines.filter(line => line[4].starts_with("Step {step}:")).sum(line => whole(line[3]))
+    equation.add(" {if change < 0 { "-" } else { "+" }} {change.abs()}")
+  }
+
+  equation.add(" = {lines.sum(line => whole(line[2]))}")
+  expect exports.equation(found.walk, 0).replace("−", "-") == equation
 }
 
 // Every row's account in the download, with the cells of a row in place of its number.
