@@ -83,7 +83,7 @@ fn Entry.chosen_values(self) -> List<Text>? {
 }
 
 fn Entry.search_text(self) -> Text? {
-  if @text.is_blank() { none } else { unicode.lower(unicode.trim(@text)) }
+  if @text.is_blank() { none } else { unicode.fold_simple(unicode.trim(@text)) }
 }
 
 // A cell that isn't a number or a date fails every comparison with one.
@@ -92,8 +92,8 @@ pub fn Condition.accepts(self, column: Column, row: Size) -> Bool {
     :anything => true
     :one_of(values) => values.has(column.cells[row])
     :none_of(values) => not values.has(column.cells[row])
-    :contains(text) => unicode.lower(column.cells[row]).contains(text)
-    :lacks(text) => not unicode.lower(column.cells[row]).contains(text)
+    :contains(text) => unicode.fold_simple(column.cells[row]).contains(text)
+    :lacks(text) => not unicode.fold_simple(column.cells[row]).contains(text)
     :at_least(limit) => column.amount(row) is some(amount) and amount >= limit
     :more_than(limit) => column.amount(row) is some(amount) and amount > limit
     :at_most(limit) => column.amount(row) is some(amount) and amount <= limit

@@ -46,3 +46,11 @@ test "the order that values were picked in is no difference" {
   first = Entry { operator: :one_of, values: ["a", "b"], text: "left over" }
   expect first.condition() == Entry { operator: :one_of, values: ["b", "a"] }.condition()
 }
+
+// A capital sigma has one small form at the end of a word, and another inside one.
+test "text is found in any case, wherever in a word it ends" {
+  cells: List<Text> = ["ΟΔΟΣ", "ΟΔΟΣΤΡΩΜΑ", "οδος", "οδοστρωμα", "ΔΡΟΜΟΣ"]
+  text = each("ΟΔΟΣ", "οδος", "οδοσ")
+  expect accepted(Entry { operator: :contains, text }, cells) == "ΟΔΟΣ|ΟΔΟΣΤΡΩΜΑ|οδος|οδοστρωμα"
+  expect accepted(Entry { operator: :lacks, text }, cells) == "ΔΡΟΜΟΣ"
+}
