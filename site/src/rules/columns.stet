@@ -27,9 +27,13 @@ pub type Column {
   numbers: List<Amount?> = [],
   days: List<Date?> = [],
 }
+  claim if @kind == :number { @numbers.size == @cells.size }
+  claim if @kind == :date { @days.size == @cells.size }
 
 // A column holds dates or numbers if at least half of its filled cells do.
 pub fn Column.new(take name: Text, take cells: List<Text>, notation: Notation) -> Column {
+  claim result.name == old name and result.cells == old cells
+
   filled = cells.count(cell => not cell.is_empty())
   days = cells.map(cell => dates.parse(cell, notation.is_day_first))
   day_count = days.count(day => day is not none)

@@ -4,6 +4,7 @@ import time { Date }
 import ./amounts { Amount }
 import ./conditions { Condition }
 import ./counting { Counting }
+import ./meanings
 import ./sheets { Sheet }
 
 // Both ends are included, and either may be left open.
@@ -22,6 +23,11 @@ pub fn Period.includes(self, date: Date?) -> Bool {
 
 // Says of each row whether its date in that column is in the period.
 pub fn Period.keeps(self, sheet: Sheet, date_column: Str) -> List<Bool> {
+  claim result.size == sheet.row_count
+  claim every row, is_kept in result {
+    is_kept == meanings.is_within(meanings.cell_at(sheet, date_column, row), self)
+  }
+
   if @is_open() { return List.filled(sheet.row_count, true) }
   column = sheet.column(date_column)
   List.filled_by(sheet.row_count, row => @includes(column.date(row)))
@@ -30,6 +36,9 @@ pub fn Period.keeps(self, sheet: Sheet, date_column: Str) -> List<Bool> {
 pub data Requirement { column: Text, condition: Condition }
 
 pub fn Requirement.keeps(self, sheet: Sheet) -> List<Bool> {
+  claim result.size == sheet.row_count
+  claim every row, is_kept in result { is_kept == meanings.passes(row, self, sheet) }
+
   column = sheet.column(@column)
   List.filled_by(sheet.row_count, row => @condition.accepts(column, row))
 }
@@ -43,6 +52,9 @@ pub data Definition {
 
 // Says of each row whether it meets every requirement and is in the period.
 pub fn Definition.keeps(self, sheet: Sheet) -> List<Bool> {
+  claim result.size == sheet.row_count
+  claim every row, is_kept in result { is_kept == meanings.is_kept(row, self, sheet) }
+
   var kept = @period.keeps(sheet, @date_column)
   for requirement in @requirements {
     for row, is_met in requirement.keeps(sheet) {

@@ -29,8 +29,9 @@ pub data World {
 }
 
 // The three filters come first, and a mix has a side for each of these, in this order.
-pub const clauses: List<Clause> =
-  [:filter(1), :filter(2), :filter(3), :date_column, :period, :counting]
+pub const clauses: List<Clause> = [
+  :filter(1), :filter(2), :filter(3), :date_column, :period, :counting,
+]
 
 table spelled(name: Name) -> Str {
   :ann       => "ann"
@@ -48,11 +49,11 @@ fn date_text(day: Few?) -> Text {
 
 // One of these is what a counted row adds, and as text the last two would be in the other order.
 pub table Sum | amount: Int {
-  refund  | -2
-  zero    | 0
-  one     | 1
-  two     | 2
-  ten     | 10
+  refund      | -2
+  zero        | 0
+  one         | 1
+  two         | 2
+  ten         | 10
 }
 
 pub fn Row.cell(self, field: Field) -> Text {
@@ -73,7 +74,10 @@ pub fn World.sheet(self) -> Sheet { Sheet.read(@text()) }
 
 pub fn World.choices(self, side: Side) -> Choices {
   var choices = if side == :left { copy @left } else { copy @right }
-  if @counts_alike { (choices.method, choices.second) = (@left.method, @left.second) }
+  if @counts_alike {
+    (choices.method, choices.second) = (@left.method, @left.second)
+  }
+
   for edit ask in choices.asks {
     if @only_refuses_tags and ask is some(asked) {
       ask = Ask { operator: :none_of, pick: asked.pick, other_pick: none }
@@ -160,7 +164,9 @@ pub fn World.setup(self) -> Setup {
   for side in Side.all {
     choices = @choices(side)
     for filter, ask in choices.asks {
-      if ask is some(asked) { setup.set_entry(filter + 1, side, asked.entry(@field(filter))) }
+      if ask is some(asked) {
+        setup.set_entry(filter + 1, side, asked.entry(@field(filter)))
+      }
     }
 
     setup.date_column.set(side, "day{Int(choices.day)}")

@@ -16,6 +16,12 @@ pub type Sheet {
   // among equals goes by this order, which is the same however the table was sorted.
   pub readonly rows_by_cells: List<Size> = [],
 }
+  claim every column in @columns { column.cells.size == @row_count }
+  claim lists_every_row(@rows_by_cells, @row_count)
+
+pub spec fn lists_every_row(rows: [Size], row_count: Int) -> Bool {
+  (every row in rows { row < row_count }) and every row in 0..row_count { rows.has(Size(row)) }
+}
 
 pub type Problem = empty | no_rows | too_wide(line: Int) | malformed(line: Int)
 
@@ -51,6 +57,9 @@ fn order_rows(columns: [List<Text>]) -> List<Size> {
 }
 
 pub fn Sheet.find(self, name: Str) -> read Column? {
+  claim (result is none) == every column in @columns { column.name != name }
+  claim if result is some(found) { found.name == name }
+
   @columns.first_where(column => column.name == name)
 }
 
@@ -65,6 +74,11 @@ pub fn Sheet.names_of(self, kind: Kind) -> List<Text> {
 
 // Returns the columns' names, and the cells of each column.
 fn split(text: Str) -> (List<Text>, List<List<Text>>) {
+  claim if succeeds { result.1.size == result.0.size }
+  claim if succeeds {
+    every cells in result.1 { cells.size == result.1[0].size }
+  }
+
   separator = separator_of(text)
   repaired = csv.repair(text, separator, leniency)
   var reader = csv.reader(repaired, separator)
@@ -73,12 +87,21 @@ fn split(text: Str) -> (List<Text>, List<List<Text>>) {
   names = unique_names(reader.row)
   var cells = List.filled(names.size, List<Text>())
   while next_row(edit reader) {
+    invariant cells.size == names.size
+    invariant every column in cells { column.size == cells[0].size }
+
     row = reader.row
     if row.size > names.size and not are_blank(row[names.size..]) {
       fail Problem.too_wide(reader.line)
     }
 
-    for at in 0..names.size { cells[at].push(unicode.trim(row.get(at) else "")) }
+    spec before = cells
+    for at in 0..names.size {
+      invariant cells.size == names.size
+      invariant every other, column in cells { column.size == before[0].size + Int(other < at) }
+
+      cells[at].push(unicode.trim(row.get(at) else ""))
+    }
   }
 
   if cells[0].is_empty() { fail Problem.no_rows }

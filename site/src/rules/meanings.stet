@@ -1,0 +1,48 @@
+// What a definition means, row by row, as README.md gives it. The claims are stated by these, so
+// they call none of the code that filters, groups or totals, and mustn't be merged with it.
+import time { Date }
+import unicode
+import ./amounts { Amount }
+import ./conditions { Condition }
+import ./definitions { Definition, Period, Requirement }
+import ./sheets { Sheet }
+
+// One cell, with the number or the date that was read from it.
+pub spec data Cell { text: Text = "", amount: Amount? = none, date: Date? = none }
+
+pub spec fn cell_at(sheet: Sheet, name: Str, row: Int) -> Cell {
+  column = sheet.find(name) else return Cell {}
+  if not 0 <= row < sheet.row_count { return Cell {} }
+  Cell { text: column.cells[row], amount: column.amount(row), date: column.date(row) }
+}
+
+pub spec fn meets(cell: Cell, condition: Condition) -> Bool {
+  match condition {
+    :anything => true
+    :one_of(values) => any value in values { value == cell.text }
+    :none_of(values) => every value in values { value != cell.text }
+    :contains(text) => unicode.folded(cell.text).contains(text)
+    :lacks(text) => not unicode.folded(cell.text).contains(text)
+    :at_least(limit) => cell.amount is some(amount) and not amount < limit
+    :more_than(limit) => cell.amount is some(amount) and limit < amount
+    :at_most(limit) => cell.amount is some(amount) and not limit < amount
+    :less_than(limit) => cell.amount is some(amount) and amount < limit
+    :on_or_after(limit) => cell.date is some(date) and not date < limit
+    :on_or_before(limit) => cell.date is some(date) and not limit < date
+  }
+}
+
+// A period includes both its ends, and a row with no date is outside any end that it has.
+pub spec fn is_within(cell: Cell, period: Period) -> Bool {
+  (if period.from is some(first) { cell.date is some(date) and not date < first })
+    and (if period.to is some(last) { cell.date is some(date) and not last < date })
+}
+
+pub spec fn passes(row: Int, requirement: Requirement, sheet: Sheet) -> Bool {
+  meets(cell_at(sheet, requirement.column, row), requirement.condition)
+}
+
+pub spec fn is_kept(row: Int, definition: Definition, sheet: Sheet) -> Bool {
+  is_within(cell_at(sheet, definition.date_column, row), definition.period)
+    and every requirement in definition.requirements { passes(row, requirement, sheet) }
+}
