@@ -3,6 +3,7 @@ import json { Json }
 import unicode
 import ./amounts { Amount }
 import ./columns { Column }
+import ./meanings
 import ./sheets { Sheet }
 
 pub table Method    | label: Str {
@@ -37,8 +38,32 @@ pub fn total(units: [Unit], kept: [Bool]) -> Amount {
   units.sum(unit => if unit.is_kept(kept) { unit.worth } else { 0 })
 }
 
-// A row is in one unit at most. It's in none if it has a blank to count or nothing to add.
+pub spec fn are_units_of(units: [Unit], counting: Counting, sheet: Sheet) -> Bool {
+  // A unit is worth what each of its rows is, and that's never nothing.
+  (every unit in units {
+    unit.rows.size > 0 and unit.worth != 0 and every row in unit.rows {
+      row < sheet.row_count and meanings.worth(row, counting, sheet) == unit.worth
+    }
+  })
+    // Two rows share a unit just if they count as one. So no row is in two units.
+    and (every at, unit in units {
+      every other_at, other in units {
+        every row in unit.rows {
+          every other_row in other.rows {
+            (at == other_at) == meanings.count_as_one(row, other_row, counting, sheet)
+          }
+        }
+      }
+    })
+    // A row is only in none if it has a blank to count or nothing to add.
+    and every row in 0..sheet.row_count {
+      meanings.worth(row, counting, sheet) == 0 or any unit in units { unit.rows.has(Size(row)) }
+    }
+}
+
 pub fn Counting.units(self, sheet: Sheet) -> List<Unit> {
+  claim are_units_of(result, self, sheet)
+
   if @method == :rows {
     return List.filled_by(sheet.row_count, row => Unit { rows: [row] })
   }
@@ -49,8 +74,12 @@ pub fn Counting.units(self, sheet: Sheet) -> List<Unit> {
 }
 
 fn amounts_of(column: Column) -> List<Unit> {
+  claim are_amounts_of(result, column, column.cells.size)
+
   var units = List<Unit>()
   for row in 0..column.cells.size {
+    invariant are_amounts_of(units, column, row)
+
     if column.amount(row) is some(worth) and worth != 0 { units.push(Unit { rows: [row], worth }) }
   }
 
@@ -58,8 +87,23 @@ fn amounts_of(column: Column) -> List<Unit> {
 }
 
 fn groups_of(column: Column, rows: [Size], ignores_case: Bool = false) -> List<Unit> {
+  claim are_groups_of(result, column, rows, ignores_case)
+
   var groups = Map<Text, Unit>()
-  for row in rows {
+  for at, row in rows {
+    invariant every value, unit in groups {
+      unit.rows.size > 0 and unit.worth == 1 and every member in unit.rows {
+        member < column.cells.size
+          and column.cells[member] != ""
+          and value_in(column, member, ignores_case) == value.bytes
+      }
+    }
+
+    invariant every done in rows[..at] {
+      done < column.cells.size
+        and (column.cells[done] == "" or any _, unit in groups { unit.rows.has(done) })
+    }
+
     cell = column.cells[row]
     if cell.is_empty() { continue }
     value: Text = if ignores_case { unicode.lower(cell) } else { cell }
@@ -67,4 +111,47 @@ fn groups_of(column: Column, rows: [Size], ignores_case: Bool = false) -> List<U
   }
 
   groups.values()
+}
+
+spec fn are_amounts_of(units: [Unit], column: Column, row_count: Int) -> Bool {
+  row_count <= column.cells.size
+    and (every unit in units {
+      unit.rows.size == 1
+        and unit.rows[0] < row_count
+        and unit.worth != 0
+        and column.amount(unit.rows[0]) == unit.worth
+    })
+    and (every later, unit in units {
+      every earlier in 0..later { units[earlier].rows[0] < unit.rows[0] }
+    })
+    and every row in 0..row_count {
+      (column.amount(row) else 0) == 0 or any unit in units { unit.rows[0] == row }
+    }
+}
+
+spec fn value_in(column: Column, row: Int, ignores_case: Bool) -> [u8] {
+  cell = column.cells.get(row) else return []
+  if ignores_case { unicode.lowered(cell) } else { cell.bytes }
+}
+
+spec fn are_groups_of(units: [Unit], column: Column, rows: [Size], ignores_case: Bool) -> Bool {
+  (every unit in units {
+    unit.rows.size > 0
+      and unit.worth == 1
+      and every row in unit.rows { row < column.cells.size and column.cells[row] != "" }
+  })
+    and (every at, unit in units {
+      every other_at, other in units {
+        every row in unit.rows {
+          every other_row in other.rows {
+            (at == other_at)
+              == (value_in(column, row, ignores_case) == value_in(column, other_row, ignores_case))
+          }
+        }
+      }
+    })
+    and every row in rows {
+      row < column.cells.size
+        and (column.cells[row] == "" or any unit in units { unit.rows.has(row) })
+    }
 }

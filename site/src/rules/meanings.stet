@@ -4,6 +4,7 @@ import time { Date }
 import unicode
 import ./amounts { Amount }
 import ./conditions { Condition }
+import ./counting { Counting }
 import ./definitions { Definition, Period, Requirement }
 import ./sheets { Sheet }
 
@@ -45,4 +46,25 @@ pub spec fn passes(row: Int, requirement: Requirement, sheet: Sheet) -> Bool {
 pub spec fn is_kept(row: Int, definition: Definition, sheet: Sheet) -> Bool {
   is_within(cell_at(sheet, definition.date_column, row), definition.period)
     and every requirement in definition.requirements { passes(row, requirement, sheet) }
+}
+
+// What a row adds if it's counted. A blank isn't a value, and a cell with no number adds nothing.
+pub spec fn worth(row: Int, counting: Counting, sheet: Sheet) -> Amount {
+  cell = cell_at(sheet, counting.column, row)
+  match counting.method {
+    :rows => 1
+    :distinct | :distinct_any_case => if cell.text == "" { 0 } else { 1 }
+    :sum => cell.amount else 0
+  }
+}
+
+// Whether two rows are of the same thing, such as one customer, which is only counted once.
+pub spec fn count_as_one(row: Int, other: Int, counting: Counting, sheet: Sheet) -> Bool {
+  text = cell_at(sheet, counting.column, row).text
+  other_text = cell_at(sheet, counting.column, other).text
+  match counting.method {
+    :rows | :sum => row == other
+    :distinct => text == other_text
+    :distinct_any_case => unicode.lowered(text) == unicode.lowered(other_text)
+  }
 }
