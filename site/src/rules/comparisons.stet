@@ -1,6 +1,6 @@
 // Runs both definitions over the sheet, and gives each row that changes to one step of the walk.
 import ./amounts { Amount }
-import ./counting
+import ./meanings
 import ./pairs { Pair, Side }
 import ./reports { Report }
 import ./setups { Clause, Setup }
@@ -24,8 +24,8 @@ pub type Comparison {
 // The setup has to have been fitted to the sheet.
 pub fn Comparison.new(setup: Setup, sheet: Sheet) -> Comparison {
   // The walk's ends are the totals that each definition gives by itself.
-  claim result.walk.start == total_on(:left, setup, sheet)
-  claim result.walk.end == total_on(:right, setup, sheet)
+  claim result.walk.start == meanings.total(setup.definition(:left), sheet)
+  claim result.walk.end == meanings.total(setup.definition(:right), sheet)
   claim result.differences == setup.differences()
   claim result.walk.steps.size == result.differences.size
 
@@ -47,11 +47,6 @@ pub fn Comparison.new(setup: Setup, sheet: Sheet) -> Comparison {
     runs,
     verdicts: judge.verdicts,
   }
-}
-
-spec fn total_on(side: Side, setup: Setup, sheet: Sheet) -> Amount {
-  definition = setup.definition(side)
-  counting.worth_kept(definition.counting.units(sheet), definition.keeps(sheet))
 }
 
 // The row that stands for this row's unit, if it has a unit.

@@ -3,8 +3,11 @@ import json { Json }
 import unicode
 import ./amounts { Amount }
 import ./columns { Column }
+import ./definitions { Definition }
 import ./meanings
 import ./sheets { Sheet }
+
+part proofs/counting
 
 pub table Method    | label: Str {
   rows              | "Count rows"
@@ -23,14 +26,11 @@ pub data Unit { rows: List<Size>, worth: Amount = 1 }
 
 pub fn Unit.is_kept(self, kept: [Bool]) -> Bool { @rows.any(row => kept[row]) }
 
-// What the proofs mean by a total.
-pub spec fn worth_kept(units: [Unit], kept: [Bool]) -> Amount {
-  units.sum(unit => if unit.rows.any(row => row < kept.size and kept[row]) {
-    unit.worth
-  } else {
-    0
-  })
+pub spec fn Unit.adds(self, kept: [Bool]) -> Amount {
+  if @rows.any(row => row < kept.size and kept[row]) { @worth } else { 0 }
 }
+
+pub spec fn worth_kept(units: [Unit], kept: [Bool]) -> Amount { units.sum(unit => unit.adds(kept)) }
 
 pub fn total(units: [Unit], kept: [Bool]) -> Amount {
   claim result == worth_kept(units, kept)
@@ -111,47 +111,4 @@ fn groups_of(column: Column, rows: [Size], ignores_case: Bool = false) -> List<U
   }
 
   groups.values()
-}
-
-spec fn are_amounts_of(units: [Unit], column: Column, row_count: Int) -> Bool {
-  row_count <= column.cells.size
-    and (every unit in units {
-      unit.rows.size == 1
-        and unit.rows[0] < row_count
-        and unit.worth != 0
-        and column.amount(unit.rows[0]) == unit.worth
-    })
-    and (every later, unit in units {
-      every earlier in 0..later { units[earlier].rows[0] < unit.rows[0] }
-    })
-    and every row in 0..row_count {
-      (column.amount(row) else 0) == 0 or any unit in units { unit.rows[0] == row }
-    }
-}
-
-spec fn value_in(column: Column, row: Int, ignores_case: Bool) -> [u8] {
-  cell = column.cells.get(row) else return []
-  if ignores_case { unicode.lowered(cell) } else { cell.bytes }
-}
-
-spec fn are_groups_of(units: [Unit], column: Column, rows: [Size], ignores_case: Bool) -> Bool {
-  (every unit in units {
-    unit.rows.size > 0
-      and unit.worth == 1
-      and every row in unit.rows { row < column.cells.size and column.cells[row] != "" }
-  })
-    and (every at, unit in units {
-      every other_at, other in units {
-        every row in unit.rows {
-          every other_row in other.rows {
-            (at == other_at)
-              == (value_in(column, row, ignores_case) == value_in(column, other_row, ignores_case))
-          }
-        }
-      }
-    })
-    and every row in rows {
-      row < column.cells.size
-        and (column.cells[row] == "" or any unit in units { unit.rows.has(row) })
-    }
 }

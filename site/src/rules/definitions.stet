@@ -66,5 +66,9 @@ pub fn Definition.keeps(self, sheet: Sheet) -> List<Bool> {
 }
 
 pub fn Definition.total(self, sheet: Sheet) -> Amount {
-  counting.total(@counting.units(sheet), @keeps(sheet))
+  claim result == meanings.total(self, sheet)
+
+  (units, kept) = (@counting.units(sheet), @keeps(sheet))
+  proof counting.units_add_up(self, sheet, units, kept)
+  counting.total(units, kept)
 }

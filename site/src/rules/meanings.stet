@@ -44,12 +44,14 @@ pub spec fn passes(row: Int, requirement: Requirement, sheet: Sheet) -> Bool {
 }
 
 pub spec fn is_kept(row: Int, definition: Definition, sheet: Sheet) -> Bool {
+  opaque
   is_within(cell_at(sheet, definition.date_column, row), definition.period)
     and every requirement in definition.requirements { passes(row, requirement, sheet) }
 }
 
 // What a row adds if it's counted. A blank isn't a value, and a cell with no number adds nothing.
 pub spec fn worth(row: Int, counting: Counting, sheet: Sheet) -> Amount {
+  opaque
   cell = cell_at(sheet, counting.column, row)
   match counting.method {
     :rows => 1
@@ -60,11 +62,30 @@ pub spec fn worth(row: Int, counting: Counting, sheet: Sheet) -> Amount {
 
 // Whether two rows are of the same thing, such as one customer, which is only counted once.
 pub spec fn count_as_one(row: Int, other: Int, counting: Counting, sheet: Sheet) -> Bool {
+  opaque
+  if worth(row, counting, sheet) == 0 or worth(other, counting, sheet) == 0 { return false }
   text = cell_at(sheet, counting.column, row).text
   other_text = cell_at(sheet, counting.column, other).text
   match counting.method {
     :rows | :sum => row == other
     :distinct => text == other_text
     :distinct_any_case => unicode.lowered(text) == unicode.lowered(other_text)
+  }
+}
+
+// The kept rows are added up, leaving out any that repeats an earlier one.
+pub spec fn total(definition: Definition, sheet: Sheet) -> Amount {
+  range_list(0, sheet.row_count).sum(row => adds_anew(row, definition, sheet))
+}
+
+pub spec fn adds_anew(row: Int, definition: Definition, sheet: Sheet) -> Amount {
+  opaque
+  is_new = is_kept(row, definition, sheet) and not is_repeat(row, definition, sheet)
+  if is_new { worth(row, definition.counting, sheet) } else { 0 }
+}
+
+pub spec fn is_repeat(row: Int, definition: Definition, sheet: Sheet) -> Bool {
+  any earlier in 0..row {
+    is_kept(earlier, definition, sheet) and count_as_one(earlier, row, definition.counting, sheet)
   }
 }

@@ -5,6 +5,7 @@
 import ./amounts { Amount }
 import ./counting { Unit }
 import ./definitions { Definition }
+import ./meanings
 import ./sheets { Sheet }
 
 pub type Report {
@@ -16,11 +17,19 @@ pub type Report {
   is_counted: List<Bool>,
 }
 
+pub spec fn Report.is_run_of(self, definition: Definition, sheet: Sheet) -> Bool {
+  counting.are_units_of(@units, definition.counting, sheet)
+    and @kept.size == sheet.row_count
+    and every row, is_kept in @kept { is_kept == meanings.is_kept(row, definition, sheet) }
+}
+
 pub fn Report.new(definition: Definition, sheet: Sheet) -> Report {
-  claim result.units == definition.counting.units(sheet) and result.kept == definition.keeps(sheet)
+  claim result.is_run_of(definition, sheet)
+  claim counting.worth_kept(result.units, result.kept) == meanings.total(definition, sheet)
 
   units = definition.counting.units(sheet)
   kept = definition.keeps(sheet)
+  proof counting.units_add_up(definition, sheet, units, kept)
   var unit_at = List<Size?>.filled(sheet.row_count, none)
   for at, unit in units {
     for row in unit.rows { unit_at[row] = at }
