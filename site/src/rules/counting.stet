@@ -26,8 +26,12 @@ pub data Unit { rows: List<Size>, worth: Amount = 1 }
 
 pub fn Unit.is_kept(self, kept: [Bool]) -> Bool { @rows.any(row => kept[row]) }
 
+pub spec fn Unit.has_kept_row(self, kept: [Bool]) -> Bool {
+  @rows.any(row => row < kept.size and kept[row])
+}
+
 pub spec fn Unit.adds(self, kept: [Bool]) -> Amount {
-  if @rows.any(row => row < kept.size and kept[row]) { @worth } else { 0 }
+  if @has_kept_row(kept) { @worth } else { 0 }
 }
 
 pub spec fn worth_kept(units: [Unit], kept: [Bool]) -> Amount { units.sum(unit => unit.adds(kept)) }

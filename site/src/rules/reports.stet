@@ -8,6 +8,8 @@ import ./definitions { Definition }
 import ./meanings
 import ./sheets { Sheet }
 
+part proofs/reports
+
 pub type Report {
   pub readonly units: List<Unit>,
   pub readonly kept: List<Bool>,
@@ -15,6 +17,19 @@ pub type Report {
   unit_at: List<Size?>,
   // For each unit, whether any of its rows is kept.
   is_counted: List<Bool>,
+}
+  claim @unit_at.size == @kept.size and @is_counted.size == @units.size
+  claim every at, unit in @units {
+    unit.rows.size > 0 and every row in unit.rows { row < @unit_at.size and @unit_at[row] == at }
+  }
+  claim every row, found in @unit_at {
+    if found is some(at) { at < @units.size and @units[at].rows.has(Size(row)) }
+  }
+  claim every at, unit in @units { @is_counted[at] == unit.has_kept_row(@kept) }
+
+// Each unit has a carrier, which is one of its own rows.
+pub spec fn Report.is_carried_by(self, carriers: [Size]) -> Bool {
+  carriers.size == @units.size and every at, unit in @units { unit.rows.has(carriers[at]) }
 }
 
 pub spec fn Report.is_run_of(self, definition: Definition, sheet: Sheet) -> Bool {
@@ -32,7 +47,21 @@ pub fn Report.new(definition: Definition, sheet: Sheet) -> Report {
   proof counting.units_add_up(definition, sheet, units, kept)
   var unit_at = List<Size?>.filled(sheet.row_count, none)
   for at, unit in units {
-    for row in unit.rows { unit_at[row] = at }
+    invariant is_index_of(unit_at, units, sheet.row_count)
+    invariant every done in 0..at {
+      every row in units[done].rows { unit_at[row] == done }
+    }
+
+    for position, row in unit.rows {
+      invariant is_index_of(unit_at, units, sheet.row_count)
+      invariant every done in 0..at {
+        every member in units[done].rows { unit_at[member] == done }
+      }
+
+      invariant every member in unit.rows[..position] { unit_at[member] == at }
+
+      unit_at[row] = at
+    }
   }
 
   Report { is_counted: units.map(unit => unit.is_kept(kept)), units, kept, unit_at }
@@ -48,12 +77,25 @@ pub fn Report.first_kept_with(self, row: Size) -> Size? {
 // Whether the report counts the unit that this row belongs to, through this row or another.
 fn Report.counts(self, row: Size) -> Bool { @unit_at[row] is some(unit) and @is_counted[unit] }
 
+// A carrier adds all that its unit does, and any other row adds nothing.
+pub spec fn Report.carried(self, carriers: [Size], row: Int) -> Amount {
+  some(some(at)) = @unit_at.get(row) else return 0
+  if carriers.get(at) == row { @units[at].adds(@kept) } else { 0 }
+}
+
 // What each row adds to the total. Whichever rows are the carriers, nothing is lost or made up.
 pub fn Report.shares(self, carriers: [Size]) -> List<Amount> {
+  proved require @is_carried_by(carriers)
   claim result.size == @kept.size and result.sum() == counting.worth_kept(@units, @kept)
+  claim every row, share in result { share == @carried(carriers, row) }
 
   var shares = List<Amount>.filled(@kept.size, 0)
   for at, unit in @units {
+    invariant shares.size == @kept.size
+    invariant every row, share in shares {
+      share == if @unit_at[row] is some(own) and own < at { @carried(carriers, row) } else { 0 }
+    }
+
     if unit.is_kept(@kept) { shares[carriers[at]] += unit.worth }
   }
 
@@ -70,31 +112,84 @@ pub fn choose_carriers(
   rows_by_cells: [Size],
   objections: fn(Size) -> Int,
 ) -> (List<Size>, List<Size>) {
+  proved require left.kept.size == right.kept.size
+    and sheets.lists_every_row(rows_by_cells, left.kept.size)
+  claim left.is_carried_by(result.0) and right.is_carried_by(result.1)
+
+  // If the two count alike, a customer can't be lost on one row and gained on another.
+  claim if left.units == right.units { result.0 == result.1 }
+
   var on_left = List<Size?>.filled(left.units.size, none)
   var on_right = List<Size?>.filled(right.units.size, none)
 
   // Rows that both reports keep are paired first, and then those that only one does.
-  for keepers in [2, 1] {
-    for row in rows_by_cells {
-      if Int(left.kept[row]) + Int(right.kept[row]) != keepers { continue }
-      if not left.counts(row) or not right.counts(row) { continue }
-      (some(left_unit), some(right_unit)) = (left.unit_of(row), right.unit_of(row)) else continue
-      if on_left[left_unit] is none and on_right[right_unit] is none {
-        on_left[left_unit] = row
-        on_right[right_unit] = row
-      }
+  pair_up(left, right, rows_by_cells, 2, edit on_left, edit on_right)
+  pair_up(left, right, rows_by_cells, 1, edit on_left, edit on_right)
+  prove if left.units == right.units {
+    every at in 0..on_left.size {
+      if left.is_counted[at] and right.is_counted[at] { on_left[at] is not none }
     }
+  } by {
+    all_are_paired(left, right, rows_by_cells, on_left)
   }
 
   left.carry_by_kept_rows(edit on_left, objections)
   right.carry_by_kept_rows(edit on_right, objections)
+  prove if left.units == right.units {
+    every at in 0..on_left.size {
+      on_left[at] is none or on_right[at] is none or on_left[at] == on_right[at]
+    }
+  }
+
   (left.carry_the_rest(on_left, on_right), right.carry_the_rest(on_right, on_left))
 }
 
+// Has each row that so many of the reports keep carry a unit of both, if both still need one.
+fn pair_up(
+  left: Report,
+  right: Report,
+  rows: [Size],
+  keepers: Int,
+  edit on_left: List<Size?>,
+  edit on_right: List<Size?>,
+) {
+  proved require are_paired(left, right, on_left, on_right)
+  claim are_paired(left, right, on_left, on_right)
+  claim every at, was in old on_left { was is none or on_left[at] == was }
+  claim every row in rows { is_paired(left, right, on_left, row, keepers) }
+
+  for position, row in rows {
+    invariant are_paired(left, right, on_left, on_right)
+    invariant every at, was in old on_left { was is none or on_left[at] == was }
+    invariant every done in rows[..position] { is_paired(left, right, on_left, done, keepers) }
+
+    if Int(left.kept[row]) + Int(right.kept[row]) != keepers { continue }
+    if not left.counts(row) or not right.counts(row) { continue }
+    (some(left_unit), some(right_unit)) = (left.unit_of(row), right.unit_of(row)) else continue
+    if on_left[left_unit] is none and on_right[right_unit] is none {
+      on_left[left_unit] = row
+      on_right[right_unit] = row
+    }
+  }
+}
+
 fn Report.carry_by_kept_rows(self, edit carriers: List<Size?>, objections: fn(Size) -> Int) {
+  proved require @is_partly_carried_by(carriers)
+  claim @is_partly_carried_by(carriers)
+  claim every at, was in old carriers { @is_filled_in(at, was, carriers[at]) }
+
   for at, unit in @units {
+    invariant @is_partly_carried_by(carriers)
+    invariant every other, was in old carriers {
+      if other < at { @is_filled_in(other, was, carriers[other]) } else { carriers[other] == was }
+    }
+
     if carriers[at] is not none { continue }
-    carriers[at] = unit.rows.filter(row => @kept[row]).min_by(row => objections(row))
+    kept_rows = unit.rows.filter(row => @kept[row])
+    prove if kept_rows.first() is some(row) { unit.rows.has(row) and @kept[row] }
+    prove kept_rows.is_empty() == not @is_counted[at]
+    carriers[at] = kept_rows.min_by(row => objections(row))
+    prove (carriers[at] is none) == kept_rows.is_empty()
   }
 }
 
@@ -102,6 +197,12 @@ fn Report.carry_by_kept_rows(self, edit carriers: List<Size?>, objections: fn(Si
 // It follows the other report's choice, so that two reports that count alike agree on every
 // carrier.
 fn Report.carry_the_rest(self, chosen: [Size?], others: [Size?]) -> List<Size> {
+  proved require @is_partly_carried_by(chosen)
+  claim @is_carried_by(result)
+  claim if @is_partly_carried_by(others) {
+    every at, unit in @units { result[at] == (chosen[at] else others[at] else unit.rows[0]) }
+  }
+
   taken = Set.of(others.filter_map(row => row))
   List.filled_by(@units.size, at => {
     rows = @units[at].rows
