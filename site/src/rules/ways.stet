@@ -5,15 +5,53 @@
 // which lets us answer questions about every order of the steps without trying each one.
 import ./pairs { Side }
 
+part proofs/ways
+
 // A difference's place in the walk.
 pub type Place = Int where 0 <= it < 31
 
 // A mix fits a way if it takes the differences in `left` from the left side, and those in `right`
 // from the right. Each has a bit for each place, so `Way {}` is fitted by every mix.
-pub data Way { left: u32 = 0, right: u32 = 0 }
+pub data Way { left: u32 = 0, right: u32 = 0 } where left & right == 0
+
+// To the claims, a mix has a bit for each place, which is set if it takes the right side there.
+pub type Mix = u32
+
+pub spec fn side_in(mix: Mix, place: Place?) -> Side {
+  if place is some(at) and (mix >> at) & 1 == 1 { :right } else { :left }
+}
+
+pub spec fn flipped(mix: Mix, place: Place) -> Mix { mix ^ (u32(1) << place) }
+
+// Where the walk is once it has taken that many steps.
+pub spec fn stop(steps_taken: Place) -> Mix { (u32(1) << steps_taken) - 1 }
+
+pub spec fn Way.fits(self, mix: Mix) -> Bool { mix & @left == 0 and ~mix & @right == 0 }
+
+pub spec fn Way.is_open_at(self, place: Place?) -> Bool {
+  if place is some(at) { ((@left | @right) >> at) & 1 == 0 }
+}
+
+pub spec fn counts(ways: [Way], mix: Mix) -> Bool {
+  any way in ways { way.fits(mix) }
+}
+
+pub spec fn can_change(ways: [Way], place: Place) -> Bool {
+  any mix: Mix { counts(ways, mix) != counts(ways, flipped(mix, place)) }
+}
 
 // A clause that's the same on both sides has no place, and asks nothing of a mix.
 pub fn Way.taking(self, place: Place?, side: Side) -> Way {
+  claim if @is_open_at(place) {
+    every mix: Mix {
+      result.fits(mix) == (@fits(mix) and (place is none or side_in(mix, place) == side))
+    }
+  }
+
+  claim every other: Place {
+    other == place or result.is_open_at(other) == @is_open_at(other)
+  }
+
   bit = u32(1) << (place else return self)
   match side {
     :left => Way { left: @left | bit, right: @right & ~bit }
@@ -34,6 +72,8 @@ fn Way.overlaps(self, other: Way) -> Bool { @left & other.right == 0 and @right 
 
 // Whether the row counts once the walk has taken that many steps.
 fn counts_after(ways: [Way], steps_taken: Place) -> Bool {
+  claim result == counts(ways, stop(steps_taken))
+
   taken = (u32(1) << steps_taken) - 1
   ways.any(way => Way { left: ~taken, right: taken }.is_within(way))
 }
@@ -41,6 +81,14 @@ fn counts_after(ways: [Way], steps_taken: Place) -> Bool {
 // The step that lets the row in, or leaves it out, for good. It's none if both reports agree on the
 // row, even if the walk passes mixes that don't.
 pub fn settling_step(ways: [Way], step_count: Place) -> Size? {
+  spec at_last = counts(ways, stop(step_count))
+  claim (result is none) == (counts(ways, stop(0)) == at_last)
+  claim if result is some(step) {
+    step < step_count
+      and counts(ways, stop(Place(step))) != at_last
+      and every later in step + 1..=step_count { counts(ways, stop(Place(later))) == at_last }
+  }
+
   at_end = counts_after(ways, step_count)
   if counts_after(ways, 0) == at_end { return none }
   for step in reverse 0..step_count {
@@ -53,8 +101,21 @@ pub fn settling_step(ways: [Way], step_count: Place) -> Size? {
 // The differences that can change whether the row counts. If there are several, then the order of
 // the steps decides which of them settles it.
 pub fn causes(ways: [Way], step_count: Place) -> List<Size> {
+  claim every place in result { place < step_count }
+  claim every place in 0..step_count { result.has(Size(place)) == can_change(ways, place) }
+  claim every later in 0..result.size {
+    every earlier in 0..later { result[earlier] < result[later] }
+  }
+
   var found = List<Size>()
   for place in 0..step_count {
+    invariant every cause in found { cause < place }
+    invariant every done in 0..place { found.has(Size(done)) == can_change(ways, Place(done)) }
+    invariant every later in 0..found.size {
+      every earlier in 0..later { found[earlier] < found[later] }
+    }
+
+    proof changes_by_a_way(ways, place)
     if ways.any(way => hangs_on(way, place, ways)) { found.push(place) }
   }
 
@@ -63,6 +124,10 @@ pub fn causes(ways: [Way], step_count: Place) -> List<Size> {
 
 // Whether some mix that fits this way stops counting the row when one difference changes sides.
 fn hangs_on(way: Way, place: Place, ways: [Way]) -> Bool {
+  proved require ways.has(way)
+  claim result == can_drop(way, place, ways)
+
+  proof turned_way(way, place, ways)
   side = way.side_at(place) else return false
   not always_counts(ways, way.taking(place, side.other()))
 }
@@ -70,10 +135,16 @@ fn hangs_on(way: Way, place: Place, ways: [Way]) -> Bool {
 // Whether every mix that fits `given` counts the row. If no one way covers them all, this splits
 // them by a difference that's still open, and asks about each half.
 fn always_counts(ways: [Way], given: Way) -> Bool {
+  claim result == covers(ways, given)
+
   if ways.any(way => given.is_within(way)) { return true }
   possible = ways.filter(way => way.overlaps(given))
+  proof only_overlaps_matter(ways, possible, given)
+  prove given.fits(given.right)
   first = possible.first() else return false
   open = (first.left | first.right) & ~(given.left | given.right)
   place = Place(open.trailing_zeros())
+  prove given.is_open_at(place)
+  proof halves_cover(possible, given, place)
   Side.all.all(side => always_counts(possible, given.taking(place, side)))
 }
