@@ -59,6 +59,7 @@ fn Run.worth_of(self, row: Size) -> Amount {
 }
 
 type Judge { verdicts: Verdicts, step_count: Place, counting_place: Place? }
+  claim if @counting_place is some(place) { not @verdicts.has_place(place) }
 
 fn Judge.run_both(self, setup: Setup, sheet: Sheet) -> Pair<Run> {
   left = Report(setup.definition(:left), sheet)

@@ -40,6 +40,10 @@ pub fn Setup.clauses(self) -> List<Clause> {
 }
 
 pub fn Setup.filter(self, id: Int) -> read Filter? {
+  claim every filter in @filters {
+    if filter.id == id { result == filter }
+  }
+
   @filters.first_where(filter => filter.id == id)
 }
 
@@ -72,9 +76,19 @@ pub fn Setup.has_unfinished_filter(self) -> Bool {
   @filters.any(filter => Side.all.any(side => filter.entries.on(side).finished() is none))
 }
 
+pub spec fn Setup.differs_just_in(self, found: [Clause]) -> Bool {
+  (every filter in @filters {
+    found.has(:filter(filter.id)) == (filter.requirement(:left) != filter.requirement(:right))
+  })
+    and found.has(:date_column) == (@date_column.left != @date_column.right)
+    and found.has(:period) == (@period.left != @period.right)
+    and found.has(:counting) == (@counting.left != @counting.right)
+}
+
 // The clauses that differ, in the order that the walk takes them.
 pub fn Setup.differences(self) -> List<Clause> {
   claim is_permutation(result, @clauses().filter(clause => @differs(clause)))
+  claim @differs_just_in(result)
 
   var found = @clauses().filter(clause => @differs(clause))
   found.sort_by(clause => @order.find(clause) else @order.size)
