@@ -1,13 +1,17 @@
 // Runs both definitions over the sheet, and gives each row that changes to one step of the walk.
 import ./amounts { Amount }
+import ./counting { Unit }
 import ./meanings
+import ./mixes { Dispute, Trial }
 import ./pairs { Pair, Side }
 import ./reports { Report }
 import ./setups { Clause, Setup }
 import ./sheets { Sheet }
 import ./verdicts { Verdicts }
 import ./walks { Share, Walk }
-import ./ways { Place, Way }
+import ./ways { Mix, Place, Way }
+
+part proofs/comparisons
 
 pub data Run { report: Report, carriers: List<Size> }
 
@@ -21,6 +25,12 @@ pub type Comparison {
   pub readonly verdicts: Verdicts,
 }
 
+spec fn trial_of(dispute: Dispute, runs: Pair<Run>) -> Trial {
+  Trial { dispute, left: runs.left.carriers, right: runs.right.carriers }
+}
+
+spec fn is_in_one_total(share: Share) -> Bool { (share.left == 0) != (share.right == 0) }
+
 // The setup has to have been fitted to the sheet.
 pub fn Comparison.new(setup: Setup, sheet: Sheet) -> Comparison {
   // The walk's ends are the totals that each definition gives by itself.
@@ -29,16 +39,44 @@ pub fn Comparison.new(setup: Setup, sheet: Sheet) -> Comparison {
   claim result.differences == setup.differences()
   claim result.walk.steps.size == result.differences.size
 
+  spec trial = trial_of(Dispute { setup, differences: result.differences, sheet }, result.runs)
+  claim result.walk.shares.size == sheet.row_count and result.causes.size == sheet.row_count
+
+  // Each row has what it adds to the two totals, and the step that settles it.
+  claim every row, share in result.walk.shares {
+    share.left == trial.adds_after(row, 0)
+      and share.right == trial.adds_after(row, result.differences.size)
+  }
+
+  claim every row, share in result.walk.shares { trial.is_step_of(row, share.step) }
+
+  // A row is marked just if it's gained or lost, and several differences affect it. It names them.
+  claim every row, share in result.walk.shares {
+    share.depends_on_order == (is_in_one_total(share) and trial.is_affected_by_several(row))
+  }
+
+  claim every row, share in result.walk.shares {
+    if is_in_one_total(share) { trial.are_causes_of(row, result.causes[row]) }
+  }
+
   differences = setup.differences()
   judge = Judge {
     verdicts: Verdicts(setup, sheet, differences),
     step_count: Place(differences.size),
     counting_place: verdicts.place_of(:counting, differences),
+    dispute: proof_only(Dispute { setup, differences, sheet }),
   }
 
   runs = judge.run_both(setup, sheet)
   left = runs.left.report.shares(runs.left.carriers)
   right = runs.right.report.shares(runs.right.carriers)
+  prove every row in 0..sheet.row_count {
+    left[row] == trial_of(judge.dispute, runs).adds_after(Size(row), 0)
+      and right[row] == trial_of(judge.dispute, runs).adds_after(Size(row), differences.size)
+  } by {
+    ends_are_shares(judge, runs, Size(row))
+  }
+
   (shares, causes) = judge.trace(left, right, runs)
   Comparison {
     walk: Walk(shares, differences.size),
@@ -58,12 +96,35 @@ fn Run.worth_of(self, row: Size) -> Amount {
   if @carriers[unit] == row { @report.units[unit].worth } else { 0 }
 }
 
-type Judge { verdicts: Verdicts, step_count: Place, counting_place: Place? }
+type Judge {
+  verdicts: Verdicts,
+  step_count: Place,
+  counting_place: Place?,
+  dispute: ProofOnly<Dispute>,
+}
+  claim @step_count == @dispute.differences.size
+    and @dispute.setup.differs_just_in(@dispute.differences)
+  claim @counting_place == mixes.place_in(@dispute.differences, :counting)
+  claim every row in 0..@dispute.sheet.row_count {
+    every mix: Mix { @verdicts.keeps(row, mix) == @dispute.keeps(row, mix) }
+  }
   claim if @counting_place is some(place) { not @verdicts.has_place(place) }
 
 fn Judge.run_both(self, setup: Setup, sheet: Sheet) -> Pair<Run> {
+  proved require identical(setup, @dispute.setup) and identical(sheet, @dispute.sheet)
+  claim @has_run(result)
+  claim result.left.report.total() == meanings.total(setup.definition(:left), sheet)
+  claim result.right.report.total() == meanings.total(setup.definition(:right), sheet)
+
   left = Report(setup.definition(:left), sheet)
   right = Report(setup.definition(:right), sheet)
+  prove every row in 0..sheet.row_count {
+    left.kept[row] == @dispute.keeps(row, ways.stop(0))
+      and right.kept[row] == @dispute.keeps(row, ways.stop(@step_count))
+  } by {
+    mixes.ends_are_the_definitions(@dispute, row)
+  }
+
   (on_left, on_right) = reports.choose_carriers(left, right, sheet.rows_by_cells, row => {
     Side.all.sum(side => @verdicts.refusals(row, side).size)
   })
@@ -80,30 +141,50 @@ fn Judge.trace(
   right: [Amount],
   runs: Pair<Run>,
 ) -> (List<Share>, List<List<Size>>) {
-  require left.size == right.size
+  proved require @has_run(runs) and left.size == right.size == @dispute.sheet.row_count
+  spec trial = trial_of(@dispute, runs)
+  proved require every row in 0..left.size {
+    left[row] == trial.adds_after(Size(row), 0)
+      and right[row] == trial.adds_after(Size(row), @step_count)
+  }
+
+  claim result.0.size == left.size and result.1.size == left.size
+  claim every row, share in result.0 { is_account_of(row, share, result.1[row], trial) }
+  claim every share in result.0 { share.is_placed(@step_count) }
   claim result.0.sum(share => share.left) == left.sum()
   claim result.0.sum(share => share.right) == right.sum()
 
   var shares = List<Share>(), all_causes = List<List<Size>>()
   for row in 0..left.size {
-    (step, causes) = @explain(row, left[row], right[row], runs)
-    depends_on_order = step is not none and causes.size > 1
-    shares.push(Share { left: left[row], right: right[row], step, depends_on_order })
+    invariant shares.size == row and all_causes.size == row
+    invariant every done, share in shares { is_account_of(done, share, all_causes[done], trial) }
+    invariant every share in shares { share.is_placed(@step_count) }
+
+    (share, causes) = @explain(row, left[row], right[row], runs)
+    shares.push(share)
     all_causes.push(causes)
   }
 
   (shares, all_causes)
 }
 
-// Returns the row's step and its causes.
+// Returns the row's share and its causes.
 fn Judge.explain(
   self,
   row: Size,
   left: Amount,
   right: Amount,
   runs: Pair<Run>,
-) -> (Size?, List<Size>) {
-  if left != right and left != 0 and right != 0 { return (@counting_step(), [@counting_step()]) }
+) -> (Share, List<Size>) {
+  spec trial = trial_of(@dispute, runs)
+  proved require @has_run(runs) and row < @dispute.sheet.row_count
+  proved require left == trial.adds_after(row, 0) and right == trial.adds_after(row, @step_count)
+  claim result.0.left == left and result.0.right == right and result.0.is_placed(@step_count)
+  claim is_account_of(row, result.0, result.1, trial)
+
+  if left != right and left != 0 and right != 0 {
+    return (Share { left, right, step: @counting_step() }, [@counting_step()])
+  }
 
   found = @ways_to_count(row, runs)
   var causes = ways.causes(found, @step_count)
@@ -111,12 +192,30 @@ fn Judge.explain(
   // The ways only say whether a row counts. If it's in just one total, how much it counts for
   // matters too.
   is_revalued = left != right and runs.left.worth_of(row) != runs.right.worth_of(row)
+  proof worth_is_stake(self, runs, row, :left)
+  proof worth_is_stake(self, runs, row, :right)
+  prove every step in 0..@step_count {
+    if left != right {
+      trial.is_affected(row, step)
+        == (ways.can_change(found, Place(step)) or (is_revalued and @counting_place == step))
+    }
+  } by {
+    affects_by_ways(trial, found, row, Place(step))
+  }
+
   if is_revalued and not causes.has(@counting_step()) {
     causes.push(@counting_step())
     causes.sort()
   }
 
-  (ways.settling_step(found, @step_count), causes)
+  step = ways.settling_step(found, @step_count)
+  prove trial.is_step_of(row, step)
+  prove if left != right { trial.are_causes_of(row, causes) }
+  prove if left != right { (causes.size > 1) == trial.is_affected_by_several(row) } by {
+    several_causes(row, causes, trial)
+  }
+
+  (Share { left, right, step, depends_on_order: step is not none and causes.size > 1 }, causes)
 }
 
 fn Judge.counting_step(self) -> Size {
@@ -125,14 +224,42 @@ fn Judge.counting_step(self) -> Size {
 
 // A row counts if it carries a unit, and any row of that unit is kept.
 fn Judge.ways_to_count(self, row: Size, runs: Pair<Run>) -> List<Way> {
+  proved require @has_run(runs) and row < @dispute.sheet.row_count
+  claim describes(result, trial_of(@dispute, runs), row)
+
   var found = Set<Way>()
-  for side in Side.all {
-    run = runs.on(side)
-    unit = run.report.unit_of(row) else continue
-    if run.carriers[unit] != row { continue }
-    given = Way {}.taking(@counting_place, side)
-    for member in run.report.units[unit].rows { @verdicts.add_ways(edit found, member, given) }
+  @add_ways_on(:left, edit found, row, runs)
+  @add_ways_on(:right, edit found, row, runs)
+  proof sides_cover_mixes(self, runs, row)
+  found.keys()
+}
+
+fn Judge.add_ways_on(self, side: Side, edit found: Set<Way>, row: Size, runs: Pair<Run>) {
+  proved require @has_run(runs) and row < @dispute.sheet.row_count
+  claim every mix: Mix {
+    ways.counts(found.keys(), mix)
+      == (ways.counts((old found).keys(), mix) or @counts_on(side, runs, row, mix))
   }
 
-  found.keys()
+  run = runs.on(side)
+  proof worth_is_stake(self, runs, row, side)
+  unit = run.report.unit_of(row) else return
+  if run.carriers[unit] != row { return }
+  given = Way {}.taking(@counting_place, side)
+  members = run.report.units[unit].rows
+  for at, member in members {
+    invariant every mix: Mix {
+      ways.counts(found.keys(), mix)
+        == (ways.counts((old found).keys(), mix)
+          or (given.fits(mix) and keeps_any(@dispute, members[..at], mix)))
+    }
+
+    @verdicts.add_ways(edit found, member, given)
+  }
+
+  prove every mix: Mix {
+    keeps_any(@dispute, members, mix) == @dispute.keeps_its_like(row, mix, side)
+  } by {
+    unit_is_its_like(@dispute, run.report.units, side, unit, row, mix)
+  }
 }

@@ -1,7 +1,8 @@
 // What becomes of a row when each difference is taken from one side or the other. Like
 // meanings.stet, this is only for the claims, and calls none of the code that they judge.
+import ./amounts { Amount }
 import ./meanings
-import ./pairs { Side }
+import ./pairs { Pair, Side }
 import ./setups { Clause, Setup }
 import ./sheets { Sheet }
 import ./ways { Mix, Place }
@@ -23,5 +24,87 @@ pub spec fn Dispute.keeps(self, row: Int, mix: Mix) -> Bool {
   meanings.is_within(date, @setup.period.on(@side(:period, mix)))
     and every filter in @setup.filters {
       meanings.passes(row, filter.requirement(@side(:filter(filter.id), mix)), @sheet)
+    }
+}
+
+// Whether a mix keeps this row, or another that one side's way of counting takes for the same
+// thing.
+pub spec fn Dispute.keeps_its_like(self, row: Int, mix: Mix, side: Side) -> Bool {
+  opaque
+  any other in 0..@sheet.row_count {
+    @keeps(other, mix) and meanings.count_as_one(other, row, @setup.counting.on(side), @sheet)
+  }
+}
+
+// A dispute, with the rows that stand for what each side counts.
+pub spec data Trial { dispute: Dispute, left: List<Size>, right: List<Size> }
+
+// What a row adds by one side's way of counting, when it counts at all.
+pub spec fn Trial.stake(self, row: Size, side: Side) -> Amount {
+  opaque
+  carriers = if side == :left { @left } else { @right }
+  if carriers.has(row) {
+    meanings.worth(row, @dispute.setup.counting.on(side), @dispute.sheet)
+  } else {
+    0
+  }
+}
+
+pub spec fn Trial.adds(self, row: Size, mix: Mix) -> Amount {
+  side = @dispute.side(:counting, mix)
+  if @dispute.keeps_its_like(row, mix, side) { @stake(row, side) } else { 0 }
+}
+
+pub spec fn Trial.adds_after(self, row: Size, steps_taken: Int) -> Amount {
+  @adds(row, ways.stop(Place.of(steps_taken) else 0))
+}
+
+// A row that's in both totals goes to the way of counting. One that's gained or lost goes to the
+// last step that changes whether it counts.
+pub spec fn Trial.is_step_of(self, row: Size, step: Size?) -> Bool {
+  step_count = @dispute.differences.size
+  (left, right) = (@adds_after(row, 0), @adds_after(row, step_count))
+  at = step else return left == right
+  if left == right or at >= step_count { return false }
+  if left != 0 and right != 0 { return @dispute.differences[at] == :counting }
+  (@adds_after(row, at) == 0) != (right == 0)
+    and every later in at + 1..=step_count { (@adds_after(row, later) == 0) == (right == 0) }
+}
+
+// Whether there's any mix in which this difference alone changes what the row adds.
+pub spec fn Trial.is_affected(self, row: Size, step: Int) -> Bool {
+  opaque
+  Place.of(step) is some(place)
+    and any mix: Mix { @adds(row, mix) != @adds(row, ways.flipped(mix, place)) }
+}
+
+pub spec fn Trial.is_affected_by_several(self, row: Size) -> Bool {
+  any step in 0..@dispute.differences.size {
+    any earlier in 0..step { @is_affected(row, step) and @is_affected(row, earlier) }
+  }
+}
+
+// The walk starts and ends with the rows that the two definitions keep.
+pub proof fn ends_are_the_definitions(dispute: Dispute, row: Int) {
+  require dispute.differences.size < 31 and dispute.setup.differs_just_in(dispute.differences)
+  claim dispute.keeps(row, ways.stop(0))
+    == meanings.is_kept(row, dispute.setup.definition(:left), dispute.sheet)
+  claim dispute.keeps(row, ways.stop(Place(dispute.differences.size)))
+    == meanings.is_kept(row, dispute.setup.definition(:right), dispute.sheet)
+
+  prove every clause: Clause { dispute.side(clause, ways.stop(0)) == :left }
+  prove every clause: Clause {
+    (dispute.side(clause, ways.stop(Place(dispute.differences.size))) == :right)
+      == dispute.differences.has(clause)
+  }
+}
+
+// Whether these are the differences that affect the row, once each.
+pub spec fn Trial.are_causes_of(self, row: Size, causes: [Size]) -> Bool {
+  step_count = @dispute.differences.size
+  (every step in causes { step < step_count })
+    and (every step in 0..step_count { causes.has(Size(step)) == @is_affected(row, step) })
+    and every later in 0..causes.size {
+      every earlier in 0..later { causes[earlier] != causes[later] }
     }
 }

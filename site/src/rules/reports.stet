@@ -38,9 +38,12 @@ pub spec fn Report.is_run_of(self, definition: Definition, sheet: Sheet) -> Bool
     and every row, is_kept in @kept { is_kept == meanings.is_kept(row, definition, sheet) }
 }
 
+pub spec fn Report.total(self) -> Amount { counting.worth_kept(@units, @kept) }
+
 pub fn Report.new(definition: Definition, sheet: Sheet) -> Report {
+  claim result.units == definition.counting.units(sheet)
   claim result.is_run_of(definition, sheet)
-  claim counting.worth_kept(result.units, result.kept) == meanings.total(definition, sheet)
+  claim result.total() == meanings.total(definition, sheet)
 
   units = definition.counting.units(sheet)
   kept = definition.keeps(sheet)
@@ -86,7 +89,7 @@ pub spec fn Report.carried(self, carriers: [Size], row: Int) -> Amount {
 // What each row adds to the total. Whichever rows are the carriers, nothing is lost or made up.
 pub fn Report.shares(self, carriers: [Size]) -> List<Amount> {
   proved require @is_carried_by(carriers)
-  claim result.size == @kept.size and result.sum() == counting.worth_kept(@units, @kept)
+  claim result.size == @kept.size and result.sum() == @total()
   claim every row, share in result { share == @carried(carriers, row) }
 
   var shares = List<Amount>.filled(@kept.size, 0)

@@ -82,7 +82,7 @@ pub fn Share.is_placed(self, step_count: Size) -> Bool {
 }
 
 pub fn Walk.new(take shares: List<Share>, step_count: Size) -> Walk {
-  require shares.all(share => share.is_placed(step_count))
+  proved require shares.all(share => share.is_placed(step_count))
   claim result.shares == old shares and result.steps.size == step_count
 
   start = shares.sum(share => share.left)

@@ -98,7 +98,7 @@ proof fn one_unit_differs(units: [Unit], at: Int, kept: [Bool], other: [Bool]) {
   if units.size > 0 { one_unit_differs(units[..units.size - 1], at, kept, other) }
 }
 
-proof fn unit_has_its_like(
+pub proof fn unit_has_its_like(
   units: [Unit],
   counting: Counting,
   sheet: Sheet,

@@ -1,0 +1,139 @@
+part of comparisons
+
+// All that Comparison.new claims of one row.
+spec fn is_account_of(row: Size, share: Share, causes: [Size], trial: Trial) -> Bool {
+  share.left == trial.adds_after(row, 0)
+    and share.right == trial.adds_after(row, trial.dispute.differences.size)
+    and trial.is_step_of(row, share.step)
+    and share.depends_on_order == (is_in_one_total(share) and trial.is_affected_by_several(row))
+    and if is_in_one_total(share) { trial.are_causes_of(row, causes) }
+}
+
+spec fn Judge.has_run(self, runs: Pair<Run>) -> Bool {
+  runs.left.is_of(@dispute, :left, ways.stop(0))
+    and runs.right.is_of(@dispute, :right, ways.stop(@step_count))
+    and if @counting_place is none { runs.left.carriers == runs.right.carriers }
+}
+
+spec fn Run.is_of(self, dispute: Dispute, side: Side, mix: Mix) -> Bool {
+  counting.are_units_of(@report.units, dispute.setup.counting.on(side), dispute.sheet)
+    and @report.is_carried_by(@carriers)
+    and @report.kept.size == dispute.sheet.row_count
+    and every row, is_kept in @report.kept { is_kept == dispute.keeps(row, mix) }
+}
+
+spec fn describes(found: [Way], trial: Trial, row: Size) -> Bool {
+  every mix: Mix { ways.counts(found, mix) == (trial.adds(row, mix) != 0) }
+}
+
+spec fn keeps_any(dispute: Dispute, rows: [Size], mix: Mix) -> Bool {
+  any row in rows { dispute.keeps(row, mix) }
+}
+
+spec fn Judge.counts_on(self, side: Side, runs: Pair<Run>, row: Size, mix: Mix) -> Bool {
+  (@counting_place is none or ways.side_in(mix, @counting_place) == side)
+    and trial_of(@dispute, runs).stake(row, side) != 0
+    and @dispute.keeps_its_like(row, mix, side)
+}
+
+proof fn unit_is_its_like(
+  dispute: Dispute,
+  units: [Unit],
+  side: Side,
+  at: Size,
+  row: Size,
+  mix: Mix,
+) {
+  require counting.are_units_of(units, dispute.setup.counting.on(side), dispute.sheet)
+  require at < units.size and units[at].rows.has(row)
+  claim keeps_any(dispute, units[at].rows, mix) == dispute.keeps_its_like(row, mix, side)
+
+  way = dispute.setup.counting.on(side)
+  prove every other in 0..dispute.sheet.row_count {
+    units[at].rows.has(Size(other)) == meanings.count_as_one(other, row, way, dispute.sheet)
+  } by {
+    counting.unit_has_its_like(units, way, dispute.sheet, at, Size(other), row)
+  }
+}
+
+proof fn worth_is_stake(judge: Judge, runs: Pair<Run>, row: Size, side: Side) {
+  require judge.has_run(runs) and row < judge.dispute.sheet.row_count
+
+  spec run = runs.on(side)
+  spec stake = trial_of(judge.dispute, runs).stake(row, side)
+  claim stake == run.worth_of(row)
+  claim (stake != 0) == (run.carrier_of(row) == row)
+}
+
+proof fn sides_cover_mixes(judge: Judge, runs: Pair<Run>, row: Size) {
+  require judge.has_run(runs)
+  claim every mix: Mix {
+    (judge.counts_on(:left, runs, row, mix) or judge.counts_on(:right, runs, row, mix))
+      == (trial_of(judge.dispute, runs).adds(row, mix) != 0)
+  }
+}
+
+proof fn ends_are_shares(judge: Judge, runs: Pair<Run>, row: Size) {
+  require judge.has_run(runs) and row < judge.dispute.sheet.row_count
+
+  spec trial = trial_of(judge.dispute, runs)
+  claim runs.left.report.carried(runs.left.carriers, row) == trial.adds_after(row, 0)
+  claim runs.right.report.carried(runs.right.carriers, row)
+    == trial.adds_after(row, judge.step_count)
+
+  end_is_share(judge, runs, row, :left, ways.stop(0))
+  end_is_share(judge, runs, row, :right, ways.stop(judge.step_count))
+}
+
+proof fn end_is_share(judge: Judge, runs: Pair<Run>, row: Size, side: Side, mix: Mix) {
+  spec run = runs.on(side)
+
+  require judge.has_run(runs) and row < judge.dispute.sheet.row_count
+  require run.is_of(judge.dispute, side, mix)
+
+  claim run.report.carried(run.carriers, row)
+    == if judge.dispute.keeps_its_like(row, mix, side) {
+      trial_of(judge.dispute, runs).stake(row, side)
+    } else {
+      0
+    }
+
+  worth_is_stake(judge, runs, row, side)
+  if run.report.unit_of(row) is some(at) {
+    unit_is_its_like(judge.dispute, run.report.units, side, at, row, mix)
+  }
+}
+
+// For a row that counts in some mix, only the way of counting can change its amount but not that.
+proof fn affects_by_ways(trial: Trial, found: [Way], row: Size, place: Place) {
+  require describes(found, trial, row)
+  require trial.adds_after(row, 0) != trial.adds_after(row, trial.dispute.differences.size)
+
+  spec is_counting = mixes.place_in(trial.dispute.differences, :counting) == place
+  claim trial.is_affected(row, place)
+    == (ways.can_change(found, place)
+      or (is_counting and trial.stake(row, :left) != trial.stake(row, :right)))
+
+  prove every mix: Mix {
+    (trial.dispute.side(:counting, mix) != trial.dispute.side(:counting, ways.flipped(mix, place)))
+      == is_counting
+  }
+
+  start = ways.stop(0)
+  end = ways.stop(Place.of(trial.dispute.differences.size) else 0)
+  counted = if trial.adds(row, start) != 0 { start } else { end }
+  prove if is_counting and trial.stake(row, :left) != trial.stake(row, :right) {
+    trial.adds(row, counted) != trial.adds(row, ways.flipped(counted, place))
+  }
+}
+
+proof fn several_causes(row: Size, causes: [Size], trial: Trial) {
+  require trial.dispute.differences.size < 31 and trial.are_causes_of(row, causes)
+  claim (causes.size > 1) == trial.is_affected_by_several(row)
+
+  if causes.size > 1 {
+    prove trial.is_affected(row, causes[0])
+      and trial.is_affected(row, causes[1])
+      and causes[0] != causes[1]
+  }
+}
