@@ -59,6 +59,23 @@ pub fn Comparison.new(setup: Setup, sheet: Sheet) -> Comparison {
     if is_in_one_total(share) { trial.are_causes_of(row, result.causes[row]) }
   }
 
+  // Nobody is told that one difference is to blame for a row when another could be.
+  claim every row, share in result.walk.shares {
+    if is_in_one_total(share) and not share.depends_on_order {
+      trial.is_only_cause(row, share.step)
+    }
+  }
+
+  // One row stands for each customer, so she's never counted twice, or missed.
+  claim trial.has_one_row_for_each(:left) and trial.has_one_row_for_each(:right)
+
+  // If the two count alike and both count her, she isn't shown as lost or as gained.
+  claim every row, share in result.walk.shares {
+    if setup.counting.left == setup.counting.right and trial.dispute.is_in_both(row) {
+      share.step is none
+    }
+  }
+
   differences = setup.differences()
   judge = Judge {
     verdicts: Verdicts(setup, sheet, differences),
@@ -78,6 +95,16 @@ pub fn Comparison.new(setup: Setup, sheet: Sheet) -> Comparison {
   }
 
   (shares, causes) = judge.trace(left, right, runs)
+  proof one_row_for_each(judge, runs, :left)
+  proof one_row_for_each(judge, runs, :right)
+  prove every row, share in shares {
+    if is_in_one_total(share) and not share.depends_on_order {
+      trial_of(judge.dispute, runs).is_only_cause(row, share.step)
+    }
+  } by {
+    step_is_a_cause(row, share, causes[row], trial_of(judge.dispute, runs))
+  }
+
   Comparison {
     walk: Walk(shares, differences.size),
     differences,

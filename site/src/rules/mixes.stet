@@ -36,8 +36,28 @@ pub spec fn Dispute.keeps_its_like(self, row: Int, mix: Mix, side: Side) -> Bool
   }
 }
 
+pub spec fn Dispute.is_in_both(self, row: Int) -> Bool {
+  @keeps_its_like(row, ways.stop(0), :left)
+    and @keeps_its_like(row, ways.stop(Place.of(@differences.size) else 0), :right)
+}
+
 // A dispute, with the rows that stand for what each side counts.
 pub spec data Trial { dispute: Dispute, left: List<Size>, right: List<Size> }
+
+pub spec fn Trial.has_one_row_for_each(self, side: Side) -> Bool {
+  carriers = if side == :left { @left } else { @right }
+  (counting, sheet) = (@dispute.setup.counting.on(side), @dispute.sheet)
+  (every row in 0..sheet.row_count {
+    meanings.worth(row, counting, sheet) == 0 or any carrier in carriers {
+      carrier < sheet.row_count and meanings.count_as_one(carrier, row, counting, sheet)
+    }
+  })
+    and every one in carriers {
+      every other in carriers {
+        meanings.count_as_one(one, other, counting, sheet) == (one == other)
+      }
+    }
+}
 
 // What a row adds by one side's way of counting, when it counts at all.
 pub spec fn Trial.stake(self, row: Size, side: Side) -> Amount {
@@ -97,6 +117,10 @@ pub proof fn ends_are_the_definitions(dispute: Dispute, row: Int) {
     (dispute.side(clause, ways.stop(Place(dispute.differences.size))) == :right)
       == dispute.differences.has(clause)
   }
+}
+
+pub spec fn Trial.is_only_cause(self, row: Size, cause: Size?) -> Bool {
+  every step in 0..@dispute.differences.size { @is_affected(row, step) == (cause == step) }
 }
 
 // Whether these are the differences that affect the row, once each.

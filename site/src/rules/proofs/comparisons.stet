@@ -137,3 +137,36 @@ proof fn several_causes(row: Size, causes: [Size], trial: Trial) {
       and causes[0] != causes[1]
   }
 }
+
+proof fn one_row_for_each(judge: Judge, runs: Pair<Run>, side: Side) {
+  require judge.has_run(runs)
+  claim trial_of(judge.dispute, runs).has_one_row_for_each(side)
+
+  run = runs.on(side)
+  (way, sheet) = (judge.dispute.setup.counting.on(side), judge.dispute.sheet)
+  prove every row in 0..sheet.row_count {
+    if run.report.unit_of(Size(row)) is some(at) {
+      meanings.count_as_one(run.carriers[at], row, way, sheet)
+    } else {
+      meanings.worth(row, way, sheet) == 0
+    }
+  }
+
+  prove every at, one in run.carriers {
+    every other_at, other in run.carriers {
+      meanings.count_as_one(one, other, way, sheet) == (at == other_at)
+    }
+  }
+}
+
+proof fn step_is_a_cause(row: Size, share: Share, causes: [Size], trial: Trial) {
+  require trial.dispute.differences.size < 31 and is_account_of(row, share, causes, trial)
+  require is_in_one_total(share) and not share.depends_on_order
+  claim trial.is_only_cause(row, share.step)
+
+  if share.step is some(step) {
+    prove ways.stop(Place(step + 1)) == ways.flipped(ways.stop(Place(step)), Place(step))
+    prove trial.adds_after(row, step) != trial.adds_after(row, step + 1)
+    prove trial.is_affected(row, step)
+  }
+}
