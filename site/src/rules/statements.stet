@@ -1,38 +1,91 @@
 // The agreed definition in plain words, with a gap for each clause that's still to be chosen.
 import ./agreements
 import ./counting { Counting }
-import ./setups { Clause, Setup }
+import ./definitions { Definition, Period, Requirement }
+import ./setups { Filter, Setup }
 import ./wording { Names }
 
-pub data Statement { opening: Text, conditions: List<Text>, notes: List<Text> }
+pub type Statement {
+  // What the words describe, and so what to total. It's none while they have gaps.
+  pub readonly agreed: Definition?,
+  pub readonly opening: Text,
+  pub readonly conditions: List<Text>,
+  pub readonly notes: List<Text>,
+}
 
 const gap = "[to be agreed]"
 
 pub fn Statement.new(setup: Setup, names: Names) -> Statement {
-  conditions = setup.filters.filter_map(filter => filter_line(setup, filter.id)) + date_lines(setup)
-  counting = agreements.settled(setup, :counting).map(side => setup.counting.on(side))
-  measure = counting.map(way => wording.measure(way)) else gap
-  scope = if conditions.is_empty() { "in the whole table." } else { "taking only the rows where:" }
+  claim result.agreed == agreements.definition(setup)
+  claim if result.agreed is some(agreed) { result.describes(agreed, names) }
+
+  agreed = agreements.definition(setup) else return draft(setup, names)
+  conditions = agreed.requirements.filter(needs_mention)
+      .map(required => wording.requirement(required))
+    + date_lines(agreed.date_column, agreed.period)
   Statement {
-    opening: "{names.title()} means {measure}, {scope}",
+    agreed,
+    opening: opening(names, agreed.counting, conditions),
+    conditions,
+    notes: notes_on(agreed.counting),
+  }
+}
+
+// It has the words for the way of counting, for each clause that can leave a row out, and no
+// others.
+spec fn Statement.describes(self, agreed: Definition, names: Names) -> Bool {
+  filters = agreed.requirements.filter(required => required.condition != :anything)
+  has_period = agreed.period.from is not none or agreed.period.to is not none
+  scope = if filters.size > 0 or has_period {
+    "taking only the rows where:"
+  } else {
+    "in the whole table."
+  }
+
+  @opening == "{names.title()} means {wording.measure(agreed.counting)}, {scope}"
+    and @conditions.size == filters.size + Int(has_period)
+    and (every at, required in filters { @conditions[at] == wording.requirement(required) })
+    and (if has_period {
+      @conditions[filters.size]
+        == "the date in {agreed.date_column} is {wording.period(agreed.period)}"
+    })
+    and @notes == notes_on(agreed.counting)
+}
+
+fn draft(setup: Setup, names: Names) -> Statement {
+  claim result.agreed is none
+
+  column = agreements.settled(setup, :date_column).map(side => setup.date_column.on(side))
+  period = agreements.settled(setup, :period).map(side => setup.period.on(side))
+  counting = agreements.settled(setup, :counting).map(side => setup.counting.on(side))
+  conditions = setup.filters.filter_map(filter => draft_line(setup, filter))
+    + date_lines(column else gap, period)
+  Statement {
+    agreed: none,
+    opening: opening(names, counting, conditions),
     conditions,
     notes: counting.map(way => notes_on(way)) else [],
   }
 }
 
-// A filter that lets every row through needs no mention.
-fn filter_line(setup: Setup, id: Int) -> Text? {
-  filter = try setup.filter(id)
-  side = agreements.settled(setup, :filter(id)) else return "{filter.column} is {gap}"
+fn draft_line(setup: Setup, filter: Filter) -> Text? {
+  side = agreements.settled(setup, :filter(filter.id)) else return "{filter.column} is {gap}"
   required = filter.requirement(side)
-  if required.condition == :anything { none } else { wording.requirement(required) }
+  if needs_mention(required) { wording.requirement(required) } else { none }
 }
 
+fn opening(names: Names, counting: Counting?, conditions: [Text]) -> Text {
+  measure = counting.map(way => wording.measure(way)) else gap
+  scope = if conditions.is_empty() { "in the whole table." } else { "taking only the rows where:" }
+  "{names.title()} means {measure}, {scope}"
+}
+
+// A filter that lets every row through needs no mention.
+fn needs_mention(required: Requirement) -> Bool { required.condition != :anything }
+
 // With no limit on the period, it doesn't matter which column has the date.
-fn date_lines(setup: Setup) -> List<Text> {
-  period = agreements.settled(setup, :period).map(side => setup.period.on(side))
+fn date_lines(column: Str, period: Period?) -> List<Text> {
   if period is some(span) and span.is_open() { return [] }
-  column = agreements.settled(setup, :date_column).map(side => setup.date_column.on(side)) else gap
   ["the date in {column} is {period.map(span => wording.period(span)) else gap}"]
 }
 

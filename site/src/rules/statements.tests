@@ -1,5 +1,7 @@
+import time { Date }
 import ../helpers { customers, setup_counting }
 import ./conditions { Entry }
+import ./model { Field, Row, World }
 import ./pairs { Side }
 import ./sheets { Sheet }
 
@@ -42,6 +44,93 @@ test "choosing one side throughout gives that side's total" {
 test "rewording a clause reopens it, and no other" {
   var setup = all_from(:left)
   setup.set_entry(1, :left, Entry { operator: :one_of, values: ["trial"] })
-  expect agreements.open_clauses(setup) == [Clause.filter(1)]
+  expect agreements.open_clauses(setup) == [setups.Clause.filter(1)]
   expect agreements.definition(setup) is none
+}
+
+test "a draft has the lines that are settled just as they'll be agreed" {
+  var setup = all_from(:right)
+  agreements.choose(edit setup, :filter(1), none)
+  (so_far, agreed) = (Statement(setup, names), Statement(all_from(:right), names))
+  expect so_far.agreed is none and so_far.opening == agreed.opening
+  expect so_far.conditions == ["plan is [to be agreed]"] + agreed.conditions[1..]
+}
+
+test "whoever follows the agreed words gets the agreed total" (world: World, sides: [Side; 6]) {
+  var setup = world.setup()
+  for at, clause in model.clauses { agreements.choose(edit setup, clause, sides[at]) }
+  statement = Statement(setup, names)
+  expected = world.total(world.mix(sides))
+  expect statement.agreed?.total(world.sheet()).units == expected * 10_000
+  expect total_by_words(statement.text(), world.rows) == expected
+}
+
+// A colleague who has only the copied text and the table.
+fn total_by_words(text: Str, rows: [Row]) -> Int {
+  lines = text.lines()
+  conditions = lines
+    .filter_map(line => line.strip_prefix("- "))
+    .map(line => { line.strip_suffix("; and") else line[..line.size - 1] })
+
+  kept = rows.filter(row => conditions.all(words => holds(words, row)))
+  measure = between(lines[0], "means the ", ", ")
+  if measure == "number of rows" { return kept.size }
+  if measure.strip_prefix("sum of ") is some(column) {
+    return kept.sum(row => cell_in(row, column).to_int() else 0)
+  }
+
+  cells = kept.map(row => cell_in(row, between(measure, "number of different ", " values")))
+  values =
+    cells.map(cell => if lines[0].contains("ignoring case") { cell.upper_ascii() } else { cell })
+  Set.of(values.filter(value => value != "")).size
+}
+
+fn holds(words: Str, row: Row) -> Bool {
+  (column, some(demand)) =
+    (words.strip_prefix("the date in ") else words).cut(' ') else panic("it's one word")
+  cell = cell_in(row, column)
+  day = Date.parse(cell)
+  if demand.strip_prefix("is from ")?.cut_text(" through ") is some((first, some(last))) {
+    return day is some(date) and date_in(first) <= date <= date_in(last)
+  }
+
+  if demand.strip_prefix("is on or after ") is some(first) {
+    return day is some(date) and date >= date_in(first)
+  }
+
+  if demand.strip_prefix("is on or before ") is some(last) {
+    return day is some(date) and date <= date_in(last)
+  }
+
+  if demand.split(' ').list() is ["is", one, two, last] and last.to_int() is some(limit) {
+    amount = cell.to_int() else return false
+    return match "{one} {two}" {
+      "at least" => amount >= limit
+      "more than" => amount > limit
+      "at most" => amount <= limit
+      "less than" => amount < limit
+      else => panic("that's no comparison")
+    }
+  }
+
+  if demand.ends_with(", in any case") {
+    return cell.upper_ascii().contains(between(demand, "“", "”").upper_ascii())
+      == demand.starts_with("contains ")
+  }
+
+  is_named = demand.contains(if cell == "" { " blank" } else { "“{cell}”" })
+  is_named != (demand.starts_with("is not ") or demand.starts_with("is neither "))
+}
+
+fn cell_in(row: Row, column: Str) -> Text {
+  row.cell(Field.from_name(column) else panic("the table has no such column"))
+}
+
+fn date_in(words: Str) -> Date {
+  day = words.strip_suffix(" January 2026")?.to_int() else 0
+  Date.of(2026, 1, day) else panic("the model has no such date")
+}
+
+fn between(text: Str, before: Str, after: Str) -> Text {
+  (text.cut_text(before).1 else panic("the words are missing")).cut_text(after).0
 }

@@ -10,7 +10,7 @@ import ./sharing { CopyButton }
 
 pub view StatementPanel() {
   live statement = Statement(state.setup, state.names)
-  live agreed = agreements.definition(state.setup)
+  live agreed = @statement.agreed
   live open = agreements.open_clauses(state.setup).size
 
   <section class="panel statement" class.draft={@agreed is none}>
