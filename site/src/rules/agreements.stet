@@ -13,6 +13,15 @@ pub fn choice(setup: Setup, clause: Clause) -> Side? {
 }
 
 pub fn choose(edit setup: Setup, clause: Clause, side: Side?) {
+  claim if setup.clauses().has(clause) { choice(setup, clause) == side }
+
+  // It makes no other choice, and rewords nothing.
+  claim every other: Clause {
+    other == clause or choice(setup, other) == choice(old setup, other)
+  }
+
+  claim setup.is_worded_as(old setup)
+
   match clause {
     :filter(id) => if setup.filters.find_where(filter => filter.id == id) is some(at) {
       // allow(slow-guard): There are two dozen filters at most.

@@ -11,6 +11,8 @@ pub fn fresh(sheet: Sheet) -> Setup { Setup { date_column: both(first_date_colum
 
 // Drops or resets each clause that needs a column, or a kind of column, that the sheet lacks.
 pub fn fitted(take setup: Setup, sheet: Sheet) -> Setup {
+  claim result.keeps_faith_with(old setup)
+
   var fit = setup
   fit.filters.retain(filter => sheet.find(filter.column) is not none)
   for side in Side.all {

@@ -16,6 +16,10 @@ pub fn Pair.on(self, side: Side) -> read T {
   if side == :left { @left } else { @right }
 }
 
+pub spec fn Pair.is_worded_as<T: Equal>(self, other: Pair<T>) -> Bool {
+  @left == other.left and @right == other.right
+}
+
 pub fn Pair.set<T: Equal + Copy>(edit self, side: Side, take value: T) {
   claim @on(side) == old value and @on(side.other()) == (old self).on(side.other())
 

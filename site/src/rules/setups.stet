@@ -105,26 +105,62 @@ pub fn Setup.mixed(self, side_of: fn(Clause) -> Side) -> Definition {
   }
 }
 
-pub fn Setup.definition(self, side: Side) -> Definition { @mixed(_ => side) }
+pub fn Setup.definition(self, side: Side) -> Definition {
+  claim result.requirements.size == @filters.size
+  claim every at, filter in @filters { result.requirements[at] == filter.requirement(side) }
+  claim result.date_column == @date_column.on(side)
+    and result.period == @period.on(side)
+    and result.counting == @counting.on(side)
+
+  @mixed(_ => side)
+}
+
+pub spec fn Setup.is_worded_as(self, other: Setup) -> Bool {
+  @filters.size == other.filters.size
+    and (every at, filter in @filters {
+      filter.id == other.filters[at].id
+        and filter.column == other.filters[at].column
+        and filter.entries.is_worded_as(other.filters[at].entries)
+    })
+    and @date_column.is_worded_as(other.date_column)
+    and @period.is_worded_as(other.period)
+    and @counting.is_worded_as(other.counting)
+}
+
+// Nobody is held to a wording that has changed since they agreed.
+pub spec fn Setup.keeps_faith_with(self, earlier: Setup) -> Bool {
+  (every filter in @filters { filter.entries.agreed is none or earlier.filters.has(filter) })
+    and (@date_column.agreed is none or @date_column == earlier.date_column)
+    and (@period.agreed is none or @period == earlier.period)
+    and (@counting.agreed is none or @counting == earlier.counting)
+}
 
 pub fn Setup.add_filter(edit self, column: Str) {
+  claim @keeps_faith_with(old self)
+
   if @filters.size == max_filters { return }
   id = (@filters.map(filter => filter.id).max() else 0) + 1
   @filters.push(Filter { id, column })
 }
 
 pub fn Setup.remove_filter(edit self, id: Int) {
+  claim @keeps_faith_with(old self)
+
   @filters.retain(filter => filter.id != id)
   @order.retain(clause => clause != :filter(id))
 }
 
 pub fn Setup.set_entry(edit self, id: Int, side: Side, take entry: Entry) {
+  claim @keeps_faith_with(old self)
+
   at = @filters.find_where(filter => filter.id == id) else return
   @filters[at].entries.set(side, entry)
 }
 
 // Gives the other side this side's wording of a clause.
 pub fn Setup.copy_across(edit self, clause: Clause, from: Side) {
+  claim @keeps_faith_with(old self)
+
   to = from.other()
   match clause {
     :filter(id) => @set_entry(id, to, (@filter(id) else return).entries.on(from))

@@ -1,4 +1,5 @@
 import time { Date }
+import ./model { World }
 
 fn with_two_filters() -> Setup {
   var setup = Setup {}
@@ -34,4 +35,16 @@ test "filters stop at the limit" {
   var setup = Setup {}
   for _ in 0..30 { setup.add_filter("status") }
   expect setup.filters.size == 24
+}
+
+test "copying a clause across gives both sides its wording, and leaves the others" (
+  world: World,
+  from: Side,
+) {
+  before = world.setup()
+  clause = model.clauses[each(0..6)]
+  var after = copy before
+  after.copy_across(clause, from)
+  expect after.definition(from) == before.definition(from)
+  expect after.differences() == before.differences().filter(other => other != clause)
 }
