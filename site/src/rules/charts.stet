@@ -36,6 +36,13 @@ pub fn Scale.bar(self, from: Amount, to: Amount) -> Bar {
 pub data Lane { part: Part, from: Amount, to: Amount }
 
 pub fn lanes(step: Step) -> List<Lane> {
+  // Every part that has rows is drawn, as long as its amount, and from where the last one ended.
+  claim result.map(lane => lane.part) == step.parts.filter(part => part.rows != 0)
+  claim every at, lane in result {
+    lane.to == lane.from + lane.part.amount
+      and lane.from == if at == 0 { step.before } else { result[at - 1].to }
+  }
+
   var found = List<Lane>(), reached = step.before
   for part in step.parts {
     if part.rows == 0 { continue }

@@ -1,3 +1,8 @@
+import ./comparisons { Comparison }
+import ./counting { Counting }
+import ./pairs { Pair }
+import ./setups { Setup }
+import ./sheets { Sheet }
 import ./walks { Share }
 
 // One step, which loses one amount and gains another, beside a row that stays.
@@ -33,4 +38,19 @@ test "totals below zero run leftward" {
 
 test "two totals of zero have a scale" {
   expect Scale(Walk([], 0)).bar(0, 0) == Bar { left: 0.0, width: 0.0 }
+}
+
+// A column that could add up to more than this is read as text, so no walk is wider.
+test "the largest sums there can be are walked and drawn" {
+  sheet =
+    Sheet.read("up,down,too far\n99999999999999.9999,-100000000000000,100000000000000\n0.0001,0,1")
+  expect sheet.names_of(:number) == ["up", "down"]
+  sums = Pair {
+    left: Counting { method: :sum, column: "up" },
+    right: Counting { method: :sum, column: "down" },
+  }
+
+  walk = Comparison(Setup { counting: sums }, sheet).walk
+  expect walk.steps.map(step => step.change()) == [-200_000_000_000_000]
+  expect Scale(walk).bar(walk.start, walk.end) == Bar { left: 0.0, width: 100.0 }
 }

@@ -28,3 +28,8 @@ claim every one: Kind {
     one == other or (pattern(one) != pattern(other) and label(one) != label(other))
   }
 }
+
+// The label says which way the rows move, and is the mark wherever a pattern can't be drawn.
+claim every kind: Kind {
+  label(kind) == kind.movement.name + if kind.depends_on_order { ", depends on order" } else { "" }
+}

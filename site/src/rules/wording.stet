@@ -22,6 +22,10 @@ fn Names.given(self, side: Side) -> Text {
   if typed.is_empty() { "Report {letter(side)}" } else { typed }
 }
 
+pub proof fn sides_have_own_names(names: Names) {
+  claim names.of(:left) != names.of(:right) and letter(:left) != letter(:right)
+}
+
 pub fn letter(side: Side) -> Str {
   if side == :left { "A" } else { "B" }
 }
