@@ -184,8 +184,6 @@ fn Judge.trace(
   var shares = List<Share>(), all_causes = List<List<Size>>()
   for row in 0..left.size {
     invariant shares.size == row and all_causes.size == row
-    invariant every done, share in shares { is_account_of(done, share, all_causes[done], trial) }
-    invariant every share in shares { share.is_placed(@step_count) }
 
     (share, causes) = @explain(row, left[row], right[row], runs)
     shares.push(share)
@@ -236,7 +234,6 @@ fn Judge.explain(
   }
 
   step = ways.settling_step(found, @step_count)
-  prove trial.is_step_of(row, step)
   prove if left != right { trial.are_causes_of(row, causes) }
   prove if left != right { (causes.size > 1) == trial.is_affected_by_several(row) } by {
     several_causes(row, causes, trial)

@@ -82,8 +82,6 @@ fn amounts_of(column: Column) -> List<Unit> {
 
   var units = List<Unit>()
   for row in 0..column.cells.size {
-    invariant are_amounts_of(units, column, row)
-
     if column.amount(row) is some(worth) and worth != 0 { units.push(Unit { rows: [row], worth }) }
   }
 

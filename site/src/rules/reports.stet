@@ -50,13 +50,7 @@ pub fn Report.new(definition: Definition, sheet: Sheet) -> Report {
   proof counting.units_add_up(definition, sheet, units, kept)
   var unit_at = List<Size?>.filled(sheet.row_count, none)
   for at, unit in units {
-    invariant is_index_of(unit_at, units, sheet.row_count)
-    invariant every done in 0..at {
-      every row in units[done].rows { unit_at[row] == done }
-    }
-
     for position, row in unit.rows {
-      invariant is_index_of(unit_at, units, sheet.row_count)
       invariant every done in 0..at {
         every member in units[done].rows { unit_at[member] == done }
       }
@@ -94,11 +88,6 @@ pub fn Report.shares(self, carriers: [Size]) -> List<Amount> {
 
   var shares = List<Amount>.filled(@kept.size, 0)
   for at, unit in @units {
-    invariant shares.size == @kept.size
-    invariant every row, share in shares {
-      share == if @unit_at[row] is some(own) and own < at { @carried(carriers, row) } else { 0 }
-    }
-
     if unit.is_kept(@kept) { shares[carriers[at]] += unit.worth }
   }
 
@@ -138,12 +127,6 @@ pub fn choose_carriers(
 
   left.carry_by_kept_rows(edit on_left, objections)
   right.carry_by_kept_rows(edit on_right, objections)
-  prove if left.units == right.units {
-    every at in 0..on_left.size {
-      on_left[at] is none or on_right[at] is none or on_left[at] == on_right[at]
-    }
-  }
-
   (left.carry_the_rest(on_left, on_right), right.carry_the_rest(on_right, on_left))
 }
 
@@ -161,10 +144,8 @@ fn pair_up(
   claim every at, was in old on_left { was is none or on_left[at] == was }
   claim every row in rows { is_paired(left, right, on_left, row, keepers) }
 
-  for position, row in rows {
-    invariant are_paired(left, right, on_left, on_right)
+  for row in rows {
     invariant every at, was in old on_left { was is none or on_left[at] == was }
-    invariant every done in rows[..position] { is_paired(left, right, on_left, done, keepers) }
 
     if Int(left.kept[row]) + Int(right.kept[row]) != keepers { continue }
     if not left.counts(row) or not right.counts(row) { continue }
@@ -182,17 +163,8 @@ fn Report.carry_by_kept_rows(self, edit carriers: List<Size?>, objections: fn(Si
   claim every at, was in old carriers { @is_filled_in(at, was, carriers[at]) }
 
   for at, unit in @units {
-    invariant @is_partly_carried_by(carriers)
-    invariant every other, was in old carriers {
-      if other < at { @is_filled_in(other, was, carriers[other]) } else { carriers[other] == was }
-    }
-
     if carriers[at] is not none { continue }
-    kept_rows = unit.rows.filter(row => @kept[row])
-    prove if kept_rows.first() is some(row) { unit.rows.has(row) and @kept[row] }
-    prove kept_rows.is_empty() == not @is_counted[at]
-    carriers[at] = kept_rows.min_by(row => objections(row))
-    prove (carriers[at] is none) == kept_rows.is_empty()
+    carriers[at] = unit.rows.filter(row => @kept[row]).min_by(row => objections(row))
   }
 }
 

@@ -87,7 +87,6 @@ fn split(text: Str) -> (List<Text>, List<List<Text>>) {
   names = unique_names(reader.row)
   var cells = List.filled(names.size, List<Text>())
   while next_row(edit reader) {
-    invariant cells.size == names.size
     invariant every column in cells { column.size == cells[0].size }
 
     row = reader.row
@@ -95,10 +94,8 @@ fn split(text: Str) -> (List<Text>, List<List<Text>>) {
       fail Problem.too_wide(reader.line)
     }
 
-    spec before = cells
     for at in 0..names.size {
       invariant cells.size == names.size
-      invariant every other, column in cells { column.size == before[0].size + Int(other < at) }
 
       cells[at].push(unicode.trim(row.get(at) else ""))
     }

@@ -48,7 +48,6 @@ pub fn Verdicts.new(setup: Setup, sheet: Sheet, differences: [Clause]) -> Verdic
   claim if place_in(differences, :counting) is some(place) { not result.has_place(place) }
 
   filters = setup.filters.map(filter => filter_verdict(filter, sheet, differences))
-  prove every at, verdict in filters { verdict.is_on(setup.filters[at], sheet, differences) }
   dates: List<DateVerdict> = [
     date_verdict(setup, sheet, :left, :left),
     date_verdict(setup, sheet, :left, :right),

@@ -111,9 +111,6 @@ pub fn causes(ways: [Way], step_count: Place) -> List<Size> {
   for place in 0..step_count {
     invariant every cause in found { cause < place }
     invariant every done in 0..place { found.has(Size(done)) == can_change(ways, Place(done)) }
-    invariant every later in 0..found.size {
-      every earlier in 0..later { found[earlier] < found[later] }
-    }
 
     proof changes_by_a_way(ways, place)
     if ways.any(way => hangs_on(way, place, ways)) { found.push(place) }
@@ -144,7 +141,5 @@ fn always_counts(ways: [Way], given: Way) -> Bool {
   first = possible.first() else return false
   open = (first.left | first.right) & ~(given.left | given.right)
   place = Place(open.trailing_zeros())
-  prove given.is_open_at(place)
-  proof halves_cover(possible, given, place)
   Side.all.all(side => always_counts(possible, given.taking(place, side)))
 }

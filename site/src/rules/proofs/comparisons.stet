@@ -47,13 +47,6 @@ proof fn unit_is_its_like(
   require counting.are_units_of(units, dispute.setup.counting.on(side), dispute.sheet)
   require at < units.size and units[at].rows.has(row)
   claim keeps_any(dispute, units[at].rows, mix) == dispute.keeps_its_like(row, mix, side)
-
-  way = dispute.setup.counting.on(side)
-  prove every other in 0..dispute.sheet.row_count {
-    units[at].rows.has(Size(other)) == meanings.count_as_one(other, row, way, dispute.sheet)
-  } by {
-    counting.unit_has_its_like(units, way, dispute.sheet, at, Size(other), row)
-  }
 }
 
 proof fn worth_is_stake(judge: Judge, runs: Pair<Run>, row: Size, side: Side) {
@@ -104,7 +97,7 @@ proof fn end_is_share(judge: Judge, runs: Pair<Run>, row: Size, side: Side, mix:
   }
 }
 
-// For a row that counts in some mix, only the way of counting can change its amount but not that.
+// The ways say whether a row counts. Only the way of counting can also change how much it adds.
 proof fn affects_by_ways(trial: Trial, found: [Way], row: Size, place: Place) {
   require describes(found, trial, row)
   require trial.adds_after(row, 0) != trial.adds_after(row, trial.dispute.differences.size)

@@ -54,7 +54,6 @@ pub proof fn units_add_up(definition: Definition, sheet: Sheet, units: [Unit], k
   if kept.size > 0 {
     units_add_up(definition, sheet, units, kept[..kept.size - 1])
     last_row_adds(definition, sheet, units, kept, Size(kept.size - 1))
-    prove range_list(0, kept.size) == range_list(0, kept.size - 1) + [kept.size - 1]
   }
 }
 
@@ -75,17 +74,7 @@ proof fn last_row_adds(
     one_unit_differs(units, at, kept, kept[..last])
     prove every row in 0..last {
       units[at].rows.has(Size(row)) == meanings.count_as_one(row, last, definition.counting, sheet)
-    } by {
-      unit_has_its_like(units, definition.counting, sheet, at, Size(row), last)
     }
-
-    prove units[at].worth == meanings.worth(last, definition.counting, sheet)
-    prove (units[at].adds(kept[..last]) != 0) == meanings.is_repeat(last, definition, sheet)
-    prove units[at].adds(kept)
-      == if kept[last] { units[at].worth } else { units[at].adds(kept[..last]) }
-  } else {
-    one_unit_differs(units, units.size, kept, kept[..last])
-    prove meanings.adds_anew(last, definition, sheet) == 0
   }
 }
 
@@ -96,23 +85,4 @@ proof fn one_unit_differs(units: [Unit], at: Int, kept: [Bool], other: [Bool]) {
     == if at < units.size { units[at].adds(kept) - units[at].adds(other) } else { 0 }
 
   if units.size > 0 { one_unit_differs(units[..units.size - 1], at, kept, other) }
-}
-
-pub proof fn unit_has_its_like(
-  units: [Unit],
-  counting: Counting,
-  sheet: Sheet,
-  at: Size,
-  row: Size,
-  member: Size,
-) {
-  require are_units_of(units, counting, sheet), row < sheet.row_count
-  require at < units.size and units[at].rows.has(member)
-  claim units[at].rows.has(row) == meanings.count_as_one(row, member, counting, sheet)
-
-  if units.find_where(unit => unit.rows.has(row)) is some(other) {
-    prove (other == at) == meanings.count_as_one(row, member, counting, sheet)
-  } else {
-    prove meanings.worth(row, counting, sheet) == 0
-  }
 }

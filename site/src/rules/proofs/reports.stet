@@ -1,11 +1,5 @@
 part of reports
 
-spec fn is_index_of(unit_at: [Size?], units: [Unit], row_count: Int) -> Bool {
-  unit_at.size == row_count and every row, found in unit_at {
-    if found is some(at) { at < units.size and units[at].rows.has(Size(row)) }
-  }
-}
-
 spec fn Report.is_partly_carried_by(self, carriers: [Size?]) -> Bool {
   carriers.size == @units.size and every at, carrier in carriers {
     if carrier is some(row) { row < @unit_at.size and @unit_at[row] == at }
@@ -49,7 +43,6 @@ proof fn all_are_paired(left: Report, right: Report, rows: [Size], carriers: [Si
   } by {
     if left.units[at].rows.first_where(row => left.kept[row]) is some(row) {
       prove rows.has(row) and left.unit_at[row] == at
-      prove is_paired(left, right, carriers, row, 2) and is_paired(left, right, carriers, row, 1)
     }
   }
 }

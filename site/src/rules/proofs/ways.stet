@@ -1,11 +1,13 @@
 part of ways
 
+// Whether every mix that fits `given` counts the row.
 spec fn covers(ways: [Way], given: Way) -> Bool {
   every mix: Mix {
     if given.fits(mix) { counts(ways, mix) }
   }
 }
 
+// Whether some mix that fits this way stops counting the row when that place is flipped.
 spec fn can_drop(way: Way, place: Place, ways: [Way]) -> Bool {
   any mix: Mix { way.fits(mix) and not counts(ways, flipped(mix, place)) }
 }
@@ -16,18 +18,7 @@ proof fn only_overlaps_matter(ways: [Way], possible: [Way], given: Way) {
 
   prove every mix: Mix {
     if given.fits(mix) { counts(possible, mix) == counts(ways, mix) }
-  } by {
-    if ways.first_where(way => way.fits(mix)) is some(way) {
-      prove way.overlaps(given)
-      prove possible.has(way)
-    }
   }
-}
-
-proof fn halves_cover(ways: [Way], given: Way, place: Place) {
-  require given.is_open_at(place)
-  claim covers(ways, given)
-    == (covers(ways, given.taking(place, :left)) and covers(ways, given.taking(place, :right)))
 }
 
 proof fn turned_way(way: Way, place: Place, ways: [Way]) {
@@ -42,8 +33,6 @@ proof fn turned_way(way: Way, place: Place, ways: [Way]) {
       turned.fits(mix) == way.fits(flipped(mix, place))
         and flipped(flipped(mix, place), place) == mix
     }
-  } else {
-    prove every mix: Mix { way.fits(mix) == way.fits(flipped(mix, place)) }
   }
 }
 
