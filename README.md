@@ -22,36 +22,58 @@ It's written in Stet, whose pages are experimental. It has only been tried in Ch
 
 **The steps add up exactly.** It's proved that the walk starts at the first total, that each step
 begins where the last one ended and moves by just the amounts of its own rows, and that the last
-ends at the second total. Amounts are exact decimals. Working out which rows a definition keeps, and
-which of them are the same customer, is only tested, against a separate model on generated tables.
+ends at the second total. Amounts are exact decimals. Each total is proved to be what the table's
+cells give: the rows that pass every filter and are in the period, with each customer taken once.
+Turning a filter's fields into its condition is only tested. So is that the downloaded rows add up to
+the printed equation.
 
-**A row is counted once.** A row can be given only one step. That every row that changes has one,
-and no other row does, is checked on every call. Given that, it's proved that the steps show as many
-rows as there are rows that change. Choosing the right step for a row is only tested.
+**A row is counted once.** It's proved that every row that changes has one step, that no other row
+has any, and that the steps show as many rows as there are rows that change. A row that's gained or
+lost is proved to be at the last step that changes whether it counts, and one that's recounted at the
+way of counting. It's proved that just one of a customer's own rows stands for her, and that she's in
+no step if both reports count in the same way and both count her. Which of her rows that is, and
+which rows the page lists under a step, are only tested.
 
 **A row that's gained or lost, and that several differences affect, is marked "depends on order".**
 The mark means that how much of the row's amount each difference explains depends on the order of the
-steps. The row itself may change steps when they're moved, or may stay with its filter. This is only
-tested. On generated tables, a model tries every mix of the clauses, and finds that such a row is
-marked just if several of them can change what it adds. A row that isn't marked keeps its step in a
-shuffled order.
+steps. The row itself may change steps when they're moved, or may stay with its filter. A difference
+affects a row if changing it alone, in some mix of the two reports' clauses, changes what the row
+adds. It's proved that just those rows are marked, that each names just the steps that affect it, and
+that a gained or lost row with no mark is affected by its own step alone. These proofs go by the rows
+that were picked to stand for the customers. That a row with no mark keeps its step in a shuffled
+order is only tested, and so is finding the rows that cancel out.
 
 **Sorting the table never changes the walk.** The steps, the bars and the memo stay the same. A row's
 account changes only in its row numbers, though identical rows may trade places. This is only tested,
 by shuffling generated tables, with any two ways of counting and any mix of separators.
 
 **Nothing is shown by color alone.** It's proved that each kind of bar is given a pattern and a
-label that no other kind has. That the page draws them is tested. The two sides have a name, a
-letter and a shape, and choices and warnings are written out. The rest was checked by eye.
+label that no other kind has, that the label says how its rows move and whether they're marked, and
+that the two sides never have the same name or letter. That the page uses those patterns and labels
+is tested. Another test draws each pattern from its style sheet, without color. It finds that any two
+differ in a sixth of a swatch or more, and that each ink has a contrast of 3 to 1 with the card. That
+drawing is the test's own and not the browser's, so it wouldn't see another style sheet cover a
+pattern up. The sides have shapes too, and choices and warnings are written out. The rest was checked
+by eye.
 
 **The agreed definition is the one that was chosen.** It's proved that there's none until every
-difference has a side, and that each of its clauses is then the chosen side's. Finding which clauses
-differ, clearing a choice when the editor rewords its clause, putting the definition into words and
-totaling it are only tested.
+difference has a side, that each of its clauses is then the chosen side's, and that its total is what
+the table's cells give. Its statement is proved to have the words for its way of counting, for each
+filter that asks anything and for any period, and no other condition. Choosing a side is proved to
+change nothing else, and rewording a clause to clear its choice. That the editor's fields go through
+those functions is only tested. So are the words for each clause, and joining them into one text: a
+test follows the copied words over generated tables, and has to get the agreed total.
 
-The proofs are about calls that return, and none covers reading the table or drawing the page. Page
-tests read back the figures, the lists and the positions of the bars, and compare them with answers
-that were worked out by hand.
+**What you paste stays in your browser.** The build refuses code that could send a request, or put
+data in the address of a link or a picture.
+
+The proofs are about calls that return. They begin with the cells, numbers and dates as they were
+read, and end before the page is drawn. Reading the table is only tested, apart from a proof that
+every column has a cell for every row. Page tests read back the figures, the lists and the positions
+of the bars, and compare them with answers that were worked out by hand. The rules are also compared
+with a separate model, on generated tables of seven rows and three filters. Those use all 13
+operators, may put several filters on one column, and have any two ways of counting. The model picks
+its own row for each customer, and tries every mix of the clauses.
 
 ## Where the brief was silent
 
@@ -62,10 +84,12 @@ that were worked out by hand.
   down the walk may therefore differ from the total of a definition with just those clauses changed.
   The Agreement tab gives the total of any mix.
 - **Customers with several rows.** One row stands for her, and the others are listed with it. If
-  both reports count the same column and both count her, she's in no step, whichever rows they kept.
-  The page prefers a row that can stand for her in both totals, and then the kept row that the fewest
-  clauses refuse. **A tie goes to the row whose cells come first as text,** read from the left-hand
-  column on. Text is compared a character at a time, so "10" is before "9", and "Z" before "a".
+  both reports count the same column in the same way, and both count her, she's in no step, whichever
+  rows they kept. The page prefers a row that can stand for her in both totals, and of those one that
+  both reports keep. Next comes the kept row that the fewest clauses refuse. In a report that doesn't
+  count her, it's a row that stands for someone in the other total, if she has one. **A tie goes to
+  the row whose cells come first as text,** read from the left-hand column on. Text is compared a
+  character at a time, so "10" is before "9", and "Z" before "a".
 - **Rows that the two ways of counting value differently,** as with two sums, or a count and a sum.
   A row that's in only one total is gained or lost at that report's amount, and the way of counting is
   one of the differences that affect it. If it's the only one, as when both reports keep a row whose
@@ -74,11 +98,11 @@ that were worked out by hand.
   the other clauses would leave it out.
 - **Separators.** Cells are split at the tab, semicolon, comma or bar that's in the header. If it has
   several, it's the one that the most rows fit.
-- **Cells.** They're trimmed. "Is one of" matches exactly, and "contains" ignores case. A blank isn't
-  counted as a value. A period includes both its ends, and a row with no date is outside it. A time
-  after a date is ignored. Numbers are rounded to four decimals, and the page says when they were.
-  Day or month first, and the decimal mark, are guessed and can be changed. Rows are numbered from 1,
-  below the header.
+- **Cells.** They're trimmed. "Is one of" matches exactly. "Contains" ignores case, and shows its text
+  in small letters, with σ for ς. A blank isn't counted as a value. A period includes both its ends,
+  and a row with no date is outside it. A time after a date is ignored. Numbers are rounded to four
+  decimals, and the page says when they were. Day or month first, and the decimal mark, are guessed
+  and can be changed. Rows are numbered from 1, below the header.
 - **Limits.** There can be 24 filters. With 50,000 rows, a paste takes about five seconds and an edit
   a quarter of one. A browser keeps about 5 MB, so a larger table has to be pasted again after a
   reload, though its definitions are kept.
@@ -88,6 +112,11 @@ that were worked out by hand.
 site/src/rules has no vars or views. Begin at comparisons.stet, which runs two definitions
 (reports.stet), finds what decides each row (ways.stet) and builds the walk (walks.stet).
 site/src/state.stet is what the page keeps, and site/src/views draws it.
+
+The main claims are on `Comparison.new`, `Walk`, `agreements.definition` and `Statement.new`. They're
+stated by meanings.stet and mixes.stet, which say slowly and plainly what a definition and a mix mean.
+The lemmas are in site/src/rules/proofs, and the tests' model is model.tests. Don't merge those
+definitions or the model with the code that they check.
 
 It uses Stet's look, data_table, sortable, undo, uploads, icons, tabs, menus, dialog, toasts and
 MultiSelect. A data table can only sort by fields that are known when it's built, so the pasted
