@@ -59,10 +59,11 @@ by eye.
 **The agreed definition is the one that was chosen.** It's proved that there's none until every
 difference has a side, that each of its clauses is then the chosen side's, and that its total is what
 the table's cells give. Its statement is proved to have the words for its way of counting, for each
-filter that asks anything and for any period, and no other condition. Choosing a side is proved to
-change nothing else, and rewording a clause to clear its choice. That the editor's fields go through
-those functions is only tested. So are the words for each clause, and joining them into one text: a
-test follows the copied words over generated tables, and has to get the agreed total.
+filter that asks anything and for any period, and no other condition. It's proved that choosing a side
+changes no wording and no other choice, and that rewording a clause clears its choice. That the
+editor's fields go through those functions is only tested. So are the words for each clause, and
+joining them into one text: a test follows the copied words over generated tables, and has to get the
+agreed total.
 
 **What you paste stays in your browser.** The build refuses code that could send a request, or put
 data in the address of a link or a picture.
