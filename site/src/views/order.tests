@@ -1,7 +1,9 @@
 import test_tabs { BrowserTab, css }
+import time { Date }
 import ../helpers { open_counts, open_with }
 import ../rules/conditions { Entry }
 import ../rules/counting { Counting }
+import ../rules/definitions { Period }
 import ../rules/pairs { Pair, Side }
 import ../rules/setups { Setup }
 
@@ -100,4 +102,36 @@ test "the revenue example marks the discounted rows that only one report has" {
     == ["9,581.45 + 1,622.00 − 631.80 + 107.35 + 378.00 = 11,057.00"]
   expect tab.texts(css(".note .link"))
     == ["12 rows depend on the order of the steps.", "1 row cancels out."]
+}
+
+test "a recounted row that the dates affect too is marked, wherever it's shown" {
+  setup = Setup {
+    date_column: Pair { left: "paid", right: "ordered" },
+    period: Pair {
+      left: Period { from: Date.of(2026, 2, 1) },
+      right: Period { from: Date.of(2026, 1, 1) },
+    },
+    counting: Pair { left: sum_of("net"), right: sum_of("gross") },
+  }
+
+  // Dated by its order, row 1 is outside Finance's period.
+  tab = open_with(
+    setup,
+    "ordered,paid,net,gross\n2026-01-30,2026-02-02,60,100\n2026-02-02,2026-02-02,5,8",
+  )
+  expect tab.texts(css(".equation")) == ["65 + 0 + 0 + 43 = 108"]
+  expect tab.texts(css(".lane-label"))
+    == ["no rows move", "no rows move", "1 recounted (+3)", "1 recounted, depends on order (+40)"]
+  expect tab.texts(css(".overlap")) == ["Affected by steps 1, 2 and 3"]
+  expect marked_rows(tab) == ["1"]
+  expect tab.texts(css(".note .link")) == ["1 row depends on the order of the steps."]
+}
+
+test "a customer who's recounted is marked if each report finds her on a different row" {
+  var setup = paid_only(:left, Counting { method: :distinct, column: "id" }, sum_of("seats"))
+  setup.add_filter("region")
+  setup.set_entry(2, :right, Entry { operator: :one_of, values: ["us"] })
+  tab = open_with(setup, "id,plan,region,seats\nann,trial,us,4\nann,paid,eu,2")
+  expect tab.texts(css(".verdict")) == ["Step 3: recounted, depends on order"]
+  expect tab.texts(css(".overlap")) == ["Affected by steps 1, 2 and 3"]
 }
