@@ -29,7 +29,7 @@ spec fn trial_of(dispute: Dispute, runs: Pair<Run>) -> Trial {
   Trial { dispute, left: runs.left.carriers, right: runs.right.carriers }
 }
 
-spec fn is_in_one_total(share: Share) -> Bool { (share.left == 0) != (share.right == 0) }
+spec fn moves(share: Share) -> Bool { share.left != share.right }
 
 // The setup has to have been fitted to the sheet.
 pub fn Comparison.new(setup: Setup, sheet: Sheet) -> Comparison {
@@ -50,20 +50,18 @@ pub fn Comparison.new(setup: Setup, sheet: Sheet) -> Comparison {
 
   claim every row, share in result.walk.shares { trial.is_step_of(row, share.step) }
 
-  // A row is marked just if it's gained or lost, and several differences affect it. It names them.
+  // A row is marked just if it moves, and several differences affect it. It names them.
   claim every row, share in result.walk.shares {
-    share.depends_on_order == (is_in_one_total(share) and trial.is_affected_by_several(row))
+    share.depends_on_order == (moves(share) and trial.is_affected_by_several(row))
   }
 
   claim every row, share in result.walk.shares {
-    if is_in_one_total(share) { trial.are_causes_of(row, result.causes[row]) }
+    if moves(share) { trial.are_causes_of(row, result.causes[row]) }
   }
 
   // Nobody is told that one difference is to blame for a row when another could be.
   claim every row, share in result.walk.shares {
-    if is_in_one_total(share) and not share.depends_on_order {
-      trial.is_only_cause(row, share.step)
-    }
+    if moves(share) and not share.depends_on_order { trial.is_only_cause(row, share.step) }
   }
 
   // One row stands for each customer, so she's never counted twice, or missed.
@@ -98,7 +96,7 @@ pub fn Comparison.new(setup: Setup, sheet: Sheet) -> Comparison {
   proof one_row_for_each(judge, runs, :left)
   proof one_row_for_each(judge, runs, :right)
   prove every row, share in shares {
-    if is_in_one_total(share) and not share.depends_on_order {
+    if moves(share) and not share.depends_on_order {
       trial_of(judge.dispute, runs).is_only_cause(row, share.step)
     }
   } by {

@@ -87,7 +87,7 @@ test "a row that isn't marked keeps its step in any order" (world: World, ranks:
   }
 }
 
-test "a row in one total is marked just if several clauses can change what it adds" (world: World) {
+test "a row that moves is marked just if several clauses can change what it adds" (world: World) {
   found = world.compared()
   carriers = world.carriers()
   mixes = List.filled_by(64, bits => {
@@ -97,19 +97,16 @@ test "a row in one total is marked just if several clauses can change what it ad
   for row, share in found.walk.shares {
     (left, right) = (mixes[0][row], mixes[63][row])
     expect share.left.units == left * 10_000 and share.right.units == right * 10_000
-    is_in_one = (left == 0) != (right == 0)
-    if not is_in_one { expect not share.depends_on_order }
-    if left != right and not is_in_one { continue }
 
     // A row that doesn't move can only cancel out, which goes by whether it counts at all.
-    added = mixes.map(mix => if is_in_one { mix[row] } else { Int(mix[row] != 0) })
+    added = mixes.map(mix => if left != right { mix[row] } else { Int(mix[row] != 0) })
     var affecting = List<Clause>()
     for place, clause in model.clauses {
       if any bits in 0..64 { added[bits] != added[bits ^ (1 << place)] } { affecting.push(clause) }
     }
 
     expect found.causes[row].map(step => found.differences[step]) == affecting
-    expect share.depends_on_order == (is_in_one and affecting.size > 1)
+    expect share.depends_on_order == (left != right and affecting.size > 1)
   }
 }
 

@@ -5,8 +5,8 @@ spec fn is_account_of(row: Size, share: Share, causes: [Size], trial: Trial) -> 
   share.left == trial.adds_after(row, 0)
     and share.right == trial.adds_after(row, trial.dispute.differences.size)
     and trial.is_step_of(row, share.step)
-    and share.depends_on_order == (is_in_one_total(share) and trial.is_affected_by_several(row))
-    and if is_in_one_total(share) { trial.are_causes_of(row, causes) }
+    and share.depends_on_order == (moves(share) and trial.is_affected_by_several(row))
+    and if moves(share) { trial.are_causes_of(row, causes) }
 }
 
 spec fn Judge.has_run(self, runs: Pair<Run>) -> Bool {
@@ -154,7 +154,7 @@ proof fn one_row_for_each(judge: Judge, runs: Pair<Run>, side: Side) {
 
 proof fn step_is_a_cause(row: Size, share: Share, causes: [Size], trial: Trial) {
   require trial.dispute.differences.size < 31 and is_account_of(row, share, causes, trial)
-  require is_in_one_total(share) and not share.depends_on_order
+  require moves(share) and not share.depends_on_order
   claim trial.is_only_cause(row, share.step)
 
   if share.step is some(step) {
