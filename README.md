@@ -34,12 +34,12 @@ way of counting. It's proved that just one of a customer's own rows stands for h
 no step if both reports count in the same way and both count her. Which of her rows that is, and
 which rows the page lists under a step, are only tested.
 
-**A row that's gained or lost, and that several differences affect, is marked "depends on order".**
+**A row that moves, and that several differences affect, is marked "depends on order".**
 The mark means that how much of the row's amount each difference explains depends on the order of the
 steps. The row itself may change steps when they're moved, or may stay with its filter. A difference
 affects a row if changing it alone, in some mix of the two reports' clauses, changes what the row
 adds. It's proved that just those rows are marked, that each names just the steps that affect it, and
-that a gained or lost row with no mark is affected by its own step alone. These proofs go by the rows
+that a row which moves with no mark is affected by its own step alone. These proofs go by the rows
 that were picked to stand for the customers. That a row with no mark keeps its step in a shuffled
 order is only tested, and so is finding the rows that cancel out.
 
@@ -95,8 +95,8 @@ its own row for each customer, and tries every mix of the clauses.
   A row that's in only one total is gained or lost at that report's amount, and the way of counting is
   one of the differences that affect it. If it's the only one, as when both reports keep a row whose
   amount is zero in one of them, no order could matter, and the row isn't marked. A row that's in both
-  totals is "recounted", at the step for the way of counting. It's never marked, even if some mix of
-  the other clauses would leave it out.
+  totals is "recounted", at the step for the way of counting. It's marked if some mix of the other
+  clauses would leave it out, as one report's date column may with the other's period.
 - **Separators.** Cells are split at the tab, semicolon, comma or bar that's in the header. If it has
   several, it's the one that the most rows fit.
 - **Cells.** They're trimmed. "Is one of" matches exactly. "Contains" ignores case, and shows its text

@@ -205,15 +205,10 @@ fn Judge.explain(
   claim result.0.left == left and result.0.right == right and result.0.is_placed(@step_count)
   claim is_account_of(row, result.0, result.1, trial)
 
-  if left != right and left != 0 and right != 0 {
-    return (Share { left, right, step: @counting_step() }, [@counting_step()])
-  }
-
   found = @ways_to_count(row, runs)
   var causes = ways.causes(found, @step_count)
 
-  // The ways only say whether a row counts. If it's in just one total, how much it counts for
-  // matters too.
+  // The ways only say whether a row counts. If it moves, how much it counts for matters too.
   is_revalued = left != right and runs.left.worth_of(row) != runs.right.worth_of(row)
   proof worth_is_stake(self, runs, row, :left)
   proof worth_is_stake(self, runs, row, :right)
@@ -231,7 +226,8 @@ fn Judge.explain(
     causes.sort()
   }
 
-  step = ways.settling_step(found, @step_count)
+  is_recounted = left != right and left != 0 and right != 0
+  step = if is_recounted { some(@counting_step()) } else { ways.settling_step(found, @step_count) }
   prove if left != right { trial.are_causes_of(row, causes) }
   prove if left != right { (causes.size > 1) == trial.is_affected_by_several(row) } by {
     several_causes(row, causes, trial)

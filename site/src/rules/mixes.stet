@@ -86,7 +86,7 @@ pub spec fn Trial.is_step_of(self, row: Size, step: Size?) -> Bool {
   (left, right) = (@adds_after(row, 0), @adds_after(row, step_count))
   at = step else return left == right
   if left == right or at >= step_count { return false }
-  if left != 0 and right != 0 { return @dispute.differences[at] == :counting }
+  if left != 0 and right != 0 { return @dispute.differences.find(:counting) == at }
   (@adds_after(row, at) == 0) != (right == 0)
     and every later in at + 1..=step_count { (@adds_after(row, later) == 0) == (right == 0) }
 }
