@@ -141,3 +141,17 @@ test "a column's values are offered with their numbers of rows, less those alrea
   expect tab.texts(css("[role=option] .value")) == ["paid", "trial"]
   expect tab.texts(css("[role=option] small")) == ["4 rows", "4 rows"]
 }
+
+test "a date that's left half typed says so in words, for as long as it isn't applied" {
+  tab = editing(open_counts())
+  tab.focus("Sales: Period, first day")
+  tab.press("backspace")
+  tab.click("The figure")
+  tab.click("Dismiss")
+  expect tab.texts(css(".hint")) == ["Not applied yet. Finish the date, or clear all of it."]
+  expect totals(tab) == "3 +2 5"
+
+  tab.focus("Sales: Period, first day")
+  for key in ["0", "1"] { tab.press(key) }
+  expect tab.texts(css(".hint")).is_empty()
+}
