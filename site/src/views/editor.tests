@@ -1,5 +1,8 @@
 import test_tabs { BrowserTab, css, role }
+import time { Date }
 import ../helpers { open_counts, open_with, totals }
+import ../rules/conditions { Entry, Operator }
+import ../rules/pairs { Side }
 import ../rules/setups { Setup }
 
 with test_tabs
@@ -154,4 +157,30 @@ test "a date that's left half typed says so in words, for as long as it isn't ap
   tab.focus("Sales: Period, first day")
   for key in ["0", "1"] { tab.press(key) }
   expect tab.texts(css(".hint")).is_empty()
+}
+
+test "every field that can be left invalid has words beside it when it is" {
+  var setup = helpers.setup_counting(helpers.customers, helpers.customers)
+  for (column, operator) in [("gross", Operator.at_least), ("paid", :on_or_after)] {
+    setup.add_filter(column)
+    entry = Entry { operator, number: "5", date: Date.of(2026, 1, 1) }
+    for side in Side.all { setup.set_entry(setup.filters.size, side, entry) }
+  }
+
+  tab = editing(open_with(setup))
+  for side in ["Finance", "Sales"] {
+    for field in [
+      "Filter on gross, number",
+      "Filter on paid, date",
+      "Period, first day",
+      "Period, last day",
+    ] {
+      tab.focus("{side}: {field}")
+      for key in ["delete", "backspace"] { tab.press(key) }
+      tab.click("The figure")
+      expect tab.count(css(".fields:has([aria-label='{side}: {field}']) .hint")) == 1
+      tab.reload()
+      tab.click("Definitions")
+    }
+  }
 }
