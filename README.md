@@ -53,7 +53,7 @@ that the two sides never have the same name or letter. That the page uses those 
 is tested. Another test draws each pattern from its style sheet, without color. It finds that any two
 differ in a sixth of a swatch or more, and that each ink has a contrast of 3 to 1 with the card. That
 drawing is the test's own and not the browser's, so it wouldn't see another style sheet cover a
-pattern up. The sides have shapes too, and choices and warnings are written out. The rest was checked
+pattern up. The sides have shapes too, and choices, warnings and half-typed dates are written out. The rest was checked
 by eye.
 
 **The agreed definition is the one that was chosen.** It's proved that there's none until every

@@ -29,6 +29,11 @@
 .fields > :global(select) { flex: 0 1 auto; width: auto; max-width: 100%; align-self: start }
 .fields > :global(:is(input, .multi-select)) { flex: 1 1 9rem; width: auto; min-width: 0 }
 
+/* The look marks an invalid field with a red border alone. */
+.half-typed { display: none; flex-basis: 100% }
+.fields:has(:global(:user-invalid)) > .half-typed { display: block }
+.fields > :global(:user-invalid) { border-style: dashed }
+
 @media (max-width: 56rem) {
   .clause { grid-template-columns: minmax(0, 1fr) }
   .add small { grid-column: 1 }

@@ -96,7 +96,13 @@ view ClauseLine(clause: Clause, fields: view(Side, Text), children: view()) {
     for side in Side.all {
       <div class="side">
         <SideName side={side} is_brief={true}/>
-        <div class="fields">fields(side, "{state.names.of(side)}: {@title}")</div>
+        <div class="fields">
+          fields(side, "{state.names.of(side)}: {@title}")
+          // No handler hears a half-typed date, so the style sheet decides when this shows.
+          <div class="half-typed">
+            <Hint>"Not applied yet. Finish the date, or clear all of it."</Hint>
+          </div>
+        </div>
       </div>
     }
   </div>

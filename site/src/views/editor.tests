@@ -60,7 +60,7 @@ test "a half-filled filter says that it isn't applied, until it's finished" {
   expect tab.has_text(css(".hint"), "is unfinished")
   tab.click("Definitions")
   tab.type("Sales: Filter on gross, number", "50")
-  expect tab.count(css(".hint")) == 0 and totals(tab) == "9 −6 3"
+  expect tab.texts(css(".hint")).is_empty() and totals(tab) == "9 −6 3"
 }
 
 test "a blank can be picked as a value" {
@@ -178,9 +178,18 @@ test "every field that can be left invalid has words beside it when it is" {
       tab.focus("{side}: {field}")
       for key in ["delete", "backspace"] { tab.press(key) }
       tab.click("The figure")
-      expect tab.count(css(".fields:has([aria-label='{side}: {field}']) .hint")) == 1
+      expect tab.texts(css(".fields:has([aria-label='{side}: {field}']) .hint")).size == 1
       tab.reload()
       tab.click("Definitions")
     }
   }
+}
+
+test "a date that's cleared a part at a time opens that end of the period" {
+  tab = editing(open_counts())
+  tab.focus("Sales: Period, first day")
+  for key in ["backspace", "tab", "backspace", "tab", "backspace"] { tab.press(key) }
+  tab.click("The figure")
+  expect tab.value("Sales: Period, first day") == "" and totals(tab) == "3 +3 6"
+  expect tab.texts(css(".hint")).is_empty()
 }
