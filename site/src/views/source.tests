@@ -69,3 +69,15 @@ test "if the table was too large to keep, pasting it again brings back the defin
   tab.click("Use this table")
   expect totals(tab) == "3 +2 5"
 }
+
+test "trying the other order of day and month loses no clause" {
+  var setup = Setup { date_column: pairs.both("paid") }
+  setup.period.set(:right, Period { from: Date.of(2026, 1, 10) })
+  tab = open_with(setup, "id,paid\nann,1/25/2026\nann,1/26/2026\nbo,1/2/2026")
+  tab.click("Definitions")
+  day_first = css("input[type=checkbox]")
+  tab.click(day_first)
+  tab.type("Finance: Way of counting", "Count different values")
+  tab.click(day_first)
+  expect totals(tab) == "2 0 2" and tab.value("Sales: Period, first day") == "2026-01-10"
+}
