@@ -52,6 +52,11 @@ pub fn Column.new(take name: Text, take cells: List<Text>, notation: Notation) -
   Column { name, cells, kind: :number, unreadable: filled - number_count, is_rounded, numbers }
 }
 
+// A definition is fitted to the columns' kinds, so changing the notation can't cost it a clause.
+pub proof fn kind_ignores_notation(name: Text, cells: List<Text>, one: Notation, other: Notation) {
+  claim Column(name, cells, one).kind == Column(name, cells, other).kind
+}
+
 fn can_be_added(numbers: [Amount?]) -> Bool {
   var room = max_magnitude
   for number in numbers {

@@ -1,4 +1,5 @@
 import time { Date }
+import ./columns { Notation }
 import ./pairs { Pair }
 
 const text = "id,paid,amount\na,2026-01-05,3"
@@ -39,4 +40,26 @@ test "changing the method picks a column that it can use" {
   expect with_method(by_paid, :distinct_any_case, sheet).column == "paid"
   expect with_method(by_paid, :sum, sheet).column == "amount"
   expect with_method(by_paid, :rows, sheet) == Counting {}
+}
+
+table Cell    | text: Str {
+  day_first   | "25/1/2026"
+  month_first | "1/25/2026"
+  either_day  | "1/2/2026"
+  point       | "1.5"
+  comma       | "1,5"
+  either_mark | "1.500"
+  vast        | "90000000000000,5"
+  word        | "n/a"
+}
+
+test "the same clauses fit a table in every notation" (cells: [Cell; 3], notation: Notation) {
+  pasted = "id;x\n{cells.map(cell => "a;{cell.text}").join("\n")}"
+  setup = Setup {
+    date_column: both("x"),
+    period: both(Period { to: Date.of(2026, 1, 31) }),
+    counting: both(Counting { method: :sum, column: "x" }),
+  }
+
+  expect fitted(setup, Sheet.read(pasted, notation)) == fitted(setup, Sheet.read(pasted))
 }
