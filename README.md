@@ -103,7 +103,8 @@ its own row for each customer, and tries every mix of the clauses.
   in small letters, with σ for ς. A blank isn't counted as a value. A period includes both its ends,
   and a row with no date is outside it. A time after a date is ignored. Numbers are rounded to four
   decimals, and the page says when they were. Day or month first, and the decimal mark, are guessed
-  and can be changed. Rows are numbered from 1, below the header.
+  and can be changed. A column holds dates or numbers if some such notation can read half of its
+  filled cells. It's proved that changing the notation never changes that, so it costs no clause. Rows are numbered from 1, below the header.
 - **Limits.** There can be 24 filters. With 50,000 rows, a paste takes about five seconds and an edit
   a quarter of one. A browser keeps about 5 MB, so a larger table has to be pasted again after a
   reload, though its definitions are kept.

@@ -30,26 +30,38 @@ pub type Column {
   claim if @kind == :number { @numbers.size == @cells.size }
   claim if @kind == :date { @days.size == @cells.size }
 
-// A column holds dates or numbers if at least half of its filled cells do.
 pub fn Column.new(take name: Text, take cells: List<Text>, notation: Notation) -> Column {
   claim result.name == old name and result.cells == old cells
 
   filled = cells.count(cell => not cell.is_empty())
-  days = cells.map(cell => dates.parse(cell, notation.is_day_first))
-  day_count = days.count(day => day is not none)
-  if day_count > 0 and day_count * 2 >= filled {
-    return Column { name, cells, kind: :date, unreadable: filled - day_count, days }
+  match kind_of(cells, filled) {
+    :text => Column { name, cells }
+    :date => {
+      days = cells.map(cell => dates.parse(cell, notation.is_day_first))
+      unreadable = filled - days.count(day => day is not none)
+      Column { name, cells, kind: :date, unreadable, days }
+    }
+    :number => {
+      parsed = cells.map(cell => amounts.parse(cell, notation.has_decimal_comma))
+      numbers = parsed.map(cell => cell?.amount)
+      unreadable = filled - numbers.count(number => number is not none)
+      is_rounded = parsed.any(cell => cell?.is_rounded else false)
+      Column { name, cells, kind: :number, unreadable, is_rounded, numbers }
+    }
+  }
+}
+
+// A column holds dates or numbers if some notation can read at least half of its filled cells so.
+fn kind_of(cells: [Text], filled: Int) -> Kind {
+  enough = max(1, filled.ceil_div(2))
+  for is_day_first in [false, true] {
+    if cells.count(cell => dates.parse(cell, is_day_first) is not none) >= enough { return :date }
   }
 
-  parsed = cells.map(cell => amounts.parse(cell, notation.has_decimal_comma))
-  numbers = parsed.map(cell => cell?.amount)
-  number_count = numbers.count(number => number is not none)
-  if number_count == 0 or number_count * 2 < filled or not can_be_added(numbers) {
-    return Column { name, cells }
-  }
-
-  is_rounded = parsed.any(cell => cell?.is_rounded else false)
-  Column { name, cells, kind: :number, unreadable: filled - number_count, is_rounded, numbers }
+  readings =
+    [false, true].map(has_comma => cells.map(cell => amounts.parse(cell, has_comma)?.amount))
+  has_numbers = readings.any(numbers => numbers.count(number => number is not none) >= enough)
+  if has_numbers and readings.all(numbers => can_be_added(numbers)) { :number } else { :text }
 }
 
 // A definition is fitted to the columns' kinds, so changing the notation can't cost it a clause.
