@@ -81,3 +81,11 @@ test "trying the other order of day and month loses no clause" {
   tab.click(day_first)
   expect totals(tab) == "2 0 2" and tab.value("Sales: Period, first day") == "2026-01-10"
 }
+
+test "the agreed total doesn't leave out an unread amount without saying so" {
+  tab = helpers.open_sums(orders.replace("60.5", "6 000"))
+  tab.click("Agreement")
+  tab.click("All from Finance")
+  expect tab.texts(css(".agreed-total")) == ["165"]
+  expect tab.has_text(css("main"), "1 cell in net couldn't be read.")
+}
