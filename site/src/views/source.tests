@@ -6,6 +6,7 @@ import ../rules/counting { Counting }
 import ../rules/definitions { Period }
 import ../rules/pairs
 import ../rules/setups { Setup }
+import ../stages { Stage }
 import ../state { Source }
 
 with test_tabs
@@ -88,4 +89,18 @@ test "the agreed total doesn't leave out an unread amount without saying so" {
   tab.click("All from Finance")
   expect tab.texts(css(".agreed-total")) == ["165"]
   expect tab.has_text(css("main"), "1 cell in net couldn't be read.")
+}
+
+test "whichever tab is open, a total that skips or rounds cells has one warning of it" {
+  sum_of_net = Counting { method: :sum, column: "net" }
+  setup = each(
+    Setup { counting: pairs.both(sum_of_net) },
+    helpers.setup_counting(sum_of_net, Counting {}),
+  )
+  (cell, warning) = each(("n/a", "couldn't be read"), ("0.00001", "were rounded"))
+  tab = open_with(setup, orders.replace("60.5", cell))
+  for stage in Stage.all {
+    tab.click(stage.label)
+    expect tab.texts(css(".hint")).count(hint => hint.contains(warning)) == 1
+  }
 }
