@@ -10,7 +10,7 @@ import ./views/editor { EditorPanel }
 import ./views/hints { Hint }
 import ./views/paste { PasteButton, PasteDialog }
 import ./views/rows { RowsPanel }
-import ./views/source { NoTable, SourcePanel }
+import ./views/source { NoTable, SourcePanel, Warnings }
 import ./views/totals { Totals }
 import ./views/walk { NothingToWalk, WalkPanel }
 
@@ -77,6 +77,9 @@ view Notices() {
   // The editor says so beside the filter itself.
   if state.setup.has_unfinished_filter() and stages.current != :definitions {
     <Hint>"A filter under Definitions is unfinished, so these totals don't apply it."</Hint>
+  }
+  for column in state.sheet.columns key column.name {
+    if state.used_columns.has(column.name) { <Warnings column={column}/> }
   }
   if state.is_table_unsaved {
     <Hint>

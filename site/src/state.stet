@@ -37,6 +37,7 @@ pub live setup = fitting.fitted(@kept_setup, @sheet)
 pub live comparison = Comparison(@setup, @sheet)
 pub live outcomes = List.filled_by(@sheet.row_count, row => ledger.outcome(@comparison, row))
 
+pub live used_columns = @setup.clauses().flat_map(clause => @setup.columns_in(clause))
 pub live adds_amounts = Side.all.any(side => @setup.counting.on(side).method == :sum)
 
 // Money is shown with its cents, so that a column of figures lines up.

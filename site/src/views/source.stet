@@ -22,7 +22,10 @@ pub view SourcePanel() {
       }
     </ul>
     <NotationFields/>
-    for column in state.sheet.columns key column.name { <Warnings column={column}/> }
+    // Those of the columns in use are under the totals.
+    for column in state.sheet.columns key column.name {
+      if not state.used_columns.has(column.name) { <Warnings column={column}/> }
+    }
     <Preview/>
   </section>
 }

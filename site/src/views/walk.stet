@@ -7,20 +7,14 @@ import ../state
 import ./chart { Chart }
 import ./order { OrderNotes }
 import ./sharing { CopyButton }
-import ./source { Warnings }
 import ./swatches { Swatch }
 
 pub view WalkPanel() {
-  live used = state.setup.clauses().flat_map(clause => state.setup.columns_in(clause))
-
   <section class="panel" style.--figure-width="{figure_width() * 9}px">
     <header>
       <h2>"From {state.names.of(:left)}'s total to {state.names.of(:right)}'s"</h2>
       <Legend/>
     </header>
-    for column in state.sheet.columns key column.name {
-      if @used.has(column.name) { <Warnings column={column}/> }
-    }
     <Chart/>
     <div class="sum">
       <p class="equation">{exports.equation(state.comparison.walk, state.places)}</p>
