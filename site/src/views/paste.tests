@@ -74,3 +74,14 @@ test "a table can be used even if the browser has no room to keep it" {
   expect totals(tab) == "9 −2 7"
   expect tab.has_text(css(".hint"), "no room to keep the table")
 }
+
+test "a fresh export keeps the names and date columns, though there's no filter yet" {
+  tab = open_tab("/")
+  paste(tab, orders)
+  tab.click("Use this table")
+  tab.type("Report A", "Finance")
+  tab.type("Finance: Date column", "paid")
+  paste(tab, orders)
+  tab.click("Use this table")
+  expect tab.value("Report A") == "Finance" and tab.value("Finance: Date column") == "paid"
+}
