@@ -1,4 +1,4 @@
-import test_tabs { BrowserTab, css, open_tab }
+import test_tabs { BrowserTab, css, open_tab, role }
 import ../helpers { open_counts, orders, totals }
 
 with test_tabs
@@ -84,4 +84,47 @@ test "a fresh export keeps the names and date columns, though there's no filter 
   paste(tab, orders)
   tab.click("Use this table")
   expect tab.value("Report A") == "Finance" and tab.value("Finance: Date column") == "paid"
+}
+
+type Edit = figure | name | filter | date_column | counting
+
+fn make(edit_made: Edit, tab: BrowserTab) {
+  match edit_made {
+    :figure => tab.type("The figure", "Buyers")
+    :name => tab.type("Report B", "Growth")
+    :filter => {
+      tab.click("Add a filter")
+      tab.click(role(:menuitem, "net"))
+    }
+    :date_column => tab.type(css(".side + .side select[aria-label$='Date column']"), "paid_on")
+    :counting => tab.type(css(".side + .side select[aria-label$='counting']"), "Add up a column")
+  }
+}
+
+test "nothing that's entered is replaced without a word, over an example or a pasted table" {
+  table = "ordered_on,paid_on,net\n2026-01-05,2026-01-04,3"
+  tab = open_tab("/")
+  if each(false, true) {
+    paste(tab, table)
+    tab.click("Use this table")
+  }
+
+  tab.click("Definitions")
+  make(each(Edit.all), tab)
+  tab.click("Examples")
+  tab.click("Active customers")
+  expect tab.is_visible("Open the example?")
+  tab.click("Cancel")
+
+  paste(tab, "other\n1")
+  expect tab.has_text(css("dialog"), "will be removed")
+  tab.click("Keep the clauses that fit this table's columns")
+  expect tab.has_text(css("dialog"), "Those that don't fit will be removed")
+}
+
+test "an example that hasn't been touched is replaced with no questions" {
+  tab = open_tab("/")
+  paste(tab, orders)
+  expect tab.count(css("dialog input[type=checkbox]")) == 0
+  expect not tab.has_text(css("dialog"), "will be removed")
 }
