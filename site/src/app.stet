@@ -104,8 +104,8 @@ view TopBar() {
 action open_example(example: Example) {
   skip if running
 
-  if state.source is :pasted(_, _) or (state.source == :missing and state.kept_setup.is_begun()) {
-    detail = "Your own table and definitions will be removed from this browser."
+  if state.source is :pasted(_, _) or state.has_own_work {
+    detail = "What you've pasted or entered will be removed from this browser."
     if not await dialog.confirm("Open the example?", detail, accept: "Open the example") { return }
   }
 

@@ -37,6 +37,13 @@ pub live setup = fitting.fitted(@kept_setup, @sheet)
 pub live comparison = Comparison(@setup, @sheet)
 pub live outcomes = List.filled_by(@sheet.row_count, row => ledger.outcome(@comparison, row))
 
+// Whether anything has been entered since the table was opened, which would be missed.
+pub live has_own_work = if @source == :example {
+  not Example.all.any(example => @kept_setup == example.setup() and @names == example.names())
+} else {
+  @kept_setup != fitting.fresh(@sheet) or @names != Names {}
+}
+
 pub live used_columns = @setup.clauses().flat_map(clause => @setup.columns_in(clause))
 pub live adds_amounts = Side.all.any(side => @setup.counting.on(side).method == :sum)
 

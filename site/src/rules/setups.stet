@@ -66,11 +66,6 @@ pub fn Setup.differs(self, clause: Clause) -> Bool {
   }
 }
 
-// Whether there's any work in it that would be missed.
-pub fn Setup.is_begun(self) -> Bool {
-  not @filters.is_empty() or @period != both(Period {}) or @counting != both(Counting {})
-}
-
 // Whether some filter is half filled, and so lets through rows that it may be meant to stop.
 pub fn Setup.has_unfinished_filter(self) -> Bool {
   @filters.any(filter => Side.all.any(side => filter.entries.on(side).finished() is none))

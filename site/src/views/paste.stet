@@ -7,6 +7,7 @@ import ../rules/fitting
 import ../rules/sheets { Problem, Sheet }
 import ../stages
 import ../state
+import ./hints { Hint }
 
 var is_open = false
 
@@ -43,8 +44,7 @@ view PasteForm() {
   live draft = read_draft(@text)
   live all_fit =
     @draft is :ready(sheet, _) and fitting.fitted(state.kept_setup, sheet) == state.kept_setup
-  live can_keep = state.source != :example and state.kept_setup.is_begun()
-  live keeps = @can_keep and (@chose_to_keep else @all_fit)
+  live keeps = state.has_own_work and (@chose_to_keep else @all_fit)
 
   action open_files(files: List<File>) {
     restart if running
@@ -97,7 +97,7 @@ view PasteForm() {
         "{describe(@draft)}"
       }
     </p>
-    if @can_keep and @draft is :ready(_, _) {
+    if state.has_own_work and @draft is :ready(_, _) {
       <label>
         <input type="checkbox" checked={@keeps} on.change={@chose_to_keep = checked}/>
         if @all_fit {
@@ -106,6 +106,11 @@ view PasteForm() {
           "Keep the clauses that fit this table's columns"
         }
       </label>
+      if not @keeps {
+        <Hint>"The definitions and names that you have now will be removed."</Hint>
+      } else if not @all_fit {
+        <Hint>"Those that don't fit will be removed."</Hint>
+      }
     }
     <footer>
       <button type="button" on.click={@is_open = false}>"Cancel"</button>

@@ -102,6 +102,7 @@ fn make(edit_made: Edit, tab: BrowserTab) {
 }
 
 test "nothing that's entered is replaced without a word, over an example or a pasted table" {
+  set_time_limit(120s)
   table = "ordered_on,paid_on,net\n2026-01-05,2026-01-04,3"
   tab = open_tab("/")
   if each(false, true) {

@@ -111,7 +111,7 @@ view Preview() {
 pub view NoTable() {
   <section class="panel blank no-table">
     <h1>"Why do the two reports disagree?"</h1>
-    if state.kept_setup.is_begun() {
+    if state.has_own_work {
       <p>
         "This browser couldn't keep your table, but it has your definitions. Paste the table again to go on."
       </p>
