@@ -129,3 +129,16 @@ test "an example that hasn't been touched is replaced with no questions" {
   expect tab.count(css("dialog input[type=checkbox]")) == 0
   expect not tab.has_text(css("dialog"), "will be removed")
 }
+
+test "a fresh export is read with the decimal mark that was chosen for the last one" {
+  table = "id;amount\nann;1.200\nbo;5"
+  tab = open_tab("/")
+  paste(tab, table)
+  tab.click("Use this table")
+  tab.type("Report B: Way of counting", "Add up a column")
+  tab.click("The comma is the decimal mark, in numbers such as 1.200")
+  expect totals(tab) == "2 +1,203 1,205"
+  paste(tab, "{table}\ncy;1")
+  tab.click("Use this table")
+  expect totals(tab) == "3 +1,203 1,206"
+}
