@@ -1,5 +1,7 @@
+import json
 import test_tabs { BrowserTab, css, open_tab, role }
 import ../helpers { open_counts, orders, totals }
+import ../state { Source }
 
 with test_tabs
 
@@ -141,4 +143,51 @@ test "a fresh export is read with the decimal mark that was chosen for the last 
   paste(tab, "{table}\ncy;1")
   tab.click("Use this table")
   expect totals(tab) == "3 +1,203 1,206"
+}
+
+// The first row reads either way. The second may point the guess at one notation or the other.
+const either_way = "paid;net\n01/02/2026;1.200"
+const second_rows: List<Text> = ["", "\n25/02/2026;1,5", "\n02/25/2026;1.5"]
+
+fn notation_in(tab: BrowserTab) -> List<Bool> {
+  ["The day comes before the month", "The comma is the decimal mark"].map(words => {
+    tab.texts(css("label:has(:checked)")).any(label => label.starts_with(words))
+  })
+}
+
+test "definitions that are kept read the same rows as they did, however that was settled" {
+  set_time_limit(120s)
+  table = "{either_way}{each(second_rows)}"
+  tab = open_tab("/")
+  paste(tab, table)
+  tab.click("Use this table")
+  tab.type("The figure", "Revenue")
+  for at in 0..each(0, 1, 2) { tab.click(css(".panel > label:nth-of-type({at + 1})")) }
+  settled = notation_in(tab)
+
+  // The table may have been too large to save, and the next export may have no telling row.
+  if each(false, true) {
+    tab.store(:local, "table", json.encode(Source.missing))
+    tab.reload()
+  }
+
+  paste(tab, each(table, either_way))
+  tab.click("Use this table")
+  expect notation_in(tab) == settled
+}
+
+test "a guess gives way to a later table's cells, and a choice goes with its definitions" {
+  tab = open_tab("/")
+  paste(tab, either_way)
+  tab.click("Use this table")
+  tab.type("The figure", "Revenue")
+  paste(tab, "{either_way}{second_rows[1]}")
+  tab.click("Use this table")
+  expect notation_in(tab) == [true, true]
+
+  tab.click("The comma is the decimal mark, in numbers such as 1.200")
+  paste(tab, either_way)
+  tab.click("Keep the two definitions")
+  tab.click("Use this table")
+  expect notation_in(tab) == [false, false]
 }
