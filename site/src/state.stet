@@ -16,6 +16,11 @@ import ./rules/wording { Names }
 pub type Source = example | pasted(text: Text, notation: Notation) | missing
 Source is Json
 
+// How the last table was read, and whether the person said so herself. It goes with the definitions
+// to the next table, so it has to outlast one that was too large to save.
+data Habit { notation: Notation = Notation {}, is_chosen: Bool = false }
+Habit is Json
+
 // The table is kept apart, so that changing a clause doesn't save megabytes again.
 live saved_source = storage.slot("table", Source.example, shows_notice: false)
 
@@ -23,6 +28,8 @@ live saved_setup =
   storage.slot("setup", Example.customers.setup(), on.outside_change: @history.clear())
 
 live saved_names = storage.slot("names", Example.customers.names())
+
+live saved_habit = storage.slot("habit", Habit {})
 
 var history = undo.History<Setup>.new()
 pub live can_undo = @history.can_undo()
@@ -41,7 +48,7 @@ pub live outcomes = List.filled_by(@sheet.row_count, row => ledger.outcome(@comp
 pub live has_own_work = if @source == :example {
   not Example.all.any(example => @kept_setup == example.setup() and @names == example.names())
 } else {
-  @kept_setup != fitting.fresh(@sheet) or @names != Names {}
+  @kept_setup != fitting.fresh(@sheet) or @names != Names {} or @saved_habit.value.is_chosen
 }
 
 pub live used_columns = @setup.clauses().flat_map(clause => @setup.columns_in(clause))
@@ -75,32 +82,38 @@ pub fn total(side: Side) -> Amount {
 
 pub fn open_example(example: Example) {
   @saved_source.set(:example)
-  start_from(example.setup())
-  @saved_names.set(example.names())
+  start_from(example.setup(), example.names())
 }
 
-pub fn open_table(text: Str, notation: Notation, setup: Setup, keeps_names: Bool = false) {
+// `found` is the text as a sheet, in any notation.
+pub fn open_table(text: Str, found: Sheet, keeps_work: Bool) {
+  var habit = if keeps_work { copy @saved_habit.value } else { Habit {} }
+  if not habit.is_chosen { habit.notation = found.likeliest_notation(habit.notation) }
+  next_setup = if keeps_work { fitting.fitted(@kept_setup, found) } else { fitting.fresh(found) }
+  next_names = if keeps_work { copy @names } else { Names {} }
+
   // If the new table is too large to save, a reload mustn't pair the old one with the new setup.
   @saved_source.set(:missing)
-  start_from(setup)
-  if not keeps_names { @saved_names.set(Names {}) }
-  @saved_source.set(:pasted(text, notation))
+  start_from(next_setup, next_names, habit)
+  @saved_source.set(:pasted(text, habit.notation))
 }
 
 pub fn set_notation(notation: Notation) {
+  @saved_habit.set(Habit { notation, is_chosen: true })
   if @source is :pasted(text, _) { @saved_source.set(:pasted(text, notation)) }
 }
 
 pub fn forget() {
   @saved_source.set(:missing)
-  start_from(Setup {})
-  @saved_names.set(Names {})
+  start_from(Setup {}, Names {})
 }
 
 // The old steps were made for another table, so they can't be undone.
-fn start_from(setup: Setup) {
+fn start_from(setup: Setup, names: Names, habit: Habit = Habit {}) {
   @history.clear()
   @saved_setup.set(setup)
+  @saved_names.set(names)
+  @saved_habit.set(habit)
 }
 
 pub fn change_setup(make_change: fn(edit Setup)) {

@@ -170,14 +170,20 @@ fn unique_names(header: [Text]) -> List<Text> {
   names
 }
 
-// Picks the notation that can read more of the cells. A tie goes to month first and a point.
-pub fn Sheet.likeliest_notation(self) -> Notation {
+// Picks the notation that can read more of the cells. A tie goes to the usual one.
+pub fn Sheet.likeliest_notation(self, usual: Notation = Notation {}) -> Notation {
   Notation {
-    is_day_first: @count_cells(cell => dates.parse(cell, true) is not none)
-      > @count_cells(cell => dates.parse(cell, false) is not none),
-    has_decimal_comma: @count_cells(cell => amounts.parse(cell, true) is not none)
-      > @count_cells(cell => amounts.parse(cell, false) is not none),
+    is_day_first: @likelier(usual.is_day_first, (cell, way) => dates.parse(cell, way) is not none),
+    has_decimal_comma: @likelier(
+      usual.has_decimal_comma,
+      (cell, way) => amounts.parse(cell, way) is not none,
+    ),
   }
+}
+
+fn Sheet.likelier(self, usual: Bool, can_read: fn(Str, Bool) -> Bool) -> Bool {
+  by_other = @count_cells(cell => can_read(cell, not usual))
+  if by_other > @count_cells(cell => can_read(cell, usual)) { not usual } else { usual }
 }
 
 fn Sheet.count_cells(self, is_counted: fn(Str) -> Bool) -> Int {

@@ -2,7 +2,6 @@
 import icons { Icon }
 import uploads
 import widgets/dialog
-import ../rules/columns { Notation }
 import ../rules/fitting
 import ../rules/sheets { Problem, Sheet }
 import ../stages
@@ -25,13 +24,10 @@ pub view PasteDialog() {
   }
 }
 
-type Draft = ready(sheet: Sheet, notation: Notation) | refused(Problem)
+type Draft = ready(Sheet) | refused(Problem)
 
 fn read_draft(text: Str) -> Draft {
-  sheet = Sheet.read(text) catch problem { return :refused(problem) }
-  notation = sheet.likeliest_notation()
-  if notation == Notation {} { return :ready(sheet, notation) }
-  :ready(Sheet.read(text, notation) catch problem { return :refused(problem) }, notation)
+  :ready(Sheet.read(text) catch problem { return :refused(problem) })
 }
 
 view PasteForm() {
@@ -43,7 +39,7 @@ view PasteForm() {
 
   live draft = read_draft(@text)
   live all_fit =
-    @draft is :ready(sheet, _) and fitting.fitted(state.kept_setup, sheet) == state.kept_setup
+    @draft is :ready(sheet) and fitting.fitted(state.kept_setup, sheet) == state.kept_setup
   live keeps = state.has_own_work and (@chose_to_keep else @all_fit)
 
   action open_files(files: List<File>) {
@@ -55,9 +51,8 @@ view PasteForm() {
   }
 
   fn use_draft() {
-    :ready(sheet, notation) = @draft else return
-    setup = if @keeps { fitting.fitted(state.kept_setup, sheet) } else { fitting.fresh(sheet) }
-    state.open_table(@text, notation, setup, keeps_names: @keeps)
+    :ready(sheet) = @draft else return
+    state.open_table(@text, sheet, @keeps)
     stages.go_to(:definitions)
     @is_open = false
   }
@@ -97,7 +92,7 @@ view PasteForm() {
         "{describe(@draft)}"
       }
     </p>
-    if state.has_own_work and @draft is :ready(_, _) {
+    if state.has_own_work and @draft is :ready(_) {
       <label>
         <input type="checkbox" checked={@keeps} on.change={@chose_to_keep = checked}/>
         if @all_fit {
@@ -122,7 +117,7 @@ view PasteForm() {
 fn describe(draft: Draft) -> Text {
   match draft {
     :refused(problem) => problem.advice()
-    :ready(sheet, _) => {
+    :ready(sheet) => {
       names = sheet.columns.map(column => column.name)
       "Found {sheet.row_count.with_noun("row", "rows")} and {names.size.with_noun("column", "columns")}: {names.join(", ")}."
     }
