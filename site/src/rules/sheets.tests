@@ -118,3 +118,20 @@ test "any text is either read into columns of one length or refused" (text: Text
   sheet = Sheet.read(text) catch _ { return }
   expect sheet.columns.all(column => column.cells.size == sheet.row_count)
 }
+
+test "commas in a spreadsheet's cells don't split them" {
+  expect names_in("name (last, first)\tnet (EUR, gross)\nNg, Bo\t1,50")
+    == ["name (last, first)", "net (EUR, gross)"]
+  expect names_in("name;net, in euros, rounded\nann;1,50") == ["name", "net, in euros, rounded"]
+  expect Sheet.read("customer\nAcme, Inc.\nBo\nCy").columns[0].cells == ["Acme, Inc.", "Bo", "Cy"]
+}
+
+test "a quotation mark in a spreadsheet's cell swallows no rows" {
+  expect Sheet.read("id\tcity\tnet\na\t\"\t1\nb\t\"\t2\nc\tOslo\t3") fails Problem.malformed(2)
+  expect Sheet.read("id\tname\na\t\"Big\" Corp").columns[1].cells == ["\"Big\" Corp"]
+}
+
+test "a spreadsheet's cell that has a tab or a line break is still read" {
+  sheet = Sheet.read("id\tnote\tnet\na\t\"x\ty\"\t1\nb\t\"x\ny\"\t2\nc\t\"x\ty\nz\"\t3")
+  expect sheet.columns[1].cells == ["x\ty", "x\ny", "x\ty\nz"]
+}
