@@ -135,3 +135,32 @@ test "a spreadsheet's cell that has a tab or a line break is still read" {
   sheet = Sheet.read("id\tnote\tnet\na\t\"x\ty\"\t1\nb\t\"x\ny\"\t2\nc\t\"x\ty\nz\"\t3")
   expect sheet.columns[1].cells == ["x\ty", "x\ny", "x\ty\nz"]
 }
+
+table Written | text: Str {
+  plain       | "a"
+  one_comma   | "a,b"
+  two_commas  | "a, b, c"
+  semicolons  | "a;b;c"
+  bars        | "a|b|c"
+  inches      | "5\""
+  nickname    | "\"Big\" Al"
+  ditto       | "\""
+  unclosed    | "\"a"
+}
+
+// A spreadsheet puts tabs between its cells, and leaves their quotation marks as they are.
+test "a spreadsheet's copy gives back its cells, or is refused for a quote that it never closes" (
+  drawn: [[Written; 3]; 4],
+) {
+  (width, height) = (each(2, 3), each(2, 4))
+  rows = drawn[..height].map(row => row[..width].map(cell => Text(cell.text)))
+  header = List.filled_by(width, at => "{at} {rows[0][at]}")
+  pasted = ([header] + rows[1..]).map(row => row.join("\t")).join("\n")
+  sheet = Sheet.read(pasted) catch _ {
+    expect drawn[1..height].any(row => row[..width].any(cell => cell is :ditto | :unclosed))
+    return
+  }
+
+  expect sheet.columns.map(column => column.name) == header
+  for at, column in sheet.columns { expect column.cells == rows[1..].map(row => row[at]) }
+}
