@@ -98,7 +98,8 @@ its own row for each customer, and tries every mix of the clauses.
   totals is "recounted", at the step for the way of counting. It's marked if some mix of the other
   clauses would leave it out, as one report's date column may with the other's period.
 - **Separators.** Cells are split at the tab, semicolon, comma or bar that's in the header. If it has
-  several, it's the one that the most rows fit.
+  several, it's the tab if most lines have one, and otherwise the one that the most rows fit. A
+  spreadsheet's copy is refused if a stray quotation mark would run its cells or rows together.
 - **Cells.** They're trimmed. "Is one of" matches exactly. "Contains" ignores case, and shows its text
   in small letters, with σ for ς. A blank isn't counted as a value. A period includes both its ends,
   and a row with no date is outside it. A time after a date is ignored. Numbers are rounded to four

@@ -7,7 +7,6 @@ import ./dates
 
 // The earlier one wins a tie.
 const separators: List<csv.Separator> = ['\t', ';', ',', '|']
-const leniency = csv.Leniency { quotes: :allow_bare }
 
 pub type Sheet {
   pub readonly columns: List<Column> = [],
@@ -80,18 +79,22 @@ fn split(text: Str) -> (List<Text>, List<List<Text>>) {
   }
 
   separator = separator_of(text)
-  repaired = csv.repair(text, separator, leniency)
+  repaired = repair(text, separator)
   var reader = csv.reader(repaired, separator)
-  if not next_row(edit reader) { fail Problem.empty }
+  if not next_row(edit reader, separator) { fail Problem.empty }
 
   names = unique_names(reader.row)
   var cells = List.filled(names.size, List<Text>())
-  while next_row(edit reader) {
+  while next_row(edit reader, separator) {
     invariant every column in cells { column.size == cells[0].size }
 
     row = reader.row
     if row.size > names.size and not are_blank(row[names.size..]) {
       fail Problem.too_wide(reader.line)
+    }
+
+    if separator == '\t' and has_run_together(row, names.size) {
+      fail Problem.malformed(reader.line)
     }
 
     for at in 0..names.size {
@@ -105,6 +108,20 @@ fn split(text: Str) -> (List<Text>, List<List<Text>>) {
   (names, cells)
 }
 
+// A spreadsheet's copy has the quotation marks in its cells just as they were typed.
+fn repair(text: Str, separator: csv.Separator) -> Text {
+  quotes: csv.QuoteMode = if separator == '\t' { :allow_stray } else { :allow_bare }
+  csv.repair(text, separator, csv.Leniency { quotes })
+}
+
+// A mark that begins a cell can take in all up to the next one. That leaves tabs inside cells, and
+// either a row that's short of cells, or a line break and enough tabs for two rows.
+fn has_run_together(row: [Text], width: Size) -> Bool {
+  inside = row.sum(cell => cell.bytes.count(byte => byte == '\t'))
+  is_two_rows = row.any(cell => cell.has('\n')) and inside + row.size - 1 >= 2 * (width - 1)
+  inside > 0 and (row.size < width or is_two_rows)
+}
+
 // Where the header leaves any doubt, every row has a say. csv.guess_separator only looks at the
 // first few, so its answer can change as the table is sorted.
 fn separator_of(text: Str) -> csv.Separator {
@@ -112,14 +129,28 @@ fn separator_of(text: Str) -> csv.Separator {
   top = text.first_bytes(65_536)
   in_header = separators.filter(separator => (widths(top, separator).first() else 0) > 1)
   if in_header is [only] { return only }
+  if in_header.has('\t') and is_mostly_tabbed(text) { return '\t' }
   in_header.max_by(separator => fit(widths(text, separator)))
     else separators.first_where(separator => is_under_title(text, separator))
+    else separators.first_where(separator => not text.has(separator))
     else ','
 }
 
-// How many rows are split into no more cells than the header has, and then how many it has.
-fn fit(row_widths: [Size]) -> (Int, Int) {
-  (row_widths.count(width => 1 < width <= row_widths[0]), row_widths[0])
+// Any cell may have commas in it, but tabs all down a table can only be between its cells.
+fn is_mostly_tabbed(text: Str) -> Bool {
+  lines = text.lines()
+  lines.count(line => line.has('\t')) * 2 > lines.count(line => not line.is_blank())
+}
+
+// How many rows are split into no more cells than the header has, how many into just as many, and
+// then how many it has.
+fn fit(row_widths: [Size]) -> (Int, Int, Int) {
+  header = row_widths[0]
+  (
+    row_widths.count(width => 1 < width <= header),
+    row_widths.count(width => width == header),
+    header,
+  )
 }
 
 // A table under a title has to be refused, and not taken for one column. Bars are too common in
@@ -133,21 +164,23 @@ fn is_under_title(text: Str, separator: csv.Separator) -> Bool {
 // The number of cells in each row, from the header on. If a row can't be read, only the header's is
 // given.
 fn widths(text: Str, separator: csv.Separator) -> List<Size> {
-  repaired = csv.repair(text, separator, leniency)
+  repaired = repair(text, separator)
   var reader = csv.reader(repaired, separator), found = List<Size>()
   loop {
-    has_row = next_row(edit reader) catch _ { return found[..min(1, found.size)] }
+    has_row = next_row(edit reader, separator) catch _ { return found[..min(1, found.size)] }
     if not has_row { return found }
     found.push(reader.row.size)
   }
 }
 
 // A spreadsheet's selection often takes in empty rows, which aren't part of the table.
-fn next_row(edit reader: csv.Reader) -> Bool {
+fn next_row(edit reader: csv.Reader, separator: csv.Separator) -> Bool {
   loop {
     has_row = reader.next() catch error { fail Problem.malformed(error.line) }
     if not has_row { return false }
-    if not are_blank(reader.row) { return true }
+
+    // Two ditto marks side by side read as one cell that holds a separator, which isn't empty.
+    if not are_blank(reader.row) or reader.row.any(cell => cell.has(separator)) { return true }
   }
 }
 

@@ -128,6 +128,7 @@ test "commas in a spreadsheet's cells don't split them" {
 
 test "a quotation mark in a spreadsheet's cell swallows no rows" {
   expect Sheet.read("id\tcity\tnet\na\t\"\t1\nb\t\"\t2\nc\tOslo\t3") fails Problem.malformed(2)
+  expect Sheet.read("id\tcity\na\tOslo\n\"\t\"") fails Problem.malformed(3)
   expect Sheet.read("id\tname\na\t\"Big\" Corp").columns[1].cells == ["\"Big\" Corp"]
 }
 
