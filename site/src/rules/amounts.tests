@@ -15,6 +15,8 @@ test amount_in {
   "0,125", false                => none
   "1,5", false                  => none
   "1.5", true                   => none
+  "5€50", true                  => none
+  "$5$6", false                 => none
   "1.2.3", false                => none
   "", false                     => none
   "-", false                    => none
