@@ -45,3 +45,16 @@ test "what is shown reads back exactly" (units: i32) {
 
 // It can be typed as a filter's limit, and it has no positive twin.
 expect show(Amount.units(Int.min_value())) == "−922,337,203,685,477.5808"
+
+test "a currency's sign may stand on either side of the digits, and never among them" (units: u32) {
+  digits = show(Amount.units(units))
+  sign = each(currency_signs)
+  for at in 0..=digits.size {
+    cell = "{digits[..at]}{sign}{digits[at..]}"
+    expected = if at == 0 or at == digits.size { some(Amount.units(units)) } else { none }
+    expect amount_in(cell, false) == expected
+    for negative in ["-{cell}", "({cell})"] {
+      expect amount_in(negative, false) == expected.map(amount => -amount)
+    }
+  }
+}
