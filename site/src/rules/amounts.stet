@@ -28,15 +28,16 @@ pub fn parse(cell: Str, has_decimal_comma: Bool = false) -> Parsed? {
 
 // Takes off a currency's sign, and a minus sign or an accountant's parentheses.
 fn without_signs(cell: Str) -> (Bool, Text) {
+  // A space is left in its place, so that "5€50" is never taken for 550.
   var text: Text = cell
-  for sign in currency_signs { text = text.replace(sign, "") }
+  for sign in currency_signs { text = text.replace(sign, " ") }
   bare = text.trim()
   if bare.strip_prefix("(")?.strip_suffix(")") is some(inside) { return (true, inside.trim()) }
   if (bare.strip_prefix("-") else bare.strip_prefix("−")) is some(rest) {
     return (true, rest.trim())
   }
 
-  (false, bare.strip_prefix("+") else bare)
+  (false, (bare.strip_prefix("+") else bare).trim())
 }
 
 // Separators have to mark thousands, so that "1,5" is never taken for fifteen.

@@ -6,6 +6,7 @@ test amount_in {
   "12", false                   => 12
   "1,200.50", false             => 1200.5
   "-$3", false                  => -3
+  "+$3", false                  => 3
   "$-3", false                  => -3
   "(45.00)", false              => -45
   ".5", false                   => 0.5
