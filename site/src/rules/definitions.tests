@@ -41,3 +41,10 @@ test "a customer counts if one row meets every requirement, and not if each row 
   expect total_of(Definition { requirements: [is_trial], counting: customers }) == 1
   expect total_of(Definition { requirements: [is_trial, has_paid], counting: customers }) == 0
 }
+
+// A capital sigma has one small form at the end of a word, and another inside one.
+test "a Greek name is one customer in either case" {
+  sheet = Sheet.read("name\nΝΙΚΟΣ.ΠΑΠΑΣ\nνικος.παπας\nΝικος.Παπας")
+  any_case = Counting { method: :distinct_any_case, column: "name" }
+  expect Definition { counting: any_case }.total(sheet) == 1
+}
