@@ -108,7 +108,7 @@ fn groups_of(column: Column, rows: [Size], ignores_case: Bool = false) -> List<U
 
     cell = column.cells[row]
     if cell.is_empty() { continue }
-    value: Text = if ignores_case { unicode.lower(cell) } else { cell }
+    value: Text = if ignores_case { unicode.fold_simple(cell) } else { cell }
     groups.get_or_insert(value, Unit { rows: [] }).rows.push(row)
   }
 

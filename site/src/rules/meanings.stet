@@ -69,7 +69,7 @@ pub spec fn count_as_one(row: Int, other: Int, counting: Counting, sheet: Sheet)
   match counting.method {
     :rows | :sum => row == other
     :distinct => text == other_text
-    :distinct_any_case => unicode.lowered(text) == unicode.lowered(other_text)
+    :distinct_any_case => unicode.folded(text) == unicode.folded(other_text)
   }
 }
 

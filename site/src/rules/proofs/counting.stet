@@ -18,7 +18,7 @@ spec fn are_amounts_of(units: [Unit], column: Column, row_count: Int) -> Bool {
 
 spec fn value_in(column: Column, row: Int, ignores_case: Bool) -> [u8] {
   cell = column.cells.get(row) else return []
-  if ignores_case { unicode.lowered(cell) } else { cell.bytes }
+  if ignores_case { unicode.folded(cell) } else { cell.bytes }
 }
 
 spec fn are_groups_of(units: [Unit], column: Column, rows: [Size], ignores_case: Bool) -> Bool {
