@@ -239,3 +239,28 @@ test "the most filters there can be are walked, and add up" {
   expect walk.steps.size == 27
   expect walk.start + walk.steps.sum(step => step.change()) == setup.definition(:right).total(sheet)
 }
+
+// Each side of every filter refuses a different tag, so that few of a value's rows are alike.
+fn walk_tangled(rows: Int, filters: Int, values: Int, tags: Int) {
+  var rng = random.new(7), text = "value"
+  var setup = Setup { counting: pairs.both(Counting { method: :distinct, column: "value" }) }
+  for at in 0..filters {
+    text.add(",tag{at}")
+    setup.add_filter("tag{at}")
+    for side in Side.all {
+      setup.set_entry(at + 1, side, Entry { operator: :none_of, values: ["{Int(side)}"] })
+    }
+  }
+
+  for _ in 0..rows {
+    text.add("\nv{rng.below(values)}")
+    for _ in 0..filters { text.add(",{rng.below(tags)}") }
+  }
+
+  sheet = Sheet.read(text)
+  walk = Comparison(setup, sheet).walk
+  expect walk.steps.size == filters
+  expect walk.start + walk.steps.sum(step => step.change()) == setup.definition(:right).total(sheet)
+}
+
+test "one value with 50,000 rows is walked in good time" { walk_tangled(50_000, 12, 1, 3) }
