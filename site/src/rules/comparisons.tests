@@ -264,3 +264,8 @@ fn walk_tangled(rows: Int, filters: Int, values: Int, tags: Int) {
 }
 
 test "one value with 50,000 rows is walked in good time" { walk_tangled(50_000, 12, 1, 3) }
+
+test "a table is walked in good time, however its rows are shared among its values" {
+  (filters, values, tags) = each((16, 1, 3), (24, 3, 5), (16, 40, 5), (24, 4000, 10))
+  walk_tangled(20_000, filters, values, tags)
+}
