@@ -64,6 +64,9 @@ fn Way.side_at(self, place: Place) -> Side? {
   if (@right >> place) & 1 == 1 { :right } else { none }
 }
 
+// A bit for each difference that this way needs a side for, and that the other leaves open.
+fn Way.asks_beyond(self, other: Way) -> u32 { (@left | @right) & ~(other.left | other.right) }
+
 fn Way.is_within(self, other: Way) -> Bool {
   other.left & ~@left == 0 and other.right & ~@right == 0
 }
@@ -112,34 +115,40 @@ pub fn causes(ways: [Way], step_count: Place) -> List<Size> {
     invariant every cause in found { cause < place }
     invariant every done in 0..place { found.has(Size(done)) == can_change(ways, Place(done)) }
 
-    proof changes_by_a_way(ways, place)
-    if ways.any(way => hangs_on(way, place, ways)) { found.push(place) }
+    if turns_on(place, ways, Way {}) { found.push(place) }
   }
 
   found
 }
 
-// Whether some mix that fits this way stops counting the row when one difference changes sides.
-fn hangs_on(way: Way, place: Place, ways: [Way]) -> Bool {
-  proved require ways.has(way)
-  claim result == can_drop(way, place, ways)
+// Whether changing this difference changes whether the row counts, in some mix that fits `given`.
+// Until that's plain, this splits the mixes by another difference, and asks about each half.
+fn turns_on(place: Place, ways: [Way], given: Way) -> Bool {
+  proved require given.is_open_at(place)
+  claim result == can_change_within(ways, place, given)
 
-  proof turned_way(way, place, ways)
-  side = way.side_at(place) else return false
-  not always_counts(ways, way.taking(place, side.other()))
-}
+  (left, right) = (given.taking(place, :left), given.taking(place, :right))
+  if ways.any(way => left.is_within(way)) and ways.any(way => right.is_within(way)) {
+    proof counted_either_way(ways, place, given)
+    return false
+  }
 
-// Whether every mix that fits `given` counts the row. If no one way covers them all, this splits
-// them by a difference that's still open, and asks about each half.
-fn always_counts(ways: [Way], given: Way) -> Bool {
-  claim result == covers(ways, given)
-
-  if ways.any(way => given.is_within(way)) { return true }
   possible = ways.filter(way => way.overlaps(given))
-  proof only_overlaps_matter(ways, possible, given)
-  prove given.fits(given.right)
-  first = possible.first() else return false
-  open = (first.left | first.right) & ~(given.left | given.right)
-  place = Place(open.trailing_zeros())
-  Side.all.all(side => always_counts(possible, given.taking(place, side)))
+  proof only_overlaps_matter(ways, possible, place, given)
+  if possible.all(way => way.side_at(place) is none) {
+    proof asked_by_none(possible, place, given)
+    return false
+  }
+
+  // The way that asks the least more is the soonest settled, which keeps the search short.
+  unsettled = possible.filter(way => way.asks_beyond(left) != 0)
+  nearest = unsettled.min_by(way => way.asks_beyond(left).count_ones()) else {
+    proof settled_on_one_side(possible, place, given)
+    return true
+  }
+
+  next = Place(nearest.asks_beyond(left).trailing_zeros())
+  proof lowest_is_open(nearest, given, place)
+  proof halves_cover(possible, place, given, next)
+  Side.all.any(side => turns_on(place, possible, given.taking(next, side)))
 }
