@@ -165,3 +165,7 @@ test "a spreadsheet's copy gives back its cells, or is refused for a quote that 
   expect sheet.columns.map(column => column.name) == header
   for at, column in sheet.columns { expect column.cells == rows[1..].map(row => row[at]) }
 }
+
+test "a table that has lost its line breaks is refused in good time" {
+  expect Sheet.read("ann,paid,us,web,5,".repeat(10_000)) fails Problem.no_rows
+}
