@@ -1,5 +1,6 @@
 import random
 import time { Date }
+import ./model { Few }
 
 fn names_in(text: Str) -> List<Text> { Sheet.read(text).columns.map(column => column.name) }
 
@@ -168,4 +169,10 @@ test "a spreadsheet's copy gives back its cells, or is refused for a quote that 
 
 test "a table that has lost its line breaks is refused in good time" {
   expect Sheet.read("ann,paid,us,web,5,".repeat(10_000)) fails Problem.no_rows
+}
+
+test "every column of a wide header gets its own name in good time" (cycle: [Few; 4]) {
+  words: List<Text> = ["", "a", "a (2)"]
+  header = List.filled_by(20_000, at => words[cycle[at % 4]])
+  expect Set.of(unique_names(header)).size == header.size
 }
