@@ -188,19 +188,20 @@ fn are_blank(cells: [Text]) -> Bool { cells.all(cell => cell.is_blank()) }
 
 // Definitions refer to columns by name, so each needs one of its own.
 fn unique_names(header: [Text]) -> List<Text> {
-  var names = List<Text>()
+  var names = Set<Text>(), copies = Map<Text, Int>()
   for at, cell in header {
     base: Text = if cell.is_blank() { "column {at + 1}" } else { unicode.trim(cell) }
-    var name = copy base, copies = 1
+    edit last_copy = copies.get_or_insert(base, 1)
+    var name = copy base
     while names.has(name) {
-      copies += 1
-      name = "{base} ({copies})"
+      last_copy += 1
+      name = "{base} ({last_copy})"
     }
 
-    names.push(name)
+    names.add(name)
   }
 
-  names
+  names.keys()
 }
 
 // Picks the notation that can read more of the cells. A tie goes to the usual one.
