@@ -193,3 +193,15 @@ test "a date that's cleared a part at a time opens that end of the period" {
   expect tab.value("Sales: Period, first day") == "" and totals(tab) == "3 +3 6"
   expect tab.texts(css(".hint")).is_empty()
 }
+
+test "however many values are picked, the others are still offered" {
+  states = List.filled_by(52, at => "s{at}")
+  picked = each(1, 49, 50, 51)
+  var setup = Setup {}
+  setup.add_filter("state")
+  setup.set_entry(1, :left, Entry { operator: :one_of, values: states[..picked] })
+  tab = editing(open_with(setup, "state\n{states.join("\n")}"))
+  tab.focus("Finance: Filter on state, values")
+  tab.press("down")
+  expect tab.texts(css("[role=option] .value")) == states[picked..min(52, picked + 50)]
+}
