@@ -62,7 +62,7 @@ view ValuesField(column: Str, values: [Text], label: Str, on.change: List<Text>)
   var search = ""
   live tally = state.sheet.find(column)?.tally() else []
   live counts = Map.of(@tally, pair => pair)
-  live options = matching(@tally, @search)
+  live options = matching(@tally, @search, values)
 
   <MultiSelect
     aria-label={label}
@@ -81,8 +81,9 @@ view ValuesField(column: Str, values: [Text], label: Str, on.change: List<Text>)
 }
 
 // An exact match comes first, so that it can't be crowded out by commoner values that contain it.
-fn matching(tally: [(Text, Int)], search: Str) -> List<Option> {
+fn matching(tally: [(Text, Int)], search: Str, picked: [Text]) -> List<Option> {
   var found = tally.map(((value, _)) => option_for(value))
+  found.retain(option => not picked.has(option.value))
   if not search.is_blank() {
     found.retain(option => text_search.contains(option.label, search.trim()))
     found.sort_by(option => option.label.size != search.trim().size)
