@@ -65,8 +65,9 @@ editor's fields go through those functions is only tested. So are the words for 
 joining them into one text: a test follows the copied words over generated tables, and has to get the
 agreed total.
 
-**What you paste stays in your browser.** The build refuses code that could send a request, or put
-data in the address of a link or a picture.
+**What you paste stays in your browser.** The build refuses code that could send a request, set a
+cookie, connect to a peer, or put data in the address of a link or a picture. It doesn't check the
+style sheets.
 
 The proofs are about calls that return. They begin with the cells, numbers and dates as they were
 read, and end before the page is drawn. Reading the table is only tested, apart from a proof that

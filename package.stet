@@ -5,5 +5,7 @@ limits site
   may connect to self
   // What's pasted stays in the browser, so no code may send a request, or put data in an address.
   nobody may use Http, Nav, Dom.load, Dom.link
+  // A cookie goes out with every request, and the rest could each send for themselves.
+  nobody may use browser.Cookies, browser.Peers, browser.ServiceWorker, browser.AnyScript
 
 ui site/
