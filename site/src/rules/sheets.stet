@@ -86,8 +86,6 @@ fn split(text: Str) -> (List<Text>, List<List<Text>>) {
   names = unique_names(reader.row)
   var cells = List.filled(names.size, List<Text>())
   while next_row(edit reader, separator) {
-    invariant every column in cells { column.size == cells[0].size }
-
     row = reader.row
     if row.size > names.size and not are_blank(row[names.size..]) {
       fail Problem.too_wide(reader.line)
@@ -97,11 +95,7 @@ fn split(text: Str) -> (List<Text>, List<List<Text>>) {
       fail Problem.malformed(reader.line)
     }
 
-    for at in 0..names.size {
-      invariant cells.size == names.size
-
-      cells[at].push(unicode.trim(row.get(at) else ""))
-    }
+    for at in 0..names.size { cells[at].push(unicode.trim(row.get(at) else "")) }
   }
 
   if cells[0].is_empty() { fail Problem.no_rows }

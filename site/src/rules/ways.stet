@@ -112,6 +112,7 @@ pub fn causes(ways: [Way], step_count: Place) -> List<Size> {
 
   var found = List<Size>()
   for place in 0..step_count {
+    // Of the places so far, it has just those that can change whether the row counts.
     invariant every cause in found { cause < place }
     invariant every done in 0..place { found.has(Size(done)) == can_change(ways, Place(done)) }
 

@@ -161,7 +161,6 @@ proof fn step_is_a_cause(row: Size, share: Share, causes: [Size], trial: Trial) 
   if share.left != 0 and share.right != 0 {
     // Only the way of counting can give a row two amounts.
     prove trial.stake(row, :left) != trial.stake(row, :right)
-    prove trial.adds(row, ways.stop(0)) != trial.adds(row, ways.flipped(ways.stop(0), Place(step)))
   } else {
     prove ways.stop(Place(step + 1)) == ways.flipped(ways.stop(Place(step)), Place(step))
     prove trial.adds_after(row, step) != trial.adds_after(row, step + 1)

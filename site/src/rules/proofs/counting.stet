@@ -70,7 +70,6 @@ proof fn last_row_adds(
     == worth_kept(units, kept[..last]) + meanings.adds_anew(last, definition, sheet)
 
   if units.find_where(unit => unit.rows.has(last)) is some(at) {
-    prove every other, unit in units { other == at or not unit.rows.has(last) }
     one_unit_differs(units, at, kept, kept[..last])
     prove every row in 0..last {
       units[at].rows.has(Size(row)) == meanings.count_as_one(row, last, definition.counting, sheet)

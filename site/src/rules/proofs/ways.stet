@@ -61,7 +61,6 @@ proof fn settled_on_one_side(ways: [Way], place: Place, given: Way) {
     way.fits(mix) == left.is_within(way) and way.fits(flipped(mix, place)) == right.is_within(way)
   }
 
-  prove every way in ways { left.is_within(way) or right.is_within(way) }
   prove given.fits(mix) and counts(ways, mix) != counts(ways, flipped(mix, place))
 }
 
