@@ -47,14 +47,14 @@ order is only tested, and so is finding the rows that cancel out.
 account changes only in its row numbers, though identical rows may trade places. This is only tested,
 by shuffling generated tables, with any two ways of counting and any mix of separators.
 
-**Nothing is shown by color alone.** It's proved that each kind of bar is given a pattern and a
-label that no other kind has, that the label says how its rows move and whether they're marked, and
-that the two sides never have the same name or letter. That the page uses those patterns and labels
-is tested. Another test draws each pattern from its style sheet, without color. It finds that any two
-differ in a sixth of a swatch or more, and that each ink has a contrast of 3 to 1 with the card. That
-drawing is the test's own and not the browser's, so it wouldn't see another style sheet cover a
-pattern up. The sides have shapes too, and choices, warnings and half-typed dates are written out. The rest was checked
-by eye.
+**Nothing is shown by color alone.** It's proved that each kind of bar is given a pattern and a label
+that no other kind has, that the label says how its rows move and whether they're marked, and that the
+two sides never have the same name or letter. That the page uses those patterns and labels is tested.
+Another test draws each pattern from its style sheet, without color. It finds that any two differ in a
+sixth of a swatch or more, and that each ink has a contrast of 3 to 1 with the card. That drawing is
+the test's own and not the browser's, so it wouldn't see another style sheet cover a pattern up. The
+sides have shapes too, and choices, warnings and half-typed dates are written out. The rest was
+checked by eye.
 
 **The agreed definition is the one that was chosen.** It's proved that there's none until every
 difference has a side, that each of its clauses is then the chosen side's, and that its total is what
@@ -70,12 +70,13 @@ cookie, connect to a peer, or put data in the address of a link or a picture. It
 style sheets.
 
 The proofs are about calls that return. They begin with the cells, numbers and dates as they were
-read, and end before the page is drawn. Reading the table is only tested, apart from a proof that
-every column has a cell for every row. Page tests read back the figures, the lists and the positions
-of the bars, and compare them with answers that were worked out by hand. The rules are also compared
-with a separate model, on generated tables of seven rows and three filters. Those use all 13
-operators, may put several filters on one column, and have any two ways of counting. The model picks
-its own row for each customer, and tries every mix of the clauses.
+read, and end before the page is drawn. Reading the table is only tested, apart from proofs that every
+column has a cell for every row, and holds dates, numbers or text alike in every notation. Page tests
+read back the figures, the lists and the positions of the bars, and compare them with answers that
+were worked out by hand. The rules are also compared with a separate model, on generated tables of
+seven rows and three filters. Those use all 13 operators, may put several filters on one column, and
+have any two ways of counting. The model picks its own row for each customer, and tries every mix of
+the clauses.
 
 ## Where the brief was silent
 
@@ -104,12 +105,34 @@ its own row for each customer, and tries every mix of the clauses.
 - **Cells.** They're trimmed. "Is one of" matches exactly. "Contains" ignores case, and shows its text
   in small letters, with σ for ς. A blank isn't counted as a value. A period includes both its ends,
   and a row with no date is outside it. A time after a date is ignored. Numbers are rounded to four
-  decimals, and the page says when they were. Day or month first, and the decimal mark, are guessed
-  and can be changed. A column holds dates or numbers if some such notation can read half of its
-  filled cells. It's proved that changing the notation never changes that, so it costs no clause. Rows are numbered from 1, below the header.
+  decimals. Under the totals, the page says when a column in use was rounded or has cells that it
+  couldn't read. Rows are numbered from 1, below the header.
+- **Notation.** Day or month first, and the decimal mark, are guessed and can be changed. A column
+  holds dates or numbers if some notation can read half of its filled cells so.
+- **Another table.** If anything has been entered, a paste offers to keep it, and says what it will
+  remove. The notation is kept along with the definitions: always if it was chosen by hand, and
+  otherwise unless the new cells point the other way.
 - **Limits.** There can be 24 filters. With 50,000 rows, a paste takes about five seconds and an edit
-  a quarter of one. A browser keeps about 5 MB, so a larger table has to be pasted again after a
-  reload, though its definitions are kept.
+  a quarter of one. An edit can take ten seconds or more if two dozen filters differ, and each value
+  that's counted has hundreds of rows. A browser keeps about 5 MB, so a larger table has to be pasted
+  again after a reload, though its definitions are kept.
+
+## Questions for the owner
+
+- **Should the copied memo mention rows that cancel out?** It doesn't, so it can say "no rows move"
+  of a difference that would change the total by itself. It leaves out the page's warnings too.
+- **Should NULL and N/A count as blank?** They don't. They count as a customer, and a column that's
+  mostly NULL is text, which can't be a report's date column.
+- **Should more ways of writing a number be read?** "1 200,50", "1,20,000", "5%" and "1.5E+06" add
+  nothing, with a warning. "$5" and "€5" add up to 10, with none.
+- **Should a filter's limit follow the table's decimal mark?** It always takes a point, so "1.200"
+  typed there is 1.2, even where the same cell is 1,200.
+- **Should there be a time zone?** A row belongs to the day that's written in it, so a gap that comes
+  of two reports' time zones needs a column for each.
+- **Should a spreadsheet's "Total" line be left out?** It's counted like any other row.
+- **Should ids and emails be paired as fully as they can be?** The rows `a,x`, `a,y` and `b,x` show
+  one lost and one gained, where another pairing would show none. So where the two reports count
+  different columns, respelling a value can change the steps, though never the totals.
 
 ## The code
 
