@@ -176,3 +176,7 @@ test "every column of a wide header gets its own name in good time" (cycle: [Few
   header = List.filled_by(20_000, at => words[cycle[at % 4]])
   expect Set.of(unique_names(header)).size == header.size
 }
+
+test "a header that goes wrong only after its first 64 KB is refused" {
+  expect Sheet.read("a;b,{"c".repeat(70_000)},\"d;\"e\"f;\"") fails _
+}
