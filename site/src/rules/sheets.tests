@@ -180,3 +180,12 @@ test "every column of a wide header gets its own name in good time" (cycle: [Few
 test "a header that goes wrong only after its first 64 KB is refused" {
   expect Sheet.read("a;b,{"c".repeat(70_000)},\"d;\"e\"f;\"") fails _
 }
+
+test "any text after a long run of cells is either read or refused" (
+  header: [Piece; 2],
+  rest: [Written; 2],
+) {
+  long = "{line_of(header)}{"c".repeat(66_000)}{rest.map(cell => ",{cell.text};").join("")}\nx"
+  sheet = Sheet.read(long) catch _ { return }
+  expect sheet.row_count == 1
+}
