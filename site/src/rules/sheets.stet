@@ -139,7 +139,8 @@ fn is_mostly_tabbed(text: Str) -> Bool {
 // How many rows are split into no more cells than the header has, how many into just as many, and
 // then how many it has.
 fn fit(row_widths: [Size]) -> (Int, Int, Int) {
-  header = row_widths[0]
+  // A very long header may turn out to be unreadable, and then no row fits it.
+  header = row_widths.first() else 0
   (
     row_widths.count(width => 1 < width <= header),
     row_widths.count(width => width == header),
