@@ -6,7 +6,7 @@ import ./rules/columns { Notation }
 import ./rules/conditions { Entry }
 import ./rules/counting { Counting }
 import ./rules/definitions { Period }
-import ./rules/pairs { Pair, both }
+import ./rules/pairs { Pair, Side, both }
 import ./rules/setups { Setup }
 import ./rules/wording { Names }
 import ./state { Source }
@@ -43,6 +43,12 @@ pub fn setup_counting(take left: Counting, take right: Counting) -> Setup {
   setup
 }
 
+// Adds a filter in which one side keeps one value, and the other keeps everything.
+pub fn keep_only(edit setup: Setup, side: Side, column: Str, value: Str) {
+  setup.add_filter(column)
+  setup.set_entry(setup.filters.size, side, Entry { operator: :one_of, values: [value] })
+}
+
 pub fn open_with(setup: Setup, text: Str = orders) -> BrowserTab {
   tab = open_tab("/")
   tab.store(:local, "table", json.encode(Source.pasted(text, Notation {})))
@@ -73,3 +79,9 @@ pub fn open_sums(text: Str = orders) -> BrowserTab {
 
 // The left total, the gap and the right total.
 pub fn totals(tab: BrowserTab) -> Text { tab.texts(css(".totals dd")).join(" ") }
+
+pub fn copied_walk(tab: BrowserTab) -> Text {
+  tab.click("Walk")
+  tab.click("Copy the walk as text")
+  tab.copied() else panic("nothing was copied")
+}

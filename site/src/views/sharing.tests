@@ -1,6 +1,6 @@
 import csv
 import test_tabs { BrowserTab }
-import ../helpers { open_counts, open_sums, open_with }
+import ../helpers { copied_walk, keep_only, open_counts, open_sums, open_with }
 import ../rules/counting { Counting }
 import ../rules/setups { Setup }
 
@@ -31,6 +31,68 @@ test "the walk is copied as a memo" {
     3 + 1 − 1 + 0 + 2 = 5
     A row that depends on order is affected by several differences. It's counted once, at one step, but how much of its amount each difference explains depends on the order of the steps.
     """
+}
+
+test "the memo says which differences affect the rows that cancel out" {
+  var setup = Setup {}
+  keep_only(edit setup, :left, "plan", "paid")
+  keep_only(edit setup, :right, "region", "us")
+  tab = open_with(setup, "id,plan,region\na,paid,us\nb,trial,eu\nc,trial,eu\nd,paid,eu")
+  expect copied_walk(tab) == """
+    Customers: Finance reports 2, and Sales reports 1.
+
+    1. Filter on plan: 0 (no rows move)
+       Finance: plan is “paid”
+       Sales: plan can be anything
+       This difference also affects 2 rows that cancel out.
+
+    2. Filter on region: −1 (1 lost)
+       Finance: region can be anything
+       Sales: region is “us”
+       This difference also affects 2 rows that cancel out.
+
+    2 + 0 − 1 = 1
+    2 rows cancel out. Depending on the order, one difference would bring such a row in and another would take it out. It's in both totals or in neither, so no step counts it.
+    """
+}
+
+test "the memo says that a step which moves nothing affects a row of another step" {
+  var setup = Setup {}
+  keep_only(edit setup, :right, "plan", "paid")
+  keep_only(edit setup, :right, "region", "us")
+  tab = open_with(setup, "id,plan,region\na,paid,us\nb,trial,eu")
+  expect copied_walk(tab) == """
+    Customers: Finance reports 2, and Sales reports 1.
+
+    1. Filter on plan: −1 (1 lost, depends on order)
+       Finance: plan can be anything
+       Sales: plan is “paid”
+
+    2. Filter on region: 0 (no rows move)
+       Finance: region can be anything
+       Sales: region is “us”
+       This difference also affects 1 row counted at another step.
+
+    2 − 1 + 0 = 1
+    A row that depends on order is affected by several differences. It's counted once, at one step, but how much of its amount each difference explains depends on the order of the steps.
+    """
+}
+
+test "the revenue example's memo has what else each difference affects, and no warning" {
+  tab = test_tabs.open_tab("/")
+  tab.click("Examples")
+  tab.click("Fourth-quarter revenue")
+  [_, one, two, three, four, ending] = copied_walk(tab).split_text("\n\n").list() else {
+    panic("there's a heading, four steps and an ending")
+  }
+
+  also = "   This difference also affects"
+  expect one.lines()[3..] == ["{also} 1 row that cancels out."]
+  expect two.lines().size == 3
+  expect three.lines()[3..] == ["{also} 1 row counted at another step, and 1 row that cancels out."]
+  expect four.lines()[3..] == ["{also} 11 rows counted at another step."]
+  expect ending.starts_with("9,581.45 + 1,622.00 − 631.80 + 107.35 + 378.00 = 11,057.00\n")
+  expect ending.lines().size == 3 and ending.lines()[2].starts_with("1 row cancels out. ")
 }
 
 test "the definition can be copied once it's agreed" {
