@@ -165,7 +165,39 @@ fn World.accounts(self) -> List<Text> {
   accounts.map(account => account.join("|")).sorted()
 }
 
-fn World.memo(self) -> Text { exports.memo(@compared(), @setup(), Names {}, 0) }
+fn World.memo(self, take order: List<Clause> = []) -> Text {
+  exports.memo(@compared(order), @setup(), Names {}, 0)
+}
+
+// The number of rows that comes before these words. A count of zero has to be left out.
+fn rows_before(words: Str, text: Str) -> Int {
+  (before, some(_)) = text.cut_text(words) else return 0
+  [.., number, _] = before.words().list() else panic("the words come after a count")
+  expect whole(number) > 0
+  whole(number)
+}
+
+test "the memo counts the same shared and canceled rows as the download lists" (
+  world: World,
+  ranks: [u8; 6],
+) {
+  order = ranked(ranks)
+  found = world.compared(order)
+  lines = csv.rows(exports.rows_file(found, world.setup(), Names {}, world.sheet()), ',')[1..]
+  paragraphs = world.memo(order).split_text("\n\n").list()
+  expect paragraphs.size == found.differences.size + 2
+  for step in 1..=found.differences.size {
+    // There are six steps at most, so each has a digit of its own.
+    affected = lines.filter(line => line[5].contains("{step}"))
+    expect rows_before(" counted at another step", paragraphs[step])
+      == affected.count(line => whole(line[3]) != 0 and not line[4].starts_with("Step {step}:"))
+    expect rows_before(" that cancel", paragraphs[step])
+      == affected.count(line => line[4].starts_with("Cancels out"))
+  }
+
+  expect rows_before(" cancel", paragraphs[paragraphs.size - 1])
+    == lines.count(line => line[4].starts_with("Cancels out"))
+}
 
 type Position = Int where 0 <= it < 7
 
