@@ -166,7 +166,9 @@ fn World.accounts(self) -> List<Text> {
 }
 
 fn World.memo(self, take order: List<Clause> = []) -> Text {
-  exports.memo(@compared(order), @setup(), Names {}, 0)
+  found = @compared(order)
+  outcomes = List.filled_by(@rows.size, row => ledger.outcome(found, row))
+  exports.memo(found, outcomes, @setup(), Names {}, 0)
 }
 
 // The number of rows that comes before these words. A count of zero has to be left out.

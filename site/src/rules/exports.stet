@@ -2,7 +2,7 @@
 import csv
 import ./amounts { Amount }
 import ./comparisons { Comparison }
-import ./ledger
+import ./ledger { Outcome, Reach }
 import ./marks
 import ./pairs { Side }
 import ./row_text
@@ -21,7 +21,7 @@ pub fn equation(walk: Walk, places: Size) -> Text {
   "{text} = {amounts.show(walk.end, places)}"
 }
 
-pub fn memo(comparison: Comparison, setup: Setup, names: Names, places: Size) -> Text {
+pub fn memo(comparison: Comparison, outcomes: [Outcome], setup: Setup, names: Names, places: Size) -> Text {
   walk = comparison.walk
   (start, end) = (amounts.show(walk.start, places), amounts.show(walk.end, places))
   var lines: List<Text> = [
@@ -35,6 +35,10 @@ pub fn memo(comparison: Comparison, setup: Setup, names: Names, places: Size) ->
     for side in Side.all {
       lines.push("   {names.of(side)}: {wording.phrase(setup, clause, side)}")
     }
+
+    if others_affected(ledger.reach(comparison, outcomes, at)) is some(rows) {
+      lines.push("   This difference also affects {rows}.")
+    }
   }
 
   lines.push("\n{equation(walk, places)}")
@@ -44,7 +48,23 @@ pub fn memo(comparison: Comparison, setup: Setup, names: Names, places: Size) ->
     )
   }
 
+  canceled = outcomes.count(outcome => outcome == :cancels_out)
+  if canceled > 0 { lines.push("{row_text.canceled(canceled)} {row_text.canceling_explained}") }
+
   lines.join("\n")
+}
+
+fn others_affected(reach: Reach) -> Text? {
+  var counts = List<Text>()
+  if reach.counted_elsewhere > 0 {
+    counts.push("{reach.counted_elsewhere.with_noun("row")} counted at another step")
+  }
+
+  if reach.canceled > 0 {
+    counts.push("{reach.canceled.with_noun("row that cancels", "rows that cancel")} out")
+  }
+
+  if counts.is_empty() { none } else { counts.join(", and ") }
 }
 
 fn parts_of(step: Step) -> Text {

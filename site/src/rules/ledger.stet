@@ -51,6 +51,23 @@ pub fn outcome(comparison: Comparison, row: Size) -> Outcome {
   if comparison.causes[row].size > 1 { :cancels_out } else { :stays }
 }
 
+// The rows that a step's difference affects, though that step doesn't count them.
+pub data Reach { counted_elsewhere: Int = 0, canceled: Int = 0 }
+
+pub fn reach(comparison: Comparison, outcomes: [Outcome], step: Size) -> Reach {
+  var found = Reach {}
+  for row, causes in comparison.causes {
+    if not causes.has(step) { continue }
+    match outcomes[row] {
+      :moves(other, _) if other != step => found.counted_elsewhere += 1
+      :cancels_out => found.canceled += 1
+      else => {}
+    }
+  }
+
+  found
+}
+
 pub type Selection = moved | step(Clause) | order_dependent | canceled_out | all
 
 pub fn select(comparison: Comparison, outcomes: [Outcome], selection: Selection) -> List<Size> {

@@ -1,9 +1,14 @@
-// The ledger in words, for the table of rows and for its download.
+// The ledger in words, for the page, the memo and the download.
 import ./comparisons { Comparison }
 import ./ledger { Outcome, Standing }
 import ./marks
 import ./setups { Clause, Setup }
 import ./wording
+
+pub const canceling_explained =
+  "Depending on the order, one difference would bring such a row in and another would take it out. It's in both totals or in neither, so no step counts it."
+
+pub fn canceled(rows: Int) -> Text { "{rows.with_noun("row cancels", "rows cancel")} out." }
 
 pub fn standing(found: Standing, setup: Setup) -> Text {
   match found {

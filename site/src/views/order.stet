@@ -1,5 +1,6 @@
 // Says which rows the order of the steps matters to.
 import icons { Icon }
+import ../rules/row_text
 import ../state
 import ./rows
 
@@ -28,10 +29,9 @@ pub view OrderNotes() {
         <Icon name={icons.circle_slash_2}/>
         <p>
           <button class="link" on.click={rows.bring_up(:canceled_out)}>
-            "{@canceled.with_noun("row cancels", "rows cancel")} out."
+            {row_text.canceled(@canceled)}
           </button>
-          " Depending on the order, one difference would bring such a row in and another would take it "
-          "out. It's in both totals or in neither, so no step counts it."
+          " {row_text.canceling_explained}"
         </p>
       </div>
     }

@@ -15,10 +15,12 @@ test "the walk is copied as a memo" {
     1. Filter on plan: +1 (1 gained)
        Finance: plan is “paid”
        Sales: plan is not “canceled”
+       This difference also affects 2 rows counted at another step, and 1 row that cancels out.
 
     2. Filter on region: −1 (1 lost)
        Finance: region can be anything
        Sales: region is “us”
+       This difference also affects 1 row that cancels out.
 
     3. Date column: 0 (1 lost; 1 gained, depends on order)
        Finance: dated by paid
@@ -30,6 +32,7 @@ test "the walk is copied as a memo" {
 
     3 + 1 − 1 + 0 + 2 = 5
     A row that depends on order is affected by several differences. It's counted once, at one step, but how much of its amount each difference explains depends on the order of the steps.
+    1 row cancels out. Depending on the order, one difference would bring such a row in and another would take it out. It's in both totals or in neither, so no step counts it.
     """
 }
 

@@ -18,7 +18,7 @@ pub view WalkPanel() {
     <Chart/>
     <div class="sum">
       <p class="equation">{exports.equation(state.comparison.walk, state.places)}</p>
-      <CopyButton text={exports.memo(state.comparison, state.setup, state.names, state.places)}>
+      <CopyButton text={exports.memo(state.comparison, state.outcomes, state.setup, state.names, state.places)}>
         "Copy the walk as text"
       </CopyButton>
     </div>
