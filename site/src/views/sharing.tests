@@ -1,6 +1,7 @@
 import csv
 import test_tabs { BrowserTab }
 import ../helpers { copied_walk, keep_only, open_counts, open_sums, open_with }
+import ../rules/conditions { Entry }
 import ../rules/counting { Counting }
 import ../rules/setups { Setup }
 
@@ -96,6 +97,21 @@ test "the revenue example's memo has what else each difference affects, and no w
   expect four.lines()[3..] == ["{also} 11 rows counted at another step."]
   expect ending.starts_with("9,581.45 + 1,622.00 − 631.80 + 107.35 + 378.00 = 11,057.00\n")
   expect ending.lines().size == 3 and ending.lines()[2].starts_with("1 row cancels out. ")
+}
+
+test "the memo of a sum that skipped a cell ends with the warning" {
+  expect copied_walk(open_sums(helpers.orders.replace("60.5", "6 000"))).ends_with(
+    "\n\nWarning: 1 cell in net couldn't be read. A row without a number adds nothing to a sum, and fails any comparison."
+  )
+}
+
+test "the memo says whose filter is unfinished, and which" {
+  var setup = helpers.setup_counting(Counting {}, Counting {})
+  setup.add_filter("gross")
+  setup.set_entry(3, :right, Entry { operator: :at_least, number: "5,0" })
+  expect copied_walk(open_with(setup)).ends_with(
+    "\n\nWarning: A filter under Definitions is unfinished, so these totals don't apply it.\n   Sales: Filter on gross"
+  )
 }
 
 test "the definition can be copied once it's agreed" {
