@@ -1,8 +1,9 @@
 import csv
-import test_tabs { BrowserTab }
+import test_tabs { BrowserTab, css }
 import ../helpers { copied_walk, keep_only, open_counts, open_sums, open_with }
 import ../rules/conditions { Entry }
 import ../rules/counting { Counting }
+import ../rules/pairs { Side }
 import ../rules/setups { Setup }
 
 with test_tabs
@@ -112,6 +113,44 @@ test "the memo says whose filter is unfinished, and which" {
   expect copied_walk(open_with(setup)).ends_with(
     "\n\nWarning: A filter under Definitions is unfinished, so these totals don't apply it.\n   Sales: Filter on gross"
   )
+}
+
+table Flaw   | cell: Str    | spoiled: Str {
+  unread_sum | "60.5"       | "6 000"
+  rounded    | ",90"        | ",90.00001"
+  unread_day | "2026-01-06" | "soon"
+  unread_too | ",70,"       | ",n/a,"
+}
+
+test "the memo ends with just the warnings that the page has under its totals" (
+  flaws: [Flaw?; 3],
+  adds_net: Bool,
+  limits: [Bool?; 2],
+) {
+  set_time_limit(120s)
+  var text: Text = helpers.orders
+  for flaw in Flaw.all {
+    if flaws.has(flaw) { text = text.replace(flaw.cell, flaw.spoiled) }
+  }
+
+  left = if adds_net { Counting { method: :sum, column: "net" } } else { Counting {} }
+  var setup = helpers.setup_counting(left, Counting {}), unfinished = List<Text>()
+  for side in Side.all {
+    is_finished = limits[Int(side)] else continue
+    setup.add_filter(["gross", "net"][Int(side)])
+    entry = Entry { operator: :at_least, number: if is_finished { "5" } else { "" } }
+    setup.set_entry(setup.filters.size, side, entry)
+    if not is_finished {
+      unfinished.push(["   Finance: Filter on gross", "   Sales: Filter on net"][Int(side)])
+    }
+  }
+
+  tab = open_with(setup, text)
+  lines = copied_walk(tab).lines().map(line => Text(line))
+  ending = lines[lines.find_where(line => line.starts_with("Warning: ")) else lines.size..]
+  expect ending.filter(line => not line.starts_with(" ")).sorted()
+    == tab.texts(css(".hint")).map(hint => "Warning: {hint}").sorted()
+  expect ending.filter(line => line.starts_with(" ")) == unfinished
 }
 
 test "the definition can be copied once it's agreed" {
