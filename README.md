@@ -49,8 +49,10 @@ by shuffling generated tables, with any two ways of counting and any mix of sepa
 
 **The copied walk says as much as the page.** Under each step, it says how many rows counted at
 another step that difference also affects, and how many rows that cancel out. It leaves out a count of
-zero. At the end it says how many rows cancel out, and what that means. This is only tested, by
-comparing its counts with the downloaded rows of generated tables.
+zero. At the end it says how many rows cancel out, and what that means. Last come the warnings that
+the page has under its totals, on unread cells, rounding and unfinished filters, each of which it
+names. This is only tested, by comparing its counts with the downloaded rows of generated tables, and
+its warnings with the page's.
 
 **Nothing is shown by color alone.** It's proved that each kind of bar is given a pattern and a label
 that no other kind has, that the label says how its rows move and whether they're marked, and that the
@@ -124,7 +126,6 @@ the clauses.
 
 ## Questions for the owner
 
-- **Should the copied memo have the page's warnings?** It leaves them out.
 - **Should NULL and N/A count as blank?** They don't. They count as a customer, and a column that's
   mostly NULL is text, which can't be a report's date column.
 - **Should more ways of writing a number be read?** "1 200,50", "1,20,000", "5%" and "1.5E+06" add

@@ -3,6 +3,7 @@ import widgets/menus
 import widgets/tabs
 import widgets/toasts
 import ./rules/examples { Example }
+import ./rules/warnings
 import ./stages { NextButton, Stage }
 import ./state
 import ./views/agreement { AgreementPanels }
@@ -10,7 +11,7 @@ import ./views/editor { EditorPanel }
 import ./views/hints { Hint }
 import ./views/paste { PasteButton, PasteDialog }
 import ./views/rows { RowsPanel }
-import ./views/source { NoTable, SourcePanel, Warnings }
+import ./views/source { NoTable, SourcePanel }
 import ./views/totals { Totals }
 import ./views/walk { NothingToWalk, WalkPanel }
 
@@ -76,11 +77,9 @@ view Notices() {
 
   // The editor says so beside the filter itself.
   if state.setup.has_unfinished_filter() and stages.current != :definitions {
-    <Hint>"A filter under Definitions is unfinished, so these totals don't apply it."</Hint>
+    <Hint>{warnings.unfinished_filter}</Hint>
   }
-  for column in state.sheet.columns key column.name {
-    if state.used_columns.has(column.name) { <Warnings column={column}/> }
-  }
+  for warning in warnings.on_cells(state.setup, state.sheet) { <Hint>{warning}</Hint> }
   if state.is_table_unsaved {
     <Hint>
       "This browser has no room to keep the table, so it will have to be pasted again after a reload."

@@ -51,7 +51,6 @@ pub live has_own_work = if @source == :example {
   @kept_setup != fitting.fresh(@sheet) or @names != Names {} or @saved_habit.value.is_chosen
 }
 
-pub live used_columns = @setup.clauses().flat_map(clause => @setup.columns_in(clause))
 pub live adds_amounts = Side.all.any(side => @setup.counting.on(side).method == :sum)
 
 // Money is shown with its cents, so that a column of figures lines up.

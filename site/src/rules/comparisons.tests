@@ -168,7 +168,7 @@ fn World.accounts(self) -> List<Text> {
 fn World.memo(self, take order: List<Clause> = []) -> Text {
   found = @compared(order)
   outcomes = List.filled_by(@rows.size, row => ledger.outcome(found, row))
-  exports.memo(found, outcomes, @setup(), Names {}, 0)
+  exports.memo(found, outcomes, @setup(), Names {}, @sheet(), 0)
 }
 
 // The number of rows that comes before these words. A count of zero has to be left out.

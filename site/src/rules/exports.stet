@@ -9,6 +9,7 @@ import ./row_text
 import ./setups { Setup }
 import ./sheets { Sheet }
 import ./walks { Step, Walk }
+import ./warnings
 import ./wording { Names }
 
 pub fn equation(walk: Walk, places: Size) -> Text {
@@ -21,7 +22,14 @@ pub fn equation(walk: Walk, places: Size) -> Text {
   "{text} = {amounts.show(walk.end, places)}"
 }
 
-pub fn memo(comparison: Comparison, outcomes: [Outcome], setup: Setup, names: Names, places: Size) -> Text {
+pub fn memo(
+  comparison: Comparison,
+  outcomes: [Outcome],
+  setup: Setup,
+  names: Names,
+  sheet: Sheet,
+  places: Size,
+) -> Text {
   walk = comparison.walk
   (start, end) = (amounts.show(walk.start, places), amounts.show(walk.end, places))
   var lines: List<Text> = [
@@ -49,9 +57,28 @@ pub fn memo(comparison: Comparison, outcomes: [Outcome], setup: Setup, names: Na
   }
 
   canceled = outcomes.count(outcome => outcome == :cancels_out)
-  if canceled > 0 { lines.push("{row_text.canceled(canceled)} {row_text.canceling_explained}") }
+  if canceled > 0 {
+    lines.push("{row_text.canceled(canceled)} {row_text.canceling_explained}")
+  }
+
+  ending = warning_lines(setup, names, sheet)
+  if not ending.is_empty() { lines.push("\n{ending.join("\n")}") }
 
   lines.join("\n")
+}
+
+fn warning_lines(setup: Setup, names: Names, sheet: Sheet) -> List<Text> {
+  var lines = warnings.on_cells(setup, sheet).map(warning => "Warning: {warning}")
+  if setup.has_unfinished_filter() { lines.push("Warning: {warnings.unfinished_filter}") }
+
+  // Whoever gets the memo can't look under Definitions to see which they are.
+  for side in Side.all {
+    for filter in setup.unfinished_filters(side) {
+      lines.push("   {names.of(side)}: {wording.title(setup, :filter(filter.id))}")
+    }
+  }
+
+  lines
 }
 
 fn others_affected(reach: Reach) -> Text? {

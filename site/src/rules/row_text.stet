@@ -5,8 +5,7 @@ import ./marks
 import ./setups { Clause, Setup }
 import ./wording
 
-pub const canceling_explained =
-  "Depending on the order, one difference would bring such a row in and another would take it out. It's in both totals or in neither, so no step counts it."
+pub const canceling_explained = "Depending on the order, one difference would bring such a row in and another would take it out. It's in both totals or in neither, so no step counts it."
 
 pub fn canceled(rows: Int) -> Text { "{rows.with_noun("row cancels", "rows cancel")} out." }
 

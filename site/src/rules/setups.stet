@@ -56,6 +56,8 @@ pub fn Setup.columns_in(self, clause: Clause) -> List<Text> {
   }
 }
 
+pub fn Setup.used_columns(self) -> List<Text> { @clauses().flat_map(clause => @columns_in(clause)) }
+
 pub fn Setup.differs(self, clause: Clause) -> Bool {
   match clause {
     :filter(id) =>
@@ -66,9 +68,13 @@ pub fn Setup.differs(self, clause: Clause) -> Bool {
   }
 }
 
-// Whether some filter is half filled, and so lets through rows that it may be meant to stop.
+// A filter that's half filled lets through rows that it may be meant to stop.
+pub fn Setup.unfinished_filters(self, side: Side) -> List<Filter> {
+  @filters.filter(filter => filter.entries.on(side).finished() is none)
+}
+
 pub fn Setup.has_unfinished_filter(self) -> Bool {
-  @filters.any(filter => Side.all.any(side => filter.entries.on(side).finished() is none))
+  Side.all.any(side => not @unfinished_filters(side).is_empty())
 }
 
 pub spec fn Setup.differs_just_in(self, found: [Clause]) -> Bool {

@@ -122,25 +122,24 @@ table Flaw   | cell: Str    | spoiled: Str {
   unread_too | ",70,"       | ",n/a,"
 }
 
-test "the memo ends with just the warnings that the page has under its totals" (
-  flaws: [Flaw?; 3],
-  adds_net: Bool,
-  limits: [Bool?; 2],
-) {
+test "the memo ends with just the warnings that the page has under its totals" {
   set_time_limit(120s)
+
+  // There's no flaw, one of them, or all of them.
+  picked = each(-1..=Flaw.all.size)
   var text: Text = helpers.orders
-  for flaw in Flaw.all {
-    if flaws.has(flaw) { text = text.replace(flaw.cell, flaw.spoiled) }
+  for at, flaw in Flaw.all {
+    if picked == at or picked == Flaw.all.size { text = text.replace(flaw.cell, flaw.spoiled) }
   }
 
-  left = if adds_net { Counting { method: :sum, column: "net" } } else { Counting {} }
+  left = each(Counting {}, Counting { method: :sum, column: "net" })
   var setup = helpers.setup_counting(left, Counting {}), unfinished = List<Text>()
+  limits = each([none, none], [some(""), some("5")], [some("5,0"), some("")])
   for side in Side.all {
-    is_finished = limits[Int(side)] else continue
+    number = limits[Int(side)] else continue
     setup.add_filter(["gross", "net"][Int(side)])
-    entry = Entry { operator: :at_least, number: if is_finished { "5" } else { "" } }
-    setup.set_entry(setup.filters.size, side, entry)
-    if not is_finished {
+    setup.set_entry(setup.filters.size, side, Entry { operator: :at_least, number })
+    if number != "5" {
       unfinished.push(["   Finance: Filter on gross", "   Sales: Filter on net"][Int(side)])
     }
   }

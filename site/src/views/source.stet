@@ -2,13 +2,16 @@
 import fields
 import extra/data_table
 import widgets/dialog
-import ../rules/columns { Column, Notation }
+import ../rules/columns { Notation }
+import ../rules/warnings
 import ../state
 import ./cells
 import ./hints { Hint }
 import ./paste { PasteButton }
 
 pub view SourcePanel() {
+  live used_columns = state.setup.used_columns()
+
   <section class="panel">
     <header>
       <h2>"The rows that both reports use"</h2>
@@ -24,7 +27,8 @@ pub view SourcePanel() {
     <NotationFields/>
     // Those of the columns in use are under the totals.
     for column in state.sheet.columns key column.name {
-      if not state.used_columns.has(column.name) { <Warnings column={column}/> }
+      if @used_columns.has(column.name) { continue }
+      for warning in warnings.on_column(column) { <Hint>{warning}</Hint> }
     }
     <Preview/>
   </section>
@@ -64,23 +68,6 @@ pub view NotationFields() {
       />
       "The comma is the decimal mark, in numbers such as {cell}"
     </label>
-  }
-}
-
-// What could make a total differ from the one in the original report.
-pub view Warnings(column: Column) {
-  if column.unreadable > 0 {
-    <Hint>
-      "{column.unreadable.with_noun("cell", "cells")} in {column.name} couldn't be read. "
-      if column.kind == :date {
-        "A row without a date is in no period."
-      } else {
-        "A row without a number adds nothing to a sum, and fails any comparison."
-      }
-    </Hint>
-  }
-  if column.is_rounded {
-    <Hint>"The numbers in {column.name} were rounded to four decimal places."</Hint>
   }
 }
 

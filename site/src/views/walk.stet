@@ -18,9 +18,7 @@ pub view WalkPanel() {
     <Chart/>
     <div class="sum">
       <p class="equation">{exports.equation(state.comparison.walk, state.places)}</p>
-      <CopyButton text={exports.memo(state.comparison, state.outcomes, state.setup, state.names, state.places)}>
-        "Copy the walk as text"
-      </CopyButton>
+      <CopyButton text={memo()}>"Copy the walk as text"</CopyButton>
     </div>
     if state.comparison.differences.size > 1 { <OrderNotes/> }
   </section>
@@ -34,6 +32,12 @@ pub view NothingToWalk() {
     </p>
     <NextButton stage={:definitions}>"Set up the definitions"</NextButton>
   </section>
+}
+
+fn memo() -> Text {
+  exports.memo(
+    state.comparison, state.outcomes, state.setup, state.names, state.sheet, state.places,
+  )
 }
 
 // Each line is a grid of its own, so they have to be told how wide the longest figure is.

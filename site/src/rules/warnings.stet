@@ -1,0 +1,32 @@
+// What could make a total differ from the one in the original report, for the page and the memo.
+import ./columns { Column }
+import ./setups { Setup }
+import ./sheets { Sheet }
+
+pub const unfinished_filter =
+  "A filter under Definitions is unfinished, so these totals don't apply it."
+
+// The warnings on the columns that either report uses.
+pub fn on_cells(setup: Setup, sheet: Sheet) -> List<Text> {
+  used = setup.used_columns()
+  sheet.columns.flat_map(column => if used.has(column.name) { on_column(column) } else { [] })
+}
+
+pub fn on_column(column: Column) -> List<Text> {
+  var found = List<Text>()
+  if column.unreadable > 0 {
+    effect = if column.kind == :date {
+      "A row without a date is in no period."
+    } else {
+      "A row without a number adds nothing to a sum, and fails any comparison."
+    }
+
+    found.push("{column.unreadable.with_noun("cell")} in {column.name} couldn't be read. {effect}")
+  }
+
+  if column.is_rounded {
+    found.push("The numbers in {column.name} were rounded to four decimal places.")
+  }
+
+  found
+}
