@@ -85,3 +85,13 @@ pub fn copied_walk(tab: BrowserTab) -> Text {
   tab.click("Copy the walk as text")
   tab.copied() else panic("nothing was copied")
 }
+
+// As a database exports it.
+pub const with_nulls = """
+  customer,ended,amount
+  ann,NULL,5
+  NULL,NULL,7
+  Null,2026-01-05,\\N
+  bo,null,NULL
+  NULL,NULL,NULL
+  """

@@ -104,3 +104,20 @@ test "whichever tab is open, a total that skips or rounds cells has one warning 
     expect tab.texts(css(".hint")).count(hint => hint.contains(warning)) == 1
   }
 }
+
+test "a database's NULL is a blank, and the Table tab says how many there were" {
+  setup = Setup { counting: pairs.Pair { left: helpers.customers, right: Counting {} } }
+  tab = open_with(setup, helpers.with_nulls)
+  expect totals(tab) == "3 +2 5"
+  tab.click("Table")
+  expect tab.texts(css(".kinds li")) == ["customer text", "ended dates", "amount numbers"]
+  expect tab.count(css(".hint")) == 0
+  expect tab.is_visible("9 cells were taken as blank, since NULL, null and \\N stand for no value.")
+
+  tab.click("Definitions")
+  tab.type("Finance: Way of counting", "Add up a column")
+  tab.click("Add a filter")
+  tab.click(test_tabs.role(:menuitem, "ended"))
+  tab.type("Sales: Filter on ended", "is blank")
+  expect totals(tab) == "12 −8 4"
+}
