@@ -218,6 +218,37 @@ test "sorting the rows changes nothing but their numbers" (
   expect sorted.accounts() == pasted.accounts()
 }
 
+table Blank | text: Str {
+  empty     | ""
+  upper     | "NULL"
+  lower     | "null"
+  escaped   | `\N`
+  padded    | " NULL\u{a0}"
+  quoted    | `"null"`
+}
+
+test "how a blank is written changes nothing that's read, totaled or downloaded" (
+  world: World,
+  blanks: [[Blank; 10]; 7],
+) {
+  separator = each(",", ";", "\t", "|")
+  var text = model.Field.all.map(field => Text(field.name)).join(separator)
+  for at, row in world.rows {
+    // The last of these is past the end of the header, where only a blank is allowed.
+    cells = model.Field.all.map(field => row.cell(field)) + [""]
+    written = List.filled_by(cells.size, place => {
+      if cells[place].is_empty() { Text(blanks[at][place].text) } else { cells[place] }
+    })
+
+    text.add("\n{written.join(separator)}")
+  }
+
+  (setup, sheet) = (world.setup(), Sheet.read(text))
+  expect sheet.columns == world.sheet().columns
+  expect exports.rows_file(Comparison(setup, sheet), setup, Names {}, sheet)
+    == exports.rows_file(world.compared(), setup, Names {}, world.sheet())
+}
+
 fn compared_by(left: Counting, right: Counting) -> Comparison {
   sheet = Sheet.read(
     "id,plan,region,gross,net\nann,paid,us,10,8\nann,paid,us,5,5\nbo,trial,us,4,3\ncy,trial,eu,7,6"

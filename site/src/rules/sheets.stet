@@ -17,6 +17,12 @@ pub type Sheet {
 }
   claim every column in @columns { column.cells.size == @row_count }
   claim lists_every_row(@rows_by_cells, @row_count)
+  // Whatever counts, filters or writes out the cells never meets a database's word for a blank.
+  claim every column in @columns { has_no_nulls(column.cells) }
+
+spec fn has_no_nulls(cells: [Text]) -> Bool {
+  every cell in cells { cell != "NULL" and cell != "null" and cell != `\N` }
+}
 
 pub spec fn lists_every_row(rows: [Size], row_count: Int) -> Bool {
   (every row in rows { row < row_count }) and every row in 0..row_count { rows.has(Size(row)) }
