@@ -72,6 +72,10 @@ editor's fields go through those functions is only tested. So are the words for 
 joining them into one text: a test follows the copied words over generated tables, and has to get the
 agreed total.
 
+**A database's NULL is a blank.** It's proved that no cell of the table, as it's read, is `NULL`,
+`null` or `\N`. That writing a blank in one of those ways changes no total, step or mark, in a row that
+has another cell filled, is only tested, on generated tables.
+
 **What you paste stays in your browser.** The build refuses code that could send a request, set a
 cookie, connect to a peer, or put data in the address of a link or a picture. It doesn't check the
 style sheets.
@@ -114,6 +118,9 @@ the clauses.
   and a row with no date is outside it. A time after a date is ignored. Numbers are rounded to four
   decimals. Under the totals, the page says when a column in use was rounded or has cells that it
   couldn't read. Rows are numbered from 1, below the header.
+- **Nulls.** A cell that's exactly `NULL`, `null` or `\N`, once trimmed, is a blank everywhere, and
+  the Table tab says how many there were. A row made only of them is still a row, and a column's name
+  stays as written. `Null`, `NA` and `N/A` are text, since they can be real values.
 - **Notation.** Day or month first, and the decimal mark, are guessed and can be changed. A column
   holds dates or numbers if some notation can read half of its filled cells so.
 - **Another table.** If anything has been entered, a paste offers to keep it, and says what it will
@@ -126,8 +133,6 @@ the clauses.
 
 ## Questions for the owner
 
-- **Should NULL and N/A count as blank?** They don't. They count as a customer, and a column that's
-  mostly NULL is text, which can't be a report's date column.
 - **Should more ways of writing a number be read?** "1 200,50", "1,20,000", "5%" and "1.5E+06" add
   nothing, with a warning. "$5" and "€5" add up to 10, with none.
 - **Should a filter's limit follow the table's decimal mark?** It always takes a point, so "1.200"

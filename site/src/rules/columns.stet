@@ -17,6 +17,9 @@ pub table Kind | label: Str {
 pub data Notation { is_day_first: Bool = false, has_decimal_comma: Bool = false }
 pub Notation is Json
 
+// How databases write a blank. Other spellings, such as Null and N/A, can be real values.
+pub fn is_null(cell: Str) -> Bool { cell is "NULL" | "null" | `\N` }
+
 pub type Column {
   pub readonly name: Text,
   pub readonly cells: List<Text>,

@@ -11,6 +11,8 @@ const separators: List<csv.Separator> = ['\t', ';', ',', '|']
 pub type Sheet {
   pub readonly columns: List<Column> = [],
   pub readonly row_count: Size = 0,
+  // How many of the blank cells were written as a database's null.
+  pub readonly null_count: Int = 0,
   // Every row, in the order of its cells as text, from the first column on. Whatever picks one row
   // among equals goes by this order, which is the same however the table was sorted.
   pub readonly rows_by_cells: List<Size> = [],
@@ -43,10 +45,11 @@ pub fn Sheet.empty() -> Sheet { Sheet {} }
 
 // Reads cells that are separated by tabs, commas, semicolons or bars, under a header row.
 pub fn Sheet.read(text: Str, notation: Notation = Notation {}) -> Sheet {
-  (names, cells) = split(text)
+  (names, cells, null_count) = split(text)
   Sheet {
     columns: List.filled_by(names.size, at => Column(names[at], cells[at], notation)),
     row_count: cells[0].size,
+    null_count,
     rows_by_cells: order_rows(cells),
   }
 }
@@ -77,11 +80,11 @@ pub fn Sheet.names_of(self, kind: Kind) -> List<Text> {
   @columns.filter_map(column => if column.kind == kind { column.name } else { none })
 }
 
-// Returns the columns' names, and the cells of each column.
-fn split(text: Str) -> (List<Text>, List<List<Text>>) {
+// Returns the columns' names, the cells of each column, and how many nulls were made blank.
+fn split(text: Str) -> (List<Text>, List<List<Text>>, Int) {
   claim if succeeds { result.1.size == result.0.size }
   claim if succeeds {
-    every cells in result.1 { cells.size == result.1[0].size }
+    every cells in result.1 { cells.size == result.1[0].size and has_no_nulls(cells) }
   }
 
   separator = separator_of(text)
@@ -90,10 +93,10 @@ fn split(text: Str) -> (List<Text>, List<List<Text>>) {
   if not next_row(edit reader, separator) { fail Problem.empty }
 
   names = unique_names(reader.row)
-  var cells = List.filled(names.size, List<Text>())
+  var cells = List.filled(names.size, List<Text>()), null_count = 0
   while next_row(edit reader, separator) {
     row = reader.row
-    if row.size > names.size and not are_blank(row[names.size..]) {
+    if row.size > names.size and not row[names.size..].all(cell => has_no_value(cell)) {
       fail Problem.too_wide(reader.line)
     }
 
@@ -101,12 +104,22 @@ fn split(text: Str) -> (List<Text>, List<List<Text>>) {
       fail Problem.malformed(reader.line)
     }
 
-    for at in 0..names.size { cells[at].push(unicode.trim(row.get(at) else "")) }
+    for at in 0..names.size {
+      cell = unicode.trim(row.get(at) else "")
+      if columns.is_null(cell) {
+        null_count += 1
+        cells[at].push("")
+      } else {
+        cells[at].push(cell)
+      }
+    }
   }
 
   if cells[0].is_empty() { fail Problem.no_rows }
-  (names, cells)
+  (names, cells, null_count)
 }
+
+fn has_no_value(cell: Str) -> Bool { cell.is_blank() or columns.is_null(unicode.trim(cell)) }
 
 // A spreadsheet's copy has the quotation marks in its cells just as they were typed.
 fn repair(text: Str, separator: csv.Separator) -> Text {

@@ -59,6 +59,14 @@ test "cells that don't fit their column are counted" {
   expect sheet.names_of(:text) == ["c"]
 }
 
+test "just three spellings are nulls, which still make a row, and can name a column" {
+  sheet = Sheet.read("NULL,\\N\nNull,NA\nN/A,\\n\nNULLS, null \n\\N,NULL\n,\nx,")
+  expect sheet.columns.map(column => column.name) == ["NULL", `\N`]
+  expect sheet.columns[0].cells == ["Null", "N/A", "NULLS", "", "x"]
+  expect sheet.columns[1].cells == ["NA", `\n`, "", "", ""]
+  expect sheet.null_count == 3
+}
+
 test "numbers that are too large to add up are kept as text" {
   expect Sheet.read("id\n90000000000000\n90000000000001").names_of(:number).is_empty()
 }

@@ -24,6 +24,11 @@ pub view SourcePanel() {
         <li><b>{column.name}</b> " " <span class="muted">{column.kind.label}</span></li>
       }
     </ul>
+    if state.sheet.null_count > 0 {
+      <p>
+        "{state.sheet.null_count.with_noun("cell was", "cells were")} taken as blank, since NULL, null and \\N stand for no value."
+      </p>
+    }
     <NotationFields/>
     // Those of the columns in use are under the totals.
     for column in state.sheet.columns key column.name {

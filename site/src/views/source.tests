@@ -19,6 +19,7 @@ test "the table is shown as it was pasted, with what each column holds" {
   expect tab.texts(css("tbody tr > :last-child"))
     == ["90", "50", "-4", "60.5", "20", "9", "25", "8", "1"]
   expect tab.count(css(".panel > label")) == 0
+  expect not tab.has_text(css("main"), "taken as blank")
 }
 
 test "dates and numbers that could be read two ways are read as the person says" {
