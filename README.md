@@ -120,7 +120,8 @@ the clauses.
   couldn't read. Rows are numbered from 1, below the header.
 - **Nulls.** A cell that's exactly `NULL`, `null` or `\N`, once trimmed, is a blank everywhere, and
   the Table tab says how many there were. A row made only of them is still a row, and a column's name
-  stays as written. `Null`, `NA` and `N/A` are text, since they can be real values.
+  stays as written. `Null`, `NA` and `N/A` are text, since they can be real values. A saved filter
+  that picked one of the three has blank picked. That rewords it, so its side has to be chosen again.
 - **Notation.** Day or month first, and the decimal mark, are guessed and can be changed. A column
   holds dates or numbers if some notation can read half of its filled cells so.
 - **Another table.** If anything has been entered, a paste offers to keep it, and says what it will

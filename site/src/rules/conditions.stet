@@ -78,6 +78,13 @@ pub fn Entry.finished(self) -> Condition? {
   }
 }
 
+// An entry that was saved when nulls were read as text may have picked one, which is now a blank.
+pub fn Entry.with_nulls_as_blank(self) -> Entry {
+  if @operator.operand != :values { return self }
+  picked = Set.of(@values.map(value => if columns.is_null(value) { Text("") } else { value }))
+  Entry { ..self, values: picked.keys() }
+}
+
 fn Entry.chosen_values(self) -> List<Text>? {
   if @values.is_empty() { none } else { @values.sorted() }
 }

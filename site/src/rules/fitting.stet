@@ -33,6 +33,13 @@ pub fn fitted(take setup: Setup, sheet: Sheet) -> Setup {
   fit
 }
 
+// Whether fitting removes nothing. A setup that had no date column loses nothing by getting one.
+pub fn fits(setup: Setup, sheet: Sheet) -> Bool {
+  var fit = fitted(setup, sheet)
+  if setup.date_column == both(Text("")) { fit.date_column = setup.date_column }
+  fit == setup
+}
+
 fn first_date_column(sheet: Sheet) -> Text { sheet.names_of(:date).first() else "" }
 
 fn can_count(counting: Counting, sheet: Sheet) -> Bool {

@@ -34,6 +34,12 @@ test "any setup can be totaled once it's fitted" (setup: Setup, side: Side) {
   expect fitted(fit, sheet) == fit
 }
 
+test "a setup fits a table that gains its first date column, but not one that loses it" {
+  (dated, undated) = (Sheet.read(text), Sheet.read("id\na"))
+  expect fits(fresh(undated), dated) and not fits(fresh(dated), undated)
+  expect not fits(Setup { counting: both(Counting { method: :sum, column: "gone" }) }, dated)
+}
+
 test "changing the method picks a column that it can use" {
   sheet = Sheet.read(text)
   by_paid = Counting { method: :distinct, column: "paid" }

@@ -158,6 +158,19 @@ pub fn Setup.set_entry(edit self, id: Int, side: Side, take entry: Entry) {
   @filters[at].entries.set(side, entry)
 }
 
+pub fn Setup.with_nulls_as_blank(self) -> Setup {
+  claim result.keeps_faith_with(self)
+
+  var setup = copy self
+  for side in Side.all {
+    for edit filter in setup.filters {
+      filter.entries.set(side, filter.entries.on(side).with_nulls_as_blank())
+    }
+  }
+
+  setup
+}
+
 // Gives the other side this side's wording of a clause.
 pub fn Setup.copy_across(edit self, clause: Clause, from: Side) {
   claim @keeps_faith_with(old self)

@@ -38,8 +38,7 @@ view PasteForm() {
   var chose_to_keep: Bool? = none
 
   live draft = read_draft(@text)
-  live all_fit =
-    @draft is :ready(sheet) and fitting.fitted(state.kept_setup, sheet) == state.kept_setup
+  live all_fit = @draft is :ready(sheet) and fitting.fits(state.kept_setup, sheet)
   live keeps = state.has_own_work and (@chose_to_keep else @all_fit)
 
   action open_files(files: List<File>) {
