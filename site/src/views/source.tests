@@ -122,3 +122,21 @@ test "a database's NULL is a blank, and the Table tab says how many there were" 
   tab.type("Sales: Filter on ended", "is blank")
   expect totals(tab) == "12 −8 4"
 }
+
+test "a column that mixes currencies has a warning on every tab, and in the memo" {
+  unread = "1 cell in amount couldn't be read. A row without a number adds nothing to a sum, and fails any comparison."
+  mixed = "The column amount mixes $ and €. Its numbers are added and compared as they stand."
+  cell = each("€5", "$5")
+  expected: List<Text> = if cell == "€5" { [unread, mixed] } else { [unread] }
+  var setup = Setup {}
+  setup.counting.set(:left, Counting { method: :sum, column: "amount" })
+  tab = open_with(setup, "id,amount\na,$5\nb,{cell}\nc,6 000\nd,7")
+  expect totals(tab) == "17 −13 4"
+  for stage in Stage.all {
+    tab.click(stage.label)
+    expect tab.texts(css(".hint")) == expected
+  }
+
+  ending = expected.map(warning => "Warning: {warning}").join("\n")
+  expect helpers.copied_walk(tab).ends_with("\n\n{ending}")
+}
