@@ -50,9 +50,9 @@ by shuffling generated tables, with any two ways of counting and any mix of sepa
 **The copied walk says as much as the page.** Under each step, it says how many rows counted at
 another step that difference also affects, and how many rows that cancel out. It leaves out a count of
 zero. At the end it says how many rows cancel out, and what that means. Last come the warnings that
-the page has under its totals, on unread cells, rounding and unfinished filters, each of which it
-names. This is only tested, by comparing its counts with the downloaded rows of generated tables, and
-its warnings with the page's.
+the page has under its totals, on unread cells, rounding, mixed currencies and unfinished filters,
+each of which it names. This is only tested, by comparing its counts with the downloaded rows of
+generated tables, and its warnings with the page's.
 
 **Nothing is shown by color alone.** It's proved that each kind of bar is given a pattern and a label
 that no other kind has, that the label says how its rows move and whether they're marked, and that the
@@ -122,6 +122,9 @@ the clauses.
   the Table tab says how many there were. A row made only of them is still a row, and a column's name
   stays as written. `Null`, `NA` and `N/A` are text, since they can be real values. A saved filter
   that picked one of the three has blank picked. That rewords it, so its side has to be chosen again.
+- **Currencies.** The signs $, €, £, ¥ and ₹ are ignored, so "$5" and "€5" add up to 10. A column of
+  numbers that has two or more of them gets a warning that names them, wherever unread cells get
+  theirs. A sign in an unread cell counts, and a cell with no sign doesn't.
 - **Notation.** Day or month first, and the decimal mark, are guessed and can be changed. A column
   holds dates or numbers if some notation can read half of its filled cells so.
 - **Another table.** If anything has been entered, a paste offers to keep it, and says what it will
@@ -135,7 +138,7 @@ the clauses.
 ## Questions for the owner
 
 - **Should more ways of writing a number be read?** "1 200,50", "1,20,000", "5%" and "1.5E+06" add
-  nothing, with a warning. "$5" and "€5" add up to 10, with none.
+  nothing, with a warning.
 - **Should a filter's limit follow the table's decimal mark?** It always takes a point, so "1.200"
   typed there is 1.2, even where the same cell is 1,200.
 - **Should there be a time zone?** A row belongs to the day that's written in it, so a gap that comes

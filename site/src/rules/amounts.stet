@@ -26,6 +26,11 @@ pub fn parse(cell: Str, has_decimal_comma: Bool = false) -> Parsed? {
   }
 }
 
+// The currencies' signs that are in any of these cells, in an order that sorting them can't change.
+pub fn currencies_in(cells: [Text]) -> List<Text> {
+  currency_signs.filter(sign => cells.any(cell => cell.contains(sign)))
+}
+
 // Takes off a currency's sign, and a minus sign or an accountant's parentheses.
 fn without_signs(cell: Str) -> (Bool, Text) {
   // A space is left in its place, so that "5€50" is never taken for 550.

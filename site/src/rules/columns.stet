@@ -27,6 +27,8 @@ pub type Column {
   // How many cells have something in them that isn't of the column's kind.
   pub readonly unreadable: Int = 0,
   pub readonly is_rounded: Bool = false,
+  // The signs in a column of numbers, including those in cells that couldn't be read.
+  pub readonly currencies: List<Text> = [],
   numbers: List<Amount?> = [],
   days: List<Date?> = [],
 }
@@ -49,7 +51,8 @@ pub fn Column.new(take name: Text, take cells: List<Text>, notation: Notation) -
       numbers = parsed.map(cell => cell?.amount)
       unreadable = filled - numbers.count(number => number is not none)
       is_rounded = parsed.any(cell => cell?.is_rounded else false)
-      Column { name, cells, kind: :number, unreadable, is_rounded, numbers }
+      currencies = amounts.currencies_in(cells)
+      Column { name, cells, kind: :number, unreadable, is_rounded, currencies, numbers }
     }
   }
 }

@@ -2,6 +2,7 @@
 import ./columns { Column }
 import ./setups { Setup }
 import ./sheets { Sheet }
+import ./wording
 
 pub const unfinished_filter =
   "A filter under Definitions is unfinished, so these totals don't apply it."
@@ -26,6 +27,13 @@ pub fn on_column(column: Column) -> List<Text> {
 
   if column.is_rounded {
     found.push("The numbers in {column.name} were rounded to four decimal places.")
+  }
+
+  if column.currencies.size > 1 {
+    signs = wording.list(column.currencies, "and")
+    found.push(
+      "The column {column.name} mixes {signs}. Its numbers are added and compared as they stand."
+    )
   }
 
   found
