@@ -49,9 +49,9 @@ pub fn keep_only(edit setup: Setup, side: Side, column: Str, value: Str) {
   setup.set_entry(setup.filters.size, side, Entry { operator: :one_of, values: [value] })
 }
 
-pub fn open_with(setup: Setup, text: Str = orders) -> BrowserTab {
+pub fn open_with(setup: Setup, text: Str = orders, notation: Notation = Notation {}) -> BrowserTab {
   tab = open_tab("/")
-  tab.store(:local, "table", json.encode(Source.pasted(text, Notation {})))
+  tab.store(:local, "table", json.encode(Source.pasted(text, notation)))
   tab.store(:local, "setup", json.encode(setup))
   tab.store(:local, "names", json.encode(Names {
     figure: "Customers",

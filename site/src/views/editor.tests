@@ -1,6 +1,7 @@
 import test_tabs { BrowserTab, css, role }
 import time { Date }
 import ../helpers { open_counts, open_with, totals }
+import ../rules/columns { Notation }
 import ../rules/conditions { Entry, Operator }
 import ../rules/pairs { Side }
 import ../rules/setups { Setup }
@@ -242,4 +243,25 @@ test "definitions that were saved with nulls are kept for a fresh export" {
   expect tab.is_checked("Keep the two definitions")
   tab.click("Use this table")
   expect totals(tab) == "4 +2 6"
+}
+
+fn beside_limit(tab: BrowserTab, side: Str) -> List<Text> {
+  tab.texts(css(".fields:has([aria-label='{side}: Filter on amount, number']) .hint"))
+}
+
+test "in a table with decimal commas, a limit with a point says how it was read" {
+  var setup = Setup {}
+  setup.add_filter("amount")
+  setup.set_entry(1, :left, Entry { operator: :at_least, number: "1.200" })
+  setup.set_entry(1, :right, Entry { operator: :at_least, number: "1200" })
+  table = "id;amount\na;1.200,00\nb;15,50"
+  tab = editing(open_with(setup, table, Notation { has_decimal_comma: true }))
+  expect totals(tab) == "2 −1 1"
+  expect beside_limit(tab, "Finance") == [
+    "The point is the decimal mark here, so this was read as 1.2. The table would write that as 1,2.",
+  ]
+  expect beside_limit(tab, "Sales").is_empty()
+
+  pointed = editing(open_with(setup, "id;amount\na;1,200.00\nb;15.50"))
+  expect totals(pointed) == "2 −1 1" and pointed.texts(css(".hint")).is_empty()
 }
