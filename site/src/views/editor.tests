@@ -1,6 +1,7 @@
 import test_tabs { BrowserTab, css, role }
 import time { Date }
 import ../helpers { open_counts, open_with, totals }
+import ../rules/amounts
 import ../rules/columns { Notation }
 import ../rules/conditions { Entry, Operator }
 import ../rules/pairs { Side }
@@ -264,4 +265,34 @@ test "in a table with decimal commas, a limit with a point says how it was read"
 
   pointed = editing(open_with(setup, "id;amount\na;1,200.00\nb;15.50"))
   expect totals(pointed) == "2 −1 1" and pointed.texts(css(".hint")).is_empty()
+}
+
+test "a limit with a point is explained just where cells have commas, as the number that's applied" {
+  set_time_limit(120s)
+  has_decimal_comma = each(true, false)
+  operator = each(Operator.all.filter(operator => operator.operand == :number))
+  var setup = Setup {}
+  setup.add_filter("amount")
+  setup.set_entry(1, :left, Entry { operator })
+  tab = editing(open_with(setup, "id;amount\na;1", Notation { has_decimal_comma }))
+  for number in [
+    "1200", "1.200", " -1.234 ", ".5", "1200.", "12345.678", "1.200,50", "1.200.000", "1,5",
+  ] {
+    tab.type("Finance: Filter on amount, number", number)
+    words = beside_limit(tab, "Finance").join(" ")
+    is_explained = words.contains("The point is the decimal mark here")
+    expect is_explained == (has_decimal_comma and number.has('.'))
+    match Entry { operator, number }.finished() {
+      none => expect words.starts_with("Not applied yet.") and not words.contains("read as")
+      some(
+        :at_least(limit) | :more_than(limit) | :at_most(limit) | :less_than(limit)
+      ) => if is_explained {
+        (as_typed, some(as_cell)) =
+          words.cut_text(". The table would write that as ") else panic("it isn't said")
+        expect amounts.parse(as_typed.cut_last(' ').1 else "")?.amount == limit
+        expect amounts.parse(as_cell.strip_suffix(".") else "", true)?.amount == limit
+      }
+      else => panic("that's no comparison")
+    }
+  }
 }
