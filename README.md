@@ -127,6 +127,9 @@ the clauses.
   theirs. A sign in an unread cell counts, and a cell with no sign doesn't.
 - **Notation.** Day or month first, and the decimal mark, are guessed and can be changed. A column
   holds dates or numbers if some notation can read half of its filled cells so.
+- **A filter's limit** always takes a point as its decimal mark, so that a saved definition means the
+  same over any table. If the table has a decimal comma and the limit has a point, words beside the
+  field say so, and how the limit was read: "1.200" is 1.2.
 - **Another table.** If anything has been entered, a paste offers to keep it, and says what it will
   remove. The notation is kept along with the definitions: always if it was chosen by hand, and
   otherwise unless the new cells point the other way.
@@ -139,8 +142,6 @@ the clauses.
 
 - **Should more ways of writing a number be read?** "1 200,50", "1,20,000", "5%" and "1.5E+06" add
   nothing, with a warning.
-- **Should a filter's limit follow the table's decimal mark?** It always takes a point, so "1.200"
-  typed there is 1.2, even where the same cell is 1,200.
 - **Should there be a time zone?** A row belongs to the day that's written in it, so a gap that comes
   of two reports' time zones needs a column for each.
 - **Should a spreadsheet's "Total" line be left out?** It's counted like any other row.

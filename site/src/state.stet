@@ -39,6 +39,7 @@ pub live source = @saved_source.value
 pub live is_table_unsaved = @saved_source.has_failed
 pub live names = @saved_names.value
 pub live sheet = sheet_from(@source)
+pub live notation = if @source is :pasted(_, chosen) { chosen } else { Notation {} }
 pub live kept_setup = @saved_setup.value.with_nulls_as_blank()
 pub live setup = fitting.fitted(@kept_setup, @sheet)
 pub live comparison = Comparison(@setup, @sheet)

@@ -67,10 +67,10 @@ pub fn Entry.finished(self) -> Condition? {
     :none_of => Condition.none_of(try @chosen_values())
     :contains => Condition.contains(try @search_text())
     :lacks => Condition.lacks(try @search_text())
-    :at_least => Condition.at_least(try Amount.read(@number.trim()))
-    :more_than => Condition.more_than(try Amount.read(@number.trim()))
-    :at_most => Condition.at_most(try Amount.read(@number.trim()))
-    :less_than => Condition.less_than(try Amount.read(@number.trim()))
+    :at_least => Condition.at_least(try @limit())
+    :more_than => Condition.more_than(try @limit())
+    :at_most => Condition.at_most(try @limit())
+    :less_than => Condition.less_than(try @limit())
     :on_or_after => Condition.on_or_after(try @date)
     :on_or_before => Condition.on_or_before(try @date)
     :blank => Condition.one_of([""])
@@ -84,6 +84,10 @@ pub fn Entry.with_nulls_as_blank(self) -> Entry {
   picked = Set.of(@values.map(value => if columns.is_null(value) { Text("") } else { value }))
   Entry { ..self, values: picked.keys() }
 }
+
+// Its decimal mark is a point whatever the table's is, so that a saved definition keeps its
+// meaning.
+pub fn Entry.limit(self) -> Amount? { Amount.read(@number.trim()) }
 
 fn Entry.chosen_values(self) -> List<Text>? {
   if @values.is_empty() { none } else { @values.sorted() }

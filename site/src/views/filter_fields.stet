@@ -1,6 +1,7 @@
 // The fields for what one side asks of one column.
 import text_search
 import widgets/combobox { MultiSelect, Option }
+import ../rules/amounts { Amount }
 import ../rules/conditions { Entry, Operand, Operator, suits }
 import ../state
 import ./hints { Hint }
@@ -49,6 +50,17 @@ pub view FilterFields(column: Str, entry: Entry, label: Str, on.change: Entry) {
   if entry.finished() is none {
     <Hint>"Not applied yet. {what_is_missing(entry.operator.operand)}"</Hint>
   }
+  if entry.operator.operand == :number
+      and entry.number.has('.')
+      and state.notation.has_decimal_comma {
+    <Hint>"The point is the decimal mark here, so {reading_of(entry.limit())}."</Hint>
+  }
+}
+
+// By itself, "read as 1.234" would look like a thousand and more to someone who writes commas.
+fn reading_of(limit: Amount?) -> Text {
+  digits = amounts.show(limit else return "this couldn't be read").replace(",", "")
+  "this was read as {digits}. The table would write that as {digits.replace(".", ",")}"
 }
 
 table what_is_missing(operand: Operand) -> Str {

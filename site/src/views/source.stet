@@ -50,16 +50,15 @@ action forget() {
 
 // Each choice is offered only if some cell depends on it.
 pub view NotationFields() {
-  live notation = if state.source is :pasted(_, chosen) { chosen } else { Notation {} }
-  live date = state.sheet.ambiguous_date(@notation.is_day_first)
-  live number = state.sheet.ambiguous_number(@notation.has_decimal_comma)
+  live date = state.sheet.ambiguous_date(state.notation.is_day_first)
+  live number = state.sheet.ambiguous_number(state.notation.has_decimal_comma)
 
   if @date is some(cell) {
     <label>
       <input
         type="checkbox"
-        checked={@notation.is_day_first}
-        on.change={state.set_notation(Notation { ..@notation, is_day_first: checked })}
+        checked={state.notation.is_day_first}
+        on.change={state.set_notation(Notation { ..state.notation, is_day_first: checked })}
       />
       "The day comes before the month, in dates such as {cell}"
     </label>
@@ -68,8 +67,8 @@ pub view NotationFields() {
     <label>
       <input
         type="checkbox"
-        checked={@notation.has_decimal_comma}
-        on.change={state.set_notation(Notation { ..@notation, has_decimal_comma: checked })}
+        checked={state.notation.has_decimal_comma}
+        on.change={state.set_notation(Notation { ..state.notation, has_decimal_comma: checked })}
       />
       "The comma is the decimal mark, in numbers such as {cell}"
     </label>
