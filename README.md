@@ -96,7 +96,8 @@ the clauses.
 - **Rows that cancel out.** One difference may let a row in, and another leave it out again. Showing
   both would count it twice, so it's in no step, and is listed as canceling out. A figure partway
   down the walk may therefore differ from the total of a definition with just those clauses changed.
-  The Agreement tab gives the total of any mix.
+  The Agreement tab gives the total of any mix. A row that goes with a gained or lost customer is
+  listed at her step and adds nothing, so the copied walk has it in neither of its two counts.
 - **Customers with several rows.** One row stands for her, and the others are listed with it. If
   both reports count the same column in the same way, and both count her, she's in no step, whichever
   rows they kept. The page prefers a row that can stand for her in both totals, and of those one that
@@ -104,20 +105,29 @@ the clauses.
   count her, it's a row that stands for someone in the other total, if she has one. **A tie goes to
   the row whose cells come first as text,** read from the left-hand column on. Text is compared a
   character at a time, so "10" is before "9", and "Z" before "a".
+- **Ids against emails.** They aren't paired as fully as they could be. The rows `a,x`, `a,y` and `b,x`
+  show one lost and one gained, where another pairing would show none. So where the two reports count
+  different columns, respelling a value can change the steps, though never the totals.
+- **Case.** If only one report ignores it, one of "ann" and "ANN" is lost or gained.
 - **Rows that the two ways of counting value differently,** as with two sums, or a count and a sum.
   A row that's in only one total is gained or lost at that report's amount, and the way of counting is
   one of the differences that affect it. If it's the only one, as when both reports keep a row whose
   amount is zero in one of them, no order could matter, and the row isn't marked. A row that's in both
   totals is "recounted", at the step for the way of counting. It's marked if some mix of the other
-  clauses would leave it out, as one report's date column may with the other's period.
+  clauses would leave it out, as one report's date column may with the other's period. A row that only
+  the way of counting affects is never marked.
 - **Separators.** Cells are split at the tab, semicolon, comma or bar that's in the header. If it has
   several, it's the tab if most lines have one, and otherwise the one that the most rows fit. A
   spreadsheet's copy is refused if a stray quotation mark would run its cells or rows together.
 - **Cells.** They're trimmed. "Is one of" matches exactly. "Contains" ignores case, and shows its text
   in small letters, with σ for ς. A blank isn't counted as a value. A period includes both its ends,
-  and a row with no date is outside it. A time after a date is ignored. Numbers are rounded to four
-  decimals. Under the totals, the page says when a column in use was rounded or has cells that it
-  couldn't read. Rows are numbered from 1, below the header.
+  and a row with no date is outside it. Rows are numbered from 1, below the header. A spreadsheet's
+  "Total" line is a row like any other.
+- **Times.** There are no time zones. A time after a date is ignored, and a row belongs to the day
+  that's written in it, so a gap that comes of two reports' time zones needs a column for each.
+- **Numbers.** They're rounded to four decimals. "1 200,50", "1,20,000", "5%" and "1.5E+06" are unread,
+  and add nothing. Under the totals, the page says when a column in use was rounded or has cells that
+  it couldn't read. The Table tab says so of the other columns.
 - **Nulls.** A cell that's exactly `NULL`, `null` or `\N`, once trimmed, is a blank everywhere, and
   the Table tab says how many there were. A row made only of them is still a row, and a column's name
   stays as written. `Null`, `NA` and `N/A` are text, since they can be real values. A saved filter
@@ -137,17 +147,6 @@ the clauses.
   a quarter of one. An edit can take ten seconds or more if two dozen filters differ, and each value
   that's counted has hundreds of rows. A browser keeps about 5 MB, so a larger table has to be pasted
   again after a reload, though its definitions are kept.
-
-## Questions for the owner
-
-- **Should more ways of writing a number be read?** "1 200,50", "1,20,000", "5%" and "1.5E+06" add
-  nothing, with a warning.
-- **Should there be a time zone?** A row belongs to the day that's written in it, so a gap that comes
-  of two reports' time zones needs a column for each.
-- **Should a spreadsheet's "Total" line be left out?** It's counted like any other row.
-- **Should ids and emails be paired as fully as they can be?** The rows `a,x`, `a,y` and `b,x` show
-  one lost and one gained, where another pairing would show none. So where the two reports count
-  different columns, respelling a value can change the steps, though never the totals.
 
 ## The code
 

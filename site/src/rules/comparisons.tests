@@ -280,6 +280,19 @@ test "a row that one report has is gained at that report's amount" {
   expect found.walk.steps.map(step => step.change()) == [3, 6, -2]
 }
 
+test "if only one report ignores case, one spelling is lost, and a Total line is like any row" {
+  counting = Pair {
+    left: Counting { method: :distinct, column: "id" },
+    right: Counting { method: :distinct_any_case, column: "id" },
+  }
+
+  expect Comparison(Setup { counting }, Sheet.read("id\nann\nANN\nTotal")).walk.shares == [
+    Share { left: 1, right: 0, step: 0 },
+    Share { left: 1, right: 1 },
+    Share { left: 1, right: 1 },
+  ]
+}
+
 // A few customers with many rows each, under as many tangled filters as the page allows, is a
 // hard case for finding a row's causes.
 test "the most filters there can be are walked, and add up" {

@@ -35,6 +35,13 @@ test "a column of numbers has a warning that names its currencies, if it has two
   }
 }
 
+test "numbers that are spaced, in lakhs, in percent or with an exponent are unread, with a warning" {
+  cell = each("1 200,50", "1,20,000", "5%", "1.5E+06")
+  column = Column("net", ["7", cell], Notation { has_decimal_comma: each(false, true) })
+  expect column.amount(1) is none
+  expect on_column(column)[0].starts_with("1 cell in net couldn't be read. ")
+}
+
 test "the warning is the same in any order of the rows, and text has none" {
   cells: List<Text> = ["£1", "$2", "3 €"]
   expect mixing_in(cells)[0].starts_with("The column net mixes $, € and £. ")
