@@ -51,8 +51,8 @@ by shuffling generated tables, with any two ways of counting and any mix of sepa
 another step that difference also affects, and how many rows that cancel out. It leaves out a count of
 zero. At the end it says how many rows cancel out, and what that means. Last come the warnings that
 the page has under its totals, on unread cells, rounding, mixed currencies and unfinished filters,
-each of which it names. This is only tested, by comparing its counts with the downloaded rows of
-generated tables, and its warnings with the page's.
+with the report and the title of each such filter. This is only tested, by comparing its counts with
+the downloaded rows of generated tables, and its warnings with the page's.
 
 **Nothing is shown by color alone.** It's proved that each kind of bar is given a pattern and a label
 that no other kind has, that the label says how its rows move and whether they're marked, and that the
@@ -81,13 +81,13 @@ cookie, connect to a peer, or put data in the address of a link or a picture. It
 style sheets.
 
 The proofs are about calls that return. They begin with the cells, numbers and dates as they were
-read, and end before the page is drawn. Reading the table is only tested, apart from proofs that every
-column has a cell for every row, and holds dates, numbers or text alike in every notation. Page tests
-read back the figures, the lists and the positions of the bars, and compare them with answers that
-were worked out by hand. The rules are also compared with a separate model, on generated tables of
-seven rows and three filters. Those use all 13 operators, may put several filters on one column, and
-have any two ways of counting. The model picks its own row for each customer, and tries every mix of
-the clauses.
+read, and end before the page is drawn. Reading the table is only tested, apart from proofs that
+every column has a cell for every row, has no NULL, and holds dates, numbers or text alike in every
+notation. Page tests read back the figures, the lists and the positions of the bars, and compare them
+with answers that were worked out by hand. The rules are also compared with a separate model, on
+generated tables of seven rows and three filters. Those use all 13 operators, may put several filters
+on one column, and have any two ways of counting. The model picks its own row for each customer, and
+tries every mix of the clauses.
 
 ## Where the brief was silent
 
