@@ -89,6 +89,28 @@ generated tables of seven rows and three filters. Those use all 13 operators, ma
 on one column, and have any two ways of counting. The model picks its own row for each customer, and
 tries every mix of the clauses.
 
+## "Or" and thresholds
+
+- **Or.** Either side of a filter can have further conditions, each on any column, and a row passes if
+  any one holds. The filter is still one clause, and keeps its title. The same conditions reordered or
+  repeated aren't a difference. While one is unfinished, that side's whole filter keeps everything. So
+  it does if its first condition is "is anything", and words beside it say so.
+- **A threshold** groups the rows by a column, exactly or ignoring case, and measures each group by its
+  rows, its different values in a column or its sum of one. The measure is taken over the rows that
+  pass the same definition's filters and period, and those rows stay if it meets the limit. A row
+  that's blank in the grouping column is left out. Different values are matched exactly, and a blank
+  isn't one. A group with no numbers sums to 0. The limit is read as a filter's is, and without one the
+  threshold isn't applied, and is warned of.
+- **In the walk,** the threshold is one clause. Until it's dragged, it comes just before the way of
+  counting. Every mix of clauses measures the groups afresh, so a filter can move a row that it never
+  refuses. With a threshold and more than ten differences, there's no walk, but just the totals and
+  the agreement.
+- **A row that a threshold leaves out** says so, with its group's measure or that it has no group. A
+  row that a filter or the period refuses never reaches the threshold, and names only those.
+- **Another table** that lacks a column of either side's "or" or threshold costs that clause on both
+  sides, and the paste names the column and the clause. If the column is there but no longer holds
+  numbers or dates, only the side that needed them is cleared, as with a plain filter.
+
 ## Where the brief was silent
 
 - **Which step gets a row.** The last one that changes whether the row counts. For a single row and
