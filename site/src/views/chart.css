@@ -1,4 +1,5 @@
-.chart { --label-room: 12.5rem; font-variant-numeric: tabular-nums }
+/* The longest label has to fit on one line, even beside the bar that ends farthest along. */
+.chart { --label-room: max(12.5rem, 0.55rem + 0.42rem * var(--longest-label)); font-variant-numeric: tabular-nums }
 
 /* The steps are lines of one ledger, and not cards, so that their bars share a scale with the totals'. */
 .steps { gap: 0; margin: 0; padding: 0 }
@@ -7,7 +8,7 @@
 
 .line {
   display: grid;
-  grid-template-columns: minmax(0, 23rem) minmax(0, 1fr) var(--figure-width) var(--figure-width);
+  grid-template-columns: minmax(0, 21rem) minmax(calc(var(--label-room) + 6rem), 1fr) var(--figure-width) var(--figure-width);
   grid-template-areas: "about track change running";
   align-items: center;
   column-gap: 1rem;

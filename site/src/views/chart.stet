@@ -5,7 +5,7 @@ import ../rules/charts { Lane, Scale }
 import ../rules/marks
 import ../rules/pairs { Side }
 import ../rules/setups { Clause }
-import ../rules/walks { Step }
+import ../rules/walks { Part, Step }
 import ../rules/wording
 import ../state
 import ./rows
@@ -15,7 +15,7 @@ import ./swatches { Swatch }
 live scale = Scale(state.comparison.walk)
 
 pub view Chart() {
-  <div class="chart">
+  <div class="chart" style.--longest-label="{longest_label()}">
     <div class="line heads" aria-hidden="true">
       <span>"Difference"</span>
       <span class="track">"Rows gained and lost"</span>
@@ -116,11 +116,7 @@ view LaneBar(lane: Lane) {
   bar = @scale.bar(lane.from, lane.to)
 
   <div class="lane" style.--end="{bar.left + bar.width}%">
-    <span class="lane-label">
-      <b>{lane.part.rows.with_commas()}</b>
-      " {marks.label(lane.part.kind)}"
-      if state.adds_amounts { " ({state.show_change(lane.part.amount)})" }
-    </span>
+    <span class="lane-label"><b>{lane.part.rows.with_commas()}</b>{words_for(lane.part)}</span>
     <Swatch
       kind={lane.part.kind}
       class="bar"
@@ -128,6 +124,18 @@ view LaneBar(lane: Lane) {
       style.width="{bar.width}%"
     />
   </div>
+}
+
+// What comes after the number of rows in a bar's label.
+fn words_for(part: Part) -> Text {
+  amount: Text = if state.adds_amounts { " ({state.show_change(part.amount)})" } else { "" }
+  " {marks.label(part.kind)}{amount}"
+}
+
+// The style sheet keeps room beside the bars for this many characters.
+fn longest_label() -> Int {
+  parts = state.comparison.walk.steps.flat_map(step => step.parts).filter(part => part.rows > 0)
+  parts.map(part => "{part.rows.with_commas()}{words_for(part)}".char_count()).max() else 0
 }
 
 // The line that carries the running total from one bar to the next.

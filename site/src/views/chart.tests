@@ -76,3 +76,29 @@ test "a difference that moves no rows says so" {
   expect tab.texts(css(".lane-label")) == ["no rows move"]
   expect tab.texts(css(".equation")) == ["9 + 0 = 9"]
 }
+
+fn expect_room_for_labels(tab: test_tabs.BrowserTab) {
+  for width in [1280, 1000] {
+    tab.resize(width, 900)
+    figures = tab.bounding_boxes(css(".step .change"))[0].x
+    for label in tab.bounding_boxes(css(".lane-label")) {
+      expect label.height < 16.0 and label.x + label.width <= figures
+    }
+
+    expect not tab.overflows_horizontally(css("html"))
+  }
+}
+
+test "every label in the revenue example has a line to itself" {
+  tab = test_tabs.open_tab("/")
+  tab.click("Examples")
+  tab.click("Fourth-quarter revenue")
+  expect tab.texts(css(".lane-label")).has("8 gained, depends on order (+512.00)")
+  expect_room_for_labels(tab)
+}
+
+test "a label in the millions has room too, at the far end of the chart" {
+  tab = open_sums(helpers.orders.replace(",20,20", ",12345678.91,20"))
+  expect tab.texts(css(".lane-label")).has("1 gained, depends on order (+12,345,678.91)")
+  expect_room_for_labels(tab)
+}
