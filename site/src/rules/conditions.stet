@@ -57,9 +57,7 @@ pub type Condition =
   | on_or_after(Date)
   | on_or_before(Date)
 
-// An entry that's unfinished filters nothing. Entries that mean the same give equal conditions.
-pub fn Entry.condition(self) -> Condition { @finished() else :anything }
-
+// Entries that mean the same give equal conditions.
 pub fn Entry.finished(self) -> Condition? {
   match @operator {
     :anything => Condition.anything

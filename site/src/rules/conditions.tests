@@ -1,11 +1,14 @@
 import ./columns { Notation }
+import ./pairs { both }
+import ./setups { Filter }
 
 // The cells that an entry accepts, joined by bars.
 fn accepted(entry: Entry, take cells: List<Text>) -> Text {
   column = Column("c", cells, Notation {})
+  required = Filter { id: 1, column: "c", entries: both(entry) }.requirement(:left)
   var kept = List<Text>()
   for row, cell in column.cells {
-    if entry.condition().accepts(column, row) { kept.push(cell) }
+    if required.any_of[0].condition.accepts(column, row) { kept.push(cell) }
   }
 
   kept.join("|")
@@ -44,7 +47,7 @@ test "an unfinished entry filters nothing" (operator: Operator) {
 
 test "the order that values were picked in is no difference" {
   first = Entry { operator: :one_of, values: ["a", "b"], text: "left over" }
-  expect first.condition() == Entry { operator: :one_of, values: ["b", "a"] }.condition()
+  expect first.finished() == Entry { operator: :one_of, values: ["b", "a"] }.finished()
 }
 
 // A capital sigma has one small form at the end of a word, and another inside one.

@@ -33,14 +33,37 @@ pub fn Period.keeps(self, sheet: Sheet, date_column: Str) -> List<Bool> {
   List.filled_by(sheet.row_count, row => @includes(column.date(row)))
 }
 
-pub data Requirement { column: Text, condition: Condition }
+pub data Criterion { column: Text, condition: Condition }
+
+// What one side of a filter asks. A row passes if any one of these holds.
+pub data Requirement { any_of: List<Criterion> }
+
+pub fn Requirement.new(column: Str, take condition: Condition) -> Requirement {
+  Requirement { any_of: [Criterion { column, condition }] }
+}
+
+pub fn Requirement.allows_anything(self) -> Bool {
+  @any_of.any(criterion => criterion.condition == :anything)
+}
+
+// The order of the criteria only matters to the words.
+pub fn Requirement.is_same_as(self, other: Requirement) -> Bool {
+  @any_of.all(criterion => other.any_of.has(criterion))
+    and other.any_of.all(criterion => @any_of.has(criterion))
+}
 
 pub fn Requirement.keeps(self, sheet: Sheet) -> List<Bool> {
   claim result.size == sheet.row_count
   claim every row, is_kept in result { is_kept == meanings.passes(row, self, sheet) }
 
-  column = sheet.column(@column)
-  List.filled_by(sheet.row_count, row => @condition.accepts(column, row))
+  var kept = List.filled(sheet.row_count, false)
+  for criterion in @any_of {
+    column = sheet.column(criterion.column)
+    kept =
+      List.filled_by(sheet.row_count, row => kept[row] or criterion.condition.accepts(column, row))
+  }
+
+  kept
 }
 
 pub data Definition {

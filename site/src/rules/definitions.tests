@@ -35,8 +35,8 @@ test rows_within {
 }
 
 test "a customer counts if one row meets every requirement, and not if each row meets some" {
-  is_trial = Requirement { column: "status", condition: :one_of(["trial"]) }
-  has_paid = Requirement { column: "amount", condition: :more_than(0) }
+  is_trial = Requirement("status", :one_of(["trial"]))
+  has_paid = Requirement("amount", :more_than(0))
   customers = Counting { method: :distinct, column: "customer" }
   expect total_of(Definition { requirements: [is_trial], counting: customers }) == 1
   expect total_of(Definition { requirements: [is_trial, has_paid], counting: customers }) == 0

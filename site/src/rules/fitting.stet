@@ -3,7 +3,7 @@ import ./conditions { Entry, suits }
 import ./counting { Counting, Method }
 import ./definitions { Period }
 import ./pairs { Side, both }
-import ./setups { Setup }
+import ./setups { Filter, Setup }
 import ./sheets { Sheet }
 
 // Both sides count every row.
@@ -14,11 +14,12 @@ pub fn fitted(take setup: Setup, sheet: Sheet) -> Setup {
   claim result.keeps_faith_with(old setup)
 
   var fit = setup
-  fit.filters.retain(filter => sheet.find(filter.column) is not none)
+  fit.filters.retain(filter => lacking(filter.columns(), sheet).is_empty())
   for side in Side.all {
     for edit filter in fit.filters {
-      if not suits(filter.entries.on(side).operator.operand, sheet.column(filter.column).kind) {
+      if not can_filter(filter, side, sheet) {
         filter.entries.set(side, Entry {})
+        filter.set_alternatives(side, [])
       }
     }
 
@@ -38,6 +39,19 @@ pub fn fits(setup: Setup, sheet: Sheet) -> Bool {
   var fit = fitted(setup, sheet)
   if setup.date_column == both(Text("")) { fit.date_column = setup.date_column }
   fit == setup
+}
+
+fn lacking(columns: [Text], sheet: Sheet) -> List<Text> {
+  columns.filter(column => sheet.find(column) is none)
+}
+
+fn can_filter(filter: Filter, side: Side, sheet: Sheet) -> Bool {
+  can_ask(filter.entries.on(side), filter.column, sheet)
+    and filter.alternatives.on(side).all(other => can_ask(other.entry, other.column, sheet))
+}
+
+fn can_ask(entry: Entry, column: Str, sheet: Sheet) -> Bool {
+  suits(entry.operator.operand, sheet.column(column).kind)
 }
 
 fn first_date_column(sheet: Sheet) -> Text { sheet.names_of(:date).first() else "" }

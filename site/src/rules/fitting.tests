@@ -27,6 +27,19 @@ test "clauses that the table can't run are dropped, and the others are kept" {
   expect fit.counting == Pair { left: setup.counting.left, right: Counting {} }
 }
 
+test "a filter goes whole with a column of its or, and one side goes if it can't be compared" {
+  column = each("gone", "id")
+  var setup = Setup {}
+  setup.add_filter("paid")
+  for side in Side.all { setup.set_entry(1, side, Entry { operator: :blank }) }
+  entry = Entry { operator: :at_least, number: "1" }
+  setup.set_alternatives(1, :right, [setups.Alternative { column, entry }])
+
+  filters = fitted(setup, Sheet.read(text)).filters
+  entries = Pair { left: Entry { operator: :blank }, right: Entry {} }
+  expect filters == if column == "gone" { [] } else { [Filter { id: 1, column: "paid", entries }] }
+}
+
 test "any setup can be totaled once it's fitted" (setup: Setup, side: Side) {
   sheet = Sheet.read(text)
   fit = fitted(setup, sheet)

@@ -40,7 +40,9 @@ pub spec fn is_within(cell: Cell, period: Period) -> Bool {
 }
 
 pub spec fn passes(row: Int, requirement: Requirement, sheet: Sheet) -> Bool {
-  meets(cell_at(sheet, requirement.column, row), requirement.condition)
+  any criterion in requirement.any_of {
+    meets(cell_at(sheet, criterion.column, row), criterion.condition)
+  }
 }
 
 pub spec fn is_kept(row: Int, definition: Definition, sheet: Sheet) -> Bool {

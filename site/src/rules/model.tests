@@ -5,7 +5,7 @@ import ./conditions { Entry, Operator }
 import ./counting { Counting, Method }
 import ./definitions { Period }
 import ./pairs { Pair, Side }
-import ./setups { Clause, Setup }
+import ./setups { Alternative, Clause, Setup }
 import ./sheets { Sheet }
 
 // Few values, so that generated rows share customers and generated filters overlap.
@@ -16,7 +16,19 @@ pub data Row { names: [Name; 2], tags: [Few; 3], days: [Few?; 2], amounts: [Sum?
 
 // What one side asks in a filter. The numbers pick from the values that its column can have.
 pub data Ask { operator: Operator, pick: Few, other_pick: Few? }
-pub data Choices { asks: [Ask?; 3], day: Bool, from: Few?, to: Few?, method: Method, second: Bool }
+
+// A further condition of a filter.
+pub data Or { field: Field, ask: Ask }
+
+pub data Choices {
+  asks: [Ask?; 3],
+  ors: [[Or?; 2]; 3],
+  day: Bool,
+  from: Few?,
+  to: Few?,
+  method: Method,
+  second: Bool,
+}
 
 pub data World {
   rows: [Row; 7],
@@ -26,6 +38,7 @@ pub data World {
   counts_alike: Bool,
   // Many operators refuse most rows. These filters each refuse one tag, and leave more to overlap.
   only_refuses_tags: Bool,
+  has_ors: Bool,
 }
 
 // The three filters come first, and a mix has a side for each of these, in this order.
@@ -78,6 +91,7 @@ pub fn World.choices(self, side: Side) -> Choices {
     (choices.method, choices.second) = (@left.method, @left.second)
   }
 
+  if not @has_ors { choices.ors = [[none; 2]; 3] }
   for edit ask in choices.asks {
     if @only_refuses_tags and ask is some(asked) {
       ask = Ask { operator: :none_of, pick: asked.pick, other_pick: none }
@@ -100,6 +114,20 @@ pub fn World.field(self, filter: Size) -> Field {
   }
 
   @fields[filter]
+}
+
+// It's on a column that suits its operator, which is never "is anything".
+fn Or.suited(self) -> Or {
+  match @ask.operator.operand {
+    :number => Or { ..self, field: [Field.amount0, :amount1][Int(@field) % 2] }
+    :date => Or { ..self, field: [Field.day0, :day1][Int(@field) % 2] }
+    _ if @ask.operator == :anything => Or { ..self, ask: Ask { ..@ask, operator: :one_of } }
+    else => self
+  }
+}
+
+fn Choices.ors_in(self, filter: Size) -> List<Or> {
+  @ors[filter].filter_map(drawn => drawn?.suited())
 }
 
 fn Ask.values(self, field: Field) -> List<Text> {
@@ -167,6 +195,10 @@ pub fn World.setup(self) -> Setup {
       if ask is some(asked) {
         setup.set_entry(filter + 1, side, asked.entry(@field(filter)))
       }
+
+      setup.set_alternatives(filter + 1, side, choices.ors_in(filter).map(other => {
+        Alternative { column: other.field.name, entry: other.ask.entry(other.field) }
+      }))
     }
 
     setup.date_column.set(side, "day{Int(choices.day)}")
@@ -183,6 +215,7 @@ pub fn World.mix(self, sides: [Side]) -> Choices {
   from = sides.map(side => @choices(side))
   Choices {
     asks: [from[0].asks[0], from[1].asks[1], from[2].asks[2]],
+    ors: [from[0].ors[0], from[1].ors[1], from[2].ors[2]],
     day: from[3].day,
     from: from[4].from,
     to: from[4].to,
@@ -195,6 +228,7 @@ pub fn World.mix(self, sides: [Side]) -> Choices {
 pub fn World.refusals(self, row: Row, choices: Choices) -> List<Clause> {
   var found = List<Clause>()
   for filter, ask in choices.asks {
+    if choices.ors_in(filter).any(other => other.ask.accepts(other.field, row)) { continue }
     if ask is some(asked) and not asked.accepts(@field(filter), row) { found.push(clauses[filter]) }
   }
 

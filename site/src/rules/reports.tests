@@ -4,7 +4,7 @@ import ./definitions { Requirement }
 const orders = "id,plan\nann,trial\nann,paid\nbo,trial\nbo,free\ncy,free\ncy,paid\ndi,none\n,paid"
 
 fn report(take plans: List<Text>, method: counting.Method) -> Report {
-  requirement = Requirement { column: "plan", condition: :one_of(plans) }
+  requirement = Requirement("plan", :one_of(plans))
   counting = Counting { method, column: "id" }
   Report(Definition { requirements: [requirement], counting }, Sheet.read(orders))
 }

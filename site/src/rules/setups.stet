@@ -2,7 +2,7 @@
 import json { Json }
 import ./conditions { Entry }
 import ./counting { Counting }
-import ./definitions { Definition, Period, Requirement }
+import ./definitions { Criterion, Definition, Period, Requirement }
 import ./pairs { Pair, Side, both }
 
 // A walk gives each difference a bit of an Int, which this leaves room for.
@@ -10,10 +10,47 @@ pub const max_filters = 24
 
 pub type Clause = filter(id: Int) | date_column | period | counting
 
-pub data Filter { key id: Int, column: Text, entries: Pair<Entry> = both(Entry {}) }
+// A further condition of a filter, which comes after an "or".
+pub data Alternative { column: Text, entry: Entry }
 
+pub data Filter {
+  key id: Int,
+  column: Text,
+  // Each side's first condition. The side that's agreed here is that of the whole filter.
+  entries: Pair<Entry> = both(Entry {}),
+  alternatives: Pair<List<Alternative>> = Pair { left: [], right: [] },
+}
+
+// While any of a side's conditions is unfinished, that side filters nothing.
 pub fn Filter.requirement(self, side: Side) -> Requirement {
-  Requirement { column: @column, condition: @entries.on(side).condition() }
+  if @finished(side) is some(required) and not required.allows_anything() { return required }
+  Requirement(@column, :anything)
+}
+
+fn Filter.finished(self, side: Side) -> Requirement? {
+  var required = Requirement(@column, try @entries.on(side).finished())
+  for alternative in @alternatives.on(side) {
+    criterion = Criterion {
+      column: alternative.column,
+      condition: try alternative.entry.finished(),
+    }
+
+    if not required.any_of.has(criterion) { required.any_of.push(criterion) }
+  }
+
+  required
+}
+
+pub fn Filter.differs(self) -> Bool { not @requirement(:left).is_same_as(@requirement(:right)) }
+
+pub fn Filter.columns(self) -> List<Text> {
+  [@column] + (@alternatives.left + @alternatives.right).map(alternative => alternative.column)
+}
+
+pub fn Filter.set_alternatives(edit self, side: Side, take alternatives: List<Alternative>) {
+  if @alternatives.on(side) == alternatives { return }
+  @alternatives.set(side, alternatives)
+  @entries.agreed = none
 }
 
 pub type Filters = List<Filter> where it.size <= max_filters and have_own_ids(it)
@@ -50,7 +87,7 @@ pub fn Setup.filter(self, id: Int) -> read Filter? {
 // The columns that either side reads in a clause.
 pub fn Setup.columns_in(self, clause: Clause) -> List<Text> {
   match clause {
-    :filter(id) => [(@filter(id) else return []).column]
+    :filter(id) => (@filter(id) else return []).columns()
     :date_column | :period => [@date_column.left, @date_column.right]
     :counting => [@counting.left.column, @counting.right.column]
   }
@@ -60,8 +97,7 @@ pub fn Setup.used_columns(self) -> List<Text> { @clauses().flat_map(clause => @c
 
 pub fn Setup.differs(self, clause: Clause) -> Bool {
   match clause {
-    :filter(id) =>
-      @filter(id) is some(filter) and filter.requirement(:left) != filter.requirement(:right)
+    :filter(id) => @filter(id) is some(filter) and filter.differs()
     :date_column => @date_column.left != @date_column.right
     :period => @period.left != @period.right
     :counting => @counting.left != @counting.right
@@ -70,7 +106,7 @@ pub fn Setup.differs(self, clause: Clause) -> Bool {
 
 // A filter that's half filled lets through rows that it may be meant to stop.
 pub fn Setup.unfinished_filters(self, side: Side) -> List<Filter> {
-  @filters.filter(filter => filter.entries.on(side).finished() is none)
+  @filters.filter(filter => filter.finished(side) is none)
 }
 
 pub fn Setup.has_unfinished_filter(self) -> Bool {
@@ -78,9 +114,7 @@ pub fn Setup.has_unfinished_filter(self) -> Bool {
 }
 
 pub spec fn Setup.differs_just_in(self, found: [Clause]) -> Bool {
-  (every filter in @filters {
-    found.has(:filter(filter.id)) == (filter.requirement(:left) != filter.requirement(:right))
-  })
+  (every filter in @filters { found.has(:filter(filter.id)) == filter.differs() })
     and found.has(:date_column) == (@date_column.left != @date_column.right)
     and found.has(:period) == (@period.left != @period.right)
     and found.has(:counting) == (@counting.left != @counting.right)
@@ -122,6 +156,7 @@ pub spec fn Setup.is_worded_as(self, other: Setup) -> Bool {
       filter.id == other.filters[at].id
         and filter.column == other.filters[at].column
         and filter.entries.is_worded_as(other.filters[at].entries)
+        and filter.alternatives.is_worded_as(other.filters[at].alternatives)
     })
     and @date_column.is_worded_as(other.date_column)
     and @period.is_worded_as(other.period)
@@ -158,6 +193,18 @@ pub fn Setup.set_entry(edit self, id: Int, side: Side, take entry: Entry) {
   @filters[at].entries.set(side, entry)
 }
 
+pub fn Setup.set_alternatives(
+  edit self,
+  id: Int,
+  side: Side,
+  take alternatives: List<Alternative>,
+) {
+  claim @keeps_faith_with(old self)
+
+  at = @filters.find_where(filter => filter.id == id) else return
+  @filters[at].set_alternatives(side, alternatives)
+}
+
 pub fn Setup.with_nulls_as_blank(self) -> Setup {
   claim result.keeps_faith_with(self)
 
@@ -177,7 +224,11 @@ pub fn Setup.copy_across(edit self, clause: Clause, from: Side) {
 
   to = from.other()
   match clause {
-    :filter(id) => @set_entry(id, to, (@filter(id) else return).entries.on(from))
+    :filter(id) => {
+      filter = copy (@filter(id) else return)
+      @set_entry(id, to, filter.entries.on(from))
+      @set_alternatives(id, to, filter.alternatives.on(from))
+    }
     :date_column => @date_column.set(to, @date_column.on(from))
     :period => @period.set(to, @period.on(from))
     :counting => @counting.set(to, @counting.on(from))

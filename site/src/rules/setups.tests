@@ -48,3 +48,30 @@ test "copying a clause across gives both sides its wording, and leaves the other
   expect after.definition(from) == before.definition(from)
   expect after.differences() == before.differences().filter(other => other != clause)
 }
+
+const is_blank = Alternative { column: "ended", entry: Entry { operator: :blank } }
+const is_soon = Alternative { column: "ended", entry: Entry { operator: :contains, text: "soon" } }
+const is_large = Alternative { column: "seats", entry: Entry { operator: :at_least, number: "5" } }
+
+fn asking(left: [Alternative], right: [Alternative]) -> Setup {
+  entries = Pair { left: left[0].entry, right: right[0].entry }
+  alternatives: Pair<List<Alternative>> = Pair { left: left[1..], right: right[1..] }
+  Setup { filters: [Filter { id: 1, column: "ended", entries, alternatives }] }
+}
+
+test "the same conditions are no difference when reordered or repeated, but one more is" {
+  given = [is_blank, is_soon, is_large]
+  expect not asking(given, [is_soon, is_large, is_blank, is_large]).differs(:filter(1))
+  expect not asking([is_blank], [is_blank, is_blank]).differs(:filter(1))
+  expect asking(given, given[..2]).differs(:filter(1))
+  expect asking(given[..2], given).differs(:filter(1))
+}
+
+test "a side keeps everything if one of its conditions is unfinished, or allows anything" {
+  unfinished = Alternative { column: "ended", entry: Entry { operator: :contains } }
+  anything = Alternative { column: "ended", entry: Entry {} }
+  left = each([unfinished, is_large], [is_blank, unfinished], [anything, is_large])
+  setup = asking(left, [anything])
+  expect setup.differences().is_empty()
+  expect setup.has_unfinished_filter() == left.has(unfinished)
+}

@@ -34,7 +34,10 @@ pub fn Statement.new(setup: Setup, names: Names) -> Statement {
 // It has the words for the way of counting, for each clause that can leave a row out, and no
 // others.
 spec fn Statement.describes(self, agreed: Definition, names: Names) -> Bool {
-  filters = agreed.requirements.filter(required => required.condition != :anything)
+  filters = agreed.requirements.filter(required => {
+    every criterion in required.any_of { criterion.condition != :anything }
+  })
+
   has_period = agreed.period.from is not none or agreed.period.to is not none
   scope = if filters.size > 0 or has_period {
     "taking only the rows where:"
@@ -81,7 +84,7 @@ fn opening(names: Names, counting: Counting?, conditions: [Text]) -> Text {
 }
 
 // A filter that lets every row through needs no mention.
-fn needs_mention(required: Requirement) -> Bool { required.condition != :anything }
+fn needs_mention(required: Requirement) -> Bool { not required.allows_anything() }
 
 // With no limit on the period, it doesn't matter which column has the date.
 fn date_lines(column: Str, period: Period?) -> List<Text> {

@@ -86,6 +86,10 @@ fn total_by_words(text: Str, rows: [Row]) -> Int {
 }
 
 fn holds(words: Str, row: Row) -> Bool {
+  if words.strip_prefix("either ") is some(joined) {
+    return joined.split_text(", or ").list().any(one => holds(one, row))
+  }
+
   (column, some(demand)) =
     (words.strip_prefix("the date in ") else words).cut(' ') else panic("it's one word")
   cell = cell_in(row, column)

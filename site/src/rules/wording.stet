@@ -3,7 +3,7 @@ import json { Json }
 import ./amounts
 import ./counting { Counting }
 import ./dates
-import ./definitions { Period, Requirement }
+import ./definitions { Criterion, Period, Requirement }
 import ./pairs { Side }
 import ./setups { Clause, Setup }
 
@@ -60,7 +60,14 @@ pub fn phrase(setup: Setup, clause: Clause, side: Side) -> Text {
   }
 }
 
+// "Either" marks where the alternatives begin. Each names its column, and has a comma before its
+// "or", so that it can't be taken for one more value in a list.
 pub fn requirement(required: Requirement) -> Text {
+  words = required.any_of.map(criterion).join(", or ")
+  if required.any_of.size > 1 { "either {words}" } else { words }
+}
+
+fn criterion(required: Criterion) -> Text {
   demand: Text = match required.condition {
     :anything => "can be anything"
     :one_of(values) => "is {list(values.map(quoted), "or")}"

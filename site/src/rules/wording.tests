@@ -1,7 +1,7 @@
 import time { Date }
 import ./conditions { Condition }
 
-fn worded(take condition: Condition) -> Text { requirement(Requirement { column: "x", condition }) }
+fn worded(take condition: Condition) -> Text { requirement(Requirement("x", condition)) }
 
 test worded {
   :anything               => "x can be anything"
@@ -17,6 +17,16 @@ test worded {
   :less_than(-2)          => "x is less than −2"
   :on_or_after(Date { year: 2026, month: 3, day: 4 }) => "x is on or after 4 March 2026"
   :on_or_before(Date { year: 2026, month: 3, day: 4 }) => "x is on or before 4 March 2026"
+}
+
+test "an or between conditions can't be taken for one between values" {
+  any_of: List<Criterion> = [
+    Criterion { column: "plan", condition: :one_of(["free", "paid"]) },
+    Criterion { column: "seats", condition: :at_least(5) },
+    Criterion { column: "ended", condition: :one_of([""]) },
+  ]
+  expect requirement(Requirement { any_of })
+    == "either plan is “free” or “paid”, or seats is at least 5, or ended is blank"
 }
 
 test "a period says which of its ends are open" {
