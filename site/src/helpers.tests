@@ -80,6 +80,20 @@ pub fn open_sums(text: Str = orders) -> BrowserTab {
 // The left total, the gap and the right total.
 pub fn totals(tab: BrowserTab) -> Text { tab.texts(css(".totals dd")).join(" ") }
 
+pub fn pick(tab: BrowserTab, field: Str, value: Str) {
+  tab.type(field, value)
+  tab.click(css("[role=option] .value", text: value))
+  tab.press("escape")
+}
+
+// One column of the list of rows.
+pub fn column(tab: BrowserTab, title: Str) -> List<Text> {
+  at = tab.texts(css("#rows thead th")).find(title) else panic("there's no such column")
+  tab.texts(css("#rows tbody tr > :nth-child({at + 1})"))
+}
+
+pub fn choose(tab: BrowserTab, phrase: Str) { tab.click(css(".phrase", text: phrase)) }
+
 pub fn copied_walk(tab: BrowserTab) -> Text {
   tab.click("Walk")
   tab.click("Copy the walk as text")

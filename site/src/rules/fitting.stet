@@ -3,7 +3,7 @@ import ./conditions { Entry, suits }
 import ./counting { Counting, Method }
 import ./definitions { Period }
 import ./pairs { Side, both }
-import ./setups { Filter, Setup }
+import ./setups { Alternative, Filter, Setup }
 import ./sheets { Sheet }
 
 // Both sides count every row.
@@ -41,8 +41,9 @@ pub fn fits(setup: Setup, sheet: Sheet) -> Bool {
   fit == setup
 }
 
-fn lacking(columns: [Text], sheet: Sheet) -> List<Text> {
-  columns.filter(column => sheet.find(column) is none)
+// Those of these columns that the sheet doesn't have, once each.
+pub fn lacking(columns: [Text], sheet: Sheet) -> List<Text> {
+  Set.of(columns.filter(column => sheet.find(column) is none)).keys()
 }
 
 fn can_filter(filter: Filter, side: Side, sheet: Sheet) -> Bool {
@@ -74,4 +75,11 @@ pub fn with_method(counting: Counting, method: Method, sheet: Sheet) -> Counting
   usable = columns_for(method, sheet)
   if usable.has(counting.column) { return Counting { method, column: counting.column } }
   Counting { method, column: usable.first() else return Counting {} }
+}
+
+// Changes the column, and keeps the operator if it suits. The picked values were the old column's.
+pub fn with_column(alternative: Alternative, column: Str, sheet: Sheet) -> Alternative {
+  var entry = Entry { ..alternative.entry, values: [] }
+  if not can_ask(entry, column, sheet) { entry.operator = :one_of }
+  Alternative { column, entry }
 }

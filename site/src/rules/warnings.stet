@@ -1,5 +1,6 @@
 // What could make a total differ from the one in the original report, for the page and the memo.
 import ./columns { Column }
+import ./fitting
 import ./setups { Setup }
 import ./sheets { Sheet }
 import ./wording
@@ -37,4 +38,17 @@ pub fn on_column(column: Column) -> List<Text> {
   }
 
   found
+}
+
+// Names each column that another table lacks, with the clause that needs it.
+pub fn on_lacking(setup: Setup, sheet: Sheet) -> Text? {
+  var needs = List<Text>()
+  for clause in setup.clauses() {
+    // The period reads the date columns, which are named once.
+    if clause == :period { continue }
+    names = fitting.lacking(setup.columns_in(clause).filter(name => name != ""), sheet)
+    if not names.is_empty() { needs.push("{wording.list(names, "and")}, for “{wording.title(setup, clause)}”") }
+  }
+
+  if needs.is_empty() { none } else { "This table lacks {needs.join("; ")}." }
 }

@@ -1,10 +1,8 @@
-import test_tabs { BrowserTab, css }
-import ../helpers { open_counts, open_with }
+import test_tabs { css }
+import ../helpers { choose, open_counts, open_with }
 import ../rules/setups { Setup }
 
 with test_tabs
-
-fn choose(tab: BrowserTab, phrase: Str) { tab.click(css(".phrase", text: phrase)) }
 
 test "a side for each difference gives a definition in plain words, and its total" {
   tab = open_counts()

@@ -29,6 +29,9 @@
 .fields > :global(select) { flex: 0 1 auto; width: auto; max-width: 100%; align-self: start }
 .fields > :global(:is(input, .multi-select)) { flex: 1 1 9rem; width: auto; min-width: 0 }
 
+.alternative { flex-basis: 100%; display: grid; grid-template-columns: auto minmax(0, 1fr) auto; align-items: start; gap: 0.4rem; min-width: 0 }
+.alternative > b { margin-top: 0.45rem }
+
 /* The look marks an invalid field with a red border alone. */
 .half-typed { display: none; flex-basis: 100% }
 .fields:has(:global(:user-invalid)) > .half-typed { display: block }

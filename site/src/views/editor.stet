@@ -1,11 +1,12 @@
 // The two definitions side by side, with a line for each clause.
 import icons { Icon }
 import widgets/menus
+import ../rules/conditions { Entry }
 import ../rules/counting { Counting, Method }
 import ../rules/definitions { Period }
 import ../rules/fitting
 import ../rules/pairs { Side }
-import ../rules/setups { Clause, Filter }
+import ../rules/setups { Alternative, Clause, Filter }
 import ../rules/wording { Names }
 import ../state
 import ./filter_fields { FilterFields }
@@ -117,6 +118,7 @@ view FilterLine(filter: Filter) {
         label={label}
         on.change={state.change_setup(setup => setup.set_entry(filter.id, side, value))}
       />
+      <Alternatives filter={filter} side={side} label={label}/>
     }
     <button
       class="ghost icon small"
@@ -126,6 +128,65 @@ view FilterLine(filter: Filter) {
       <Icon name={icons.trash_2}/>
     </button>
   </ClauseLine>
+}
+
+view Alternatives(filter: Filter, side: Side, label: Str) {
+  live alternatives = filter.alternatives.on(side)
+
+  fn change(make_change: fn(edit List<Alternative>)) {
+    var next = copy @alternatives
+    make_change(edit next)
+    state.change_setup(setup => setup.set_alternatives(filter.id, side, next))
+  }
+
+  for at, alternative in @alternatives key at {
+    <AlternativeFields
+      alternative={alternative}
+      label="{label}, condition {at + 2}"
+      on.change={change(all => all[at] = value)}
+      on.remove={change(all => _ = all.remove(at))}
+    />
+  }
+  <button
+    class="ghost small"
+    aria-label="Or another condition: {label}"
+    on.click={change(all => all.push(Alternative {
+      column: filter.column,
+      entry: Entry { operator: :one_of },
+    }))}
+  >
+    <Icon name={icons.plus}/>"Or"
+  </button>
+  if filter.entries.on(side).operator == :anything and not @alternatives.is_empty() {
+    <Hint>"Every row passes, since the first condition is “is anything”."</Hint>
+  }
+}
+
+view AlternativeFields(alternative: Alternative, label: Str, on.change: Alternative, on.remove) {
+  <div class="alternative">
+    <b>"or"</b>
+    <div class="fields">
+      <select
+        aria-label="{label}, column"
+        value={alternative.column}
+        on.change={on.change(fitting.with_column(alternative, value, state.sheet))}
+      >
+        for column in state.sheet.columns key column.name {
+          <option value={column.name}>{column.name}</option>
+        }
+      </select>
+      <FilterFields
+        column={alternative.column}
+        entry={alternative.entry}
+        label={label}
+        offers_anything={false}
+        on.change={on.change(Alternative { ..alternative, entry: value })}
+      />
+    </div>
+    <button class="ghost icon small" aria-label="Remove {label}" on.click={on.remove()}>
+      <Icon name={icons.x}/>
+    </button>
+  </div>
 }
 
 view AddFilter() {

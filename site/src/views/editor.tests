@@ -1,6 +1,6 @@
 import test_tabs { BrowserTab, css, role }
 import time { Date }
-import ../helpers { open_counts, open_with, totals }
+import ../helpers { open_counts, open_with, pick, totals }
 import ../rules/amounts
 import ../rules/columns { Notation }
 import ../rules/conditions { Entry, Operator }
@@ -17,12 +17,6 @@ fn editing(take tab: BrowserTab) -> BrowserTab {
 fn add_filter(tab: BrowserTab, column: Str) {
   tab.click("Add a filter")
   tab.click(role(:menuitem, column))
-}
-
-fn pick(tab: BrowserTab, field: Str, value: Str) {
-  tab.type(field, value)
-  tab.click(css("[role=option] .value", text: value))
-  tab.press("escape")
 }
 
 test "each side is set up clause by clause, and its total follows" {

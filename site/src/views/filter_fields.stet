@@ -9,7 +9,7 @@ import ./hints { Hint }
 // A column of ids has thousands of values, which are found by typing and not by scrolling.
 const max_options = 50
 
-pub view FilterFields(column: Str, entry: Entry, label: Str, on.change: Entry) {
+pub view FilterFields(column: Str, entry: Entry, label: Str, offers_anything: Bool = true, on.change: Entry) {
   kind = state.sheet.find(column)?.kind else return
 
   <select
@@ -18,6 +18,7 @@ pub view FilterFields(column: Str, entry: Entry, label: Str, on.change: Entry) {
     on.change={on.change(Entry { ..entry, operator: value })}
   >
     for operator in Operator.all {
+      if operator == :anything and not offers_anything { continue }
       if suits(operator.operand, kind) { <option value={operator.name}>{operator.label}</option> }
     }
   </select>

@@ -4,6 +4,7 @@ import uploads
 import widgets/dialog
 import ../rules/fitting
 import ../rules/sheets { Problem, Sheet }
+import ../rules/warnings
 import ../stages
 import ../state
 import ./hints { Hint }
@@ -91,7 +92,10 @@ view PasteForm() {
         "{describe(@draft)}"
       }
     </p>
-    if state.has_own_work and @draft is :ready(_) {
+    if state.has_own_work and @draft is :ready(sheet) {
+      if warnings.on_lacking(state.kept_setup, sheet) is some(words) {
+        <p class="lacking">{words}</p>
+      }
       <label>
         <input type="checkbox" checked={@keeps} on.change={@chose_to_keep = checked}/>
         if @all_fit {

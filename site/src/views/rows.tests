@@ -1,12 +1,7 @@
-import test_tabs { BrowserTab, css }
-import ../helpers { open_counts, open_sums }
+import test_tabs { css }
+import ../helpers { column, open_counts, open_sums }
 
 with test_tabs
-
-fn column(tab: BrowserTab, title: Str) -> List<Text> {
-  at = tab.texts(css("#rows thead th")).find(title) else panic("there's no such column")
-  tab.texts(css("#rows tbody tr > :nth-child({at + 1})"))
-}
 
 test "each row that moves is listed once, with its step and what each report makes of it" {
   tab = open_counts()
