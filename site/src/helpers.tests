@@ -100,6 +100,19 @@ pub fn copied_walk(tab: BrowserTab) -> Text {
   tab.copied() else panic("nothing was copied")
 }
 
+// Paid alone, ann has 60 and cy 120. With their refunded rows, they have 100 and 90.
+pub const purchases = """
+  customer,order,status,amount
+  ann,o1,paid,60
+  ann,o2,refunded,40
+  bo,o3,paid,70
+  bo,o3,paid,30
+  cy,o4,paid,120
+  cy,o5,refunded,-30
+  di,o6,paid,
+  ,o7,paid,500
+  """
+
 // As a database exports it.
 pub const with_nulls = """
   customer,ended,amount

@@ -85,7 +85,9 @@ pub fn Entry.with_nulls_as_blank(self) -> Entry {
 
 // Its decimal mark is a point whatever the table's is, so that a saved definition keeps its
 // meaning.
-pub fn Entry.limit(self) -> Amount? { Amount.read(@number.trim()) }
+pub fn read_limit(number: Str) -> Amount? { Amount.read(number.trim()) }
+
+pub fn Entry.limit(self) -> Amount? { read_limit(@number) }
 
 fn Entry.chosen_values(self) -> List<Text>? {
   if @values.is_empty() { none } else { @values.sorted() }

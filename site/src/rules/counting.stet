@@ -77,6 +77,24 @@ pub fn Counting.units(self, sheet: Sheet) -> List<Unit> {
   groups_of(column, sheet.rows_by_cells, ignores_case: @method == :distinct_any_case)
 }
 
+// For each row, the position of the unit that it belongs to.
+pub fn positions(units: [Unit], row_count: Size) -> List<Size?> {
+  var unit_at = List<Size?>.filled(row_count, none)
+  for at, unit in units {
+    for position, row in unit.rows {
+      invariant every done in 0..at {
+        every member in units[done].rows { unit_at[member] == done }
+      }
+
+      invariant every member in unit.rows[..position] { unit_at[member] == at }
+
+      unit_at[row] = at
+    }
+  }
+
+  unit_at
+}
+
 fn amounts_of(column: Column) -> List<Unit> {
   claim are_amounts_of(result, column, column.cells.size)
 

@@ -6,6 +6,7 @@ import ./conditions { Condition }
 import ./counting { Counting }
 import ./meanings
 import ./sheets { Sheet }
+import ./thresholds { Gauge, Threshold }
 
 // Both ends are included, and either may be left open.
 pub data Period { from: Date? = none, to: Date? = none }
@@ -70,13 +71,21 @@ pub data Definition {
   requirements: List<Requirement> = [],
   date_column: Text = "",
   period: Period = Period {},
+  threshold: Threshold? = none,
   counting: Counting = Counting {},
 }
 
-// Says of each row whether it meets every requirement and is in the period.
 pub fn Definition.keeps(self, sheet: Sheet) -> List<Bool> {
   claim result.size == sheet.row_count
   claim every row, is_kept in result { is_kept == meanings.is_kept(row, self, sheet) }
+
+  passing = @passing(sheet)
+  if @threshold is some(threshold) { Gauge(threshold, sheet).keeps(passing) } else { passing }
+}
+
+// Says of each row whether it meets every requirement and is in the period.
+fn Definition.passing(self, sheet: Sheet) -> List<Bool> {
+  claim result == meanings.passing(self, sheet)
 
   var kept = @period.keeps(sheet, @date_column)
   for requirement in @requirements {

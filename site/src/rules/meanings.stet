@@ -7,6 +7,7 @@ import ./conditions { Condition }
 import ./counting { Counting }
 import ./definitions { Definition, Period, Requirement }
 import ./sheets { Sheet }
+import ./thresholds { Threshold }
 
 // One cell, with the number or the date that was read from it.
 pub spec data Cell { text: Text = "", amount: Amount? = none, date: Date? = none }
@@ -45,10 +46,67 @@ pub spec fn passes(row: Int, requirement: Requirement, sheet: Sheet) -> Bool {
   }
 }
 
-pub spec fn is_kept(row: Int, definition: Definition, sheet: Sheet) -> Bool {
+pub spec fn passes_all(row: Int, definition: Definition, sheet: Sheet) -> Bool {
   opaque
   is_within(cell_at(sheet, definition.date_column, row), definition.period)
     and every requirement in definition.requirements { passes(row, requirement, sheet) }
+}
+
+// Says of each row whether it passes the filters and the period.
+pub spec fn passing(definition: Definition, sheet: Sheet) -> [Bool] {
+  range_list(0, sheet.row_count).map(row => passes_all(row, definition, sheet))
+}
+
+pub spec fn is_kept(row: Int, definition: Definition, sheet: Sheet) -> Bool {
+  opaque
+  passes_all(row, definition, sheet)
+    and if definition.threshold is some(threshold) {
+      group_meets(row, threshold, passing(definition, sheet), sheet)
+    }
+}
+
+// A row that's blank in the grouping column has no group.
+pub spec fn group_meets(row: Int, threshold: Threshold, passed: [Bool], sheet: Sheet) -> Bool {
+  opaque
+  measure =
+    range_list(0, sheet.row_count).sum(other => adds_to_group(other, row, threshold, passed, sheet))
+  cell_at(sheet, threshold.column, row).text != "" and match threshold.bound {
+    :at_least => not measure < threshold.limit
+    :more_than => threshold.limit < measure
+    :at_most => not threshold.limit < measure
+    :less_than => measure < threshold.limit
+  }
+}
+
+// What another row adds to the measure of this row's group, unless it repeats an earlier one there.
+pub spec fn adds_to_group(
+  other: Int,
+  row: Int,
+  threshold: Threshold,
+  passed: [Bool],
+  sheet: Sheet,
+) -> Amount {
+  opaque
+  if passed.get(other) != true or not share_group(other, row, threshold, sheet) { return 0 }
+  repeats = any earlier in 0..other {
+    passed.get(earlier) == true
+      and share_group(earlier, row, threshold, sheet)
+      and count_as_one(earlier, other, threshold.measure, sheet)
+  }
+
+  if repeats { 0 } else { worth(other, threshold.measure, sheet) }
+}
+
+pub spec fn share_group(row: Int, other: Int, threshold: Threshold, sheet: Sheet) -> Bool {
+  opaque
+  text = cell_at(sheet, threshold.column, row).text
+  other_text = cell_at(sheet, threshold.column, other).text
+  if text == "" or other_text == "" { return false }
+  if threshold.ignores_case {
+    unicode.folded(text) == unicode.folded(other_text)
+  } else {
+    text == other_text
+  }
 }
 
 // What a row adds if it's counted. A blank isn't a value, and a cell with no number adds nothing.

@@ -48,19 +48,7 @@ pub fn Report.new(definition: Definition, sheet: Sheet) -> Report {
   units = definition.counting.units(sheet)
   kept = definition.keeps(sheet)
   proof counting.units_add_up(definition, sheet, units, kept)
-  var unit_at = List<Size?>.filled(sheet.row_count, none)
-  for at, unit in units {
-    for position, row in unit.rows {
-      invariant every done in 0..at {
-        every member in units[done].rows { unit_at[member] == done }
-      }
-
-      invariant every member in unit.rows[..position] { unit_at[member] == at }
-
-      unit_at[row] = at
-    }
-  }
-
+  unit_at = counting.positions(units, sheet.row_count)
   Report { is_counted: units.map(unit => unit.is_kept(kept)), units, kept, unit_at }
 }
 

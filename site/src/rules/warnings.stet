@@ -47,7 +47,9 @@ pub fn on_lacking(setup: Setup, sheet: Sheet) -> Text? {
     // The period reads the date columns, which are named once.
     if clause == :period { continue }
     names = fitting.lacking(setup.columns_in(clause).filter(name => name != ""), sheet)
-    if not names.is_empty() { needs.push("{wording.list(names, "and")}, for “{wording.title(setup, clause)}”") }
+    if not names.is_empty() {
+      needs.push("{wording.list(names, "and")}, for “{wording.title(setup, clause)}”")
+    }
   }
 
   if needs.is_empty() { none } else { "This table lacks {needs.join("; ")}." }
