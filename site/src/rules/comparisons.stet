@@ -9,7 +9,7 @@ import ./setups { Clause, Setup }
 import ./sheets { Sheet }
 import ./verdicts { Verdicts }
 import ./walks { Share, Walk }
-import ./ways { Mix, Place, Way }
+import ./ways { Mix, Place, Presence, Way }
 
 part proofs/comparisons
 
@@ -241,7 +241,7 @@ fn Judge.counting_step(self) -> Size {
 }
 
 // A row counts if it carries a unit, and any row of that unit is kept.
-fn Judge.ways_to_count(self, row: Size, runs: Pair<Run>) -> List<Way> {
+fn Judge.ways_to_count(self, row: Size, runs: Pair<Run>) -> Presence {
   proved require @has_run(runs) and row < @dispute.sheet.row_count
   claim describes(result, trial_of(@dispute, runs), row)
 
@@ -249,7 +249,7 @@ fn Judge.ways_to_count(self, row: Size, runs: Pair<Run>) -> List<Way> {
   @add_ways_on(:left, edit found, row, runs)
   @add_ways_on(:right, edit found, row, runs)
   proof sides_cover_mixes(self, runs, row)
-  found.keys()
+  :described(found.keys())
 }
 
 fn Judge.add_ways_on(self, side: Side, edit found: Set<Way>, row: Size, runs: Pair<Run>) {

@@ -3,6 +3,7 @@
 // A mix takes each difference from one side or the other, so the left report, the right report and
 // every stop on any walk between them is a mix. A row's ways describe all the mixes that count it,
 // which lets us answer questions about every order of the steps without trying each one.
+// A threshold's verdict has no such short description, so there the mixes are listed one by one.
 import ./pairs { Side }
 
 part proofs/ways
@@ -14,10 +15,10 @@ pub type Place = Int where 0 <= it < 31
 // from the right. Each has a bit for each place, so `Way {}` is fitted by every mix.
 pub data Way { left: u32 = 0, right: u32 = 0 } where left & right == 0
 
-// To the claims, a mix has a bit for each place, which is set if it takes the right side there.
+// A mix has a bit for each place, which is set if it takes the right side there.
 pub type Mix = u32
 
-pub spec fn side_in(mix: Mix, place: Place?) -> Side {
+pub fn side_in(mix: Mix, place: Place?) -> Side {
   if place is some(at) and (mix >> at) & 1 == 1 { :right } else { :left }
 }
 
@@ -36,8 +37,18 @@ pub spec fn counts(ways: [Way], mix: Mix) -> Bool {
   any way in ways { way.fits(mix) }
 }
 
-pub spec fn can_change(ways: [Way], place: Place) -> Bool {
-  any mix: Mix { counts(ways, mix) != counts(ways, flipped(mix, place)) }
+// The mixes that count a row. A list of them ends at `last`, which has a bit for every difference.
+pub type Presence = described(List<Way>) | listed(answers: List<Bool>, last: Mix)
+
+pub spec fn Presence.has(self, mix: Mix) -> Bool {
+  match self {
+    :described(ways) => counts(ways, mix)
+    :listed(answers, last) => answers.get(mix & last) == true
+  }
+}
+
+pub spec fn can_change(presence: Presence, place: Place) -> Bool {
+  any mix: Mix { presence.has(mix) != presence.has(flipped(mix, place)) }
 }
 
 // A clause that's the same on both sides has no place, and asks nothing of a mix.
@@ -74,28 +85,31 @@ fn Way.is_within(self, other: Way) -> Bool {
 fn Way.overlaps(self, other: Way) -> Bool { @left & other.right == 0 and @right & other.left == 0 }
 
 // Whether the row counts once the walk has taken that many steps.
-fn counts_after(ways: [Way], steps_taken: Place) -> Bool {
-  claim result == counts(ways, stop(steps_taken))
+fn counts_after(presence: Presence, steps_taken: Place) -> Bool {
+  claim result == presence.has(stop(steps_taken))
 
   taken = (u32(1) << steps_taken) - 1
-  ways.any(way => Way { left: ~taken, right: taken }.is_within(way))
+  match presence {
+    :described(ways) => ways.any(way => Way { left: ~taken, right: taken }.is_within(way))
+    :listed(answers, last) => answers[taken & last]
+  }
 }
 
 // The step that lets the row in, or leaves it out, for good. It's none if both reports agree on the
 // row, even if the walk passes mixes that don't.
-pub fn settling_step(ways: [Way], step_count: Place) -> Size? {
-  spec at_last = counts(ways, stop(step_count))
-  claim (result is none) == (counts(ways, stop(0)) == at_last)
+pub fn settling_step(presence: Presence, step_count: Place) -> Size? {
+  spec at_last = presence.has(stop(step_count))
+  claim (result is none) == (presence.has(stop(0)) == at_last)
   claim if result is some(step) {
     step < step_count
-      and counts(ways, stop(Place(step))) != at_last
-      and every later in step + 1..=step_count { counts(ways, stop(Place(later))) == at_last }
+      and presence.has(stop(Place(step))) != at_last
+      and every later in step + 1..=step_count { presence.has(stop(Place(later))) == at_last }
   }
 
-  at_end = counts_after(ways, step_count)
-  if counts_after(ways, 0) == at_end { return none }
+  at_end = counts_after(presence, step_count)
+  if counts_after(presence, 0) == at_end { return none }
   for step in reverse 0..step_count {
-    if counts_after(ways, step) != at_end { return step }
+    if counts_after(presence, step) != at_end { return step }
   }
 
   none
@@ -103,9 +117,9 @@ pub fn settling_step(ways: [Way], step_count: Place) -> Size? {
 
 // The differences that can change whether the row counts. If there are several, then the order of
 // the steps decides which of them settles it.
-pub fn causes(ways: [Way], step_count: Place) -> List<Size> {
+pub fn causes(presence: Presence, step_count: Place) -> List<Size> {
   claim every place in result { place < step_count }
-  claim every place in 0..step_count { result.has(Size(place)) == can_change(ways, place) }
+  claim every place in 0..step_count { result.has(Size(place)) == can_change(presence, place) }
   claim every later in 0..result.size {
     every earlier in 0..later { result[earlier] < result[later] }
   }
@@ -114,12 +128,28 @@ pub fn causes(ways: [Way], step_count: Place) -> List<Size> {
   for place in 0..step_count {
     // Of the places so far, it has just those that can change whether the row counts.
     invariant every cause in found { cause < place }
-    invariant every done in 0..place { found.has(Size(done)) == can_change(ways, Place(done)) }
+    invariant every done in 0..place { found.has(Size(done)) == can_change(presence, Place(done)) }
 
-    if turns_on(place, ways, Way {}) { found.push(place) }
+    is_cause = match presence {
+      :described(ways) => turns_on(place, ways, Way {})
+      :listed(answers, last) => differs_across(place, answers, last)
+    }
+
+    if is_cause { found.push(place) }
   }
 
   found
+}
+
+// Whether any two mixes that differ at just this place have different answers.
+fn differs_across(place: Place, answers: [Bool], last: Mix) -> Bool {
+  bit = u32(1) << place
+  for at in 0..=Int(last) {
+    mix = Mix(at)
+    if answers[mix & last] != answers[(mix ^ bit) & last] { return true }
+  }
+
+  false
 }
 
 // Whether changing this difference changes whether the row counts, in some mix that fits `given`.

@@ -10,6 +10,8 @@ fn way_of(sketch: Sketch) -> Way {
   way
 }
 
+fn described(sketches: [Sketch]) -> Presence { :described(sketches.map(way_of)) }
+
 fn counts(sketches: [Sketch], mix: [Side]) -> Bool {
   sketches.any(sketch => every place in 0..4 { (sketch[place] else mix[place]) == mix[place] })
 }
@@ -34,12 +36,18 @@ fn matters(sketches: [Sketch], place: Size) -> Bool {
 // The difference that settles the row when the steps are taken in this order.
 fn settler(sketches: [Sketch], order: [Size]) -> Size? {
   reordered = sketches.map(s => way_of([s[order[0]], s[order[1]], s[order[2]], s[order[3]]]))
-  order[try settling_step(reordered, 4)]
+  order[try settling_step(:described(reordered), 4)]
 }
 
 test "a difference is a cause just if changing it changes some mix" (sketches: List<Sketch>) {
-  found = causes(sketches.map(way_of), 4)
+  found = causes(described(sketches), 4)
   for place in 0..4 { expect found.has(place) == matters(sketches, place) }
+}
+
+test "listing every mix gives the same causes and step as describing them" (sketches: [Sketch; 3]) {
+  listed = Presence.listed(every_mix().map(mix => counts(sketches, mix)), 15)
+  expect causes(listed, 4) == causes(described(sketches), 4)
+  expect settling_step(listed, 4) == settling_step(described(sketches), 4)
 }
 
 test "a row has several causes just if the order changes its step" (
@@ -51,20 +59,19 @@ test "a row has several causes just if the order changes its step" (
   changes = counts(sketches, [Side.left; 4]) != counts(sketches, [Side.right; 4])
   settlers = Set.of(every_order().map(order => settler(sketches, order)))
   expect settlers.has(none) == not changes
-  expect (settlers.size > 1) == (changes and causes(sketches.map(way_of), 4).size > 1)
+  expect (settlers.size > 1) == (changes and causes(described(sketches), 4).size > 1)
 }
 
 test "a row is lost at the first step that refuses it, and gained at the last that admits it" {
-  expect settling_step([way_of([none, :left, none, :left])], 4) == 1
-  expect settling_step([way_of([none, :right, :right, none])], 4) == 2
+  expect settling_step(described([[none, :left, none, :left]]), 4) == 1
+  expect settling_step(described([[none, :right, :right, none]]), 4) == 2
 }
 
 test "a row that only passes through is settled by no step" {
-  passing = [way_of([:right, none, :left, none])]
+  passing = described([[:right, none, :left, none]])
   expect settling_step(passing, 4) is none and causes(passing, 4) == [0, 2]
 }
 
 test "a difference that swaps one of a customer's rows for another is no cause" {
-  expect causes([way_of([:left, :right, none, none]), way_of([:right, :right, none, none])], 4)
-    == [1]
+  expect causes(described([[:left, :right, none, none], [:right, :right, none, none]]), 4) == [1]
 }

@@ -22,8 +22,8 @@ spec fn Run.is_of(self, dispute: Dispute, side: Side, mix: Mix) -> Bool {
     and every row, is_kept in @report.kept { is_kept == dispute.keeps(row, mix) }
 }
 
-spec fn describes(found: [Way], trial: Trial, row: Size) -> Bool {
-  every mix: Mix { ways.counts(found, mix) == (trial.adds(row, mix) != 0) }
+spec fn describes(found: Presence, trial: Trial, row: Size) -> Bool {
+  every mix: Mix { found.has(mix) == (trial.adds(row, mix) != 0) }
 }
 
 spec fn keeps_any(dispute: Dispute, rows: [Size], mix: Mix) -> Bool {
@@ -98,7 +98,7 @@ proof fn end_is_share(judge: Judge, runs: Pair<Run>, row: Size, side: Side, mix:
 }
 
 // The ways say whether a row counts. Only the way of counting can also change how much it adds.
-proof fn affects_by_ways(trial: Trial, found: [Way], row: Size, place: Place) {
+proof fn affects_by_ways(trial: Trial, found: Presence, row: Size, place: Place) {
   require describes(found, trial, row)
   require trial.adds_after(row, 0) != trial.adds_after(row, trial.dispute.differences.size)
 
