@@ -8,6 +8,7 @@ pub fn choice(setup: Setup, clause: Clause) -> Side? {
     :filter(id) => (try setup.filter(id)).entries.agreed
     :date_column => setup.date_column.agreed
     :period => setup.period.agreed
+    :threshold => setup.threshold.agreed
     :counting => setup.counting.agreed
   }
 }
@@ -29,6 +30,7 @@ pub fn choose(edit setup: Setup, clause: Clause, side: Side?) {
     }
     :date_column => setup.date_column.agreed = side
     :period => setup.period.agreed = side
+    :threshold => setup.threshold.agreed = side
     :counting => setup.counting.agreed = side
   }
 }
@@ -69,6 +71,7 @@ spec fn follows(agreed: Definition, setup: Setup, side: Side) -> Bool {
       agreed.date_column == setup.date_column.on(side)
     })
     and (if is_taken(setup, :period, side) { agreed.period == setup.period.on(side) })
+    and (if is_taken(setup, :threshold, side) { agreed.threshold == setup.applied_threshold(side) })
     and (if is_taken(setup, :counting, side) { agreed.counting == setup.counting.on(side) })
 }
 

@@ -1,5 +1,6 @@
 // Runs both definitions over the sheet, and gives each row that changes to one step of the walk.
 import ./amounts { Amount }
+import ./censuses { Census }
 import ./counting { Unit }
 import ./meanings
 import ./mixes { Dispute, Trial }
@@ -75,8 +76,10 @@ pub fn Comparison.new(setup: Setup, sheet: Sheet) -> Comparison {
   }
 
   differences = setup.differences()
+  found = Verdicts(setup, sheet, differences)
   judge = Judge {
-    verdicts: Verdicts(setup, sheet, differences),
+    census: if setup.has_threshold() { Census(setup, sheet, differences, found) } else { none },
+    verdicts: found,
     step_count: Place(differences.size),
     counting_place: verdicts.place_of(:counting, differences),
     dispute: proof_only(Dispute { setup, differences, sheet }),
@@ -115,7 +118,13 @@ pub fn Comparison.new(setup: Setup, sheet: Sheet) -> Comparison {
 // The row that stands for this row's unit, if it has a unit.
 pub fn Run.carrier_of(self, row: Size) -> Size? { @carriers[try @report.unit_of(row)] }
 
-// What the row adds by this way of counting, when the filters and the dates let it in.
+// The rows that this one stands for, itself among them. There are none unless it's a carrier.
+fn Run.carried_by(self, row: Size) -> [Size] {
+  unit = @report.unit_of(row) else return []
+  if @carriers[unit] == row { @report.units[unit].rows } else { [] }
+}
+
+// What the row adds by this way of counting, when the other clauses let it in.
 fn Run.worth_of(self, row: Size) -> Amount {
   unit = @report.unit_of(row) else return 0
   if @carriers[unit] == row { @report.units[unit].worth } else { 0 }
@@ -123,6 +132,8 @@ fn Run.worth_of(self, row: Size) -> Amount {
 
 type Judge {
   verdicts: Verdicts,
+  // Without a threshold, the verdicts say all that there is to know.
+  census: Census?,
   step_count: Place,
   counting_place: Place?,
   dispute: ProofOnly<Dispute>,
@@ -131,7 +142,7 @@ type Judge {
     and @dispute.setup.differs_just_in(@dispute.differences)
   claim @counting_place == mixes.place_in(@dispute.differences, :counting)
   claim every row in 0..@dispute.sheet.row_count {
-    every mix: Mix { @verdicts.keeps(row, mix) == @dispute.keeps(row, mix) }
+    every mix: Mix { @verdicts.keeps(row, mix) == @dispute.passes(row, mix) }
   }
   claim if @counting_place is some(place) { not @verdicts.has_place(place) }
 
@@ -152,6 +163,8 @@ fn Judge.run_both(self, setup: Setup, sheet: Sheet) -> Pair<Run> {
 
   (on_left, on_right) = reports.choose_carriers(left, right, sheet.rows_by_cells, row => {
     Side.all.sum(side => @verdicts.refusals(row, side).size)
+      + Int(left.misses.has(row))
+      + Int(right.misses.has(row))
   })
 
   Pair {
@@ -205,7 +218,12 @@ fn Judge.explain(
   claim result.0.left == left and result.0.right == right and result.0.is_placed(@step_count)
   claim is_account_of(row, result.0, result.1, trial)
 
-  found = @ways_to_count(row, runs)
+  found = if @census is some(census) {
+    @mixes_that_count(row, runs, census)
+  } else {
+    @ways_to_count(row, runs)
+  }
+
   var causes = ways.causes(found, @step_count)
 
   // The ways only say whether a row counts. If it moves, how much it counts for matters too.
@@ -241,6 +259,21 @@ fn Judge.counting_step(self) -> Size {
 }
 
 // A row counts if it carries a unit, and any row of that unit is kept.
+fn Judge.mixes_that_count(self, row: Size, runs: Pair<Run>, census: Census) -> Presence {
+  proved require @has_run(runs) and row < @dispute.sheet.row_count
+  claim describes(result, trial_of(@dispute, runs), row)
+
+  (left, right) = (runs.left.carried_by(row), runs.right.carried_by(row))
+  if left.is_empty() and right.is_empty() { return :described([]) }
+  answers = List.filled_by(Int(census.last) + 1, at => {
+    members = if ways.side_in(Mix(at), @counting_place) == :left { left } else { right }
+    census.keeps_any(members, Mix(at))
+  })
+
+  :listed(answers, census.last)
+}
+
+// The same, where there's no threshold, and so no need to try every mix.
 fn Judge.ways_to_count(self, row: Size, runs: Pair<Run>) -> Presence {
   proved require @has_run(runs) and row < @dispute.sheet.row_count
   claim describes(result, trial_of(@dispute, runs), row)

@@ -37,7 +37,7 @@ test "if both sides count alike, the steps hold just what one side lacks" (any_w
 
 fn Comparison.clause_of(self, row: Size) -> Clause? { @differences[try @walk.shares[row].step] }
 
-fn ranked(ranks: [u8; 6]) -> List<Clause> {
+fn ranked(ranks: [u8; 7]) -> List<Clause> {
   model.clauses.sorted_by(clause => ranks[model.clauses.find(clause) else 0])
 }
 
@@ -50,18 +50,18 @@ test "each thing that's counted has the row that the model picks to stand for it
 
 test "in any order, a row's step is the last that changes whether it counts" (
   world: World,
-  ranks: [u8; 6],
+  ranks: [u8; 7],
 ) {
   order = ranked(ranks)
   found = world.compared(order)
   carriers = world.carriers()
-  stops = List.filled_by(7, taken => {
+  stops = List.filled_by(8, taken => {
     sides = model.clauses.map(clause => Side.all[Int(order[..taken].has(clause))])
     world.added(sides, carriers)
   })
 
   for row in 0..world.rows.size {
-    (left, right) = (stops[0][row], stops[6][row])
+    (left, right) = (stops[0][row], stops[7][row])
     var last: Clause? = none
     for at, clause in order {
       if (stops[at][row] == 0) != (stops[at + 1][row] == 0) { last = clause }
@@ -77,7 +77,7 @@ test "in any order, a row's step is the last that changes whether it counts" (
   }
 }
 
-test "a row that isn't marked keeps its step in any order" (world: World, ranks: [u8; 6]) {
+test "a row that isn't marked keeps its step in any order" (world: World, ranks: [u8; 7]) {
   usual = world.compared()
   shuffled = world.compared(ranked(ranks))
   for row, share in usual.walk.shares {
@@ -90,19 +90,19 @@ test "a row that isn't marked keeps its step in any order" (world: World, ranks:
 test "a row that moves is marked just if several clauses can change what it adds" (world: World) {
   found = world.compared()
   carriers = world.carriers()
-  mixes = List.filled_by(64, bits => {
-    world.added(List.filled_by(6, place => Side.all[(bits >> place) & 1]), carriers)
+  mixes = List.filled_by(128, bits => {
+    world.added(List.filled_by(7, place => Side.all[(bits >> place) & 1]), carriers)
   })
 
   for row, share in found.walk.shares {
-    (left, right) = (mixes[0][row], mixes[63][row])
+    (left, right) = (mixes[0][row], mixes[127][row])
     expect share.left.units == left * 10_000 and share.right.units == right * 10_000
 
     // A row that doesn't move can only cancel out, which goes by whether it counts at all.
     added = mixes.map(mix => if left != right { mix[row] } else { Int(mix[row] != 0) })
     var affecting = List<Clause>()
     for place, clause in model.clauses {
-      if any bits in 0..64 { added[bits] != added[bits ^ (1 << place)] } { affecting.push(clause) }
+      if any bits in 0..128 { added[bits] != added[bits ^ (1 << place)] } { affecting.push(clause) }
     }
 
     expect found.causes[row].map(step => found.differences[step]) == affecting
@@ -181,7 +181,7 @@ fn rows_before(words: Str, text: Str) -> Int {
 
 test "the memo counts the same shared and canceled rows as the download lists" (
   world: World,
-  ranks: [u8; 6],
+  ranks: [u8; 7],
 ) {
   order = ranked(ranks)
   found = world.compared(order)
@@ -189,7 +189,7 @@ test "the memo counts the same shared and canceled rows as the download lists" (
   paragraphs = world.memo(order).split_text("\n\n").list()
   expect paragraphs.size == found.differences.size + 2
   for step in 1..=found.differences.size {
-    // There are six steps at most, so each has a digit of its own.
+    // There are seven steps at most, so each has a digit of its own.
     affected = lines.filter(line => line[5].contains("{step}"))
     expect rows_before(" counted at another step", paragraphs[step])
       == affected.count(line => whole(line[3]) != 0 and not line[4].starts_with("Step {step}:"))

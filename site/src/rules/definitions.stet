@@ -6,7 +6,7 @@ import ./conditions { Condition }
 import ./counting { Counting }
 import ./meanings
 import ./sheets { Sheet }
-import ./thresholds { Gauge, Threshold }
+import ./thresholds { Gauge, Miss, Threshold }
 
 // Both ends are included, and either may be left open.
 pub data Period { from: Date? = none, to: Date? = none }
@@ -81,6 +81,11 @@ pub fn Definition.keeps(self, sheet: Sheet) -> List<Bool> {
 
   passing = @passing(sheet)
   if @threshold is some(threshold) { Gauge(threshold, sheet).keeps(passing) } else { passing }
+}
+
+// The rows that only the threshold leaves out.
+pub fn Definition.misses(self, sheet: Sheet) -> Map<Size, Miss> {
+  Gauge(@threshold else return Map(), sheet).misses(@passing(sheet))
 }
 
 // Says of each row whether it meets every requirement and is in the period.

@@ -15,6 +15,10 @@ pub fn fitted(take setup: Setup, sheet: Sheet) -> Setup {
 
   var fit = setup
   fit.filters.retain(filter => lacking(filter.columns(), sheet).is_empty())
+  if not lacking(fit.columns_in(:threshold), sheet).is_empty() {
+    fit.threshold = Setup {}.threshold
+  }
+
   for side in Side.all {
     for edit filter in fit.filters {
       if not can_filter(filter, side, sheet) {
@@ -26,6 +30,10 @@ pub fn fitted(take setup: Setup, sheet: Sheet) -> Setup {
     if not sheet.names_of(:date).has(fit.date_column.on(side)) {
       fit.date_column.set(side, first_date_column(sheet))
       fit.period.set(side, Period {})
+    }
+
+    if fit.threshold.on(side) is some(entry) and not can_count(entry.measure, sheet) {
+      fit.threshold.set(side, none)
     }
 
     if not can_count(fit.counting.on(side), sheet) { fit.counting.set(side, Counting {}) }

@@ -19,6 +19,7 @@ pub fn standing(comparison: Comparison, row: Size, side: Side) -> Standing {
     return :counted_through(run.report.first_kept_with(row) else panic("its unit is counted"))
   }
 
+  if run.report.misses.has(row) { return :left_out([:threshold]) }
   if not run.report.kept[row] { return :left_out(comparison.verdicts.refusals(row, side)) }
   if run.carrier_of(row) is some(carrier) { :repeat_of(carrier) } else { :nothing_to_count }
 }

@@ -18,12 +18,26 @@ pub spec fn Dispute.side(self, clause: Clause, mix: Mix) -> Side {
   ways.side_in(mix, place_in(@differences, clause))
 }
 
-pub spec fn Dispute.keeps(self, row: Int, mix: Mix) -> Bool {
+// Whether a row passes the filters and the period of a mix.
+pub spec fn Dispute.passes(self, row: Int, mix: Mix) -> Bool {
   opaque
   date = meanings.cell_at(@sheet, @setup.date_column.on(@side(:date_column, mix)), row)
   meanings.is_within(date, @setup.period.on(@side(:period, mix)))
     and every filter in @setup.filters {
       meanings.passes(row, filter.requirement(@side(:filter(filter.id), mix)), @sheet)
+    }
+}
+
+pub spec fn Dispute.passing(self, mix: Mix) -> [Bool] {
+  range_list(0, @sheet.row_count).map(row => @passes(row, mix))
+}
+
+// Each mix measures the groups afresh, over the rows that pass in it.
+pub spec fn Dispute.keeps(self, row: Int, mix: Mix) -> Bool {
+  opaque
+  @passes(row, mix)
+    and if @setup.applied_threshold(@side(:threshold, mix)) is some(threshold) {
+      meanings.group_meets(row, threshold, @passing(mix), @sheet)
     }
 }
 

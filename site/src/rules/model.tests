@@ -7,6 +7,7 @@ import ./definitions { Period }
 import ./pairs { Pair, Side }
 import ./setups { Alternative, Clause, Setup }
 import ./sheets { Sheet }
+import ./thresholds { Bound, ThresholdEntry }
 
 // Few values, so that generated rows share customers and generated filters overlap.
 pub type Few = Int where 0 <= it <= 2
@@ -20,15 +21,28 @@ pub data Ask { operator: Operator, pick: Few, other_pick: Few? }
 // A further condition of a filter.
 pub data Or { field: Field, ask: Ask }
 
+// What one side asks of each group of rows. The first number picks the column to group by.
+pub data Hurdle {
+  group: Few,
+  ignores_case: Bool,
+  method: Method,
+  second: Bool,
+  bound: Bound,
+  limit: Few,
+}
+
 pub data Choices {
   asks: [Ask?; 3],
   ors: [[Or?; 2]; 3],
   day: Bool,
   from: Few?,
   to: Few?,
+  hurdle: Hurdle?,
   method: Method,
   second: Bool,
 }
+
+pub type Hurdles = absent | shared | apart
 
 pub data World {
   rows: [Row; 7],
@@ -39,11 +53,12 @@ pub data World {
   // Many operators refuse most rows. These filters each refuse one tag, and leave more to overlap.
   only_refuses_tags: Bool,
   has_ors: Bool,
+  hurdles: Hurdles,
 }
 
 // The three filters come first, and a mix has a side for each of these, in this order.
 pub const clauses: List<Clause> = [
-  :filter(1), :filter(2), :filter(3), :date_column, :period, :counting,
+  :filter(1), :filter(2), :filter(3), :date_column, :period, :threshold, :counting,
 ]
 
 table spelled(name: Name) -> Str {
@@ -91,6 +106,8 @@ pub fn World.choices(self, side: Side) -> Choices {
     (choices.method, choices.second) = (@left.method, @left.second)
   }
 
+  if @hurdles == :absent { choices.hurdle = none }
+  if @hurdles == :shared { choices.hurdle = @left.hurdle }
   if not @has_ors { choices.ors = [[none; 2]; 3] }
   for edit ask in choices.asks {
     if @only_refuses_tags and ask is some(asked) {
@@ -185,6 +202,57 @@ fn Choices.counted_field(self) -> Field? {
   }
 }
 
+fn Hurdle.grouped_field(self) -> Field { [Field.name0, :name1, :tag0][@group] }
+
+fn Hurdle.measured_field(self) -> Field? {
+  match @method {
+    :rows => none
+    :sum => [Field.amount0, :amount1][Int(@second)]
+    else => [Field.name1, :day0][Int(@second)]
+  }
+}
+
+fn Hurdle.entry(self) -> ThresholdEntry {
+  ThresholdEntry {
+    column: @grouped_field().name,
+    ignores_case: @ignores_case,
+    measure: Counting { method: @method, column: @measured_field()?.name else "" },
+    bound: @bound,
+    number: "{@limit}",
+  }
+}
+
+fn Row.spelling(self, field: Field, ignores_case: Bool) -> Text {
+  if ignores_case { @cell(field).upper_ascii() } else { @cell(field) }
+}
+
+// The measure of a row's group, if there's a threshold and it has one.
+pub fn World.measure(self, row: Row, choices: Choices) -> Int? {
+  hurdle = try choices.hurdle
+  name = row.spelling(hurdle.grouped_field(), hurdle.ignores_case)
+  if name == "" { return none }
+  group = @rows.filter(other => {
+    other.spelling(hurdle.grouped_field(), hurdle.ignores_case) == name
+      and @objections(other, choices).is_empty()
+  })
+
+  field = hurdle.measured_field() else return group.size
+  cells = group.map(other => other.spelling(field, hurdle.method == :distinct_any_case))
+  if hurdle.method == :sum { return cells.sum(cell => cell.to_int() else 0) }
+  Set.of(cells.filter(cell => cell != "")).size
+}
+
+fn World.clears(self, row: Row, choices: Choices) -> Bool {
+  hurdle = choices.hurdle else return true
+  margin = (@measure(row, choices) else return false) - hurdle.limit
+  match hurdle.bound {
+    :at_least => margin >= 0
+    :more_than => margin >= 1
+    :at_most => margin <= 0
+    :less_than => margin <= -1
+  }
+}
+
 // What the analyst would enter.
 pub fn World.setup(self) -> Setup {
   var setup = Setup {}
@@ -203,6 +271,7 @@ pub fn World.setup(self) -> Setup {
 
     setup.date_column.set(side, "day{Int(choices.day)}")
     setup.period.set(side, Period { from: date_of(choices.from), to: date_of(choices.to) })
+    setup.threshold.set(side, choices.hurdle?.entry())
     column = choices.counted_field()?.name else ""
     setup.counting.set(side, Counting { method: choices.method, column })
   }
@@ -219,13 +288,20 @@ pub fn World.mix(self, sides: [Side]) -> Choices {
     day: from[3].day,
     from: from[4].from,
     to: from[4].to,
-    method: from[5].method,
-    second: from[5].second,
+    hurdle: from[5].hurdle,
+    method: from[6].method,
+    second: from[6].second,
   }
 }
 
 // The clauses that leave a row out.
 pub fn World.refusals(self, row: Row, choices: Choices) -> List<Clause> {
+  found = @objections(row, choices)
+  if found.is_empty() and not @clears(row, choices) { [:threshold] } else { found }
+}
+
+// The filters and the period that a row doesn't pass.
+fn World.objections(self, row: Row, choices: Choices) -> List<Clause> {
   var found = List<Clause>()
   for filter, ask in choices.asks {
     if choices.ors_in(filter).any(other => other.ask.accepts(other.field, row)) { continue }
@@ -321,6 +397,6 @@ fn World.offer(self, edit carriers: Carriers, side: Side, rows: [Size]) {
 // What each row adds in a mix.
 pub fn World.added(self, sides: [Side], carriers: Pair<Carriers>) -> List<Int> {
   var added = List.filled(@rows.size, 0)
-  for name, worth in @counted(@mix(sides)) { added[carriers.on(sides[5])[name]] += worth }
+  for name, worth in @counted(@mix(sides)) { added[carriers.on(sides[6])[name]] += worth }
   added
 }

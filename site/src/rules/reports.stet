@@ -7,12 +7,14 @@ import ./counting { Unit }
 import ./definitions { Definition }
 import ./meanings
 import ./sheets { Sheet }
+import ./thresholds { Miss }
 
 part proofs/reports
 
 pub type Report {
   pub readonly units: List<Unit>,
   pub readonly kept: List<Bool>,
+  pub readonly misses: Map<Size, Miss>,
   // For each row, the position of the unit that it belongs to.
   unit_at: List<Size?>,
   // For each unit, whether any of its rows is kept.
@@ -49,7 +51,8 @@ pub fn Report.new(definition: Definition, sheet: Sheet) -> Report {
   kept = definition.keeps(sheet)
   proof counting.units_add_up(definition, sheet, units, kept)
   unit_at = counting.positions(units, sheet.row_count)
-  Report { is_counted: units.map(unit => unit.is_kept(kept)), units, kept, unit_at }
+  misses = definition.misses(sheet)
+  Report { is_counted: units.map(unit => unit.is_kept(kept)), units, kept, misses, unit_at }
 }
 
 pub fn Report.unit_of(self, row: Size) -> Size? { @unit_at[row] }

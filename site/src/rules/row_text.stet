@@ -21,6 +21,7 @@ pub fn standing(found: Standing, setup: Setup) -> Text {
 }
 
 fn refuser(clause: Clause, setup: Setup) -> Text {
+  if clause == :threshold { return "threshold" }
   if clause is :filter(id) and setup.filter(id) is some(filter) { filter.column } else { "date" }
 }
 

@@ -4,11 +4,12 @@ import ./conditions { Entry }
 import ./counting { Counting }
 import ./definitions { Criterion, Definition, Period, Requirement }
 import ./pairs { Pair, Side, both }
+import ./thresholds { Threshold, ThresholdEntry }
 
 // A walk gives each difference a bit of an Int, which this leaves room for.
 pub const max_filters = 24
 
-pub type Clause = filter(id: Int) | date_column | period | counting
+pub type Clause = filter(id: Int) | date_column | period | threshold | counting
 
 // A further condition of a filter, which comes after an "or".
 pub data Alternative { column: Text, entry: Entry }
@@ -65,6 +66,7 @@ pub data Setup {
   filters: Filters = [],
   date_column: Pair<Text> = Pair { left: "", right: "" },
   period: Pair<Period> = both(Period {}),
+  threshold: Pair<ThresholdEntry?> = Pair { left: none, right: none },
   counting: Pair<Counting> = both(Counting {}),
   // The order of the walk's steps. Clauses that aren't listed come after those that are.
   order: List<Clause> = [],
@@ -73,7 +75,8 @@ pub data Setup {
 pub Setup is Json
 
 pub fn Setup.clauses(self) -> List<Clause> {
-  @filters.map(filter => Clause.filter(filter.id)) + [Clause.date_column, :period, :counting]
+  @filters.map(filter => Clause.filter(filter.id))
+    + [Clause.date_column, :period, :threshold, :counting]
 }
 
 pub fn Setup.filter(self, id: Int) -> read Filter? {
@@ -84,11 +87,21 @@ pub fn Setup.filter(self, id: Int) -> read Filter? {
   @filters.first_where(filter => filter.id == id)
 }
 
+// A threshold that's unfinished isn't applied.
+pub fn Setup.applied_threshold(self, side: Side) -> Threshold? {
+  (try @threshold.on(side)).finished()
+}
+
+pub fn Setup.has_threshold(self) -> Bool {
+  @applied_threshold(:left) is not none or @applied_threshold(:right) is not none
+}
+
 // The columns that either side reads in a clause.
 pub fn Setup.columns_in(self, clause: Clause) -> List<Text> {
   match clause {
     :filter(id) => (@filter(id) else return []).columns()
     :date_column | :period => [@date_column.left, @date_column.right]
+    :threshold => Side.all.flat_map(side => @threshold.on(side)?.columns() else [])
     :counting => [@counting.left.column, @counting.right.column]
   }
 }
@@ -100,6 +113,7 @@ pub fn Setup.differs(self, clause: Clause) -> Bool {
     :filter(id) => @filter(id) is some(filter) and filter.differs()
     :date_column => @date_column.left != @date_column.right
     :period => @period.left != @period.right
+    :threshold => @applied_threshold(:left) != @applied_threshold(:right)
     :counting => @counting.left != @counting.right
   }
 }
@@ -117,6 +131,7 @@ pub spec fn Setup.differs_just_in(self, found: [Clause]) -> Bool {
   (every filter in @filters { found.has(:filter(filter.id)) == filter.differs() })
     and found.has(:date_column) == (@date_column.left != @date_column.right)
     and found.has(:period) == (@period.left != @period.right)
+    and found.has(:threshold) == (@applied_threshold(:left) != @applied_threshold(:right))
     and found.has(:counting) == (@counting.left != @counting.right)
 }
 
@@ -126,8 +141,14 @@ pub fn Setup.differences(self) -> List<Clause> {
   claim @differs_just_in(result)
 
   var found = @clauses().filter(clause => @differs(clause))
-  found.sort_by(clause => @order.find(clause) else @order.size)
+  found.sort_by(clause => @rank(clause))
   found
+}
+
+// A threshold that has no place yet ties with the way of counting, and so comes just before it.
+fn Setup.rank(self, clause: Clause) -> Size {
+  is_unplaced = clause == :threshold and not @order.has(clause)
+  @order.find(if is_unplaced { Clause.counting } else { clause }) else @order.size
 }
 
 // The definition that takes each clause from the side that `side_of` names.
@@ -136,6 +157,7 @@ pub fn Setup.mixed(self, side_of: fn(Clause) -> Side) -> Definition {
     requirements: @filters.map(filter => filter.requirement(side_of(:filter(filter.id)))),
     date_column: @date_column.on(side_of(:date_column)),
     period: @period.on(side_of(:period)),
+    threshold: @applied_threshold(side_of(:threshold)),
     counting: @counting.on(side_of(:counting)),
   }
 }
@@ -145,6 +167,7 @@ pub fn Setup.definition(self, side: Side) -> Definition {
   claim every at, filter in @filters { result.requirements[at] == filter.requirement(side) }
   claim result.date_column == @date_column.on(side)
     and result.period == @period.on(side)
+    and result.threshold == @applied_threshold(side)
     and result.counting == @counting.on(side)
 
   @mixed(_ => side)
@@ -160,6 +183,7 @@ pub spec fn Setup.is_worded_as(self, other: Setup) -> Bool {
     })
     and @date_column.is_worded_as(other.date_column)
     and @period.is_worded_as(other.period)
+    and @threshold.is_worded_as(other.threshold)
     and @counting.is_worded_as(other.counting)
 }
 
@@ -168,6 +192,7 @@ pub spec fn Setup.keeps_faith_with(self, earlier: Setup) -> Bool {
   (every filter in @filters { filter.entries.agreed is none or earlier.filters.has(filter) })
     and (@date_column.agreed is none or @date_column == earlier.date_column)
     and (@period.agreed is none or @period == earlier.period)
+    and (@threshold.agreed is none or @threshold == earlier.threshold)
     and (@counting.agreed is none or @counting == earlier.counting)
 }
 
@@ -231,6 +256,7 @@ pub fn Setup.copy_across(edit self, clause: Clause, from: Side) {
     }
     :date_column => @date_column.set(to, @date_column.on(from))
     :period => @period.set(to, @period.on(from))
+    :threshold => @threshold.set(to, @threshold.on(from))
     :counting => @counting.set(to, @counting.on(from))
   }
 }

@@ -21,6 +21,27 @@ test "the differences follow the chosen order, and the rest come after" {
   expect setup.differences() == [Clause.counting, :filter(1), :period]
 }
 
+test "a threshold comes just before the way of counting, until it's given a place" {
+  var setup = with_two_filters()
+  setup.threshold.set(:left, ThresholdEntry { column: "id", number: "2" })
+  expect setup.differences() == [Clause.filter(1), :period, :threshold, :counting]
+  setup.order = [:period, :filter(1), :counting]
+  expect setup.differences() == [Clause.period, :filter(1), :threshold, :counting]
+  setup.order.push(:threshold)
+  expect setup.differences() == setup.order
+}
+
+test "a threshold is no difference if it's unfinished, or its limit is only written another way" {
+  var setup = Setup {}
+  setup.threshold.set(:left, ThresholdEntry { column: "id" })
+  expect setup.differences().is_empty()
+  for side in Side.all {
+    setup.threshold.set(side, ThresholdEntry { column: "id", number: ["2", "2.0"][Int(side)] })
+  }
+
+  expect setup.differences().is_empty()
+}
+
 test "a new filter takes neither the id of another nor the place of a removed one" {
   var setup = Setup { ..with_two_filters(), order: [:filter(2), :counting] }
   setup.remove_filter(2)
@@ -42,7 +63,7 @@ test "copying a clause across gives both sides its wording, and leaves the other
   from: Side,
 ) {
   before = world.setup()
-  clause = model.clauses[each(0..6)]
+  clause = model.clauses[each(0..7)]
   var after = copy before
   after.copy_across(clause, from)
   expect after.definition(from) == before.definition(from)

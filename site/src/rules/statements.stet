@@ -3,6 +3,7 @@ import ./agreements
 import ./counting { Counting }
 import ./definitions { Definition, Period, Requirement }
 import ./setups { Filter, Setup }
+import ./thresholds { Threshold }
 import ./wording { Names }
 
 pub type Statement {
@@ -20,14 +21,18 @@ pub fn Statement.new(setup: Setup, names: Names) -> Statement {
   claim if result.agreed is some(agreed) { result.describes(agreed, names) }
 
   agreed = agreements.definition(setup) else return draft(setup, names)
-  conditions = agreed.requirements.filter(needs_mention)
+  var conditions = agreed.requirements.filter(needs_mention)
       .map(required => wording.requirement(required))
     + date_lines(agreed.date_column, agreed.period)
+  if agreed.threshold is some(threshold) {
+    conditions.push(threshold_line(threshold, conditions.size))
+  }
+
   Statement {
     agreed,
     opening: opening(names, agreed.counting, conditions),
     conditions,
-    notes: notes_on(agreed.counting),
+    notes: threshold_notes(agreed.threshold) + notes_on(agreed.counting),
   }
 }
 
@@ -39,20 +44,30 @@ spec fn Statement.describes(self, agreed: Definition, names: Names) -> Bool {
   })
 
   has_period = agreed.period.from is not none or agreed.period.to is not none
-  scope = if filters.size > 0 or has_period {
+  above = filters.size + Int(has_period)
+  measured = if above > 0 {
+    "just the rows that meet the conditions above"
+  } else {
+    "the whole table"
+  }
+
+  scope = if above > 0 or agreed.threshold is not none {
     "taking only the rows where:"
   } else {
     "in the whole table."
   }
 
   @opening == "{names.title()} means {wording.measure(agreed.counting)}, {scope}"
-    and @conditions.size == filters.size + Int(has_period)
+    and @conditions.size == above + Int(agreed.threshold is not none)
     and (every at, required in filters { @conditions[at] == wording.requirement(required) })
     and (if has_period {
       @conditions[filters.size]
         == "the date in {agreed.date_column} is {wording.period(agreed.period)}"
     })
-    and @notes == notes_on(agreed.counting)
+    and (if agreed.threshold is some(threshold) {
+      @conditions[above] == "{wording.threshold(threshold)}, measured over {measured}"
+    })
+    and @notes == threshold_notes(agreed.threshold) + notes_on(agreed.counting)
 }
 
 fn draft(setup: Setup, names: Names) -> Statement {
@@ -61,13 +76,17 @@ fn draft(setup: Setup, names: Names) -> Statement {
   column = agreements.settled(setup, :date_column).map(side => setup.date_column.on(side))
   period = agreements.settled(setup, :period).map(side => setup.period.on(side))
   counting = agreements.settled(setup, :counting).map(side => setup.counting.on(side))
-  conditions = setup.filters.filter_map(filter => draft_line(setup, filter))
+  var conditions = setup.filters.filter_map(filter => draft_line(setup, filter))
     + date_lines(column else gap, period)
+  threshold_side = agreements.settled(setup, :threshold)
+  threshold = if threshold_side is some(side) { setup.applied_threshold(side) } else { none }
+  if threshold is some(asked) { conditions.push(threshold_line(asked, conditions.size)) }
+  if threshold_side is none { conditions.push("the threshold is {gap}") }
   Statement {
     agreed: none,
     opening: opening(names, counting, conditions),
     conditions,
-    notes: counting.map(way => notes_on(way)) else [],
+    notes: threshold_notes(threshold) + (counting.map(way => notes_on(way)) else []),
   }
 }
 
@@ -90,6 +109,28 @@ fn needs_mention(required: Requirement) -> Bool { not required.allows_anything()
 fn date_lines(column: Str, period: Period?) -> List<Text> {
   if period is some(span) and span.is_open() { return [] }
   ["the date in {column} is {period.map(span => wording.period(span)) else gap}"]
+}
+
+fn threshold_line(threshold: Threshold, lines_above: Size) -> Text {
+  scope = if lines_above == 0 {
+    "the whole table"
+  } else {
+    "just the rows that meet the conditions above"
+  }
+
+  "{wording.threshold(threshold)}, measured over {scope}"
+}
+
+fn threshold_notes(threshold: Threshold?) -> List<Text> {
+  asked = threshold else return []
+  (group, column) = (asked.column, asked.measure.column)
+  on_measure: Text = match asked.measure.method {
+    :rows => ""
+    :distinct | :distinct_any_case => " A blank {column} isn't a value."
+    :sum => " Any {group} with no numbers in {column} has a sum of 0."
+  }
+
+  ["A row with a blank {group} is left out.{on_measure}"]
 }
 
 fn notes_on(way: Counting) -> List<Text> {

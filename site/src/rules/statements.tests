@@ -56,7 +56,7 @@ test "a draft has the lines that are settled just as they'll be agreed" {
   expect so_far.conditions == ["plan is [to be agreed]"] + agreed.conditions[1..]
 }
 
-test "whoever follows the agreed words gets the agreed total" (world: World, sides: [Side; 6]) {
+test "whoever follows the agreed words gets the agreed total" (world: World, sides: [Side; 7]) {
   var setup = world.setup()
   for at, clause in model.clauses { agreements.choose(edit setup, clause, sides[at]) }
   statement = Statement(setup, names)
@@ -72,7 +72,25 @@ fn total_by_words(text: Str, rows: [Row]) -> Int {
     .filter_map(line => line.strip_prefix("- "))
     .map(line => { line.strip_suffix("; and") else line[..line.size - 1] })
 
-  kept = rows.filter(row => conditions.all(words => holds(words, row)))
+  var kept: List<Row> = rows
+  for words in conditions {
+    if words.strip_prefix("the row's ") is some(demand) {
+      scope: List<Row> = if demand.ends_with("that meet the conditions above") {
+        copy kept
+      } else {
+        rows
+      }
+
+      kept.retain(row => group_holds(demand, row, scope))
+    } else {
+      kept.retain(row => holds(words, row))
+    }
+  }
+
+  if text.contains("A row with a blank ") {
+    kept.retain(row => cell_in(row, between(text, "A row with a blank ", " is left out")) != "")
+  }
+
   measure = between(lines[0], "means the ", ", ")
   if measure == "number of rows" { return kept.size }
   if measure.strip_prefix("sum of ") is some(column) {
@@ -83,6 +101,37 @@ fn total_by_words(text: Str, rows: [Row]) -> Int {
   values =
     cells.map(cell => if lines[0].contains("ignoring case") { cell.upper_ascii() } else { cell })
   Set.of(values.filter(value => value != "")).size
+}
+
+fn group_holds(words: Str, row: Row, scope: [Row]) -> Bool {
+  column = words.cut(' ').0.cut(',').0
+  group = scope.filter(other => {
+    (one, two) = (cell_in(row, column), cell_in(other, column))
+    one == two or (words.contains("ignoring case") and one.equals_no_case_ascii(two))
+  })
+
+  match between(words, " has ", ", measured").words().list() {
+    ["a", "sum", "of", one, two, limit, "in", summed] =>
+      compares(group.sum(other => cell_in(other, summed).to_int() else 0), "{one} {two}", limit)
+    [one, two, limit, "different", counted, ..] => {
+      cells = group.map(other => cell_in(other, counted)).filter(cell => cell != "")
+      values = cells.map(cell => if words.contains("any case") { cell.upper_ascii() } else { cell })
+      compares(Set.of(values).size, "{one} {two}", limit)
+    }
+    [one, two, limit, "row" | "rows"] => compares(group.size, "{one} {two}", limit)
+    else => panic("that's no measure")
+  }
+}
+
+fn compares(amount: Int, relation: Str, number: Str) -> Bool {
+  limit = number.to_int() else panic("the model's limits are whole")
+  match relation {
+    "at least" => amount >= limit
+    "more than" => amount > limit
+    "at most" => amount <= limit
+    "less than" => amount < limit
+    else => panic("that's no comparison")
+  }
 }
 
 fn holds(words: Str, row: Row) -> Bool {
@@ -106,15 +155,8 @@ fn holds(words: Str, row: Row) -> Bool {
     return day is some(date) and date <= date_in(last)
   }
 
-  if demand.split(' ').list() is ["is", one, two, last] and last.to_int() is some(limit) {
-    amount = cell.to_int() else return false
-    return match "{one} {two}" {
-      "at least" => amount >= limit
-      "more than" => amount > limit
-      "at most" => amount <= limit
-      "less than" => amount < limit
-      else => panic("that's no comparison")
-    }
+  if demand.split(' ').list() is ["is", one, two, last] and last.to_int() is not none {
+    return cell.to_int() is some(amount) and compares(amount, "{one} {two}", last)
   }
 
   if demand.ends_with(", in any case") {

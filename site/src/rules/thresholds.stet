@@ -41,6 +41,10 @@ pub fn ThresholdEntry.finished(self) -> Threshold? {
   }
 }
 
+pub fn ThresholdEntry.columns(self) -> List<Text> {
+  if @measure.method == :rows { [@column] } else { [@column, @measure.column] }
+}
+
 fn Threshold.is_met_by(self, measure: Amount) -> Bool {
   match @bound {
     :at_least => measure >= @limit

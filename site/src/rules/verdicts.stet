@@ -1,4 +1,4 @@
-// What each clause of each side says of each row.
+// What each filter and period of each side says of each row.
 import ./meanings
 import ./mixes { Dispute, place_in }
 import ./pairs { Pair, Side }
@@ -41,7 +41,7 @@ pub fn Verdicts.new(setup: Setup, sheet: Sheet, differences: [Clause]) -> Verdic
   proved require setup.differs_just_in(differences)
   claim every row in 0..sheet.row_count {
     every mix: Mix {
-      result.keeps(row, mix) == Dispute { setup, differences, sheet }.keeps(row, mix)
+      result.keeps(row, mix) == Dispute { setup, differences, sheet }.passes(row, mix)
     }
   }
 
@@ -64,7 +64,7 @@ pub fn Verdicts.new(setup: Setup, sheet: Sheet, differences: [Clause]) -> Verdic
 
   prove every row in 0..sheet.row_count {
     every mix: Mix {
-      verdicts.keeps(row, mix) == Dispute { setup, differences, sheet }.keeps(row, mix)
+      verdicts.keeps(row, mix) == Dispute { setup, differences, sheet }.passes(row, mix)
     }
   } by {
     verdicts_agree(verdicts, setup, sheet, differences, row, mix)
@@ -98,6 +98,21 @@ pub fn place_of(clause: Clause, differences: [Clause]) -> Place? {
   claim result == place_in(differences, clause) and (result is none) == not differences.has(clause)
 
   Place(try differences.find(clause))
+}
+
+// Says of each row whether it passes the filters and the period of one mix.
+pub fn Verdicts.passing(self, mix: Mix) -> List<Bool> {
+  claim every row, passes in result { passes == @keeps(row, mix) }
+
+  pairing = 2 * Int(ways.side_in(mix, @column_place)) + Int(ways.side_in(mix, @period_place))
+  var passing = copy @dates[pairing].keeps
+  for filter in @filters {
+    for row, is_met in filter.keeps.on(ways.side_in(mix, filter.place)) {
+      if not is_met { passing[row] = false }
+    }
+  }
+
+  passing
 }
 
 // Adds the ways for a mix to keep this row, each of them on top of `given`.

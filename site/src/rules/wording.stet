@@ -1,11 +1,12 @@
 // Clauses in plain words.
 import json { Json }
-import ./amounts
+import ./amounts { Amount }
 import ./counting { Counting }
 import ./dates
 import ./definitions { Criterion, Period, Requirement }
 import ./pairs { Side }
 import ./setups { Clause, Setup }
+import ./thresholds { Threshold }
 
 // What the figure and the two reports are called, as they were typed.
 pub data Names { figure: Text = "", left: Text = "", right: Text = "" }
@@ -39,6 +40,7 @@ pub fn title(setup: Setup, clause: Clause) -> Text {
     :filter(id) => filter_title(setup, id)
     :date_column => "Date column"
     :period => "Period"
+    :threshold => "Threshold"
     :counting => "Way of counting"
   }
 }
@@ -56,6 +58,7 @@ pub fn phrase(setup: Setup, clause: Clause, side: Side) -> Text {
     :filter(id) => requirement((setup.filter(id) else return "").requirement(side))
     :date_column => "dated by {setup.date_column.on(side)}"
     :period => period(setup.period.on(side))
+    :threshold => threshold(setup.applied_threshold(side) else return "no threshold")
     :counting => measure(setup.counting.on(side))
   }
 }
@@ -93,6 +96,24 @@ pub fn period(span: Period) -> Text {
     (none, some(to)) => "on or before {dates.show(to)}"
     (none, none) => "at any time"
   }
+}
+
+pub fn threshold(asked: Threshold) -> Text {
+  "the row's {group_with(asked, "{asked.bound.label} ", asked.limit)}"
+}
+
+// As in "customer has at least 2 rows".
+fn group_with(asked: Threshold, qualifier: Str, amount: Amount) -> Text {
+  (figure, column) = ("{qualifier}{amounts.show(amount)}", asked.measure.column)
+  plural = if amount == 1 { "" } else { "s" }
+  measured = match asked.measure.method {
+    :rows => "{figure} row{plural}"
+    :distinct => "{figure} different {column} value{plural}"
+    :distinct_any_case => "{figure} different {column} value{plural} in any case"
+    :sum => "a sum of {figure} in {column}"
+  }
+
+  "{asked.column}{if asked.ignores_case { ", ignoring case," } else { "" }} has {measured}"
 }
 
 pub fn measure(way: Counting) -> Text {

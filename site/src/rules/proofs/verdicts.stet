@@ -84,7 +84,7 @@ proof fn verdicts_agree(
   require every date in verdicts.dates { date.is_on(setup, sheet) }
   require verdicts.column_place == place_in(differences, :date_column)
   require verdicts.period_place == place_in(differences, :period)
-  claim verdicts.keeps(row, mix) == Dispute { setup, differences, sheet }.keeps(row, mix)
+  claim verdicts.keeps(row, mix) == Dispute { setup, differences, sheet }.passes(row, mix)
 
   dispute = Dispute { setup, differences, sheet }
   prove every at, filter in setup.filters {
