@@ -140,6 +140,22 @@ test "the list of rows shows a row under one step at most" (world: World) {
 
 fn whole(cell: Str) -> Int { cell.to_int() else panic("the model's amounts are whole") }
 
+test "the download has the measure of just the rows that a threshold leaves out" (
+  world: World,
+  side: Side,
+) {
+  lines =
+    csv.rows(exports.rows_file(world.compared(), world.setup(), Names {}, world.sheet()), ',')[1..]
+  for at, row in world.rows {
+    said = lines[at][6 + Int(side)].strip_prefix("Left out by threshold: ")
+    expect (said is not none) == world.refusals(row, world.choices(side)).has(:threshold)
+    reason = (said else continue).cut('.').0.replace("−", "-")
+    measure = world.measure(row, world.choices(side))
+    expect reason.words().list().filter_map(word => word.to_int()).first() == measure
+    expect reason.contains("no group") == (measure is none)
+  }
+}
+
 test "the downloaded rows add up to the equation that's printed" (world: World) {
   found = world.compared()
   lines = csv.rows(exports.rows_file(found, world.setup(), Names {}, world.sheet()), ',')[1..]

@@ -114,7 +114,7 @@ pub fn rows_file(comparison: Comparison, setup: Setup, names: Names, sheet: Shee
     out.write_cell(row_text.outcome(ledger.outcome(comparison, row), row, comparison))
     out.write_cell(row_text.overlap(row, comparison))
     for side in Side.all {
-      out.write_cell(row_text.standing(ledger.standing(comparison, row, side), setup))
+      out.write_cell(row_text.standing(row, side, comparison, setup))
     }
 
     for column in sheet.columns { out.write_cell(column.cells[row]) }

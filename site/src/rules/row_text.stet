@@ -1,7 +1,8 @@
 // The ledger in words, for the page, the memo and the download.
 import ./comparisons { Comparison }
-import ./ledger { Outcome, Standing }
+import ./ledger { Outcome }
 import ./marks
+import ./pairs { Side }
 import ./setups { Clause, Setup }
 import ./wording
 
@@ -9,11 +10,21 @@ pub const canceling_explained = "Depending on the order, one difference would br
 
 pub fn canceled(rows: Int) -> Text { "{rows.with_noun("row cancels", "rows cancel")} out." }
 
-pub fn standing(found: Standing, setup: Setup) -> Text {
+pub fn standing(row: Size, side: Side, comparison: Comparison, setup: Setup) -> Text {
+  found = ledger.standing(comparison, row, side)
+  if comparison.runs.on(side).report.misses.get(row) is some(miss)
+      and setup.applied_threshold(side) is some(threshold) {
+    words = "Left out by threshold: {wording.miss(miss, threshold)}"
+
+    // It may stand for a value that also has a row in another group.
+    :counted_through(other) = found else return words
+    return "{words}. Its value is counted through row {other + 1}"
+  }
+
   match found {
     :counted => "Counted"
-    :counted_through(row) => "Counted, through row {row + 1}"
-    :repeat_of(row) => "Repeat of row {row + 1}"
+    :counted_through(other) => "Counted, through row {other + 1}"
+    :repeat_of(other) => "Repeat of row {other + 1}"
     :nothing_to_count => "Nothing to count"
     :left_out(clauses) =>
       "Left out by {wording.list(clauses.map(clause => refuser(clause, setup)), "and")}"
@@ -21,7 +32,6 @@ pub fn standing(found: Standing, setup: Setup) -> Text {
 }
 
 fn refuser(clause: Clause, setup: Setup) -> Text {
-  if clause == :threshold { return "threshold" }
   if clause is :filter(id) and setup.filter(id) is some(filter) { filter.column } else { "date" }
 }
 

@@ -6,7 +6,7 @@ import ./dates
 import ./definitions { Criterion, Period, Requirement }
 import ./pairs { Side }
 import ./setups { Clause, Setup }
-import ./thresholds { Threshold }
+import ./thresholds { Miss, Threshold }
 
 // What the figure and the two reports are called, as they were typed.
 pub data Names { figure: Text = "", left: Text = "", right: Text = "" }
@@ -100,6 +100,13 @@ pub fn period(span: Period) -> Text {
 
 pub fn threshold(asked: Threshold) -> Text {
   "the row's {group_with(asked, "{asked.bound.label} ", asked.limit)}"
+}
+
+pub fn miss(found: Miss, asked: Threshold) -> Text {
+  match found {
+    :no_group => "it has no group, since {asked.column} is blank"
+    :measured(amount) => "its {group_with(asked, "", amount)}"
+  }
 }
 
 // As in "customer has at least 2 rows".

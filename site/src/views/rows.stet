@@ -145,8 +145,8 @@ fn line_for(row: Size) -> Line {
     outcome: row_text.outcome(state.outcomes[row], row, comparison),
     overlap: row_text.overlap(row, comparison),
     change: comparison.walk.shares[row].change(),
-    left: row_text.standing(ledger.standing(comparison, row, :left), state.setup),
-    right: row_text.standing(ledger.standing(comparison, row, :right), state.setup),
+    left: row_text.standing(row, :left, comparison, state.setup),
+    right: row_text.standing(row, :right, comparison, state.setup),
     words: cells.words(state.sheet, row),
   }
 }

@@ -1,0 +1,155 @@
+// Thresholds, from their fields to the walk and the agreement.
+import test_tabs { BrowserTab, css }
+import ./helpers { choose, column, copied_walk, customers, keep_only, open_with, purchases, totals }
+import ./rules/counting { Counting }
+import ./rules/examples { Example }
+import ./rules/pairs { Pair, both }
+import ./rules/setups { Setup }
+import ./rules/thresholds { ThresholdEntry }
+
+with test_tabs
+
+const spending = Counting { method: :sum, column: "amount" }
+const two_rows = ThresholdEntry { column: "customer", number: "2" }
+const spent_100 = ThresholdEntry { column: "customer", measure: spending, number: "100" }
+
+// Finance keeps the paid rows, and Sales keeps any.
+fn setup_with(
+  take left: ThresholdEntry?,
+  take right: ThresholdEntry?,
+  counting: Counting,
+) -> Setup {
+  var setup = Setup { threshold: Pair { left, right }, counting: both(counting) }
+  keep_only(edit setup, :left, "status", "paid")
+  setup
+}
+
+fn open_spenders() -> BrowserTab {
+  open_with(setup_with(spent_100, spent_100, spending), purchases)
+}
+
+test "under one threshold, a filter moves rows that it never refuses" {
+  tab = open_spenders()
+  expect tab.texts(css(".equation")) == ["220 − 20 = 200"]
+  expect tab.texts(css(".lane-label")) == ["1 lost (−120)", "2 gained (+100)"]
+  expect column(tab, "Row") == ["1", "2", "5"]
+  expect column(tab, "Finance") == [
+    "Left out by threshold: its customer has a sum of 60 in amount",
+    "Left out by status",
+    "Counted",
+  ]
+  expect column(tab, "Sales")[2] == "Left out by threshold: its customer has a sum of 90 in amount"
+  tab.type("Show", "Every row")
+  for side in ["Finance", "Sales"] {
+    expect column(tab, side)[7] == "Left out by threshold: it has no group, since customer is blank"
+  }
+}
+
+test "a threshold is one step, and moving it keeps the marks" {
+  tab = open_with(setup_with(two_rows, none, customers), purchases)
+  expect tab.texts(css(".equation")) == ["1 + 2 + 1 = 4"]
+  expect tab.texts(css("#rows tr:has(.checks) > :nth-child(2)")) == ["ann", "cy"]
+  expect tab.texts(css("#rows tr:has(.dots) > :nth-child(2)")) == ["di"]
+  expect copied_walk(tab).contains(
+    "2. Threshold: +1 (1 gained)\n   Finance: the row's customer has at least 2 rows\n   Sales: no threshold\n"
+  )
+
+  tab.focus("Move Threshold")
+  for key in ["space", "up", "space"] { tab.press(key) }
+  tab.reload()
+  expect tab.texts(css(".equation")) == ["1 + 3 + 0 = 4"]
+  expect tab.texts(css("#rows tr:has(.checks) > :nth-child(2)")) == ["ann", "cy"]
+}
+
+test "an agreed threshold is measured over the agreed filters" {
+  tab = open_with(setup_with(none, two_rows, customers), purchases)
+  expect tab.texts(css(".equation")) == ["4 + 0 − 1 = 3"]
+  expect column(tab, "customer") == ["di"] and tab.texts(css(".verdict")) == ["Step 2: lost"]
+  tab.click("2 rows cancel out.")
+  expect column(tab, "customer") == ["ann", "cy"]
+
+  tab.click("Agreement")
+  choose(tab, "status is “paid”")
+  expect tab.texts(css("blockquote li"))[1] == "the threshold is [to be agreed]."
+  choose(tab, "the row's customer has at least 2 rows")
+  expect tab.texts(css(".agreed-total")) == ["1"]
+  tab.click("Copy the definition")
+  expect tab.copied() == """
+    Customers means the number of different customer values, taking only the rows where:
+    - status is “paid”; and
+    - the row's customer has at least 2 rows, measured over just the rows that meet the conditions above.
+    A row with a blank customer is left out.
+    Each customer counts once, however many of those rows it's in. A blank doesn't count.
+    """
+}
+
+test "a column that only a threshold reads has its warning under the totals" {
+  tab = open_spenders()
+  tab.click("Paste a table")
+  tab.paste("Your table", purchases.replace("o6,paid,", "o6,paid,6 000"))
+  tab.click("Use this table")
+  for side in ["Finance", "Sales"] {
+    tab.type("{side}: Way of counting", "Count different values")
+    tab.type("{side}: Way of counting, column", "customer")
+  }
+
+  expect copied_walk(tab).contains("Warning: 1 cell in amount couldn't be read.")
+  expect totals(tab) == "2 0 2" and tab.has_text(css(".hint"), "1 cell in amount couldn't be read.")
+  expect tab.texts(css("#rows tr:has(.dots) > :nth-child(2)")) == ["ann"]
+  expect tab.texts(css("#rows tr:has(.stripes) > :nth-child(2)")) == ["cy"]
+}
+
+test "two thresholds are the last step of the active customers example" {
+  net = ThresholdEntry { ..spent_100, measure: Counting { method: :sum, column: "net" } }
+  setup = Setup {
+    ..Example.customers.setup(),
+    threshold: Pair { left: net, right: two_rows },
+    counting: both(customers),
+  }
+
+  tab = open_with(setup, examples.orders)
+  expect tab.texts(css(".equation")) == ["35 + 2 + 1 − 2 + 0 − 2 − 13 = 21"]
+  expect tab.texts(css(".step .title"))[5] == "6. Threshold"
+  labels = tab.texts(css(".steps li:last-child .lane-label"))
+  for (movement, rows) in [("gained", 8), ("lost", 21)] {
+    expect labels
+        .filter(label => label.contains(movement))
+        .filter_map(label => label.cut(' ').0.to_int())
+        .sum()
+      == rows
+  }
+
+  expect tab.is_visible("14 rows depend on the order of the steps.")
+}
+
+test "a row that stands for a value says so if its own group misses, and another group counts it" {
+  setup = setup_with(none, two_rows, Counting { method: :distinct, column: "email" })
+  tab = open_with(setup, "customer,email,status\nann,x,paid\nbo,x,trial\nbo,x,trial")
+  tab.type("Show", "Every row")
+  expect column(tab, "Sales")[0]
+    == "Left out by threshold: its customer has 1 row. Its value is counted through row 2"
+}
+
+test "a table that lacks a column of one threshold says so, and costs both sides theirs" {
+  tab = open_with(setup_with(spent_100, two_rows, Counting {}), purchases)
+  tab.click("Paste a table")
+  lacking = each("amount", "customer")
+  tab.paste("Your table", purchases.replace(lacking, "other"))
+  expect tab.is_visible("This table lacks {lacking}, for “Threshold”.")
+  tab.click("Keep the clauses that fit this table's columns")
+  tab.click("Use this table")
+  expect totals(tab) == "6 +2 8"
+}
+
+test "definitions that were saved before or and thresholds open with their order and choices" {
+  tab = open_with(Setup {}, purchases)
+  tab.store(
+    :local,
+    "setup",
+    `{"filters":[{"id":1,"column":"status","entries":{"left":{"operator":"one_of","values":["paid"],"text":"","number":""},"right":{"operator":"anything","values":[],"text":"","number":""},"agreed":"left"}}],"date_column":{"left":"","right":""},"period":{"left":{},"right":{}},"counting":{"left":{"method":"rows","column":""},"right":{"method":"sum","column":"amount"},"agreed":"right"},"order":["counting",{"filter":1}]}`,
+  )
+  tab.reload()
+  expect tab.texts(css(".step .title")) == ["1. Way of counting", "2. Filter on status"]
+  tab.click("Agreement")
+  expect totals(tab) == "6 +784 790" and tab.texts(css(".agreed-total")) == ["780"]
+}
