@@ -75,9 +75,10 @@ view Notices() {
     </p>
   }
 
-  // The editor says so beside the filter itself.
-  if state.setup.has_unfinished_filter() and stages.current != :definitions {
-    <Hint>{warnings.unfinished_filter}</Hint>
+  // The editor says so beside the fields themselves.
+  if stages.current != :definitions {
+    if state.setup.has_unfinished_filter() { <Hint>{warnings.unfinished_filter}</Hint> }
+    if not state.setup.unfinished_thresholds().is_empty() { <Hint>{warnings.unfinished_threshold}</Hint> }
   }
   for warning in warnings.on_cells(state.setup, state.sheet) { <Hint>{warning}</Hint> }
   if state.is_table_unsaved {

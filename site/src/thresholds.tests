@@ -1,6 +1,7 @@
 // Thresholds, from their fields to the walk and the agreement.
 import test_tabs { BrowserTab, css }
 import ./helpers { choose, column, copied_walk, customers, keep_only, open_with, purchases, totals }
+import ./rules/columns { Notation }
 import ./rules/counting { Counting }
 import ./rules/examples { Example }
 import ./rules/pairs { Pair, both }
@@ -26,6 +27,76 @@ fn setup_with(
 
 fn open_spenders() -> BrowserTab {
   open_with(setup_with(spent_100, spent_100, spending), purchases)
+}
+
+// The numbers of the rows that Sales counts, run together.
+fn counted_rows(tab: BrowserTab) -> Text {
+  tab.click("Walk")
+  tab.type("Show", "Every row")
+  var numbers = ""
+  for at, standing in column(tab, "Sales") {
+    if standing == "Counted" { numbers.add("{at + 1}") }
+  }
+
+  tab.click("Definitions")
+  numbers
+}
+
+test "a threshold is set up field by field" {
+  tab = open_with(Setup {}, purchases)
+  tab.click("Definitions")
+  tab.click("Add a threshold: Sales")
+  tab.type("Sales: Threshold, limit", "2")
+  expect counted_rows(tab) == "123456"
+  tab.type("Sales: Threshold, measure", "the number of different values in")
+  tab.type("Sales: Threshold, column", "order")
+  expect counted_rows(tab) == "1256"
+  tab.type("Sales: Threshold, measure", "the sum of")
+  tab.type("Sales: Threshold, limit", "100")
+  expect counted_rows(tab) == "1234"
+  tab.type("Sales: Threshold, comparison", "is more than")
+  expect counted_rows(tab) == ""
+  tab.type("Sales: Threshold, comparison", "is less than")
+  expect counted_rows(tab) == "567"
+  tab.type("Sales: Threshold, group by", "status")
+  tab.reload()
+  expect counted_rows(tab) == "26"
+}
+
+test "a threshold with no limit keeps everything, and is warned of" {
+  tab = open_with(setup_with(none, ThresholdEntry { column: "customer" }, Counting {}), purchases)
+  warning = "A threshold under Definitions is unfinished, so these totals don't apply it."
+  expect totals(tab) == "6 +2 8" and tab.texts(css(".hint")) == [warning]
+  expect copied_walk(tab).ends_with("\n\nWarning: {warning}\n   Sales: Threshold")
+  tab.click("Definitions")
+  expect tab.texts(css(".hint"))
+    == ["Not applied yet. Enter a number such as 1250.5, with no commas."]
+}
+
+test "a threshold can ignore case, be copied across, be removed, and come back with Undo" {
+  tab = open_with(
+    Setup { threshold: Pair { left: two_rows, right: none } },
+    "customer\nann\nANN\nbo",
+  )
+  tab.click("Definitions")
+  expect totals(tab) == "0 +3 3"
+  tab.click("Finance: Threshold, ignoring case")
+  tab.click("Copy A to B: Threshold")
+  expect totals(tab) == "2 0 2"
+  tab.click("Remove Finance: Threshold")
+  expect totals(tab) == "3 −1 2"
+  tab.click("Undo")
+  expect totals(tab) == "2 0 2"
+}
+
+test "a threshold's limit takes a point, and says so over a table with decimal commas" {
+  setup = Setup {
+    threshold: Pair { left: ThresholdEntry { ..spent_100, number: "1.200" }, right: none },
+  }
+
+  tab = open_with(setup, "customer;amount\nann;1,5\nbo;1,1", Notation { has_decimal_comma: true })
+  tab.click("Definitions")
+  expect totals(tab) == "1 +1 2" and tab.has_text(css(".hint"), "this was read as 1.2.")
 }
 
 test "under one threshold, a filter moves rows that it never refuses" {
@@ -61,7 +132,7 @@ test "a threshold is one step, and moving it keeps the marks" {
   expect tab.texts(css("#rows tr:has(.checks) > :nth-child(2)")) == ["ann", "cy"]
 }
 
-test "an agreed threshold is measured over the agreed filters" {
+test "an agreed threshold is measured over the agreed filters, and rewording it clears its choice" {
   tab = open_with(setup_with(none, two_rows, customers), purchases)
   expect tab.texts(css(".equation")) == ["4 + 0 − 1 = 3"]
   expect column(tab, "customer") == ["di"] and tab.texts(css(".verdict")) == ["Step 2: lost"]
@@ -81,6 +152,11 @@ test "an agreed threshold is measured over the agreed filters" {
     A row with a blank customer is left out.
     Each customer counts once, however many of those rows it's in. A blank doesn't count.
     """
+
+  tab.click("Definitions")
+  tab.type("Sales: Threshold, limit", "3")
+  tab.click("Agreement")
+  expect tab.texts(css(".chosen .phrase")) == ["status is “paid”"]
 }
 
 test "a column that only a threshold reads has its warning under the totals" {

@@ -5,9 +5,16 @@ import ./definitions { Period }
 import ./pairs { Side, both }
 import ./setups { Alternative, Filter, Setup }
 import ./sheets { Sheet }
+import ./thresholds { ThresholdEntry }
 
 // Both sides count every row.
 pub fn fresh(sheet: Sheet) -> Setup { Setup { date_column: both(first_date_column(sheet)) } }
+
+// A report that counts customers most likely has its threshold for each customer.
+pub fn fresh_threshold(counting: Counting, sheet: Sheet) -> ThresholdEntry {
+  counts_values = counting.method is :distinct | :distinct_any_case
+  ThresholdEntry { column: if counts_values { counting.column } else { sheet.columns[0].name } }
+}
 
 // Drops or resets each clause that needs a column, or a kind of column, that the sheet lacks.
 pub fn fitted(take setup: Setup, sheet: Sheet) -> Setup {

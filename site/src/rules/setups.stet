@@ -127,6 +127,10 @@ pub fn Setup.has_unfinished_filter(self) -> Bool {
   Side.all.any(side => not @unfinished_filters(side).is_empty())
 }
 
+pub fn Setup.unfinished_thresholds(self) -> List<Side> {
+  Side.all.filter(side => @threshold.on(side) is some(entry) and entry.finished() is none)
+}
+
 pub spec fn Setup.differs_just_in(self, found: [Clause]) -> Bool {
   (every filter in @filters { found.has(:filter(filter.id)) == filter.differs() })
     and found.has(:date_column) == (@date_column.left != @date_column.right)

@@ -8,6 +8,9 @@ import ./wording
 pub const unfinished_filter =
   "A filter under Definitions is unfinished, so these totals don't apply it."
 
+pub const unfinished_threshold =
+  "A threshold under Definitions is unfinished, so these totals don't apply it."
+
 // The warnings on the columns that either report uses.
 pub fn on_cells(setup: Setup, sheet: Sheet) -> List<Text> {
   used = setup.used_columns()

@@ -13,6 +13,7 @@ import ./filter_fields { FilterFields }
 import ./hints { Hint }
 import ./sides { SideName }
 import ./source { NotationFields }
+import ./threshold_fields { ThresholdFields }
 
 pub view EditorPanel() {
   <section class="panel">
@@ -34,6 +35,12 @@ pub view EditorPanel() {
       for filter in state.setup.filters { <FilterLine filter={filter}/> }
       <AddFilter/>
       <DateLines/>
+      <ClauseLine clause={:threshold}>
+        view fields(side, label) { <ThresholdFields side={side} label={label}/> }
+        <small class="muted across">
+          "Measured over the rows that pass the filters and the period."
+        </small>
+      </ClauseLine>
       <ClauseLine clause={:counting}>
         view fields(side, label) { <CountingFields side={side} label={label}/> }
       </ClauseLine>

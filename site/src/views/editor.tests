@@ -41,7 +41,7 @@ test "each side is set up clause by clause, and its total follows" {
 test "each clause says in words whether it differs" {
   tab = editing(open_counts())
   expect tab.texts(css(".likeness"))
-    == ["≠ Differs", "≠ Differs", "≠ Differs", "= Same", "≠ Differs"]
+    == ["≠ Differs", "≠ Differs", "≠ Differs", "= Same", "= Same", "≠ Differs"]
   tab.click("Remove Filter on plan")
   expect tab.texts(css(".clause h3"))[0] == "Filter on region" and totals(tab) == "6 0 6"
 }
@@ -88,7 +88,7 @@ test "the names are used everywhere, and a blank one gets a letter" {
 
 test "a table with no dates has no period to set" {
   tab = editing(open_with(Setup {}, "name\nann"))
-  expect tab.texts(css(".clause h3")) == ["Way of counting"]
+  expect tab.texts(css(".clause h3")) == ["Threshold", "Way of counting"]
 }
 
 test "if the step whose rows were shown is removed, the other steps' rows are shown" {

@@ -48,13 +48,15 @@ pub view FilterFields(column: Str, entry: Entry, label: Str, offers_anything: Bo
       on.change={on.change(Entry { ..entry, date: value })}
     />
   }
-  if entry.finished() is none {
-    <Hint>"Not applied yet. {what_is_missing(entry.operator.operand)}"</Hint>
-  }
-  if entry.operator.operand == :number
-      and entry.number.has('.')
-      and state.notation.has_decimal_comma {
-    <Hint>"The point is the decimal mark here, so {reading_of(entry.limit())}."</Hint>
+  if entry.finished() is none { <UnfinishedHint missing={entry.operator.operand}/> }
+  if entry.operator.operand == :number { <PointHint number={entry.number}/> }
+}
+
+pub view UnfinishedHint(missing: Operand) { <Hint>"Not applied yet. {what_is_missing(missing)}"</Hint> }
+
+pub view PointHint(number: Str) {
+  if number.has('.') and state.notation.has_decimal_comma {
+    <Hint>"The point is the decimal mark here, so {reading_of(conditions.read_limit(number))}."</Hint>
   }
 }
 
