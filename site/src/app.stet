@@ -13,7 +13,7 @@ import ./views/paste { PasteButton, PasteDialog }
 import ./views/rows { RowsPanel }
 import ./views/source { NoTable, SourcePanel }
 import ./views/totals { Totals }
-import ./views/walk { NothingToWalk, WalkPanel }
+import ./views/walk { NothingToWalk, TooManyToWalk, WalkPanel }
 
 view Page() {
   <div class="page" id="top">
@@ -54,8 +54,10 @@ view Stages() {
           <EditorPanel/>
           <NextButton stage={:walk}>"Walk from one total to the other"</NextButton>
         }
-        :walk => if state.comparison.differences.is_empty() {
+        :walk => if state.differences.is_empty() {
           <NothingToWalk/>
+        } else if not state.setup.can_be_walked() {
+          <TooManyToWalk/>
         } else {
           <WalkPanel/>
           <RowsPanel/>
@@ -78,7 +80,9 @@ view Notices() {
   // The editor says so beside the fields themselves.
   if stages.current != :definitions {
     if state.setup.has_unfinished_filter() { <Hint>{warnings.unfinished_filter}</Hint> }
-    if not state.setup.unfinished_thresholds().is_empty() { <Hint>{warnings.unfinished_threshold}</Hint> }
+    if not state.setup.unfinished_thresholds().is_empty() {
+      <Hint>{warnings.unfinished_threshold}</Hint>
+    }
   }
   for warning in warnings.on_cells(state.setup, state.sheet) { <Hint>{warning}</Hint> }
   if state.is_table_unsaved {

@@ -42,6 +42,10 @@ pub live sheet = sheet_from(@source)
 pub live notation = if @source is :pasted(_, chosen) { chosen } else { Notation {} }
 pub live kept_setup = @saved_setup.value.with_nulls_as_blank()
 pub live setup = fitting.fitted(@kept_setup, @sheet)
+pub live differences = @setup.differences()
+live totals = Side.all.map(side => @setup.definition(side).total(@sheet))
+
+// These two are only worked out when the Walk tab reads them, and it asks `can_be_walked` first.
 pub live comparison = Comparison(@setup, @sheet)
 pub live outcomes = List.filled_by(@sheet.row_count, row => ledger.outcome(@comparison, row))
 
@@ -76,9 +80,7 @@ pub fn show(amount: Amount) -> Text { amounts.show(amount, @places) }
 
 pub fn show_change(amount: Amount) -> Text { amounts.show_change(amount, @places) }
 
-pub fn total(side: Side) -> Amount {
-  if side == :left { @comparison.walk.start } else { @comparison.walk.end }
-}
+pub fn total(side: Side) -> Amount { @totals[Int(side)] }
 
 pub fn open_example(example: Example) {
   @saved_source.set(:example)

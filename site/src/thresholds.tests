@@ -229,3 +229,31 @@ test "definitions that were saved before or and thresholds open with their order
   tab.click("Agreement")
   expect totals(tab) == "6 +784 790" and tab.texts(css(".agreed-total")) == ["780"]
 }
+
+fn with_differences(count: Int) -> Setup {
+  var setup = setup_with(none, two_rows, Counting {})
+  for _ in 2..count { keep_only(edit setup, :left, "status", "paid") }
+  setup
+}
+
+test "with a threshold and over ten differences, there are just the totals and the agreement" {
+  tab = open_with(with_differences(each(11, 25)), purchases)
+  expect totals(tab) == "6 0 6" and tab.is_visible("There are too many differences to walk")
+  tab.click("Agree on a definition")
+  tab.click("All from Finance")
+  choose(tab, "the row's customer has at least 2 rows")
+  expect tab.texts(css(".agreed-total")) == ["2"]
+}
+
+test "the walk comes and goes as another tab passes ten differences, or drops the threshold" {
+  tab = open_with(with_differences(11), purchases)
+  other = test_tabs.open_tab("/")
+  other.click("Definitions")
+  other.click("Remove Filter on status")
+  expect tab.count(css(".step")) == 10
+  other.click("Undo")
+  expect tab.is_visible("There are too many differences to walk")
+  other.type("Sales: Threshold, limit", "")
+  other.type("Sales: Way of counting", "Add up a column")
+  expect tab.count(css(".step")) == 11
+}

@@ -34,6 +34,8 @@ spec fn moves(share: Share) -> Bool { share.left != share.right }
 
 // The setup has to have been fitted to the sheet.
 pub fn Comparison.new(setup: Setup, sheet: Sheet) -> Comparison {
+  require setup.can_be_walked()
+
   // The walk's ends are the totals that each definition gives by itself.
   claim result.walk.start == meanings.total(setup.definition(:left), sheet)
   claim result.walk.end == meanings.total(setup.definition(:right), sheet)

@@ -80,7 +80,9 @@ fn warning_lines(setup: Setup, names: Names, sheet: Sheet) -> List<Text> {
 
   unfinished = setup.unfinished_thresholds()
   if not unfinished.is_empty() { lines.push("Warning: {warnings.unfinished_threshold}") }
-  for side in unfinished { lines.push("   {names.of(side)}: {wording.title(setup, :threshold)}") }
+  for side in unfinished {
+    lines.push("   {names.of(side)}: {wording.title(setup, :threshold)}")
+  }
 
   lines
 }

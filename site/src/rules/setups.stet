@@ -9,6 +9,9 @@ import ./thresholds { Threshold, ThresholdEntry }
 // A walk gives each difference a bit of an Int, which this leaves room for.
 pub const max_filters = 24
 
+// With a threshold every mix has to be run, so each further difference doubles the work.
+pub const max_steps_with_threshold = 10
+
 pub type Clause = filter(id: Int) | date_column | period | threshold | counting
 
 // A further condition of a filter, which comes after an "or".
@@ -153,6 +156,10 @@ pub fn Setup.differences(self) -> List<Clause> {
 fn Setup.rank(self, clause: Clause) -> Size {
   is_unplaced = clause == :threshold and not @order.has(clause)
   @order.find(if is_unplaced { Clause.counting } else { clause }) else @order.size
+}
+
+pub fn Setup.can_be_walked(self) -> Bool {
+  not @has_threshold() or @differences().size <= max_steps_with_threshold
 }
 
 // The definition that takes each clause from the side that `side_of` names.

@@ -10,13 +10,13 @@ import ./statement { StatementPanel }
 
 pub view AgreementPanels() {
   <div class="agreement">
-    if not state.comparison.differences.is_empty() { <Choices/> }
+    if not state.differences.is_empty() { <Choices/> }
     <StatementPanel/>
   </div>
 }
 
 view Choices() {
-  live differences = state.comparison.differences
+  live differences = state.differences
 
   <section class="panel">
     <header><h2>"Choose a side for each difference"</h2></header>

@@ -9,7 +9,13 @@ import ./hints { Hint }
 // A column of ids has thousands of values, which are found by typing and not by scrolling.
 const max_options = 50
 
-pub view FilterFields(column: Str, entry: Entry, label: Str, offers_anything: Bool = true, on.change: Entry) {
+pub view FilterFields(
+  column: Str,
+  entry: Entry,
+  label: Str,
+  offers_anything: Bool = true,
+  on.change: Entry,
+) {
   kind = state.sheet.find(column)?.kind else return
 
   <select
@@ -52,11 +58,15 @@ pub view FilterFields(column: Str, entry: Entry, label: Str, offers_anything: Bo
   if entry.operator.operand == :number { <PointHint number={entry.number}/> }
 }
 
-pub view UnfinishedHint(missing: Operand) { <Hint>"Not applied yet. {what_is_missing(missing)}"</Hint> }
+pub view UnfinishedHint(missing: Operand) {
+  <Hint>"Not applied yet. {what_is_missing(missing)}"</Hint>
+}
 
 pub view PointHint(number: Str) {
   if number.has('.') and state.notation.has_decimal_comma {
-    <Hint>"The point is the decimal mark here, so {reading_of(conditions.read_limit(number))}."</Hint>
+    <Hint>
+      "The point is the decimal mark here, so {reading_of(conditions.read_limit(number))}."
+    </Hint>
   }
 }
 

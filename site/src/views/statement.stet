@@ -65,10 +65,10 @@ fn compared(total: Amount, side: Side) -> Text {
 
 // Taking the looser side of two clauses can let in rows that nobody meant to count.
 fn count_newcomers(definition: Definition) -> Int {
-  runs = state.comparison.runs
+  kept = Side.all.map(side => state.setup.definition(side).keeps(state.sheet))
   var count = 0
   for row, is_kept in definition.keeps(state.sheet) {
-    if is_kept and not runs.left.report.kept[row] and not runs.right.report.kept[row] { count += 1 }
+    if is_kept and not kept[0][row] and not kept[1][row] { count += 1 }
   }
 
   count

@@ -31,8 +31,14 @@ pub view ThresholdFields(side: Side, label: Str) {
 
 view GroupFields(entry: ThresholdEntry, label: Str, on.change: ThresholdEntry) {
   <span>"For each"</span>
-  <select aria-label="{label}, group by" value={entry.column} on.change={on.change(ThresholdEntry { ..entry, column: value })}>
-    for column in state.sheet.columns key column.name { <option value={column.name}>{column.name}</option> }
+  <select
+    aria-label="{label}, group by"
+    value={entry.column}
+    on.change={on.change(ThresholdEntry { ..entry, column: value })}
+  >
+    for column in state.sheet.columns key column.name {
+      <option value={column.name}>{column.name}</option>
+    }
   </select>
   <label>
     <input
@@ -63,13 +69,19 @@ view MeasureFields(entry: ThresholdEntry, label: Str, on.change: ThresholdEntry)
       value={entry.measure.column}
       on.change={change(Counting { ..entry.measure, column: value })}
     >
-      for column in fitting.columns_for(entry.measure.method, state.sheet) { <option value={column}>{column}</option> }
+      for column in fitting.columns_for(entry.measure.method, state.sheet) {
+        <option value={column}>{column}</option>
+      }
     </select>
   }
 }
 
 view LimitFields(entry: ThresholdEntry, label: Str, on.change: ThresholdEntry) {
-  <select aria-label="{label}, comparison" value={entry.bound} on.change={on.change(ThresholdEntry { ..entry, bound: value })}>
+  <select
+    aria-label="{label}, comparison"
+    value={entry.bound}
+    on.change={on.change(ThresholdEntry { ..entry, bound: value })}
+  >
     for bound in Bound.all { <option value={bound.name}>"is {bound.label}"</option> }
   </select>
   <input

@@ -5,7 +5,7 @@ import ./sides { SideName }
 // The two totals and the gap, which head every tab.
 pub view Totals() {
   live gap = state.total(:right) - state.total(:left)
-  live differences = state.comparison.differences.size.with_noun("difference", "differences")
+  live differences = state.differences.size.with_noun("difference", "differences")
 
   <header class="totals">
     <hgroup>

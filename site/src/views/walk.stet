@@ -1,6 +1,7 @@
 import ../rules/exports
 import ../rules/marks
 import ../rules/pairs { Side }
+import ../rules/setups
 import ../rules/walks
 import ../stages { NextButton }
 import ../state
@@ -31,6 +32,17 @@ pub view NothingToWalk() {
       "Change a filter, the dates or the way of counting on one side, and a step will appear here for each difference."
     </p>
     <NextButton stage={:definitions}>"Set up the definitions"</NextButton>
+  </section>
+}
+
+pub view TooManyToWalk() {
+  <section class="panel blank">
+    <h2>"There are too many differences to walk"</h2>
+    <p>
+      "With a threshold, a walk can have {setups.max_steps_with_threshold} steps, and these definitions differ in {state.differences.size} clauses. "
+      "The totals are exact, and you can still agree on a definition."
+    </p>
+    <NextButton stage={:agreement}>"Agree on a definition"</NextButton>
   </section>
 }
 
