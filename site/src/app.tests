@@ -18,6 +18,20 @@ test "the other example adds up money, and is still there after a reload" {
   expect tab.texts(css(".totals dd")) == ["9,581.45", "+1,475.55", "11,057.00"]
 }
 
+test "the third example has an or in two filters, and two thresholds" {
+  tab = open_tab("/")
+  tab.click("Examples")
+  tab.click("Loyal customers")
+  expect tab.texts(css(".equation")) == ["36 + 1 + 1 − 14 = 24"]
+  expect tab.is_visible("either status is “paid”, or channel is “app”")
+  expect tab.is_visible("the row's customer has a sum of at least 100 in net")
+
+  // Both reports' reasons can be read without scrolling.
+  tab.resize(1280, 900)
+  panel = tab.bounding_box(css("#rows"))
+  expect tab.bounding_boxes(css(".standing")).all(box => box.x + box.width < panel.x + panel.width)
+}
+
 test "a mix of the example's clauses has its own total" {
   tab = open_tab("/")
   tab.click("Agree on a definition")
@@ -46,7 +60,7 @@ test "every tab fits a phone" {
   tab = open_tab("/")
   tab.resize(360, 740)
   tab.click("Examples")
-  tab.click("Fourth-quarter revenue")
+  tab.click(each("Fourth-quarter revenue", "Loyal customers"))
   for stage in Stage.all {
     tab.click(stage.label)
     expect not tab.overflows_horizontally(css("html"))
@@ -56,6 +70,8 @@ test "every tab fits a phone" {
 test "clicking and typing at random breaks nothing" {
   set_time_limit(120s)
   tab = open_tab("/")
+  tab.click("Examples")
+  tab.click(each("Active customers", "Loyal customers"))
   tab.click("Definitions")
   tab.run_random_steps(60)
 }

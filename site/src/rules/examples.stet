@@ -1,10 +1,11 @@
-// A made-up quarter of orders, and two arguments that people might have about it.
+// A made-up quarter of orders, and three arguments that people might have about it.
 import time { Date }
 import ./conditions { Entry, Operator }
 import ./counting { Counting }
 import ./definitions { Period }
 import ./pairs { Pair, both }
-import ./setups { Filter, Setup }
+import ./setups { Alternative, Filter, Setup }
+import ./thresholds { ThresholdEntry }
 import ./wording { Names }
 
 pub const orders: Str = embed "orders.csv"
@@ -12,6 +13,7 @@ pub const orders: Str = embed "orders.csv"
 pub table Example | figure: Str {
   customers       | "Active customers"
   revenue         | "Fourth-quarter revenue"
+  loyalty         | "Loyal customers"
 }
 
 pub fn Example.names(self) -> Names {
@@ -49,11 +51,42 @@ pub fn Example.setup(self) -> Setup {
         right: Counting { method: :sum, column: "gross" },
       },
     }
+    :loyalty => Setup {
+      filters: [
+        widened(1, "status", listing(:one_of, "paid"), Alternative {
+          column: "channel",
+          entry: listing(:one_of, "app"),
+        }),
+        widened(
+          2,
+          "paid_on",
+          Entry { operator: :on_or_before, date: quarter.to },
+          Alternative { column: "paid_on", entry: Entry { operator: :blank } },
+        ),
+        filter(3, "account", listing(:none_of, "test"), listing(:none_of, "test")),
+      ],
+      date_column: both("ordered_on"),
+      period: both(quarter),
+      threshold: Pair {
+        left: ThresholdEntry {
+          column: "customer",
+          measure: Counting { method: :sum, column: "net" },
+          number: "100",
+        },
+        right: ThresholdEntry { column: "customer", number: "2" },
+      },
+      counting: both(Counting { method: :distinct, column: "customer" }),
+    }
   }
 }
 
 fn filter(id: Int, column: Str, take left: Entry, take right: Entry) -> Filter {
   Filter { id, column, entries: Pair { left, right } }
+}
+
+// Both sides ask the same, but the right has an "or" too.
+fn widened(id: Int, column: Str, entry: Entry, take alternative: Alternative) -> Filter {
+  Filter { id, column, entries: both(entry), alternatives: Pair { left: [], right: [alternative] } }
 }
 
 fn listing(operator: Operator, words: Str) -> Entry {

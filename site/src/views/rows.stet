@@ -61,6 +61,12 @@ pub view RowsPanel() {
         "can keep it in a total too, so the steps that affect them affect that row."
       </p>
     }
+    if state.setup.has_threshold() {
+      <p class="muted">
+        "With a threshold, a filter can move a row that it never refuses, by taking the row's group over "
+        "or under the limit."
+      </p>
+    }
     // Each selection starts on its first page, and without the last one's search.
     <RowsTable key={describe(@selection)}/>
   </section>
