@@ -8,6 +8,7 @@ import ./definitions { Period }
 import ./exports
 import ./ledger
 import ./model { World }
+import ./thresholds { ThresholdEntry }
 import ./wording { Names }
 
 fn World.compared(self, take order: List<Clause> = []) -> Comparison {
@@ -335,9 +336,16 @@ test "the most filters there can be are walked, and add up" {
 }
 
 // Each side of every filter refuses a different tag, so that few of a value's rows are alike.
-fn walk_tangled(rows: Int, filters: Int, values: Int, tags: Int) {
+fn walk_tangled(
+  rows: Int,
+  filters: Int,
+  values: Int,
+  tags: Int,
+  threshold: ThresholdEntry? = none,
+) {
   var rng = random.new(7), text = "value"
   var setup = Setup { counting: pairs.both(Counting { method: :distinct, column: "value" }) }
+  setup.threshold.set(:right, threshold)
   for at in 0..filters {
     text.add(",tag{at}")
     setup.add_filter("tag{at}")
@@ -353,7 +361,7 @@ fn walk_tangled(rows: Int, filters: Int, values: Int, tags: Int) {
 
   sheet = Sheet.read(text)
   walk = Comparison(setup, sheet).walk
-  expect walk.steps.size == filters
+  expect walk.steps.size == filters + Int(threshold is not none)
   expect walk.start + walk.steps.sum(step => step.change()) == setup.definition(:right).total(sheet)
 }
 
@@ -362,4 +370,8 @@ test "one value with 50,000 rows is walked in good time" { walk_tangled(50_000, 
 test "a table is walked in good time, however its rows are shared among its values" {
   (filters, values, tags) = each((16, 1, 3), (24, 3, 5), (16, 40, 5), (24, 4000, 10))
   walk_tangled(20_000, filters, values, tags)
+}
+
+test "seven differences with a threshold are walked over 50,000 rows of 12,000 customers" {
+  walk_tangled(50_000, 6, 12_000, 8, threshold: ThresholdEntry { column: "value", number: "2" })
 }

@@ -40,6 +40,13 @@ test "a filter goes whole with a column of its or, and one side goes if it can't
   expect filters == if column == "gone" { [] } else { [Filter { id: 1, column: "paid", entries }] }
 }
 
+test "a threshold that sums a column of text goes, and the other side's stays" {
+  by_rows = ThresholdEntry { column: "id", number: "1" }
+  by_sum = ThresholdEntry { ..by_rows, measure: Counting { method: :sum, column: "id" } }
+  setup = Setup { threshold: Pair { left: by_rows, right: by_sum, agreed: :left } }
+  expect fitted(setup, Sheet.read(text)).threshold == Pair { left: some(by_rows), right: none }
+}
+
 test "any setup can be totaled once it's fitted" (setup: Setup, side: Side) {
   sheet = Sheet.read(text)
   fit = fitted(setup, sheet)
