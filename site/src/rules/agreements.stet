@@ -64,7 +64,11 @@ spec fn follows(agreed: Definition, setup: Setup, side: Side) -> Bool {
   agreed.requirements.size == setup.filters.size
     and (every at, filter in setup.filters {
       if is_taken(setup, :filter(filter.id), side) {
-        agreed.requirements[at] == filter.requirement(side)
+        if filter.differs() {
+          agreed.requirements[at] == filter.requirement(side)
+        } else {
+          agreed.requirements[at].is_same_as(filter.requirement(side))
+        }
       }
     })
     and (if is_taken(setup, :date_column, side) {

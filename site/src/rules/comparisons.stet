@@ -2,6 +2,7 @@
 import ./amounts { Amount }
 import ./censuses { Census }
 import ./counting { Unit }
+import ./definitions { Definition }
 import ./meanings
 import ./mixes { Dispute, Trial }
 import ./pairs { Pair, Side }
@@ -31,6 +32,17 @@ spec fn trial_of(dispute: Dispute, runs: Pair<Run>) -> Trial {
 }
 
 spec fn moves(share: Share) -> Bool { share.left != share.right }
+
+spec fn has_earned_place(row: Int, definition: Definition, sheet: Sheet) -> Bool {
+  opaque
+  any other in 0..sheet.row_count {
+    meanings.count_as_one(other, row, definition.counting, sheet)
+      and meanings.passes_all(other, definition, sheet)
+      and if definition.threshold is some(threshold) {
+        meanings.group_meets(other, threshold, meanings.passing(definition, sheet), sheet)
+      }
+  }
+}
 
 // The setup has to have been fitted to the sheet.
 pub fn Comparison.new(setup: Setup, sheet: Sheet) -> Comparison {
@@ -65,6 +77,12 @@ pub fn Comparison.new(setup: Setup, sheet: Sheet) -> Comparison {
   // Nobody is told that one difference is to blame for a row when another could be.
   claim every row, share in result.walk.shares {
     if moves(share) and not share.depends_on_order { trial.is_only_cause(row, share.step) }
+  }
+
+  // Nothing is in a total unless it has a row that passes, in a group that meets any threshold.
+  claim every row, share in result.walk.shares {
+    (share.left == 0 or has_earned_place(row, setup.definition(:left), sheet))
+      and (share.right == 0 or has_earned_place(row, setup.definition(:right), sheet))
   }
 
   // One row stands for each customer, so she's never counted twice, or missed.
@@ -108,6 +126,13 @@ pub fn Comparison.new(setup: Setup, sheet: Sheet) -> Comparison {
     step_is_a_cause(row, share, causes[row], trial_of(judge.dispute, runs))
   }
 
+  prove every row, share in shares {
+    (share.left == 0 or has_earned_place(row, setup.definition(:left), sheet))
+      and (share.right == 0 or has_earned_place(row, setup.definition(:right), sheet))
+  } by {
+    ends_are_earned(trial_of(judge.dispute, runs), row)
+  }
+
   Comparison {
     walk: Walk(shares, differences.size),
     differences,
@@ -146,6 +171,8 @@ type Judge {
   claim every row in 0..@dispute.sheet.row_count {
     every mix: Mix { @verdicts.keeps(row, mix) == @dispute.passes(row, mix) }
   }
+  claim (@census is not none) == @dispute.setup.has_threshold()
+  claim if @census is some(census) { census.is_of(@dispute) }
   claim if @counting_place is some(place) { not @verdicts.has_place(place) }
 
 fn Judge.run_both(self, setup: Setup, sheet: Sheet) -> Pair<Run> {
@@ -262,10 +289,27 @@ fn Judge.counting_step(self) -> Size {
 
 // A row counts if it carries a unit, and any row of that unit is kept.
 fn Judge.mixes_that_count(self, row: Size, runs: Pair<Run>, census: Census) -> Presence {
+  proved require census.is_of(@dispute)
   proved require @has_run(runs) and row < @dispute.sheet.row_count
   claim describes(result, trial_of(@dispute, runs), row)
 
   (left, right) = (runs.left.carried_by(row), runs.right.carried_by(row))
+  prove every mix: Mix {
+    (trial_of(@dispute, runs).adds(row, mix) != 0) == keeps_any(
+      @dispute,
+      if ways.side_in(mix, @counting_place) == :left { left } else { right },
+      mix,
+    )
+  } by {
+    counts_by_its_members(self, runs, row, mix)
+  }
+
+  prove every mix: Mix {
+    ways.side_in(mix & census.last, @counting_place) == ways.side_in(mix, @counting_place)
+  } by {
+    mixes.spare_bits_are_ignored(@dispute, row, mix, census.last)
+  }
+
   if left.is_empty() and right.is_empty() { return :described([]) }
   answers = List.filled_by(Int(census.last) + 1, at => {
     members = if ways.side_in(Mix(at), @counting_place) == :left { left } else { right }
@@ -277,7 +321,7 @@ fn Judge.mixes_that_count(self, row: Size, runs: Pair<Run>, census: Census) -> P
 
 // The same, where there's no threshold, and so no need to try every mix.
 fn Judge.ways_to_count(self, row: Size, runs: Pair<Run>) -> Presence {
-  proved require @has_run(runs) and row < @dispute.sheet.row_count
+  proved require @census is none and @has_run(runs) and row < @dispute.sheet.row_count
   claim describes(result, trial_of(@dispute, runs), row)
 
   var found = Set<Way>()
@@ -288,7 +332,7 @@ fn Judge.ways_to_count(self, row: Size, runs: Pair<Run>) -> Presence {
 }
 
 fn Judge.add_ways_on(self, side: Side, edit found: Set<Way>, row: Size, runs: Pair<Run>) {
-  proved require @has_run(runs) and row < @dispute.sheet.row_count
+  proved require @census is none and @has_run(runs) and row < @dispute.sheet.row_count
   claim every mix: Mix {
     ways.counts(found.keys(), mix)
       == (ways.counts((old found).keys(), mix) or @counts_on(side, runs, row, mix))

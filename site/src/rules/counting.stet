@@ -79,6 +79,9 @@ pub fn Counting.units(self, sheet: Sheet) -> List<Unit> {
 
 // For each row, the position of the unit that it belongs to.
 pub fn positions(units: [Unit], row_count: Size) -> List<Size?> {
+  proved require are_disjoint(units, row_count)
+  claim result.size == row_count and are_positions(result, units)
+
   var unit_at = List<Size?>.filled(row_count, none)
   for at, unit in units {
     for position, row in unit.rows {

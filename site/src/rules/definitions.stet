@@ -58,7 +58,14 @@ pub fn Requirement.keeps(self, sheet: Sheet) -> List<Bool> {
   claim every row, is_kept in result { is_kept == meanings.passes(row, self, sheet) }
 
   var kept = List.filled(sheet.row_count, false)
-  for criterion in @any_of {
+  for at, criterion in @any_of {
+    invariant kept.size == sheet.row_count
+    invariant every row, is_kept in kept {
+      is_kept == any done in @any_of[..at] {
+        meanings.meets(meanings.cell_at(sheet, done.column, row), done.condition)
+      }
+    }
+
     column = sheet.column(criterion.column)
     kept =
       List.filled_by(sheet.row_count, row => kept[row] or criterion.condition.accepts(column, row))

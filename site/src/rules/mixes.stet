@@ -131,6 +131,59 @@ pub proof fn ends_are_the_definitions(dispute: Dispute, row: Int) {
     (dispute.side(clause, ways.stop(Place(dispute.differences.size))) == :right)
       == dispute.differences.has(clause)
   }
+
+  one_sided_mix(dispute, row, ways.stop(0), :left)
+  one_sided_mix(dispute, row, ways.stop(Place(dispute.differences.size)), :right)
+}
+
+spec fn Dispute.takes_only(self, side: Side, mix: Mix) -> Bool {
+  @setup.differs_just_in(@differences)
+    and every clause in @differences { @side(clause, mix) == side }
+}
+
+proof fn one_sided_mix(dispute: Dispute, row: Int, mix: Mix, side: Side) {
+  require dispute.takes_only(side, mix)
+  claim dispute.keeps(row, mix)
+    == meanings.is_kept(row, dispute.setup.definition(side), dispute.sheet)
+
+  definition = dispute.setup.definition(side)
+  one_sided_passes(dispute, row, mix, side)
+  prove every other in 0..dispute.sheet.row_count {
+    dispute.passes(other, mix) == meanings.passes_all(other, definition, dispute.sheet)
+  } by {
+    one_sided_passes(dispute, other, mix, side)
+  }
+
+  prove dispute.passing(mix) == meanings.passing(definition, dispute.sheet)
+}
+
+proof fn one_sided_passes(dispute: Dispute, row: Int, mix: Mix, side: Side) {
+  require dispute.takes_only(side, mix)
+  claim dispute.passes(row, mix)
+    == meanings.passes_all(row, dispute.setup.definition(side), dispute.sheet)
+
+  prove every filter in dispute.setup.filters {
+    meanings.passes(row, filter.requirement(dispute.side(:filter(filter.id), mix)), dispute.sheet)
+      == meanings.passes(row, filter.requirement(side), dispute.sheet)
+  }
+}
+
+pub proof fn spare_bits_are_ignored(dispute: Dispute, row: Int, mix: Mix, last: Mix) {
+  require dispute.differences.size < 31 and last == ways.stop(Place(dispute.differences.size))
+  claim dispute.keeps(row, mix & last) == dispute.keeps(row, mix)
+  claim every clause: Clause {
+    dispute.side(clause, mix & last) == dispute.side(clause, mix)
+  }
+
+  prove every clause: Clause {
+    dispute.side(clause, mix & last) == dispute.side(clause, mix)
+  }
+
+  prove every other in 0..dispute.sheet.row_count {
+    dispute.passes(other, mix & last) == dispute.passes(other, mix)
+  }
+
+  prove dispute.passing(mix & last) == dispute.passing(mix)
 }
 
 pub spec fn Trial.is_only_cause(self, row: Size, cause: Size?) -> Bool {

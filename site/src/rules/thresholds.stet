@@ -5,6 +5,8 @@ import ./counting { Counting }
 import ./meanings
 import ./sheets { Sheet }
 
+part proofs/thresholds
+
 pub table Bound | label: Str {
   at_least      | "at least"
   more_than     | "more than"
@@ -67,6 +69,10 @@ pub type Gauge {
   items: List<Size>,
   worths: List<Amount>,
 }
+  claim @groups.size == @items.size == @worths.size == @sheet.row_count
+  claim are_groups(@groups, @group_count, @threshold, @sheet)
+  claim every row, worth in @worths { worth == meanings.worth(row, @threshold.measure, @sheet) }
+  claim are_items(@items, @groups, @threshold.measure, @sheet)
 
 pub fn Gauge.new(threshold: Threshold, sheet: Sheet) -> Gauge {
   claim result.threshold == threshold and identical(result.sheet, sheet)
@@ -76,6 +82,14 @@ pub fn Gauge.new(threshold: Threshold, sheet: Sheet) -> Gauge {
   measured = threshold.measure.units(sheet)
   groups = counting.positions(grouped, sheet.row_count)
   things = counting.positions(measured, sheet.row_count)
+  proof counting.positions_tell_apart(
+    grouped,
+    groups,
+    Counting { method, column: threshold.column },
+    sheet,
+  )
+  proof counting.positions_tell_apart(measured, things, threshold.measure, sheet)
+  proof groups_are_values(threshold, Counting { method, column: threshold.column }, sheet)
   Gauge {
     threshold,
     sheet: proof_only(sheet),
@@ -88,15 +102,34 @@ pub fn Gauge.new(threshold: Threshold, sheet: Sheet) -> Gauge {
 
 // For each key, the position of the first that's equal to it.
 fn first_alike(keys: [(Size?, Size?)]) -> List<Size> {
+  claim result.size == keys.size
+  claim every at, first in result { keys.find(keys[at]) == first }
+
   var firsts = Map<(Size?, Size?), Size>(), found = List<Size>()
-  for at, key in keys { found.push(firsts.get_or_insert(key, at)) }
+  for at, key in keys {
+    invariant found.size == at
+    invariant every known, first in firsts { keys.find(known) == first }
+    invariant every done, first in found {
+      firsts.has(keys[done]) and keys.find(keys[done]) == first
+    }
+
+    found.push(firsts.get_or_insert(key, at))
+  }
+
   found
 }
 
 // The measure of each group, over the rows that pass.
 fn Gauge.measures(self, passing: [Bool]) -> List<Amount> {
+  proved require passing.size == @sheet.row_count
+  claim @are_measures(result, passing, passing.size)
+
   var measures = List<Amount>.filled(@group_count, 0), is_seen = List.filled(@items.size, false)
   for row, passes in passing {
+    invariant @are_measures(measures, passing, row)
+    invariant @are_seen(is_seen, passing, row)
+
+    proof adds_to_own_group(self, is_seen, passing, row)
     if passes and @groups[row] is some(group) and not is_seen[@items[row]] {
       is_seen[@items[row]] = true
       measures[group] += @worths[row]
@@ -114,6 +147,15 @@ pub fn Gauge.keeps(self, passing: [Bool]) -> List<Bool> {
     is_kept == (passing[row] and meanings.group_meets(row, @threshold, passing, @sheet))
   }
 
+  // No group is split, with one of its passing rows kept and another left out.
+  claim every row, is_kept in result {
+    every other, passes in passing {
+      if is_kept and passes and meanings.share_group(row, other, @threshold, @sheet) {
+        result[other]
+      }
+    }
+  }
+
   is_met = @measures(passing).map(measure => @threshold.is_met_by(measure))
   List.filled_by(
     passing.size,
@@ -123,6 +165,8 @@ pub fn Gauge.keeps(self, passing: [Bool]) -> List<Bool> {
 
 // The rows that pass, but that the threshold leaves out.
 pub fn Gauge.misses(self, passing: [Bool]) -> Map<Size, Miss> {
+  proved require passing.size == @sheet.row_count
+
   measures = @measures(passing)
   var found = Map<Size, Miss>()
   for row, is_kept in @keeps(passing) {

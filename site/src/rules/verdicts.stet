@@ -14,11 +14,16 @@ data FilterVerdict { clause: Clause, place: Place?, keeps: Pair<List<Bool>> }
 data DateVerdict { column_side: Side, period_side: Side, keeps: List<Bool> }
 
 pub type Verdicts {
+  pub readonly row_count: Size,
   filters: List<FilterVerdict>,
   dates: List<DateVerdict>,
   column_place: Place?,
   period_place: Place?,
 }
+  claim every filter in @filters {
+    filter.keeps.left.size == filter.keeps.right.size == @row_count
+  }
+  claim every date in @dates { date.keeps.size == @row_count }
   claim have_own_places(@filters, @column_place, @period_place)
   // A clause that has no place is the same on both sides.
   claim every filter in @filters {
@@ -56,6 +61,7 @@ pub fn Verdicts.new(setup: Setup, sheet: Sheet, differences: [Clause]) -> Verdic
   ]
 
   verdicts = Verdicts {
+    row_count: sheet.row_count,
     filters,
     dates,
     column_place: place_of(:date_column, differences),
@@ -102,6 +108,7 @@ pub fn place_of(clause: Clause, differences: [Clause]) -> Place? {
 
 // Says of each row whether it passes the filters and the period of one mix.
 pub fn Verdicts.passing(self, mix: Mix) -> List<Bool> {
+  claim result.size == @row_count
   claim every row, passes in result { passes == @keeps(row, mix) }
 
   pairing = 2 * Int(ways.side_in(mix, @column_place)) + Int(ways.side_in(mix, @period_place))

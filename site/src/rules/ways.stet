@@ -143,12 +143,17 @@ pub fn causes(presence: Presence, step_count: Place) -> List<Size> {
 
 // Whether any two mixes that differ at just this place have different answers.
 fn differs_across(place: Place, answers: [Bool], last: Mix) -> Bool {
+  claim result == can_change(:listed(answers, last), place)
+
   bit = u32(1) << place
-  for at in 0..=Int(last) {
+  for at in 0..Int(last) + 1 {
+    invariant every done in 0..at { not turns_at(answers, last, Mix(done), place) }
+
     mix = Mix(at)
     if answers[mix & last] != answers[(mix ^ bit) & last] { return true }
   }
 
+  proof listed_mixes_suffice(answers, last, place)
   false
 }
 

@@ -58,6 +58,41 @@ proof fn worth_is_stake(judge: Judge, runs: Pair<Run>, row: Size, side: Side) {
   claim (stake != 0) == (run.carrier_of(row) == row)
 }
 
+proof fn counts_by_its_members(judge: Judge, runs: Pair<Run>, row: Size, mix: Mix) {
+  spec side = ways.side_in(mix, judge.counting_place)
+  spec run = runs.on(side)
+
+  require judge.has_run(runs) and row < judge.dispute.sheet.row_count
+
+  claim (trial_of(judge.dispute, runs).adds(row, mix) != 0)
+    == keeps_any(judge.dispute, run.carried_by(row), mix)
+
+  worth_is_stake(judge, runs, row, side)
+  if run.report.unit_of(row) is some(at) {
+    unit_is_its_like(judge.dispute, run.report.units, side, at, row, mix)
+  }
+}
+
+proof fn ends_are_earned(trial: Trial, row: Size) {
+  spec dispute = trial.dispute
+
+  require dispute.differences.size < 31 and dispute.setup.differs_just_in(dispute.differences)
+
+  claim trial.adds_after(row, 0) == 0
+    or has_earned_place(row, dispute.setup.definition(:left), dispute.sheet)
+  claim trial.adds_after(row, dispute.differences.size) == 0
+    or has_earned_place(row, dispute.setup.definition(:right), dispute.sheet)
+
+  prove every other in 0..dispute.sheet.row_count {
+    dispute.keeps(other, ways.stop(0))
+        == meanings.is_kept(other, dispute.setup.definition(:left), dispute.sheet)
+      and dispute.keeps(other, ways.stop(Place(dispute.differences.size)))
+        == meanings.is_kept(other, dispute.setup.definition(:right), dispute.sheet)
+  } by {
+    mixes.ends_are_the_definitions(dispute, other)
+  }
+}
+
 proof fn sides_cover_mixes(judge: Judge, runs: Pair<Run>, row: Size) {
   require judge.has_run(runs)
   claim every mix: Mix {

@@ -85,3 +85,37 @@ proof fn one_unit_differs(units: [Unit], at: Int, kept: [Bool], other: [Bool]) {
 
   if units.size > 0 { one_unit_differs(units[..units.size - 1], at, kept, other) }
 }
+
+spec fn are_disjoint(units: [Unit], row_count: Int) -> Bool {
+  every at, unit in units {
+    every row in unit.rows {
+      row < row_count and every earlier in 0..at { not units[earlier].rows.has(row) }
+    }
+  }
+}
+
+spec fn are_positions(unit_at: [Size?], units: [Unit]) -> Bool {
+  (every at, unit in units {
+    every row in unit.rows { row < unit_at.size and unit_at[row] == at }
+  })
+    and every row, found in unit_at {
+      if found is some(at) { at < units.size and units[at].rows.has(Size(row)) }
+    }
+}
+
+pub proof fn positions_tell_apart(units: [Unit], unit_at: [Size?], way: Counting, sheet: Sheet) {
+  require are_units_of(units, way, sheet)
+  require unit_at.size == sheet.row_count and are_positions(unit_at, units)
+  claim every row, found in unit_at {
+    (found is none) == (meanings.worth(row, way, sheet) == 0)
+      and if found is some(at) {
+        at < units.size and units[at].worth == meanings.worth(row, way, sheet)
+      }
+  }
+
+  claim every row, found in unit_at {
+    every other, other_found in unit_at {
+      meanings.count_as_one(row, other, way, sheet) == (found is not none and found == other_found)
+    }
+  }
+}

@@ -80,3 +80,18 @@ proof fn lowest_is_open(way: Way, given: Way, place: Place) {
     next != place and given.is_open_at(next)
   }
 }
+
+spec fn turns_at(answers: [Bool], last: Mix, mix: Mix, place: Place) -> Bool {
+  answers.get(mix & last) != answers.get(flipped(mix, place) & last)
+}
+
+proof fn listed_mixes_suffice(answers: [Bool], last: Mix, place: Place) {
+  require every at in 0..Int(last) + 1 { not turns_at(answers, last, Mix(at), place) }
+  claim every mix: Mix { not turns_at(answers, last, mix, place) }
+
+  prove every mix: Mix { not turns_at(answers, last, mix, place) } by {
+    prove not turns_at(answers, last, mix & last, place)
+    prove (mix & last) & last == mix & last
+    prove flipped(mix & last, place) & last == flipped(mix, place) & last
+  }
+}
