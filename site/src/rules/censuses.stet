@@ -43,6 +43,7 @@ pub fn Census.new(setup: Setup, sheet: Sheet, differences: [Clause], verdicts: V
   spec disputed = Dispute { setup, differences, sheet }
   var kept_by_mix = List<List<Bool>>()
   for at in 0..Int(last) + 1 {
+    // Each mix so far has just the rows that it keeps.
     invariant kept_by_mix.size == at
     invariant every done, kept in kept_by_mix { are_kept_in(kept, disputed, Mix(done)) }
 
@@ -73,7 +74,6 @@ fn kept_in(mix: Mix, verdicts: Verdicts, gauge: Gauge?, dispute: ProofOnly<Dispu
   claim are_kept_in(result, dispute, mix)
 
   passing = verdicts.passing(mix)
-  prove passing == dispute.passing(mix)
   if gauge is some(found) { found.keeps(passing) } else { passing }
 }
 

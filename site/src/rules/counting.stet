@@ -84,15 +84,7 @@ pub fn positions(units: [Unit], row_count: Size) -> List<Size?> {
 
   var unit_at = List<Size?>.filled(row_count, none)
   for at, unit in units {
-    for position, row in unit.rows {
-      invariant every done in 0..at {
-        every member in units[done].rows { unit_at[member] == done }
-      }
-
-      invariant every member in unit.rows[..position] { unit_at[member] == at }
-
-      unit_at[row] = at
-    }
+    for row in unit.rows { unit_at[row] = at }
   }
 
   unit_at

@@ -132,6 +132,7 @@ pub proof fn ends_are_the_definitions(dispute: Dispute, row: Int) {
       == dispute.differences.has(clause)
   }
 
+  // Each end takes every difference from one side.
   one_sided_mix(dispute, row, ways.stop(0), :left)
   one_sided_mix(dispute, row, ways.stop(Place(dispute.differences.size)), :right)
 }
@@ -154,6 +155,7 @@ proof fn one_sided_mix(dispute: Dispute, row: Int, mix: Mix, side: Side) {
     one_sided_passes(dispute, other, mix, side)
   }
 
+  // The same rows pass, so each group has the same measure.
   prove dispute.passing(mix) == meanings.passing(definition, dispute.sheet)
 }
 

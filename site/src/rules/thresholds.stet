@@ -78,18 +78,13 @@ pub fn Gauge.new(threshold: Threshold, sheet: Sheet) -> Gauge {
   claim result.threshold == threshold and identical(result.sheet, sheet)
 
   method: counting.Method = if threshold.ignores_case { :distinct_any_case } else { :distinct }
-  grouped = Counting { method, column: threshold.column }.units(sheet)
+  grouping = Counting { method, column: threshold.column }
+  grouped = grouping.units(sheet)
   measured = threshold.measure.units(sheet)
   groups = counting.positions(grouped, sheet.row_count)
   things = counting.positions(measured, sheet.row_count)
-  proof counting.positions_tell_apart(
-    grouped,
-    groups,
-    Counting { method, column: threshold.column },
-    sheet,
-  )
+  proof counting.positions_tell_apart(grouped, groups, grouping, sheet)
   proof counting.positions_tell_apart(measured, things, threshold.measure, sheet)
-  proof groups_are_values(threshold, Counting { method, column: threshold.column }, sheet)
   Gauge {
     threshold,
     sheet: proof_only(sheet),

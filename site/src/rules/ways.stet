@@ -147,6 +147,7 @@ fn differs_across(place: Place, answers: [Bool], last: Mix) -> Bool {
 
   bit = u32(1) << place
   for at in 0..Int(last) + 1 {
+    // Changing this place has changed the answer of no mix so far.
     invariant every done in 0..at { not turns_at(answers, last, Mix(done), place) }
 
     mix = Mix(at)

@@ -20,7 +20,6 @@ proof fn every_mix_is_listed(census: Census, dispute: Dispute) {
   prove every row in 0..dispute.sheet.row_count {
     every mix: Mix { census.keeps(row, mix) == dispute.keeps(row, mix) }
   } by {
-    prove are_kept_in(census.kept_by_mix[mix & census.last], dispute, mix & census.last)
     mixes.spare_bits_are_ignored(dispute, row, mix, census.last)
   }
 }

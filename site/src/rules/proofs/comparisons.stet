@@ -146,13 +146,6 @@ proof fn affects_by_ways(trial: Trial, found: Presence, row: Size, place: Place)
     (trial.dispute.side(:counting, mix) != trial.dispute.side(:counting, ways.flipped(mix, place)))
       == is_counting
   }
-
-  start = ways.stop(0)
-  end = ways.stop(Place.of(trial.dispute.differences.size) else 0)
-  counted = if trial.adds(row, start) != 0 { start } else { end }
-  prove if is_counting and trial.stake(row, :left) != trial.stake(row, :right) {
-    trial.adds(row, counted) != trial.adds(row, ways.flipped(counted, place))
-  }
 }
 
 proof fn several_causes(row: Size, causes: [Size], trial: Trial) {

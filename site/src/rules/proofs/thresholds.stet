@@ -44,22 +44,6 @@ spec fn Gauge.are_seen(self, is_seen: [Bool], passing: [Bool], done: Int) -> Boo
     }
 }
 
-proof fn groups_are_values(threshold: Threshold, grouping: Counting, sheet: Sheet) {
-  require grouping.column == threshold.column
-  require grouping.method == if threshold.ignores_case { :distinct_any_case } else { :distinct }
-  claim every row in 0..sheet.row_count {
-    (meanings.worth(row, grouping, sheet) == 0)
-      == (meanings.cell_at(sheet, threshold.column, row).text == "")
-  }
-
-  claim every row in 0..sheet.row_count {
-    every other in 0..sheet.row_count {
-      meanings.share_group(row, other, threshold, sheet)
-        == meanings.count_as_one(row, other, grouping, sheet)
-    }
-  }
-}
-
 proof fn adds_to_own_group(gauge: Gauge, is_seen: [Bool], passing: [Bool], row: Size) {
   require row < passing.size and gauge.are_seen(is_seen, passing, row)
   claim every member, group in gauge.groups {

@@ -90,8 +90,6 @@ proof fn listed_mixes_suffice(answers: [Bool], last: Mix, place: Place) {
   claim every mix: Mix { not turns_at(answers, last, mix, place) }
 
   prove every mix: Mix { not turns_at(answers, last, mix, place) } by {
-    prove not turns_at(answers, last, mix & last, place)
-    prove (mix & last) & last == mix & last
     prove flipped(mix & last, place) & last == flipped(mix, place) & last
   }
 }
