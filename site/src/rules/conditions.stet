@@ -87,7 +87,7 @@ pub fn Entry.with_nulls_as_blank(self) -> Entry {
 // meaning.
 pub fn read_limit(number: Str) -> Amount? { Amount.read(number.trim()) }
 
-pub fn Entry.limit(self) -> Amount? { read_limit(@number) }
+fn Entry.limit(self) -> Amount? { read_limit(@number) }
 
 fn Entry.chosen_values(self) -> List<Text>? {
   if @values.is_empty() { none } else { @values.sorted() }

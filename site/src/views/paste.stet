@@ -94,7 +94,7 @@ view PasteForm() {
     </p>
     if state.has_own_work and @draft is :ready(sheet) {
       if warnings.on_lacking(state.kept_setup, sheet) is some(words) {
-        <p class="lacking">{words}</p>
+        <p>{words}</p>
       }
       <label>
         <input type="checkbox" checked={@keeps} on.change={@chose_to_keep = checked}/>
