@@ -28,6 +28,7 @@ test "the third example has an or in two filters, and two thresholds" {
 
   // Both reports' reasons can be read without scrolling.
   tab.resize(1280, 900)
+  tab.click("3. Threshold")
   panel = tab.bounding_box(css("#rows"))
   expect tab.bounding_boxes(css(".standing")).all(box => box.x + box.width < panel.x + panel.width)
 }

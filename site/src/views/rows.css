@@ -7,5 +7,5 @@
 /* A threshold's reason is long, and would push the other report's column out of sight. */
 .standing { display: inline-block; white-space: normal }
 @media (min-width: 62rem) {
-  .standing { width: max-content; max-width: 16rem }
+  .standing { width: max-content; max-width: 13rem }
 }
