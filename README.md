@@ -5,8 +5,9 @@ over the same rows, and shows which differences in filtering, dating and countin
 It has no server, and what you paste stays in your browser.
 
 1. **Table.** Paste cells from a spreadsheet, or open a CSV file. The page opens on an example.
-2. **Definitions.** Give each report its filters, its date column and period, and its way of
-   counting: rows, different values of a column, or the sum of a column.
+2. **Definitions.** Give each report its filters, which may have an "or", its date column and period,
+   any threshold for each customer, and its way of counting: rows, different values of a column, or
+   the sum of a column. The example "Loyal customers" has both "or" and thresholds.
 3. **Walk.** Each difference is one step from the first total to the second. Click a step to see its
    rows, or drag it to try another order. Copy the walk as text, or download every row.
 4. **Agreement.** Choose a side for each difference, and copy the definition in plain words.
@@ -21,11 +22,18 @@ It's written in Stet, whose pages are experimental. It has only been tried in Ch
 ## The rules that it keeps
 
 **The steps add up exactly.** It's proved that the walk starts at the first total, that each step
-begins where the last one ended and moves by just the amounts of its own rows, and that the last
-ends at the second total. Amounts are exact decimals. Each total is proved to be what the table's
-cells give: the rows that pass every filter and are in the period, with each customer taken once.
-Turning a filter's fields into its condition is only tested. So is that the downloaded rows add up to
-the printed equation.
+begins where the last one ended and moves by just the amounts of its own rows, and that the last ends
+at the second total. Amounts are exact decimals. Each total is proved to be what the table's cells
+give: the rows that meet some condition of every filter, are in the period and are in a group that
+meets any threshold, with each customer taken once. Turning the fields of a filter or a threshold into
+what it asks is only tested. So is that the downloaded rows add up to the printed equation.
+
+**A row adds to a total only if its group meets any threshold.** It's proved, of both totals and the
+agreed one, that a group is measured over just the rows that pass the same definition's filters and
+period, and that those rows all stay or all go. A value such as an email may have rows in several
+groups, and is proved to count only if one of them stays. The row that stands for it in the walk may
+be another, which then says that it was left out, and which row counts. Those words, and the measure
+that's shown beside a row, are only tested.
 
 **A row is counted once.** It's proved that every row that changes has one step, that no other row
 has any, and that the steps show as many rows as there are rows that change. A row that's gained or
@@ -34,14 +42,14 @@ way of counting. It's proved that just one of a customer's own rows stands for h
 no step if both reports count in the same way and both count her. Which of her rows that is, and
 which rows the page lists under a step, are only tested.
 
-**A row that moves, and that several differences affect, is marked "depends on order".**
-The mark means that how much of the row's amount each difference explains depends on the order of the
-steps. The row itself may change steps when they're moved, or may stay with its filter. A difference
-affects a row if changing it alone, in some mix of the two reports' clauses, changes what the row
-adds. It's proved that just those rows are marked, that each names just the steps that affect it, and
-that a row which moves with no mark is affected by its own step alone. These proofs go by the rows
-that were picked to stand for the customers. That a row with no mark keeps its step in a shuffled
-order is only tested, and so is finding the rows that cancel out.
+**A row that moves, and that several differences affect, is marked "depends on order".** The mark
+means that how much of the row's amount each difference explains depends on the order of the steps.
+The row itself may change steps when they're moved, or may stay with its filter. A difference affects
+a row if changing it alone, in some mix of the two reports' clauses, changes what the row adds, with
+the groups measured afresh in each mix. It's proved that just those rows are marked, that each names
+just the steps that affect it, and that a row which moves with no mark is affected by its own step
+alone. These proofs go by the rows that were picked to stand for the customers. That a row with no
+mark keeps its step in a shuffled order is only tested, and so is finding the rows that cancel out.
 
 **Sorting the table never changes the walk.** The steps, the bars and the memo stay the same. A row's
 account changes only in its row numbers, though identical rows may trade places. This is only tested,
@@ -50,8 +58,8 @@ by shuffling generated tables, with any two ways of counting and any mix of sepa
 **The copied walk says as much as the page.** Under each step, it says how many rows counted at
 another step that difference also affects, and how many rows that cancel out. It leaves out a count of
 zero. At the end it says how many rows cancel out, and what that means. Last come the warnings that
-the page has under its totals, on unread cells, rounding, mixed currencies and unfinished filters,
-with the report and the title of each such filter. This is only tested, by comparing its counts with
+the page has under its totals, on unread cells, rounding, mixed currencies and unfinished filters or
+thresholds, with the report and the title of each. This is only tested, by comparing its counts with
 the downloaded rows of generated tables, and its warnings with the page's.
 
 **Nothing is shown by color alone.** It's proved that each kind of bar is given a pattern and a label
@@ -66,11 +74,11 @@ checked by eye.
 **The agreed definition is the one that was chosen.** It's proved that there's none until every
 difference has a side, that each of its clauses is then the chosen side's, and that its total is what
 the table's cells give. Its statement is proved to have the words for its way of counting, for each
-filter that asks anything and for any period, and no other condition. It's proved that choosing a side
-changes no wording and no other choice, and that rewording a clause clears its choice. That the
-editor's fields go through those functions is only tested. So are the words for each clause, and
-joining them into one text: a test follows the copied words over generated tables, and has to get the
-agreed total.
+filter that asks anything, for any period and for any threshold, and no other condition. The threshold
+is proved to come last, and to say what it's measured over. It's proved that choosing a side changes
+no wording and no other choice, and that rewording a clause clears its choice. That the editor's
+fields go through those functions is only tested. So are the words for each clause, and joining them
+into one text: a test follows the copied words over generated tables, and has to get the agreed total.
 
 **A database's NULL is a blank.** It's proved that no cell of the table, as it's read, is `NULL`,
 `null` or `\N`. That writing a blank in one of those ways changes no total, step or mark, in a row that
@@ -81,13 +89,13 @@ cookie, connect to a peer, or put data in the address of a link or a picture. It
 style sheets.
 
 The proofs are about calls that return. They begin with the cells, numbers and dates as they were
-read, and end before the page is drawn. Reading the table is only tested, apart from proofs that
-every column has a cell for every row, has no NULL, and holds dates, numbers or text alike in every
+read, and end before the page is drawn. Reading the table is only tested, apart from proofs that every
+column has a cell for every row, has no NULL, and holds dates, numbers or text alike in every
 notation. Page tests read back the figures, the lists and the positions of the bars, and compare them
 with answers that were worked out by hand. The rules are also compared with a separate model, on
 generated tables of seven rows and three filters. Those use all 13 operators, may put several filters
-on one column, and have any two ways of counting. The model picks its own row for each customer, and
-tries every mix of the clauses.
+on one column, may have "or" and thresholds, and have any two ways of counting. The model picks its
+own row for each customer, and tries every mix of the clauses.
 
 ## "Or" and thresholds
 
@@ -120,13 +128,13 @@ tries every mix of the clauses.
   down the walk may therefore differ from the total of a definition with just those clauses changed.
   The Agreement tab gives the total of any mix. A row that goes with a gained or lost customer is
   listed at her step and adds nothing, so the copied walk has it in neither of its two counts.
-- **Customers with several rows.** One row stands for her, and the others are listed with it. If
-  both reports count the same column in the same way, and both count her, she's in no step, whichever
-  rows they kept. The page prefers a row that can stand for her in both totals, and of those one that
-  both reports keep. Next comes the kept row that the fewest clauses refuse. In a report that doesn't
-  count her, it's a row that stands for someone in the other total, if she has one. **A tie goes to
-  the row whose cells come first as text,** read from the left-hand column on. Text is compared a
-  character at a time, so "10" is before "9", and "Z" before "a".
+- **Customers with several rows.** One row stands for her, and the others are listed with it. If both
+  reports count the same column in the same way, and both count her, she's in no step, whichever rows
+  they kept. The page prefers a row that can stand for her in both totals, and of those one that both
+  reports keep. Next comes the kept row that the fewest clauses refuse, thresholds included. In a
+  report that doesn't count her, it's a row that stands for someone in the other total, if she has
+  one. **A tie goes to the row whose cells come first as text,** read from the left-hand column on.
+  Text is compared a character at a time, so "10" is before "9", and "Z" before "a".
 - **Ids against emails.** They aren't paired as fully as they could be. The rows `a,x`, `a,y` and `b,x`
   show one lost and one gained, where another pairing would show none. So where the two reports count
   different columns, respelling a value can change the steps, though never the totals.
@@ -159,27 +167,30 @@ tries every mix of the clauses.
   theirs. A sign in an unread cell counts, and a cell with no sign doesn't.
 - **Notation.** Day or month first, and the decimal mark, are guessed and can be changed. A column
   holds dates or numbers if some notation can read half of its filled cells so.
-- **A filter's limit** always takes a point as its decimal mark, so that a saved definition means the
-  same over any table. If the table has a decimal comma and the limit has a point, words beside the
-  field say so, and how the limit was read: "1.200" is 1.2.
+- **A limit,** in a filter or a threshold, always takes a point as its decimal mark, so that a saved
+  definition means the same over any table. If the table has a decimal comma and the limit has a
+  point, words beside the field say so, and how the limit was read: "1.200" is 1.2.
 - **Another table.** If anything has been entered, a paste offers to keep it, and says what it will
   remove. The notation is kept along with the definitions: always if it was chosen by hand, and
   otherwise unless the new cells point the other way.
-- **Limits.** There can be 24 filters. With 50,000 rows, a paste takes about five seconds and an edit
-  a quarter of one. An edit can take ten seconds or more if two dozen filters differ, and each value
-  that's counted has hundreds of rows. A browser keeps about 5 MB, so a larger table has to be pasted
-  again after a reload, though its definitions are kept.
+- **Limits.** There can be 24 filters. With 50,000 rows, a paste takes about five seconds, an edit
+  under Definitions about a tenth of one, and opening the walk half of one. With a threshold, the walk
+  takes just over a second for seven differences, and about eight for ten. It can take ten seconds or
+  more if two dozen filters differ, and each value that's counted has hundreds of rows. A browser
+  keeps about 5 MB, so a larger table has to be pasted again after a reload, though its definitions
+  are kept.
 
 ## The code
 
 site/src/rules has no vars or views. Begin at comparisons.stet, which runs two definitions
-(reports.stet), finds what decides each row (ways.stet) and builds the walk (walks.stet).
-site/src/state.stet is what the page keeps, and site/src/views draws it.
+(reports.stet), finds what decides each row (ways.stet) and builds the walk (walks.stet). With a
+threshold (thresholds.stet), it runs every mix of the clauses (censuses.stet). site/src/state.stet is
+what the page keeps, and site/src/views draws it.
 
-The main claims are on `Comparison.new`, `Walk`, `agreements.definition` and `Statement.new`. They're
-stated by meanings.stet and mixes.stet, which say slowly and plainly what a definition and a mix mean.
-The lemmas are in site/src/rules/proofs, and the tests' model is model.tests. Don't merge those
-definitions or the model with the code that they check.
+The main claims are on `Comparison.new`, `Walk`, `Definition.total`, `agreements.definition` and
+`Statement.new`. They're stated by meanings.stet and mixes.stet, which say slowly and plainly what a
+definition and a mix mean. The lemmas are in site/src/rules/proofs, and the tests' model is
+model.tests. Don't merge those definitions or the model with the code that they check.
 
 It uses Stet's look, data_table, sortable, undo, uploads, icons, tabs, menus, dialog, toasts and
 MultiSelect. A data table can only sort by fields that are known when it's built, so the pasted
