@@ -49,7 +49,7 @@ pub fn Census.new(setup: Setup, sheet: Sheet, differences: [Clause], verdicts: V
 
     mix = Mix(at)
     kept_by_mix.push(
-      kept_in(mix, verdicts, gauges.on(ways.side_in(mix, place)), proof_only(disputed))
+      kept_in(mix, verdicts, gauges.on(ways.side_taken(mix, place)), proof_only(disputed))
     )
   }
 

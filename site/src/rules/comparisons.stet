@@ -312,7 +312,7 @@ fn Judge.mixes_that_count(self, row: Size, runs: Pair<Run>, census: Census) -> P
 
   if left.is_empty() and right.is_empty() { return :described([]) }
   answers = List.filled_by(Int(census.last) + 1, at => {
-    members = if ways.side_in(Mix(at), @counting_place) == :left { left } else { right }
+    members = if ways.side_taken(Mix(at), @counting_place) == :left { left } else { right }
     census.keeps_any(members, Mix(at))
   })
 

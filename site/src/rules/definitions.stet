@@ -53,6 +53,11 @@ pub fn Requirement.is_same_as(self, other: Requirement) -> Bool {
     and other.any_of.all(criterion => @any_of.has(criterion))
 }
 
+pub proof fn only_the_criteria_make_a_difference(one: Requirement, other: Requirement) {
+  claim one.is_same_as(other)
+    == every criterion: Criterion { one.any_of.has(criterion) == other.any_of.has(criterion) }
+}
+
 pub fn Requirement.keeps(self, sheet: Sheet) -> List<Bool> {
   claim result.size == sheet.row_count
   claim every row, is_kept in result { is_kept == meanings.passes(row, self, sheet) }

@@ -111,10 +111,10 @@ pub fn Verdicts.passing(self, mix: Mix) -> List<Bool> {
   claim result.size == @row_count
   claim every row, passes in result { passes == @keeps(row, mix) }
 
-  pairing = 2 * Int(ways.side_in(mix, @column_place)) + Int(ways.side_in(mix, @period_place))
+  pairing = 2 * Int(ways.side_taken(mix, @column_place)) + Int(ways.side_taken(mix, @period_place))
   var passing = copy @dates[pairing].keeps
   for filter in @filters {
-    for row, is_met in filter.keeps.on(ways.side_in(mix, filter.place)) {
+    for row, is_met in filter.keeps.on(ways.side_taken(mix, filter.place)) {
       if not is_met { passing[row] = false }
     }
   }

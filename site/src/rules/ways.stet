@@ -18,8 +18,15 @@ pub data Way { left: u32 = 0, right: u32 = 0 } where left & right == 0
 // A mix has a bit for each place, which is set if it takes the right side there.
 pub type Mix = u32
 
-pub fn side_in(mix: Mix, place: Place?) -> Side {
+pub spec fn side_in(mix: Mix, place: Place?) -> Side {
   if place is some(at) and (mix >> at) & 1 == 1 { :right } else { :left }
+}
+
+pub fn side_taken(mix: Mix, place: Place?) -> Side {
+  claim result == side_in(mix, place)
+
+  bit = u32(1) << (place else return :left)
+  if mix & bit == 0 { :left } else { :right }
 }
 
 pub spec fn flipped(mix: Mix, place: Place) -> Mix { mix ^ (u32(1) << place) }
