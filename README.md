@@ -9,7 +9,8 @@ It has no server, and what you paste stays in your browser.
    any threshold for each customer, and its way of counting: rows, different values of a column, or
    the sum of a column. The example "Loyal customers" has both "or" and thresholds.
 3. **Walk.** Each difference is one step from the first total to the second. Click a step to see its
-   rows, or drag it to try another order. Copy the walk as text, or download every row.
+   rows, or drag it to try another order. Round its figures for a slide, copy it as text, or download
+   every row.
 4. **Agreement.** Choose a side for each difference, and copy the definition in plain words.
 
 It's written in Stet, whose pages are experimental. It has only been tried in Chromium.
@@ -118,6 +119,23 @@ own row for each customer, and tries every mix of the clauses.
 - **Another table** that lacks a column of either side's "or" or threshold costs that clause on both
   sides, and the paste names the column and the clause. If the column is there but no longer holds
   numbers or dates, only the side that needed them is cleared, as with a plain filter.
+
+## Rounding the walk
+
+- **"Show figures"** is Exact, whole numbers, thousands (1,299.5k) or millions (1.3M). It rounds the
+  Walk tab's totals and gap, "Change", "So far", the amounts in the bars' labels, the equation and the
+  copied walk. A sentence on the page, and the copy's second line, say to what. Everything else stays
+  exact, the lengths of the bars included. With no walk there's no choice, and nothing is rounded.
+- **A figure goes to the nearest,** with halves away from zero, and a zero has no sign.
+- **Where that wouldn't add up, adding up wins.** To the nearest, 10.40 + 10.40 = 20.80 would read
+  10 + 10 = 21. So the totals and "So far" are always the nearest, and each change and the gap is the
+  difference between two of them: 10 + 11 = 21. That's the nearest too, wherever the nearest would add
+  up. If a step's bars, each to the nearest, don't add up to its change, each is the difference between
+  its own rounded ends. A figure is then at most one off the nearest in its last digit, and the
+  sentence goes on to say where. Dragging the steps can move that to another step.
+- **The choice** outlasts a reload, and a paste that keeps the definitions, or those that fit. An
+  example, any other paste, or forgetting the table sets it back to Exact. Undo ignores it, it clears
+  no choice under Agreement, and it alone doesn't make a paste offer to keep anything.
 
 ## Where the brief was silent
 
