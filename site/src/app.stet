@@ -54,14 +54,14 @@ view Stages() {
           <EditorPanel/>
           <NextButton stage={:walk}>"Walk from one total to the other"</NextButton>
         }
-        :walk => if state.differences.is_empty() {
-          <NothingToWalk/>
-        } else if not state.setup.can_be_walked() {
-          <TooManyToWalk/>
-        } else {
+        :walk => if state.has_walk {
           <WalkPanel/>
           <RowsPanel/>
           <NextButton stage={:agreement}>"Agree on a definition"</NextButton>
+        } else if state.differences.is_empty() {
+          <NothingToWalk/>
+        } else {
+          <TooManyToWalk/>
         }
         :agreement => <AgreementPanels/>
       }

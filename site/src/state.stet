@@ -6,9 +6,11 @@ import ./rules/amounts { Amount }
 import ./rules/columns { Notation }
 import ./rules/comparisons { Comparison }
 import ./rules/examples { Example }
+import ./rules/figures { Figures }
 import ./rules/fitting
 import ./rules/ledger
 import ./rules/pairs { Side }
+import ./rules/roundings { Rounding }
 import ./rules/setups { Setup }
 import ./rules/sheets { Sheet }
 import ./rules/wording { Names }
@@ -31,6 +33,9 @@ live saved_names = storage.slot("names", Example.customers.names())
 
 live saved_habit = storage.slot("habit", Habit {})
 
+// It's no part of the setup, so that undo, the agreement and the comparison never see it.
+live saved_rounding = storage.slot("rounding", Rounding.exact)
+
 var history = undo.History<Setup>.new()
 pub live can_undo = @history.can_undo()
 pub live can_redo = @history.can_redo()
@@ -38,16 +43,19 @@ pub live can_redo = @history.can_redo()
 pub live source = @saved_source.value
 pub live is_table_unsaved = @saved_source.has_failed
 pub live names = @saved_names.value
+pub live rounding = @saved_rounding.value
 pub live sheet = sheet_from(@source)
 pub live notation = if @source is :pasted(_, chosen) { chosen } else { Notation {} }
 pub live kept_setup = @saved_setup.value.with_nulls_as_blank()
 pub live setup = fitting.fitted(@kept_setup, @sheet)
 pub live differences = @setup.differences()
 live totals = Side.all.map(side => @setup.definition(side).total(@sheet))
+pub live has_walk = not @differences.is_empty() and @setup.can_be_walked()
 
-// These two are only worked out when the Walk tab reads them, and it asks `can_be_walked` first.
+// These three are only worked out when the Walk tab reads them, and it asks `has_walk` first.
 pub live comparison = Comparison(@setup, @sheet)
 pub live outcomes = List.filled_by(@sheet.row_count, row => ledger.outcome(@comparison, row))
+pub live figures = Figures(@comparison.walk, @rounding, @places)
 
 // Whether anything has been entered since the table was opened, which would be missed.
 pub live has_own_work = if @source == :example {
@@ -55,8 +63,6 @@ pub live has_own_work = if @source == :example {
 } else {
   @kept_setup != fitting.fresh(@sheet) or @names != Names {} or @saved_habit.value.is_chosen
 }
-
-pub live adds_amounts = Side.all.any(side => @setup.counting.on(side).method == :sum)
 
 // Money is shown with its cents, so that a column of figures lines up.
 pub live places: Size = if Side.all.any(side => sums_fractions(side)) { 2 } else { 0 }
@@ -96,7 +102,7 @@ pub fn open_table(text: Str, found: Sheet, keeps_work: Bool) {
 
   // If the new table is too large to save, a reload mustn't pair the old one with the new setup.
   @saved_source.set(:missing)
-  start_from(next_setup, next_names, habit)
+  start_from(next_setup, next_names, habit, if keeps_work { @rounding } else { :exact })
   @saved_source.set(:pasted(text, habit.notation))
 }
 
@@ -111,11 +117,12 @@ pub fn forget() {
 }
 
 // The old steps were made for another table, so they can't be undone.
-fn start_from(setup: Setup, names: Names, habit: Habit = Habit {}) {
+fn start_from(setup: Setup, names: Names, habit: Habit = Habit {}, rounding: Rounding = :exact) {
   @history.clear()
   @saved_setup.set(setup)
   @saved_names.set(names)
   @saved_habit.set(habit)
+  @saved_rounding.set(rounding)
 }
 
 pub fn change_setup(make_change: fn(edit Setup)) {
@@ -137,3 +144,5 @@ pub fn redo_change() {
 }
 
 pub fn rename(names: Names) { @saved_names.set(names) }
+
+pub fn set_rounding(rounding: Rounding) { @saved_rounding.set(rounding) }

@@ -6,6 +6,7 @@ import ./conditions { Entry }
 import ./counting { Counting }
 import ./definitions { Period }
 import ./exports
+import ./figures { Figures }
 import ./ledger
 import ./model { World }
 import ./thresholds { ThresholdEntry }
@@ -167,7 +168,7 @@ test "the downloaded rows add up to the equation that's printed" (world: World) 
   }
 
   equation.add(" = {lines.sum(line => whole(line[2]))}")
-  expect exports.equation(found.walk, 0).replace("−", "-") == equation
+  expect exports.equation(Figures(found.walk, :exact, 0)).replace("−", "-") == equation
 }
 
 // Every row's account in the download, with the cells of a row in place of its number.
@@ -185,7 +186,7 @@ fn World.accounts(self) -> List<Text> {
 fn World.memo(self, take order: List<Clause> = []) -> Text {
   found = @compared(order)
   outcomes = List.filled_by(@rows.size, row => ledger.outcome(found, row))
-  exports.memo(found, outcomes, @setup(), Names {}, @sheet(), 0)
+  exports.memo(found, outcomes, @setup(), Names {}, @sheet(), Figures(found.walk, :exact, 0))
 }
 
 // The number of rows that comes before these words. A count of zero has to be left out.

@@ -2,24 +2,25 @@
 import csv
 import ./amounts { Amount }
 import ./comparisons { Comparison }
+import ./figures { Figures }
 import ./ledger { Outcome, Reach }
 import ./marks
 import ./pairs { Side }
 import ./row_text
 import ./setups { Setup }
 import ./sheets { Sheet }
-import ./walks { Step, Walk }
+import ./walks { Step }
 import ./warnings
 import ./wording { Names }
 
-pub fn equation(walk: Walk, places: Size) -> Text {
-  var text = amounts.show(walk.start, places)
-  for step in walk.steps {
-    sign = if step.change() < 0 { "−" } else { "+" }
-    text.add(" {sign} {amounts.show(step.change().abs(), places)}")
+pub fn equation(shown: Figures) -> Text {
+  var text = shown.show(shown.start)
+  for step in shown.steps {
+    sign = if step.change < 0 { "−" } else { "+" }
+    text.add(" {sign} {shown.show(step.change.abs())}")
   }
 
-  "{text} = {amounts.show(walk.end, places)}"
+  "{text} = {shown.show(shown.end)}"
 }
 
 pub fn memo(
@@ -28,17 +29,18 @@ pub fn memo(
   setup: Setup,
   names: Names,
   sheet: Sheet,
-  places: Size,
+  shown: Figures,
 ) -> Text {
   walk = comparison.walk
-  (start, end) = (amounts.show(walk.start, places), amounts.show(walk.end, places))
+  (start, end) = (shown.show(shown.start), shown.show(shown.end))
   var lines: List<Text> = [
     "{names.title()}: {names.of(:left)} reports {start}, and {names.of(:right)} reports {end}.",
   ]
+  if shown.note(walk, setup.adds_amounts()) is some(note) { lines.push(note) }
   for at, clause in comparison.differences {
-    step = walk.steps[at]
+    change = shown.show_change(shown.steps[at].change)
     lines.push(
-      "\n{at + 1}. {wording.title(setup, clause)}: {amounts.show_change(step.change(), places)} ({parts_of(step)})"
+      "\n{at + 1}. {wording.title(setup, clause)}: {change} ({parts_of(walk.steps[at])})"
     )
     for side in Side.all {
       lines.push("   {names.of(side)}: {wording.phrase(setup, clause, side)}")
@@ -49,7 +51,7 @@ pub fn memo(
     }
   }
 
-  lines.push("\n{equation(walk, places)}")
+  lines.push("\n{equation(shown)}")
   if walk.shares.any(share => share.depends_on_order) {
     lines.push(
       "A row that depends on order is affected by several differences. It's counted once, at one step, but how much of its amount each difference explains depends on the order of the steps."

@@ -1,6 +1,7 @@
 // The walk's figures as they're shown, on the page and in the memo alike. However they're rounded,
 // they add up from one total to the other.
 import ./charts
+import ./pairs { Side }
 import ./roundings { Figure, Rounding }
 import ./walks { Step, Walk }
 import ./wording
@@ -40,6 +41,8 @@ fn step_figures(step: Step, rounding: Rounding) -> StepFigures {
 fn nearest_bars(step: Step, rounding: Rounding) -> List<Figure> {
   charts.lanes(step).map(lane => rounding.nearest(lane.part.amount))
 }
+
+pub fn Figures.total(self, side: Side) -> Figure { if side == :left { @start } else { @end } }
 
 pub fn Figures.gap(self) -> Figure { @end - @start }
 

@@ -99,6 +99,8 @@ pub fn Setup.has_threshold(self) -> Bool {
   @applied_threshold(:left) is not none or @applied_threshold(:right) is not none
 }
 
+pub fn Setup.adds_amounts(self) -> Bool { Side.all.any(side => @counting.on(side).method == :sum) }
+
 // The columns that either side reads in a clause.
 pub fn Setup.columns_in(self, clause: Clause) -> List<Text> {
   match clause {

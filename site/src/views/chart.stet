@@ -4,6 +4,7 @@ import ../rules/amounts { Amount }
 import ../rules/charts { Lane, Scale }
 import ../rules/marks
 import ../rules/pairs { Side }
+import ../rules/roundings { Figure }
 import ../rules/setups { Clause }
 import ../rules/walks { Part, Step }
 import ../rules/wording
@@ -71,13 +72,14 @@ view TotalLine(side: Side) {
       ></div>
       <Thread at={@total} is_hidden={side == :right}/>
     </div>
-    <span class="running">{state.show(@total)}</span>
+    <span class="running">{state.figures.show(state.figures.total(side))}</span>
   </div>
 }
 
 view StepLine(clause: Clause) {
   at = state.comparison.differences.find(clause) else return
   step = state.comparison.walk.steps[at]
+  shown = state.figures.steps[at]
 
   <div class="line step">
     <div class="about">
@@ -91,18 +93,18 @@ view StepLine(clause: Clause) {
         </small>
       }
     </div>
-    <Lanes step={step}/>
-    <span class="change">{state.show_change(step.change())}</span>
-    <span class="running">{state.show(step.after)}</span>
+    <Lanes step={step} figures={shown.bars}/>
+    <span class="change">{state.figures.show_change(shown.change)}</span>
+    <span class="running">{state.figures.show(shown.after)}</span>
   </div>
 }
 
-view Lanes(step: Step) {
+view Lanes(step: Step, figures: [Figure]) {
   live lanes = charts.lanes(step)
 
   <div class="track">
     <Thread at={step.before}/>
-    for lane in @lanes key lane.part.kind { <LaneBar lane={lane}/> }
+    for at, lane in @lanes key lane.part.kind { <LaneBar lane={lane} figure={figures[at]}/> }
     if @lanes.is_empty() {
       <div class="lane" style.--end="{@scale.percent(step.before)}%">
         <span class="lane-label muted">"no rows move"</span>
@@ -112,11 +114,13 @@ view Lanes(step: Step) {
   </div>
 }
 
-view LaneBar(lane: Lane) {
+view LaneBar(lane: Lane, figure: Figure) {
   bar = @scale.bar(lane.from, lane.to)
 
   <div class="lane" style.--end="{bar.left + bar.width}%">
-    <span class="lane-label"><b>{lane.part.rows.with_commas()}</b>{words_for(lane.part)}</span>
+    <span class="lane-label">
+      <b>{lane.part.rows.with_commas()}</b>{words_for(lane.part, figure)}
+    </span>
     <Swatch
       kind={lane.part.kind}
       class="bar"
@@ -127,15 +131,27 @@ view LaneBar(lane: Lane) {
 }
 
 // What comes after the number of rows in a bar's label.
-fn words_for(part: Part) -> Text {
-  amount: Text = if state.adds_amounts { " ({state.show_change(part.amount)})" } else { "" }
+fn words_for(part: Part, figure: Figure) -> Text {
+  amount: Text = if state.setup.adds_amounts() {
+    " ({state.figures.show_change(figure)})"
+  } else {
+    ""
+  }
+
   " {marks.label(part.kind)}{amount}"
 }
 
 // The style sheet keeps room beside the bars for this many characters.
 fn longest_label() -> Int {
-  parts = state.comparison.walk.steps.flat_map(step => step.parts).filter(part => part.rows > 0)
-  parts.map(part => "{part.rows.with_commas()}{words_for(part)}".char_count()).max() else 0
+  var longest = 0
+  for at, step in state.comparison.walk.steps {
+    for place, lane in charts.lanes(step) {
+      words = words_for(lane.part, state.figures.steps[at].bars[place])
+      longest = max(longest, "{lane.part.rows.with_commas()}{words}".char_count())
+    }
+  }
+
+  longest
 }
 
 // The line that carries the running total from one bar to the next.

@@ -1,6 +1,6 @@
 import ../rules/exports
 import ../rules/marks
-import ../rules/pairs { Side }
+import ../rules/roundings { Rounding }
 import ../rules/setups
 import ../rules/walks
 import ../stages { NextButton }
@@ -16,9 +16,10 @@ pub view WalkPanel() {
       <h2>"From {state.names.of(:left)}'s total to {state.names.of(:right)}'s"</h2>
       <Legend/>
     </header>
+    <RoundingChoice/>
     <Chart/>
     <div class="sum">
-      <p class="equation">{exports.equation(state.comparison.walk, state.places)}</p>
+      <p class="equation">{exports.equation(state.figures)}</p>
       <CopyButton text={memo()}>"Copy the walk as text"</CopyButton>
     </div>
     if state.comparison.differences.size > 1 { <OrderNotes/> }
@@ -48,16 +49,29 @@ pub view TooManyToWalk() {
 
 fn memo() -> Text {
   exports.memo(
-    state.comparison, state.outcomes, state.setup, state.names, state.sheet, state.places,
+    state.comparison, state.outcomes, state.setup, state.names, state.sheet, state.figures,
   )
 }
 
 // Each line is a grid of its own, so they have to be told how wide the longest figure is.
 fn figure_width() -> Int {
-  steps = state.comparison.walk.steps
-  figures =
-    Side.all.map(side => state.total(side)) + steps.flat_map(step => [step.after, step.change()])
-  max(7, (figures.map(figure => state.show_change(figure).char_count()).max() else 0) + 2)
+  shown = state.figures
+  figures = [shown.start, shown.end] + shown.steps.flat_map(step => [step.after, step.change])
+  max(7, (figures.map(figure => shown.show_change(figure).char_count()).max() else 0) + 2)
+}
+
+view RoundingChoice() {
+  live note = state.figures.note(state.comparison.walk, state.setup.adds_amounts())
+
+  <div class="rounding">
+    <label>
+      "Show figures"
+      <select value={state.rounding} on.change={state.set_rounding(value)}>
+        for choice in Rounding.all { <option value={choice.name}>{choice.label}</option> }
+      </select>
+    </label>
+    <p role="status">{@note else ""}</p>
+  </div>
 }
 
 view Legend() {

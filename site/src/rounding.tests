@@ -1,0 +1,145 @@
+// "Show figures", from the choice to the copied walk.
+import test_tabs { BrowserTab, css, open_tab }
+import ./helpers { column, copied_walk, keep_only, open_with, totals }
+import ./rules/counting { Counting }
+import ./rules/pairs { both }
+import ./rules/setups { Setup }
+
+with test_tabs
+
+const sales = """
+  id,plan,region,amount
+  a,paid,us,1204300.20
+  b,trial,us,310120.10
+  c,paid,eu,95210.10
+  """
+
+// Both add up amount, and only Finance filters.
+fn paid_only() -> Setup {
+  var setup = Setup { counting: both(Counting { method: :sum, column: "amount" }) }
+  keep_only(edit setup, :left, "plan", "paid")
+  setup
+}
+
+fn open_sales(shown: Str, text: Str = sales) -> BrowserTab {
+  var setup = paid_only()
+  keep_only(edit setup, :right, "region", "us")
+  tab = open_with(setup, text)
+  tab.type("Show figures", shown)
+  tab
+}
+
+fn open_whole(paid: Str, trial: Str) -> BrowserTab {
+  tab = open_with(paid_only(), "plan,amount\npaid,{paid}\ntrial,{trial}")
+  tab.type("Show figures", "Whole numbers")
+  tab
+}
+
+fn equation(tab: BrowserTab) -> Text { tab.texts(css(".equation")).join("") }
+
+fn note(tab: BrowserTab) -> Text { tab.texts(css(".rounding p")).join("") }
+
+fn downloaded(tab: BrowserTab) -> Text {
+  tab.click("Download every row")
+  (tab.downloads().last() else panic("nothing was downloaded")).text()
+}
+
+test "the figures are exact at first, and nothing speaks of rounding" {
+  tab = open_tab("/")
+  expect tab.value("Show figures") == "exact"
+  expect tab.texts(css(".rounding option")) == ["Exact", "Whole numbers", "Thousands", "Millions"]
+  exact = open_sales("Exact")
+  expect equation(exact) == "1,299,510.30 + 310,120.10 − 95,210.10 = 1,514,420.30"
+  expect not exact.screen().contains("ound") and not copied_walk(exact).contains("ound")
+}
+
+test "the walk is shown in whole numbers" {
+  tab = open_sales("Whole numbers")
+  expect equation(tab) == "1,299,510 + 310,120 − 95,210 = 1,514,420"
+  expect totals(tab) == "1,299,510 +214,910 1,514,420"
+  expect note(tab) == "Figures are rounded to whole numbers."
+}
+
+test "the walk is shown and copied in thousands" {
+  tab = open_sales("Thousands")
+  expect equation(tab) == "1,299.5k + 310.1k − 95.2k = 1,514.4k"
+  expect totals(tab) == "1,299.5k +214.9k 1,514.4k"
+  expect tab.texts(css(".lane-label")) == ["1 gained (+310.1k)", "1 lost (−95.2k)"]
+  expect tab.texts(css(".step .change")) == ["+310.1k", "−95.2k"]
+  expect tab.texts(css(".running"))[1..] == ["1,299.5k", "1,609.6k", "1,514.4k", "1,514.4k"]
+  expect note(tab) == "Figures are rounded to thousands, with one decimal."
+  expect copied_walk(tab) == """
+    Customers: Finance reports 1,299.5k, and Sales reports 1,514.4k.
+    Figures are rounded to thousands, with one decimal.
+
+    1. Filter on plan: +310.1k (1 gained)
+       Finance: plan is “paid”
+       Sales: plan can be anything
+
+    2. Filter on region: −95.2k (1 lost)
+       Finance: region can be anything
+       Sales: region is “us”
+
+    1,299.5k + 310.1k − 95.2k = 1,514.4k
+    """
+}
+
+test "the walk is shown and copied in millions" {
+  tab = open_sales("Millions")
+  expect equation(tab) == "1.3M + 0.3M − 0.1M = 1.5M" and totals(tab) == "1.3M +0.2M 1.5M"
+  lines = copied_walk(tab).lines().map(line => Text(line))
+  expect lines[1] == "Figures are rounded to millions, with one decimal." and lines[1] == note(tab)
+  expect lines.last() == equation(tab)
+}
+
+test "halves go away from zero" {
+  expect equation(open_whole("10", "2.50")) == "10 + 3 = 13"
+  expect equation(open_whole("-10", "-2.50")) == "−10 − 3 = −13"
+}
+
+test "a figure that rounds to zero has no sign" {
+  tab = open_whole("10", "-0.20")
+  expect equation(tab) == "10 + 0 = 10" and totals(tab) == "10 0 10"
+  expect tab.texts(css(".step .change")) == ["0"]
+  expect tab.texts(css(".lane-label")) == ["1 gained (0)"]
+  tab.type("Show figures", "Thousands")
+  expect equation(tab) == "0.0k + 0.0k = 0.0k" and totals(tab) == "0.0k 0.0k 0.0k"
+}
+
+test "where the nearest figures wouldn't add up, the change gives way and the page says so" {
+  tab = open_whole("10.40", "10.40")
+  expect equation(tab) == "10 + 11 = 21" and totals(tab) == "10 +11 21"
+  expect tab.texts(css(".step .change")) == ["+11"]
+  expect tab.texts(css(".lane-label")) == ["1 gained (+11)"]
+  expect note(tab)
+    == "Figures are rounded to whole numbers. So that they add up, a last digit is off by one in step 1 and the gap."
+  memo = copied_walk(tab)
+  expect memo.lines()[1] == note(tab) and memo.contains("1. Filter on plan: +11 (1 gained)")
+  expect memo.ends_with("\n10 + 11 = 21")
+}
+
+test "counts are rounded too, but not the rows in a label" {
+  tab = open_tab("/")
+  labels = tab.texts(css(".lane-label"))
+  tab.type("Show figures", "Whole numbers")
+  expect equation(tab) == "74 + 14 + 4 − 6 + 8 + 3 + 8 = 105"
+  tab.type("Show figures", "Thousands")
+  expect equation(tab) == "0.1k + 0.0k + 0.0k + 0.0k + 0.0k + 0.0k + 0.0k = 0.1k"
+  expect tab.texts(css(".lane-label")) == labels
+}
+
+test "the rows, the download and the other tabs stay exact" {
+  tab = open_sales("Exact")
+  (rows, file) = (tab.texts(css("#rows tbody tr")), downloaded(tab))
+  tab.type("Show figures", each("Whole numbers", "Thousands", "Millions"))
+  expect column(tab, "Change") == ["+310,120.10", "−95,210.10"]
+  expect tab.texts(css("#rows tbody tr")) == rows and downloaded(tab) == file
+  for stage in ["Table", "Definitions", "Agreement"] {
+    tab.click(stage)
+    expect totals(tab) == "1,299,510.30 +214,910.00 1,514,420.30"
+    expect not tab.screen().contains("rounded")
+  }
+
+  tab.click("All from Finance")
+  expect tab.texts(css(".agreed-total")) == ["1,299,510.30"]
+}
