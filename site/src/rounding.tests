@@ -1,9 +1,11 @@
 // "Show figures", from the choice to the copied walk.
+import json
 import test_tabs { BrowserTab, css, open_tab }
 import ./helpers { column, copied_walk, keep_only, open_with, totals }
 import ./rules/counting { Counting }
 import ./rules/pairs { both }
 import ./rules/setups { Setup }
+import ./rules/thresholds { ThresholdEntry }
 
 with test_tabs
 
@@ -142,4 +144,92 @@ test "the rows, the download and the other tabs stay exact" {
 
   tab.click("All from Finance")
   expect tab.texts(css(".agreed-total")) == ["1,299,510.30"]
+}
+
+test "the choice outlasts a reload and clears no agreement, until an example is opened" {
+  tab = open_sales("Exact")
+  tab.click("Agreement")
+  tab.click("All from Finance")
+  tab.click("Walk")
+  tab.type("Show figures", "Millions")
+  tab.reload()
+  expect tab.value("Show figures") == "millions" and equation(tab) == "1.3M + 0.3M − 0.1M = 1.5M"
+  tab.click("Agreement")
+  expect tab.texts(css(".agreed-total")) == ["1,299,510.30"]
+  tab.click("Examples")
+  tab.click("Fourth-quarter revenue")
+  tab.click("Open the example")
+  expect tab.value("Show figures") == "exact" and totals(tab) == "9,581.45 +1,475.55 11,057.00"
+}
+
+fn paste(tab: BrowserTab, text: Str, box_to_click: Str? = none) {
+  tab.click("Paste a table")
+  tab.paste("Your table", text)
+  if box_to_click is some(box) { tab.click(box) }
+  tab.click("Use this table")
+}
+
+test "a paste that keeps the definitions, or those that fit, keeps the choice" {
+  tab = open_sales("Millions")
+  paste(tab, "{sales}\nd,paid,us,1000000")
+  tab.click("Walk")
+  expect equation(tab) == "2.3M + 0.3M − 0.1M = 2.5M"
+  paste(tab, sales.replace("region", "area"), "Keep the clauses that fit this table's columns")
+  tab.click("Walk")
+  expect equation(tab) == "1.3M + 0.3M = 1.6M"
+}
+
+test "any other paste sets it back to Exact" {
+  is_over_example = each(false, true)
+  tab = if is_over_example { open_tab("/") } else { open_sales("Exact") }
+  tab.type("Show figures", "Millions")
+  paste(tab, sales, if is_over_example { none } else { some("Keep the two definitions") })
+  tab.type("Report B: Way of counting", "Add up a column")
+  tab.click("Walk")
+  expect tab.value("Show figures") == "exact" and totals(tab) == "3.00 +1,609,627.40 1,609,630.40"
+}
+
+test "undo ignores the choice" {
+  tab = open_sales("Thousands")
+  tab.click("Definitions")
+  expect tab.is_disabled("Undo")
+  tab.click("Remove Filter on region")
+  tab.click("Walk")
+  tab.type("Show figures", "Millions")
+  tab.click("Definitions")
+  tab.click("Undo")
+  tab.click("Walk")
+  expect equation(tab) == "1.3M + 0.3M − 0.1M = 1.5M"
+}
+
+test "another tab follows the choice, and can still undo its own edit" {
+  tab = open_sales("Exact")
+  tab.click("Definitions")
+  tab.click("Remove Filter on region")
+  other = open_tab("/")
+  other.type("Show figures", "Millions")
+  tab.click("Undo")
+  tab.click("Walk")
+  expect equation(tab) == "1.3M + 0.3M − 0.1M = 1.5M" and equation(other) == equation(tab)
+}
+
+test "where there's no walk, nothing is rounded" {
+  var setup = Setup { counting: paid_only().counting }
+  has_too_many = each(false, true)
+  if has_too_many {
+    setup.threshold.set(:right, ThresholdEntry { column: "id", number: "1" })
+    for _ in 0..10 { keep_only(edit setup, :left, "plan", "paid") }
+  }
+
+  tab = open_sales("Millions")
+  tab.store(:local, "setup", json.encode(setup))
+  tab.reload()
+  expect totals(tab)
+    == if has_too_many {
+      "1,299,510.30 +310,120.10 1,609,630.40"
+    } else {
+      "1,609,630.40 0.00 1,609,630.40"
+    }
+
+  expect tab.count(css(".blank")) == 1 and not tab.screen().contains("rounded")
 }
