@@ -39,9 +39,7 @@ pub fn memo(
   if shown.note(walk, setup.adds_amounts()) is some(note) { lines.push(note) }
   for at, clause in comparison.differences {
     change = shown.show_change(shown.steps[at].change)
-    lines.push(
-      "\n{at + 1}. {wording.title(setup, clause)}: {change} ({parts_of(walk.steps[at])})"
-    )
+    lines.push("\n{at + 1}. {wording.title(setup, clause)}: {change} ({parts_of(walk.steps[at])})")
     for side in Side.all {
       lines.push("   {names.of(side)}: {wording.phrase(setup, clause, side)}")
     }

@@ -17,8 +17,17 @@ pub Rounding is Json
 pub type Figure = Int
 
 pub fn Rounding.nearest(self, amount: Amount) -> Figure {
+  claim @is_nearest(result, amount.units)
+
   (whole, rest) = (amount.units / @unit.units, amount.units % @unit.units)
   if 2 * rest.abs() < @unit.units { whole } else if rest < 0 { whole - 1 } else { whole + 1 }
+}
+
+// It's within half a unit, and if it's just half a unit away, it's the farther from zero.
+pub spec fn Rounding.is_nearest(self, figure: Figure, exact: Int) -> Bool {
+  error = (figure * @unit.units - exact).abs()
+  2 * error < @unit.units
+    or (2 * error == @unit.units and (figure * @unit.units).abs() > exact.abs())
 }
 
 // `places` is the fewest decimals that an exact figure has.

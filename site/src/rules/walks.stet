@@ -130,3 +130,14 @@ proof fn parts_cover_step(shares: [Share], at: Size) {
 
   if shares.size > 0 { parts_cover_step(shares[..shares.size - 1], at) }
 }
+
+// So the parts that are drawn make up the whole step.
+pub proof fn empty_parts_add_nothing(walk: Walk, at: Size) {
+  require at < walk.steps.size
+
+  spec step = walk.steps[at]
+  claim step.after
+    == step.before + step.parts.filter(part => part.rows != 0).sum(part => part.amount)
+
+  prove every part in step.parts { part.rows != 0 or part.amount == 0 }
+}
