@@ -1,7 +1,9 @@
 // "Show figures", from the choice to the copied walk.
 import json
+import random
 import test_tabs { BrowserTab, css, open_tab }
 import ./helpers { column, copied_walk, keep_only, open_with, totals }
+import ./rules/amounts { Amount }
 import ./rules/counting { Counting }
 import ./rules/pairs { both }
 import ./rules/setups { Setup }
@@ -232,4 +234,61 @@ test "where there's no walk, nothing is rounded" {
     }
 
   expect tab.count(css(".blank")) == 1 and not tab.screen().contains("rounded")
+}
+
+// A figure as it's written, counted in its last digit.
+fn digits(figure: Str) -> Int {
+  var text = figure.replace("−", "-")
+  for mark in [",", ".", "k", "M"] { text = text.replace(mark, "") }
+  text.to_int() else panic("that's not a figure")
+}
+
+// It knows only what a reader of the slide would, and none of the exact amounts.
+fn expect_to_add_up(tab: BrowserTab) {
+  [start, gap, end] = tab.texts(css(".totals dd")) else panic("there are two totals and a gap")
+  expect tab.texts(css(".total .running")) == [start, end]
+  (memo, so_far) = (copied_walk(tab), tab.texts(css(".step .running")))
+  var reached = digits(start), written = copy start
+  for at, change in tab.texts(css(".step .change")) {
+    reached += digits(change)
+    expect digits(so_far[at]) == reached
+    labels = tab.texts(css(".steps > :nth-child({at + 1}) .lane-label:not(.muted)"))
+    expect labels.sum(label => digits((label.cut('(').1 else "").cut(')').0)) == digits(change)
+    expect memo.contains("{tab.texts(css(".step .title"))[at]}: {change} (")
+    written.add(
+      if change.strip_prefix("−") is some(fall) {
+        " − {fall}"
+      } else {
+        " + {change.replace("+", "")}"
+      }
+    )
+  }
+
+  expect reached == digits(end) and digits(start) + digits(gap) == digits(end)
+  expect equation(tab) == "{written} = {end}" and memo.lines().has(equation(tab))
+  expect memo.lines()[0].ends_with(" reports {start}, and Sales reports {end}.")
+  expect memo.lines()[1] == note(tab)
+}
+
+test "the figures that are shown add up, and the copied walk has the same ones" {
+  set_time_limit(120s)
+  var rng = random.new(u64(each(0..30))), text: Text = "plan,region,net,gross"
+  scale = [1, 100, 100_000][rng.below(3)]
+  for _ in 0..12 {
+    (plan, region) = (["paid", "trial"][rng.below(2)], ["us", "eu"][rng.below(2)])
+    net = Amount.units((rng.below(80) - 35) * scale * 1000)
+    gross = if rng.below(2) == 0 { net } else { Amount.units(rng.below(40) * scale * 1000) }
+    text.add("\n{plan},{region},{net},{gross}")
+  }
+
+  var setup = Setup {}
+  setup.counting.set(:left, Counting { method: :sum, column: "net" })
+  setup.counting.set(:right, Counting { method: :sum, column: "gross" })
+  keep_only(edit setup, :left, "plan", "paid")
+  keep_only(edit setup, :right, "region", "us")
+  tab = open_with(setup, text)
+  for shown in ["Exact", "Whole numbers", "Thousands", "Millions"] {
+    tab.type("Show figures", shown)
+    expect_to_add_up(tab)
+  }
 }
