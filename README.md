@@ -29,6 +29,15 @@ give: the rows that meet some condition of every filter, are in the period and a
 meets any threshold, with each customer taken once. Turning the fields of a filter or a threshold into
 what it asks is only tested. So is that the downloaded rows add up to the printed equation.
 
+**Rounded figures add up too, and rounding is only for show.** Under every setting, it's proved that
+the changes lead from the first total through each "So far" to the second, that they add up to the
+gap, and that a step's bars add up to its change. The totals and "So far" are proved to be the nearest.
+A change, a bar or the gap is proved to be the nearest wherever that would add up, to be within one in
+its last digit of the truth, and never to show a rise or a fall where there was none. What each setting
+rounds to, writing the figures out, and the sentence about them are only tested. So is that the copied
+walk has the page's figures, and that the rows and the download don't change. The code that places the
+rows and writes the download is never given the setting.
+
 **A row adds to a total only if its group meets any threshold.** It's proved, of both totals and the
 agreed one, that a group is measured over just the rows that pass the same definition's filters and
 period, and that those rows all stay or all go. A value such as an email may have rows in several
@@ -124,8 +133,9 @@ own row for each customer, and tries every mix of the clauses.
 
 - **"Show figures"** is Exact, whole numbers, thousands (1,299.5k) or millions (1.3M). It rounds the
   Walk tab's totals and gap, "Change", "So far", the amounts in the bars' labels, the equation and the
-  copied walk. A sentence on the page, and the copy's second line, say to what. Everything else stays
-  exact, the lengths of the bars included. With no walk there's no choice, and nothing is rounded.
+  copied walk. A sentence on the page, and the copied walk's second line, say to what.
+  Everything else stays exact, the lengths of the bars included. With no walk there's no choice, and
+  nothing is rounded.
 - **A figure goes to the nearest,** with halves away from zero, and a zero has no sign.
 - **Where that wouldn't add up, adding up wins.** To the nearest, 10.40 + 10.40 = 20.80 would read
   10 + 10 = 21. So the totals and "So far" are always the nearest, and each change and the gap is the
@@ -202,12 +212,12 @@ own row for each customer, and tries every mix of the clauses.
 
 site/src/rules has no vars or views. Begin at comparisons.stet, which runs two definitions
 (reports.stet), finds what decides each row (ways.stet) and builds the walk (walks.stet). With a
-threshold (thresholds.stet), it runs every mix of the clauses (censuses.stet). site/src/state.stet is
-what the page keeps, and site/src/views draws it.
+threshold (thresholds.stet), it runs every mix of the clauses (censuses.stet). figures.stet rounds a
+finished walk for show. site/src/state.stet is what the page keeps, and site/src/views draws it.
 
-The main claims are on `Comparison.new`, `Walk`, `Definition.total`, `agreements.definition` and
-`Statement.new`. They're stated by meanings.stet and mixes.stet, which say slowly and plainly what a
-definition and a mix mean. The lemmas are in site/src/rules/proofs, and the tests' model is
+The main claims are on `Comparison.new`, `Walk`, `Figures`, `Definition.total`, `agreements.definition`
+and `Statement.new`. They're stated by meanings.stet and mixes.stet, which say slowly and plainly what
+a definition and a mix mean. The lemmas are in site/src/rules/proofs, and the tests' model is
 model.tests. Don't merge those definitions or the model with the code that they check.
 
 It uses Stet's look, data_table, sortable, undo, uploads, icons, tabs, menus, dialog, toasts and
