@@ -22,90 +22,99 @@ It's written in Stet, whose pages are experimental. It has only been tried in Ch
 
 ## The rules that it keeps
 
-**The steps add up exactly.** It's proved that the walk starts at the first total, that each step
-begins where the last one ended and moves by just the amounts of its own rows, and that the last ends
-at the second total. Amounts are exact decimals. Each total is proved to be what the table's cells
-give: the rows that meet some condition of every filter, are in the period and are in a group that
-meets any threshold, with each customer taken once. Turning the fields of a filter or a threshold into
-what it asks is only tested. So is that the downloaded rows add up to the printed equation.
+A *clause* is one filter, the date column, the period, the threshold or the way of counting. A
+*difference* is a clause on which the reports disagree, and a *mix* takes each difference from one
+report or the other. Where different values are counted, one row *stands for* each value, such as a
+customer.
 
-**Rounded figures add up too, and rounding is only for show.** Under every setting, it's proved that
-the changes lead from the first total through each "So far" to the second, that they add up to the
-gap, and that a step's bars add up to its change. The totals and "So far" are proved to be the nearest.
-A change, a bar or the gap is proved to be the nearest wherever that would add up, to be within one in
-its last digit of the truth, and never to show a rise or a fall where there was none. What each setting
-rounds to, writing the figures out, and the sentence about them are only tested. So is that the copied
-walk has the page's figures, and that the rows and the download don't change. The code that places the
-rows and writes the download is never given the setting.
+**What no proof covers.** The proofs begin once the table and the definitions have been read, and end
+before the page is drawn. They don't rule out a crash or a long wait. These are only tested:
+
+- reading the table's cells, numbers and dates;
+- turning what's typed under Definitions into clauses, saving them, and keeping them for another table;
+- the words for each clause and row, and what's drawn, listed, copied or downloaded.
+
+REVIEWS.md lists the faults that reviews have found.
+
+**The steps add up exactly.** It's proved that the walk starts at the first total and ends at the
+second, and that each step begins where the last one ended and moves by just the amounts of its own
+rows. Amounts are exact to four decimals. Each total is proved to come from just the rows that pass
+every filter, are in the period and are in a group that meets any threshold, with each customer taken
+once where different values are counted.
+
+**Rounded figures add up too, and rounding is only for show.** Under every setting, it's proved that:
+
+- the changes lead from the first total through each "So far" to the second, and add up to the gap;
+- a step's bars add up to its change;
+- the totals and "So far" are rounded to the nearest;
+- a change, a bar or the gap is within one in its last digit of the truth, and never has the wrong sign.
+
+So a change, a bar or the gap isn't always the nearest, and in millions a change of 0.02 can read
++0.1M. "Rounding the walk", below, says when. What each setting rounds to is only tested, and so is
+that the rows and the download don't change.
 
 **A row adds to a total only if its group meets any threshold.** It's proved, of both totals and the
 agreed one, that a group is measured over just the rows that pass the same definition's filters and
 period, and that those rows all stay or all go. A value such as an email may have rows in several
-groups, and is proved to count only if one of them stays. The row that stands for it in the walk may
-be another, which then says that it was left out, and which row counts. Those words, and the measure
-that's shown beside a row, are only tested.
+groups, and is proved to count only if one of those rows stays. If the row that stands for it is left
+out, that row says so, and names the one that counts.
 
-**A row is counted once.** It's proved that every row that changes has one step, that no other row
-has any, and that the steps show as many rows as there are rows that change. A row that's gained or
-lost is proved to be at the last step that changes whether it counts, and one that's recounted at the
-way of counting. It's proved that just one of a customer's own rows stands for her, and that she's in
-no step if both reports count in the same way and both count her. Which of her rows that is, and
-which rows the page lists under a step, are only tested.
+**A row is counted once.** It's proved that a row which adds different amounts to the two totals has
+one step, and that no other row has any. A row that's gained or lost is proved to be at the last step
+that changes whether it counts. One that's in both totals is proved to be at the way of counting. It's
+proved that just one of a customer's own rows stands for her, and that she's in no step if both reports
+count in the same way and both count her. Which of her rows stands for her is only tested.
 
-**A row that moves, and that several differences affect, is marked "depends on order".** The mark
-means that how much of the row's amount each difference explains depends on the order of the steps.
-The row itself may change steps when they're moved, or may stay with its filter. A difference affects
-a row if changing it alone, in some mix of the two reports' clauses, changes what the row adds, with
-the groups measured afresh in each mix. It's proved that just those rows are marked, that each names
-just the steps that affect it, and that a row which moves with no mark is affected by its own step
-alone. These proofs go by the rows that were picked to stand for the customers. That a row with no
-mark keeps its step in a shuffled order is only tested, and so is finding the rows that cancel out.
+**A row that moves, and that several differences affect, is marked "depends on order".** A difference
+affects a row if changing it alone, in some mix, changes what the row adds. The mark means that how much
+of the row's amount each difference explains depends on the order of the steps. When they're reordered,
+the row may change steps or stay where it is.
 
-**Sorting the table never changes the walk.** The steps, the bars and the memo stay the same. A row's
-account changes only in its row numbers, though identical rows may trade places. This is only tested,
-by shuffling generated tables, with any two ways of counting and any mix of separators.
+It's proved that just those rows are marked, that each names just the steps that affect it, and that a
+row which moves with no mark is affected by its own step alone. For a customer, this is proved of the
+row that stands for her. That a row with no mark keeps its step in any order is only tested. So is
+finding the rows that cancel out, and the steps that affect them.
 
-**The copied walk says as much as the page.** Under each step, it says how many rows counted at
-another step that difference also affects, and how many rows that cancel out. It leaves out a count of
-zero. At the end it says how many rows cancel out, and what that means. Last come the warnings that
-the page has under its totals, on unread cells, rounding, mixed currencies and unfinished filters or
-thresholds, with the report and the title of each. This is only tested, by comparing its counts with
-the downloaded rows of generated tables, and its warnings with the page's.
+**Sorting the table never changes the walk.** The steps, the bars and the copied walk stay the same. In
+the list of rows only the row numbers change, though identical rows may trade places. This is only
+tested, by shuffling generated tables.
 
-**Nothing is shown by color alone.** It's proved that each kind of bar is given a pattern and a label
-that no other kind has, that the label says how its rows move and whether they're marked, and that the
-two sides never have the same name or letter. That the page uses those patterns and labels is tested.
-Another test draws each pattern from its style sheet, without color. It finds that any two differ in a
-sixth of a swatch or more, and that each ink has a contrast of 3 to 1 with the card. That drawing is
-the test's own and not the browser's, so it wouldn't see another style sheet cover a pattern up. The
-sides have shapes too, and choices, warnings and half-typed dates are written out. The rest was
-checked by eye.
+**The copied walk has the page's totals, changes and warnings.** It leaves out the gap, "So far" and the
+bars' amounts. Under each step, it says how many other rows that difference affects, if any: those
+counted at another step, and those that cancel out. At the end it says how many rows cancel out, and
+what that means. Last come the warnings on unread cells, cells that were rounded, mixed currencies, and
+unfinished filters or thresholds, each of which is named with its report. This is only tested.
 
-**The agreed definition is the one that was chosen.** It's proved that there's none until every
-difference has a side, that each of its clauses is then the chosen side's, and that its total is what
-the table's cells give. Its statement is proved to have the words for its way of counting, for each
-filter that asks anything, for any period and for any threshold, and no other condition. The threshold
-is proved to come last, and to say what it's measured over. It's proved that choosing a side changes
-no wording and no other choice, and that rewording a clause clears its choice. That the editor's
-fields go through those functions is only tested. So are the words for each clause, and joining them
-into one text: a test follows the copied words over generated tables, and has to get the agreed total.
+**Nothing is shown by color alone.** It's proved that each kind of bar has a pattern and a label that
+no other kind has, that the label says how its rows move and whether they're marked, and that the two
+reports never have the same name or letter. A test draws the patterns without color, and finds that any
+two differ in a sixth of their area or more, and that each has a contrast of 3 to 1 with its background.
+That drawing isn't the browser's, so it wouldn't see another style sheet cover a pattern up. The reports
+have shapes too, and choices, warnings and half-typed dates are written out. The rest was checked by eye.
 
-**A database's NULL is a blank.** It's proved that no cell of the table, as it's read, is `NULL`,
-`null` or `\N`. That writing a blank in one of those ways changes no total, step or mark, in a row that
-has another cell filled, is only tested, on generated tables.
+**The agreed definition is the one that was chosen.** It's proved that:
+
+- there's none until every difference has a side, and each clause is then the chosen side's;
+- its total follows the same rules as the two reports' totals;
+- its statement gives the way of counting, each filter that asks anything, any period, and last any
+  threshold with what it's measured over, and has no other condition;
+- choosing a side changes no wording and no other choice, and rewording a clause clears its choice.
+
+That the words mean what they should is only tested, by following the copied definition over generated
+tables to get the agreed total.
+
+**A database's NULL is a blank.** It's proved that once the table is read, no cell is `NULL`, `null` or
+`\N`. That such a cell then acts as any other blank is only tested.
 
 **What you paste stays in your browser.** The build refuses code that could send a request, set a
 cookie, connect to a peer, or put data in the address of a link or a picture. It doesn't check the
 style sheets.
 
-The proofs are about calls that return. They begin with the cells, numbers and dates as they were
-read, and end before the page is drawn. Reading the table is only tested, apart from proofs that every
-column has a cell for every row, has no NULL, and holds dates, numbers or text alike in every
-notation. Page tests read back the figures, the lists and the positions of the bars, and compare them
-with answers that were worked out by hand. The rules are also compared with a separate model, on
-generated tables of seven rows and three filters. Those use all 13 operators, may put several filters
-on one column, may have "or" and thresholds, and have any two ways of counting. The model picks its
-own row for each customer, and tries every mix of the clauses.
+**How it's tested.** Page tests read back the figures, the lists and the positions of the bars, and
+compare them with answers that were worked out by hand. The rules are also compared with a separate
+model that tries every mix, on generated tables of seven rows and three filters. Those use all 13
+operators, "or", thresholds and any two ways of counting. The downloaded rows are tested to add up to
+the exact equation.
 
 ## "Or" and thresholds
 
@@ -139,10 +148,10 @@ own row for each customer, and tries every mix of the clauses.
 - **A figure goes to the nearest,** with halves away from zero, and a zero has no sign.
 - **Where that wouldn't add up, adding up wins.** To the nearest, 10.40 + 10.40 = 20.80 would read
   10 + 10 = 21. So the totals and "So far" are always the nearest, and each change and the gap is the
-  difference between two of them: 10 + 11 = 21. That's the nearest too, wherever the nearest would add
-  up. If a step's bars, each to the nearest, don't add up to its change, each is the difference between
-  its own rounded ends. A figure is then at most one off the nearest in its last digit, and the
-  sentence goes on to say where. Dragging the steps can move that to another step.
+  difference between two of them: 10 + 11 = 21. A change is the nearest only if the nearest leads to
+  the next "So far". If a step's bars, each to the nearest, don't add up to its change, each is the
+  difference between its own rounded ends. A figure is then at most one off the nearest in its last
+  digit, and the sentence goes on to say where. Dragging the steps can move that to another step.
 - **The choice** outlasts a reload, and a paste that keeps the definitions, or those that fit. An
   example, any other paste, or forgetting the table sets it back to Exact. Undo ignores it, it clears
   no choice under Agreement, and it alone doesn't make a paste offer to keep anything.
