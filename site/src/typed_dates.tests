@@ -1,9 +1,12 @@
 // Dates that are typed a key at a time, in a field that has the month, the day and then the year.
+import json
 import test_tabs { BrowserTab, css, open_tab }
 import time { Date }
 import ./helpers { open_with, totals }
 import ./rules/conditions { Entry }
-import ./rules/setups { Setup }
+import ./rules/definitions { Period }
+import ./rules/pairs { both }
+import ./rules/setups { Alternative, Setup }
 
 with test_tabs
 
@@ -17,7 +20,7 @@ fn type_and_leave(tab: BrowserTab, field: Str, digits: Str) {
 fn hints(tab: BrowserTab) -> List<Text> { tab.texts(css(".hint")) }
 
 fn not_applied(in_force: Str) -> Text {
-  "Not applied yet, so {in_force}. Finish the date, or clear all of it."
+  "Not applied yet, so {in_force}. Finish the date or clear all of it, and press Enter."
 }
 
 test "a day that doesn't exist leaves the period as it was, and the words name its date" {
@@ -43,4 +46,74 @@ test "a day that doesn't exist leaves a filter as it was" {
   type_and_leave(tab, "Finance: Filter on paid, date", "11312026")
   expect totals(tab) == "3 0 3"
   expect hints(tab) == [not_applied("31 December 2026 is still in force")]
+}
+
+table Field   | label: Str {
+  first_day   | "Sales: Period, first day"
+  last_day    | "Sales: Period, last day"
+  filter      | "Sales: Filter on paid, date"
+  alternative | "Sales: Filter on paid, condition 2, date"
+}
+
+// The other fields have dates of their own.
+fn setup_with(field: Field, date: Date?) -> Setup {
+  dates =
+    Field.all.map(other => if other == field { date } else { Date.of(2026 + Int(other), 1, 9) })
+  var setup = Setup { date_column: both("paid") }
+  setup.period.set(:right, Period { from: dates[0], to: dates[1] })
+  setup.add_filter("paid")
+  setup.set_entry(1, :right, Entry { operator: :on_or_before, date: dates[2] })
+  entry = Entry { operator: :on_or_after, date: dates[3] }
+  setup.set_alternatives(1, :right, [Alternative { column: "paid", entry }])
+  setup
+}
+
+fn saved_setup(tab: BrowserTab) -> Setup? {
+  json.try_decode<Setup>(try tab.stored(:local, "setup"))
+}
+
+// What's typed, and the day of November 2026 that it comes to, if it comes to any date.
+table Typing   | keys: Str                 | day: Int? {
+  no_such_day  | "1 1 3 1 2 0 2 6"         | none
+  no_leap_day  | "0 2 2 9 2 0 2 6"         | none
+  month_alone  | "1 1"                     | none
+  part_deleted | "1 1 2 backspace"         | none
+  short_year   | "1 1 3 0 2 6"             | none
+  year_cut_off | "1 1 3 0 2 0 2"           | none
+  long_year    | "1 1 3 0 2 0 2 6 6"       | none
+  whole        | "1 1 3 0 2 0 2 6"         | 30
+  stepped      | "1 1 1 9 2 0 2 6 left up" | 20
+}
+
+test "no date that's passed through is ever in force, in any field, however the typing ends" {
+  set_time_limit(5m)
+  field = each(Field.all)
+  (before, in_force) = each(
+    (Date.of(2026, 12, 31), "31 December 2026 is still in force"),
+    (none, "no date is in force"),
+  )
+
+  setup = setup_with(field, before)
+  tab = open_with(setup)
+  tab.click("Definitions")
+  for typing in Typing.all {
+    tab.focus(field.label)
+    for key in typing.keys.words() {
+      tab.press(key)
+      expect saved_setup(tab) == setup
+    }
+
+    tab.click("The figure")
+    if typing.day is some(day) {
+      expect saved_setup(tab) == setup_with(field, Date.of(2026, 11, day))
+      expect not hints(tab).any(hint => hint.starts_with("Not applied"))
+      tab.click("Undo")
+    } else {
+      expect hints(tab).count(hint => hint == not_applied(in_force)) == 1
+    }
+
+    expect saved_setup(tab) == setup and tab.is_disabled("Undo")
+    tab.reload()
+    tab.click("Definitions")
+  }
 }
