@@ -103,6 +103,12 @@ have shapes too, and choices, warnings and half-typed dates are written out. The
 That the words mean what they should is only tested, by following the copied definition over generated
 tables to get the agreed total.
 
+**No total rests on a date that was only passed through.** A typed date is applied on Enter, or as the
+field is left, and one from the calendar as it's picked. Until then, the date that the field had stays in
+force, and words beside it name that date or say that there's none. So they do if it's left with a part
+missing, a year before 1000 or a day that doesn't exist. A field that's left showing a real date is
+taken at its word, and an empty one has no date. This is only tested, in US date fields.
+
 **A database's NULL is a blank.** It's proved that once the table is read, no cell is `NULL`, `null` or
 `\N`. That such a cell then acts as any other blank is only tested.
 

@@ -10,10 +10,14 @@ import ./rules/setups { Alternative, Setup }
 
 with test_tabs
 
-fn type_and_leave(tab: BrowserTab, field: Str, digits: Str) {
-  tab.click("Definitions")
+fn type_digits(tab: BrowserTab, field: Str, digits: Str) {
   tab.focus(field)
   for digit in digits.chars { tab.press("{digit}") }
+}
+
+fn type_and_leave(tab: BrowserTab, field: Str, digits: Str) {
+  tab.click("Definitions")
+  type_digits(tab, field, digits)
   tab.click("The figure")
 }
 
@@ -116,4 +120,51 @@ test "no date that's passed through is ever in force, in any field, however the 
     tab.reload()
     tab.click("Definitions")
   }
+}
+
+test "a whole date waits for Enter, and the words say so until then" {
+  tab = open_tab("/")
+  tab.click("Definitions")
+  type_digits(tab, "Finance: Period, last day", "11302026")
+  expect totals(tab) == "74 +31 105"
+  expect hints(tab) == [not_applied("31 December 2026 is still in force")]
+  tab.press("enter")
+  expect totals(tab) == "53 +52 105" and hints(tab).is_empty()
+  tab.click("Undo")
+  expect tab.value("Finance: Period, last day") == "2026-12-31" and hints(tab).is_empty()
+}
+
+test "a date that's picked from the calendar is applied at once" {
+  tab = open_tab("/")
+  tab.resize(1280, 1600)
+  tab.click("Definitions")
+  field = tab.bounding_box("Finance: Period, last day")
+  tab.point_at("Finance: Period, last day", field.width - 20.0, field.height / 2.0)
+  tab.pointer_down()
+  tab.pointer_up()
+  test_tabs.wait(1s)
+
+  // The calendar takes these keys, and the field never hears them.
+  for key in ["pageup", "enter"] { tab.press(key) }
+  expect tab.value("Finance: Period, last day") == "2026-11-30"
+  expect totals(tab) == "53 +52 105" and hints(tab).is_empty()
+}
+
+test "the click that ends the typing isn't lost, and acts on the new date" {
+  (button, expected) = each(
+    ("Walk from one total to the other", "53 +52 105"),
+    ("Walk", "53 +52 105"),
+    ("Copy A to B: Period", "53 +24 77"),
+  )
+
+  tab = open_tab("/")
+  tab.resize(1280, 1600)
+  tab.click("Definitions")
+  type_digits(tab, "Finance: Period, last day", "11302026")
+  tab.hover(button)
+  tab.pointer_down()
+  test_tabs.wait(100ms)
+  tab.pointer_up()
+  expect totals(tab) == expected
+  expect tab.count(css(".equation")) == Int(button.starts_with("Walk"))
 }

@@ -32,11 +32,6 @@
 .alternative { flex-basis: 100%; display: grid; grid-template-columns: auto minmax(0, 1fr) auto; align-items: start; gap: 0.4rem; min-width: 0 }
 .alternative > b { margin-top: 0.45rem }
 
-/* The look marks an invalid field with a red border alone. */
-.half-typed { display: none; flex-basis: 100% }
-.fields:has(:global(:user-invalid)) > .half-typed { display: block }
-.fields > :global(:user-invalid) { border-style: dashed }
-
 @media (max-width: 56rem) {
   .clause { grid-template-columns: minmax(0, 1fr) }
   .add small { grid-column: 1 }

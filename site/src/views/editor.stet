@@ -9,6 +9,7 @@ import ../rules/pairs { Side }
 import ../rules/setups { Alternative, Clause, Filter }
 import ../rules/wording { Names }
 import ../state
+import ./date_field { DateField }
 import ./filter_fields { FilterFields }
 import ./hints { Hint }
 import ./sides { SideName }
@@ -104,13 +105,7 @@ view ClauseLine(clause: Clause, fields: view(Side, Text), children: view()) {
     for side in Side.all {
       <div class="side">
         <SideName side={side} is_brief={true}/>
-        <div class="fields">
-          fields(side, "{state.names.of(side)}: {@title}")
-          // No handler hears a half-typed date, so the style sheet decides when this shows.
-          <div class="half-typed">
-            <Hint>"Not applied yet. Finish the date, or clear all of it."</Hint>
-          </div>
-        </div>
+        <div class="fields">fields(side, "{state.names.of(side)}: {@title}")</div>
       </div>
     }
   </div>
@@ -250,17 +245,15 @@ view PeriodFields(side: Side, label: Str) {
 
   fn change(next: Period) { state.change_setup(setup => setup.period.set(side, next)) }
 
-  <input
-    type="date"
-    aria-label="{label}, first day"
-    value={@period.from}
+  <DateField
+    label="{label}, first day"
+    date={@period.from}
     on.change={change(Period { ..@period, from: value })}
   />
   <span>"through"</span>
-  <input
-    type="date"
-    aria-label="{label}, last day"
-    value={@period.to}
+  <DateField
+    label="{label}, last day"
+    date={@period.to}
     on.change={change(Period { ..@period, to: value })}
   />
   if @period.is_backward() {

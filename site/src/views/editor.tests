@@ -130,7 +130,7 @@ test "copying each clause across closes the gap" {
 test "a date can be typed a digit at a time, over one that's there" {
   tab = editing(open_counts())
   tab.focus("Sales: Period, first day")
-  for key in ["backspace", "0", "1", "1", "2", "2", "0", "2", "6"] { tab.press(key) }
+  for key in ["backspace", "0", "1", "1", "2", "2", "0", "2", "6", "enter"] { tab.press(key) }
   expect tab.value("Sales: Period, first day") == "2026-01-12" and totals(tab) == "3 0 3"
 }
 
@@ -147,7 +147,9 @@ test "a date that's left half typed says so in words, for as long as it isn't ap
   tab.press("backspace")
   tab.click("The figure")
   tab.click("Dismiss")
-  expect tab.texts(css(".hint")) == ["Not applied yet. Finish the date, or clear all of it."]
+  expect tab.texts(css(".hint")) == [
+    "Not applied yet, so 1 January 2026 is still in force. Finish the date or clear all of it, and press Enter.",
+  ]
   expect totals(tab) == "3 +2 5"
 
   tab.focus("Sales: Period, first day")

@@ -4,6 +4,7 @@ import widgets/combobox { MultiSelect, Option }
 import ../rules/amounts { Amount }
 import ../rules/conditions { Entry, Operand, Operator, suits }
 import ../state
+import ./date_field { DateField }
 import ./hints { Hint }
 
 // A column of ids has thousands of values, which are found by typing and not by scrolling.
@@ -47,10 +48,9 @@ pub view FilterFields(
       value={entry.number}
       on.input={on.change(Entry { ..entry, number: value })}
     />
-    :date => <input
-      type="date"
-      aria-label="{label}, date"
-      value={entry.date}
+    :date => <DateField
+      label="{label}, date"
+      date={entry.date}
       on.change={on.change(Entry { ..entry, date: value })}
     />
   }
