@@ -1,0 +1,82 @@
+// Columns whose decimal mark, or order of day and month, isn't settled by their own cells.
+import test_tabs { BrowserTab, css, open_tab }
+import ./helpers { copied_walk, totals }
+import ./rules/examples { Example }
+import ./stages { Stage }
+
+with test_tabs
+
+fn open_pasted(header: Str, rows: [Str]) -> BrowserTab {
+  tab = open_tab("/")
+  tab.click("Paste a table")
+  tab.paste("Your table", "{header}\n{rows.join("\n")}")
+  tab.click("Use this table")
+  tab
+}
+
+fn open_summed(rows: [Str]) -> BrowserTab {
+  tab = open_pasted("id;amt;note", rows)
+  tab.type("Report A: Way of counting", "Add up a column")
+  tab.type("Report A: Way of counting, column", "amt")
+  tab
+}
+
+fn open_march(rows: [Str]) -> BrowserTab {
+  tab = open_pasted("paid,other", rows)
+  for (end, date) in [("first", "2026-03-01"), ("last", "2026-03-31")] {
+    tab.type("Report A: Period, {end} day", date)
+    tab.press("enter")
+  }
+
+  tab
+}
+
+fn expect_warnings(tab: BrowserTab, expected: [Text]) {
+  for stage in Stage.all {
+    tab.click(stage.label)
+    expect tab.texts(css(".hint")) == expected
+  }
+
+  memo = copied_walk(tab)
+  expect memo.lines().count(line => line.starts_with("Warning: ")) == expected.size
+  expect memo.ends_with(expected.map(warning => "Warning: {warning}").join("\n"))
+}
+
+test "a decimal mark that another column decided is warned of, and so is one that's chosen" {
+  rows: List<Str> = ["a;1,200;", "b;3,400;3,5", "c;950;"]
+  tab = open_summed(each(rows, rows.reversed()))
+  expect totals(tab) == "954.60 −951.60 3.00"
+  expect_warnings(tab, ["The decimal mark in amt is in doubt. “1,200” was read as 1.2."])
+
+  tab.click("Table")
+  tab.click(css(".panel > label input"))
+  expect totals(tab) == "5,550 −5,547 3"
+  expect_warnings(tab, ["The decimal mark in amt is in doubt. “1,200” was read as 1200."])
+}
+
+test "an amount that only the mark in force can read settles its column" {
+  tab = open_summed(["a;1,200;", "b;3,400;", "c;950;", "d;12.50;"])
+  expect totals(tab) == "5,562.50 −5,558.50 4.00"
+  expect_warnings(tab, [])
+}
+
+test "an order of day and month that another column decided is warned of" {
+  tab = open_march(["05/04/2026,13/04/2026", "03/04/2026,"])
+  expect totals(tab) == "0 +2 2"
+  expect_warnings(tab, [
+    "The order of day and month in paid is in doubt. “03/04/2026” was read as 3 April 2026.",
+  ])
+}
+
+test "a date that only the order in force can read settles its column" {
+  tab = open_march(["03/04/2026,", "05/04/2026,", "13/04/2026,"])
+  expect totals(tab) == "0 +3 3"
+  expect_warnings(tab, [])
+}
+
+test "no example has a warning" {
+  tab = open_tab("/")
+  tab.click("Examples")
+  tab.click(css("[role=menuitem]", text: each(Example.all).figure))
+  expect_warnings(tab, [])
+}
