@@ -82,8 +82,9 @@ tested, by shuffling generated tables.
 **The copied walk has the page's totals, changes and warnings.** It leaves out the gap, "So far" and the
 bars' amounts. Under each step, it says how many other rows that difference affects, if any: those
 counted at another step, and those that cancel out. At the end it says how many rows cancel out, and
-what that means. Last come the warnings on unread cells, cells that were rounded, mixed currencies, and
-unfinished filters or thresholds, each of which is named with its report. This is only tested.
+what that means. Last come the warnings on unread cells, cells that were rounded, mixed currencies,
+columns in doubt, and unfinished filters or thresholds, each of which is named with its report. This is
+only tested.
 
 **Nothing is shown by color alone.** It's proved that each kind of bar has a pattern and a label that
 no other kind has, that the label says how its rows move and whether they're marked, and that the two
@@ -108,6 +109,17 @@ field is left, and one from the calendar as it's picked. Until then, the date th
 force, and words beside it name that date or say that there's none. So they do if it's left with a part
 missing, a year before 1000 or a day that doesn't exist. A field that's left showing a real date is
 taken at its word, and an empty one has no date. This is only tested, in US date fields.
+
+**No total rests on a doubtful reading that the page doesn't mention.** A column of numbers that's in use
+is *in doubt* if one of its cells would be a different number under the other decimal mark, and none of
+its cells can be read only under the mark in force. The same goes for a column of dates, and the order of
+day and month. Under the totals and at the end of the copied walk, a warning names each such column, one
+such cell and how it was read, even if the notation was chosen by hand. A column is in use if any clause
+names it, as a report's date column does even with no period.
+
+Given the two readings of a column's cells, it's proved that this rule decides whether it's in doubt, and
+that the cell to name is the first as text of those that would change. The readings, which columns are in
+use, and the warning itself are only tested.
 
 **A database's NULL is a blank.** It's proved that once the table is read, no cell is `NULL`, `null` or
 `\N`. That such a cell then acts as any other blank is only tested.

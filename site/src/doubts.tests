@@ -34,7 +34,7 @@ fn open_march(rows: [Str]) -> BrowserTab {
 fn expect_warnings(tab: BrowserTab, expected: [Text]) {
   for stage in Stage.all {
     tab.click(stage.label)
-    expect tab.texts(css(".hint")) == expected
+    expect tab.texts(css("main > .hint")) == expected
   }
 
   memo = copied_walk(tab)

@@ -29,6 +29,8 @@ pub type Column {
   pub readonly is_rounded: Bool = false,
   // The signs in a column of numbers, including those in cells that couldn't be read.
   pub readonly currencies: List<Text> = [],
+  // If the notation is in doubt for this column, the row of a cell that it changes.
+  pub readonly doubtful_row: Size? = none,
   numbers: List<Amount?> = [],
   days: List<Date?> = [],
 }
@@ -44,7 +46,9 @@ pub fn Column.new(take name: Text, take cells: List<Text>, notation: Notation) -
     :date => {
       days = cells.map(cell => dates.parse(cell, notation.is_day_first))
       unreadable = filled - days.count(day => day is not none)
-      Column { name, cells, kind: :date, unreadable, days }
+      otherwise = cells.map(cell => dates.parse(cell, not notation.is_day_first))
+      doubtful_row = row_in_doubt(cells, days, otherwise)
+      Column { name, cells, kind: :date, unreadable, doubtful_row, days }
     }
     :number => {
       parsed = cells.map(cell => amounts.parse(cell, notation.has_decimal_comma))
@@ -52,9 +56,35 @@ pub fn Column.new(take name: Text, take cells: List<Text>, notation: Notation) -
       unreadable = filled - numbers.count(number => number is not none)
       is_rounded = parsed.any(cell => cell?.is_rounded else false)
       currencies = amounts.currencies_in(cells)
-      Column { name, cells, kind: :number, unreadable, is_rounded, currencies, numbers }
+      otherwise = cells.map(cell => amounts.parse(cell, not notation.has_decimal_comma)?.amount)
+      doubtful_row = row_in_doubt(cells, numbers, otherwise)
+      Column { name, cells, kind: :number, unreadable, is_rounded, currencies, doubtful_row, numbers }
     }
   }
+}
+
+// The cells were read by the notation in force, and then by the other.
+fn row_in_doubt<T: Equal>(cells: [Text], in_force: [T?], otherwise: [T?]) -> Size? {
+  proved require cells.size == in_force.size == otherwise.size
+
+  spec is_settled = any row, value in in_force { value is not none and otherwise[row] is none }
+  claim (result is none)
+    == (is_settled or every row, value in in_force { value is none or value == otherwise[row] })
+
+  // Its cell is the first as text of those that would change, so sorting the table can't pick another.
+  claim if result is some(found) {
+    found < cells.size and in_force[found] is not none and in_force[found] != otherwise[found]
+      and every row, value in in_force { value is none or value == otherwise[row] or cells[found] <= cells[row] }
+  }
+
+  var found: Size? = none
+  for row, value in in_force {
+    if value is none or value == otherwise[row] { continue }
+    if otherwise[row] is none { return none }
+    if cells[row] <= cells[found else row] { found = row }
+  }
+
+  found
 }
 
 // A column holds dates or numbers if some notation can read at least half of its filled cells so.

@@ -1,5 +1,7 @@
 // What could make a total differ from the one in the original report, for the page and the memo.
+import ./amounts
 import ./columns { Column }
+import ./dates
 import ./fitting
 import ./setups { Setup }
 import ./sheets { Sheet }
@@ -14,7 +16,24 @@ pub const unfinished_threshold =
 // The warnings on the columns that either report uses.
 pub fn on_cells(setup: Setup, sheet: Sheet) -> List<Text> {
   used = setup.used_columns()
-  sheet.columns.flat_map(column => if used.has(column.name) { on_column(column) } else { [] })
+  sheet.columns.flat_map(column => if used.has(column.name) {
+    on_column(column) + on_doubt(column)
+  } else {
+    []
+  })
+}
+
+fn on_doubt(column: Column) -> List<Text> {
+  row = column.doubtful_row else return []
+
+  // A number has no separators here, since they're what is in doubt.
+  (choice, reading) = match (column.date(row), column.amount(row)) {
+    (some(date), _) => ("order of day and month", dates.show(date))
+    (_, some(amount)) => ("decimal mark", amounts.show(amount).replace(",", ""))
+    else => panic("a cell that's in doubt has been read")
+  }
+
+  ["The {choice} in {column.name} is in doubt. “{column.cells[row]}” was read as {reading}."]
 }
 
 pub fn on_column(column: Column) -> List<Text> {
