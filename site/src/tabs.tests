@@ -1,13 +1,16 @@
 // Several tabs of one browser, which share their definitions and any table that can be saved.
+import json
 import test_tabs { BrowserTab, css, open_tab, role }
 import ./helpers { pick, totals }
+import ./rules/setups { Setup }
 
 with test_tabs
 
-// It has 6 MB, which is more than a browser will save. A third of its rows are trials.
-fn large_table(column: Str) -> Text {
-  pad = "x".repeat(1000)
-  rows = List.filled_by(6000, row => "{row},{if row % 3 == 0 { "trial" } else { "paid" }},{pad}")
+// A third of its rows are trials. A large one has 6 MB, which is more than a browser will save.
+fn table_of(column: Str, row_count: Size, is_large: Bool = true) -> Text {
+  pad = "x".repeat(if is_large { 6_000_000 / row_count } else { 1 })
+  rows =
+    List.filled_by(row_count, row => "{row},{if row % 3 == 0 { "trial" } else { "paid" }},{pad}")
   "id,{column},pad\n{rows.join("\n")}"
 }
 
@@ -28,13 +31,68 @@ fn keep_trials(tab: BrowserTab, column: Str) {
 test "a tab whose table was replaced by one that's too large to save says so, and asks for a paste" {
   set_time_limit(5m)
   first = open_tab("/")
-  open_file(first, large_table("plan"))
+  open_file(first, table_of("plan", 6000))
   expect totals(first) == "6,000 0 6,000" and first.has_text(css(".hint"), "no room to keep")
 
   second = open_tab("/")
-  open_file(second, large_table("status"))
+  open_file(second, table_of("status", 6000))
   keep_trials(second, "status")
   expect totals(first) == ""
   expect first.has_text(css(".no-table"), "Another tab has opened a table that's too large")
   expect totals(second) == "2,000 +4,000 6,000"
+
+  // With the same table, both tabs can go on.
+  open_file(first, table_of("status", 6000))
+  first.type("Report B: Way of counting", "Add up a column")
+  for tab in [first, second] { expect totals(tab) == "2,000 +17,995,000 17,997,000" }
+}
+
+fn saved_setup(tab: BrowserTab) -> Setup {
+  json.decode<Setup>(tab.stored(:local, "setup") else panic("nothing is saved"))
+}
+
+type Replacement = small | large | example | forgotten
+
+fn replace_table(tab: BrowserTab, replacement: Replacement) {
+  match replacement {
+    :small | :large => {
+      open_file(tab, table_of("status", 600, is_large: replacement == :large))
+      keep_trials(tab, "status")
+    }
+    :example => {
+      tab.click("Examples")
+      tab.click("Active customers")
+      if tab.is_visible("Open the example?") { tab.click("Open the example") }
+    }
+    :forgotten => {
+      if tab.is_visible("Paste your table") { open_file(tab, table_of("status", 600)) }
+      tab.click("Table")
+      tab.click("Forget this table")
+      tab.click("Forget it")
+    }
+  }
+}
+
+test "however a table goes, no other tab shows it, or changes a clause that it didn't edit" {
+  set_time_limit(5m)
+  first = open_tab("/")
+  open_file(first, table_of("plan", 300, is_large: each(false, true)))
+  first.type("Report A: Way of counting", "Count different values")
+  (second, replacement) = (open_tab("/"), each(Replacement.all))
+  replace_table(second, replacement)
+  before = saved_setup(second)
+  if replacement is :large | :forgotten {
+    expect totals(first) == "" and first.is_visible("Paste your table")
+    expect first.has_text(css(".no-table"), "Another tab has")
+    first.reload()
+    expect totals(first) == "" and saved_setup(first) == before
+    return
+  }
+
+  expect totals(first) == totals(second) and first.count(css(".hint")) == 0
+  expect first.is_disabled("Undo")
+  first.type(css(".side + .side select[aria-label$='counting']"), "Add up a column")
+  after = saved_setup(second)
+  expect after.counting.right.method == :sum and after.counting.left == before.counting.left
+  expect Setup { ..after, counting: before.counting } == before and totals(first) == totals(second)
 }
