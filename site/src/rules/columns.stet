@@ -58,7 +58,16 @@ pub fn Column.new(take name: Text, take cells: List<Text>, notation: Notation) -
       currencies = amounts.currencies_in(cells)
       otherwise = cells.map(cell => amounts.parse(cell, not notation.has_decimal_comma)?.amount)
       doubtful_row = row_in_doubt(cells, numbers, otherwise)
-      Column { name, cells, kind: :number, unreadable, is_rounded, currencies, doubtful_row, numbers }
+      Column {
+        name,
+        cells,
+        kind: :number,
+        unreadable,
+        is_rounded,
+        currencies,
+        doubtful_row,
+        numbers,
+      }
     }
   }
 }
@@ -71,10 +80,15 @@ fn row_in_doubt<T: Equal>(cells: [Text], in_force: [T?], otherwise: [T?]) -> Siz
   claim (result is none)
     == (is_settled or every row, value in in_force { value is none or value == otherwise[row] })
 
-  // Its cell is the first as text of those that would change, so sorting the table can't pick another.
+  // Its cell is the first as text of those that would change, so sorting the table can't pick
+  // another.
   claim if result is some(found) {
-    found < cells.size and in_force[found] is not none and in_force[found] != otherwise[found]
-      and every row, value in in_force { value is none or value == otherwise[row] or cells[found] <= cells[row] }
+    found < cells.size
+      and in_force[found] is not none
+      and in_force[found] != otherwise[found]
+      and every row, value in in_force {
+        value is none or value == otherwise[row] or cells[found] <= cells[row]
+      }
   }
 
   var found: Size? = none
