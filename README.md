@@ -121,6 +121,12 @@ Given the two readings of a column's cells, it's proved that this rule decides w
 that the cell to name is the first as text of those that would change. The readings, which columns are in
 use, and the warning itself are only tested.
 
+**An edit changes only its own clause, in every tab.** A browser's tabs share one table and one pair of
+definitions. Once one has replaced or forgotten the table, no other shows the old one. A table that's too
+large to save is only shown by the tabs that it was pasted into. Any other says so, asks for a paste, and
+meanwhile changes no definition. If the browser has no room even for the definitions, the other tabs can't
+be told of a change, and it's given up once one of them saves. This is only tested.
+
 **A database's NULL is a blank.** It's proved that once the table is read, no cell is `NULL`, `null` or
 `\N`. That such a cell then acts as any other blank is only tested.
 

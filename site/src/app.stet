@@ -19,7 +19,7 @@ view Page() {
   <div class="page" id="top">
     <TopBar/>
     <main>
-      if state.sheet.row_count == 0 {
+      if not state.has_table {
         <NoTable/>
       } else {
         <Totals/>

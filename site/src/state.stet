@@ -1,4 +1,5 @@
 // What the page keeps, all of it in this browser, and what follows from that.
+import crc
 import json { Json }
 import storage
 import extra/undo
@@ -15,7 +16,13 @@ import ./rules/setups { Setup }
 import ./rules/sheets { Sheet }
 import ./rules/wording { Names }
 
-pub type Source = example | pasted(text: Text, notation: Notation) | missing
+pub type Source =
+  | example
+  | pasted(text: Text, notation: Notation)
+  // It stands for a table that's too large to save, which only the tabs that opened it have.
+  | unsaved(checksum: u32, notation: Notation)
+  | missing
+
 Source is Json
 
 // How the last table was read, and whether the person said so herself. It goes with the definitions
@@ -24,7 +31,18 @@ data Habit { notation: Notation = Notation {}, is_chosen: Bool = false }
 Habit is Json
 
 // The table is kept apart, so that changing a clause doesn't save megabytes again.
-live saved_source = storage.slot("table", Source.example, shows_notice: false)
+live saved_source = storage.slot(
+  "table",
+  Source.example,
+  shows_notice: false,
+  on.outside_change: @is_source_from_other_tab = true,
+)
+
+pub var is_source_from_other_tab = false
+
+// The last table that this tab couldn't save. It's only shown while the saved source stands for it.
+data Held { checksum: u32, text: Text }
+var held: Held? = none
 
 live saved_setup =
   storage.slot("setup", Example.customers.setup(), on.outside_change: @history.clear())
@@ -40,11 +58,17 @@ var history = undo.History<Setup>.new()
 pub live can_undo = @history.can_undo()
 pub live can_redo = @history.can_redo()
 
-pub live source = @saved_source.value
-pub live is_table_unsaved = @saved_source.has_failed
+pub live source = match (@saved_source.value, @held) {
+  (:unsaved(checksum, notation), some(table)) if table.checksum == checksum =>
+    Source.pasted(table.text, notation)
+  (saved, _) => saved
+}
+
+pub live is_table_unsaved = @saved_source.value is :unsaved(_, _) or @saved_source.has_failed
 pub live names = @saved_names.value
 pub live rounding = @saved_rounding.value
 pub live sheet = sheet_from(@source)
+pub live has_table = @sheet.row_count > 0
 pub live notation = if @source is :pasted(_, chosen) { chosen } else { Notation {} }
 pub live kept_setup = @saved_setup.value.with_nulls_as_blank()
 pub live setup = fitting.fitted(@kept_setup, @sheet)
@@ -67,11 +91,28 @@ pub live has_own_work = if @source == :example {
 // Money is shown with its cents, so that a column of figures lines up.
 pub live places: Size = if Side.all.any(side => sums_fractions(side)) { 2 } else { 0 }
 
+// A slot whose last save failed stops following the other tabs, and its next would erase their
+// work. So once another tab saves anything, this one gives up what it couldn't save.
+task follow_other_tabs {
+  loop {
+    await Window.wait_for(["storage"])
+    if rejoin(@saved_source, "table") { @is_source_from_other_tab = true }
+    if rejoin(@saved_setup, "setup") { @history.clear() }
+  }
+}
+
+// Returns whether the slot had to take what's saved.
+fn rejoin<T: Json + Copy + Owned>(slot: storage.slot<T>, key: Str) -> Bool {
+  if not slot.has_failed { return false }
+  slot.set(json.try_decode<T>(Storage.get(:local, key) else "") else return false)
+  true
+}
+
 fn sheet_from(source: Source) -> Sheet {
   match source {
     :example => Sheet.read(examples.orders)
     :pasted(text, notation) => Sheet.read(text, notation)
-    :missing => Sheet.empty()
+    :unsaved(_, _) | :missing => Sheet.empty()
   } catch _ {
     Sheet.empty()
   }
@@ -100,15 +141,23 @@ pub fn open_table(text: Str, found: Sheet, keeps_work: Bool) {
   next_setup = if keeps_work { fitting.fitted(@kept_setup, found) } else { fitting.fresh(found) }
   next_names = if keeps_work { copy @names } else { Names {} }
 
-  // If the new table is too large to save, a reload mustn't pair the old one with the new setup.
+  // Neither a reload nor another tab may pair the old table with the new setup.
   @saved_source.set(:missing)
   start_from(next_setup, next_names, habit, if keeps_work { @rounding } else { :exact })
-  @saved_source.set(:pasted(text, habit.notation))
+  save_table(text, habit.notation)
 }
 
 pub fn set_notation(notation: Notation) {
   @saved_habit.set(Habit { notation, is_chosen: true })
-  if @source is :pasted(text, _) { @saved_source.set(:pasted(text, notation)) }
+  if @source is :pasted(text, _) { save_table(text, notation) }
+}
+
+fn save_table(text: Str, notation: Notation) {
+  @saved_source.set(:pasted(text, notation))
+  if not @saved_source.has_failed { return }
+  checksum = crc.crc32(0, text)
+  @held = Held { checksum, text }
+  @saved_source.set(:unsaved(checksum, notation))
 }
 
 pub fn forget() {
@@ -119,6 +168,8 @@ pub fn forget() {
 // The old steps were made for another table, so they can't be undone.
 fn start_from(setup: Setup, names: Names, habit: Habit = Habit {}, rounding: Rounding = :exact) {
   @history.clear()
+  @held = none
+  @is_source_from_other_tab = false
   @saved_setup.set(setup)
   @saved_names.set(names)
   @saved_habit.set(habit)
@@ -126,6 +177,8 @@ fn start_from(setup: Setup, names: Names, habit: Habit = Habit {}, rounding: Rou
 }
 
 pub fn change_setup(make_change: fn(edit Setup)) {
+  // No clause fits where there's no table, so saving the setup would remove them all.
+  if not @has_table { return }
   var next = copy @setup
   make_change(edit next)
   if next == @setup { return }

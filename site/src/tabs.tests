@@ -2,7 +2,9 @@
 import json
 import test_tabs { BrowserTab, css, open_tab, role }
 import ./helpers { pick, totals }
+import ./rules/columns { Notation }
 import ./rules/setups { Setup }
+import ./state { Source }
 
 with test_tabs
 
@@ -18,6 +20,12 @@ fn open_file(tab: BrowserTab, text: Str) {
   tab.add_file("table.csv", "text/csv", text.bytes)
   tab.click("Paste a table")
   tab.drop_files("Your table", ["table.csv"])
+  tab.click("Use this table")
+}
+
+fn paste(tab: BrowserTab, text: Str) {
+  tab.click("Paste a table")
+  tab.paste("Your table", text)
   tab.click("Use this table")
 }
 
@@ -89,10 +97,50 @@ test "however a table goes, no other tab shows it, or changes a clause that it d
     return
   }
 
-  expect totals(first) == totals(second) and first.count(css(".hint")) == 0
+  expect totals(first) == totals(second) and first.texts(css(".hint")).is_empty()
   expect first.is_disabled("Undo")
   first.type(css(".side + .side select[aria-label$='counting']"), "Add up a column")
   after = saved_setup(second)
   expect after.counting.right.method == :sum and after.counting.left == before.counting.left
   expect Setup { ..after, counting: before.counting } == before and totals(first) == totals(second)
+}
+
+test "a tab that has lost its table can't go on to forget another tab's definitions" {
+  tab = helpers.open_counts()
+  before = saved_setup(tab)
+  tab.click("Table")
+  tab.click("Forget this table")
+  tab.store(:local, "table", json.encode(Source.unsaved(1, Notation {})))
+  tab.click("Forget it")
+  expect saved_setup(tab) == before and tab.has_text(css(".no-table"), "Another tab has opened")
+}
+
+test "two tabs never read one large table by different notations" {
+  set_time_limit(2m)
+  text = "{table_of("plan", 300)}\n1.200,paid,x"
+  [first, second] = [open_tab("/"), open_tab("/")]
+  open_file(first, text)
+  open_file(second, text)
+  second.type("Report B: Way of counting", "Add up a column")
+  expect totals(first) == "301.00 +44,550.20 44,851.20"
+  second.click("The comma is the decimal mark, in numbers such as 1.200")
+  for tab in [first, second] { expect totals(tab) == "301 +45,749 46,050" }
+}
+
+test "a tab that had no room for an edit or a paste still follows another tab's table" {
+  first = helpers.open_counts()
+  first.click("Definitions")
+  first.set_storage_full(true)
+  if each(false, true) {
+    paste(first, "id,plan\na,paid")
+  } else {
+    first.click("Remove Filter on plan")
+  }
+
+  first.set_storage_full(false)
+  second = open_tab("/")
+  paste(second, table_of("status", 600, is_large: false))
+  keep_trials(second, "status")
+  first.type(css(".side + .side select[aria-label$='counting']"), "Count different values")
+  for tab in [first, second] { expect totals(tab) == "200 +400 600" }
 }

@@ -44,7 +44,8 @@ action forget() {
 
   detail = "The table and the definitions will be removed from this browser."
   if await dialog.confirm("Forget this table?", detail, accept: "Forget it", is_destructive: true) {
-    state.forget()
+    // Another tab may have put its own table and definitions in their place meanwhile.
+    if state.has_table { state.forget() }
   }
 }
 
@@ -102,7 +103,15 @@ view Preview() {
 pub view NoTable() {
   <section class="panel blank no-table">
     <h1>"Why do the two reports disagree?"</h1>
-    if state.has_own_work {
+    if state.is_source_from_other_tab and state.source is :unsaved(_, _) {
+      <p role="status">
+        "Another tab has opened a table that's too large for this browser to keep, so this tab can't show it. Paste that table here to go on."
+      </p>
+    } else if state.is_source_from_other_tab
+        and state.source == :missing
+        and not state.has_own_work {
+      <p role="status">"Another tab has forgotten the table. Paste one to go on."</p>
+    } else if state.has_own_work or state.source is :unsaved(_, _) {
       <p>
         "This browser couldn't keep your table, but it has your definitions. Paste the table again to go on."
       </p>
