@@ -140,3 +140,17 @@ test "a column that mixes currencies has a warning on every tab, and in the memo
   ending = expected.map(warning => "Warning: {warning}").join("\n")
   expect helpers.copied_walk(tab).ends_with("\n\n{ending}")
 }
+
+test "amounts from a web page are summed, whichever space is beside their sign" {
+  space = each(" ", "\u{a0}", "\u{202f}")
+  tab = test_tabs.open_tab("/")
+  tab.click("Paste a table")
+  tab.paste("Your table", "id;amount\n" + "a;12,50 €\nb;1.200,50 €\nc;1 200,50".replace(" ", space))
+  tab.click("Use this table")
+  tab.click("Table")
+  expect tab.texts(css(".kinds li")) == ["id text", "amount numbers"]
+  tab.click("Definitions")
+  tab.type("Report A: Way of counting", "Add up a column")
+  expect totals(tab) == "1,213.00 −1,210.00 3.00"
+  expect tab.has_text(css(".hint"), "1 cell in amount couldn't be read.")
+}
