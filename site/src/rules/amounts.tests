@@ -1,3 +1,5 @@
+import ./conditions
+
 fn amount_in(cell: Str, has_decimal_comma: Bool) -> Amount? {
   parse(cell, has_decimal_comma)?.amount
 }
@@ -58,4 +60,34 @@ test "a currency's sign may stand on either side of the digits, and never among 
       expect amount_in(negative, false) == expected.map(amount => -amount)
     }
   }
+}
+
+table Space | text: Str {
+  absent    | ""
+  ordinary  | " "
+  no_break  | "\u{a0}"
+  narrow    | "\u{202f}"
+}
+
+// Puts one of the spaces at each bar, and at the end.
+fn spaced(pattern: Str, spaces: [Space]) -> Text {
+  var text = ""
+  for at, part in pattern.split('|').list() { text.add("{part}{spaces[at].text}") }
+  text
+}
+
+test "a cell or a limit reads the same with any kind of space" (
+  spaces: [Space; 6],
+  has_comma: Bool,
+) {
+  ordinary = spaces.map(space => if space == :absent { Space.absent } else { :ordinary })
+  for pattern in [
+    "|12,50|€", "|$|1.5", "|-|£|3", "|(|¥|45|)", "|+|7|₹", "|−|2", "|-|2.5", "|1|200|,|50",
+  ] {
+    (cell, plain) = (spaced(pattern, spaces), spaced(pattern, ordinary))
+    expect parse(cell, has_comma) == parse(plain, has_comma)
+    expect conditions.read_limit(cell) == conditions.read_limit(plain)
+  }
+
+  expect (parse(spaced("1|200", spaces), has_comma) is none) == (spaces[0] != :absent)
 }
