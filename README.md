@@ -218,7 +218,8 @@ the exact equation.
   that's written in it, so a gap that comes of two reports' time zones needs a column for each.
 - **Numbers.** They're rounded to four decimals. "1 200,50", "1,20,000", "5%" and "1.5E+06" are unread,
   and add nothing. Under the totals, the page says when a column in use was rounded or has cells that
-  it couldn't read. The Table tab says so of the other columns.
+  it couldn't read. The Table tab says so of the other columns. In a cell or a limit, a no-break space
+  (U+00A0 or U+202F) is read as an ordinary one.
 - **Nulls.** A cell that's exactly `NULL`, `null` or `\N`, once trimmed, is a blank everywhere, and
   the Table tab says how many there were. A row made only of them is still a row, and a column's name
   stays as written. `Null`, `NA` and `N/A` are text, since they can be real values. A saved filter

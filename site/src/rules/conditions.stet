@@ -85,7 +85,7 @@ pub fn Entry.with_nulls_as_blank(self) -> Entry {
 
 // Its decimal mark is a point whatever the table's is, so that a saved definition keeps its
 // meaning.
-pub fn read_limit(number: Str) -> Amount? { Amount.read(number.trim()) }
+pub fn read_limit(number: Str) -> Amount? { Amount.read(amounts.with_plain_spaces(number).trim()) }
 
 fn Entry.limit(self) -> Amount? { read_limit(@number) }
 
