@@ -135,3 +135,19 @@ test "a customer who's recounted is marked if each report finds her on a differe
   expect tab.texts(css(".verdict")) == ["Step 3: recounted, depends on order"]
   expect tab.texts(css(".overlap")) == ["Affected by steps 1, 2 and 3"]
 }
+
+test "a row that cancels out names the way of counting, if the two sums value it differently" {
+  (gross, steps) = each(("100", "1, 2 and 3"), ("90", "1 and 2"))
+  var setup = paid_only(:left, sum_of("net"), sum_of("gross"))
+  helpers.keep_only(edit setup, :right, "region", "us")
+  tab = open_with(setup, "id,plan,region,net,gross\na,paid,us,10,10\nb,trial,eu,90,{gross}")
+  expect tab.texts(css(".equation")) == ["10 + 0 + 0 + 0 = 10"]
+  tab.click("1 row cancels out.")
+  expect tab.texts(css(".overlap")) == ["Affected by steps {steps}"]
+  tab.click("Download every row")
+  expect tab.downloads()[0].text().contains("Affected by steps {steps}")
+
+  also = "   This difference also affects 1 row that cancels out."
+  paragraphs = helpers.copied_walk(tab).split_text("\n\n").list()
+  expect paragraphs[1..4].map(words => words.ends_with(also)) == [true, true, gross == "100"]
+}
