@@ -65,14 +65,13 @@ pub fn Comparison.new(setup: Setup, sheet: Sheet) -> Comparison {
 
   claim every row, share in result.walk.shares { trial.is_step_of(row, share.step) }
 
-  // A row is marked just if it moves, and several differences affect it. It names them.
+  // A row is marked just if it moves, and several differences affect it.
   claim every row, share in result.walk.shares {
     share.depends_on_order == (moves(share) and trial.is_affected_by_several(row))
   }
 
-  claim every row, share in result.walk.shares {
-    if moves(share) { trial.are_causes_of(row, result.causes[row]) }
-  }
+  // Every row names just the differences that affect it, whether it moves or not.
+  claim every row, causes in result.causes { trial.are_causes_of(row, causes) }
 
   // Nobody is told that one difference is to blame for a row when another could be.
   claim every row, share in result.walk.shares {

@@ -89,7 +89,9 @@ test "a row that isn't marked keeps its step in any order" (world: World, ranks:
   }
 }
 
-test "a row that moves is marked just if several clauses can change what it adds" (world: World) {
+test "a row names the clauses that can change what it adds, and is marked if it moves by several" (
+  world: World,
+) {
   found = world.compared()
   carriers = world.carriers()
   mixes = List.filled_by(128, bits => {
@@ -100,8 +102,7 @@ test "a row that moves is marked just if several clauses can change what it adds
     (left, right) = (mixes[0][row], mixes[127][row])
     expect share.left.units == left * 10_000 and share.right.units == right * 10_000
 
-    // A row that doesn't move can only cancel out, which goes by whether it counts at all.
-    added = mixes.map(mix => if left != right { mix[row] } else { Int(mix[row] != 0) })
+    added = mixes.map(mix => mix[row])
     var affecting = List<Clause>()
     for place, clause in model.clauses {
       if any bits in 0..128 { added[bits] != added[bits ^ (1 << place)] } { affecting.push(clause) }

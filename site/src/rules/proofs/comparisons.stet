@@ -6,7 +6,7 @@ spec fn is_account_of(row: Size, share: Share, causes: [Size], trial: Trial) -> 
     and share.right == trial.adds_after(row, trial.dispute.differences.size)
     and trial.is_step_of(row, share.step)
     and share.depends_on_order == (moves(share) and trial.is_affected_by_several(row))
-    and if moves(share) { trial.are_causes_of(row, causes) }
+    and trial.are_causes_of(row, causes)
 }
 
 spec fn Judge.has_run(self, runs: Pair<Run>) -> Bool {
