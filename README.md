@@ -70,10 +70,10 @@ affects a row if changing it alone, in some mix, changes what the row adds. The 
 of the row's amount each difference explains depends on the order of the steps. When they're reordered,
 the row may change steps or stay where it is.
 
-It's proved that just those rows are marked, that each names just the steps that affect it, and that a
-row which moves with no mark is affected by its own step alone. For a customer, this is proved of the
-row that stands for her. That a row with no mark keeps its step in any order is only tested. So is
-finding the rows that cancel out, and the steps that affect them.
+It's proved that just those rows are marked, and that a row which moves with no mark is affected by its
+own step alone. It's proved that every row, even one that cancels out, names just the steps that affect
+it. For a customer, this is proved of the row that stands for her. That a row with no mark keeps its step
+in any order is only tested. So is finding the rows that cancel out.
 
 **Sorting the table never changes the walk.** The steps, the bars and the copied walk stay the same. In
 the list of rows only the row numbers change, though identical rows may trade places. This is only
@@ -185,8 +185,9 @@ the exact equation.
 - **Which step gets a row.** The last one that changes whether the row counts. For a single row and
   plain filters, that's the first step to leave it out, or the last that it needs to get in.
 - **Rows that cancel out.** One difference may let a row in, and another leave it out again. Showing
-  both would count it twice, so it's in no step, and is listed as canceling out. A figure partway
-  down the walk may therefore differ from the total of a definition with just those clauses changed.
+  both would count it twice, so it's in no step, and is listed as canceling out. The way of counting
+  affects it too, if the two ways value it differently. A figure partway down
+  the walk may therefore differ from the total of a definition with just those clauses changed.
   The Agreement tab gives the total of any mix. A row that goes with a gained or lost customer is
   listed at her step and adds nothing, so the copied walk has it in neither of its two counts.
 - **Customers with several rows.** One row stands for her, and the others are listed with it. If both

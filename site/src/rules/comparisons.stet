@@ -254,15 +254,13 @@ fn Judge.explain(
 
   var causes = ways.causes(found, @step_count)
 
-  // The ways only say whether a row counts. If it moves, how much it counts for matters too.
-  is_revalued = left != right and runs.left.worth_of(row) != runs.right.worth_of(row)
+  // The ways only say whether a row counts. If any mix counts it, how much for matters too.
+  is_revalued = runs.left.worth_of(row) != runs.right.worth_of(row) and ways.ever_counts(found)
   proof worth_is_stake(self, runs, row, :left)
   proof worth_is_stake(self, runs, row, :right)
   prove every step in 0..@step_count {
-    if left != right {
-      trial.is_affected(row, step)
-        == (ways.can_change(found, Place(step)) or (is_revalued and @counting_place == step))
-    }
+    trial.is_affected(row, step)
+      == (ways.can_change(found, Place(step)) or (is_revalued and @counting_place == step))
   } by {
     affects_by_ways(trial, found, row, Place(step))
   }
@@ -274,7 +272,7 @@ fn Judge.explain(
 
   is_recounted = left != right and left != 0 and right != 0
   step = if is_recounted { some(@counting_step()) } else { ways.settling_step(found, @step_count) }
-  prove if left != right { trial.are_causes_of(row, causes) }
+  prove trial.are_causes_of(row, causes)
   prove if left != right { (causes.size > 1) == trial.is_affected_by_several(row) } by {
     several_causes(row, causes, trial)
   }

@@ -102,6 +102,28 @@ fn counts_after(presence: Presence, steps_taken: Place) -> Bool {
   }
 }
 
+// Whether any mix counts the row.
+pub fn ever_counts(presence: Presence) -> Bool {
+  claim result == any mix: Mix { presence.has(mix) }
+
+  match presence {
+    :described(ways) => {
+      prove every way in ways { presence.has(way.right) }
+      not ways.is_empty()
+    }
+    :listed(answers, last) => {
+      for at in 0..Int(last) + 1 {
+        invariant every done in 0..at { not presence.has(Mix(done)) }
+
+        if answers[Mix(at) & last] { return true }
+      }
+
+      prove every mix: Mix { presence.has(mix) == presence.has(mix & last) }
+      false
+    }
+  }
+}
+
 // The step that lets the row in, or leaves it out, for good. It's none if both reports agree on the
 // row, even if the walk passes mixes that don't.
 pub fn settling_step(presence: Presence, step_count: Place) -> Size? {

@@ -135,12 +135,13 @@ proof fn end_is_share(judge: Judge, runs: Pair<Run>, row: Size, side: Side, mix:
 // The ways say whether a row counts. Only the way of counting can also change how much it adds.
 proof fn affects_by_ways(trial: Trial, found: Presence, row: Size, place: Place) {
   require describes(found, trial, row)
-  require trial.adds_after(row, 0) != trial.adds_after(row, trial.dispute.differences.size)
 
   spec is_counting = mixes.place_in(trial.dispute.differences, :counting) == place
   claim trial.is_affected(row, place)
     == (ways.can_change(found, place)
-      or (is_counting and trial.stake(row, :left) != trial.stake(row, :right)))
+      or (is_counting
+        and trial.stake(row, :left) != trial.stake(row, :right)
+        and any mix: Mix { found.has(mix) }))
 
   prove every mix: Mix {
     (trial.dispute.side(:counting, mix) != trial.dispute.side(:counting, ways.flipped(mix, place)))
