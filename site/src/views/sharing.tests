@@ -192,3 +192,21 @@ test "a pasted cell can't run as a formula when the download is opened" {
   setup.counting.set(:left, Counting { method: :distinct, column: "name" })
   expect downloaded(open_with(setup, "name\n=1+1"))[1].ends_with("|'=1+1")
 }
+
+test "a filter's text is quoted as it was typed, and its case makes no difference" {
+  var setup = Setup {}
+  setup.add_filter("street")
+  setup.set_entry(1, :left, Entry { operator: :contains, text: "Οδος" })
+  tab = open_with(setup, "street\nΟδος\nx")
+  words = "street contains “Οδος”, in any case"
+  expect tab.texts(css(".equation")) == ["1 + 1 = 2"] and tab.is_visible(words)
+  expect copied_walk(tab).contains("Finance: {words}\n")
+
+  tab.click("Definitions")
+  tab.type("Sales: Filter on street", "contains")
+  tab.type("Sales: Filter on street, text", "ΟΔΟΣ")
+  expect tab.is_visible("0 differences, over the same 2 rows")
+  tab.click("Agreement")
+  tab.click("Copy the definition")
+  expect tab.copied() is some(definition) and definition.ends_with("\n- {words}.")
+}
