@@ -1,8 +1,9 @@
 import time { Date }
 import ../helpers { customers, setup_counting }
-import ./conditions { Entry }
+import ./conditions { Entry, Operator }
 import ./model { Field, Row, World }
 import ./pairs { Side }
+import ./setups { Alternative }
 import ./sheets { Sheet }
 
 const names = Names { figure: "Buyers" }
@@ -63,6 +64,42 @@ test "whoever follows the agreed words gets the agreed total" (world: World, sid
   expected = world.total(world.mix(sides))
   expect statement.agreed?.total(world.sheet()).units == expected * 10_000
   expect total_by_words(statement.text(), world.rows) == expected
+}
+
+// Letters of one family differ only in case.
+table Letter    | text: Str | family: Int {
+  small_a       | "a"       | 0
+  capital_a     | "A"       | 0
+  sigma         | "σ"       | 1
+  last_sigma    | "ς"       | 1
+  capital_sigma | "Σ"       | 1
+  micro         | "µ"       | 2
+  capital_mu    | "Μ"       | 2
+}
+
+test "any text is quoted as it was typed, and the first report's stands if only the case differs" (
+  left: [Letter; 2],
+  right: [Letter; 2],
+  is_alternative: Bool,
+) {
+  operator = each(Operator.contains, :lacks)
+  typed = [left, right].map(letters => letters.map(letter => Text(letter.text)).join(""))
+  var setup = Setup {}
+  setup.add_filter("street")
+  for side in Side.all {
+    entry = Entry { operator, text: typed[Int(side)] }
+    setup.set_entry(1, side, if is_alternative { Entry { operator: :blank } } else { entry })
+    if is_alternative {
+      setup.set_alternatives(1, side, [Alternative { column: "street", entry }])
+    }
+
+    expect between(wording.phrase(setup, :filter(1), side), "“", "”") == typed[Int(side)]
+  }
+
+  differs = left.map(letter => letter.family) != right.map(letter => letter.family)
+  expect setup.differs(:filter(1)) == differs
+  agreements.choose(edit setup, :filter(1), :right)
+  expect between(Statement(setup, names).text(), "“", "”") == typed[Int(differs)]
 }
 
 // A colleague who has only the copied text and the table.
