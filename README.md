@@ -211,8 +211,9 @@ the exact equation.
 - **Separators.** Cells are split at the tab, semicolon, comma or bar that's in the header. If it has
   several, it's the tab if most lines have one, and otherwise the one that the most rows fit. A
   spreadsheet's copy is refused if a stray quotation mark would run its cells or rows together.
-- **Cells.** They're trimmed. "Is one of" matches exactly. "Contains" ignores case, and shows its text
-  in small letters, with σ for ς. A blank isn't counted as a value. A period includes both its ends,
+- **Cells.** They're trimmed. "Is one of" matches exactly. "Contains" ignores case, and quotes its text
+  as it was typed. Texts that differ only in case are no difference, and the agreed definition then
+  quotes A's. A blank isn't counted as a value. A period includes both its ends,
   and a row with no date is outside it. Rows are numbered from 1, below the header. A spreadsheet's
   "Total" line is a row like any other.
 - **Times.** There are no time zones. A time after a date is ignored, and a row belongs to the day

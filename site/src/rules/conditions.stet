@@ -44,12 +44,18 @@ pub data Entry {
 
 pub Entry is Json
 
+// Text to look for in any case. It's quoted as it was typed, and matched as it's folded.
+pub type Search { pub readonly typed: Text, folded: Text }
+  claim @folded.bytes == unicode.folded(@typed)
+
+pub fn Search.new(typed: Str) -> Search { Search { typed, folded: unicode.fold_simple(typed) } }
+
 pub type Condition =
   | anything
   | one_of(List<Text>)
   | none_of(List<Text>)
-  | contains(Text)
-  | lacks(Text)
+  | contains(Search)
+  | lacks(Search)
   | at_least(Amount)
   | more_than(Amount)
   | at_most(Amount)
@@ -57,14 +63,21 @@ pub type Condition =
   | on_or_after(Date)
   | on_or_before(Date)
 
-// Entries that mean the same give equal conditions.
+pub fn Condition.is_same_as(self, other: Condition) -> Bool {
+  match (self, other) {
+    (:contains(one), :contains(two)) | (:lacks(one), :lacks(two)) => one.folded == two.folded
+    else => self == other
+  }
+}
+
+// Entries that mean the same give conditions that are the same.
 pub fn Entry.finished(self) -> Condition? {
   match @operator {
     :anything => Condition.anything
     :one_of => Condition.one_of(try @chosen_values())
     :none_of => Condition.none_of(try @chosen_values())
-    :contains => Condition.contains(try @search_text())
-    :lacks => Condition.lacks(try @search_text())
+    :contains => Condition.contains(try @search())
+    :lacks => Condition.lacks(try @search())
     :at_least => Condition.at_least(try @limit())
     :more_than => Condition.more_than(try @limit())
     :at_most => Condition.at_most(try @limit())
@@ -93,8 +106,8 @@ fn Entry.chosen_values(self) -> List<Text>? {
   if @values.is_empty() { none } else { @values.sorted() }
 }
 
-fn Entry.search_text(self) -> Text? {
-  if @text.is_blank() { none } else { unicode.fold_simple(unicode.trim(@text)) }
+fn Entry.search(self) -> Search? {
+  if @text.is_blank() { none } else { Search(unicode.trim(@text)) }
 }
 
 // A cell that isn't a number or a date fails every comparison with one.
@@ -103,8 +116,8 @@ pub fn Condition.accepts(self, column: Column, row: Size) -> Bool {
     :anything => true
     :one_of(values) => values.has(column.cells[row])
     :none_of(values) => not values.has(column.cells[row])
-    :contains(text) => unicode.fold_simple(column.cells[row]).contains(text)
-    :lacks(text) => not unicode.fold_simple(column.cells[row]).contains(text)
+    :contains(search) => unicode.fold_simple(column.cells[row]).contains(search.folded)
+    :lacks(search) => not unicode.fold_simple(column.cells[row]).contains(search.folded)
     :at_least(limit) => column.amount(row) is some(amount) and amount >= limit
     :more_than(limit) => column.amount(row) is some(amount) and amount > limit
     :at_most(limit) => column.amount(row) is some(amount) and amount <= limit

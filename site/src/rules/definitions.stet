@@ -47,15 +47,21 @@ pub fn Requirement.allows_anything(self) -> Bool {
   @any_of.any(criterion => criterion.condition == :anything)
 }
 
-// The order of the criteria only matters to the words.
+pub fn Requirement.has(self, criterion: Criterion) -> Bool {
+  @any_of.any(
+    own => own.column == criterion.column and own.condition.is_same_as(criterion.condition)
+  )
+}
+
+// The order of the criteria, and the case of their text, only matter to the words.
 pub fn Requirement.is_same_as(self, other: Requirement) -> Bool {
-  @any_of.all(criterion => other.any_of.has(criterion))
-    and other.any_of.all(criterion => @any_of.has(criterion))
+  @any_of.all(criterion => other.has(criterion)) and other.any_of.all(criterion => @has(criterion))
 }
 
 pub proof fn only_the_criteria_make_a_difference(one: Requirement, other: Requirement) {
-  claim one.is_same_as(other)
-    == every criterion: Criterion { one.any_of.has(criterion) == other.any_of.has(criterion) }
+  claim one.is_same_as(other) == every criterion: Criterion {
+    meanings.asks(one, criterion) == meanings.asks(other, criterion)
+  }
 }
 
 pub fn Requirement.keeps(self, sheet: Sheet) -> List<Bool> {

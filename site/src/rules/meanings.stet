@@ -5,7 +5,7 @@ import unicode
 import ./amounts { Amount }
 import ./conditions { Condition }
 import ./counting { Counting }
-import ./definitions { Definition, Period, Requirement }
+import ./definitions { Criterion, Definition, Period, Requirement }
 import ./sheets { Sheet }
 import ./thresholds { Threshold }
 
@@ -23,8 +23,8 @@ pub spec fn meets(cell: Cell, condition: Condition) -> Bool {
     :anything => true
     :one_of(values) => any value in values { value == cell.text }
     :none_of(values) => every value in values { value != cell.text }
-    :contains(text) => unicode.folded(cell.text).contains(text)
-    :lacks(text) => not unicode.folded(cell.text).contains(text)
+    :contains(search) => unicode.folded(cell.text).contains(unicode.folded(search.typed))
+    :lacks(search) => not unicode.folded(cell.text).contains(unicode.folded(search.typed))
     :at_least(limit) => cell.amount is some(amount) and not amount < limit
     :more_than(limit) => cell.amount is some(amount) and limit < amount
     :at_most(limit) => cell.amount is some(amount) and not limit < amount
@@ -43,6 +43,17 @@ pub spec fn is_within(cell: Cell, period: Period) -> Bool {
 pub spec fn passes(row: Int, requirement: Requirement, sheet: Sheet) -> Bool {
   any criterion in requirement.any_of {
     meets(cell_at(sheet, criterion.column, row), criterion.condition)
+  }
+}
+
+// Whether a requirement has this criterion, or one whose text differs from it only in case.
+pub spec fn asks(requirement: Requirement, criterion: Criterion) -> Bool {
+  any own in requirement.any_of {
+    own.column == criterion.column and match (own.condition, criterion.condition) {
+      (:contains(one), :contains(other)) | (:lacks(one), :lacks(other)) =>
+        unicode.folded(one.typed) == unicode.folded(other.typed)
+      else => own.condition == criterion.condition
+    }
   }
 }
 

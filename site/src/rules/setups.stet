@@ -39,7 +39,7 @@ fn Filter.finished(self, side: Side) -> Requirement? {
       condition: try alternative.entry.finished(),
     }
 
-    if not required.any_of.has(criterion) { required.any_of.push(criterion) }
+    if not required.has(criterion) { required.any_of.push(criterion) }
   }
 
   required

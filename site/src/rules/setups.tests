@@ -84,6 +84,8 @@ test "the same conditions are no difference when reordered or repeated, but one 
   given = [is_blank, is_soon, is_large]
   expect not asking(given, [is_soon, is_large, is_blank, is_large]).differs(:filter(1))
   expect not asking([is_blank], [is_blank, is_blank]).differs(:filter(1))
+  shouted = Alternative { ..is_soon, entry: Entry { ..is_soon.entry, text: "SOON" } }
+  expect asking([is_soon, shouted], [shouted]).filters[0].requirement(:left).any_of.size == 1
   expect asking(given, given[..2]).differs(:filter(1))
   expect asking(given[..2], given).differs(:filter(1))
 }

@@ -76,8 +76,8 @@ fn criterion(required: Criterion) -> Text {
     :one_of(values) => "is {list(values.map(quoted), "or")}"
     :none_of([value]) => "is not {quoted(value)}"
     :none_of(values) => "is neither {values.map(quoted).join(" nor ")}"
-    :contains(text) => "contains {quoted(text)}, in any case"
-    :lacks(text) => "doesn't contain {quoted(text)}, in any case"
+    :contains(search) => "contains {quoted(search.typed)}, in any case"
+    :lacks(search) => "doesn't contain {quoted(search.typed)}, in any case"
     :at_least(limit) => "is at least {amounts.show(limit)}"
     :more_than(limit) => "is more than {amounts.show(limit)}"
     :at_most(limit) => "is at most {amounts.show(limit)}"

@@ -1,5 +1,5 @@
 import time { Date }
-import ./conditions { Condition }
+import ./conditions { Condition, Search }
 
 fn worded(take condition: Condition) -> Text { requirement(Requirement("x", condition)) }
 
@@ -9,8 +9,8 @@ test worded {
   :one_of(["", "a", "b"]) => "x is blank, “a” or “b”"
   :none_of([""])          => "x is not blank"
   :none_of(["a", "b"])    => "x is neither “a” nor “b”"
-  :contains("a")          => "x contains “a”, in any case"
-  :lacks("a")             => "x doesn't contain “a”, in any case"
+  :contains(Search("a"))  => "x contains “a”, in any case"
+  :lacks(Search("a"))     => "x doesn't contain “a”, in any case"
   :at_least(1000.5)       => "x is at least 1,000.5"
   :more_than(0)           => "x is more than 0"
   :at_most(2)             => "x is at most 2"
