@@ -122,6 +122,14 @@ test "where the nearest figures wouldn't add up, the change gives way and the pa
   expect memo.ends_with("\n10 + 11 = 21")
 }
 
+test "the page says that the gap is off, and the copied walk, which has no gap, doesn't" {
+  tab = open_sales("Millions", "plan,region,amount\npaid,us,1200000\ntrial,us,50001\npaid,eu,2")
+  rounded = "Figures are rounded to millions, with one decimal."
+  expect equation(tab) == "1.2M + 0.1M + 0.0M = 1.3M"
+  expect note(tab) == "{rounded} So that they add up, a last digit is off by one in the gap."
+  expect copied_walk(tab).lines()[1] == rounded
+}
+
 test "counts are rounded too, but not the rows in a label" {
   tab = open_tab("/")
   labels = tab.texts(css(".lane-label"))
