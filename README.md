@@ -175,7 +175,8 @@ the exact equation.
   difference between two of them: 10 + 11 = 21. A change is the nearest only if the nearest leads to
   the next "So far". If a step's bars, each to the nearest, don't add up to its change, each is the
   difference between its own rounded ends. A figure is then at most one off the nearest in its last
-  digit, and the sentence goes on to say where. Dragging the steps can move that to another step.
+  digit, and the sentence goes on to say where. Dragging the steps can move that to another step. The
+  copied walk has no gap or bars' amounts, so it only names a step whose change is off.
 - **The choice** outlasts a reload, and a paste that keeps the definitions, or those that fit. An
   example, any other paste, or forgetting the table sets it back to Exact. Undo ignores it, it clears
   no choice under Agreement, and it alone doesn't make a paste offer to keep anything.

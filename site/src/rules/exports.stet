@@ -36,7 +36,7 @@ pub fn memo(
   var lines: List<Text> = [
     "{names.title()}: {names.of(:left)} reports {start}, and {names.of(:right)} reports {end}.",
   ]
-  if shown.note(walk, setup.adds_amounts()) is some(note) { lines.push(note) }
+  if shown.note(walk) is some(note) { lines.push(note) }
   for at, clause in comparison.differences {
     change = shown.show_change(shown.steps[at].change)
     lines.push("\n{at + 1}. {wording.title(setup, clause)}: {change} ({parts_of(walk.steps[at])})")

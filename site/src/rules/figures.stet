@@ -118,7 +118,8 @@ pub fn Figures.show(self, figure: Figure) -> Text { @rounding.show(figure, @plac
 pub fn Figures.show_change(self, figure: Figure) -> Text { @rounding.show_change(figure, @places) }
 
 // Says what the figures of `walk` are rounded to, and where one that's shown isn't the nearest.
-pub fn Figures.note(self, walk: Walk, labels_have_amounts: Bool) -> Text? {
+// The changes are always shown, but the bars' amounts and the gap may be left out.
+pub fn Figures.note(self, walk: Walk, shows_bars: Bool = false, shows_gap: Bool = false) -> Text? {
   unit = match @rounding {
     :exact => return none
     :whole => "whole numbers"
@@ -130,12 +131,12 @@ pub fn Figures.note(self, walk: Walk, labels_have_amounts: Bool) -> Text? {
   for at, step in walk.steps {
     shown = @steps[at]
     if shown.change != @rounding.nearest(step.change())
-        or (labels_have_amounts and shown.bars != nearest_bars(step, @rounding)) {
+        or (shows_bars and shown.bars != nearest_bars(step, @rounding)) {
       off.push("step {at + 1}")
     }
   }
 
-  if @gap() != @rounding.nearest(walk.end - walk.start) { off.push("the gap") }
+  if shows_gap and @gap() != @rounding.nearest(walk.end - walk.start) { off.push("the gap") }
   rounded = "Figures are rounded to {unit}."
   if off.is_empty() { return rounded }
   "{rounded} So that they add up, a last digit is off by one in {wording.list(off, "and")}."

@@ -36,7 +36,7 @@ test in_whole_numbers {
 
 fn noted(stays: Amount, steps: List<List<Amount>>, labels_have_amounts: Bool) -> Text? {
   walk = walk_of(stays, steps)
-  Figures(walk, :whole, 0).note(walk, labels_have_amounts)
+  Figures(walk, :whole, 0).note(walk, shows_bars: labels_have_amounts, shows_gap: true)
 }
 
 test "the note says where a figure that's shown isn't the nearest" {
@@ -52,5 +52,5 @@ test "the note says where a figure that's shown isn't the nearest" {
 
 test "exact figures have no note" {
   walk = walk_of(10.4, [[10.4]])
-  expect Figures(walk, :exact, 2).note(walk, true) is none
+  expect Figures(walk, :exact, 2).note(walk, shows_bars: true, shows_gap: true) is none
 }

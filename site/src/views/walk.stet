@@ -61,7 +61,11 @@ fn figure_width() -> Int {
 }
 
 view RoundingChoice() {
-  live note = state.figures.note(state.comparison.walk, state.setup.adds_amounts())
+  live note = state.figures.note(
+    state.comparison.walk,
+    shows_bars: state.setup.adds_amounts(),
+    shows_gap: true,
+  )
 
   <div class="rounding">
     <label>
