@@ -126,6 +126,11 @@ test "a whole date waits for Enter, and the words say so until then" {
   tab = open_tab("/")
   tab.click("Definitions")
   type_digits(tab, "Finance: Period, last day", "11302026")
+
+  // A click on another of its parts doesn't leave the field.
+  tab.point_at("Finance: Period, last day", 15.0, 15.0)
+  tab.pointer_down()
+  tab.pointer_up()
   expect totals(tab) == "74 +31 105"
   expect hints(tab) == [not_applied("31 December 2026 is still in force")]
   tab.press("enter")
