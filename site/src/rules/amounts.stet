@@ -32,13 +32,18 @@ pub fn currencies_in(cells: [Text]) -> List<Text> {
 }
 
 // A web page writes an amount with no-break spaces.
-pub fn with_plain_spaces(text: Str) -> Text { text.replace("\u{a0}", " ").replace("\u{202f}", " ") }
+pub fn with_plain_spaces(text: Str) -> Text {
+  if text.bytes.is_ascii() { text } else { text.replace("\u{a0}", " ").replace("\u{202f}", " ") }
+}
 
 // Takes off a currency's sign, and a minus sign or an accountant's parentheses.
 fn without_signs(cell: Str) -> (Bool, Text) {
   // A space is left in its place, so that "5€50" is never taken for 550.
   var text = with_plain_spaces(cell)
-  for sign in currency_signs { text = text.replace(sign, " ") }
+  for sign in currency_signs {
+    if text.contains(sign) { text = text.replace(sign, " ") }
+  }
+
   bare = text.trim()
   if bare.strip_prefix("(")?.strip_suffix(")") is some(inside) { return (true, inside.trim()) }
   if (bare.strip_prefix("-") else bare.strip_prefix("−")) is some(rest) {
