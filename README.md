@@ -106,9 +106,9 @@ tables to get the agreed total.
 
 **No total rests on a date that was only passed through.** A typed date is applied on Enter, or as the
 field is left, and one from the calendar as it's picked. Until then, the date that the field had stays in
-force, and words beside it name that date or say that there's none. So they do if it's left with a part
-missing, a year before 1000 or a day that doesn't exist. A field that's left showing a real date is
-taken at its word, and an empty one has no date. This is only tested, in US date fields.
+force, and words beside it name that date or say that there's none. The same goes for a field that's left
+with a part missing, a year before 1000 or a day that doesn't exist. One that's left showing a real date
+is taken at its word, and an empty one has no date. This is only tested, in US date fields.
 
 **No total rests on a doubtful reading that the page doesn't mention.** A column of numbers that's in use
 is *in doubt* if one of its cells would be a different number under the other decimal mark, and none of
@@ -125,7 +125,7 @@ use, and the warning itself are only tested.
 definitions. Once one has replaced or forgotten the table, no other shows the old one. A table that's too
 large to save is only shown by the tabs that it was pasted into. Any other says so, asks for a paste, and
 meanwhile changes no definition. If the browser has no room even for the definitions, the other tabs can't
-be told of a change, and it's given up once one of them saves. This is only tested.
+be told of a change, and that change is given up once one of them saves. This is only tested.
 
 **A database's NULL is a blank.** It's proved that once the table is read, no cell is `NULL`, `null` or
 `\N`. That such a cell then acts as any other blank is only tested.
@@ -187,10 +187,10 @@ the exact equation.
   plain filters, that's the first step to leave it out, or the last that it needs to get in.
 - **Rows that cancel out.** One difference may let a row in, and another leave it out again. Showing
   both would count it twice, so it's in no step, and is listed as canceling out. The way of counting
-  affects it too, if the two ways value it differently. A figure partway down
-  the walk may therefore differ from the total of a definition with just those clauses changed.
-  The Agreement tab gives the total of any mix. A row that goes with a gained or lost customer is
-  listed at her step and adds nothing, so the copied walk has it in neither of its two counts.
+  affects it too, if the two ways value it differently. Since no step has it, a figure partway down the
+  walk may differ from the total of a definition with just those clauses changed. The Agreement tab
+  gives the total of any mix. A row that goes with a gained or lost customer is listed at her step and
+  adds nothing, so the copied walk has it in neither of its two counts.
 - **Customers with several rows.** One row stands for her, and the others are listed with it. If both
   reports count the same column in the same way, and both count her, she's in no step, whichever rows
   they kept. The page prefers a row that can stand for her in both totals, and of those one that both
@@ -213,8 +213,8 @@ the exact equation.
   several, it's the tab if most lines have one, and otherwise the one that the most rows fit. A
   spreadsheet's copy is refused if a stray quotation mark would run its cells or rows together.
 - **Cells.** They're trimmed. "Is one of" matches exactly. "Contains" ignores case, and quotes its text
-  as it was typed. Texts that differ only in case are no difference, and the agreed definition then
-  quotes A's. A blank isn't counted as a value. A period includes both its ends,
+  as it was typed, less any spaces around it. Texts that differ only in case are no difference, and the
+  agreed definition then quotes A's. A blank isn't counted as a value. A period includes both its ends,
   and a row with no date is outside it. Rows are numbered from 1, below the header. A spreadsheet's
   "Total" line is a row like any other.
 - **Times.** There are no time zones. A time after a date is ignored, and a row belongs to the day
@@ -230,8 +230,8 @@ the exact equation.
 - **Currencies.** The signs $, €, £, ¥ and ₹ are ignored, so "$5" and "€5" add up to 10. A column of
   numbers that has two or more of them gets a warning that names them, wherever unread cells get
   theirs. A sign in an unread cell counts, and a cell with no sign doesn't.
-- **Notation.** Day or month first, and the decimal mark, are guessed and can be changed. A column
-  holds dates or numbers if some notation can read half of its filled cells so.
+- **Notation.** Day or month first, and the decimal mark, are guessed from every cell of the table, and
+  can be changed. A column holds dates or numbers if some notation can read half of its filled cells so.
 - **A limit,** in a filter or a threshold, always takes a point as its decimal mark, so that a saved
   definition means the same over any table. If the table has a decimal comma and the limit has a
   point, words beside the field say so, and how the limit was read: "1.200" is 1.2.

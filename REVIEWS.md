@@ -1,5 +1,11 @@
 # Reviews
 
+Each review says what it found at its own commit. These have been mended since, and the rest still stand:
+
+- from the first, its three bugs, the copied walk's mention of "the gap", and the lack of a warning
+  where another column decides the decimal mark;
+- from the second, its first bug, and "Forget this table" leaving another tab's table on show.
+
 ## 9 January 2027, at 4f3a83b
 
 I read the rules and the views, and drove the released page in Chromium, with US date fields.
