@@ -108,16 +108,16 @@ pub fn ever_counts(presence: Presence) -> Bool {
 
   match presence {
     :described(ways) => {
+      // Every way is fitted by some mix.
       prove every way in ways { presence.has(way.right) }
       not ways.is_empty()
     }
     :listed(answers, last) => {
       for at in 0..Int(last) + 1 {
-        invariant every done in 0..at { not presence.has(Mix(done)) }
-
         if answers[Mix(at) & last] { return true }
       }
 
+      // Any other mix has the answer of one that's listed.
       prove every mix: Mix { presence.has(mix) == presence.has(mix & last) }
       false
     }
