@@ -1,7 +1,9 @@
 // Filters with "or", from their fields to the walk and the agreement.
 import test_tabs { BrowserTab, css }
 import time { Date }
-import ./helpers { choose, column, copied_walk, open_with, pick, totals }
+import ./helpers {
+  begin_paste, choose, column, copied_walk, equation, open_with, paste, pick, totals,
+}
 import ./rules/conditions { Entry }
 import ./rules/pairs { Pair, both }
 import ./rules/setups { Alternative, Filter, Setup }
@@ -42,7 +44,7 @@ fn open_accounts() -> BrowserTab {
 
 test "a filter with an or is one step, and has one choice" {
   tab = open_accounts()
-  expect tab.texts(css(".equation")) == ["1 + 1 + 2 = 4"]
+  expect equation(tab) == "1 + 1 + 2 = 4"
   expect tab.texts(css(".step .title")) == ["1. Filter on ended", "2. Filter on plan"]
   expect column(tab, "id") == ["c", "e", "f"]
   expect tab.texts(css(".verdict"))
@@ -120,8 +122,7 @@ test "rewording a further condition clears that filter's choice alone" {
 
 test "a table that lacks the column of an or says so, and costs both sides that filter" {
   tab = open_accounts()
-  tab.click("Paste a table")
-  tab.paste("Your table", accounts.replace("seats", "users"))
+  begin_paste(tab, accounts.replace("seats", "users"))
   expect tab.is_visible("This table lacks seats, for “Filter on plan”.")
   tab.click("Keep the clauses that fit this table's columns")
   tab.click("Use this table")
@@ -130,9 +131,7 @@ test "a table that lacks the column of an or says so, and costs both sides that 
 
 test "a column that only an or reads has its warning under the totals" {
   tab = open_accounts()
-  tab.click("Paste a table")
-  tab.paste("Your table", accounts.replace("trial,4", "trial,few"))
-  tab.click("Use this table")
+  paste(tab, accounts.replace("trial,4", "trial,few"))
   expect copied_walk(tab).contains("Warning: 1 cell in seats couldn't be read.")
   expect tab.has_text(css(".hint"), "1 cell in seats couldn't be read.")
 }

@@ -1,5 +1,6 @@
 // The examples' figures were worked out by a separate program, from rules/orders.csv.
 import test_tabs { css, open_tab }
+import ./helpers { click_example, equation, paste }
 
 with test_tabs
 
@@ -10,19 +11,17 @@ test "the page opens on an example, with both totals and the gap" {
   expect tab.is_visible("6 differences, over the same 177 rows")
 }
 
-test "the other example adds up money, and is still there after a reload" {
+test "the revenue example adds up money, and is still there after a reload" {
   tab = open_tab("/")
-  tab.click("Examples")
-  tab.click("Fourth-quarter revenue")
+  click_example(tab, "Fourth-quarter revenue")
   tab.reload()
   expect tab.texts(css(".totals dd")) == ["9,581.45", "+1,475.55", "11,057.00"]
 }
 
-test "the third example has an or in two filters, and two thresholds" {
+test "the loyalty example has an or in two filters, and two thresholds" {
   tab = open_tab("/")
-  tab.click("Examples")
-  tab.click("Loyal customers")
-  expect tab.texts(css(".equation")) == ["36 + 1 + 1 − 14 = 24"]
+  click_example(tab, "Loyal customers")
+  expect equation(tab) == "36 + 1 + 1 − 14 = 24"
   expect tab.is_visible("either status is “paid”, or channel is “app”")
   expect tab.is_visible("the row's customer has a sum of at least 100 in net")
 
@@ -33,7 +32,7 @@ test "the third example has an or in two filters, and two thresholds" {
   expect tab.bounding_boxes(css(".standing")).all(box => box.x + box.width < panel.x + panel.width)
 }
 
-test "a mix of the example's clauses has its own total" {
+test "a mix of the opening example's clauses has its own total" {
   tab = open_tab("/")
   tab.click("Agree on a definition")
   tab.click("All from Finance")
@@ -45,23 +44,20 @@ test "a mix of the example's clauses has its own total" {
 test "the buttons lead from a pasted table to its walk" {
   tab = open_tab("/")
   expect tab.count(css(".intro")) == 1
-  tab.click("Paste a table")
-  tab.paste("Your table", "name\nann\nann")
-  tab.click("Use this table")
+  paste(tab, "name\nann\nann")
   expect tab.count(css(".intro")) == 0
   tab.click("Walk from one total to the other")
   expect tab.is_visible("The two definitions are the same")
   tab.click("Set up the definitions")
   tab.type("Report A: Way of counting", "Count different values")
   tab.click("Walk from one total to the other")
-  expect tab.texts(css(".equation")) == ["1 + 1 = 2"]
+  expect equation(tab) == "1 + 1 = 2"
 }
 
 test "every tab fits a phone" {
   tab = open_tab("/")
   tab.resize(360, 740)
-  tab.click("Examples")
-  tab.click(each("Fourth-quarter revenue", "Loyal customers"))
+  click_example(tab, each("Fourth-quarter revenue", "Loyal customers"))
   for stage in Stage.all {
     tab.click(stage.label)
     expect not tab.overflows_horizontally(css("html"))
@@ -71,8 +67,7 @@ test "every tab fits a phone" {
 test "clicking and typing at random breaks nothing" {
   set_time_limit(120s)
   tab = open_tab("/")
-  tab.click("Examples")
-  tab.click(each("Active customers", "Loyal customers"))
+  click_example(tab, each("Active customers", "Loyal customers"))
   tab.click("Definitions")
   tab.run_random_steps(60)
 }

@@ -1,28 +1,20 @@
 // Columns whose decimal mark, or order of day and month, isn't settled by their own cells.
 import test_tabs { BrowserTab, css, open_tab }
-import ./helpers { copied_walk, totals }
+import ./helpers { click_example, copied_walk, open_pasted, totals }
 import ./rules/examples { Example }
 import ./stages { Stage }
 
 with test_tabs
 
-fn open_pasted(header: Str, rows: [Str]) -> BrowserTab {
-  tab = open_tab("/")
-  tab.click("Paste a table")
-  tab.paste("Your table", "{header}\n{rows.join("\n")}")
-  tab.click("Use this table")
-  tab
-}
-
 fn open_summed(rows: [Str]) -> BrowserTab {
-  tab = open_pasted("id;amt;note", rows)
+  tab = open_pasted("id;amt;note\n{rows.join("\n")}")
   tab.type("Report A: Way of counting", "Add up a column")
   tab.type("Report A: Way of counting, column", "amt")
   tab
 }
 
 fn open_march(rows: [Str]) -> BrowserTab {
-  tab = open_pasted("paid,other", rows)
+  tab = open_pasted("paid,other\n{rows.join("\n")}")
   for (end, date) in [("first", "2026-03-01"), ("last", "2026-03-31")] {
     tab.type("Report A: Period, {end} day", date)
     tab.press("enter")
@@ -76,7 +68,6 @@ test "a date that only the order in force can read settles its column" {
 
 test "no example has a warning" {
   tab = open_tab("/")
-  tab.click("Examples")
-  tab.click(css("[role=menuitem]", text: each(Example.all).figure))
+  click_example(tab, each(Example.all).figure)
   expect_warnings(tab, [])
 }

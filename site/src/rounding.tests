@@ -2,10 +2,11 @@
 import json
 import random
 import test_tabs { BrowserTab, css, open_tab }
-import ./helpers { column, copied_walk, keep_only, open_with, totals }
+import ./helpers {
+  click_example, column, copied_walk, downloaded, equation, keep_only, open_with, paid_only, paste,
+  sum_of, totals,
+}
 import ./rules/amounts { Amount }
-import ./rules/counting { Counting }
-import ./rules/pairs { both }
 import ./rules/setups { Setup }
 import ./rules/thresholds { ThresholdEntry }
 
@@ -19,14 +20,10 @@ const sales = """
   """
 
 // Both add up amount, and only Finance filters.
-fn paid_only() -> Setup {
-  var setup = Setup { counting: both(Counting { method: :sum, column: "amount" }) }
-  keep_only(edit setup, :left, "plan", "paid")
-  setup
-}
+fn paid_amounts() -> Setup { paid_only(:left, sum_of("amount"), sum_of("amount")) }
 
 fn open_sales(shown: Str, text: Str = sales) -> BrowserTab {
-  var setup = paid_only()
+  var setup = paid_amounts()
   keep_only(edit setup, :right, "region", "us")
   tab = open_with(setup, text)
   tab.type("Show figures", shown)
@@ -34,19 +31,12 @@ fn open_sales(shown: Str, text: Str = sales) -> BrowserTab {
 }
 
 fn open_whole(paid: Str, trial: Str) -> BrowserTab {
-  tab = open_with(paid_only(), "plan,amount\npaid,{paid}\ntrial,{trial}")
+  tab = open_with(paid_amounts(), "plan,amount\npaid,{paid}\ntrial,{trial}")
   tab.type("Show figures", "Whole numbers")
   tab
 }
 
-fn equation(tab: BrowserTab) -> Text { tab.texts(css(".equation")).join("") }
-
 fn note(tab: BrowserTab) -> Text { tab.texts(css(".rounding p")).join("") }
-
-fn downloaded(tab: BrowserTab) -> Text {
-  tab.click("Download every row")
-  (tab.downloads().last() else panic("nothing was downloaded")).text()
-}
 
 test "the figures are exact at first, and nothing speaks of rounding" {
   tab = open_tab("/")
@@ -167,17 +157,9 @@ test "the choice outlasts a reload and clears no agreement, until an example is 
   expect tab.value("Show figures") == "millions" and equation(tab) == "1.3M + 0.3M − 0.1M = 1.5M"
   tab.click("Agreement")
   expect tab.texts(css(".agreed-total")) == ["1,299,510.30"]
-  tab.click("Examples")
-  tab.click("Fourth-quarter revenue")
+  click_example(tab, "Fourth-quarter revenue")
   tab.click("Open the example")
   expect tab.value("Show figures") == "exact" and totals(tab) == "9,581.45 +1,475.55 11,057.00"
-}
-
-fn paste(tab: BrowserTab, text: Str, box_to_click: Str? = none) {
-  tab.click("Paste a table")
-  tab.paste("Your table", text)
-  if box_to_click is some(box) { tab.click(box) }
-  tab.click("Use this table")
 }
 
 test "a paste that keeps the definitions, or those that fit, keeps the choice" {
@@ -225,7 +207,7 @@ test "another tab follows the choice, and can still undo its own edit" {
 }
 
 test "where there's no walk, nothing is rounded" {
-  var setup = Setup { counting: paid_only().counting }
+  var setup = Setup { counting: paid_amounts().counting }
   has_too_many = each(false, true)
   if has_too_many {
     setup.threshold.set(:right, ThresholdEntry { column: "id", number: "1" })
@@ -291,8 +273,8 @@ test "the figures that are shown add up, and the copied walk has the same ones" 
   }
 
   var setup = Setup {}
-  setup.counting.set(:left, Counting { method: :sum, column: "net" })
-  setup.counting.set(:right, Counting { method: :sum, column: "gross" })
+  setup.counting.set(:left, sum_of("net"))
+  setup.counting.set(:right, sum_of("gross"))
   keep_only(edit setup, :left, "plan", "paid")
   keep_only(edit setup, :right, "region", "us")
   tab = open_with(setup, text)

@@ -1,7 +1,6 @@
 // The same rows, pasted in different orders, have to tell the same story.
 import test_tabs { css }
-import ./helpers { open_with }
-import ./rules/conditions { Entry }
+import ./helpers { copied_walk, keep_only, open_with, totals }
 import ./rules/counting { Counting }
 import ./rules/examples { Example }
 import ./rules/pairs { Pair }
@@ -9,16 +8,15 @@ import ./rules/setups { Setup }
 
 with test_tabs
 
-data Story { totals: Text, bars: List<Text>, notes: List<Text>, memo: Text? }
+data Story { totals: Text, bars: List<Text>, notes: List<Text>, memo: Text }
 
 fn story_of(setup: Setup, header: Str, rows: [Text]) -> Story {
   tab = open_with(setup, "{header}\n{rows.join("\n")}")
-  tab.click("Copy the walk as text")
   story = Story {
-    totals: helpers.totals(tab),
+    totals: totals(tab),
     bars: tab.texts(css(".lane-label")),
     notes: tab.texts(css(".note .link")),
-    memo: tab.copied(),
+    memo: copied_walk(tab),
   }
 
   tab.close()
@@ -40,12 +38,11 @@ fn ids_against_emails() -> Setup {
 
 test "the same difference is blamed in every order of the rows" {
   var setup = ids_against_emails()
-  setup.add_filter("plan")
-  setup.set_entry(1, :left, Entry { operator: :one_of, values: ["paid"] })
+  keep_only(edit setup, :left, "plan", "paid")
   stories = six_orders("ann,x,paid", "ann,y,trial", "bo,y,trial")
     .map(rows => story_of(setup, "id,email,plan", rows))
   expect stories[0].totals == "1 +1 2"
-  expect stories[0].memo is some(memo) and memo.contains("\n1 + 0 + 1 = 2")
+  expect stories[0].memo.contains("\n1 + 0 + 1 = 2")
   for story in stories { expect story == stories[0] }
 }
 

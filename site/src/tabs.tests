@@ -1,7 +1,7 @@
 // Several tabs of one browser, which share their definitions and any table that can be saved.
 import json
-import test_tabs { BrowserTab, css, open_tab, role }
-import ./helpers { pick, totals }
+import test_tabs { BrowserTab, css, open_tab }
+import ./helpers { add_filter, click_example, hints, open_counts, paste, pick, saved_setup, totals }
 import ./rules/columns { Notation }
 import ./rules/setups { Setup }
 import ./state { Source }
@@ -23,15 +23,8 @@ fn open_file(tab: BrowserTab, text: Str) {
   tab.click("Use this table")
 }
 
-fn paste(tab: BrowserTab, text: Str) {
-  tab.click("Paste a table")
-  tab.paste("Your table", text)
-  tab.click("Use this table")
-}
-
 fn keep_trials(tab: BrowserTab, column: Str) {
-  tab.click("Add a filter")
-  tab.click(role(:menuitem, column))
+  add_filter(tab, column)
   tab.type("Report A: Filter on {column}", "is one of")
   pick(tab, "Report A: Filter on {column}, values", "trial")
 }
@@ -55,10 +48,6 @@ test "a tab whose table was replaced by one that's too large to save says so, an
   for tab in [first, second] { expect totals(tab) == "2,000 +17,995,000 17,997,000" }
 }
 
-fn saved_setup(tab: BrowserTab) -> Setup {
-  json.decode<Setup>(tab.stored(:local, "setup") else panic("nothing is saved"))
-}
-
 type Replacement = small | large | example | forgotten
 
 fn replace_table(tab: BrowserTab, replacement: Replacement) {
@@ -68,8 +57,7 @@ fn replace_table(tab: BrowserTab, replacement: Replacement) {
       keep_trials(tab, "status")
     }
     :example => {
-      tab.click("Examples")
-      tab.click("Active customers")
+      click_example(tab, "Active customers")
       if tab.is_visible("Open the example?") { tab.click("Open the example") }
     }
     :forgotten => {
@@ -97,7 +85,7 @@ test "however a table goes, no other tab shows it, or changes a clause that it d
     return
   }
 
-  expect totals(first) == totals(second) and first.texts(css(".hint")).is_empty()
+  expect totals(first) == totals(second) and hints(first).is_empty()
   expect first.is_disabled("Undo")
   first.type(css(".side + .side select[aria-label$='counting']"), "Add up a column")
   after = saved_setup(second)
@@ -106,7 +94,7 @@ test "however a table goes, no other tab shows it, or changes a clause that it d
 }
 
 test "a tab that has lost its table can't go on to forget another tab's definitions" {
-  tab = helpers.open_counts()
+  tab = open_counts()
   before = saved_setup(tab)
   tab.click("Table")
   tab.click("Forget this table")
@@ -128,7 +116,7 @@ test "two tabs never read one large table by different notations" {
 }
 
 test "a tab that had no room for an edit or a paste still follows another tab's table" {
-  first = helpers.open_counts()
+  first = open_counts()
   first.click("Definitions")
   first.set_storage_full(true)
   if each(false, true) {

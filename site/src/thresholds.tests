@@ -1,6 +1,9 @@
 // Thresholds, from their fields to the walk and the agreement.
 import test_tabs { BrowserTab, css }
-import ./helpers { choose, column, copied_walk, customers, keep_only, open_with, purchases, totals }
+import ./helpers {
+  begin_paste, choose, column, copied_walk, customers, equation, hints, keep_only, open_with, paste,
+  purchases, sum_of, totals,
+}
 import ./rules/columns { Notation }
 import ./rules/counting { Counting }
 import ./rules/examples { Example }
@@ -10,7 +13,7 @@ import ./rules/thresholds { ThresholdEntry }
 
 with test_tabs
 
-const spending = Counting { method: :sum, column: "amount" }
+const spending = sum_of("amount")
 const two_rows = ThresholdEntry { column: "customer", number: "2" }
 const spent_100 = ThresholdEntry { column: "customer", measure: spending, number: "100" }
 
@@ -66,11 +69,10 @@ test "a threshold is set up field by field" {
 test "a threshold with no limit keeps everything, and is warned of" {
   tab = open_with(setup_with(none, ThresholdEntry { column: "customer" }, Counting {}), purchases)
   warning = "A threshold under Definitions is unfinished, so these totals don't apply it."
-  expect totals(tab) == "6 +2 8" and tab.texts(css(".hint")) == [warning]
+  expect totals(tab) == "6 +2 8" and hints(tab) == [warning]
   expect copied_walk(tab).ends_with("\n\nWarning: {warning}\n   Sales: Threshold")
   tab.click("Definitions")
-  expect tab.texts(css(".hint"))
-    == ["Not applied yet. Enter a number such as 1250.5, with no commas."]
+  expect hints(tab) == ["Not applied yet. Enter a number such as 1250.5, with no commas."]
 }
 
 test "a threshold can ignore case, be copied across, be removed, and come back with Undo" {
@@ -101,7 +103,7 @@ test "a threshold's limit takes a point, and says so over a table with decimal c
 
 test "under one threshold, a filter moves rows that it never refuses" {
   tab = open_spenders()
-  expect tab.texts(css(".equation")) == ["220 − 20 = 200"]
+  expect equation(tab) == "220 − 20 = 200"
   expect tab.texts(css(".lane-label")) == ["1 lost (−120)", "2 gained (+100)"]
   expect column(tab, "Row") == ["1", "2", "5"]
   expect column(tab, "Finance") == [
@@ -118,7 +120,7 @@ test "under one threshold, a filter moves rows that it never refuses" {
 
 test "a threshold is one step, and moving it keeps the marks" {
   tab = open_with(setup_with(two_rows, none, customers), purchases)
-  expect tab.texts(css(".equation")) == ["1 + 2 + 1 = 4"]
+  expect equation(tab) == "1 + 2 + 1 = 4"
   expect tab.texts(css("#rows tr:has(.checks) > :nth-child(2)")) == ["ann", "cy"]
   expect tab.texts(css("#rows tr:has(.dots) > :nth-child(2)")) == ["di"]
   expect copied_walk(tab).contains(
@@ -128,13 +130,13 @@ test "a threshold is one step, and moving it keeps the marks" {
   tab.focus("Move Threshold")
   for key in ["space", "up", "space"] { tab.press(key) }
   tab.reload()
-  expect tab.texts(css(".equation")) == ["1 + 3 + 0 = 4"]
+  expect equation(tab) == "1 + 3 + 0 = 4"
   expect tab.texts(css("#rows tr:has(.checks) > :nth-child(2)")) == ["ann", "cy"]
 }
 
 test "an agreed threshold is measured over the agreed filters, and rewording it clears its choice" {
   tab = open_with(setup_with(none, two_rows, customers), purchases)
-  expect tab.texts(css(".equation")) == ["4 + 0 − 1 = 3"]
+  expect equation(tab) == "4 + 0 − 1 = 3"
   expect column(tab, "customer") == ["di"] and tab.texts(css(".verdict")) == ["Step 2: lost"]
   tab.click("2 rows cancel out.")
   expect column(tab, "customer") == ["ann", "cy"]
@@ -161,9 +163,7 @@ test "an agreed threshold is measured over the agreed filters, and rewording it 
 
 test "a column that only a threshold reads has its warning under the totals" {
   tab = open_spenders()
-  tab.click("Paste a table")
-  tab.paste("Your table", purchases.replace("o6,paid,", "o6,paid,6 000"))
-  tab.click("Use this table")
+  paste(tab, purchases.replace("o6,paid,", "o6,paid,6 000"))
   for side in ["Finance", "Sales"] {
     tab.type("{side}: Way of counting", "Count different values")
     tab.type("{side}: Way of counting, column", "customer")
@@ -176,7 +176,7 @@ test "a column that only a threshold reads has its warning under the totals" {
 }
 
 test "two thresholds are the last step of the active customers example" {
-  net = ThresholdEntry { ..spent_100, measure: Counting { method: :sum, column: "net" } }
+  net = ThresholdEntry { ..spent_100, measure: sum_of("net") }
   setup = Setup {
     ..Example.customers.setup(),
     threshold: Pair { left: net, right: two_rows },
@@ -184,7 +184,7 @@ test "two thresholds are the last step of the active customers example" {
   }
 
   tab = open_with(setup, examples.orders)
-  expect tab.texts(css(".equation")) == ["35 + 2 + 1 − 2 + 0 − 2 − 13 = 21"]
+  expect equation(tab) == "35 + 2 + 1 − 2 + 0 − 2 − 13 = 21"
   expect tab.texts(css(".step .title"))[5] == "6. Threshold"
   labels = tab.texts(css(".steps li:last-child .lane-label"))
   for (movement, rows) in [("gained", 8), ("lost", 21)] {
@@ -208,9 +208,8 @@ test "a row that stands for a value says so if its own group misses, and another
 
 test "a table that lacks a column of one threshold says so, and costs both sides theirs" {
   tab = open_with(setup_with(spent_100, two_rows, Counting {}), purchases)
-  tab.click("Paste a table")
   lacking = each("amount", "customer")
-  tab.paste("Your table", purchases.replace(lacking, "other"))
+  begin_paste(tab, purchases.replace(lacking, "other"))
   expect tab.is_visible("This table lacks {lacking}, for “Threshold”.")
   tab.click("Keep the clauses that fit this table's columns")
   tab.click("Use this table")

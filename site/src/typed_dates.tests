@@ -2,7 +2,7 @@
 import json
 import test_tabs { BrowserTab, css, open_tab }
 import time { Date }
-import ./helpers { open_with, totals }
+import ./helpers { equation, hints, open_with, saved_setup, totals }
 import ./rules/conditions { Entry }
 import ./rules/definitions { Period }
 import ./rules/pairs { both }
@@ -21,8 +21,6 @@ fn type_and_leave(tab: BrowserTab, field: Str, digits: Str) {
   tab.click("The figure")
 }
 
-fn hints(tab: BrowserTab) -> List<Text> { tab.texts(css(".hint")) }
-
 fn not_applied(in_force: Str) -> Text {
   "Not applied yet, so {in_force}. Finish the date or clear all of it, and press Enter."
 }
@@ -33,7 +31,7 @@ test "a day that doesn't exist leaves the period as it was, and the words name i
   expect totals(tab) == "74 +31 105"
   expect hints(tab) == [not_applied("31 December 2026 is still in force")]
   tab.click("Walk")
-  expect tab.texts(css(".equation")) == ["74 + 14 + 4 − 6 + 8 + 3 + 8 = 105"]
+  expect equation(tab) == "74 + 14 + 4 − 6 + 8 + 3 + 8 = 105"
 }
 
 test "a day that exists is applied, with no such words" {
@@ -70,10 +68,6 @@ fn setup_with(field: Field, date: Date?) -> Setup {
   entry = Entry { operator: :on_or_after, date: dates[3] }
   setup.set_alternatives(1, :right, [Alternative { column: "paid", entry }])
   setup
-}
-
-fn saved_setup(tab: BrowserTab) -> Setup? {
-  json.try_decode<Setup>(try tab.stored(:local, "setup"))
 }
 
 // What's typed, and the day of November 2026 that it comes to, if it comes to any date.

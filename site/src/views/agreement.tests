@@ -1,5 +1,5 @@
 import test_tabs { css }
-import ../helpers { choose, open_counts, open_with }
+import ../helpers { choose, hints, open_counts, open_with }
 import ../rules/setups { Setup }
 
 with test_tabs
@@ -24,7 +24,7 @@ test "a side for each difference gives a definition in plain words, and its tota
   ]
   expect tab.texts(css(".agreed-total")) == ["5"]
   expect tab.is_visible("That's 2 above Finance, and the same as Sales.")
-  expect tab.texts(css(".hint")) == ["This mix keeps 1 row that both reports leave out."]
+  expect hints(tab) == ["This mix keeps 1 row that both reports leave out."]
   expect tab.texts(css(".would"))
     == ["would give 2", "would give 3", "would give 5", "would give 7"]
 }

@@ -1,5 +1,5 @@
 import test_tabs { css }
-import ../helpers { open_counts, open_sums, open_with }
+import ../helpers { click_example, equation, open_counts, open_sums, open_with, orders }
 import ../rules/setups { Setup }
 
 with test_tabs
@@ -19,7 +19,7 @@ test "each step shows its wordings, its rows, its change and the total so far" {
   ]
   expect tab.texts(css(".step .change")) == ["+1", "−1", "0", "+2"]
   expect tab.texts(css(".running"))[1..] == ["3", "4", "3", "3", "5", "5"]
-  expect tab.texts(css(".equation")) == ["3 + 1 − 1 + 0 + 2 = 5"]
+  expect equation(tab) == "3 + 1 − 1 + 0 + 2 = 5"
 }
 
 test "sums show each part's amount, and a refund that's gained lowers the total" {
@@ -31,7 +31,7 @@ test "sums show each part's amount, and a refund that's gained lowers the total"
     "1 gained, depends on order (+20.00)",
     "1 recounted (+10.00)",
   ]
-  expect tab.texts(css(".equation")) == ["225.50 − 3.00 − 60.50 − 5.00 + 10.00 = 167.00"]
+  expect equation(tab) == "225.50 − 3.00 − 60.50 − 5.00 + 10.00 = 167.00"
 }
 
 test "each bar is drawn from the total before it to the total after it" {
@@ -55,7 +55,7 @@ test "each bar is drawn from the total before it to the total after it" {
 test "every bar has the pattern that the legend gives its label" {
   // These two are worth the same to both reports, so they're lost and gained with no mark.
   more = "hal,paid,eu,2026-01-08,2026-01-08,7,7\nivy,trial,us,2026-01-08,2026-01-08,3,3"
-  tab = open_sums("{helpers.orders}\n{more}")
+  tab = open_sums("{orders}\n{more}")
   for (pattern, label) in [
     ("stripes", "lost"),
     ("crosshatch", "lost, depends on order"),
@@ -74,7 +74,7 @@ test "a difference that moves no rows says so" {
   setup.date_column.set(:left, "paid")
   tab = open_with(setup)
   expect tab.texts(css(".lane-label")) == ["no rows move"]
-  expect tab.texts(css(".equation")) == ["9 + 0 = 9"]
+  expect equation(tab) == "9 + 0 = 9"
 }
 
 fn expect_room_for_labels(tab: test_tabs.BrowserTab) {
@@ -91,14 +91,13 @@ fn expect_room_for_labels(tab: test_tabs.BrowserTab) {
 
 test "every label in the revenue example has a line to itself" {
   tab = test_tabs.open_tab("/")
-  tab.click("Examples")
-  tab.click("Fourth-quarter revenue")
+  click_example(tab, "Fourth-quarter revenue")
   expect tab.texts(css(".lane-label")).has("8 gained, depends on order (+512.00)")
   expect_room_for_labels(tab)
 }
 
 test "a label in the millions has room too, at the far end of the chart" {
-  tab = open_sums(helpers.orders.replace(",20,20", ",12345678.91,20"))
+  tab = open_sums(orders.replace(",20,20", ",12345678.91,20"))
   expect tab.texts(css(".lane-label")).has("1 gained, depends on order (+12,345,678.91)")
   expect_room_for_labels(tab)
 }

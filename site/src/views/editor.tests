@@ -1,6 +1,9 @@
-import test_tabs { BrowserTab, css, role }
+import test_tabs { BrowserTab, css }
 import time { Date }
-import ../helpers { open_counts, open_with, pick, totals }
+import ../helpers {
+  add_filter, begin_paste, customers, hints, open_counts, open_with, pick, setup_counting, totals,
+  with_nulls,
+}
 import ../rules/amounts
 import ../rules/columns { Notation }
 import ../rules/conditions { Entry, Operator }
@@ -12,11 +15,6 @@ with test_tabs
 fn editing(take tab: BrowserTab) -> BrowserTab {
   tab.click("Definitions")
   tab
-}
-
-fn add_filter(tab: BrowserTab, column: Str) {
-  tab.click("Add a filter")
-  tab.click(role(:menuitem, column))
 }
 
 test "each side is set up clause by clause, and its total follows" {
@@ -56,7 +54,7 @@ test "a half-filled filter says that it isn't applied, until it's finished" {
   expect tab.has_text(css(".hint"), "is unfinished")
   tab.click("Definitions")
   tab.type("Sales: Filter on gross, number", "50")
-  expect tab.texts(css(".hint")).is_empty() and totals(tab) == "9 −6 3"
+  expect hints(tab).is_empty() and totals(tab) == "9 −6 3"
 }
 
 test "a blank can be picked as a value" {
@@ -147,18 +145,18 @@ test "a date that's left half typed says so in words, for as long as it isn't ap
   tab.press("backspace")
   tab.click("The figure")
   tab.click("Dismiss")
-  expect tab.texts(css(".hint")) == [
+  expect hints(tab) == [
     "Not applied yet, so 1 January 2026 is still in force. Finish the date or clear all of it, and press Enter.",
   ]
   expect totals(tab) == "3 +2 5"
 
   tab.focus("Sales: Period, first day")
   for key in ["0", "1"] { tab.press(key) }
-  expect tab.texts(css(".hint")).is_empty()
+  expect hints(tab).is_empty()
 }
 
 test "every field that can be left invalid has words beside it when it is" {
-  var setup = helpers.setup_counting(helpers.customers, helpers.customers)
+  var setup = setup_counting(customers, customers)
   for (column, operator) in [("gross", Operator.at_least), ("paid", :on_or_after)] {
     setup.add_filter(column)
     entry = Entry { operator, number: "5", date: Date.of(2026, 1, 1) }
@@ -189,7 +187,7 @@ test "a date that's cleared a part at a time opens that end of the period" {
   for key in ["backspace", "tab", "backspace", "tab", "backspace"] { tab.press(key) }
   tab.click("The figure")
   expect tab.value("Sales: Period, first day") == "" and totals(tab) == "3 +3 6"
-  expect tab.texts(css(".hint")).is_empty()
+  expect hints(tab).is_empty()
 }
 
 test "however many values are picked, the others are still offered" {
@@ -210,7 +208,7 @@ fn open_saved(take values: List<Text>) -> BrowserTab {
   setup.add_filter("customer")
   setup.set_entry(1, :left, Entry { operator: :none_of, values })
   setup.filters[0].entries.agreed = :left
-  open_with(setup, helpers.with_nulls)
+  open_with(setup, with_nulls)
 }
 
 test "a saved filter that picked a null has blank picked, once" {
@@ -235,8 +233,7 @@ test "a saved choice of side stands unless its filter picked a null, and so has 
 
 test "definitions that were saved with nulls are kept for a fresh export" {
   tab = open_saved(["NULL"])
-  tab.click("Paste a table")
-  tab.paste("Your table", "{helpers.with_nulls}\ncy,NULL,1")
+  begin_paste(tab, "{with_nulls}\ncy,NULL,1")
   expect tab.is_checked("Keep the two definitions")
   tab.click("Use this table")
   expect totals(tab) == "4 +2 6"
@@ -260,7 +257,7 @@ test "in a table with decimal commas, a limit with a point says how it was read"
   expect beside_limit(tab, "Sales").is_empty()
 
   pointed = editing(open_with(setup, "id;amount\na;1,200.00\nb;15.50"))
-  expect totals(pointed) == "2 −1 1" and pointed.texts(css(".hint")).is_empty()
+  expect totals(pointed) == "2 −1 1" and hints(pointed).is_empty()
 }
 
 test "a limit with a point is explained just where cells have commas, as the number that's applied" {

@@ -1,18 +1,15 @@
 import json
-import test_tabs { BrowserTab, css, open_tab, role }
-import ../helpers { open_counts, orders, totals }
+import test_tabs { BrowserTab, css, open_tab }
+import ../helpers {
+  add_filter, begin_paste, click_example, open_counts, open_pasted, orders, paste, totals,
+}
 import ../state { Source }
 
 with test_tabs
 
-fn paste(tab: BrowserTab, text: Str) {
-  tab.click("Paste a table")
-  tab.paste("Your table", text)
-}
-
 test "a pasted table replaces the example, and is still there after a reload" {
   tab = open_tab("/")
-  paste(tab, "name\tcity\nann\tOslo\nbo\tRome\n")
+  begin_paste(tab, "name\tcity\nann\tOslo\nbo\tRome\n")
   expect tab.is_visible("Found 2 rows and 2 columns: name, city.")
   tab.click("Use this table")
   expect tab.is_visible("How each report defines it") and tab.value("The figure") == ""
@@ -22,7 +19,7 @@ test "a pasted table replaces the example, and is still there after a reload" {
 
 test "text that isn't a table can't be used, and canceling changes nothing" {
   tab = open_counts()
-  paste(tab, "a,b\n1,2,3")
+  begin_paste(tab, "a,b\n1,2,3")
   expect tab.has_text(css(".found"), "Line 2 has more cells than the header")
   expect tab.is_disabled("Use this table")
   tab.click("Cancel")
@@ -31,7 +28,7 @@ test "text that isn't a table can't be used, and canceling changes nothing" {
 
 test "a fresh export of the same table keeps the definitions" {
   tab = open_counts()
-  paste(tab, "{orders}\nhal,paid,eu,2026-01-09,2026-01-09,1,1")
+  begin_paste(tab, "{orders}\nhal,paid,eu,2026-01-09,2026-01-09,1,1")
   expect tab.is_checked("Keep the two definitions")
   tab.click("Use this table")
   expect totals(tab) == "4 +1 5" and tab.value("Report B") == "Sales"
@@ -39,9 +36,7 @@ test "a fresh export of the same table keeps the definitions" {
 
 test "a table that lacks a column can keep the other clauses" {
   tab = open_counts()
-  paste(tab, orders.replace("region", "area"))
-  tab.click("Keep the clauses that fit this table's columns")
-  tab.click("Use this table")
+  paste(tab, orders.replace("region", "area"), "Keep the clauses that fit this table's columns")
   expect totals(tab) == "3 +4 7"
 }
 
@@ -60,8 +55,7 @@ test "a file can be dropped in, unless it isn't text" {
 test "an example replaces a pasted table only after asking" {
   tab = open_counts()
   for (answer, expected) in [("Cancel", "3 +2 5"), ("Open the example", "74 +31 105")] {
-    tab.click("Examples")
-    tab.click("Active customers")
+    click_example(tab, "Active customers")
     tab.click(answer)
     expect totals(tab) == expected
   }
@@ -71,20 +65,16 @@ test "a table can be used even if the browser has no room to keep it" {
   tab = open_tab("/")
   tab.set_storage_full(true)
   paste(tab, orders)
-  tab.click("Use this table")
   tab.type("Report B: Way of counting", "Count different values")
   expect totals(tab) == "9 −2 7"
   expect tab.has_text(css(".hint"), "no room to keep the table")
 }
 
 test "a fresh export keeps the names and date columns, though there's no filter yet" {
-  tab = open_tab("/")
-  paste(tab, orders)
-  tab.click("Use this table")
+  tab = open_pasted(orders)
   tab.type("Report A", "Finance")
   tab.type("Finance: Date column", "paid")
   paste(tab, orders)
-  tab.click("Use this table")
   expect tab.value("Report A") == "Finance" and tab.value("Finance: Date column") == "paid"
 }
 
@@ -94,10 +84,7 @@ fn make(edit_made: Edit, tab: BrowserTab) {
   match edit_made {
     :figure => tab.type("The figure", "Buyers")
     :name => tab.type("Report B", "Growth")
-    :filter => {
-      tab.click("Add a filter")
-      tab.click(role(:menuitem, "net"))
-    }
+    :filter => add_filter(tab, "net")
     :date_column => tab.type(css(".side + .side select[aria-label$='Date column']"), "paid_on")
     :counting => tab.type(css(".side + .side select[aria-label$='counting']"), "Add up a column")
   }
@@ -107,19 +94,15 @@ test "nothing that's entered is replaced without a word, over an example or a pa
   set_time_limit(120s)
   table = "ordered_on,paid_on,net\n2026-01-05,2026-01-04,3"
   tab = open_tab("/")
-  if each(false, true) {
-    paste(tab, table)
-    tab.click("Use this table")
-  }
+  if each(false, true) { paste(tab, table) }
 
   tab.click("Definitions")
   make(each(Edit.all), tab)
-  tab.click("Examples")
-  tab.click("Active customers")
+  click_example(tab, "Active customers")
   expect tab.is_visible("Open the example?")
   tab.click("Cancel")
 
-  paste(tab, "other\n1")
+  begin_paste(tab, "other\n1")
   expect tab.has_text(css("dialog"), "will be removed")
   tab.click("Keep the clauses that fit this table's columns")
   expect tab.has_text(css("dialog"), "Those that don't fit will be removed")
@@ -127,21 +110,18 @@ test "nothing that's entered is replaced without a word, over an example or a pa
 
 test "an example that hasn't been touched is replaced with no questions" {
   tab = open_tab("/")
-  paste(tab, orders)
+  begin_paste(tab, orders)
   expect tab.count(css("dialog input[type=checkbox]")) == 0
   expect not tab.has_text(css("dialog"), "will be removed")
 }
 
 test "a fresh export is read with the decimal mark that was chosen for the last one" {
   table = "id;amount\nann;1.200\nbo;5"
-  tab = open_tab("/")
-  paste(tab, table)
-  tab.click("Use this table")
+  tab = open_pasted(table)
   tab.type("Report B: Way of counting", "Add up a column")
   tab.click("The comma is the decimal mark, in numbers such as 1.200")
   expect totals(tab) == "2 +1,203 1,205"
   paste(tab, "{table}\ncy;1")
-  tab.click("Use this table")
   expect totals(tab) == "3 +1,203 1,206"
 }
 
@@ -158,9 +138,7 @@ fn notation_in(tab: BrowserTab) -> List<Bool> {
 test "definitions that are kept read the same rows as they did, however that was settled" {
   set_time_limit(120s)
   table = "{either_way}{each(second_rows)}"
-  tab = open_tab("/")
-  paste(tab, table)
-  tab.click("Use this table")
+  tab = open_pasted(table)
   tab.type("The figure", "Revenue")
   for at in 0..each(0, 1, 2) { tab.click(css(".panel > label:nth-of-type({at + 1})")) }
   settled = notation_in(tab)
@@ -172,22 +150,16 @@ test "definitions that are kept read the same rows as they did, however that was
   }
 
   paste(tab, each(table, either_way))
-  tab.click("Use this table")
   expect notation_in(tab) == settled
 }
 
 test "a guess gives way to a later table's cells, and a choice goes with its definitions" {
-  tab = open_tab("/")
-  paste(tab, either_way)
-  tab.click("Use this table")
+  tab = open_pasted(either_way)
   tab.type("The figure", "Revenue")
   paste(tab, "{either_way}{second_rows[1]}")
-  tab.click("Use this table")
   expect notation_in(tab) == [true, true]
 
   tab.click("The comma is the decimal mark, in numbers such as 1.200")
-  paste(tab, either_way)
-  tab.click("Keep the two definitions")
-  tab.click("Use this table")
+  paste(tab, either_way, "Keep the two definitions")
   expect notation_in(tab) == [false, false]
 }

@@ -1,6 +1,9 @@
 import csv
-import test_tabs { BrowserTab, css }
-import ../helpers { copied_walk, keep_only, open_counts, open_sums, open_with }
+import test_tabs { BrowserTab }
+import ../helpers {
+  click_example, copied_walk, downloaded, equation, hints, keep_only, open_counts, open_sums,
+  open_with, orders, setup_counting, sum_of,
+}
 import ../rules/conditions { Entry }
 import ../rules/counting { Counting }
 import ../rules/pairs { Side }
@@ -10,8 +13,7 @@ with test_tabs
 
 test "the walk is copied as a memo" {
   tab = open_counts()
-  tab.click("Copy the walk as text")
-  expect tab.copied() == """
+  expect copied_walk(tab) == """
     Customers: Finance reports 3, and Sales reports 5.
 
     1. Filter on plan: +1 (1 gained)
@@ -85,8 +87,7 @@ test "the memo says that a step which moves nothing affects a row of another ste
 
 test "the revenue example's memo has what else each difference affects, and no warning" {
   tab = test_tabs.open_tab("/")
-  tab.click("Examples")
-  tab.click("Fourth-quarter revenue")
+  click_example(tab, "Fourth-quarter revenue")
   [_, one, two, three, four, ending] = copied_walk(tab).split_text("\n\n").list() else {
     panic("there's a heading, four steps and an ending")
   }
@@ -101,13 +102,13 @@ test "the revenue example's memo has what else each difference affects, and no w
 }
 
 test "the memo of a sum that skipped a cell ends with the warning" {
-  expect copied_walk(open_sums(helpers.orders.replace("60.5", "6 000"))).ends_with(
+  expect copied_walk(open_sums(orders.replace("60.5", "6 000"))).ends_with(
     "\n\nWarning: 1 cell in net couldn't be read. A row without a number adds nothing to a sum, and fails any comparison."
   )
 }
 
 test "the memo says whose filter is unfinished, and which" {
-  var setup = helpers.setup_counting(Counting {}, Counting {})
+  var setup = setup_counting(Counting {}, Counting {})
   setup.add_filter("gross")
   setup.set_entry(3, :right, Entry { operator: :at_least, number: "5,0" })
   expect copied_walk(open_with(setup)).ends_with(
@@ -127,13 +128,13 @@ test "the memo ends with just the warnings that the page has under its totals" {
 
   // There's no flaw, one of them, or all of them.
   picked = each(-1..=Flaw.all.size)
-  var text: Text = helpers.orders
+  var text: Text = orders
   for at, flaw in Flaw.all {
     if picked == at or picked == Flaw.all.size { text = text.replace(flaw.cell, flaw.spoiled) }
   }
 
-  left = each(Counting {}, Counting { method: :sum, column: "net" })
-  var setup = helpers.setup_counting(left, Counting {}), unfinished = List<Text>()
+  left = each(Counting {}, sum_of("net"))
+  var setup = setup_counting(left, Counting {}), unfinished = List<Text>()
   limits = each([none, none], [some(""), some("5")], [some("5,0"), some("")])
   for side in Side.all {
     number = limits[Int(side)] else continue
@@ -148,7 +149,7 @@ test "the memo ends with just the warnings that the page has under its totals" {
   lines = copied_walk(tab).lines().map(line => Text(line))
   ending = lines[lines.find_where(line => line.starts_with("Warning: ")) else lines.size..]
   expect ending.filter(line => not line.starts_with(" ")).sorted()
-    == tab.texts(css(".hint")).map(hint => "Warning: {hint}").sorted()
+    == hints(tab).map(hint => "Warning: {hint}").sorted()
   expect ending.filter(line => line.starts_with(" ")) == unfinished
 }
 
@@ -166,14 +167,13 @@ test "the definition can be copied once it's agreed" {
     """
 }
 
-// The downloaded file's rows, with bars between their cells.
-fn downloaded(tab: BrowserTab) -> List<Text> {
-  tab.click("Download every row")
-  csv.rows(tab.downloads()[0].text(), ',').map(row => row.join("|"))
+// The download's rows, with bars between their cells.
+fn barred_rows(tab: BrowserTab) -> List<Text> {
+  csv.rows(downloaded(tab), ',').map(row => row.join("|"))
 }
 
 test "the download has every row, with what it adds to each total" {
-  rows = downloaded(open_sums())
+  rows = barred_rows(open_sums())
   expect rows.size == 10
   expect rows[0].starts_with(
     "Row|Adds to Finance|Adds to Sales|Change|In the walk|Overlap|Finance|Sales|customer|"
@@ -190,7 +190,7 @@ test "the download has every row, with what it adds to each total" {
 test "a pasted cell can't run as a formula when the download is opened" {
   var setup = Setup {}
   setup.counting.set(:left, Counting { method: :distinct, column: "name" })
-  expect downloaded(open_with(setup, "name\n=1+1"))[1].ends_with("|'=1+1")
+  expect barred_rows(open_with(setup, "name\n=1+1"))[1].ends_with("|'=1+1")
 }
 
 test "a filter's text is quoted as it was typed, and its case makes no difference" {
@@ -199,7 +199,7 @@ test "a filter's text is quoted as it was typed, and its case makes no differenc
   setup.set_entry(1, :left, Entry { operator: :contains, text: "Οδος" })
   tab = open_with(setup, "street\nΟδος\nx")
   words = "street contains “Οδος”, in any case"
-  expect tab.texts(css(".equation")) == ["1 + 1 = 2"] and tab.is_visible(words)
+  expect equation(tab) == "1 + 1 = 2" and tab.is_visible(words)
   expect copied_walk(tab).contains("Finance: {words}\n")
 
   tab.click("Definitions")

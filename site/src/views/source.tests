@@ -1,7 +1,10 @@
 import json
-import test_tabs { BrowserTab, css }
+import test_tabs { css }
 import time { Date }
-import ../helpers { open_counts, open_with, orders, totals }
+import ../helpers {
+  add_filter, copied_walk, customers, hints, open_counts, open_pasted, open_sums, open_with, orders,
+  setup_counting, sum_of, totals, with_nulls,
+}
 import ../rules/counting { Counting }
 import ../rules/definitions { Period }
 import ../rules/pairs
@@ -26,7 +29,7 @@ test "dates and numbers that could be read two ways are read as the person says"
   var setup = Setup {}
   setup.date_column = pairs.both("paid")
   setup.period.set(:left, Period { to: Date.of(2026, 1, 31) })
-  setup.counting.set(:right, Counting { method: :sum, column: "amount" })
+  setup.counting.set(:right, sum_of("amount"))
   tab = open_with(setup, "paid;amount\n01/02/2026;1.200\n01/03/2026;5\n02/01/2026;5")
   tab.click("Table")
   expect tab.count(css(".panel > label")) == 2
@@ -40,11 +43,10 @@ test "dates and numbers that could be read two ways are read as the person says"
 
 test "cells that couldn't be read are pointed out beside the walk, if a clause uses them" {
   tab = open_with(
-    helpers.setup_counting(Counting {}, Counting {}),
+    setup_counting(Counting {}, Counting {}),
     orders.replace("2026-01-06", "soon").replace("60.5", "n/a"),
   )
-  expect tab.texts(css(".hint"))
-    == ["1 cell in paid couldn't be read. A row without a date is in no period."]
+  expect hints(tab) == ["1 cell in paid couldn't be read. A row without a date is in no period."]
   tab.click("Table")
   expect tab.count(css(".hint")) == 2
 }
@@ -85,7 +87,7 @@ test "trying the other order of day and month loses no clause" {
 }
 
 test "the agreed total doesn't leave out an unread amount without saying so" {
-  tab = helpers.open_sums(orders.replace("60.5", "6 000"))
+  tab = open_sums(orders.replace("60.5", "6 000"))
   tab.click("Agreement")
   tab.click("All from Finance")
   expect tab.texts(css(".agreed-total")) == ["165"]
@@ -93,22 +95,19 @@ test "the agreed total doesn't leave out an unread amount without saying so" {
 }
 
 test "whichever tab is open, a total that skips or rounds cells has one warning of it" {
-  sum_of_net = Counting { method: :sum, column: "net" }
-  setup = each(
-    Setup { counting: pairs.both(sum_of_net) },
-    helpers.setup_counting(sum_of_net, Counting {}),
-  )
+  sum_of_net = sum_of("net")
+  setup = each(Setup { counting: pairs.both(sum_of_net) }, setup_counting(sum_of_net, Counting {}))
   (cell, warning) = each(("n/a", "couldn't be read"), ("0.00001", "were rounded"))
   tab = open_with(setup, orders.replace("60.5", cell))
   for stage in Stage.all {
     tab.click(stage.label)
-    expect tab.texts(css(".hint")).count(hint => hint.contains(warning)) == 1
+    expect hints(tab).count(hint => hint.contains(warning)) == 1
   }
 }
 
 test "a database's NULL is a blank, and the Table tab says how many there were" {
-  setup = Setup { counting: pairs.Pair { left: helpers.customers, right: Counting {} } }
-  tab = open_with(setup, helpers.with_nulls)
+  setup = Setup { counting: pairs.Pair { left: customers, right: Counting {} } }
+  tab = open_with(setup, with_nulls)
   expect totals(tab) == "3 +2 5"
   tab.click("Table")
   expect tab.texts(css(".kinds li")) == ["customer text", "ended dates", "amount numbers"]
@@ -117,8 +116,7 @@ test "a database's NULL is a blank, and the Table tab says how many there were" 
 
   tab.click("Definitions")
   tab.type("Finance: Way of counting", "Add up a column")
-  tab.click("Add a filter")
-  tab.click(test_tabs.role(:menuitem, "ended"))
+  add_filter(tab, "ended")
   tab.type("Sales: Filter on ended", "is blank")
   expect totals(tab) == "12 −8 4"
 }
@@ -129,24 +127,21 @@ test "a column that mixes currencies has a warning on every tab, and in the memo
   cell = each("€5", "$5")
   expected: List<Text> = if cell == "€5" { [unread, mixed] } else { [unread] }
   var setup = Setup {}
-  setup.counting.set(:left, Counting { method: :sum, column: "amount" })
+  setup.counting.set(:left, sum_of("amount"))
   tab = open_with(setup, "id,amount\na,$5\nb,{cell}\nc,6 000\nd,7")
   expect totals(tab) == "17 −13 4"
   for stage in Stage.all {
     tab.click(stage.label)
-    expect tab.texts(css(".hint")) == expected
+    expect hints(tab) == expected
   }
 
   ending = expected.map(warning => "Warning: {warning}").join("\n")
-  expect helpers.copied_walk(tab).ends_with("\n\n{ending}")
+  expect copied_walk(tab).ends_with("\n\n{ending}")
 }
 
 test "amounts from a web page are summed, whichever space is beside their sign" {
   space = each(" ", "\u{a0}", "\u{202f}")
-  tab = test_tabs.open_tab("/")
-  tab.click("Paste a table")
-  tab.paste("Your table", "id;amount\n" + "a;12,50 €\nb;1.200,50 €\nc;1 200,50".replace(" ", space))
-  tab.click("Use this table")
+  tab = open_pasted("id;amount\n" + "a;12,50 €\nb;1.200,50 €\nc;1 200,50".replace(" ", space))
   tab.click("Table")
   expect tab.texts(css(".kinds li")) == ["id text", "amount numbers"]
   tab.click("Definitions")
