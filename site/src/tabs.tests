@@ -132,3 +132,13 @@ test "a tab that had no room for an edit or a paste still follows another tab's 
   first.type(css(".side + .side select[aria-label$='counting']"), "Count different values")
   for tab in [first, second] { expect totals(tab) == "200 +400 600" }
 }
+
+test "Undo doesn't erase what another tab has done since" {
+  tab = open_counts()
+  tab.click("Definitions")
+  tab.click("Remove Filter on plan")
+  other = open_tab("/")
+  other.click("Definitions")
+  other.click("Remove Filter on region")
+  expect totals(tab) == "6 +2 8" and tab.is_disabled("Undo")
+}

@@ -1,9 +1,6 @@
 // Thresholds, from their fields to the walk and the agreement.
 import test_tabs { BrowserTab, css }
-import ./helpers {
-  begin_paste, choose, column, copied_walk, customers, equation, hints, keep_only, open_with, paste,
-  purchases, sum_of, totals,
-}
+import ./helpers { begin_paste, choose, column, copied_walk, customers, equation, hints, keep_only, open_with, paste, purchases, sum_of, totals }
 import ./rules/columns { Notation }
 import ./rules/counting { Counting }
 import ./rules/examples { Example }
@@ -214,19 +211,6 @@ test "a table that lacks a column of one threshold says so, and costs both sides
   tab.click("Keep the clauses that fit this table's columns")
   tab.click("Use this table")
   expect totals(tab) == "6 +2 8"
-}
-
-test "definitions that were saved before or and thresholds open with their order and choices" {
-  tab = open_with(Setup {}, purchases)
-  tab.store(
-    :local,
-    "setup",
-    `{"filters":[{"id":1,"column":"status","entries":{"left":{"operator":"one_of","values":["paid"],"text":"","number":""},"right":{"operator":"anything","values":[],"text":"","number":""},"agreed":"left"}}],"date_column":{"left":"","right":""},"period":{"left":{},"right":{}},"counting":{"left":{"method":"rows","column":""},"right":{"method":"sum","column":"amount"},"agreed":"right"},"order":["counting",{"filter":1}]}`,
-  )
-  tab.reload()
-  expect tab.texts(css(".step .title")) == ["1. Way of counting", "2. Filter on status"]
-  tab.click("Agreement")
-  expect totals(tab) == "6 +784 790" and tab.texts(css(".agreed-total")) == ["780"]
 }
 
 fn with_differences(count: Int) -> Setup {

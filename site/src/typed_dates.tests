@@ -1,8 +1,7 @@
 // Dates that are typed a key at a time, in a field that has the month, the day and then the year.
-import json
 import test_tabs { BrowserTab, css, open_tab }
 import time { Date }
-import ./helpers { equation, hints, open_with, saved_setup, totals }
+import ./helpers { equation, hints, open_counts, open_with, saved_setup, totals }
 import ./rules/conditions { Entry }
 import ./rules/definitions { Period }
 import ./rules/pairs { both }
@@ -166,4 +165,39 @@ test "the click that ends the typing isn't lost, and acts on the new date" {
   tab.pointer_up()
   expect totals(tab) == expected
   expect tab.count(css(".equation")) == Int(button.starts_with("Walk"))
+}
+
+test "a date can be typed a digit at a time, over one that's there" {
+  tab = open_counts()
+  tab.click("Definitions")
+  tab.focus("Sales: Period, first day")
+  for key in ["backspace", "0", "1", "1", "2", "2", "0", "2", "6", "enter"] { tab.press(key) }
+  expect tab.value("Sales: Period, first day") == "2026-01-12" and totals(tab) == "3 0 3"
+}
+
+test "a date that's left half typed says so in words, for as long as it isn't applied" {
+  tab = open_counts()
+  tab.click("Definitions")
+  tab.focus("Sales: Period, first day")
+  tab.press("backspace")
+  tab.click("The figure")
+  tab.click("Dismiss")
+  expect hints(tab) == [
+    "Not applied yet, so 1 January 2026 is still in force. Finish the date or clear all of it, and press Enter.",
+  ]
+  expect totals(tab) == "3 +2 5"
+
+  tab.focus("Sales: Period, first day")
+  for key in ["0", "1"] { tab.press(key) }
+  expect hints(tab).is_empty()
+}
+
+test "a date that's cleared a part at a time opens that end of the period" {
+  tab = open_counts()
+  tab.click("Definitions")
+  tab.focus("Sales: Period, first day")
+  for key in ["backspace", "tab", "backspace", "tab", "backspace"] { tab.press(key) }
+  tab.click("The figure")
+  expect tab.value("Sales: Period, first day") == "" and totals(tab) == "3 +3 6"
+  expect hints(tab).is_empty()
 }

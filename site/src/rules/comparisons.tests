@@ -1,23 +1,19 @@
 // Compares the walk with the slow model in model.tests.
-import csv
 import random
 import time { Date }
 import ./conditions { Entry }
 import ./counting { Counting }
 import ./definitions { Period }
-import ./exports
-import ./figures { Figures }
 import ./ledger
 import ./model { World }
 import ./thresholds { ThresholdEntry }
-import ./wording { Names }
 
-fn World.compared(self, take order: List<Clause> = []) -> Comparison {
-  Comparison(Setup { ..@setup(), order }, @sheet())
+pub fn compared(world: World, take order: List<Clause> = []) -> Comparison {
+  Comparison(Setup { ..world.setup(), order }, world.sheet())
 }
 
 test "the walk runs between the model's totals" (world: World) {
-  walk = world.compared().walk
+  walk = compared(world).walk
   expect walk.start.units == world.total(world.choices(:left)) * 10_000
   expect walk.end.units == world.total(world.choices(:right)) * 10_000
   expect walk.start + walk.steps.sum(step => step.parts.sum(part => part.amount)) == walk.end
@@ -26,7 +22,7 @@ test "the walk runs between the model's totals" (world: World) {
 test "if both sides count alike, the steps hold just what one side lacks" (any_world: World) {
   world = World { ..any_world, counts_alike: true }
   (left, right) = (world.counted(world.choices(:left)), world.counted(world.choices(:right)))
-  parts = world.compared().walk.steps.flat_map(step => step.parts)
+  parts = compared(world).walk.steps.flat_map(step => step.parts)
   for movement in walks.Movement.all {
     expect parts.filter(part => part.kind.movement == movement).sum(part => part.rows)
       == match movement {
@@ -39,12 +35,12 @@ test "if both sides count alike, the steps hold just what one side lacks" (any_w
 
 fn Comparison.clause_of(self, row: Size) -> Clause? { @differences[try @walk.shares[row].step] }
 
-fn ranked(ranks: [u8; 7]) -> List<Clause> {
+pub fn ranked(ranks: [u8; 7]) -> List<Clause> {
   model.clauses.sorted_by(clause => ranks[model.clauses.find(clause) else 0])
 }
 
 test "each thing that's counted has the row that the model picks to stand for it" (world: World) {
-  (runs, expected) = (world.compared().runs, world.carriers())
+  (runs, expected) = (compared(world).runs, world.carriers())
   for side in Side.all {
     expect runs.on(side).carriers.sorted() == expected.on(side).values().sorted()
   }
@@ -55,7 +51,7 @@ test "in any order, a row's step is the last that changes whether it counts" (
   ranks: [u8; 7],
 ) {
   order = ranked(ranks)
-  found = world.compared(order)
+  found = compared(world, order)
   carriers = world.carriers()
   stops = List.filled_by(8, taken => {
     sides = model.clauses.map(clause => Side.all[Int(order[..taken].has(clause))])
@@ -80,8 +76,8 @@ test "in any order, a row's step is the last that changes whether it counts" (
 }
 
 test "a row that isn't marked keeps its step in any order" (world: World, ranks: [u8; 7]) {
-  usual = world.compared()
-  shuffled = world.compared(ranked(ranks))
+  usual = compared(world)
+  shuffled = compared(world, ranked(ranks))
   for row, share in usual.walk.shares {
     expect shuffled.walk.shares[row].depends_on_order == share.depends_on_order
     expect shuffled.walk.shares[row].change() == share.change()
@@ -92,7 +88,7 @@ test "a row that isn't marked keeps its step in any order" (world: World, ranks:
 test "a row names the clauses that can change what it adds, and is marked if it moves by several" (
   world: World,
 ) {
-  found = world.compared()
+  found = compared(world)
   carriers = world.carriers()
   mixes = List.filled_by(128, bits => {
     world.added(List.filled_by(7, place => Side.all[(bits >> place) & 1]), carriers)
@@ -114,7 +110,7 @@ test "a row names the clauses that can change what it adds, and is marked if it 
 }
 
 test "a row is said to be left out by just the clauses that refuse it" (world: World, side: Side) {
-  found = world.compared()
+  found = compared(world)
   for at, row in world.rows {
     refusals = world.refusals(row, world.choices(side))
     match ledger.standing(found, at, side) {
@@ -129,7 +125,7 @@ test "a row is said to be left out by just the clauses that refuse it" (world: W
 }
 
 test "the list of rows shows a row under one step at most" (world: World) {
-  found = world.compared()
+  found = compared(world)
   outcomes = List.filled_by(world.rows.size, row => ledger.outcome(found, row))
   listed = found.differences.map(clause => ledger.select(found, outcomes, :step(clause)))
   expect listed.flat_map(rows => rows).sorted() == ledger.select(found, outcomes, :moved)
@@ -139,133 +135,6 @@ test "the list of rows shows a row under one step at most" (world: World) {
 
   expect ledger.select(found, outcomes, :order_dependent).size
     == found.walk.shares.count(share => share.depends_on_order)
-}
-
-fn whole(cell: Str) -> Int { cell.to_int() else panic("the model's amounts are whole") }
-
-test "the download has the measure of just the rows that a threshold leaves out" (
-  world: World,
-  side: Side,
-) {
-  lines =
-    csv.rows(exports.rows_file(world.compared(), world.setup(), Names {}, world.sheet()), ',')[1..]
-  for at, row in world.rows {
-    said = lines[at][6 + Int(side)].strip_prefix("Left out by threshold: ")
-    expect (said is not none) == world.refusals(row, world.choices(side)).has(:threshold)
-    reason = (said else continue).cut('.').0.replace("−", "-")
-    measure = world.measure(row, world.choices(side))
-    expect reason.words().list().filter_map(word => word.to_int()).first() == measure
-    expect reason.contains("no group") == (measure is none)
-  }
-}
-
-test "the downloaded rows add up to the equation that's printed" (world: World) {
-  found = world.compared()
-  lines = csv.rows(exports.rows_file(found, world.setup(), Names {}, world.sheet()), ',')[1..]
-  var equation = "{lines.sum(line => whole(line[1]))}"
-  for step in 1..=found.differences.size {
-    change = lines.filter(line => line[4].starts_with("Step {step}:")).sum(line => whole(line[3]))
-    equation.add(" {if change < 0 { "-" } else { "+" }} {change.abs()}")
-  }
-
-  equation.add(" = {lines.sum(line => whole(line[2]))}")
-  expect exports.equation(Figures(found.walk, :exact, 0)).replace("−", "-") == equation
-}
-
-// Every row's account in the download, with the cells of a row in place of its number.
-fn World.accounts(self) -> List<Text> {
-  file = exports.rows_file(@compared(), @setup(), Names {}, @sheet())
-  lines = csv.rows(file, ',')[1..]
-  accounts = lines.map(line => line[1..].map(cell => {
-    (words, some(number)) = cell.cut_text(" row ") else return cell
-    "{words} {@rows[(number.to_int() else panic("a row has a number")) - 1]}"
-  }))
-
-  accounts.map(account => account.join("|")).sorted()
-}
-
-fn World.memo(self, take order: List<Clause> = []) -> Text {
-  found = @compared(order)
-  outcomes = List.filled_by(@rows.size, row => ledger.outcome(found, row))
-  exports.memo(found, outcomes, @setup(), Names {}, @sheet(), Figures(found.walk, :exact, 0))
-}
-
-// The number of rows that comes before these words. A count of zero has to be left out.
-fn rows_before(words: Str, text: Str) -> Int {
-  (before, some(_)) = text.cut_text(words) else return 0
-  [.., number, _] = before.words().list() else panic("the words come after a count")
-  expect whole(number) > 0
-  whole(number)
-}
-
-test "the memo counts the same shared and canceled rows as the download lists" (
-  world: World,
-  ranks: [u8; 7],
-) {
-  order = ranked(ranks)
-  found = world.compared(order)
-  lines = csv.rows(exports.rows_file(found, world.setup(), Names {}, world.sheet()), ',')[1..]
-  paragraphs = world.memo(order).split_text("\n\n").list()
-  expect paragraphs.size == found.differences.size + 2
-  for step in 1..=found.differences.size {
-    // There are seven steps at most, so each has a digit of its own.
-    affected = lines.filter(line => line[5].contains("{step}"))
-    expect rows_before(" counted at another step", paragraphs[step])
-      == affected.count(line => whole(line[3]) != 0 and not line[4].starts_with("Step {step}:"))
-    expect rows_before(" that cancel", paragraphs[step])
-      == affected.count(line => line[4].starts_with("Cancels out"))
-  }
-
-  expect rows_before(" cancel", paragraphs[paragraphs.size - 1])
-    == lines.count(line => line[4].starts_with("Cancels out"))
-}
-
-type Position = Int where 0 <= it < 7
-
-test "sorting the rows changes nothing but their numbers" (
-  any_world: World,
-  repeated: (Position, Position),
-  seed: u64,
-) {
-  var pasted = copy any_world
-  pasted.rows[repeated.0] = any_world.rows[repeated.1]
-  var sorted = copy pasted, rng = random.new(seed)
-  rng.shuffle(edit sorted.rows)
-
-  expect sorted.compared().walk.steps == pasted.compared().walk.steps
-  expect sorted.memo() == pasted.memo()
-  expect sorted.accounts() == pasted.accounts()
-}
-
-table Blank | text: Str {
-  empty     | ""
-  upper     | "NULL"
-  lower     | "null"
-  escaped   | `\N`
-  padded    | " NULL\u{a0}"
-  quoted    | `"null"`
-}
-
-test "how a blank is written changes nothing that's read, totaled or downloaded" (
-  world: World,
-  blanks: [[Blank; 10]; 7],
-) {
-  separator = each(",", ";", "\t", "|")
-  var text = model.Field.all.map(field => Text(field.name)).join(separator)
-  for at, row in world.rows {
-    // The last of these is past the end of the header, where only a blank is allowed.
-    cells = model.Field.all.map(field => row.cell(field)) + [""]
-    written = List.filled_by(cells.size, place => {
-      if cells[place].is_empty() { Text(blanks[at][place].text) } else { cells[place] }
-    })
-
-    text.add("\n{written.join(separator)}")
-  }
-
-  (setup, sheet) = (world.setup(), Sheet.read(text))
-  expect sheet.columns == world.sheet().columns
-  expect exports.rows_file(Comparison(setup, sheet), setup, Names {}, sheet)
-    == exports.rows_file(world.compared(), setup, Names {}, world.sheet())
 }
 
 fn compared_by(left: Counting, right: Counting) -> Comparison {

@@ -1,9 +1,6 @@
 import test_tabs { BrowserTab, css }
 import time { Date }
-import ../helpers {
-  add_filter, begin_paste, customers, hints, open_counts, open_with, pick, setup_counting, totals,
-  with_nulls,
-}
+import ../helpers { add_filter, customers, hints, open_counts, open_with, pick, setup_counting, totals }
 import ../rules/amounts
 import ../rules/columns { Notation }
 import ../rules/conditions { Entry, Operator }
@@ -108,14 +105,6 @@ test "a removed filter comes back with Undo, and goes again with Redo" {
   expect totals(tab) == "6 0 6"
 }
 
-test "Undo doesn't erase what another tab has done since" {
-  tab = editing(open_counts())
-  tab.click("Remove Filter on plan")
-  other = editing(test_tabs.open_tab("/"))
-  other.click("Remove Filter on region")
-  expect totals(tab) == "6 +2 8" and tab.is_disabled("Undo")
-}
-
 test "copying each clause across closes the gap" {
   tab = editing(open_counts())
   for title in ["Filter on plan", "Filter on region", "Date column", "Way of counting"] {
@@ -125,34 +114,11 @@ test "copying each clause across closes the gap" {
   expect totals(tab) == "3 0 3" and tab.count(css(".differs")) == 0
 }
 
-test "a date can be typed a digit at a time, over one that's there" {
-  tab = editing(open_counts())
-  tab.focus("Sales: Period, first day")
-  for key in ["backspace", "0", "1", "1", "2", "2", "0", "2", "6", "enter"] { tab.press(key) }
-  expect tab.value("Sales: Period, first day") == "2026-01-12" and totals(tab) == "3 0 3"
-}
-
 test "a column's values are offered with their numbers of rows, less those already picked" {
   tab = editing(open_counts())
   tab.click("Sales: Filter on plan, values")
   expect tab.texts(css("[role=option] .value")) == ["paid", "trial"]
   expect tab.texts(css("[role=option] small")) == ["4 rows", "4 rows"]
-}
-
-test "a date that's left half typed says so in words, for as long as it isn't applied" {
-  tab = editing(open_counts())
-  tab.focus("Sales: Period, first day")
-  tab.press("backspace")
-  tab.click("The figure")
-  tab.click("Dismiss")
-  expect hints(tab) == [
-    "Not applied yet, so 1 January 2026 is still in force. Finish the date or clear all of it, and press Enter.",
-  ]
-  expect totals(tab) == "3 +2 5"
-
-  tab.focus("Sales: Period, first day")
-  for key in ["0", "1"] { tab.press(key) }
-  expect hints(tab).is_empty()
 }
 
 test "every field that can be left invalid has words beside it when it is" {
@@ -181,15 +147,6 @@ test "every field that can be left invalid has words beside it when it is" {
   }
 }
 
-test "a date that's cleared a part at a time opens that end of the period" {
-  tab = editing(open_counts())
-  tab.focus("Sales: Period, first day")
-  for key in ["backspace", "tab", "backspace", "tab", "backspace"] { tab.press(key) }
-  tab.click("The figure")
-  expect tab.value("Sales: Period, first day") == "" and totals(tab) == "3 +3 6"
-  expect hints(tab).is_empty()
-}
-
 test "however many values are picked, the others are still offered" {
   states = List.filled_by(52, at => "s{at}")
   picked = each(1, 49, 50, 51)
@@ -200,43 +157,6 @@ test "however many values are picked, the others are still offered" {
   tab.focus("Finance: Filter on state, values")
   tab.press("down")
   expect tab.texts(css("[role=option] .value")) == states[picked..min(52, picked + 50)]
-}
-
-// As it was saved before nulls were blanks, when the table had no column of dates either.
-fn open_saved(take values: List<Text>) -> BrowserTab {
-  var setup = Setup {}
-  setup.add_filter("customer")
-  setup.set_entry(1, :left, Entry { operator: :none_of, values })
-  setup.filters[0].entries.agreed = :left
-  open_with(setup, with_nulls)
-}
-
-test "a saved filter that picked a null has blank picked, once" {
-  values: List<Text> = each(["NULL"], ["null"], [`\N`], ["NULL", "", "null"])
-  tab = open_saved(values)
-  expect totals(tab) == "3 +2 5" and tab.texts(css(".phrase"))[0] == "customer is not blank"
-  tab.click("Definitions")
-  expect tab.has_text(css(".multi-select"), "(blank)")
-  expect not tab.has_text(css(".multi-select"), values[0])
-}
-
-test "a saved choice of side stands unless its filter picked a null, and so has new words" {
-  (value, open) = each(("Null", 0), ("NULL", 1))
-  tab = open_saved([value])
-  tab.click("Agreement")
-  expect tab.count(css(".draft")) == open
-  tab.click("All from Finance")
-  tab.reload()
-  tab.click("Agreement")
-  expect tab.texts(css(".agreed-total")) == [["4", "3"][open]]
-}
-
-test "definitions that were saved with nulls are kept for a fresh export" {
-  tab = open_saved(["NULL"])
-  begin_paste(tab, "{with_nulls}\ncy,NULL,1")
-  expect tab.is_checked("Keep the two definitions")
-  tab.click("Use this table")
-  expect totals(tab) == "4 +2 6"
 }
 
 fn beside_limit(tab: BrowserTab, side: Str) -> List<Text> {

@@ -1,0 +1,57 @@
+// What earlier releases saved still opens.
+import test_tabs { BrowserTab, css }
+import ./helpers { begin_paste, open_with, purchases, totals, with_nulls }
+import ./rules/conditions { Entry }
+import ./rules/setups { Setup }
+
+with test_tabs
+
+// As it was saved before nulls were blanks, when the table had no column of dates either.
+fn open_saved(take values: List<Text>) -> BrowserTab {
+  var setup = Setup {}
+  setup.add_filter("customer")
+  setup.set_entry(1, :left, Entry { operator: :none_of, values })
+  setup.filters[0].entries.agreed = :left
+  open_with(setup, with_nulls)
+}
+
+test "a saved filter that picked a null has blank picked, once" {
+  values: List<Text> = each(["NULL"], ["null"], [`\N`], ["NULL", "", "null"])
+  tab = open_saved(values)
+  expect totals(tab) == "3 +2 5" and tab.texts(css(".phrase"))[0] == "customer is not blank"
+  tab.click("Definitions")
+  expect tab.has_text(css(".multi-select"), "(blank)")
+  expect not tab.has_text(css(".multi-select"), values[0])
+}
+
+test "a saved choice of side stands unless its filter picked a null, and so has new words" {
+  (value, open) = each(("Null", 0), ("NULL", 1))
+  tab = open_saved([value])
+  tab.click("Agreement")
+  expect tab.count(css(".draft")) == open
+  tab.click("All from Finance")
+  tab.reload()
+  tab.click("Agreement")
+  expect tab.texts(css(".agreed-total")) == [["4", "3"][open]]
+}
+
+test "definitions that were saved with nulls are kept for a fresh export" {
+  tab = open_saved(["NULL"])
+  begin_paste(tab, "{with_nulls}\ncy,NULL,1")
+  expect tab.is_checked("Keep the two definitions")
+  tab.click("Use this table")
+  expect totals(tab) == "4 +2 6"
+}
+
+test "definitions that were saved before or and thresholds open with their order and choices" {
+  tab = open_with(Setup {}, purchases)
+  tab.store(
+    :local,
+    "setup",
+    `{"filters":[{"id":1,"column":"status","entries":{"left":{"operator":"one_of","values":["paid"],"text":"","number":""},"right":{"operator":"anything","values":[],"text":"","number":""},"agreed":"left"}}],"date_column":{"left":"","right":""},"period":{"left":{},"right":{}},"counting":{"left":{"method":"rows","column":""},"right":{"method":"sum","column":"amount"},"agreed":"right"},"order":["counting",{"filter":1}]}`,
+  )
+  tab.reload()
+  expect tab.texts(css(".step .title")) == ["1. Way of counting", "2. Filter on status"]
+  tab.click("Agreement")
+  expect totals(tab) == "6 +784 790" and tab.texts(css(".agreed-total")) == ["780"]
+}
