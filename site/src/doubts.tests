@@ -1,6 +1,9 @@
 // Columns whose decimal mark, or order of day and month, isn't settled by their own cells.
+import csv
 import test_tabs { BrowserTab, css, open_tab }
-import ./helpers { click_example, copied_walk, open_pasted, totals }
+import ./helpers {
+  add_filter, click_example, copied_walk, downloaded, equation, hints, open_pasted, totals,
+}
 import ./rules/examples { Example }
 import ./stages { Stage }
 
@@ -70,4 +73,38 @@ test "no example has a warning" {
   tab = open_tab("/")
   click_example(tab, each(Example.all).figure)
   expect_warnings(tab, [])
+}
+
+const bracketed = "id;plan;amt\na;paid;(1,200)\nb;trial;300\nc;paid;n/a"
+const unread = "1 cell in amt couldn't be read. A row without a number adds nothing to a sum, and fails any comparison."
+
+test "unfinished clauses come before a column's warnings on the page, and after them in the copy" {
+  tab = open_pasted(bracketed)
+  tab.type("Report A: Way of counting", "Add up a column")
+  add_filter(tab, "plan")
+  tab.type("Report A: Filter on plan", "contains")
+  tab.click("Add a threshold: Report B")
+
+  doubt = "The decimal mark in amt is in doubt. “(1,200)” was read as −1200."
+  filter = "A filter under Definitions is unfinished, so these totals don't apply it."
+  threshold = "A threshold under Definitions is unfinished, so these totals don't apply it."
+  expect tab.texts(css("main > .hint")) == [unread, doubt]
+  tab.click("Walk")
+  expect equation(tab) == "−900 + 903 = 3" and hints(tab) == [filter, threshold, unread, doubt]
+  expect copied_walk(tab).cut_text("−900 + 903 = 3\n\n").1 == """
+    Warning: {unread}
+    Warning: {doubt}
+    Warning: {filter}
+       Report A: Filter on plan
+    Warning: {threshold}
+       Report B: Threshold
+    """
+  expect csv.rows(downloaded(tab), ',')[1][..4] == ["1", "-1200", "1", "1201"]
+}
+
+test "a column that isn't in use is offered the other mark, and has no warning of doubt" {
+  tab = open_pasted(bracketed)
+  tab.click("Table")
+  expect tab.is_visible("The comma is the decimal mark, in numbers such as (1,200)")
+  expect hints(tab) == [unread]
 }

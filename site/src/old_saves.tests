@@ -1,6 +1,6 @@
 // What earlier releases saved still opens.
-import test_tabs { BrowserTab, css }
-import ./helpers { begin_paste, open_with, purchases, totals, with_nulls }
+import test_tabs { BrowserTab, css, open_tab }
+import ./helpers { begin_paste, equation, open_with, purchases, totals, with_nulls }
 import ./rules/conditions { Entry }
 import ./rules/setups { Setup }
 
@@ -54,4 +54,24 @@ test "definitions that were saved before or and thresholds open with their order
   expect tab.texts(css(".step .title")) == ["1. Way of counting", "2. Filter on status"]
   tab.click("Agreement")
   expect totals(tab) == "6 +784 790" and tab.texts(css(".agreed-total")) == ["780"]
+}
+
+test "a filter that was saved with its or kept apart opens with its place and its choice" {
+  tab = open_tab("/")
+  tab.store(
+    :local,
+    "table",
+    `{"pasted":["id,plan,seats\na,paid,1\na,trial,9\nb,trial,2\nb,paid,3\n,paid,4",{"is_day_first":false,"has_decimal_comma":false}]}`,
+  )
+  tab.store(
+    :local,
+    "setup",
+    `{"filters":[{"id":1,"column":"plan","entries":{"left":{"operator":"one_of","values":["paid"],"text":"","number":""},"right":{"operator":"one_of","values":["paid"],"text":"","number":""},"agreed":"right"},"alternatives":{"left":[],"right":[{"column":"seats","entry":{"operator":"at_least","values":[],"text":"","number":"5"}}]}}],"date_column":{"left":"","right":""},"period":{"left":{},"right":{}},"threshold":{"right":{"column":"id","ignores_case":false,"measure":{"method":"rows","column":""},"bound":"at_least","number":"2"},"agreed":"left"},"counting":{"left":{"method":"rows","column":""},"right":{"method":"rows","column":""}},"order":["threshold",{"filter":1}]}`,
+  )
+  tab.reload()
+  expect equation(tab) == "3 − 2 + 1 = 2"
+  tab.click("Agreement")
+  expect tab.texts(css(".chosen .phrase"))
+    == ["no threshold", "either plan is “paid”, or seats is at least 5"]
+  expect tab.texts(css(".agreed-total")) == ["4"]
 }

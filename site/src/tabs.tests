@@ -1,7 +1,9 @@
 // Several tabs of one browser, which share their definitions and any table that can be saved.
 import json
 import test_tabs { BrowserTab, css, open_tab }
-import ./helpers { add_filter, click_example, hints, open_counts, paste, pick, saved_setup, totals }
+import ./helpers {
+  add_filter, click_example, hints, open_counts, open_pasted, paste, pick, saved_setup, totals,
+}
 import ./rules/columns { Notation }
 import ./rules/setups { Setup }
 import ./state { Source }
@@ -46,6 +48,32 @@ test "a tab whose table was replaced by one that's too large to save says so, an
   open_file(first, table_of("status", 6000))
   first.type("Report B: Way of counting", "Add up a column")
   for tab in [first, second] { expect totals(tab) == "2,000 +17,995,000 17,997,000" }
+}
+
+fn why_no_table(tab: BrowserTab) -> Text { tab.texts(css(".no-table p")).join("") }
+
+test "a tab says that another has forgotten the table, until it's reloaded" {
+  first = open_pasted("id,plan\na,paid")
+  second = open_tab("/")
+  replace_table(second, :forgotten)
+  invitation = "Paste the rows that both were run on, say how each one filters, dates and counts them, and see which difference accounts for what."
+  expect why_no_table(first) == "Another tab has forgotten the table. Paste one to go on."
+  expect why_no_table(second) == invitation
+  first.reload()
+  expect why_no_table(first) == invitation
+}
+
+test "a table that's too large is asked for again after a reload, though nothing was entered" {
+  set_time_limit(2m)
+  [first, second] = [open_tab("/"), open_tab("/")]
+  open_file(second, table_of("plan", 300))
+  expect why_no_table(first)
+    == "Another tab has opened a table that's too large for this browser to keep, so this tab can't show it. Paste that table here to go on."
+  for tab in [first, second] {
+    tab.reload()
+    expect why_no_table(tab)
+      == "This browser couldn't keep your table, but it has your definitions. Paste the table again to go on."
+  }
 }
 
 type Replacement = small | large | example | forgotten

@@ -1,6 +1,9 @@
 // Thresholds, from their fields to the walk and the agreement.
 import test_tabs { BrowserTab, css }
-import ./helpers { begin_paste, choose, column, copied_walk, customers, equation, hints, keep_only, open_with, paste, purchases, sum_of, totals }
+import ./helpers {
+  add_filter, begin_paste, choose, column, copied_walk, customers, equation, hints, keep_only,
+  open_pasted, open_with, paste, pick, purchases, sum_of, totals,
+}
 import ./rules/columns { Notation }
 import ./rules/counting { Counting }
 import ./rules/examples { Example }
@@ -201,6 +204,45 @@ test "a row that stands for a value says so if its own group misses, and another
   tab.type("Show", "Every row")
   expect column(tab, "Sales")[0]
     == "Left out by threshold: its customer has 1 row. Its value is counted through row 2"
+}
+
+// Row 2 has enough seats for an "or" to let it in, and row 5 is in no group.
+const seats = """
+  id,plan,seats
+  a,paid,1
+  a,trial,9
+  b,trial,2
+  b,paid,3
+  ,paid,4
+  """
+
+test "a row that's left out names a filter or the threshold, and an or can save its group" {
+  tab = open_pasted(seats)
+  add_filter(tab, "plan")
+  for side in ["Report A", "Report B"] {
+    tab.type("{side}: Filter on plan", "is one of")
+    pick(tab, "{side}: Filter on plan, values", "paid")
+  }
+
+  tab.click("Or another condition: Report B: Filter on plan")
+  second = "Report B: Filter on plan, condition 2"
+  tab.type("{second}, column", "seats")
+  tab.type(second, "is at least")
+  tab.type("{second}, number", "5")
+  tab.click("Add a threshold: Report B")
+  tab.type("Report B: Threshold, limit", "2")
+
+  tab.click("Walk")
+  tab.type("Show", "Every row")
+  expect equation(tab) == "3 + 1 − 2 = 2"
+  expect tab.texts(css(".verdict"))[0] == "Cancels out: in both totals"
+  expect column(tab, "Report B") == [
+    "Counted",
+    "Counted",
+    "Left out by plan",
+    "Left out by threshold: its id has 1 row",
+    "Left out by threshold: it has no group, since id is blank",
+  ]
 }
 
 test "a table that lacks a column of one threshold says so, and costs both sides theirs" {

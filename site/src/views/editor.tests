@@ -1,6 +1,8 @@
 import test_tabs { BrowserTab, css }
 import time { Date }
-import ../helpers { add_filter, customers, hints, open_counts, open_with, pick, setup_counting, totals }
+import ../helpers {
+  add_filter, customers, hints, open_counts, open_pasted, open_with, pick, setup_counting, totals,
+}
 import ../rules/amounts
 import ../rules/columns { Notation }
 import ../rules/conditions { Entry, Operator }
@@ -84,6 +86,24 @@ test "the names are used everywhere, and a blank one gets a letter" {
 test "a table with no dates has no period to set" {
   tab = editing(open_with(Setup {}, "name\nann"))
   expect tab.texts(css(".clause h3")) == ["Threshold", "Way of counting"]
+}
+
+test "a measure offers three ways and a count four, and neither a sum if there are no numbers" {
+  has_numbers = each(false, true)
+  tab = open_pasted(if has_numbers { "id,seats\na,1" } else { "id,plan\na,paid" })
+  tab.click("Add a threshold: Report A")
+  (measure, counting) =
+    ("[aria-label='Report A: Threshold, measure']", "[aria-label='Report A: Way of counting']")
+  expect tab.texts(css("{measure} option"))
+    == ["the number of rows", "the number of different values in", "the sum of"]
+  expect tab.texts(css("{counting} option")) == [
+    "Count rows",
+    "Count different values",
+    "Count different values, ignoring case",
+    "Add up a column",
+  ]
+  expect tab.texts(css("{measure} :disabled, {counting} :disabled"))
+    == if has_numbers { [] } else { ["the sum of", "Add up a column"] }
 }
 
 test "if the step whose rows were shown is removed, the other steps' rows are shown" {

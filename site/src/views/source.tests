@@ -41,6 +41,20 @@ test "dates and numbers that could be read two ways are read as the person says"
   expect totals(tab) == "1 +1,209 1,210"
 }
 
+test "a year of two digits is from 1970 to 2069" {
+  tab = open_pasted("born\n3/19/69\n3/19/70\n3/19/99")
+  tab.type("Report A: Period, last day", "1999-12-31")
+  tab.press("enter")
+  expect totals(tab) == "2 +1 3"
+}
+
+test "a date is only read if the time after it has a colon" {
+  (cell, kind) = each(("3.10.2026 10:15", "dates"), ("3.10.2026 10.15", "text"))
+  tab = open_pasted("seen\n{cell}")
+  tab.click("Table")
+  expect tab.texts(css(".kinds li")) == ["seen {kind}"]
+}
+
 test "cells that couldn't be read are pointed out beside the walk, if a clause uses them" {
   tab = open_with(
     setup_counting(Counting {}, Counting {}),
