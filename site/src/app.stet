@@ -2,6 +2,7 @@ import widgets/dialog
 import widgets/menus
 import widgets/tabs
 import widgets/toasts
+import ./kept_table
 import ./rules/examples { Example }
 import ./rules/warnings
 import ./stages { NextButton, Stage }
@@ -70,7 +71,7 @@ view Stages() {
 }
 
 view Notices() {
-  if state.source == :example {
+  if kept_table.source == :example {
     <p class="intro">
       <b>"This is an example, with made-up orders. "</b>
       "To find out why two reports of your own disagree, paste the table that they were run on."
@@ -85,7 +86,7 @@ view Notices() {
     }
   }
   for warning in warnings.on_cells(state.setup, state.sheet) { <Hint>{warning}</Hint> }
-  if state.is_table_unsaved {
+  if kept_table.is_lost_on_reload {
     <Hint>
       "This browser has no room to keep the table, so it will have to be pasted again after a reload."
     </Hint>
@@ -108,7 +109,7 @@ view TopBar() {
 action open_example(example: Example) {
   skip if running
 
-  if state.source is :pasted(_, _) or state.has_own_work {
+  if kept_table.source is :pasted(_, _) or state.has_own_work {
     detail = "What you've pasted or entered will be removed from this browser."
     if not await dialog.confirm("Open the example?", detail, accept: "Open the example") { return }
   }

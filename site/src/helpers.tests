@@ -9,8 +9,8 @@ import ./rules/counting { Counting }
 import ./rules/definitions { Period }
 import ./rules/pairs { Pair, Side, both }
 import ./rules/setups { Setup }
+import ./rules/sources { Source }
 import ./rules/wording { Names }
-import ./state { Source }
 
 pub const orders = """
   customer,plan,region,ordered,paid,gross,net

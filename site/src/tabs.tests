@@ -6,7 +6,7 @@ import ./helpers {
 }
 import ./rules/columns { Notation }
 import ./rules/setups { Setup }
-import ./state { Source }
+import ./rules/sources { Source }
 
 with test_tabs
 

@@ -1,6 +1,7 @@
 // The fields for what one side asks of one column.
 import text_search
 import widgets/combobox { MultiSelect, Option }
+import ../kept_table
 import ../rules/amounts { Amount }
 import ../rules/conditions { Entry, Operand, Operator, suits }
 import ../state
@@ -63,7 +64,7 @@ pub view UnfinishedHint(missing: Operand) {
 }
 
 pub view PointHint(number: Str) {
-  if number.has('.') and state.notation.has_decimal_comma {
+  if number.has('.') and kept_table.notation.has_decimal_comma {
     <Hint>
       "The point is the decimal mark here, so {reading_of(conditions.read_limit(number))}."
     </Hint>

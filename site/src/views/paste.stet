@@ -39,7 +39,7 @@ view PasteForm() {
   var chose_to_keep: Bool? = none
 
   live draft = read_draft(@text)
-  live all_fit = @draft is :ready(sheet) and fitting.fits(state.kept_setup, sheet)
+  live all_fit = @draft is :ready(sheet) and fitting.fits(state.entered_setup, sheet)
   live keeps = state.has_own_work and (@chose_to_keep else @all_fit)
 
   action open_files(files: List<File>) {
@@ -93,7 +93,7 @@ view PasteForm() {
       }
     </p>
     if state.has_own_work and @draft is :ready(sheet) {
-      if warnings.on_lacking(state.kept_setup, sheet) is some(words) {
+      if warnings.on_lacking(state.entered_setup, sheet) is some(words) {
         <p>{words}</p>
       }
       <label>

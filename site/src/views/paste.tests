@@ -3,7 +3,7 @@ import test_tabs { BrowserTab, css, open_tab }
 import ../helpers {
   add_filter, begin_paste, click_example, open_counts, open_pasted, orders, paste, totals,
 }
-import ../state { Source }
+import ../rules/sources { Source }
 
 with test_tabs
 

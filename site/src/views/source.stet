@@ -2,6 +2,7 @@
 import fields
 import extra/data_table
 import widgets/dialog
+import ../kept_table
 import ../rules/columns { Notation }
 import ../rules/warnings
 import ../state
@@ -15,7 +16,7 @@ pub view SourcePanel() {
   <section class="panel">
     <header>
       <h2>"The rows that both reports use"</h2>
-      if state.source != :example {
+      if kept_table.source != :example {
         <button class="ghost" on.click={forget()}>"Forget this table"</button>
       }
     </header>
@@ -51,15 +52,15 @@ action forget() {
 
 // Each choice is offered only if some cell depends on it.
 pub view NotationFields() {
-  live date = state.sheet.ambiguous_date(state.notation.is_day_first)
-  live number = state.sheet.ambiguous_number(state.notation.has_decimal_comma)
+  live date = state.sheet.ambiguous_date(kept_table.notation.is_day_first)
+  live number = state.sheet.ambiguous_number(kept_table.notation.has_decimal_comma)
 
   if @date is some(cell) {
     <label>
       <input
         type="checkbox"
-        checked={state.notation.is_day_first}
-        on.change={state.set_notation(Notation { ..state.notation, is_day_first: checked })}
+        checked={kept_table.notation.is_day_first}
+        on.change={state.set_notation(Notation { ..kept_table.notation, is_day_first: checked })}
       />
       "The day comes before the month, in dates such as {cell}"
     </label>
@@ -68,8 +69,11 @@ pub view NotationFields() {
     <label>
       <input
         type="checkbox"
-        checked={state.notation.has_decimal_comma}
-        on.change={state.set_notation(Notation { ..state.notation, has_decimal_comma: checked })}
+        checked={kept_table.notation.has_decimal_comma}
+        on.change={state.set_notation(Notation {
+          ..kept_table.notation,
+          has_decimal_comma: checked,
+        })}
       />
       "The comma is the decimal mark, in numbers such as {cell}"
     </label>
@@ -103,21 +107,18 @@ view Preview() {
 pub view NoTable() {
   <section class="panel blank no-table">
     <h1>"Why do the two reports disagree?"</h1>
-    if state.is_source_from_other_tab and state.source is :unsaved(_, _) {
-      <p role="status">
-        "Another tab has opened a table that's too large for this browser to keep, so this tab can't show it. Paste that table here to go on."
+    match state.why_no_table {
+      :not_pasted => <p>
+        "Paste the rows that both were run on, say how each one filters, dates and counts them, and see which difference accounts for what."
       </p>
-    } else if state.is_source_from_other_tab
-        and state.source == :missing
-        and not state.has_own_work {
-      <p role="status">"Another tab has forgotten the table. Paste one to go on."</p>
-    } else if state.has_own_work or state.source is :unsaved(_, _) {
-      <p>
+      :not_kept => <p>
         "This browser couldn't keep your table, but it has your definitions. Paste the table again to go on."
       </p>
-    } else {
-      <p>
-        "Paste the rows that both were run on, say how each one filters, dates and counts them, and see which difference accounts for what."
+      :too_large_in_other_tab => <p role="status">
+        "Another tab has opened a table that's too large for this browser to keep, so this tab can't show it. Paste that table here to go on."
+      </p>
+      :forgotten_in_other_tab => <p role="status">
+        "Another tab has forgotten the table. Paste one to go on."
       </p>
     }
     <PasteButton>"Paste your table"</PasteButton>

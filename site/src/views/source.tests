@@ -9,8 +9,8 @@ import ../rules/counting { Counting }
 import ../rules/definitions { Period }
 import ../rules/pairs
 import ../rules/setups { Setup }
+import ../rules/sources { Source }
 import ../stages { Stage }
-import ../state { Source }
 
 with test_tabs
 
