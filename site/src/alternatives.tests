@@ -2,11 +2,11 @@
 import test_tabs { BrowserTab, css }
 import time { Date }
 import ./helpers {
-  begin_paste, choose, column, copied_walk, equation, open_with, paste, pick, totals,
+  begin_paste, choose, column, copied_walk, equation, open_with, paste, pick, set_filter, totals,
 }
 import ./rules/conditions { Entry }
-import ./rules/pairs { Pair, both }
-import ./rules/setups { Alternative, Filter, Setup }
+import ./rules/filters { Alternative, Filter }
+import ./rules/setups { Setup }
 
 with test_tabs
 
@@ -25,20 +25,13 @@ const is_late = Entry { operator: :on_or_after, date: Date.of(2026, 12, 31) }
 
 // Sales has an "or" in each filter, and is otherwise the same as Finance.
 fn open_accounts() -> BrowserTab {
-  var setup = Setup {
-    filters: [
-      Filter { id: 1, column: "ended", entries: both(is_blank) },
-      Filter {
-        id: 2,
-        column: "plan",
-        entries: both(Entry { operator: :one_of, values: ["paid"] }),
-      },
-    ],
-  }
-
-  setup.set_alternatives(1, :right, [Alternative { column: "ended", entry: is_late }])
-  entry = Entry { operator: :at_least, number: "5" }
-  setup.set_alternatives(2, :right, [Alternative { column: "seats", entry }])
+  var setup = Setup { filters: [Filter(1, "ended"), Filter(2, "plan")] }
+  is_paid = Entry { operator: :one_of, values: ["paid"] }
+  is_large = Entry { operator: :at_least, number: "5" }
+  set_filter(edit setup, 1, :left, is_blank)
+  set_filter(edit setup, 1, :right, is_blank, [Alternative { column: "ended", entry: is_late }])
+  set_filter(edit setup, 2, :left, is_paid)
+  set_filter(edit setup, 2, :right, is_paid, [Alternative { column: "seats", entry: is_large }])
   open_with(setup, accounts)
 }
 
@@ -60,12 +53,9 @@ test "a filter with an or is one step, and has one choice" {
 }
 
 test "conditions the other way round are no difference, until an unfinished one is added" {
-  var setup = Setup {
-    filters: [Filter { id: 1, column: "ended", entries: Pair { left: is_blank, right: is_late } }],
-  }
-
-  setup.set_alternatives(1, :left, [Alternative { column: "ended", entry: is_late }])
-  setup.set_alternatives(1, :right, [Alternative { column: "ended", entry: is_blank }])
+  var setup = Setup { filters: [Filter(1, "ended")] }
+  set_filter(edit setup, 1, :left, is_blank, [Alternative { column: "ended", entry: is_late }])
+  set_filter(edit setup, 1, :right, is_late, [Alternative { column: "ended", entry: is_blank }])
   tab = open_with(setup, accounts)
   expect totals(tab) == "5 0 5" and tab.is_visible("The two definitions are the same")
 

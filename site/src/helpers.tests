@@ -7,6 +7,7 @@ import ./rules/columns { Notation }
 import ./rules/conditions { Entry }
 import ./rules/counting { Counting }
 import ./rules/definitions { Period }
+import ./rules/filters { Alternative }
 import ./rules/pairs { Pair, Side, both }
 import ./rules/setups { Setup }
 import ./rules/sources { Source }
@@ -52,6 +53,12 @@ pub const customers = Counting { method: :distinct, column: "customer" }
 
 pub fn sum_of(column: Str) -> Counting { Counting { method: :sum, column } }
 
+// Has one side of a filter ask this of the filter's column, or else any of the others.
+pub fn set_filter(edit setup: Setup, id: Int, side: Side, entry: Entry, ors: [Alternative] = []) {
+  column = setup.filter(id)?.column else panic("there's no such filter")
+  setup.set_alternatives(id, side, [Alternative { column, entry }] + ors)
+}
+
 // Finance keeps rows 1, 2, 4 and 7, which were paid in January on a paid plan. Sales keeps rows 1,
 // 2, 3, 5 and 9, which were ordered in January in the US, and not canceled.
 pub fn setup_counting(take left: Counting, take right: Counting) -> Setup {
@@ -62,17 +69,17 @@ pub fn setup_counting(take left: Counting, take right: Counting) -> Setup {
   }
 
   setup.add_filter("plan")
-  setup.set_entry(1, :left, Entry { operator: :one_of, values: ["paid"] })
-  setup.set_entry(1, :right, Entry { operator: :none_of, values: ["canceled"] })
+  set_filter(edit setup, 1, :left, Entry { operator: :one_of, values: ["paid"] })
+  set_filter(edit setup, 1, :right, Entry { operator: :none_of, values: ["canceled"] })
   setup.add_filter("region")
-  setup.set_entry(2, :right, Entry { operator: :one_of, values: ["us"] })
+  set_filter(edit setup, 2, :right, Entry { operator: :one_of, values: ["us"] })
   setup
 }
 
 // Adds a filter in which one side keeps one value, and the other keeps everything.
 pub fn keep_only(edit setup: Setup, side: Side, column: Str, value: Str) {
   setup.add_filter(column)
-  setup.set_entry(setup.filters.size, side, Entry { operator: :one_of, values: [value] })
+  set_filter(edit setup, setup.filters.size, side, Entry { operator: :one_of, values: [value] })
 }
 
 // One side keeps the paid plans, and the other keeps everything.

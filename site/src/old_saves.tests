@@ -1,18 +1,24 @@
 // What earlier releases saved still opens.
+import json
 import test_tabs { BrowserTab, css, open_tab }
-import ./helpers { begin_paste, equation, open_with, purchases, totals, with_nulls }
-import ./rules/conditions { Entry }
+import ./helpers { begin_paste, choose, equation, open_with, purchases, totals, with_nulls }
 import ./rules/setups { Setup }
 
 with test_tabs
 
 // As it was saved before nulls were blanks, when the table had no column of dates either.
 fn open_saved(take values: List<Text>) -> BrowserTab {
-  var setup = Setup {}
-  setup.add_filter("customer")
-  setup.set_entry(1, :left, Entry { operator: :none_of, values })
-  setup.filters[0].entries.agreed = :left
-  open_with(setup, with_nulls)
+  tab = open_with(Setup {}, with_nulls)
+  tab.store(
+    :local,
+    "setup",
+    json.fill(
+      `{"filters":[{"id":1,"column":"customer","entries":{"left":{"operator":"none_of","values":?},"right":{},"agreed":"left"}}]}`,
+      values,
+    ),
+  )
+  tab.reload()
+  tab
 }
 
 test "a saved filter that picked a null has blank picked, once" {
@@ -74,4 +80,10 @@ test "a filter that was saved with its or kept apart opens with its place and it
   expect tab.texts(css(".chosen .phrase"))
     == ["no threshold", "either plan is “paid”, or seats is at least 5"]
   expect tab.texts(css(".agreed-total")) == ["4"]
+
+  // An edit saves it in today's shape, which opens too.
+  choose(tab, "the row's id has at least 2 rows")
+  tab.reload()
+  tab.click("Agreement")
+  expect totals(tab) == "3 −1 2" and tab.texts(css(".agreed-total")) == ["2"]
 }

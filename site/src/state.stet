@@ -48,7 +48,7 @@ pub live why_no_table: Absence = kept_table.absence(@has_own_work)
 
 // The definitions as they were entered, perhaps for a table that's gone. Undo and the next paste
 // start from these, since they may have clauses that don't fit the sheet.
-pub live entered_setup = @saved_setup.value.with_nulls_as_blank()
+pub live entered_setup = @saved_setup.value
 
 // The clauses that fit the sheet, which are the ones to show, edit and run.
 pub live setup = fitting.fitted(@entered_setup, @sheet)

@@ -1,11 +1,12 @@
 // Dates that are typed a key at a time, in a field that has the month, the day and then the year.
 import test_tabs { BrowserTab, css, open_tab }
 import time { Date }
-import ./helpers { equation, hints, open_counts, open_with, saved_setup, totals }
+import ./helpers { equation, hints, open_counts, open_with, saved_setup, set_filter, totals }
 import ./rules/conditions { Entry }
 import ./rules/definitions { Period }
+import ./rules/filters { Alternative }
 import ./rules/pairs { both }
-import ./rules/setups { Alternative, Setup }
+import ./rules/setups { Setup }
 
 with test_tabs
 
@@ -42,7 +43,7 @@ test "a day that exists is applied, with no such words" {
 test "a day that doesn't exist leaves a filter as it was" {
   var setup = Setup {}
   setup.add_filter("paid")
-  setup.set_entry(1, :left, Entry { operator: :on_or_before, date: Date.of(2026, 12, 31) })
+  set_filter(edit setup, 1, :left, Entry { operator: :on_or_before, date: Date.of(2026, 12, 31) })
   tab = open_with(setup, "paid\n2026-11-02\n2026-11-20\n2026-12-20")
   type_and_leave(tab, "Finance: Filter on paid, date", "11312026")
   expect totals(tab) == "3 0 3"
@@ -63,9 +64,8 @@ fn setup_with(field: Field, date: Date?) -> Setup {
   var setup = Setup { date_column: both("paid") }
   setup.period.set(:right, Period { from: dates[0], to: dates[1] })
   setup.add_filter("paid")
-  setup.set_entry(1, :right, Entry { operator: :on_or_before, date: dates[2] })
-  entry = Entry { operator: :on_or_after, date: dates[3] }
-  setup.set_alternatives(1, :right, [Alternative { column: "paid", entry }])
+  ors = [Alternative { column: "paid", entry: Entry { operator: :on_or_after, date: dates[3] } }]
+  set_filter(edit setup, 1, :right, Entry { operator: :on_or_before, date: dates[2] }, ors)
   setup
 }
 

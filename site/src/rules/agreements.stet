@@ -5,7 +5,7 @@ import ./setups { Clause, Setup }
 
 pub fn choice(setup: Setup, clause: Clause) -> Side? {
   match clause {
-    :filter(id) => (try setup.filter(id)).entries.agreed
+    :filter(id) => (try setup.filter(id)).alternatives.agreed
     :date_column => setup.date_column.agreed
     :period => setup.period.agreed
     :threshold => setup.threshold.agreed
@@ -26,7 +26,7 @@ pub fn choose(edit setup: Setup, clause: Clause, side: Side?) {
   match clause {
     :filter(id) => if setup.filters.find_where(filter => filter.id == id) is some(at) {
       // allow(slow-guard): There are two dozen filters at most.
-      setup.filters[at].entries.agreed = side
+      setup.filters[at].alternatives.agreed = side
     }
     :date_column => setup.date_column.agreed = side
     :period => setup.period.agreed = side

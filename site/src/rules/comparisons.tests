@@ -1,6 +1,7 @@
 // Compares the walk with the slow model in model.tests.
 import random
 import time { Date }
+import ../helpers { set_filter }
 import ./conditions { Entry }
 import ./counting { Counting }
 import ./definitions { Period }
@@ -144,8 +145,8 @@ fn compared_by(left: Counting, right: Counting) -> Comparison {
   var setup = Setup { counting: Pair { left, right } }
   setup.add_filter("plan")
   setup.add_filter("region")
-  setup.set_entry(1, :left, Entry { operator: :one_of, values: ["paid"] })
-  setup.set_entry(2, :left, Entry { operator: :one_of, values: ["us"] })
+  set_filter(edit setup, 1, :left, Entry { operator: :one_of, values: ["paid"] })
+  set_filter(edit setup, 2, :left, Entry { operator: :one_of, values: ["us"] })
   Comparison(setup, sheet)
 }
 
@@ -189,7 +190,7 @@ test "the most filters there can be are walked, and add up" {
   for at in 0..setups.max_filters {
     text.add(",tag{at}")
     setup.add_filter("tag{at}")
-    setup.set_entry(at + 1, Side.all[at % 2], Entry { operator: :none_of, values: ["0"] })
+    set_filter(edit setup, at + 1, Side.all[at % 2], Entry { operator: :none_of, values: ["0"] })
   }
 
   for _ in 0..3000 {
@@ -221,7 +222,7 @@ fn walk_tangled(
     text.add(",tag{at}")
     setup.add_filter("tag{at}")
     for side in Side.all {
-      setup.set_entry(at + 1, side, Entry { operator: :none_of, values: ["{Int(side)}"] })
+      set_filter(edit setup, at + 1, side, Entry { operator: :none_of, values: ["{Int(side)}"] })
     }
   }
 

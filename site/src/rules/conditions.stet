@@ -89,13 +89,6 @@ pub fn Entry.finished(self) -> Condition? {
   }
 }
 
-// An entry that was saved when nulls were read as text may have picked one, which is now a blank.
-pub fn Entry.with_nulls_as_blank(self) -> Entry {
-  if @operator.operand != :values { return self }
-  picked = Set.of(@values.map(value => if columns.is_null(value) { Text("") } else { value }))
-  Entry { ..self, values: picked.keys() }
-}
-
 // Its decimal mark is a point whatever the table's is, so that a saved definition keeps its
 // meaning.
 pub fn read_limit(number: Str) -> Amount? { Amount.read(amounts.with_plain_spaces(number).trim()) }

@@ -1,11 +1,12 @@
 import ./columns { Notation }
-import ./pairs { both }
-import ./setups { Filter }
+import ./filters { Filter }
 
 // The cells that an entry accepts, joined by bars.
 fn accepted(entry: Entry, take cells: List<Text>) -> Text {
   column = Column("c", cells, Notation {})
-  required = Filter { id: 1, column: "c", entries: both(entry) }.requirement(:left)
+  var filter = Filter(1, "c")
+  filter.alternatives.left[0].entry = entry
+  required = filter.requirement(:left)
   var kept = List<Text>()
   for row, cell in column.cells {
     if required.any_of[0].condition.accepts(column, row) { kept.push(cell) }

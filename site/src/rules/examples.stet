@@ -3,8 +3,9 @@ import time { Date }
 import ./conditions { Entry, Operator }
 import ./counting { Counting }
 import ./definitions { Period }
+import ./filters { Alternative, Alternatives, Filter }
 import ./pairs { Pair, both }
-import ./setups { Alternative, Filter, Setup }
+import ./setups { Setup }
 import ./thresholds { ThresholdEntry }
 import ./wording { Names }
 
@@ -81,12 +82,18 @@ pub fn Example.setup(self) -> Setup {
 }
 
 fn filter(id: Int, column: Str, take left: Entry, take right: Entry) -> Filter {
-  Filter { id, column, entries: Pair { left, right } }
+  alternatives: Pair<Alternatives> = Pair {
+    left: [Alternative { column, entry: left }],
+    right: [Alternative { column, entry: right }],
+  }
+
+  Filter { id, column, alternatives }
 }
 
 // Both sides ask the same, but the right has an "or" too.
 fn widened(id: Int, column: Str, entry: Entry, take alternative: Alternative) -> Filter {
-  Filter { id, column, entries: both(entry), alternatives: Pair { left: [], right: [alternative] } }
+  first = Alternative { column, entry }
+  Filter { id, column, alternatives: Pair { left: [first], right: [first, alternative] } }
 }
 
 fn listing(operator: Operator, words: Str) -> Entry {

@@ -2,8 +2,9 @@
 import ./conditions { Entry, suits }
 import ./counting { Counting, Method }
 import ./definitions { Period }
+import ./filters { Alternative }
 import ./pairs { Side, both }
-import ./setups { Alternative, Filter, Setup }
+import ./setups { Setup }
 import ./sheets { Sheet }
 import ./thresholds { ThresholdEntry }
 
@@ -28,9 +29,8 @@ pub fn fitted(take setup: Setup, sheet: Sheet) -> Setup {
 
   for side in Side.all {
     for edit filter in fit.filters {
-      if not can_filter(filter, side, sheet) {
-        filter.entries.set(side, Entry {})
-        filter.set_alternatives(side, [])
+      if not filter.alternatives.on(side).all(alternative => can_ask(alternative, sheet)) {
+        filter.alternatives.set(side, filters.asking_nothing(filter.column))
       }
     }
 
@@ -61,13 +61,8 @@ pub fn lacking(columns: [Text], sheet: Sheet) -> List<Text> {
   Set.of(columns.filter(column => sheet.find(column) is none)).keys()
 }
 
-fn can_filter(filter: Filter, side: Side, sheet: Sheet) -> Bool {
-  can_ask(filter.entries.on(side), filter.column, sheet)
-    and filter.alternatives.on(side).all(other => can_ask(other.entry, other.column, sheet))
-}
-
-fn can_ask(entry: Entry, column: Str, sheet: Sheet) -> Bool {
-  suits(entry.operator.operand, sheet.column(column).kind)
+fn can_ask(alternative: Alternative, sheet: Sheet) -> Bool {
+  suits(alternative.entry.operator.operand, sheet.column(alternative.column).kind)
 }
 
 fn first_date_column(sheet: Sheet) -> Text { sheet.names_of(:date).first() else "" }
@@ -94,7 +89,7 @@ pub fn with_method(counting: Counting, method: Method, sheet: Sheet) -> Counting
 
 // Changes the column, and keeps the operator if it suits. The picked values were the old column's.
 pub fn with_column(alternative: Alternative, column: Str, sheet: Sheet) -> Alternative {
-  var entry = Entry { ..alternative.entry, values: [] }
-  if not can_ask(entry, column, sheet) { entry.operator = :one_of }
-  Alternative { column, entry }
+  var moved = Alternative { column, entry: Entry { ..alternative.entry, values: [] } }
+  if not can_ask(moved, sheet) { moved.entry.operator = :one_of }
+  moved
 }

@@ -1,8 +1,17 @@
 import time { Date }
+import ../helpers { set_filter }
 import ./columns { Notation }
+import ./filters { Filter }
 import ./pairs { Pair }
 
 const text = "id,paid,amount\na,2026-01-05,3"
+
+// The other side asks nothing.
+fn only_asked(id: Int, column: Str, side: Side, entry: Entry) -> Filter {
+  var filter = Filter(id, column)
+  filter.alternatives.set(side, [Alternative { column, entry }])
+  filter
+}
 
 test "clauses that the table can't run are dropped, and the others are kept" {
   january = Period { to: Date.of(2026, 1, 31) }
@@ -17,12 +26,11 @@ test "clauses that the table can't run are dropped, and the others are kept" {
 
   setup.add_filter("gone")
   setup.add_filter("id")
-  setup.set_entry(2, :left, Entry { operator: :at_least, number: "1" })
-  setup.set_entry(2, :right, Entry { operator: :filled })
+  set_filter(edit setup, 2, :left, Entry { operator: :at_least, number: "1" })
+  set_filter(edit setup, 2, :right, Entry { operator: :filled })
 
   fit = fitted(setup, Sheet.read(text))
-  expect fit.filters.map(filter => filter.entries)
-    == [Pair { left: Entry {}, right: Entry { operator: :filled } }]
+  expect fit.filters == [only_asked(2, "id", :right, Entry { operator: :filled })]
   expect fit.period == Pair { left: january, right: Period {} }
   expect fit.counting == Pair { left: setup.counting.left, right: Counting {} }
 }
@@ -31,13 +39,12 @@ test "a filter goes whole with a column of its or, and one side goes if it can't
   column = each("gone", "id")
   var setup = Setup {}
   setup.add_filter("paid")
-  for side in Side.all { setup.set_entry(1, side, Entry { operator: :blank }) }
-  entry = Entry { operator: :at_least, number: "1" }
-  setup.set_alternatives(1, :right, [setups.Alternative { column, entry }])
+  (is_blank, entry) = (Entry { operator: :blank }, Entry { operator: :at_least, number: "1" })
+  set_filter(edit setup, 1, :left, is_blank)
+  set_filter(edit setup, 1, :right, is_blank, [Alternative { column, entry }])
 
-  filters = fitted(setup, Sheet.read(text)).filters
-  entries = Pair { left: Entry { operator: :blank }, right: Entry {} }
-  expect filters == if column == "gone" { [] } else { [Filter { id: 1, column: "paid", entries }] }
+  expect fitted(setup, Sheet.read(text)).filters
+    == if column == "gone" { [] } else { [only_asked(1, "paid", :left, is_blank)] }
 }
 
 test "a threshold that sums a column of text goes, and the other side's stays" {

@@ -4,8 +4,9 @@ import time { Date }
 import ./conditions { Entry, Operator }
 import ./counting { Counting, Method }
 import ./definitions { Period }
+import ./filters { Alternative }
 import ./pairs { Pair, Side }
-import ./setups { Alternative, Clause, Setup }
+import ./setups { Clause, Setup }
 import ./sheets { Sheet }
 import ./thresholds { Bound, ThresholdEntry }
 
@@ -260,13 +261,15 @@ pub fn World.setup(self) -> Setup {
   for side in Side.all {
     choices = @choices(side)
     for filter, ask in choices.asks {
-      if ask is some(asked) {
-        setup.set_entry(filter + 1, side, asked.entry(@field(filter)))
-      }
-
-      setup.set_alternatives(filter + 1, side, choices.ors_in(filter).map(other => {
-        Alternative { column: other.field.name, entry: other.ask.entry(other.field) }
-      }))
+      field = @field(filter)
+      first = Alternative { column: field.name, entry: ask?.entry(field) else Entry {} }
+      setup.set_alternatives(
+        filter + 1,
+        side,
+        [first] + choices.ors_in(filter).map(other => {
+          Alternative { column: other.field.name, entry: other.ask.entry(other.field) }
+        }),
+      )
     }
 
     setup.date_column.set(side, "day{Int(choices.day)}")

@@ -1,8 +1,8 @@
 // The two definitions side by side, clause by clause.
 import json { Json }
-import ./conditions { Entry }
 import ./counting { Counting }
-import ./definitions { Criterion, Definition, Period, Requirement }
+import ./definitions { Definition, Period }
+import ./filters { Alternatives, Filter }
 import ./pairs { Pair, Side, both }
 import ./thresholds { Threshold, ThresholdEntry }
 
@@ -13,49 +13,6 @@ pub const max_filters = 24
 pub const max_steps_with_threshold = 10
 
 pub type Clause = filter(id: Int) | date_column | period | threshold | counting
-
-// A further condition of a filter, which comes after an "or".
-pub data Alternative { column: Text, entry: Entry }
-
-pub data Filter {
-  key id: Int,
-  column: Text,
-  // Each side's first condition. The side that's agreed here is that of the whole filter.
-  entries: Pair<Entry> = both(Entry {}),
-  alternatives: Pair<List<Alternative>> = Pair { left: [], right: [] },
-}
-
-// While any of a side's conditions is unfinished, that side filters nothing.
-pub fn Filter.requirement(self, side: Side) -> Requirement {
-  if @finished(side) is some(required) and not required.allows_anything() { return required }
-  Requirement(@column, :anything)
-}
-
-fn Filter.finished(self, side: Side) -> Requirement? {
-  var required = Requirement(@column, try @entries.on(side).finished())
-  for alternative in @alternatives.on(side) {
-    criterion = Criterion {
-      column: alternative.column,
-      condition: try alternative.entry.finished(),
-    }
-
-    if not required.has(criterion) { required.any_of.push(criterion) }
-  }
-
-  required
-}
-
-pub fn Filter.differs(self) -> Bool { not @requirement(:left).is_same_as(@requirement(:right)) }
-
-pub fn Filter.columns(self) -> List<Text> {
-  [@column] + (@alternatives.left + @alternatives.right).map(alternative => alternative.column)
-}
-
-pub fn Filter.set_alternatives(edit self, side: Side, take alternatives: List<Alternative>) {
-  if @alternatives.on(side) == alternatives { return }
-  @alternatives.set(side, alternatives)
-  @entries.agreed = none
-}
 
 pub type Filters = List<Filter> where it.size <= max_filters and have_own_ids(it)
 
@@ -75,7 +32,7 @@ pub data Setup {
   order: List<Clause> = [],
 }
 
-pub Setup is Json
+pub Setup is Json { is_saved = true }
 
 pub fn Setup.clauses(self) -> List<Clause> {
   @filters.map(filter => Clause.filter(filter.id))
@@ -191,7 +148,6 @@ pub spec fn Setup.is_worded_as(self, other: Setup) -> Bool {
     and (every at, filter in @filters {
       filter.id == other.filters[at].id
         and filter.column == other.filters[at].column
-        and filter.entries.is_worded_as(other.filters[at].entries)
         and filter.alternatives.is_worded_as(other.filters[at].alternatives)
     })
     and @date_column.is_worded_as(other.date_column)
@@ -202,7 +158,9 @@ pub spec fn Setup.is_worded_as(self, other: Setup) -> Bool {
 
 // Nobody is held to a wording that has changed since they agreed.
 pub spec fn Setup.keeps_faith_with(self, earlier: Setup) -> Bool {
-  (every filter in @filters { filter.entries.agreed is none or earlier.filters.has(filter) })
+  (every filter in @filters {
+    filter.alternatives.agreed is none or earlier.filters.has(filter)
+  })
     and (@date_column.agreed is none or @date_column == earlier.date_column)
     and (@period.agreed is none or @period == earlier.period)
     and (@threshold.agreed is none or @threshold == earlier.threshold)
@@ -214,7 +172,7 @@ pub fn Setup.add_filter(edit self, column: Str) {
 
   if @filters.size == max_filters { return }
   id = (@filters.map(filter => filter.id).max() else 0) + 1
-  @filters.push(Filter { id, column })
+  @filters.push(Filter(id, column))
 }
 
 pub fn Setup.remove_filter(edit self, id: Int) {
@@ -224,36 +182,11 @@ pub fn Setup.remove_filter(edit self, id: Int) {
   @order.retain(clause => clause != :filter(id))
 }
 
-pub fn Setup.set_entry(edit self, id: Int, side: Side, take entry: Entry) {
+pub fn Setup.set_alternatives(edit self, id: Int, side: Side, take alternatives: Alternatives) {
   claim @keeps_faith_with(old self)
 
   at = @filters.find_where(filter => filter.id == id) else return
-  @filters[at].entries.set(side, entry)
-}
-
-pub fn Setup.set_alternatives(
-  edit self,
-  id: Int,
-  side: Side,
-  take alternatives: List<Alternative>,
-) {
-  claim @keeps_faith_with(old self)
-
-  at = @filters.find_where(filter => filter.id == id) else return
-  @filters[at].set_alternatives(side, alternatives)
-}
-
-pub fn Setup.with_nulls_as_blank(self) -> Setup {
-  claim result.keeps_faith_with(self)
-
-  var setup = copy self
-  for side in Side.all {
-    for edit filter in setup.filters {
-      filter.entries.set(side, filter.entries.on(side).with_nulls_as_blank())
-    }
-  }
-
-  setup
+  @filters[at].alternatives.set(side, alternatives)
 }
 
 // Gives the other side this side's wording of a clause.
@@ -262,11 +195,7 @@ pub fn Setup.copy_across(edit self, clause: Clause, from: Side) {
 
   to = from.other()
   match clause {
-    :filter(id) => {
-      filter = copy (@filter(id) else return)
-      @set_entry(id, to, filter.entries.on(from))
-      @set_alternatives(id, to, filter.alternatives.on(from))
-    }
+    :filter(id) => @set_alternatives(id, to, (@filter(id) else return).alternatives.on(from))
     :date_column => @date_column.set(to, @date_column.on(from))
     :period => @period.set(to, @period.on(from))
     :threshold => @threshold.set(to, @threshold.on(from))

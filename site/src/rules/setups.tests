@@ -1,12 +1,15 @@
 import time { Date }
+import ../helpers { set_filter }
+import ./conditions { Entry }
+import ./filters { Alternative }
 import ./model { World }
 
 fn with_two_filters() -> Setup {
   var setup = Setup {}
   setup.add_filter("status")
   setup.add_filter("region")
-  setup.set_entry(1, :left, Entry { operator: :filled })
-  setup.set_entry(2, :right, Entry { operator: :one_of })
+  set_filter(edit setup, 1, :left, Entry { operator: :filled })
+  set_filter(edit setup, 2, :right, Entry { operator: :one_of })
   setup.period.set(:right, Period { to: Date.of(2026, 1, 31) })
   setup.counting.set(:left, Counting { method: :distinct, column: "id" })
   setup
@@ -75,9 +78,7 @@ const is_soon = Alternative { column: "ended", entry: Entry { operator: :contain
 const is_large = Alternative { column: "seats", entry: Entry { operator: :at_least, number: "5" } }
 
 fn asking(left: [Alternative], right: [Alternative]) -> Setup {
-  entries = Pair { left: left[0].entry, right: right[0].entry }
-  alternatives: Pair<List<Alternative>> = Pair { left: left[1..], right: right[1..] }
-  Setup { filters: [Filter { id: 1, column: "ended", entries, alternatives }] }
+  Setup { filters: [Filter { id: 1, column: "ended", alternatives: Pair { left, right } }] }
 }
 
 test "the same conditions are no difference when reordered or repeated, but one more is" {

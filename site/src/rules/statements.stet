@@ -2,7 +2,8 @@
 import ./agreements
 import ./counting { Counting }
 import ./definitions { Definition, Period, Requirement }
-import ./setups { Filter, Setup }
+import ./filters { Filter }
+import ./setups { Setup }
 import ./thresholds { Threshold }
 import ./wording { Names }
 

@@ -1,9 +1,9 @@
 import time { Date }
-import ../helpers { customers, setup_counting }
+import ../helpers { customers, setup_counting, set_filter }
 import ./conditions { Entry, Operator }
+import ./filters { Alternative }
 import ./model { Field, Row, World }
 import ./pairs { Side }
-import ./setups { Alternative }
 import ./sheets { Sheet }
 
 const names = Names { figure: "Buyers" }
@@ -44,7 +44,7 @@ test "choosing one side throughout gives that side's total" {
 
 test "rewording a clause reopens it, and no other" {
   var setup = all_from(:left)
-  setup.set_entry(1, :left, Entry { operator: :one_of, values: ["trial"] })
+  set_filter(edit setup, 1, :left, Entry { operator: :one_of, values: ["trial"] })
   expect agreements.open_clauses(setup) == [setups.Clause.filter(1)]
   expect agreements.definition(setup) is none
 }
@@ -88,9 +88,11 @@ test "any text is quoted as it was typed, and the first report's stands if only 
   setup.add_filter("street")
   for side in Side.all {
     entry = Entry { operator, text: typed[Int(side)] }
-    setup.set_entry(1, side, if is_alternative { Entry { operator: :blank } } else { entry })
     if is_alternative {
-      setup.set_alternatives(1, side, [Alternative { column: "street", entry }])
+      ors = [Alternative { column: "street", entry }]
+      set_filter(edit setup, 1, side, Entry { operator: :blank }, ors)
+    } else {
+      set_filter(edit setup, 1, side, entry)
     }
 
     expect between(wording.phrase(setup, :filter(1), side), "“", "”") == typed[Int(side)]

@@ -1,8 +1,9 @@
 // What each filter and period of each side says of each row.
+import ./filters { Filter }
 import ./meanings
 import ./mixes { Dispute, place_in }
 import ./pairs { Pair, Side }
-import ./setups { Clause, Filter, Setup }
+import ./setups { Clause, Setup }
 import ./sheets { Sheet }
 import ./ways { Mix, Place, Way }
 

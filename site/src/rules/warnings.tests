@@ -1,10 +1,11 @@
 import time { Date }
+import ../helpers { set_filter }
 import ./columns { Notation }
 import ./conditions { Entry }
 import ./counting { Counting }
 import ./definitions { Period }
+import ./filters { Alternative }
 import ./pairs { Side }
-import ./setups { Alternative }
 import ./thresholds { ThresholdEntry }
 
 table Currency | sign: Str {
@@ -102,15 +103,12 @@ fn setup_for(use: Use, side: Side) -> Setup {
     :unused => {}
     :filter => for at, (column, entry) in entries {
       setup.add_filter(column)
-      setup.set_entry(at + 1, side, entry)
+      set_filter(edit setup, at + 1, side, entry)
     }
     :alternative => {
       setup.add_filter("id")
-      setup.set_entry(1, side, Entry { operator: :blank })
-      setup.set_alternatives(1, side, entries.map(((column, entry)) => Alternative {
-        column,
-        entry,
-      }))
+      ors = entries.map(((column, entry)) => Alternative { column, entry })
+      set_filter(edit setup, 1, side, Entry { operator: :blank }, ors)
     }
     :measure =>
       setup.threshold.set(side, ThresholdEntry { column: "paid", measure: sum, number: "5" })

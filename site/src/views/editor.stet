@@ -4,9 +4,10 @@ import widgets/menus
 import ../rules/conditions { Entry }
 import ../rules/counting { Counting, Method }
 import ../rules/definitions { Period }
+import ../rules/filters { Alternative, Alternatives, Filter }
 import ../rules/fitting
 import ../rules/pairs { Side }
-import ../rules/setups { Alternative, Clause, Filter }
+import ../rules/setups { Clause }
 import ../rules/wording { Names }
 import ../state
 import ./date_field { DateField }
@@ -114,13 +115,7 @@ view ClauseLine(clause: Clause, fields: view(Side, Text), children: view()) {
 view FilterLine(filter: Filter) {
   <ClauseLine clause={:filter(filter.id)}>
     view fields(side, label) {
-      <FilterFields
-        column={filter.column}
-        entry={filter.entries.on(side)}
-        label={label}
-        on.change={state.change_setup(setup => setup.set_entry(filter.id, side, value))}
-      />
-      <Alternatives filter={filter} side={side} label={label}/>
+      <Conditions filter={filter} side={side} label={label}/>
     }
     <button
       class="ghost icon small"
@@ -132,19 +127,26 @@ view FilterLine(filter: Filter) {
   </ClauseLine>
 }
 
-view Alternatives(filter: Filter, side: Side, label: Str) {
+view Conditions(filter: Filter, side: Side, label: Str) {
   live alternatives = filter.alternatives.on(side)
 
-  fn change(make_change: fn(edit List<Alternative>)) {
-    var next = copy @alternatives
+  fn change(make_change: fn(edit Alternatives)) {
+    var next: Alternatives = copy @alternatives
     make_change(edit next)
     state.change_setup(setup => setup.set_alternatives(filter.id, side, next))
   }
 
+  <FilterFields
+    column={filter.column}
+    entry={@alternatives[0].entry}
+    label={label}
+    on.change={change(all => all[0].entry = value)}
+  />
   for at, alternative in @alternatives key at {
+    if at == 0 { continue }
     <AlternativeFields
       alternative={alternative}
-      label="{label}, condition {at + 2}"
+      label="{label}, condition {at + 1}"
       on.change={change(all => all[at] = value)}
       on.remove={change(all => _ = all.remove(at))}
     />
@@ -159,7 +161,7 @@ view Alternatives(filter: Filter, side: Side, label: Str) {
   >
     <Icon name={icons.plus}/>"Or"
   </button>
-  if filter.entries.on(side).operator == :anything and not @alternatives.is_empty() {
+  if @alternatives[0].entry.operator == :anything and @alternatives.size > 1 {
     <Hint>"Every row passes, since the first condition is “is anything”."</Hint>
   }
 }

@@ -1,7 +1,8 @@
 import test_tabs { BrowserTab, css }
 import time { Date }
 import ../helpers {
-  add_filter, customers, hints, open_counts, open_pasted, open_with, pick, setup_counting, totals,
+  add_filter, customers, hints, open_counts, open_pasted, open_with, pick, set_filter,
+  setup_counting, totals,
 }
 import ../rules/amounts
 import ../rules/columns { Notation }
@@ -146,7 +147,7 @@ test "every field that can be left invalid has words beside it when it is" {
   for (column, operator) in [("gross", Operator.at_least), ("paid", :on_or_after)] {
     setup.add_filter(column)
     entry = Entry { operator, number: "5", date: Date.of(2026, 1, 1) }
-    for side in Side.all { setup.set_entry(setup.filters.size, side, entry) }
+    for side in Side.all { set_filter(edit setup, setup.filters.size, side, entry) }
   }
 
   tab = editing(open_with(setup))
@@ -172,7 +173,7 @@ test "however many values are picked, the others are still offered" {
   picked = each(1, 49, 50, 51)
   var setup = Setup {}
   setup.add_filter("state")
-  setup.set_entry(1, :left, Entry { operator: :one_of, values: states[..picked] })
+  set_filter(edit setup, 1, :left, Entry { operator: :one_of, values: states[..picked] })
   tab = editing(open_with(setup, "state\n{states.join("\n")}"))
   tab.focus("Finance: Filter on state, values")
   tab.press("down")
@@ -186,8 +187,8 @@ fn beside_limit(tab: BrowserTab, side: Str) -> List<Text> {
 test "in a table with decimal commas, a limit with a point says how it was read" {
   var setup = Setup {}
   setup.add_filter("amount")
-  setup.set_entry(1, :left, Entry { operator: :at_least, number: "1.200" })
-  setup.set_entry(1, :right, Entry { operator: :at_least, number: "1200" })
+  set_filter(edit setup, 1, :left, Entry { operator: :at_least, number: "1.200" })
+  set_filter(edit setup, 1, :right, Entry { operator: :at_least, number: "1200" })
   table = "id;amount\na;1.200,00\nb;15,50"
   tab = editing(open_with(setup, table, Notation { has_decimal_comma: true }))
   expect totals(tab) == "2 −1 1"
@@ -206,7 +207,7 @@ test "a limit with a point is explained just where cells have commas, as the num
   operator = each(Operator.all.filter(operator => operator.operand == :number))
   var setup = Setup {}
   setup.add_filter("amount")
-  setup.set_entry(1, :left, Entry { operator })
+  set_filter(edit setup, 1, :left, Entry { operator })
   tab = editing(open_with(setup, "id;amount\na;1", Notation { has_decimal_comma }))
   for number in [
     "1200", "1.200", " -1.234 ", ".5", "1200.", "12345.678", "1.200,50", "1.200.000", "1,5",

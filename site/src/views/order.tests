@@ -2,7 +2,7 @@ import test_tabs { BrowserTab, css }
 import time { Date }
 import ../helpers {
   click_example, copied_walk, customers, downloaded, equation, keep_only, open_counts, open_with,
-  paid_only, sum_of,
+  paid_only, set_filter, sum_of,
 }
 import ../rules/conditions { Entry }
 import ../rules/counting { Counting }
@@ -118,7 +118,7 @@ test "a recounted row that the dates affect too is marked, wherever it's shown" 
 test "a customer who's recounted is marked if each report finds her on a different row" {
   var setup = paid_only(:left, Counting { method: :distinct, column: "id" }, sum_of("seats"))
   setup.add_filter("region")
-  setup.set_entry(2, :right, Entry { operator: :one_of, values: ["us"] })
+  set_filter(edit setup, 2, :right, Entry { operator: :one_of, values: ["us"] })
   tab = open_with(setup, "id,plan,region,seats\nann,trial,us,4\nann,paid,eu,2")
   expect tab.texts(css(".verdict")) == ["Step 3: recounted, depends on order"]
   expect tab.texts(css(".overlap")) == ["Affected by steps 1, 2 and 3"]

@@ -2,7 +2,7 @@ import csv
 import test_tabs { BrowserTab }
 import ../helpers {
   click_example, copied_walk, downloaded, equation, hints, keep_only, open_counts, open_sums,
-  open_with, orders, setup_counting, sum_of,
+  open_with, orders, set_filter, setup_counting, sum_of,
 }
 import ../rules/conditions { Entry }
 import ../rules/counting { Counting }
@@ -110,7 +110,7 @@ test "the memo of a sum that skipped a cell ends with the warning" {
 test "the memo says whose filter is unfinished, and which" {
   var setup = setup_counting(Counting {}, Counting {})
   setup.add_filter("gross")
-  setup.set_entry(3, :right, Entry { operator: :at_least, number: "5,0" })
+  set_filter(edit setup, 3, :right, Entry { operator: :at_least, number: "5,0" })
   expect copied_walk(open_with(setup)).ends_with(
     "\n\nWarning: A filter under Definitions is unfinished, so these totals don't apply it.\n   Sales: Filter on gross"
   )
@@ -139,7 +139,7 @@ test "the memo ends with just the warnings that the page has under its totals" {
   for side in Side.all {
     number = limits[Int(side)] else continue
     setup.add_filter(["gross", "net"][Int(side)])
-    setup.set_entry(setup.filters.size, side, Entry { operator: :at_least, number })
+    set_filter(edit setup, setup.filters.size, side, Entry { operator: :at_least, number })
     if number != "5" {
       unfinished.push(["   Finance: Filter on gross", "   Sales: Filter on net"][Int(side)])
     }
@@ -196,7 +196,7 @@ test "a pasted cell can't run as a formula when the download is opened" {
 test "a filter's text is quoted as it was typed, and its case makes no difference" {
   var setup = Setup {}
   setup.add_filter("street")
-  setup.set_entry(1, :left, Entry { operator: :contains, text: "Οδος" })
+  set_filter(edit setup, 1, :left, Entry { operator: :contains, text: "Οδος" })
   tab = open_with(setup, "street\nΟδος\nx")
   words = "street contains “Οδος”, in any case"
   expect equation(tab) == "1 + 1 = 2" and tab.is_visible(words)
