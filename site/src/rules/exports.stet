@@ -112,7 +112,7 @@ pub fn rows_file(comparison: Comparison, setup: Setup, names: Names, sheet: Shee
   var out = csv.Writer.for_people(',')
   out.write_row(
     ["Row", "Adds to {left}", "Adds to {right}", "Change", "In the walk", "Overlap", left, right]
-      + sheet.columns.map(column => column.name)
+      + sheet.names()
   )
   for row, share in comparison.walk.shares {
     out.write_cell("{row + 1}")

@@ -75,7 +75,7 @@ fn can_count(counting: Counting, sheet: Sheet) -> Bool {
 pub fn columns_for(method: Method, sheet: Sheet) -> List<Text> {
   match method {
     :rows => []
-    :distinct | :distinct_any_case => sheet.columns.map(column => column.name)
+    :distinct | :distinct_any_case => sheet.names()
     :sum => sheet.names_of(:number)
   }
 }

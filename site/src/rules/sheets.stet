@@ -76,6 +76,8 @@ pub fn Sheet.column(self, name: Str) -> read Column {
   @find(name) else panic("the definition wasn't fitted to the sheet")
 }
 
+pub fn Sheet.names(self) -> List<Text> { @columns.map(column => column.name) }
+
 pub fn Sheet.names_of(self, kind: Kind) -> List<Text> {
   @columns.filter_map(column => if column.kind == kind { column.name } else { none })
 }

@@ -25,12 +25,6 @@
 
 .side { display: grid; grid-template-columns: auto minmax(0, 1fr); align-items: start; gap: 0.5rem }
 .side > :global(.side-name) { margin-top: 0.55rem }
-.fields { display: flex; flex-wrap: wrap; align-items: center; gap: 0.4rem }
-.fields > :global(select) { flex: 0 1 auto; width: auto; max-width: 100%; align-self: start }
-.fields > :global(:is(input, .multi-select)) { flex: 1 1 9rem; width: auto; min-width: 0 }
-
-.alternative { flex-basis: 100%; display: grid; grid-template-columns: auto minmax(0, 1fr) auto; align-items: start; gap: 0.4rem; min-width: 0 }
-.alternative > b { margin-top: 0.45rem }
 
 @media (max-width: 56rem) {
   .clause { grid-template-columns: minmax(0, 1fr) }

@@ -1,16 +1,16 @@
 // The two definitions side by side, with a line for each clause.
 import icons { Icon }
 import widgets/menus
-import ../rules/conditions { Entry }
-import ../rules/counting { Counting, Method }
 import ../rules/definitions { Period }
-import ../rules/filters { Alternative, Alternatives, Filter }
-import ../rules/fitting
+import ../rules/filters { Filter }
 import ../rules/pairs { Side }
 import ../rules/setups { Clause }
 import ../rules/wording { Names }
 import ../state
+import ./column_select { ColumnSelect }
+import ./counting_fields { CountingFields }
 import ./date_field { DateField }
+import ./field_row { FieldRow }
 import ./filter_fields { FilterFields }
 import ./hints { Hint }
 import ./sides { SideName }
@@ -44,7 +44,13 @@ pub view EditorPanel() {
         </small>
       </ClauseLine>
       <ClauseLine clause={:counting}>
-        view fields(side, label) { <CountingFields side={side} label={label}/> }
+        view fields(side, label) {
+          <CountingFields
+            way={state.setup.counting.on(side)}
+            label={label}
+            on.change={state.change_setup(setup => setup.counting.set(side, value))}
+          />
+        }
       </ClauseLine>
     </div>
   </section>
@@ -106,7 +112,7 @@ view ClauseLine(clause: Clause, fields: view(Side, Text), children: view()) {
     for side in Side.all {
       <div class="side">
         <SideName side={side} is_brief={true}/>
-        <div class="fields">fields(side, "{state.names.of(side)}: {@title}")</div>
+        <FieldRow>fields(side, "{state.names.of(side)}: {@title}")</FieldRow>
       </div>
     }
   </div>
@@ -115,7 +121,7 @@ view ClauseLine(clause: Clause, fields: view(Side, Text), children: view()) {
 view FilterLine(filter: Filter) {
   <ClauseLine clause={:filter(filter.id)}>
     view fields(side, label) {
-      <Conditions filter={filter} side={side} label={label}/>
+      <FilterFields filter={filter} side={side} label={label}/>
     }
     <button
       class="ghost icon small"
@@ -125,72 +131,6 @@ view FilterLine(filter: Filter) {
       <Icon name={icons.trash_2}/>
     </button>
   </ClauseLine>
-}
-
-view Conditions(filter: Filter, side: Side, label: Str) {
-  live alternatives = filter.alternatives.on(side)
-
-  fn change(make_change: fn(edit Alternatives)) {
-    var next: Alternatives = copy @alternatives
-    make_change(edit next)
-    state.change_setup(setup => setup.set_alternatives(filter.id, side, next))
-  }
-
-  <FilterFields
-    column={filter.column}
-    entry={@alternatives[0].entry}
-    label={label}
-    on.change={change(all => all[0].entry = value)}
-  />
-  for at, alternative in @alternatives key at {
-    if at == 0 { continue }
-    <AlternativeFields
-      alternative={alternative}
-      label="{label}, condition {at + 1}"
-      on.change={change(all => all[at] = value)}
-      on.remove={change(all => _ = all.remove(at))}
-    />
-  }
-  <button
-    class="ghost small"
-    aria-label="Or another condition: {label}"
-    on.click={change(all => all.push(Alternative {
-      column: filter.column,
-      entry: Entry { operator: :one_of },
-    }))}
-  >
-    <Icon name={icons.plus}/>"Or"
-  </button>
-  if @alternatives[0].entry.operator == :anything and @alternatives.size > 1 {
-    <Hint>"Every row passes, since the first condition is “is anything”."</Hint>
-  }
-}
-
-view AlternativeFields(alternative: Alternative, label: Str, on.change: Alternative, on.remove) {
-  <div class="alternative">
-    <b>"or"</b>
-    <div class="fields">
-      <select
-        aria-label="{label}, column"
-        value={alternative.column}
-        on.change={on.change(fitting.with_column(alternative, value, state.sheet))}
-      >
-        for column in state.sheet.columns key column.name {
-          <option value={column.name}>{column.name}</option>
-        }
-      </select>
-      <FilterFields
-        column={alternative.column}
-        entry={alternative.entry}
-        label={label}
-        offers_anything={false}
-        on.change={on.change(Alternative { ..alternative, entry: value })}
-      />
-    </div>
-    <button class="ghost icon small" aria-label="Remove {label}" on.click={on.remove()}>
-      <Icon name={icons.x}/>
-    </button>
-  </div>
 }
 
 view AddFilter() {
@@ -228,13 +168,12 @@ view DateLines() {
   }
   <ClauseLine clause={:date_column}>
     view fields(side, label) {
-      <select
-        aria-label={label}
-        value={state.setup.date_column.on(side)}
+      <ColumnSelect
+        label={label}
+        columns={@columns}
+        chosen={state.setup.date_column.on(side)}
         on.change={state.change_setup(setup => setup.date_column.set(side, value))}
-      >
-        for column in @columns { <option value={column}>{column}</option> }
-      </select>
+      />
     }
   </ClauseLine>
   <ClauseLine clause={:period}>
@@ -260,37 +199,5 @@ view PeriodFields(side: Side, label: Str) {
   />
   if @period.is_backward() {
     <Hint>"This period ends before it begins, so no row is in it."</Hint>
-  }
-}
-
-view CountingFields(side: Side, label: Str) {
-  live way = state.setup.counting.on(side)
-
-  fn change(next: Counting) { state.change_setup(setup => setup.counting.set(side, next)) }
-
-  <select
-    aria-label={label}
-    value={@way.method}
-    on.change={change(fitting.with_method(@way, value, state.sheet))}
-  >
-    for method in Method.all {
-      <option
-        value={method.name}
-        disabled={method == :sum and state.sheet.names_of(:number).is_empty()}
-      >
-        {method.label}
-      </option>
-    }
-  </select>
-  if @way.method != :rows {
-    <select
-      aria-label="{label}, column"
-      value={@way.column}
-      on.change={change(Counting { ..@way, column: value })}
-    >
-      for column in fitting.columns_for(@way.method, state.sheet) {
-        <option value={column}>{column}</option>
-      }
-    </select>
   }
 }

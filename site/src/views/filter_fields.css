@@ -1,1 +1,2 @@
-.value { margin-right: auto; padding-right: 0.75rem }
+.alternative { flex-basis: 100%; display: grid; grid-template-columns: auto minmax(0, 1fr) auto; align-items: start; gap: 0.4rem; min-width: 0 }
+.alternative > b { margin-top: 0.45rem }

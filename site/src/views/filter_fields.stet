@@ -1,124 +1,77 @@
-// The fields for what one side asks of one column.
-import text_search
-import widgets/combobox { MultiSelect, Option }
-import ../kept_table
-import ../rules/amounts { Amount }
-import ../rules/conditions { Entry, Operand, Operator, suits }
+// The fields for one side of a filter: its first condition, and any that come after an "or".
+import icons { Icon }
+import ../rules/conditions { Entry }
+import ../rules/filters { Alternative, Alternatives, Filter }
+import ../rules/fitting
+import ../rules/pairs { Side }
 import ../state
-import ./date_field { DateField }
+import ./column_select { ColumnSelect }
+import ./condition_fields { ConditionFields }
+import ./field_row { FieldRow }
 import ./hints { Hint }
 
-// A column of ids has thousands of values, which are found by typing and not by scrolling.
-const max_options = 50
+pub view FilterFields(filter: Filter, side: Side, label: Str) {
+  live alternatives = filter.alternatives.on(side)
 
-pub view FilterFields(
-  column: Str,
-  entry: Entry,
-  label: Str,
-  offers_anything: Bool = true,
-  on.change: Entry,
-) {
-  kind = state.sheet.find(column)?.kind else return
+  fn change(make_change: fn(edit Alternatives)) {
+    var next: Alternatives = copy @alternatives
+    make_change(edit next)
+    state.change_setup(setup => setup.set_alternatives(filter.id, side, next))
+  }
 
-  <select
-    aria-label={label}
-    value={entry.operator}
-    on.change={on.change(Entry { ..entry, operator: value })}
-  >
-    for operator in Operator.all {
-      if operator == :anything and not offers_anything { continue }
-      if suits(operator.operand, kind) { <option value={operator.name}>{operator.label}</option> }
+  for at, alternative in @alternatives key at {
+    // The first can't be removed, or moved off the filter's column.
+    if at == 0 {
+      <ConditionFields
+        column={alternative.column}
+        entry={alternative.entry}
+        label={label}
+        on.change={change(all => all[at].entry = value)}
+      />
+    } else {
+      <OrFields
+        alternative={alternative}
+        label="{label}, condition {at + 1}"
+        on.change={change(all => all[at] = value)}
+        on.remove={change(all => _ = all.remove(at))}
+      />
     }
-  </select>
-  match entry.operator.operand {
-    :nothing => {}
-    :values => <ValuesField
-      column={column}
-      values={entry.values}
-      label="{label}, values"
-      on.change={on.change(Entry { ..entry, values: value })}
-    />
-    :text => <input
-      aria-label="{label}, text"
-      value={entry.text}
-      on.input={on.change(Entry { ..entry, text: value })}
-    />
-    :number => <input
-      aria-label="{label}, number"
-      inputmode="decimal"
-      value={entry.number}
-      on.input={on.change(Entry { ..entry, number: value })}
-    />
-    :date => <DateField
-      label="{label}, date"
-      date={entry.date}
-      on.change={on.change(Entry { ..entry, date: value })}
-    />
   }
-  if entry.finished() is none { <UnfinishedHint missing={entry.operator.operand}/> }
-  if entry.operator.operand == :number { <PointHint number={entry.number}/> }
-}
-
-pub view UnfinishedHint(missing: Operand) {
-  <Hint>"Not applied yet. {what_is_missing(missing)}"</Hint>
-}
-
-pub view PointHint(number: Str) {
-  if number.has('.') and kept_table.notation.has_decimal_comma {
-    <Hint>
-      "The point is the decimal mark here, so {reading_of(conditions.read_limit(number))}."
-    </Hint>
-  }
-}
-
-// By itself, "read as 1.234" would look like a thousand and more to someone who writes commas.
-fn reading_of(limit: Amount?) -> Text {
-  digits = amounts.show(limit else return "this couldn't be read").replace(",", "")
-  "this was read as {digits}. The table would write that as {digits.replace(".", ",")}"
-}
-
-table what_is_missing(operand: Operand) -> Str {
-  :values => "Pick at least one value."
-  :number => "Enter a number such as 1250.5, with no commas."
-  :date   => "Enter a date."
-  else    => "Enter some text."
-}
-
-view ValuesField(column: Str, values: [Text], label: Str, on.change: List<Text>) {
-  var search = ""
-  live tally = state.sheet.find(column)?.tally() else []
-  live counts = Map.of(@tally, pair => pair)
-  live options = matching(@tally, @search, values)
-
-  <MultiSelect
-    aria-label={label}
-    placeholder={if values.is_empty() { "Pick values" } else { "" }}
-    chosen={values.map(option_for)}
-    options={@options}
-    no_options="No other value matches."
-    on.search={@search = value}
-    on.change={on.change(value.map(option => option.value))}
+  <button
+    class="ghost small"
+    aria-label="Or another condition: {label}"
+    on.click={change(all => all.push(Alternative {
+      column: filter.column,
+      entry: Entry { operator: :one_of },
+    }))}
   >
-    view row(option) {
-      <span class="value">{option.label}</span>
-      <small class="muted">{(@counts.get(option.value) else 0).with_noun("row", "rows")}</small>
-    }
-  </MultiSelect>
-}
-
-// An exact match comes first, so that it can't be crowded out by commoner values that contain it.
-fn matching(tally: [(Text, Int)], search: Str, picked: [Text]) -> List<Option> {
-  var found = tally.map(((value, _)) => option_for(value))
-  found.retain(option => not picked.has(option.value))
-  if not search.is_blank() {
-    found.retain(option => text_search.contains(option.label, search.trim()))
-    found.sort_by(option => option.label.size != search.trim().size)
+    <Icon name={icons.plus}/>"Or"
+  </button>
+  if @alternatives[0].entry.operator == :anything and @alternatives.size > 1 {
+    <Hint>"Every row passes, since the first condition is “is anything”."</Hint>
   }
-
-  found.truncate(max_options)
-  found
 }
 
-fn option_for(value: Text) -> Option {
-  Option { value, label: if value.is_empty() { "(blank)" } else { value } }
+view OrFields(alternative: Alternative, label: Str, on.change: Alternative, on.remove) {
+  <div class="alternative">
+    <b>"or"</b>
+    <FieldRow>
+      <ColumnSelect
+        label="{label}, column"
+        columns={state.sheet.names()}
+        chosen={alternative.column}
+        on.change={on.change(fitting.with_column(alternative, value, state.sheet))}
+      />
+      <ConditionFields
+        column={alternative.column}
+        entry={alternative.entry}
+        label={label}
+        offers_anything={false}
+        on.change={on.change(Alternative { ..alternative, entry: value })}
+      />
+    </FieldRow>
+    <button class="ghost icon small" aria-label="Remove {label}" on.click={on.remove()}>
+      <Icon name={icons.x}/>
+    </button>
+  </div>
 }

@@ -121,7 +121,7 @@ fn describe(draft: Draft) -> Text {
   match draft {
     :refused(problem) => problem.advice()
     :ready(sheet) => {
-      names = sheet.columns.map(column => column.name)
+      names = sheet.names()
       "Found {sheet.row_count.with_noun("row", "rows")} and {names.size.with_noun("column", "columns")}: {names.join(", ")}."
     }
   }

@@ -1,11 +1,12 @@
 // The fields for what one side asks of each group of rows.
 import icons { Icon }
-import ../rules/counting { Counting }
 import ../rules/fitting
 import ../rules/pairs { Side }
 import ../rules/thresholds { Bound, ThresholdEntry }
 import ../state
-import ./filter_fields { PointHint, UnfinishedHint }
+import ./column_select { ColumnSelect }
+import ./condition_fields { PointHint, UnfinishedHint }
+import ./counting_fields { CountingFields }
 
 pub view ThresholdFields(side: Side, label: Str) {
   fn change(next: ThresholdEntry?) { state.change_setup(setup => setup.threshold.set(side, next)) }
@@ -17,7 +18,14 @@ pub view ThresholdFields(side: Side, label: Str) {
         <Icon name={icons.x}/>
       </button>
     </div>
-    <div class="part"><MeasureFields entry={entry} label={label} on.change={change(value)}/></div>
+    <div class="part">
+      <CountingFields
+        way={entry.measure}
+        label={label}
+        is_measure={true}
+        on.change={change(ThresholdEntry { ..entry, measure: value })}
+      />
+    </div>
     <div class="part"><LimitFields entry={entry} label={label} on.change={change(value)}/></div>
   } else {
     <button
@@ -31,15 +39,12 @@ pub view ThresholdFields(side: Side, label: Str) {
 
 view GroupFields(entry: ThresholdEntry, label: Str, on.change: ThresholdEntry) {
   <span>"For each"</span>
-  <select
-    aria-label="{label}, group by"
-    value={entry.column}
+  <ColumnSelect
+    label="{label}, group by"
+    columns={state.sheet.names()}
+    chosen={entry.column}
     on.change={on.change(ThresholdEntry { ..entry, column: value })}
-  >
-    for column in state.sheet.columns key column.name {
-      <option value={column.name}>{column.name}</option>
-    }
-  </select>
+  />
   <label>
     <input
       type="checkbox"
@@ -49,31 +54,6 @@ view GroupFields(entry: ThresholdEntry, label: Str, on.change: ThresholdEntry) {
     />
     "ignoring case"
   </label>
-}
-
-view MeasureFields(entry: ThresholdEntry, label: Str, on.change: ThresholdEntry) {
-  fn change(measure: Counting) { on.change(ThresholdEntry { ..entry, measure }) }
-
-  <select
-    aria-label="{label}, measure"
-    value={entry.measure.method}
-    on.change={change(fitting.with_method(entry.measure, value, state.sheet))}
-  >
-    <option value="rows">"the number of rows"</option>
-    <option value="distinct">"the number of different values in"</option>
-    <option value="sum" disabled={state.sheet.names_of(:number).is_empty()}>"the sum of"</option>
-  </select>
-  if entry.measure.method != :rows {
-    <select
-      aria-label="{label}, column"
-      value={entry.measure.column}
-      on.change={change(Counting { ..entry.measure, column: value })}
-    >
-      for column in fitting.columns_for(entry.measure.method, state.sheet) {
-        <option value={column}>{column}</option>
-      }
-    </select>
-  }
 }
 
 view LimitFields(entry: ThresholdEntry, label: Str, on.change: ThresholdEntry) {

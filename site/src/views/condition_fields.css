@@ -1,0 +1,1 @@
+.value { margin-right: auto; padding-right: 0.75rem }
