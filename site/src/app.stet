@@ -78,14 +78,11 @@ view Notices() {
     </p>
   }
 
-  // The editor says so beside the fields themselves.
-  if stages.current != :definitions {
-    if state.setup.has_unfinished_filter() { <Hint>{warnings.unfinished_filter}</Hint> }
-    if not state.setup.unfinished_thresholds().is_empty() {
-      <Hint>{warnings.unfinished_threshold}</Hint>
-    }
+  for warning in warnings.for_totals(state.setup, state.sheet) key warning.words {
+    // The editor says so beside the fields themselves.
+    if warning.is_of_unfinished() and stages.current == :definitions { continue }
+    <Hint>{warning.words}</Hint>
   }
-  for warning in warnings.on_cells(state.setup, state.sheet) { <Hint>{warning}</Hint> }
   if kept_table.is_lost_on_reload {
     <Hint>
       "This browser has no room to keep the table, so it will have to be pasted again after a reload."

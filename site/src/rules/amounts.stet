@@ -79,6 +79,9 @@ pub fn show(amount: Amount, places: Size = 0) -> Text {
   "{sign}{(units / 10_000).abs().with_commas()}{point}{fraction}"
 }
 
+// Without the commas between thousands, for wherever one could be taken for a decimal mark.
+pub fn show_ungrouped(amount: Amount) -> Text { show(amount).replace(",", "") }
+
 pub fn show_change(amount: Amount, places: Size = 0) -> Text {
   if amount > 0 { "+{show(amount, places)}" } else { show(amount, places) }
 }

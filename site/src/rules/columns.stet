@@ -72,7 +72,9 @@ pub fn Column.new(take name: Text, take cells: List<Text>, notation: Notation) -
   }
 }
 
-// The cells were read by the notation in force, and then by the other.
+// The cells were read by the notation in force, and then by the other. This asks whether a total
+// may be wrong, so an unread cell doesn't count, and one that the other can't read ends the doubt.
+// `Sheet.ambiguous_date` and `Sheet.ambiguous_number` only ask whether to offer the other notation.
 fn row_in_doubt<T: Equal>(cells: [Text], in_force: [T?], otherwise: [T?]) -> Size? {
   proved require cells.size == in_force.size == otherwise.size
 

@@ -67,21 +67,14 @@ pub fn memo(
   lines.join("\n")
 }
 
+// Unfinished clauses come last. Each is named, since the reader can't look under Definitions.
 fn warning_lines(setup: Setup, names: Names, sheet: Sheet) -> List<Text> {
-  var lines = warnings.on_cells(setup, sheet).map(warning => "Warning: {warning}")
-  if setup.has_unfinished_filter() { lines.push("Warning: {warnings.unfinished_filter}") }
-
-  // Whoever gets the memo can't look under Definitions to see which they are.
-  for side in Side.all {
-    for filter in setup.unfinished_filters(side) {
-      lines.push("   {names.of(side)}: {wording.title(setup, :filter(filter.id))}")
+  var lines = List<Text>()
+  for warning in warnings.for_totals(setup, sheet).sorted_by(found => found.is_of_unfinished()) {
+    lines.push("Warning: {warning.words}")
+    for (side, clause) in warning.unfinished {
+      lines.push("   {names.of(side)}: {wording.title(setup, clause)}")
     }
-  }
-
-  unfinished = setup.unfinished_thresholds()
-  if not unfinished.is_empty() { lines.push("Warning: {warnings.unfinished_threshold}") }
-  for side in unfinished {
-    lines.push("   {names.of(side)}: {wording.title(setup, :threshold)}")
   }
 
   lines
@@ -131,4 +124,4 @@ pub fn rows_file(comparison: Comparison, setup: Setup, names: Names, sheet: Shee
   "\u{feff}{out.take_text()}"
 }
 
-fn plain(amount: Amount) -> Text { amounts.show(amount).replace(",", "").replace("−", "-") }
+fn plain(amount: Amount) -> Text { amounts.show_ungrouped(amount).replace("−", "-") }

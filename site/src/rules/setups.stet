@@ -81,16 +81,16 @@ pub fn Setup.differs(self, clause: Clause) -> Bool {
 }
 
 // A filter that's half filled lets through rows that it may be meant to stop.
-pub fn Setup.unfinished_filters(self, side: Side) -> List<Filter> {
-  @filters.filter(filter => filter.finished(side) is none)
+pub fn Setup.unfinished_filters(self) -> List<(Side, Clause)> {
+  Side.all.flat_map(side => {
+    unfinished = @filters.filter(filter => filter.finished(side) is none)
+    unfinished.map(filter => (side, Clause.filter(filter.id)))
+  })
 }
 
-pub fn Setup.has_unfinished_filter(self) -> Bool {
-  Side.all.any(side => not @unfinished_filters(side).is_empty())
-}
-
-pub fn Setup.unfinished_thresholds(self) -> List<Side> {
-  Side.all.filter(side => @threshold.on(side) is some(entry) and entry.finished() is none)
+pub fn Setup.unfinished_thresholds(self) -> List<(Side, Clause)> {
+  sides = Side.all.filter(side => @threshold.on(side) is some(entry) and entry.finished() is none)
+  sides.map(side => (side, Clause.threshold))
 }
 
 pub spec fn Setup.differs_just_in(self, found: [Clause]) -> Bool {

@@ -97,5 +97,6 @@ test "a side keeps everything if one of its conditions is unfinished, or allows 
   left = each([unfinished, is_large], [is_blank, unfinished], [anything, is_large])
   setup = asking(left, [anything])
   expect setup.differences().is_empty()
-  expect setup.has_unfinished_filter() == left.has(unfinished)
+  expect setup.unfinished_filters()
+    == if left.has(unfinished) { [(Side.left, Clause.filter(1))] } else { [] }
 }

@@ -240,14 +240,16 @@ fn Sheet.count_cells(self, is_counted: fn(Str) -> Bool) -> Int {
   @columns.sum(column => column.cells.count(cell => is_counted(cell)))
 }
 
-// A cell that would be another date if the day and the month traded places, if there is one.
+// A cell that the other order of day and month would read differently, which is the page's reason
+// to offer that order. Unlike in columns.row_in_doubt, the cell may be unread now or in a column of
+// text, and no other cell settles the matter, since the guess itself may be what's wrong.
 pub fn Sheet.ambiguous_date(self, is_day_first: Bool) -> Text? {
   @first_cell(cell => {
     dates.parse(cell, not is_day_first) is some(other) and dates.parse(cell, is_day_first) != other
   })
 }
 
-// A cell that would be another number with the other decimal mark, if there is one.
+// The same, for the other decimal mark.
 pub fn Sheet.ambiguous_number(self, has_decimal_comma: Bool) -> Text? {
   @first_cell(cell => {
     amounts.parse(cell, not has_decimal_comma) is some(other)

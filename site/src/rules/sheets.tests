@@ -82,6 +82,12 @@ test "the notation is guessed from the cells that only one notation can read" {
   expect plain.ambiguous_date(false) is none and plain.ambiguous_number(false) is none
 }
 
+test "the other mark is offered for a cell that isn't in doubt, since it's unread or settled" {
+  (cells, offered) = each(("7\n1,5", "1,5"), ("1,200\n12.50", "1,200"))
+  sheet = Sheet.read("net;note\n{cells}")
+  expect sheet.ambiguous_number(false) == offered and sheet.columns[0].doubtful_row is none
+}
+
 test "a column's values are tallied, the commonest first" {
   expect Sheet.read("a\nx\ny\ny").columns[0].tally() == [("y", 2), ("x", 1)]
 }

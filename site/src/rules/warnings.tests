@@ -26,7 +26,7 @@ table Shape | before: Str | after: Str {
 }
 
 fn mixing_in(take cells: List<Text>, notation: Notation = Notation {}) -> List<Text> {
-  on_column(Column("net", cells, notation)).filter(warning => warning.contains(" mixes "))
+  flaws_in(Column("net", cells, notation)).filter(warning => warning.contains(" mixes "))
 }
 
 test "a column of numbers has a warning that names its currencies, if it has two or more" (
@@ -47,7 +47,7 @@ test "numbers that are spaced, in lakhs, in percent or with an exponent are unre
   cell = each("1 200,50", "1,20,000", "5%", "1.5E+06")
   column = Column("net", ["7", cell], Notation { has_decimal_comma: each(false, true) })
   expect column.amount(1) is none
-  expect on_column(column)[0].starts_with("1 cell in net couldn't be read. ")
+  expect flaws_in(column)[0].starts_with("1 cell in net couldn't be read. ")
 }
 
 test "the warning is the same in any order of the rows, and text has none" {
@@ -132,7 +132,8 @@ test "a column in use is warned of just if it's in doubt, in any order of the ro
   rows = List.filled(3, Text("a;7;2026-01-01;1,5;1.5;13/1/2026;1/13/2026"))
     + drawn.map(((number, day)) => "a;{number.cell};{day.cell};1,200;1.200;1/2/2026;1/2/2026")
   [found, reversed] = [rows, rows.reversed()].map(lines => {
-    on_cells(setup_for(use, side), Sheet.read("id;amt;paid;w;x;y;z\n{lines.join("\n")}", notation))
+    sheet = Sheet.read("id;amt;paid;w;x;y;z\n{lines.join("\n")}", notation)
+    for_totals(setup_for(use, side), sheet).map(warning => warning.words)
   }) else panic("there are two orders")
 
   expect reversed == found

@@ -73,7 +73,7 @@ pub view PointHint(number: Str) {
 
 // By itself, "read as 1.234" would look like a thousand and more to someone who writes commas.
 fn reading_of(limit: Amount?) -> Text {
-  digits = amounts.show(limit else return "this couldn't be read").replace(",", "")
+  digits = amounts.show_ungrouped(limit else return "this couldn't be read")
   "this was read as {digits}. The table would write that as {digits.replace(".", ",")}"
 }
 

@@ -93,7 +93,7 @@ view PasteForm() {
       }
     </p>
     if state.has_own_work and @draft is :ready(sheet) {
-      if warnings.on_lacking(state.entered_setup, sheet) is some(words) {
+      if warnings.for_paste(state.entered_setup, sheet) is some(words) {
         <p>{words}</p>
       }
       <label>

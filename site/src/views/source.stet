@@ -11,8 +11,6 @@ import ./hints { Hint }
 import ./paste { PasteButton }
 
 pub view SourcePanel() {
-  live used_columns = state.setup.used_columns()
-
   <section class="panel">
     <header>
       <h2>"The rows that both reports use"</h2>
@@ -31,11 +29,7 @@ pub view SourcePanel() {
       </p>
     }
     <NotationFields/>
-    // Those of the columns in use are under the totals.
-    for column in state.sheet.columns key column.name {
-      if @used_columns.has(column.name) { continue }
-      for warning in warnings.on_column(column) { <Hint>{warning}</Hint> }
-    }
+    for warning in warnings.for_table_tab(state.setup, state.sheet) { <Hint>{warning}</Hint> }
     <Preview/>
   </section>
 }
