@@ -110,17 +110,25 @@ test "a row names the clauses that can change what it adds, and is marked if it 
   }
 }
 
+table clause_for(refusal: verdicts.Refusal) -> Clause {
+  :filter(id) => :filter(id)
+  :period     => :period
+}
+
 test "a row is said to be left out by just the clauses that refuse it" (world: World, side: Side) {
   found = compared(world)
   for at, row in world.rows {
     refusals = world.refusals(row, world.choices(side))
-    match ledger.standing(found, at, side) {
-      :left_out(clauses) => expect clauses == refusals and not refusals.is_empty()
-      :counted_through(other) => {
-        expect not refusals.is_empty()
-        expect world.refusals(world.rows[other], world.choices(side)).is_empty()
-      }
+    standing = ledger.standing(found, at, side)
+    match standing {
+      :left_out(by) => expect by.map(clause_for) == refusals and not refusals.is_empty()
+      :missed(_, _) => expect refusals == [Clause.threshold]
+      :counted_through(_) => expect not refusals.is_empty() and not refusals.has(:threshold)
       else => expect refusals.is_empty()
+    }
+
+    if standing is :counted_through(other) | :missed(_, some(other)) {
+      expect world.refusals(world.rows[other], world.choices(side)).is_empty()
     }
   }
 }

@@ -2,6 +2,8 @@
 import ./comparisons { Comparison }
 import ./pairs { Side }
 import ./setups { Clause }
+import ./thresholds { Miss }
+import ./verdicts { Refusal }
 import ./walks { Kind }
 
 // What one report makes of a row. The other rows named here belong to the same unit.
@@ -10,18 +12,32 @@ pub type Standing =
   | counted_through(row: Size)
   | repeat_of(row: Size)
   | nothing_to_count
-  | left_out(by: List<Clause>)
+  | left_out(by: List<Refusal>)
+  // It passes the filters and the period, but its group misses the threshold. It may still stand
+  // for a value that's counted through a row of another group.
+  | missed(miss: Miss, counted_through: Size?)
 
 pub fn standing(comparison: Comparison, row: Size, side: Side) -> Standing {
   run = comparison.runs.on(side)
-  if adds_to(comparison, row, side) {
-    if run.report.kept[row] { return :counted }
-    return :counted_through(run.report.first_kept_with(row) else panic("its unit is counted"))
+  is_added = adds_to(comparison, row, side)
+  if run.report.kept[row] {
+    if is_added { return :counted }
+    return if run.carrier_of(row) is some(carrier) {
+      :repeat_of(carrier)
+    } else {
+      :nothing_to_count
+    }
   }
 
-  if run.report.misses.has(row) { return :left_out([:threshold]) }
-  if not run.report.kept[row] { return :left_out(comparison.verdicts.refusals(row, side)) }
-  if run.carrier_of(row) is some(carrier) { :repeat_of(carrier) } else { :nothing_to_count }
+  through = if is_added {
+    some(run.report.first_kept_with(row) else panic("its unit is counted"))
+  } else {
+    none
+  }
+
+  if run.report.misses.get(row) is some(miss) { return :missed(miss, through) }
+  if through is some(other) { return :counted_through(other) }
+  :left_out(comparison.verdicts.refusals(row, side))
 }
 
 fn adds_to(comparison: Comparison, row: Size, side: Side) -> Bool {

@@ -3,7 +3,8 @@ import ./comparisons { Comparison }
 import ./ledger { Outcome }
 import ./marks
 import ./pairs { Side }
-import ./setups { Clause, Setup }
+import ./setups { Setup }
+import ./verdicts { Refusal }
 import ./wording
 
 pub const canceling_explained = "Depending on the order, one difference would bring such a row in and another would take it out. It's in both totals or in neither, so no step counts it."
@@ -11,28 +12,27 @@ pub const canceling_explained = "Depending on the order, one difference would br
 pub fn canceled(rows: Int) -> Text { "{rows.with_noun("row cancels", "rows cancel")} out." }
 
 pub fn standing(row: Size, side: Side, comparison: Comparison, setup: Setup) -> Text {
-  found = ledger.standing(comparison, row, side)
-  if comparison.runs.on(side).report.misses.get(row) is some(miss)
-      and setup.applied_threshold(side) is some(threshold) {
-    words = "Left out by threshold: {wording.miss(miss, threshold)}"
-
-    // It may stand for a value that also has a row in another group.
-    :counted_through(other) = found else return words
-    return "{words}. Its value is counted through row {other + 1}"
-  }
-
-  match found {
+  match ledger.standing(comparison, row, side) {
     :counted => "Counted"
     :counted_through(other) => "Counted, through row {other + 1}"
     :repeat_of(other) => "Repeat of row {other + 1}"
     :nothing_to_count => "Nothing to count"
-    :left_out(clauses) =>
-      "Left out by {wording.list(clauses.map(clause => refuser(clause, setup)), "and")}"
+    :left_out(refusals) =>
+      "Left out by {wording.list(refusals.map(refusal => refuser(refusal, setup)), "and")}"
+    :missed(miss, counted_through) => {
+      threshold = setup.applied_threshold(side) else panic("only a threshold can be missed")
+      words = "Left out by threshold: {wording.miss(miss, threshold)}"
+      other = counted_through else return words
+      "{words}. Its value is counted through row {other + 1}"
+    }
   }
 }
 
-fn refuser(clause: Clause, setup: Setup) -> Text {
-  if clause is :filter(id) and setup.filter(id) is some(filter) { filter.column } else { "date" }
+fn refuser(refusal: Refusal, setup: Setup) -> Text {
+  match refusal {
+    :filter(id) => setup.filter(id)?.column else panic("the comparison was made from this setup")
+    :period => "date"
+  }
 }
 
 pub fn outcome(found: Outcome, row: Size, comparison: Comparison) -> Text {

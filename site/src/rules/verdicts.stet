@@ -9,7 +9,7 @@ import ./ways { Mix, Place, Way }
 
 part proofs/verdicts
 
-data FilterVerdict { clause: Clause, place: Place?, keeps: Pair<List<Bool>> }
+data FilterVerdict { id: Int, place: Place?, keeps: Pair<List<Bool>> }
 
 // A date column and a period only judge a row together, so there's a verdict for each pairing.
 data DateVerdict { column_side: Side, period_side: Side, keeps: List<Bool> }
@@ -84,7 +84,7 @@ fn filter_verdict(filter: Filter, sheet: Sheet, differences: [Clause]) -> Filter
   claim result.is_on(filter, sheet, differences)
 
   FilterVerdict {
-    clause: :filter(filter.id),
+    id: filter.id,
     place: place_of(:filter(filter.id), differences),
     keeps: Pair {
       left: filter.requirement(:left).keeps(sheet),
@@ -168,10 +168,16 @@ pub fn Verdicts.add_ways(self, edit found: Set<Way>, row: Size, given: Way) {
   }
 }
 
-// The clauses by which one side leaves this row out.
-pub fn Verdicts.refusals(self, row: Size, side: Side) -> List<Clause> {
-  var found =
-    @filters.filter_map(filter => if filter.keeps.on(side)[row] { none } else { filter.clause })
+// A clause that judges a row by its own cells. A threshold judges its group, and gives a Miss.
+pub type Refusal = filter(id: Int) | period
+
+// The clauses by which one side leaves this row out, before any threshold.
+pub fn Verdicts.refusals(self, row: Size, side: Side) -> List<Refusal> {
+  var found = List<Refusal>()
+  for filter in @filters {
+    if not filter.keeps.on(side)[row] { found.push(:filter(filter.id)) }
+  }
+
   for date in @dates {
     if date.column_side == side and date.period_side == side and not date.keeps[row] {
       found.push(:period)
