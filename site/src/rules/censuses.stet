@@ -40,21 +40,20 @@ pub fn Census.new(setup: Setup, sheet: Sheet, differences: [Clause], verdicts: V
   gauges = Pair { left: gauge_for(setup, :left, sheet), right: gauge_for(setup, :right, sheet) }
   place = place_of(:threshold, differences)
   last = (u32(1) << Place(differences.size)) - 1
-  spec disputed = Dispute { setup, differences, sheet }
   var kept_by_mix = List<List<Bool>>()
   for at in 0..Int(last) + 1 {
     // Each mix so far has just the rows that it keeps.
     invariant kept_by_mix.size == at
-    invariant every done, kept in kept_by_mix { are_kept_in(kept, disputed, Mix(done)) }
+    invariant every done, kept in kept_by_mix { are_kept_in(kept, dispute, Mix(done)) }
 
     mix = Mix(at)
     kept_by_mix.push(
-      kept_in(mix, verdicts, gauges.on(ways.side_taken(mix, place)), proof_only(disputed))
+      kept_in(mix, verdicts, gauges.on(ways.side_taken(mix, place)), proof_only(dispute))
     )
   }
 
   census = Census { last, kept_by_mix }
-  proof every_mix_is_listed(census, disputed)
+  proof every_mix_is_listed(census, dispute)
   census
 }
 

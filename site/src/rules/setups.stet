@@ -6,7 +6,7 @@ import ./filters { Alternatives, Filter }
 import ./pairs { Pair, Side, both }
 import ./thresholds { Threshold, ThresholdEntry }
 
-// A walk gives each difference a bit of an Int, which this leaves room for.
+// A mix is a u32 with a bit for each difference, and these and the four other clauses have to fit.
 pub const max_filters = 24
 
 // With a threshold every mix has to be run, so each further difference doubles the work.
