@@ -32,9 +32,9 @@ fn expect_warnings(tab: BrowserTab, expected: [Text]) {
     expect tab.texts(css("main > .hint")) == expected
   }
 
-  memo = copied_walk(tab)
-  expect memo.lines().count(line => line.starts_with("Warning: ")) == expected.size
-  expect memo.ends_with(expected.map(warning => "Warning: {warning}").join("\n"))
+  copied = copied_walk(tab)
+  expect copied.lines().count(line => line.starts_with("Warning: ")) == expected.size
+  expect copied.ends_with(expected.map(warning => "Warning: {warning}").join("\n"))
 }
 
 test "a decimal mark that another column decided is warned of, and so is one that's chosen" {

@@ -107,10 +107,10 @@ test "where the nearest figures wouldn't add up, the change gives way and the pa
   expect tab.texts(css(".lane-label")) == ["1 gained (+11)"]
   expect note(tab)
     == "Figures are rounded to whole numbers. So that they add up, a last digit is off by one in step 1 and the gap."
-  memo = copied_walk(tab)
-  expect memo.lines()[1] == note(tab).replace(" and the gap", "")
-    and memo.contains("1. Filter on plan: +11 (1 gained)")
-  expect memo.ends_with("\n10 + 11 = 21")
+  copied = copied_walk(tab)
+  expect copied.lines()[1] == note(tab).replace(" and the gap", "")
+    and copied.contains("1. Filter on plan: +11 (1 gained)")
+  expect copied.ends_with("\n10 + 11 = 21")
 }
 
 test "the page says that the gap is off, and the copied walk, which has no gap, doesn't" {
@@ -238,14 +238,14 @@ fn digits(figure: Str) -> Int {
 fn expect_to_add_up(tab: BrowserTab) {
   [start, gap, end] = tab.texts(css(".totals dd")) else panic("there are two totals and a gap")
   expect tab.texts(css(".total .running")) == [start, end]
-  (memo, so_far) = (copied_walk(tab), tab.texts(css(".step .running")))
+  (copied, so_far) = (copied_walk(tab), tab.texts(css(".step .running")))
   var reached = digits(start), written = copy start
   for at, change in tab.texts(css(".step .change")) {
     reached += digits(change)
     expect digits(so_far[at]) == reached
     labels = tab.texts(css(".steps > :nth-child({at + 1}) .lane-label:not(.muted)"))
     expect labels.sum(label => digits((label.cut('(').1 else "").cut(')').0)) == digits(change)
-    expect memo.contains("{tab.texts(css(".step .title"))[at]}: {change} (")
+    expect copied.contains("{tab.texts(css(".step .title"))[at]}: {change} (")
     written.add(
       if change.strip_prefix("−") is some(fall) {
         " − {fall}"
@@ -256,9 +256,9 @@ fn expect_to_add_up(tab: BrowserTab) {
   }
 
   expect reached == digits(end) and digits(start) + digits(gap) == digits(end)
-  expect equation(tab) == "{written} = {end}" and memo.lines().has(equation(tab))
-  expect memo.lines()[0].ends_with(" reports {start}, and Sales reports {end}.")
-  expect memo.lines()[1].cut('.').0 == note(tab).cut('.').0
+  expect equation(tab) == "{written} = {end}" and copied.lines().has(equation(tab))
+  expect copied.lines()[0].ends_with(" reports {start}, and Sales reports {end}.")
+  expect copied.lines()[1].cut('.').0 == note(tab).cut('.').0
 }
 
 test "the figures that are shown add up, and the copied walk has the same ones" {

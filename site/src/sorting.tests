@@ -8,7 +8,7 @@ import ./rules/setups { Setup }
 
 with test_tabs
 
-data Story { totals: Text, bars: List<Text>, notes: List<Text>, memo: Text }
+data Story { totals: Text, bars: List<Text>, notes: List<Text>, copied: Text }
 
 fn story_of(setup: Setup, header: Str, rows: [Text]) -> Story {
   tab = open_with(setup, "{header}\n{rows.join("\n")}")
@@ -16,7 +16,7 @@ fn story_of(setup: Setup, header: Str, rows: [Text]) -> Story {
     totals: totals(tab),
     bars: tab.texts(css(".lane-label")),
     notes: tab.texts(css(".note .link")),
-    memo: copied_walk(tab),
+    copied: copied_walk(tab),
   }
 
   tab.close()
@@ -42,7 +42,7 @@ test "the same difference is blamed in every order of the rows" {
   stories = six_orders("ann,x,paid", "ann,y,trial", "bo,y,trial")
     .map(rows => story_of(setup, "id,email,plan", rows))
   expect stories[0].totals == "1 +1 2"
-  expect stories[0].memo.contains("\n1 + 0 + 1 = 2")
+  expect stories[0].copied.contains("\n1 + 0 + 1 = 2")
   for story in stories { expect story == stories[0] }
 }
 

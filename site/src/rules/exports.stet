@@ -1,4 +1,4 @@
-// What the analyst takes away: the walk as a memo, and every row as a file.
+// What the analyst takes away: the copied walk, and the download of every row.
 import csv
 import ./amounts { Amount }
 import ./comparisons { Comparison }
@@ -23,7 +23,7 @@ pub fn equation(shown: Figures) -> Text {
   "{text} = {shown.show(shown.end)}"
 }
 
-pub fn memo(
+pub fn copied_walk(
   comparison: Comparison,
   outcomes: [Outcome],
   setup: Setup,

@@ -14,7 +14,7 @@ fn nearest(amount: Amount) -> Int {
   (amount.units + if amount < 0 { -5000 } else { 5000 }) / 10_000
 }
 
-test "the memo says that a last digit is off in just the figures of its own that are" (
+test "the copied walk says that a last digit is off in just the figures of its own that are" (
   rows: [(Bool, Bool, Tenths, Tenths?); 6],
 ) {
   lines = rows.map(((is_paid, is_us, net, gross)) => {
@@ -33,7 +33,7 @@ test "the memo says that a last digit is off in just the figures of its own that
   keep_only(edit setup, :right, "us", "true")
   found = Comparison(setup, sheet)
   outcomes = List.filled_by(rows.size, row => ledger.outcome(found, row))
-  text = memo(found, outcomes, setup, Names {}, sheet, Figures(found.walk, :whole, 0))
+  text = copied_walk(found, outcomes, setup, Names {}, sheet, Figures(found.walk, :whole, 0))
 
   // Besides the totals, which are the nearest, its only figures are the changes.
   var off = List<Text>()
@@ -90,10 +90,10 @@ fn World.accounts(self) -> List<Text> {
   accounts.map(account => account.join("|")).sorted()
 }
 
-fn World.memo(self, take order: List<Clause> = []) -> Text {
+fn World.copied_walk(self, take order: List<Clause> = []) -> Text {
   found = compared(self, order)
   outcomes = List.filled_by(@rows.size, row => ledger.outcome(found, row))
-  memo(found, outcomes, @setup(), Names {}, @sheet(), Figures(found.walk, :exact, 0))
+  copied_walk(found, outcomes, @setup(), Names {}, @sheet(), Figures(found.walk, :exact, 0))
 }
 
 // The number of rows that comes before these words. A count of zero has to be left out.
@@ -104,14 +104,14 @@ fn rows_before(words: Str, text: Str) -> Int {
   whole(number)
 }
 
-test "the memo counts the same shared and canceled rows as the download lists" (
+test "the copied walk counts the same shared and canceled rows as the download lists" (
   world: World,
   ranks: [u8; 7],
 ) {
   order = ranked(ranks)
   found = compared(world, order)
   lines = csv.rows(rows_file(found, world.setup(), Names {}, world.sheet()), ',')[1..]
-  paragraphs = world.memo(order).split_text("\n\n").list()
+  paragraphs = world.copied_walk(order).split_text("\n\n").list()
   expect paragraphs.size == found.differences.size + 2
   for step in 1..=found.differences.size {
     // There are seven steps at most, so each has a digit of its own.
@@ -139,7 +139,7 @@ test "sorting the rows changes nothing but their numbers" (
   rng.shuffle(edit sorted.rows)
 
   expect compared(sorted).walk.steps == compared(pasted).walk.steps
-  expect sorted.memo() == pasted.memo()
+  expect sorted.copied_walk() == pasted.copied_walk()
   expect sorted.accounts() == pasted.accounts()
 }
 

@@ -1,5 +1,5 @@
-// The walk's figures as they're shown, on the page and in the memo alike. However they're rounded,
-// they add up from one total to the other.
+// The walk's figures as they're shown, on the page and in the copied walk alike. However they're
+// rounded, they add up from one total to the other.
 import ./charts
 import ./pairs { Side }
 import ./roundings { Figure, Rounding }

@@ -1,7 +1,8 @@
 // One definition run over the sheet, with its total shared out among the rows.
 //
 // A customer with three rows adds 1 to a count of customers, and not a third for each. So one of
-// her rows is her carrier, which stands for her in the walk, and the others add nothing.
+// her rows is her carrier, and the others add nothing. The page and README.md call that the row
+// that stands for her.
 import ./amounts { Amount }
 import ./counting { Unit }
 import ./definitions { Definition }

@@ -1,4 +1,4 @@
-// The ledger in words, for the page, the memo and the download.
+// The ledger in words, for the page, the copied walk and the download.
 import ./comparisons { Comparison }
 import ./ledger { Outcome }
 import ./marks

@@ -11,7 +11,7 @@ import ../rules/setups { Setup }
 
 with test_tabs
 
-test "the walk is copied as a memo" {
+test "the walk is copied as text" {
   tab = open_counts()
   expect copied_walk(tab) == """
     Customers: Finance reports 3, and Sales reports 5.
@@ -40,7 +40,7 @@ test "the walk is copied as a memo" {
     """
 }
 
-test "the memo says which differences affect the rows that cancel out" {
+test "the copied walk says which differences affect the rows that cancel out" {
   var setup = Setup {}
   keep_only(edit setup, :left, "plan", "paid")
   keep_only(edit setup, :right, "region", "us")
@@ -63,7 +63,7 @@ test "the memo says which differences affect the rows that cancel out" {
     """
 }
 
-test "the memo says that a step which moves nothing affects a row of another step" {
+test "the copied walk says that a step which moves nothing affects a row of another step" {
   var setup = Setup {}
   keep_only(edit setup, :right, "plan", "paid")
   keep_only(edit setup, :right, "region", "us")
@@ -85,7 +85,7 @@ test "the memo says that a step which moves nothing affects a row of another ste
     """
 }
 
-test "the revenue example's memo has what else each difference affects, and no warning" {
+test "the revenue example's copied walk has what else each difference affects, and no warning" {
   tab = test_tabs.open_tab("/")
   click_example(tab, "Fourth-quarter revenue")
   [_, one, two, three, four, ending] = copied_walk(tab).split_text("\n\n").list() else {
@@ -101,13 +101,13 @@ test "the revenue example's memo has what else each difference affects, and no w
   expect ending.lines().size == 3 and ending.lines()[2].starts_with("1 row cancels out. ")
 }
 
-test "the memo of a sum that skipped a cell ends with the warning" {
+test "the copied walk of a sum that skipped a cell ends with the warning" {
   expect copied_walk(open_sums(orders.replace("60.5", "6 000"))).ends_with(
     "\n\nWarning: 1 cell in net couldn't be read. A row without a number adds nothing to a sum, and fails any comparison."
   )
 }
 
-test "the memo says whose filter is unfinished, and which" {
+test "the copied walk says whose filter is unfinished, and which" {
   var setup = setup_counting(Counting {}, Counting {})
   setup.add_filter("gross")
   set_filter(edit setup, 3, :right, Entry { operator: :at_least, number: "5,0" })
@@ -123,7 +123,7 @@ table Flaw   | cell: Str    | spoiled: Str {
   unread_too | ",70,"       | ",n/a,"
 }
 
-test "the memo ends with just the warnings that the page has under its totals" {
+test "the copied walk ends with just the warnings that the page has under its totals" {
   set_time_limit(120s)
 
   // There's no flaw, one of them, or all of them.

@@ -135,7 +135,7 @@ test "a database's NULL is a blank, and the Table tab says how many there were" 
   expect totals(tab) == "12 −8 4"
 }
 
-test "a column that mixes currencies has a warning on every tab, and in the memo" {
+test "a column that mixes currencies has a warning on every tab, and in the copied walk" {
   unread = "1 cell in amount couldn't be read. A row without a number adds nothing to a sum, and fails any comparison."
   mixed = "The column amount mixes $ and €. Its numbers are added and compared as they stand."
   cell = each("€5", "$5")

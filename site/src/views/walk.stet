@@ -20,7 +20,7 @@ pub view WalkPanel() {
     <Chart/>
     <div class="sum">
       <p class="equation">{exports.equation(state.figures)}</p>
-      <CopyButton text={memo()}>"Copy the walk as text"</CopyButton>
+      <CopyButton text={copied_walk()}>"Copy the walk as text"</CopyButton>
     </div>
     if state.comparison.differences.size > 1 { <OrderNotes/> }
   </section>
@@ -47,8 +47,8 @@ pub view TooManyToWalk() {
   </section>
 }
 
-fn memo() -> Text {
-  exports.memo(
+fn copied_walk() -> Text {
+  exports.copied_walk(
     state.comparison, state.outcomes, state.setup, state.names, state.sheet, state.figures,
   )
 }
