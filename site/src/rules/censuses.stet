@@ -42,8 +42,9 @@ pub fn Census.new(setup: Setup, sheet: Sheet, differences: [Clause], verdicts: V
   last = (u32(1) << Place(differences.size)) - 1
   var kept_by_mix = List<List<Bool>>()
   for at in 0..Int(last) + 1 {
-    // Each mix so far has just the rows that it keeps.
     invariant kept_by_mix.size == at
+
+    // Each mix so far has just the rows that it keeps.
     invariant every done, kept in kept_by_mix { are_kept_in(kept, dispute, Mix(done)) }
 
     mix = Mix(at)

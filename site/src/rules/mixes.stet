@@ -126,6 +126,7 @@ pub proof fn ends_are_the_definitions(dispute: Dispute, row: Int) {
   claim dispute.keeps(row, ways.stop(Place(dispute.differences.size)))
     == meanings.is_kept(row, dispute.setup.definition(:right), dispute.sheet)
 
+  // The first stop has taken no difference from the right, and the last has taken them all.
   prove every clause: Clause { dispute.side(clause, ways.stop(0)) == :left }
   prove every clause: Clause {
     (dispute.side(clause, ways.stop(Place(dispute.differences.size))) == :right)
@@ -149,6 +150,8 @@ proof fn one_sided_mix(dispute: Dispute, row: Int, mix: Mix, side: Side) {
 
   definition = dispute.setup.definition(side)
   one_sided_passes(dispute, row, mix, side)
+
+  // A threshold looks at the other rows too.
   prove every other in 0..dispute.sheet.row_count {
     dispute.passes(other, mix) == meanings.passes_all(other, definition, dispute.sheet)
   } by {

@@ -155,8 +155,9 @@ pub fn causes(presence: Presence, step_count: Place) -> List<Size> {
 
   var found = List<Size>()
   for place in 0..step_count {
-    // Of the places so far, it has just those that can change whether the row counts.
     invariant every cause in found { cause < place }
+
+    // Of the places so far, it has just those that can change whether the row counts.
     invariant every done in 0..place { found.has(Size(done)) == can_change(presence, Place(done)) }
 
     is_cause = match presence {
