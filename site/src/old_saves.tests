@@ -7,13 +7,14 @@ import ./rules/setups { Setup }
 with test_tabs
 
 // As it was saved before nulls were blanks, when the table had no column of dates either.
-fn open_saved(take values: List<Text>) -> BrowserTab {
+fn open_saved(take values: List<Text>, operator: Str = "none_of") -> BrowserTab {
   tab = open_with(Setup {}, with_nulls)
   tab.store(
     :local,
     "setup",
     json.fill(
-      `{"filters":[{"id":1,"column":"customer","entries":{"left":{"operator":"none_of","values":?},"right":{},"agreed":"left"}}]}`,
+      `{"filters":[{"id":1,"column":"customer","entries":{"left":{"operator":?,"values":?},"right":{},"agreed":"left"}}]}`,
+      operator,
       values,
     ),
   )
@@ -39,6 +40,15 @@ test "a saved choice of side stands unless its filter picked a null, and so has 
   tab.reload()
   tab.click("Agreement")
   expect tab.texts(css(".agreed-total")) == [["4", "3"][open]]
+}
+
+test "a null that was left behind by another operator costs no choice, and comes back as blank" {
+  tab = open_saved(["NULL"], operator: "blank")
+  tab.click("Agreement")
+  expect tab.texts(css(".agreed-total")) == ["2"]
+  tab.click("Definitions")
+  tab.type("Finance: Filter on customer", "is none of")
+  expect totals(tab) == "3 +2 5" and tab.has_text(css(".multi-select"), "(blank)")
 }
 
 test "definitions that were saved with nulls are kept for a fresh export" {

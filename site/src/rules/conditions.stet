@@ -89,6 +89,15 @@ pub fn Entry.finished(self) -> Condition? {
   }
 }
 
+// Picked values are no part of the wording while the operator doesn't read them.
+pub fn Entry.is_worded_as(self, other: Entry) -> Bool {
+  if @operator.operand == :values {
+    self == other
+  } else {
+    self == Entry { ..other, values: @values }
+  }
+}
+
 // Its decimal mark is a point whatever the table's is, so that a saved definition keeps its
 // meaning.
 pub fn read_limit(number: Str) -> Amount? { Amount.read(amounts.with_plain_spaces(number).trim()) }

@@ -69,25 +69,28 @@ fn FilterV1.upgraded(self) -> Filter {
       and result.alternatives.on(side)[1..] == @alternatives.on(side)
   }
 
+  // No first condition is left with a null, whichever operator it's given later.
+  claim every side: Side {
+    every value in result.alternatives.on(side)[0].entry.values { not columns.is_null(value) }
+  }
+
   // Nobody is held to a wording that has changed since they agreed.
   claim result.alternatives.agreed is none
-    or (result.alternatives.agreed == @entries.agreed
-      and every side: Side { result.alternatives.on(side)[0].entry == @entries.on(side) })
+    or (result.alternatives.agreed == @entries.agreed and every side: Side {
+      result.alternatives.on(side)[0].entry.is_worded_as(@entries.on(side))
+    })
 
-  // Only a first condition can have picked a null, since nulls became blanks before there was "or".
-  var firsts = copy @entries
-  for side in Side.all { firsts.set(side, with_nulls_as_blank(@entries.on(side))) }
-  (left, right) = (@joined(firsts.left, :left), @joined(firsts.right, :right))
-  Filter { id: @id, column: @column, alternatives: Pair { left, right, agreed: firsts.agreed } }
+  (left, right) = (@joined(:left), @joined(:right))
+  stands = left[0].entry.is_worded_as(@entries.left) and right[0].entry.is_worded_as(@entries.right)
+  agreed = if stands { @entries.agreed } else { none }
+  Filter { id: @id, column: @column, alternatives: Pair { left, right, agreed } }
 }
 
-fn FilterV1.joined(self, first: Entry, side: Side) -> Alternatives {
-  [Alternative { column: @column, entry: first }] + @alternatives.on(side)
-}
-
-// An entry that was saved when nulls were read as text may have picked one, which is now a blank.
-fn with_nulls_as_blank(entry: Entry) -> Entry {
-  if entry.operator.operand != :values { return entry }
-  picked = Set.of(entry.values.map(value => if columns.is_null(value) { Text("") } else { value }))
-  Entry { ..entry, values: picked.keys() }
+// A first condition may have picked a null when those were read as text, and it's now a blank. The
+// others can't have, since nulls became blanks before there was an "or".
+fn FilterV1.joined(self, side: Side) -> Alternatives {
+  saved = @entries.on(side)
+  picked = Set.of(saved.values.map(value => if columns.is_null(value) { Text("") } else { value }))
+  first = Alternative { column: @column, entry: Entry { ..saved, values: picked.keys() } }
+  [first] + @alternatives.on(side)
 }
