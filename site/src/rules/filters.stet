@@ -49,7 +49,7 @@ pub fn Filter.finished(self, side: Side) -> Requirement? {
 pub fn Filter.differs(self) -> Bool { not @requirement(:left).is_same_as(@requirement(:right)) }
 
 pub fn Filter.columns(self) -> List<Text> {
-  Side.all.flat_map(side => @alternatives.on(side).map(alternative => alternative.column))
+  (@alternatives.left + @alternatives.right).map(alternative => alternative.column)
 }
 
 // As earlier releases saved a filter, with each side's first condition apart from the rest.

@@ -26,6 +26,8 @@ pub fn Pair.set<T: Equal + Copy>(edit self, side: Side, take value: T) {
   // Nobody is held to a wording that has changed since they agreed.
   claim @agreed == if (old self).on(side) == old value { old @agreed } else { none }
 
-  if @on(side) != value { @agreed = none }
-  if side == :left { @left = value } else { @right = value }
+  edit wording = if side == :left { @left } else { @right }
+  is_reworded = wording != value
+  wording = value
+  if is_reworded { @agreed = none }
 }
