@@ -78,6 +78,7 @@ fn FilterV1.upgraded(self) -> Filter {
   claim result.alternatives.agreed is none
     or (result.alternatives.agreed == @entries.agreed and every side: Side {
       result.alternatives.on(side)[0].entry.is_worded_as(@entries.on(side))
+        and result.alternatives.on(side)[0].entry.finished() == @entries.on(side).finished()
     })
 
   (left, right) = (@joined(:left), @joined(:right))

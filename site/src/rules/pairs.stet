@@ -26,6 +26,7 @@ pub fn Pair.set<T: Equal + Copy>(edit self, side: Side, take value: T) {
   // Nobody is held to a wording that has changed since they agreed.
   claim @agreed == if (old self).on(side) == old value { old @agreed } else { none }
 
+  // Comparing with `@on(side)` here makes JavaScript that Stet's build can't check.
   edit wording = if side == :left { @left } else { @right }
   is_reworded = wording != value
   wording = value
